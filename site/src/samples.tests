@@ -1,0 +1,9 @@
+// Values that several files of tests share.
+import time { Date }
+import ./stock { Hold }
+
+pub fn january(day: Int) -> Date { Date.of(2027, 1, day) else panic("January has 31 days") }
+
+pub fn held_until(day: Int) -> Hold {
+  Hold { until: january(day), treatment: :lice_bath, treated_in: 1 }
+}

@@ -1,0 +1,75 @@
+// A body of fish, and what happens when two of them are mixed.
+import json { Json }
+import time { Date }
+
+pub const pen_count = 8
+
+pub type PenNumber = Int where 1 <= it <= pen_count
+pub type Count = Int where it >= 0
+
+// One fish's weight in grams. The top is far above any farmed salmon, so that it catches a weight
+// that was typed in grams where kilograms were asked for.
+pub type Weight = Int where 10 <= it <= 20_000
+
+pub table Treatment | label: Str {
+  lice_feed         | "in-feed lice treatment"
+  lice_bath         | "lice bath"
+  antibiotic        | "antibiotic course"
+  unnamed           | "treatment"
+}
+
+// `until` is the first day on which the fish may be harvested.
+pub data Hold is Json { until: Date, treatment: Treatment, treated_in: PenNumber }
+
+// It keeps the weight of all the fish together, so that mixing never rounds anything.
+pub type Stock { pub readonly count: Count, pub readonly grams: Count, pub readonly hold: Hold? }
+  claim if @count == 0 { @grams == 0 and @hold is none }
+
+pub Treatment is Json
+pub Stock is Json
+
+pub const no_fish = Stock { count: 0, grams: 0, hold: none }
+
+pub fn Stock.new(count: Count, average: Weight, hold: Hold? = none) -> Stock {
+  if count == 0 { return no_fish }
+  Stock { count, grams: count * average, hold }
+}
+
+pub fn Stock.is_empty(self) -> Bool { @count == 0 }
+
+// The average weight, in whole grams.
+pub fn Stock.average(self) -> Int? {
+  claim (result is none) == (@count == 0)
+  claim if result is some(grams) { grams * @count <= @grams < (grams + 1) * @count }
+
+  if @is_empty() { none } else { @grams / @count }
+}
+
+pub fn Stock.is_held_on(self, day: Date) -> Bool { @hold is some(hold) and day < hold.until }
+
+// The hold, unless it has run out by that day.
+pub fn Stock.hold_on(self, day: Date) -> Hold? {
+  if @is_held_on(day) { @hold } else { none }
+}
+
+pub fn mix(a: Stock, b: Stock) -> Stock {
+  claim result.count == a.count + b.count and result.grams == a.grams + b.grams
+
+  // The mix takes the latest hold date among its fish.
+  claim result.hold == a.hold or result.hold == b.hold
+  claim if a.hold is some(own) { result.hold is some(shared) and shared.until >= own.until }
+  claim if b.hold is some(own) { result.hold is some(shared) and shared.until >= own.until }
+
+  // Mixing never frees a held fish for harvest, and never holds a pen that has no held fish.
+  claim every day: Date {
+    result.is_held_on(day) == (a.is_held_on(day) or b.is_held_on(day))
+  }
+
+  Stock { count: a.count + b.count, grams: a.grams + b.grams, hold: later(a.hold, b.hold) }
+}
+
+fn later(a: Hold?, b: Hold?) -> Hold? {
+  first = a else return b
+  second = b else return a
+  if second.until > first.until { second } else { first }
+}
