@@ -1,0 +1,71 @@
+// What the book has in each pen, and how a transfer changes that.
+import json { Json }
+import time { Date }
+import ./stock { PenNumber, Stock, pen_count }
+import ./transfer { Delivery, Transfer, carries_holds, is_balanced, stated, total_moved }
+
+// `as_of` is the date of the pen's latest entry in the book.
+pub data Pen is Json { stock: Stock, as_of: Date }
+pub data Farm is Json { pens: List<Pen> } where pens.size == pen_count
+
+pub fn Farm.stock(self, pen: PenNumber) -> Stock { @pens[pen - 1].stock }
+pub fn Farm.as_of(self, pen: PenNumber) -> Date { @pens[pen - 1].as_of }
+pub fn Farm.count(self) -> Int { @pens.sum(pen => pen.stock.count) }
+pub fn Farm.grams(self) -> Int { @pens.sum(pen => pen.stock.grams) }
+
+// The transfer starts from this farm's figures, and names no pen twice.
+pub spec fn starts_from(transfer: Transfer, farm: Farm) -> Bool {
+  transfer.booked == farm.stock(transfer.source) and every at, it in transfer.deliveries {
+    it.booked == farm.stock(it.pen)
+      and it.pen != transfer.source
+      and every earlier in 0..at { transfer.deliveries[earlier].pen != it.pen }
+  }
+}
+
+pub spec fn is_sound(transfer: Transfer, farm: Farm) -> Bool {
+  starts_from(transfer, farm) and is_balanced(transfer) and carries_holds(transfer)
+}
+
+pub fn Farm.apply(edit self, transfer: Transfer) {
+  proved require is_sound(transfer, self)
+
+  // Each pen on the record goes from its "before" to its "after", and no other pen changes.
+  claim every change in transfer.changes() {
+    old @stock(change.pen) == change.before and @stock(change.pen) == change.after
+  }
+
+  claim every pen: PenNumber {
+    transfer.changes().any(change => change.pen == pen) or @stock(pen) == old @stock(pen)
+  }
+
+  // The farm as a whole gains or loses no fish, but for the dead and the stated differences.
+  spec differences = stated(transfer.difference) + total_stated(transfer.deliveries)
+  claim total_fish(self) == total_fish(old self) - transfer.dead + differences
+
+  // On no day may a pen be harvested while a fish that's now in it would still have been held.
+  spec source = old @stock(transfer.source)
+  claim transfer.remaining.count == 0 or @stock(transfer.source).hold == source.hold
+  claim every it in transfer.deliveries { is_held_as_both(@stock(it.pen), source, it.residents) }
+
+  @pens[transfer.source - 1] = Pen { stock: transfer.remaining, as_of: transfer.date }
+
+  deliveries = transfer.deliveries
+  spec start = total_fish(self)
+  for at, delivery in deliveries {
+    invariant every i in at..deliveries.size { @stock(deliveries[i].pen) == deliveries[i].booked }
+    invariant every it in deliveries[..at] { is_held_as_both(@stock(it.pen), source, it.residents) }
+    invariant total_fish(self) - start
+      == total_moved(deliveries[..at]) + total_stated(deliveries[..at])
+
+    @pens[delivery.pen - 1] = Pen { stock: delivery.after(), as_of: transfer.date }
+  }
+}
+
+spec fn total_fish(farm: Farm) -> Int { farm.pens.sum(pen => pen.stock.count) }
+spec fn total_stated(deliveries: [Delivery]) -> Int { deliveries.sum(it => stated(it.difference)) }
+
+spec fn is_held_as_both(pen: Stock, a: Stock, b: Stock) -> Bool {
+  every day: Date {
+    pen.is_held_on(day) == (a.is_held_on(day) or b.is_held_on(day))
+  }
+}

@@ -1,0 +1,95 @@
+// A finished transfer, and the rules that it has to keep.
+import json { Json }
+import time { Date }
+import ./stock { Count, PenNumber, Stock, mix }
+
+// Each number of size groups has grades of its own, since the smaller of two groups aren't the
+// same fish as the smallest of four.
+pub table Grade | groups: Int | fish: Str {
+  ungraded      | 1           | "fish"
+  smaller       | 2           | "smaller fish"
+  larger        | 2           | "larger fish"
+  small         | 3           | "small fish"
+  medium        | 3           | "medium fish"
+  large         | 3           | "large fish"
+  smallest      | 4           | "smallest fish"
+  medium_small  | 4           | "medium-small fish"
+  medium_large  | 4           | "medium-large fish"
+  largest       | 4           | "largest fish"
+}
+
+pub table Reason | label: Str {
+  counter_error  | "Counter error on the day"
+  book_error     | "The book's figure was wrong"
+  unrecorded     | "An unrecorded move or harvest"
+  escape         | "A suspected escape"
+  unknown        | "Not known"
+}
+
+pub Grade is Json
+pub Reason is Json
+
+// `fish` is how many more were found than the book had, so it's negative when some are missing.
+pub data Difference is Json { fish: Int, reason: Reason }
+
+// One group's arrival in a receiving pen. `booked` is what the book had in that pen, and
+// `residents` is what was really there.
+pub data Delivery is Json {
+  pen: PenNumber,
+  grade: Grade,
+  booked: Stock,
+  residents: Stock,
+  arrivals: Stock,
+  difference: Difference?,
+}
+
+pub data Transfer is Json {
+  date: Date,
+  source: PenNumber,
+  booked: Stock,
+  groups: Int,
+  deliveries: List<Delivery>,
+  dead: Count,
+  remaining: Stock,
+  difference: Difference?,
+  signed_by: Text,
+}
+
+pub data Change { key pen: PenNumber, before: Stock, after: Stock }
+
+pub fn stated(difference: Difference?) -> Int { difference?.fish else 0 }
+
+pub fn count_moved(deliveries: [Delivery]) -> Int {
+  claim result == total_moved(deliveries)
+
+  deliveries.sum(delivery => delivery.arrivals.count)
+}
+
+pub fn Delivery.after(self) -> Stock { mix(@residents, @arrivals) }
+
+// Each pen before and after, starting with the source. This is what the record prints.
+pub fn Transfer.changes(self) -> List<Change> {
+  [Change { pen: @source, before: @booked, after: @remaining }]
+    + @deliveries.map(it => Change { pen: it.pen, before: it.booked, after: it.after() })
+}
+
+// The claims' own sum, which can't overflow.
+pub spec fn total_moved(deliveries: [Delivery]) -> Int { deliveries.sum(it => it.arrivals.count) }
+
+// Every fish in the book has moved, remains, is dead or is in a stated difference.
+pub spec fn is_balanced(transfer: Transfer) -> Bool {
+  accounted = total_moved(transfer.deliveries) + transfer.remaining.count + transfer.dead
+  transfer.booked.count + stated(transfer.difference) == accounted
+    and every it in transfer.deliveries {
+      it.booked.count + stated(it.difference) == it.residents.count
+    }
+}
+
+// Every fish keeps the hold that the book had for it, whether it moved, stayed or was joined.
+pub spec fn carries_holds(transfer: Transfer) -> Bool {
+  (transfer.remaining.count == 0 or transfer.remaining.hold == transfer.booked.hold)
+    and every it in transfer.deliveries {
+      it.arrivals.hold == transfer.booked.hold
+        and if it.booked.count > 0 and it.residents.count > 0 { it.residents == it.booked }
+    }
+}
