@@ -1,0 +1,77 @@
+// Each of these gives the answer to one question. It fails with a Prompt if there's no reply yet,
+// and with an Objection if the reply won't do.
+import time { Date }
+import ./questions { Counted, Groups, Objection, Prompt, Question, Replies, Reply }
+import ./stock { Count, PenNumber, Weight }
+import ./transfer { Difference }
+
+fn reply(answers: Replies, question: Question, estimate: Int? = none) -> Reply {
+  answers.get(question) else fail Prompt { question, estimate }
+}
+
+pub fn whether(answers: Replies, question: Question) -> Bool {
+  match reply(answers, question) {
+    :yes => true
+    :no => false
+    else => fail Objection.wrong_kind
+  }
+}
+
+pub fn date(answers: Replies, question: Question) -> Date {
+  :date(day) = reply(answers, question) else fail Objection.wrong_kind
+  day
+}
+
+pub fn pen(answers: Replies, question: Question) -> PenNumber {
+  :pen(number) = reply(answers, question) else fail Objection.wrong_kind
+  number
+}
+
+pub fn groups(answers: Replies, question: Question) -> Groups {
+  :groups(number) = reply(answers, question) else fail Objection.wrong_kind
+  number
+}
+
+pub fn count_or_zero(answers: Replies, question: Question) -> Counted {
+  :count(fish) = reply(answers, question) else fail Objection.wrong_kind
+  fish
+}
+
+pub fn count(answers: Replies, question: Question, estimate: Int? = none) -> Count {
+  claim if succeeds { result > 0 }
+
+  fish: Int = match reply(answers, question, estimate: estimate) {
+    :count(counted) => counted
+    :estimate => estimate else fail Objection.wrong_kind
+    else => fail Objection.wrong_kind
+  }
+
+  if fish < 1 { fail Objection.no_fish }
+  fish
+}
+
+pub fn weight(answers: Replies, question: Question, estimate: Int? = none) -> Weight {
+  offered = if estimate is some(grams) and Weight.of(grams) is not none { estimate } else { none }
+  match reply(answers, question, estimate: offered) {
+    :weight(grams) => grams
+    :estimate => offered else fail Objection.wrong_kind
+    else => fail Objection.wrong_kind
+  }
+}
+
+pub fn acknowledgment(answers: Replies, question: Question) {
+  if reply(answers, question) != :acknowledged { fail Objection.wrong_kind }
+}
+
+// It asks for a reason only if there's a difference.
+pub fn difference(answers: Replies, question: Question, fish: Int) -> Difference? {
+  if fish == 0 { return none }
+  :reason(reason) = reply(answers, question) else fail Objection.wrong_kind
+  Difference { fish, reason }
+}
+
+pub fn name(answers: Replies, question: Question) -> Text {
+  :name(text) = reply(answers, question) else fail Objection.wrong_kind
+  if text.is_blank() { fail Objection.no_name }
+  text
+}

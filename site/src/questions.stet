@@ -1,0 +1,77 @@
+// The questions that the form can ask, and the replies that it can take.
+import json { Json }
+import time { Date }
+import ./stock { PenNumber, Weight }
+import ./transfer { Delivery, Grade, Reason }
+
+// A sea pen holds some 200,000 salmon at most, so a seventh digit is a slip of the finger.
+pub type Counted = Int where 0 <= it <= 999_999
+pub type Groups = Int where 2 <= it <= 4
+
+// The fish of one grade from one pen.
+pub data Lot is Json { source: PenNumber, grade: Grade }
+
+// What became of the fish that the book had in the source pen.
+pub data Tally is Json { pen: PenNumber, booked: Int, moved: Int, remaining: Int, dead: Int }
+
+// How many more fish were found than the book had.
+pub fn Tally.difference(self) -> Int { @moved + @remaining + @dead - @booked }
+
+// A question holds whatever it's about. So once an earlier answer changes that, it's a different
+// question, and the old reply doesn't answer it.
+pub type Question =
+  | date
+  | source
+  | is_whole(PenNumber)
+  | is_graded(PenNumber)
+  | groups(PenNumber)
+  | destination(Lot)
+  | is_stocked(PenNumber)
+  | resident_count(PenNumber)
+  | resident_weight(PenNumber)
+  | are_residents_held(PenNumber)
+  | resident_hold(PenNumber)
+  | pen_difference(pen: PenNumber, fish: Int)
+  | count(Lot)
+  | weight(Lot)
+  | hold(delivery: Delivery, moved_on: Date)
+  | dead(PenNumber)
+  | remaining_count(PenNumber)
+  | remaining_weight(pen: PenNumber, groups: Int)
+  | source_difference(Tally)
+  | signature
+
+// `estimate` accepts the figure that the form offered, and follows it if earlier answers change.
+pub type Reply =
+  | yes
+  | no
+  | date(Date)
+  | pen(PenNumber)
+  | groups(Groups)
+  | count(Counted)
+  | weight(Weight)
+  | estimate
+  | acknowledged
+  | reason(Reason)
+  | name(Text)
+
+pub Question is Json
+pub Reply is Json
+
+pub type Replies = Map<Question, Reply>
+
+// A question as it's put. `estimate` is a count or a weight that the form can offer.
+pub data Prompt { question: Question, estimate: Int? = none }
+
+// Why a reply can't be taken.
+pub type Objection =
+  | wrong_kind
+  | in_the_future
+  | before_the_book(Date)
+  | has_later_entry(Date)
+  | empty_source
+  | is_the_source
+  | has_another_group
+  | no_fish
+  | hold_is_over
+  | no_name

@@ -1,0 +1,176 @@
+// The form's questions in order, written as one conversation. It stops, by failing, at the first
+// question that `answers` doesn't settle.
+import time { Date }
+import ./ask
+import ./farm { Farm, is_sound }
+import ./questions { Lot, Objection, Question, Replies, Tally }
+import ./stock { Hold, PenNumber, Stock, no_fish }
+import ./transfer { Delivery, Grade, Transfer, count_moved, stated }
+
+// What the opening questions settle. Ungraded fish are one group.
+data Move { date: Date, source: PenNumber, is_whole: Bool, groups: Int }
+
+pub fn ask_transfer(farm: Farm, today: Date, answers: Replies) -> Transfer {
+  claim if succeeds { is_sound(result, farm) }
+  claim if succeeds {
+    every it in result.deliveries { is_acknowledged(it, result.date, answers) }
+  }
+
+  move = ask_move(farm, today, answers)
+  (source, booked) = (move.source, farm.stock(move.source))
+  deliveries = ask_deliveries(farm, move, answers)
+  dead = ask.count_or_zero(answers, :dead(source))
+  remaining = ask_remaining(booked, move, deliveries, dead, answers)
+
+  moved = count_moved(deliveries)
+  tally = Tally { pen: source, booked: booked.count, moved, remaining: remaining.count, dead }
+  difference = ask.difference(answers, :source_difference(tally), tally.difference())
+  signed_by = ask.name(answers, :signature)
+
+  (date, groups) = (move.date, move.groups)
+  Transfer { date, source, booked, groups, deliveries, dead, remaining, difference, signed_by }
+}
+
+// If any fish in the receiving pen are held, she has acknowledged exactly this delivery.
+pub spec fn is_acknowledged(delivery: Delivery, date: Date, answers: Replies) -> Bool {
+  if delivery.arrivals.is_held_on(date) or delivery.residents.is_held_on(date) {
+    answers.get(Question.hold(delivery, date)) == :acknowledged
+  }
+}
+
+fn ask_move(farm: Farm, today: Date, answers: Replies) -> Move {
+  date = ask.date(answers, :date)
+  if date > today { fail Objection.in_the_future }
+  if farm.pens.map(pen => pen.as_of).min() is some(earliest) and date < earliest {
+    fail Objection.before_the_book(earliest)
+  }
+
+  source = ask.pen(answers, :source)
+  check_order(farm, source, date)
+  if farm.stock(source).is_empty() { fail Objection.empty_source }
+
+  is_whole = ask.whether(answers, :is_whole(source))
+  is_graded = ask.whether(answers, :is_graded(source))
+  groups: Int = if is_graded { ask.groups(answers, :groups(source)) } else { 1 }
+  Move { date, source, is_whole, groups }
+}
+
+// The book only knows what's in a pen since its latest entry, so a transfer can't go before that.
+fn check_order(farm: Farm, pen: PenNumber, date: Date) {
+  if date < farm.as_of(pen) { fail Objection.has_later_entry(farm.as_of(pen)) }
+}
+
+fn ask_deliveries(farm: Farm, move: Move, answers: Replies) -> List<Delivery> {
+  claim if succeeds { are_sound(result, farm, move, answers) }
+
+  grades = Grade.all.filter(grade => grade.groups == move.groups)
+  var deliveries = List<Delivery>()
+  for grade in grades {
+    invariant are_sound(deliveries, farm, move, answers)
+
+    pen = ask.pen(answers, :destination(Lot { source: move.source, grade }))
+
+    // A group that's put back counts among the remaining fish, but at least one has to leave.
+    if pen == move.source {
+      is_last_chance = deliveries.is_empty() and grades.last() == grade
+      if move.is_whole or is_last_chance { fail Objection.is_the_source }
+      continue
+    }
+
+    if deliveries.any(other => other.pen == pen) { fail Objection.has_another_group }
+    check_order(farm, pen, move.date)
+    deliveries.push(ask_delivery(farm, move, grade, pen, answers))
+  }
+
+  deliveries
+}
+
+fn ask_delivery(
+  farm: Farm,
+  move: Move,
+  grade: Grade,
+  pen: PenNumber,
+  answers: Replies,
+) -> Delivery {
+  claim if succeeds {
+    result.pen == pen and is_sound_delivery(result, farm, move, answers)
+  }
+
+  (booked, source) = (farm.stock(pen), farm.stock(move.source))
+  residents = ask_residents(booked, pen, move.date, answers)
+  surplus = residents.count - booked.count
+  difference = ask.difference(answers, :pen_difference(pen, surplus), surplus)
+
+  // The pen's average says nothing about one size group, so those have to be weighed.
+  lot = Lot { source: move.source, grade }
+  estimate = if grade == :ungraded { source.average() } else { none }
+  count = ask.count(answers, :count(lot))
+  weight = ask.weight(answers, :weight(lot), estimate: estimate)
+
+  arrivals = Stock(count, weight, hold: source.hold)
+  delivery = Delivery { pen, grade, booked, residents, arrivals, difference }
+  if delivery.after().is_held_on(move.date) {
+    ask.acknowledgment(answers, :hold(delivery, move.date))
+  }
+
+  delivery
+}
+
+fn ask_residents(booked: Stock, pen: PenNumber, date: Date, answers: Replies) -> Stock {
+  if not ask.whether(answers, :is_stocked(pen)) { return no_fish }
+  if not booked.is_empty() { return booked }
+
+  // The book knows nothing of these fish, so she has to give their past.
+  count = ask.count(answers, :resident_count(pen))
+  weight = ask.weight(answers, :resident_weight(pen))
+  if not ask.whether(answers, :are_residents_held(pen)) { return Stock(count, weight) }
+
+  until = ask.date(answers, :resident_hold(pen))
+  if until <= date { fail Objection.hold_is_over }
+  Stock(count, weight, hold: Hold { until, treatment: :unnamed, treated_in: pen })
+}
+
+fn ask_remaining(
+  booked: Stock,
+  move: Move,
+  deliveries: [Delivery],
+  dead: Int,
+  answers: Replies,
+) -> Stock {
+  if move.is_whole { return no_fish }
+
+  left = booked.count - count_moved(deliveries) - dead
+  by_the_book: Int? = if left > 0 { left } else { none }
+  count = ask.count(answers, :remaining_count(move.source), estimate: by_the_book)
+
+  estimate = if move.groups == 1 { booked.average() } else { average_left(booked, deliveries) }
+  weight = ask.weight(answers, :remaining_weight(move.source, move.groups), estimate: estimate)
+  Stock(count, weight, hold: booked.hold)
+}
+
+// What the fish that didn't move must weigh, if the pen's total weight is to add up. With only a
+// few left, a small error in a sample makes that absurd, so it has to be near the pen's average.
+fn average_left(booked: Stock, deliveries: [Delivery]) -> Int? {
+  count = booked.count - count_moved(deliveries)
+  if count <= 0 { return none }
+
+  average = (booked.grams - deliveries.sum(it => it.arrivals.grams)) / count
+  before = try booked.average()
+  if before / 2 <= average <= before * 2 { average } else { none }
+}
+
+spec fn are_sound(deliveries: [Delivery], farm: Farm, move: Move, answers: Replies) -> Bool {
+  every at, it in deliveries {
+    is_sound_delivery(it, farm, move, answers)
+      and it.pen != move.source
+      and every earlier in 0..at { deliveries[earlier].pen != it.pen }
+  }
+}
+
+spec fn is_sound_delivery(it: Delivery, farm: Farm, move: Move, answers: Replies) -> Bool {
+  it.booked == farm.stock(it.pen)
+    and it.booked.count + stated(it.difference) == it.residents.count
+    and (it.booked.count == 0 or it.residents.count == 0 or it.residents == it.booked)
+    and it.arrivals.hold == farm.stock(move.source).hold
+    and is_acknowledged(it, move.date, answers)
+}

@@ -1,0 +1,81 @@
+import ./questions { Prompt, Reply }
+import ./samples { january }
+import ./skarra { opening_farm }
+import ./transfer { Difference }
+
+// Gives each reply to whichever question comes next. A reply that isn't needed fails the test.
+fn converse(replies: [Reply]) -> Transfer {
+  farm = opening_farm(january(8))
+  var answers = Replies()
+  for reply in replies {
+    _ = ask_transfer(farm, january(8), answers) catch Prompt(prompt) {
+      answers[prompt.question] = reply
+      continue
+    }
+
+    panic("the form finished early")
+  }
+
+  ask_transfer(farm, january(8), answers)
+}
+
+fn from_pen(source: PenNumber, rest: List<Reply>) -> Transfer {
+  opening: List<Reply> = [:date(january(8)), :pen(source)]
+  converse(opening + rest + [Reply.name("Morag")])
+}
+
+test "a whole pen moves to an empty one" {
+  done = from_pen(1, [:yes, :no, :pen(4), :no, :count(38_390), :estimate, :count(10)])
+  expect done.changes().map(it => it.after) == [no_fish, Stock(38_390, 4850)]
+  expect done.dead == 10 and done.difference is none
+}
+
+test "missing fish and extra fish both need a reason" {
+  (moved, fish) = each((38_000, -390), (38_500, 110))
+  done =
+    from_pen(1, [:yes, :no, :pen(4), :no, :count(moved), :estimate, :count(10), :reason(:unknown)])
+  expect done.difference == Difference { fish, reason: :unknown }
+}
+
+test "a group that's put back remains, at the weight that's left over" {
+  grading: List<Reply> = [:no, :yes, :groups(2), :pen(1), :pen(4), :no]
+  done = from_pen(1, grading + [:count(19_200), :weight(5500), :count(200), :estimate, :estimate])
+  expect done.deliveries.map(it => it.grade) == [:larger]
+  expect done.remaining == Stock(19_000, 4200)
+}
+
+test "an estimate that makes no sense isn't offered" {
+  grading: List<Reply> = [
+    :no, :yes, :groups(2), :pen(1), :pen(4), :no, :count(38_000), :weight(5000),
+  ]
+  expect from_pen(1, grading + [:count(400), :estimate]) fails Objection.wrong_kind
+  expect from_pen(1, grading + [:count(0), :estimate, :estimate]) fails Objection.wrong_kind
+  expect from_pen(1, grading + [:count(0), :estimate, :weight(3000)]).remaining == Stock(400, 3000)
+}
+
+test "a hold that has run out is carried along, and needs no acknowledgment" {
+  done = from_pen(2, [:yes, :no, :pen(5), :yes, :count(41_250), :estimate, :count(0)])
+  expect done.deliveries[0].after().hold?.until == january(3)
+}
+
+test "fish that the book didn't know of bring a hold of their own" {
+  found: List<Reply> = [:yes, :no, :pen(4), :yes, :count(500), :weight(2000), :yes]
+  rest: List<Reply> = [:reason(:unrecorded), :count(38_400), :estimate, :acknowledged, :count(0)]
+  expect from_pen(1, found + [:date(january(8))] + rest) fails Objection.hold_is_over
+
+  delivery = from_pen(1, found + [:date(january(9))] + rest).deliveries[0]
+  expect delivery.difference == Difference { fish: 500, reason: :unrecorded }
+  expect delivery.after().count == 38_900 and delivery.after().hold?.until == january(9)
+}
+
+test "replies that can't be true are refused" {
+  expect converse([:date(january(9))]) fails Objection.in_the_future
+  expect from_pen(4, []) fails Objection.empty_source
+  expect from_pen(1, [:no, :no, :pen(1)]) fails Objection.is_the_source
+  expect from_pen(1, [:yes, :yes, :groups(2), :pen(1)]) fails Objection.is_the_source
+  expect from_pen(1, [:no, :yes, :groups(2), :pen(1), :pen(1)]) fails Objection.is_the_source
+  expect from_pen(1, [:yes, :no, :pen(4), :no, :count(0)]) fails Objection.no_fish
+
+  first: List<Reply> = [:yes, :yes, :groups(2), :pen(4), :no, :count(5), :weight(900)]
+  expect from_pen(1, first + [:pen(4)]) fails Objection.has_another_group
+}
