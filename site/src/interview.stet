@@ -1,0 +1,99 @@
+// Leads the script through her replies. The page keeps every reply that she has given, but the
+// script is only shown one once it has asked for it, so the rest can't reach the record.
+import time { Date }
+import ./farm { Farm, is_sound }
+import ./questions { Objection, Prompt, Question, Replies, Reply }
+import ./script { ask_transfer, is_acknowledged }
+import ./transfer { Transfer }
+
+// The longest path has 50: five to open, ten for each of four groups, and five to close.
+const max_questions = 64
+
+pub data Step { prompt: Prompt, reply: Reply }
+pub type Next = asking(Prompt) | finished(Transfer)
+
+pub type Interview {
+  pub readonly farm: Farm,
+  pub readonly today: Date,
+  pub readonly answers: Replies,
+  pub readonly steps: List<Step>,
+  pub readonly next: Next,
+}
+  claim if @next is :finished(transfer) { is_sound(transfer, @farm) }
+  claim if @next is :finished(transfer) {
+    every it in transfer.deliveries { is_acknowledged(it, transfer.date, @answers) }
+  }
+
+pub fn Interview.new(farm: Farm, today: Date) -> Interview {
+  Interview {
+    farm,
+    today,
+    answers: Replies(),
+    steps: [],
+    next: :asking(Prompt { question: :date }),
+  }
+}
+
+// The interview once the question that's being asked has this reply.
+fn Interview.after(self, prompt: Prompt, reply: Reply) -> Interview {
+  claim if succeeds {
+    result.farm == @farm and result.steps == @steps + [Step { prompt, reply }]
+  }
+
+  var answers = @answers
+  answers[prompt.question] = reply
+  next = Next.finished(ask_transfer(@farm, @today, answers)) catch Prompt(it) { Next.asking(it) }
+  Interview { ..self, answers, steps: @steps + [Step { prompt, reply }], next }
+}
+
+pub fn Interview.objection_to(self, reply: Reply) -> Objection? {
+  :asking(prompt) = @next else return :wrong_kind
+  _ = @after(prompt, reply) catch objection { return objection }
+  none
+}
+
+// Goes on for as long as there's an acceptable reply to the next question, up to `limit` steps.
+pub fn Interview.follow(self, replies: Replies, limit: Int = max_questions) -> Interview {
+  decreases limit
+  claim result.farm == @farm
+  claim every question: Question {
+    if has_asked(self, question) { has_asked(result, question) }
+  }
+
+  if limit <= 0 { return self }
+  :asking(prompt) = @next else return self
+  reply = replies.get(prompt.question) else return self
+  further = @after(prompt, reply) catch _ { return self }
+  further.follow(replies, limit: limit - 1)
+}
+
+spec fn has_asked(interview: Interview, question: Question) -> Bool {
+  interview.steps.any(step => step.prompt.question == question)
+    or (interview.next is :asking(prompt) and prompt.question == question)
+}
+
+// Replies to questions that are off her path can be added, changed or removed, and she's still
+// asked the same questions and gets the same record.
+pub proof fn stale_replies_have_no_effect(
+  start: Interview,
+  hers: Replies,
+  other: Replies,
+  limit: Int,
+) {
+  require every question: Question {
+    if has_asked(start.follow(hers, limit: limit), question) {
+      hers.get(question) == other.get(question)
+    }
+  }
+
+  decreases limit
+  claim identical(start.follow(hers, limit: limit), start.follow(other, limit: limit))
+
+  if limit > 0 and start.next is :asking(prompt) {
+    prove has_asked(start, prompt.question)
+    prove hers.get(prompt.question) == other.get(prompt.question)
+    if hers.get(prompt.question) is some(reply) and start.after(prompt, reply) succeeds {
+      stale_replies_have_no_effect(start.after(prompt, reply), hers, other, limit - 1)
+    }
+  }
+}
