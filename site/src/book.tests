@@ -1,0 +1,67 @@
+import ./samples { january }
+import ./skarra { opening_farm }
+
+fn fill_in(edit book: Book, replies: [Reply]) {
+  for reply in replies {
+    :asking(prompt) = book.interview(january(8)).next else panic("the form finished early")
+    book.answer(prompt.question, reply)
+  }
+}
+
+// The whole of Pen 7, which is held until 17 January, joins Pen 5.
+fn ready_to_file() -> Book {
+  var book = Book(opening_farm(january(8)))
+  fill_in(edit book, [:date(january(7)), :pen(7), :yes, :no, :pen(5), :yes, :count(18_900)])
+  fill_in(edit book, [:estimate, :acknowledged, :count(0), :name("Morag")])
+  book
+}
+
+test "a form is filed once" {
+  var book = ready_to_file()
+  expect book.file(january(8)) == 1
+  expect book.file(january(8)) is none
+  expect book.records.size == 1 and book.farm.stock(5).count == 43_500
+}
+
+test "a hold follows its fish through a second transfer" {
+  var book = ready_to_file()
+  _ = book.file(january(8))
+  fill_in(edit book, [:date(january(8)), :pen(5), :no, :no, :pen(1), :yes, :count(1), :estimate])
+  fill_in(edit book, [:acknowledged, :count(0), :estimate, :estimate, :name("Morag")])
+  expect book.file(january(8)) == 2
+  expect book.farm.stock(1).hold?.until == january(17)
+  expect book.farm.stock(1).hold?.treated_in == 7
+}
+
+test "a transfer can't be dated before a pen's latest record, but other pens are free" {
+  var book = ready_to_file()
+  _ = book.file(january(8))
+  fill_in(edit book, [:date(january(6))])
+  expect book.interview(january(8)).objection_to(:pen(5)) == :has_later_entry(january(7))
+
+  fill_in(edit book, [:pen(1), :yes, :no])
+  expect book.interview(january(8)).objection_to(:pen(7)) == :has_later_entry(january(7))
+  expect book.interview(january(8)).objection_to(:pen(8)) is none
+}
+
+test "withdrawing a record puts the book back as it was" {
+  var book = ready_to_file()
+  _ = book.file(january(8))
+  expect not book.withdraw(2)
+  expect book.withdraw(1)
+  expect book == ready_to_file()
+  expect not book.withdraw(0)
+}
+
+test "a record can't be withdrawn over a form that has been started" {
+  var book = ready_to_file()
+  _ = book.file(january(8))
+  fill_in(edit book, [:date(january(8))])
+  expect not book.withdraw(1)
+}
+
+test "a book reads back as it was saved" {
+  var book = ready_to_file()
+  if each(false, true) { _ = book.file(january(8)) }
+  expect json.try_decode<Book>(json.encode(book)) == book
+}
