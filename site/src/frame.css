@@ -1,0 +1,15 @@
+.frame { max-width: 72rem; margin: 0 auto; padding: 0 clamp(1.25rem, 5vw, 3rem) 5rem; }
+
+.masthead {
+  display: flex;
+  justify-content: space-between;
+  align-items: center;
+  gap: 1rem;
+  padding: 1.75rem 0 clamp(1.5rem, 5vh, 3.5rem);
+  font-size: 1.0625rem;
+  color: var(--quiet);
+}
+
+.masthead a { display: flex; align-items: center; gap: .5rem; font-weight: 700; text-decoration: none; }
+
+@media print { .frame { max-width: none; padding: 0; } }

@@ -1,0 +1,33 @@
+import ./figures
+import ./office
+import ./pen_picture { PenCard }
+import ./stock { pen_count }
+import ./frame { Frame }
+
+pub view Home() at "/" in Frame {
+  <title>"Salmon Pen Transfer Record"</title>
+  <section class="welcome">
+    <h1>"What went where?"</h1>
+    <p class="lead">
+      "Write up a fish transfer, one question at a time. The numbers, weights and harvest holds "
+      "travel with the fish."
+    </p>
+  </section>
+  <Pens/>
+}
+
+view Pens() {
+  <section>
+    <header>
+      <h2>"The pens today"</h2>
+      <p class="site-total">
+        "{figures.fish(office.farm.count())}, {figures.tonnes(office.farm.grams())} tonnes"
+      </p>
+    </header>
+    <div class="pen-grid">
+      for pen in 1..=pen_count {
+        <PenCard title="Pen {pen}" stock={office.farm.stock(pen)} day={office.today}/>
+      }
+    </div>
+  </section>
+}

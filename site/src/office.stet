@@ -1,0 +1,23 @@
+// The page's state: the book, which is kept in the browser, and today's date.
+import locale
+import storage
+import time { Date }
+import ./book { Book }
+import ./skarra { opening_farm }
+
+pub var today = read_date()
+
+var new_book = Book(opening_farm(read_date()))
+live saved = storage.slot("stock-book", @new_book)
+
+pub live farm = @saved.value.farm
+
+// The page may be left open overnight.
+task follow_the_date {
+  loop {
+    await sleep(1m)
+    @today = read_date()
+  }
+}
+
+fn read_date() -> Date { locale.local_date(Clock.now()) else time.date(Clock.now()) }
