@@ -1,0 +1,47 @@
+// Reads the numbers that she types. Anything that could mean two things is refused.
+import ./questions { Counted }
+import ./stock { Weight }
+
+// Thousands may be set off with commas or spaces, as in "12,400".
+pub fn read_count(text: Str) -> Counted? {
+  spaced = text.trim().replace(",", " ")
+  groups = spaced.split(' ').list()
+  if groups.size > 1 and not (1 <= groups[0].size <= 3 and groups[1..].all(it => it.size == 3)) {
+    return none
+  }
+
+  Counted.of(try spaced.replace(" ", "").parse_digits(10))
+}
+
+// It's in kilograms, with up to two decimals after a point or a comma.
+pub fn read_weight(text: Str) -> Weight? {
+  pointed = text.trim().replace(",", ".")
+  (whole, fraction) = pointed.cut('.')
+  decimals = fraction else ""
+  if decimals.size > 2 { return none }
+
+  Weight.of(try "{whole}{decimals.pad_end(3, fill: '0')}".parse_digits(10))
+}
+
+test "a count is read with or without its separators" {
+  expect read_count(each("12400", "12,400", " 12 400 ")) == 12_400
+  expect read_count("0") == 0 and read_count("999,999") == 999_999
+}
+
+test "a count that's unclear is refused" {
+  expect read_count(each("", "12.400", "12,40", ",400", "-5", "1e3", "1,000,000", "lots")) is none
+  expect read_count("9".repeat(30)) is none
+}
+
+test "a weight is read in kilograms" {
+  expect read_weight(each("3.2", "3,2", " 3.20 ")) == 3200
+  expect read_weight("4") == 4000 and read_weight(".08") == 80 and read_weight("20") == 20_000
+}
+
+test "a weight in grams, or one that's no weight at all, is refused" {
+  expect read_weight(each("", ".", "0", "3200", "3,200", "20.01", "-3", "3.2.1", "3.x")) is none
+}
+
+test "a count reads back as it's shown" (count: Counted) {
+  expect read_count(count.with_commas()) == count
+}
