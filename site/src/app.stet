@@ -1,4 +1,5 @@
 import calls { CallError }
+import ./form
 import ./frame { Frame }
 import ./home
 

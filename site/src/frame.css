@@ -1,4 +1,4 @@
-.frame { max-width: 72rem; margin: 0 auto; padding: 0 clamp(1.25rem, 5vw, 3rem) 5rem; }
+.frame { color: var(--ink); max-width: 72rem; margin: 0 auto; padding: 0 clamp(1.25rem, 5vw, 3rem) 5rem; }
 
 .masthead {
   display: flex;

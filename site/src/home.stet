@@ -1,3 +1,4 @@
+import icons { Icon }
 import ./figures
 import ./office
 import ./pen_picture { PenCard }
@@ -11,6 +12,12 @@ pub view Home() at "/" in Frame {
     <p class="lead">
       "Write up a fish transfer, one question at a time. The numbers, weights and harvest holds "
       "travel with the fish."
+    </p>
+    <p class="actions">
+      <a class="go" href="/transfer/{office.first_open}">
+        if office.draft.size == 0 { "Record a transfer" } else { "Carry on with your transfer" }
+        <Icon name={icons.arrow_right}/>
+      </a>
     </p>
   </section>
   <Pens/>

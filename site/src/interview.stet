@@ -46,6 +46,11 @@ fn Interview.after(self, prompt: Prompt, reply: Reply) -> Interview {
   Interview { ..self, answers, steps: @steps + [Step { prompt, reply }], next }
 }
 
+// Until she has said when the fish moved, it's taken to be today.
+pub fn Interview.moved_on(self) -> Date {
+  if @answers.get(:date) is some(:date(day)) { day } else { @today }
+}
+
 pub fn Interview.objection_to(self, reply: Reply) -> Objection? {
   :asking(prompt) = @next else return :wrong_kind
   _ = @after(prompt, reply) catch objection { return objection }

@@ -3,6 +3,8 @@ import locale
 import storage
 import time { Date }
 import ./book { Book }
+import ./interview { Interview }
+import ./questions { Question, Reply }
 import ./skarra { opening_farm }
 
 pub var today = read_date()
@@ -11,6 +13,18 @@ var new_book = Book(opening_farm(read_date()))
 live saved = storage.slot("stock-book", @new_book)
 
 pub live farm = @saved.value.farm
+pub live draft = @saved.value.draft
+
+// The number of the first question that's still open.
+pub live first_open = @saved.value.interview(@today).steps.size + 1
+
+pub fn interview_after(steps: Int) -> Interview {
+  Interview(@farm, @today).follow(@draft, limit: steps)
+}
+
+pub fn answer(question: Question, reply: Reply) {
+  @saved.change(book => book.answer(question, reply))
+}
 
 // The page may be left open overnight.
 task follow_the_date {

@@ -1,0 +1,133 @@
+// The controls that take a reply. `given` is the reply that the question already has, if any.
+import icons { Icon }
+import time { Date }
+import ./entries { read_count, read_weight }
+import ./figures
+import ./interview { Interview }
+import ./pen_picture { PenCard }
+import ./questions { Reply }
+import ./stock { pen_count }
+import ./wording { Option }
+
+pub view Choices(options: List<Option>, given: Reply?, on.reply: Reply) {
+  for option in options {
+    is_chosen = given == option.reply
+    <button
+      type="button"
+      class="plain choice"
+      aria-pressed={is_chosen}
+      on.click={on.reply(option.reply)}
+    >
+      <span>
+        <strong>{option.label}</strong>
+        if option.detail is some(detail) { <small>{detail}</small> }
+      </span>
+      <Icon name={if is_chosen { icons.check } else { icons.arrow_right }}/>
+    </button>
+  }
+}
+
+pub view PenChoice(interview: Interview, given: Reply?, on.reply: Reply) {
+  <div class="pen-grid pen-choices" role="group" aria-labelledby="question">
+    for pen in 1..=pen_count {
+      objection = interview.objection_to(:pen(pen))
+      <button
+        type="button"
+        class="plain pen-choice"
+        disabled={objection is not none}
+        aria-pressed={given == Reply.pen(pen)}
+        on.click={on.reply(:pen(pen))}
+      >
+        <PenCard title="Pen {pen}" stock={interview.farm.stock(pen)} day={interview.moved_on()}/>
+        if objection is some(reason) {
+          <small>{wording.refusal(reason)}</small>
+        } else if interview.answers.get(:source) == Reply.pen(pen) {
+          <small>"They were put back."</small>
+        }
+      </button>
+    }
+  </div>
+}
+
+pub table Entry | label: Str       | unit: Str | keys: Literal | advice: Str {
+  count         | "Number of fish" | "fish"    | "numeric"     | "Enter a whole number below a million, such as 12,400."
+  weight        | "Average weight" | "kg"      | "decimal"     | "Enter 0.01 to 20 kg, to two decimals at most, such as 3.25."
+  person        | "Your name"      | ""        | "text"        | "Enter your name."
+}
+
+fn Entry.read(self, text: Str) -> Reply? {
+  match self {
+    :count => Reply.count(try read_count(text))
+    :weight => Reply.weight(try read_weight(text))
+    :person => Reply.name(text.trim())
+  }
+}
+
+fn as_typed(reply: Reply?) -> Text {
+  match reply {
+    some(:count(fish)) => fish.with_commas()
+    some(:weight(grams)) => figures.kilograms(grams)
+    some(:name(name)) => name
+    else => ""
+  }
+}
+
+pub view TypedReply(entry: Entry, interview: Interview, given: Reply?, on.reply: Reply) {
+  var text = as_typed(given)
+  var problem: Text? = none
+
+  fn submit() {
+    reply = entry.read(@text) else {
+      @problem = entry.advice
+      return
+    }
+
+    @problem = interview.objection_to(reply).map(wording.refusal)
+    if @problem is none { on.reply(reply) }
+  }
+
+  <form on.submit={submit()}>
+    <div class="entry" class.roomy={entry == :person}>
+      <input
+        autofocus
+        autocomplete={if entry == :person { "name" } else { "off" }}
+        inputmode={entry.keys}
+        aria-label={entry.label}
+        aria-describedby="question"
+        aria-invalid={@problem is not none}
+        value={edit @text}
+        on.input={@problem = none}
+      />
+      {entry.unit}
+    </div>
+    <Problem text={@problem}/>
+    <button class="go">"Continue"</button>
+  </form>
+}
+
+pub view DateReply(label: Str, interview: Interview, given: Reply?, on.reply: Reply) {
+  var date: Date? = if given is some(:date(day)) { day } else { none }
+  var problem: Text? = none
+
+  fn submit() {
+    day = @date else {
+      @problem = "Enter a day, a month and a year."
+      return
+    }
+
+    @problem = interview.objection_to(:date(day)).map(wording.refusal)
+    if @problem is none { on.reply(:date(day)) }
+  }
+
+  <form on.submit={submit()}>
+    <label>{label} <input type="date" value={edit @date} on.input={@problem = none}/></label>
+    <Problem text={@problem}/>
+    <button class="go">"Continue"</button>
+  </form>
+}
+
+pub view Problem(text: Text?) {
+  if text is some(problem) {
+    <p class="problem" role="alert"><Icon name={icons.circle_alert}/>{problem}</p>
+  }
+}

@@ -1,0 +1,130 @@
+// The form, with one question to a screen.
+import icons { Icon }
+import router
+import ./controls { Choices, DateReply, PenChoice, TypedReply }
+import ./frame { Frame }
+import ./interview { Interview }
+import ./office
+import ./pen_picture { PenCard }
+import ./questions { Prompt, Question, Reply }
+import ./wording { Stage }
+
+// Each question has an address, so the browser's Back and Forward work. A number that's past her
+// answers gets the first open question.
+pub view Form(number: Size) at "/transfer/{number}" in Frame {
+  live interview = office.interview_after(number - 1)
+  live answered = @interview.steps.size
+
+  fn answer(prompt: Prompt, reply: Reply) {
+    next = @answered + 2
+    office.answer(prompt.question, reply)
+    router.push("/transfer/{next}")
+  }
+
+  if @interview.next is :asking(prompt) {
+    <Progress answered={@answered} stage={wording.stage(prompt.question)}/>
+    <Ask
+      key={prompt.question}
+      interview={@interview}
+      prompt={prompt}
+      on.reply={answer(prompt, value)}
+    />
+  }
+}
+
+view Progress(answered: Int, stage: Stage) {
+  <nav aria-label="Progress">
+    <a href={if answered == 0 { "/" } else { "/transfer/{answered}" }}>
+      <Icon name={icons.arrow_left}/>"Back"
+    </a>
+    <ol>
+      for other in Stage.all {
+        <li class.reached={Int(other) <= Int(stage)} aria-current={if other == stage { "step" }}>
+          <span>{other.label}</span>
+        </li>
+      }
+    </ol>
+  </nav>
+}
+
+view Ask(interview: Interview, prompt: Prompt, on.reply: Reply) {
+  <title>{wording.title(prompt.question)}</title>
+  <div class="ask">
+    <div class="question">
+      <h1 id="question" tabindex="-1" autofocus>{wording.title(prompt.question)}</h1>
+      if wording.hint(prompt.question) is some(hint) { <p class="lead">{hint}</p> }
+      <div class="replies">
+        <Replies interview={interview} prompt={prompt} on.reply={on.reply(value)}/>
+      </div>
+    </div>
+    if wording.subject(prompt.question) is some(pen) {
+      <aside>
+        <PenCard
+          title="Pen {pen} in the book"
+          stock={interview.farm.stock(pen)}
+          day={interview.moved_on()}
+        />
+      </aside>
+    }
+  </div>
+}
+
+view Replies(interview: Interview, prompt: Prompt, on.reply: Reply) {
+  live given = office.draft.get(prompt.question)
+
+  live options = wording.options(prompt, interview.today)
+
+  // Today is nearly always the date, so it goes above the field. Elsewhere the field comes first.
+  if prompt.question == :date {
+    <Choices options={@options} given={@given} on.reply={on.reply(value)}/>
+    <DateReply
+      label="Or an earlier day"
+      interview={interview}
+      given={@given}
+      on.reply={on.reply(value)}
+    />
+  } else {
+    <Field
+      question={prompt.question}
+      interview={interview}
+      given={@given}
+      on.reply={on.reply(value)}
+    />
+    <Choices options={@options} given={@given} on.reply={on.reply(value)}/>
+  }
+}
+
+view Field(question: Question, interview: Interview, given: Reply?, on.reply: Reply) {
+  match question {
+    :source | :destination(_) => <PenChoice
+      interview={interview}
+      given={given}
+      on.reply={on.reply(value)}
+    />
+    :count(_) | :resident_count(_) | :dead(_) | :remaining_count(_) => <TypedReply
+      entry={:count}
+      interview={interview}
+      given={given}
+      on.reply={on.reply(value)}
+    />
+    :weight(_) | :resident_weight(_) | :remaining_weight(_, _) => <TypedReply
+      entry={:weight}
+      interview={interview}
+      given={given}
+      on.reply={on.reply(value)}
+    />
+    :signature => <TypedReply
+      entry={:person}
+      interview={interview}
+      given={given}
+      on.reply={on.reply(value)}
+    />
+    :resident_hold(_) => <DateReply
+      label="Date"
+      interview={interview}
+      given={given}
+      on.reply={on.reply(value)}
+    />
+    else => {}
+  }
+}

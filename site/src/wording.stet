@@ -1,0 +1,125 @@
+// The words for each question, and for each reason to refuse a reply.
+import time { Date }
+import ./figures { fish, full_date, kilograms, long_date, short_date }
+import ./questions { Objection, Prompt, Question, Reply }
+import ./stock { PenNumber }
+
+pub table Stage | label: Str {
+  move          | "The move"
+  receiving     | "Where they went"
+  counting      | "The count"
+  signing       | "Sign off"
+}
+
+pub fn stage(question: Question) -> Stage {
+  match question {
+    :date | :source | :is_whole(_) | :is_graded(_) | :groups(_) => :move
+    :dead(_) | :remaining_count(_) | :remaining_weight(_, _) | :source_difference(_) => :counting
+    :signature => :signing
+    else => :receiving
+  }
+}
+
+pub fn title(question: Question) -> Text {
+  match question {
+    :date => "When did you move the fish?"
+    :source => "Which pen did they come from?"
+    :is_whole(pen) => "Did the whole of Pen {pen} move?"
+    :is_graded(_) => "Were the fish graded by size?"
+    :groups(_) => "Into how many groups?"
+    :destination(lot) => "Where did the {lot.grade.fish} go?"
+    :is_stocked(pen) => "Was Pen {pen} already stocked?"
+    :resident_count(pen) => "How many fish were already in Pen {pen}?"
+    :resident_weight(pen) => "What did the fish already in Pen {pen} weigh?"
+    :are_residents_held(pen) => "Was Pen {pen} under a harvest hold?"
+    :resident_hold(pen) => "When does Pen {pen}’s own hold end?"
+    :pen_difference(pen, surplus) => "Why was Pen {pen} {short_or_over(surplus)}?"
+    :count(lot) => "How many {lot.grade.fish} did you move?"
+    :weight(lot) => "What did the {lot.grade.fish} you moved weigh?"
+    :hold(delivery, _) if delivery.residents.is_empty() =>
+      "Their harvest hold goes with them to Pen {delivery.pen}."
+    :hold(delivery, _) => "Mixing these fish holds back all of Pen {delivery.pen}."
+    :dead(_) => "How many fish died?"
+    :remaining_count(pen) => "How many fish are left in Pen {pen}?"
+    :remaining_weight(pen, _) => "What do the fish left in Pen {pen} weigh?"
+    :source_difference(tally) => "Why is the count {short_or_over(tally.difference())}?"
+    :signature => "Who is making this record?"
+  }
+}
+
+pub fn hint(question: Question) -> Text? {
+  match question {
+    :is_whole(_) => "If any stayed behind, or were graded and put back, answer no."
+    :groups(_) => "Sizes that went to the same pen count as one group."
+    :is_stocked(_) => "Say what you found there, even if the book says otherwise."
+    :resident_count(_) => "The book has this pen empty, so the record will state the difference."
+    :resident_weight(_) | :weight(_) | :remaining_weight(_, _) => "Give the average for one fish."
+    :resident_hold(_) => "Give the first day on which those fish may be harvested."
+    :count(_) => "Count the ones that arrived alive. The dead come later."
+    :dead(pen) => "Count those from Pen {pen} that you took out dead. If none, enter 0."
+    else => none
+  }
+}
+
+// A reply that's given with one press.
+pub data Option { key label: Text, detail: Text? = none, reply: Reply }
+
+pub fn options(prompt: Prompt, today: Date) -> List<Option> {
+  match prompt.question {
+    :date => recent_days(today)
+    :is_whole(_) | :is_graded(_) | :is_stocked(_) | :are_residents_held(_) => [
+      Option { label: "Yes", reply: :yes },
+      Option { label: "No", reply: :no },
+    ]
+    :groups(_) => [
+      Option { label: "Two", detail: "Smaller and larger", reply: :groups(2) },
+      Option { label: "Three", detail: "Small, medium and large", reply: :groups(3) },
+      Option { label: "Four", detail: "From smallest to largest", reply: :groups(4) },
+    ]
+    :remaining_count(_) if prompt.estimate is some(count) => {
+      detail = "By the book, that leaves {fish(count)}."
+      [Option { label: "We didn’t count them", detail, reply: :estimate }]
+    }
+    :weight(_) | :remaining_weight(_, _) if prompt.estimate is some(grams) => {
+      detail = "By the book, they work out at {kilograms(grams)} kg."
+      [Option { label: "We didn’t weigh them", detail, reply: :estimate }]
+    }
+    else => []
+  }
+}
+
+fn recent_days(today: Date) -> List<Option> {
+  [("Today", 0), ("Yesterday", -1)].filter_map(((label, offset)) => {
+    day = try today.plus_days(offset)
+    Option { label, detail: full_date(day), reply: :date(day) }
+  })
+}
+
+// The pen whose book figures are worth seeing beside the question.
+pub fn subject(question: Question) -> PenNumber? {
+  match question {
+    :is_whole(pen) | :is_graded(pen) | :groups(pen) | :is_stocked(pen) => pen
+    :dead(pen) | :remaining_count(pen) | :remaining_weight(pen, _) => pen
+    :count(lot) | :weight(lot) => lot.source
+    else => none
+  }
+}
+
+pub fn refusal(objection: Objection) -> Text {
+  match objection {
+    :wrong_kind => "That doesn’t answer this question."
+    :in_the_future => "That day hasn’t come yet."
+    :before_the_book(earliest) => "The book can’t take a transfer before {long_date(earliest)}."
+    :has_later_entry(date) => "It has a later record, of {short_date(date)}."
+    :empty_source => "It has no fish to move."
+    :is_the_source => "They came from here."
+    :has_another_group => "Another group went here."
+    :no_fish => "There has to be at least one fish."
+    :hold_is_over => "A hold has to end after the day of the move."
+    :no_name => "Enter your name."
+  }
+}
+
+pub fn short_or_over(surplus: Int) -> Text {
+  if surplus < 0 { "{fish(-surplus)} short" } else { "{fish(surplus)} over" }
+}
