@@ -18,8 +18,9 @@
 html, body { background: #fff; }
 body { color: var(--ink); font-size: 1.25rem; line-height: 1.45; font-variant-numeric: tabular-nums; }
 
+h1, h2, p, dl, dd { margin: 0; }
+
 h1 {
-  max-width: 22ch;
   font-size: clamp(2.125rem, 5.5vw, 3.75rem);
   font-weight: 700;
   line-height: 1.06;

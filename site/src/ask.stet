@@ -42,7 +42,7 @@ pub fn count(answers: Replies, question: Question, estimate: Int? = none) -> Cou
 
   fish: Int = match reply(answers, question, estimate: estimate) {
     :count(counted) => counted
-    :estimate => estimate else fail Objection.wrong_kind
+    :estimate => estimate else fail Objection.no_estimate
     else => fail Objection.wrong_kind
   }
 
@@ -54,7 +54,7 @@ pub fn weight(answers: Replies, question: Question, estimate: Int? = none) -> We
   offered = if estimate is some(grams) and Weight.of(grams) is not none { estimate } else { none }
   match reply(answers, question, estimate: offered) {
     :weight(grams) => grams
-    :estimate => offered else fail Objection.wrong_kind
+    :estimate => offered else fail Objection.no_estimate
     else => fail Objection.wrong_kind
   }
 }

@@ -54,6 +54,7 @@ input {
   font-weight: 700;
 }
 
+input:focus-visible { outline-offset: -1px; }
 input[type="date"] { width: auto; font-size: 1.5rem; }
 .roomy input { width: 100%; max-width: 32rem; font-size: 2rem; }
 

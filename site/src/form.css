@@ -19,6 +19,7 @@ li {
   white-space: nowrap;
 }
 
+li::before { content: none; }
 li.reached { border-color: var(--ink); }
 li[aria-current] { color: var(--ink); font-weight: 700; }
 

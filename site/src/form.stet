@@ -1,7 +1,7 @@
 // The form, with one question to a screen.
 import icons { Icon }
 import router
-import ./controls { Choices, DateReply, PenChoice, TypedReply }
+import ./controls { Choices, DateReply, PenChoice, Problem, TypedReply }
 import ./frame { Frame }
 import ./interview { Interview }
 import ./office
@@ -73,6 +73,10 @@ view Replies(interview: Interview, prompt: Prompt, on.reply: Reply) {
   live given = office.draft.get(prompt.question)
 
   live options = wording.options(prompt, interview.today)
+
+  if @given is some(reply) and interview.objection_to(reply) is some(objection) {
+    <Problem text="The answer you gave doesn’t fit. {wording.refusal(objection)}"/>
+  }
 
   // Today is nearly always the date, so it goes above the field. Elsewhere the field comes first.
   if prompt.question == :date {

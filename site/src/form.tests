@@ -90,3 +90,23 @@ test "the focus goes to the field, or else to the question" {
   tab.press("enter")
   expect tab.is_focused("Average weight") and tab.value("Average weight") == ""
 }
+
+test "she's told when a change leaves an earlier answer impossible" {
+  tab = begin([
+    "Today",
+    "Pen 1",
+    "No",
+    "No",
+    "Pen 4",
+    "No",
+    "400",
+    "5",
+    "0",
+    "We didn’t count them",
+  ])
+  tab.visit("/transfer/7")
+  answer(tab, ["38,400", "5", "0"])
+  expect tab.texts(css(".problem"))
+    == ["The answer you gave doesn’t fit. This figure can’t be worked out from the book."]
+  expect not tab.is_visible("We didn’t count them")
+}

@@ -1,6 +1,6 @@
 section + section { margin-top: 4.5rem; }
 
-.welcome h1 { font-size: clamp(2.75rem, 8vw, 5.5rem); max-width: none; }
+.welcome h1 { font-size: clamp(2.75rem, 8vw, 5.5rem); }
 
 header {
   display: flex;

@@ -73,5 +73,6 @@ pub type Objection =
   | is_the_source
   | has_another_group
   | no_fish
+  | no_estimate
   | hold_is_over
   | no_name

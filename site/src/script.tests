@@ -48,8 +48,8 @@ test "an estimate that makes no sense isn't offered" {
   grading: List<Reply> = [
     :no, :yes, :groups(2), :pen(1), :pen(4), :no, :count(38_000), :weight(5000),
   ]
-  expect from_pen(1, grading + [:count(400), :estimate]) fails Objection.wrong_kind
-  expect from_pen(1, grading + [:count(0), :estimate, :estimate]) fails Objection.wrong_kind
+  expect from_pen(1, grading + [:count(400), :estimate]) fails Objection.no_estimate
+  expect from_pen(1, grading + [:count(0), :estimate, :estimate]) fails Objection.no_estimate
   expect from_pen(1, grading + [:count(0), :estimate, :weight(3000)]).remaining == Stock(400, 3000)
 }
 

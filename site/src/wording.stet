@@ -115,6 +115,7 @@ pub fn refusal(objection: Objection) -> Text {
     :is_the_source => "They came from here."
     :has_another_group => "Another group went here."
     :no_fish => "There has to be at least one fish."
+    :no_estimate => "This figure can’t be worked out from the book."
     :hold_is_over => "A hold has to end after the day of the move."
     :no_name => "Enter your name."
   }
