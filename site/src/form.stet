@@ -3,6 +3,7 @@ import icons { Icon }
 import router
 import ./controls { Choices, DateReply, PenChoice, Problem, TypedReply }
 import ./frame { Frame }
+import ./hold_warning { HoldWarning }
 import ./interview { Interview }
 import ./office
 import ./pen_picture { PenCard }
@@ -128,6 +129,12 @@ view Field(question: Question, interview: Interview, given: Reply?, on.reply: Re
       interview={interview}
       given={given}
       on.reply={on.reply(value)}
+    />
+    :hold(delivery, day) => <HoldWarning
+      delivery={delivery}
+      day={day}
+      was_acknowledged={given == :acknowledged}
+      on.acknowledge={on.reply(:acknowledged)}
     />
     else => {}
   }

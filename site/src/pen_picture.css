@@ -25,12 +25,12 @@ svg { display: block; width: 100%; height: 100%; fill: currentColor; }
   justify-items: center;
   align-content: start;
   width: 100%;
-  font-size: 1.0625rem;
+  font-size: var(--card-font-size, 1.0625rem);
   font-weight: 400;
   line-height: 1.4;
   text-align: center;
 }
 
-.pen-card strong { margin-top: .75rem; font-size: 1.375rem; font-weight: 700; }
+.pen-card strong { margin-top: .75rem; font-size: 1.3em; font-weight: 700; }
 .hold-status { color: var(--quiet); }
 .hold-status.held { color: var(--salmon-text); font-weight: 700; }

@@ -1,0 +1,55 @@
+// Shows what a delivery does to the receiving pen's harvest, and has her acknowledge it.
+import time { Date }
+import ./controls { Problem }
+import ./figures { fish, long_date }
+import ./pen_picture { PenCard }
+import ./stock { Hold, Stock }
+import ./transfer { Delivery }
+
+pub view HoldWarning(delivery: Delivery, day: Date, was_acknowledged: Bool, on.acknowledge) {
+  var is_ticked = was_acknowledged
+  var has_tried = false
+
+  after = delivery.after()
+  hold = after.hold_on(day) else return
+
+  <p class="lead">{explanation(delivery, hold, day)}</p>
+  <div class="mixing">
+    <PenCard title="Moved in" stock={delivery.arrivals} day={day}/>
+    <span class="sign">"+"</span>
+    <PenCard title="Already there" stock={delivery.residents} day={day}/>
+    <span class="sign">"="</span>
+    <PenCard title="Pen {delivery.pen} now" stock={after} day={day}/>
+  </div>
+  <form on.submit={if @is_ticked { on.acknowledge() } else { @has_tried = true }}>
+    <label>
+      <input type="checkbox" checked={edit @is_ticked}/>
+      "I understand that no fish in Pen {delivery.pen} may be harvested before {long_date(hold.until)}."
+    </label>
+    if @has_tried and not @is_ticked { <Problem text="Tick the box to go on."/> }
+    <button class="go">"Continue"</button>
+  </form>
+}
+
+pub fn origin(hold: Hold) -> Text { "the {hold.treatment.label} in Pen {hold.treated_in}" }
+
+fn explanation(delivery: Delivery, hold: Hold, day: Date) -> Text {
+  cause = "The hold follows {origin(hold)}."
+  effect = delay(delivery.residents, "already there", hold, day)
+    else delay(delivery.arrivals, "you moved", hold, day)
+    else "No fish has to wait any longer than it would have."
+  "{cause} {effect}"
+}
+
+// Says how much longer these fish have to wait, if they do.
+fn delay(stock: Stock, which: Str, hold: Hold, day: Date) -> Text? {
+  days = time.days_between(stock.hold_on(day)?.until else day, hold.until)
+  if stock.is_empty() or days <= 0 { return none }
+
+  (subject, wait) = ("The {fish(stock.count)} {which}", days.with_noun("day", "days"))
+  if stock.is_held_on(day) {
+    "{subject} must now wait {wait} longer."
+  } else {
+    "{subject} could have been harvested at once, and must now wait {wait}."
+  }
+}

@@ -1,0 +1,68 @@
+import test_tabs { BrowserTab, css }
+import ./manager { answer, begin, heading }
+
+with test_tabs
+
+fn move_10_000(from: Str, to: Str, is_stocked: Str) -> BrowserTab {
+  begin(["Today", from, "No", "No", to, is_stocked, "10,000", "3"])
+}
+
+test "held fish hold back a pen that was free" {
+  tab = move_10_000("Pen 3", "Pen 5", "Yes")
+  expect heading(tab) == "Mixing these fish holds back all of Pen 5."
+  expect tab.has_text(css(".lead"), "The hold follows the in-feed lice treatment in Pen 3.")
+  expect tab.has_text(css(".lead"), "The 24,600 fish already there could have been harvested")
+  expect tab.has_text(css(".lead"), "must now wait 34 days.")
+  expect tab.texts(css(".pen-card")) == [
+    "Moved in 10,000 at 3.00 kg Held until 4 Apr 2027",
+    "Already there 24,600 at 3.90 kg No hold",
+    "Pen 5 now 34,600 at 3.64 kg Held until 4 Apr 2027",
+  ]
+}
+
+test "she can't go on until she has acknowledged it" {
+  tab = move_10_000("Pen 3", "Pen 5", "Yes")
+  tab.click("Continue")
+  expect tab.is_visible("Tick the box to go on.")
+  tab.click("I understand that no fish in Pen 5 may be harvested before 4 April 2027.")
+  tab.click("Continue")
+  expect heading(tab) == "How many fish died?"
+}
+
+test "the later of two holds wins, whichever pen had it" {
+  (to, effect, until) = each(
+    ("Pen 7", "The 18,900 fish already there must now wait 25 days longer.", "before 4 April"),
+    ("Pen 6", "The 10,000 fish you moved must now wait 24 days longer.", "before 28 April"),
+  )
+
+  tab = move_10_000("Pen 3", to, "Yes")
+  expect tab.has_text(css(".lead"), effect) and tab.has_text(css("label"), until)
+}
+
+test "free fish that join a held pen are held too" {
+  tab = move_10_000("Pen 1", "Pen 7", "Yes")
+  expect tab.has_text(css(".lead"), "The 10,000 fish you moved could have been harvested at once")
+  expect tab.has_text(css(".lead"), "must now wait 9 days.")
+}
+
+test "a hold goes along to an empty pen" {
+  tab = move_10_000("Pen 3", "Pen 4", "No")
+  expect heading(tab) == "Their harvest hold goes with them to Pen 4."
+  expect tab.has_text(css(".lead"), "No fish has to wait any longer")
+}
+
+test "a hold counts if it was running on the day of the move" {
+  (date, is_warned) = each(("2027-02-23", true), ("2027-02-24", false))
+  tab = begin([date, "Pen 2", "No", "No", "Pen 5", "Yes", "10,000", "3"])
+  expect heading(tab).contains("holds back") == is_warned
+}
+
+test "a tick for one pen doesn't carry over to another" {
+  tab = move_10_000("Pen 3", "Pen 5", "Yes")
+  answer(tab, ["I understand"])
+  tab.click("Back")
+  expect tab.is_checked(css("main input"))
+  tab.visit("/transfer/5")
+  answer(tab, ["Pen 1", "Yes", "10,000", "3"])
+  expect not tab.is_checked(css("main input"))
+}
