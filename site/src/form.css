@@ -26,6 +26,7 @@ li[aria-current] { color: var(--ink); font-weight: 700; }
 .ask { display: flex; align-items: start; gap: 4rem; }
 .question { flex: 1; min-width: 0; }
 aside { --pen-size: 14rem; flex: 0 0 15rem; }
+aside.sum { flex-basis: 19rem; }
 
 .replies { display: grid; grid-template-columns: 100%; gap: 1rem; margin-top: 2.25rem; }
 
@@ -34,6 +35,6 @@ aside { --pen-size: 14rem; flex: 0 0 15rem; }
 
 @media (max-width: 52rem) {
   .ask { flex-direction: column; align-items: stretch; gap: 3rem; }
-  aside { --pen-size: 8rem; flex: none; }
+  aside, aside.sum { --pen-size: 8rem; flex: none; }
   li:not([aria-current]) { width: 1.25rem; font-size: 0; }
 }

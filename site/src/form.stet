@@ -1,6 +1,7 @@
 // The form, with one question to a screen.
 import icons { Icon }
 import router
+import ./account { Account }
 import ./controls { Choices, DateReply, PenChoice, Problem, TypedReply }
 import ./frame { Frame }
 import ./hold_warning { HoldWarning }
@@ -66,6 +67,8 @@ view Ask(interview: Interview, prompt: Prompt, on.reply: Reply) {
           day={interview.moved_on()}
         />
       </aside>
+    } else if prompt.question is :source_difference(tally) {
+      <aside class="sum"><Account tally={tally}/></aside>
     }
   </div>
 }

@@ -14,8 +14,10 @@ pub data Lot is Json { source: PenNumber, grade: Grade }
 // What became of the fish that the book had in the source pen.
 pub data Tally is Json { pen: PenNumber, booked: Int, moved: Int, remaining: Int, dead: Int }
 
+pub fn Tally.found(self) -> Int { @moved + @remaining + @dead }
+
 // How many more fish were found than the book had.
-pub fn Tally.difference(self) -> Int { @moved + @remaining + @dead - @booked }
+pub fn Tally.difference(self) -> Int { @found() - @booked }
 
 // A question holds whatever it's about. So once an earlier answer changes that, it's a different
 // question, and the old reply doesn't answer it.

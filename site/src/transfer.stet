@@ -20,7 +20,7 @@ pub table Grade | groups: Int | fish: Str {
 
 pub table Reason | label: Str {
   counter_error  | "Counter error on the day"
-  book_error     | "The book's figure was wrong"
+  book_error     | "The book’s figure was wrong"
   unrecorded     | "An unrecorded move or harvest"
   escape         | "A suspected escape"
   unknown        | "Not known"

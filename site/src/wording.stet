@@ -3,6 +3,10 @@ import time { Date }
 import ./figures { fish, full_date, kilograms, long_date, short_date }
 import ./questions { Objection, Prompt, Question, Reply }
 import ./stock { PenNumber }
+import ./transfer { Reason }
+
+// Fish counters are usually right to within this.
+const usual_error_percent = 2
 
 pub table Stage | label: Str {
   move          | "The move"
@@ -33,7 +37,7 @@ pub fn title(question: Question) -> Text {
     :resident_weight(pen) => "What did the fish already in Pen {pen} weigh?"
     :are_residents_held(pen) => "Was Pen {pen} under a harvest hold?"
     :resident_hold(pen) => "When does Pen {pen}’s own hold end?"
-    :pen_difference(pen, surplus) => "Why was Pen {pen} {short_or_over(surplus)}?"
+    :pen_difference(pen, surplus) => "Why was the count in Pen {pen} out by {fish(surplus.abs())}?"
     :count(lot) => "How many {lot.grade.fish} did you move?"
     :weight(lot) => "What did the {lot.grade.fish} you moved weigh?"
     :hold(delivery, _) if delivery.residents.is_empty() =>
@@ -57,6 +61,11 @@ pub fn hint(question: Question) -> Text? {
     :resident_hold(_) => "Give the first day on which those fish may be harvested."
     :count(_) => "Count the ones that arrived alive. The dead come later."
     :dead(pen) => "Count those from Pen {pen} that you took out dead. If none, enter 0."
+    :pen_difference(_, surplus) if surplus < 0 => "You found it empty, so the book’s fish, and any hold on them, will be written off. If they were there, go back."
+    :source_difference(tally)
+      if tally.difference().abs() * 100 > tally.booked * usual_error_percent => "That’s more than {usual_error_percent}% of the pen, so check your figures before you answer."
+    :pen_difference(_, _) | :source_difference(_) =>
+      "The record will state the difference, with your reason."
     else => none
   }
 }
@@ -84,6 +93,8 @@ pub fn options(prompt: Prompt, today: Date) -> List<Option> {
       detail = "By the book, they work out at {kilograms(grams)} kg."
       [Option { label: "We didn’t weigh them", detail, reply: :estimate }]
     }
+    :pen_difference(_, _) | :source_difference(_) =>
+      Reason.all.map(reason => Option { label: reason.label, reply: :reason(reason) })
     else => []
   }
 }
@@ -98,7 +109,8 @@ fn recent_days(today: Date) -> List<Option> {
 // The pen whose book figures are worth seeing beside the question.
 pub fn subject(question: Question) -> PenNumber? {
   match question {
-    :is_whole(pen) | :is_graded(pen) | :groups(pen) | :is_stocked(pen) => pen
+    :is_whole(pen) | :is_graded(pen) | :groups(pen) | :is_stocked(pen) | :pen_difference(pen, _) =>
+      pen
     :dead(pen) | :remaining_count(pen) | :remaining_weight(pen, _) => pen
     :count(lot) | :weight(lot) => lot.source
     else => none
