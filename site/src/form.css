@@ -33,6 +33,9 @@ aside.sum { flex-basis: 19rem; }
 /* A field and a button are two ways to answer, so they stand apart. */
 .replies > :global(form:not(:first-child)), .replies > :global(form + button) { margin-top: 1.5rem; }
 
+details { margin-top: 4rem; padding: 0; border: 0; }
+summary { width: fit-content; gap: .75rem; font-size: inherit; font-weight: 400; }
+
 @media (max-width: 52rem) {
   .ask { flex-direction: column; align-items: stretch; gap: 3rem; }
   aside, aside.sum { --pen-size: 8rem; flex: none; }

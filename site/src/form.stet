@@ -2,6 +2,7 @@
 import icons { Icon }
 import router
 import ./account { Account }
+import ./answers { Answers }
 import ./controls { Choices, DateReply, PenChoice, Problem, TypedReply }
 import ./frame { Frame }
 import ./hold_warning { HoldWarning }
@@ -12,15 +13,18 @@ import ./questions { Prompt, Question, Reply }
 import ./wording { Stage }
 
 // Each question has an address, so the browser's Back and Forward work. A number that's past her
-// answers gets the first open question.
-pub view Form(number: Size) at "/transfer/{number}" in Frame {
+// answers gets the first open question. With `resume`, she has come to change one answer, and
+// isn't taken through the others again.
+pub view Form(number: Size, resume: Bool = false) at "/transfer/{number}" in Frame {
   live interview = office.interview_after(number - 1)
   live answered = @interview.steps.size
 
   fn answer(prompt: Prompt, reply: Reply) {
     next = @answered + 2
     office.answer(prompt.question, reply)
-    router.push("/transfer/{next}")
+    router.push(
+      if resume { "/transfer/{office.first_open}?resume=true" } else { "/transfer/{next}" }
+    )
   }
 
   if @interview.next is :asking(prompt) {
@@ -31,6 +35,9 @@ pub view Form(number: Size) at "/transfer/{number}" in Frame {
       prompt={prompt}
       on.reply={answer(prompt, value)}
     />
+    if not office.steps.is_empty() {
+      <details><summary>"Your answers so far"</summary><Answers steps={office.steps}/></details>
+    }
   }
 }
 

@@ -14,9 +14,10 @@ live saved = storage.slot("stock-book", @new_book)
 
 pub live farm = @saved.value.farm
 pub live draft = @saved.value.draft
+pub live steps = @saved.value.interview(@today).steps
 
 // The number of the first question that's still open.
-pub live first_open = @saved.value.interview(@today).steps.size + 1
+pub live first_open = @steps.size + 1
 
 pub fn interview_after(steps: Int) -> Interview {
   Interview(@farm, @today).follow(@draft, limit: steps)

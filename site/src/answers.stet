@@ -1,0 +1,39 @@
+// The answers that apply, each with a link to change it.
+import ./figures { fish, kilograms, long_date }
+import ./interview { Step }
+import ./wording
+
+pub view Answers(steps: List<Step>) {
+  <dl class="answers">
+    for index, step in steps key index {
+      title = wording.title(step.prompt.question)
+      <div>
+        <dt>{title}</dt>
+        <dd class="reply">{reply_text(step)}</dd>
+        <dd>
+          <a href="/transfer/{index + 1}?resume=true" aria-label="Change: {title}">"Change"</a>
+        </dd>
+      </div>
+    }
+  </dl>
+}
+
+fn reply_text(step: Step) -> Text {
+  match step.reply {
+    :yes => "Yes"
+    :no => "No"
+    :date(day) => long_date(day)
+    :pen(number) => "Pen {number}"
+    :groups(number) => "{number} groups"
+    :count(count) => fish(count)
+    :weight(grams) => "{kilograms(grams)} kg"
+    :estimate => {
+      figure = step.prompt.estimate else panic("an estimate is only taken if one was offered")
+      is_count = step.prompt.question is :remaining_count(_)
+      if is_count { "{fish(figure)}, by the book" } else { "{kilograms(figure)} kg, by the book" }
+    }
+    :acknowledged => "Acknowledged"
+    :reason(reason) => reason.label
+    :name(name) => name
+  }
+}

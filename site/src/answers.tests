@@ -1,0 +1,27 @@
+import test_tabs { css }
+import ./manager { answer, begin, heading }
+
+with test_tabs
+
+test "after a change, she's only asked what's new, and what no longer applies is gone" {
+  tab = begin(["Today", "Pen 1", "No", "Yes", "Two", "Pen 4", "No", "100", "3", "Pen 1", "7"])
+  answer(tab, ["We didn’t count them", "5"])
+  tab.click("Your answers so far")
+  tab.click("Change: Were the fish graded by size?")
+  answer(tab, ["No", "Pen 4", "400", "We didn’t weigh them"])
+
+  expect heading(tab) == "What do the fish left in Pen 1 weigh?"
+  tab.click("Your answers so far")
+  expect tab.texts(css(".reply")) == [
+    "1 March 2027",
+    "Pen 1",
+    "No",
+    "No",
+    "Pen 4",
+    "No",
+    "400 fish",
+    "4.85 kg, by the book",
+    "7 fish",
+    "37,993 fish, by the book",
+  ]
+}
