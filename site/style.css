@@ -60,5 +60,30 @@ a, button.link { color: var(--ink); font-size: inherit; font-weight: 400; text-d
 
 .pen-grid { display: grid; grid-template-columns: repeat(4, 1fr); gap: 2.5rem 1rem; }
 
-@media (max-width: 44rem) { .pen-grid { grid-template-columns: repeat(2, 1fr); } }
-@media print { .screen-only { display: none !important; } }
+.ruled { border: 0; border-radius: 0; background: none; font-size: inherit; --row-background: #fff; }
+.ruled table { width: 100%; font-size: inherit; }
+
+.ruled :is(th, td) {
+  height: auto;
+  padding: .5em 0 .5em .5em;
+  border-bottom: 1px solid var(--rule);
+  background: #fff;
+  color: var(--ink);
+  font-size: inherit;
+  overflow-wrap: normal;
+}
+
+.ruled :is(th, td):first-child { padding-left: 0; }
+.ruled th { border-bottom: 2px solid var(--ink); font-weight: 700; white-space: normal; }
+
+@media screen and (max-width: 44rem) {
+  .pen-grid { grid-template-columns: repeat(2, 1fr); }
+  .ruled { font-size: 1rem; }
+}
+
+@page { margin: 15mm; }
+
+@media print {
+  body { font-size: 10.5pt; }
+  .screen-only { display: none !important; }
+}

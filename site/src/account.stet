@@ -1,5 +1,5 @@
 // The sum that accounts for every fish from the source pen.
-import ./questions { Tally }
+import ./transfer { Tally }
 import ./wording { short_or_over }
 
 pub view Account(tally: Tally) {

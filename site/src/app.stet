@@ -2,6 +2,7 @@ import calls { CallError }
 import ./form
 import ./frame { Frame }
 import ./home
+import ./record
 
 view NotFound(error: CallError) at else in Frame {
   <title>"Not found"</title>

@@ -29,5 +29,11 @@ pub fn hold_status(stock: Stock, day: Date) -> Text {
   "Held until {short_date(hold.until)}"
 }
 
+pub fn earliest_harvest(stock: Stock, day: Date) -> Text {
+  if stock.is_empty() { return "–" }
+  hold = stock.hold_on(day) else return "Any time"
+  short_date(hold.until)
+}
+
 expect [3204, 3205, 80, 9995].map(kilograms) == ["3.20", "3.21", "0.08", "10.00"]
 expect tonnes(1_234_550_000) == "1,234.6" and tonnes(49_999) == "0.0"

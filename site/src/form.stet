@@ -7,6 +7,7 @@ import ./controls { Choices, DateReply, PenChoice, Problem, TypedReply }
 import ./frame { Frame }
 import ./hold_warning { HoldWarning }
 import ./interview { Interview }
+import ./last_check { LastCheck }
 import ./office
 import ./pen_picture { PenCard }
 import ./questions { Prompt, Question, Reply }
@@ -27,16 +28,22 @@ pub view Form(number: Size, resume: Bool = false) at "/transfer/{number}" in Fra
     )
   }
 
-  if @interview.next is :asking(prompt) {
-    <Progress answered={@answered} stage={wording.stage(prompt.question)}/>
-    <Ask
-      key={prompt.question}
-      interview={@interview}
-      prompt={prompt}
-      on.reply={answer(prompt, value)}
-    />
-    if not office.steps.is_empty() {
-      <details><summary>"Your answers so far"</summary><Answers steps={office.steps}/></details>
+  match @interview.next {
+    :asking(prompt) => {
+      <Progress answered={@answered} stage={wording.stage(prompt.question)}/>
+      <Ask
+        key={prompt.question}
+        interview={@interview}
+        prompt={prompt}
+        on.reply={answer(prompt, value)}
+      />
+      if not office.steps.is_empty() {
+        <details><summary>"Your answers so far"</summary><Answers steps={office.steps}/></details>
+      }
+    }
+    :finished(transfer) => {
+      <Progress answered={@answered} stage={:signing}/>
+      <LastCheck transfer={transfer}/>
     }
   }
 }

@@ -5,6 +5,7 @@ import ./figures { fish, long_date }
 import ./pen_picture { PenCard }
 import ./stock { Hold, Stock }
 import ./transfer { Delivery }
+import ./wording { origin }
 
 pub view HoldWarning(delivery: Delivery, day: Date, was_acknowledged: Bool, on.acknowledge) {
   var is_ticked = was_acknowledged
@@ -30,8 +31,6 @@ pub view HoldWarning(delivery: Delivery, day: Date, was_acknowledged: Bool, on.a
     <button class="go">"Continue"</button>
   </form>
 }
-
-pub fn origin(hold: Hold) -> Text { "the {hold.treatment.label} in Pen {hold.treated_in}" }
 
 fn explanation(delivery: Delivery, hold: Hold, day: Date) -> Text {
   cause = "The hold follows {origin(hold)}."

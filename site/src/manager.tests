@@ -25,3 +25,14 @@ pub fn begin(replies: [Str]) -> BrowserTab {
 }
 
 pub fn heading(tab: BrowserTab) -> Text { tab.texts(css("h1")).join(" | ") }
+
+// Pen 3 is graded into three. The small fish join Pen 6, which has a longer hold, the medium are
+// put back, and the large join Pen 5, which has none.
+pub fn grade_pen_3() -> BrowserTab {
+  tab = begin(["Yesterday", "Pen 3", "No", "Yes", "Three"])
+  answer(tab, ["Pen 6", "Yes", "12,000", "2.3", "I understand"])
+  answer(tab, ["Pen 3"])
+  answer(tab, ["Pen 5", "Yes", "15,400", "4.1", "I understand"])
+  answer(tab, ["85", "24,300", "We didn’t weigh them", "Counter error on the day", "Morag Lennox"])
+  tab
+}

@@ -14,6 +14,7 @@ live saved = storage.slot("stock-book", @new_book)
 
 pub live farm = @saved.value.farm
 pub live draft = @saved.value.draft
+pub live records = @saved.value.records
 pub live steps = @saved.value.interview(@today).steps
 
 // The number of the first question that's still open.
@@ -25,6 +26,12 @@ pub fn interview_after(steps: Int) -> Interview {
 
 pub fn answer(question: Question, reply: Reply) {
   @saved.change(book => book.answer(question, reply))
+}
+
+// Returns the new record's number.
+pub fn file() -> Int? {
+  day = @today
+  @saved.change(book => book.file(day))
 }
 
 // The page may be left open overnight.

@@ -3,7 +3,7 @@
   width: 100%;
   max-width: var(--pen-size, 9rem);
   aspect-ratio: 1;
-  border: 7px double currentColor;
+  border: var(--pen-collar, 7px) double currentColor;
   border-radius: 50%;
   color: var(--ink);
   overflow: hidden;

@@ -2,7 +2,7 @@
 import json { Json }
 import time { Date }
 import ./stock { PenNumber, Weight }
-import ./transfer { Delivery, Grade, Reason }
+import ./transfer { Delivery, Grade, Reason, Tally }
 
 // A sea pen holds some 200,000 salmon at most, so a seventh digit is a slip of the finger.
 pub type Counted = Int where 0 <= it <= 999_999
@@ -10,14 +10,6 @@ pub type Groups = Int where 2 <= it <= 4
 
 // The fish of one grade from one pen.
 pub data Lot is Json { source: PenNumber, grade: Grade }
-
-// What became of the fish that the book had in the source pen.
-pub data Tally is Json { pen: PenNumber, booked: Int, moved: Int, remaining: Int, dead: Int }
-
-pub fn Tally.found(self) -> Int { @moved + @remaining + @dead }
-
-// How many more fish were found than the book had.
-pub fn Tally.difference(self) -> Int { @found() - @booked }
 
 // A question holds whatever it's about. So once an earlier answer changes that, it's a different
 // question, and the old reply doesn't answer it.

@@ -3,9 +3,9 @@
 import time { Date }
 import ./ask
 import ./farm { Farm, is_sound }
-import ./questions { Lot, Objection, Question, Replies, Tally }
+import ./questions { Lot, Objection, Question, Replies }
 import ./stock { Hold, PenNumber, Stock, no_fish }
-import ./transfer { Delivery, Grade, Transfer, count_moved, stated }
+import ./transfer { Delivery, Grade, Tally, Transfer, count_moved, stated }
 
 // What the opening questions settle. Ungraded fish are one group.
 data Move { date: Date, source: PenNumber, is_whole: Bool, groups: Int }

@@ -57,6 +57,14 @@ pub data Transfer is Json {
 
 pub data Change { key pen: PenNumber, before: Stock, after: Stock }
 
+// What became of the fish that the book had in the source pen.
+pub data Tally is Json { pen: PenNumber, booked: Int, moved: Int, remaining: Int, dead: Int }
+
+pub fn Tally.found(self) -> Int { @moved + @remaining + @dead }
+
+// How many more fish were found than the book had.
+pub fn Tally.difference(self) -> Int { @found() - @booked }
+
 pub fn stated(difference: Difference?) -> Int { difference?.fish else 0 }
 
 pub fn count_moved(deliveries: [Delivery]) -> Int {
@@ -71,6 +79,16 @@ pub fn Delivery.after(self) -> Stock { mix(@residents, @arrivals) }
 pub fn Transfer.changes(self) -> List<Change> {
   [Change { pen: @source, before: @booked, after: @remaining }]
     + @deliveries.map(it => Change { pen: it.pen, before: it.booked, after: it.after() })
+}
+
+pub fn Transfer.tally(self) -> Tally {
+  // The sum that the record prints leaves just the difference that it states.
+  claim if is_balanced(self) {
+    result.moved + result.remaining + result.dead == result.booked + stated(@difference)
+  }
+
+  moved = count_moved(@deliveries)
+  Tally { pen: @source, booked: @booked.count, moved, remaining: @remaining.count, dead: @dead }
 }
 
 // The claims' own sum, which can't overflow.

@@ -2,7 +2,7 @@
 import time { Date }
 import ./figures { fish, full_date, kilograms, long_date, short_date }
 import ./questions { Objection, Prompt, Question, Reply }
-import ./stock { PenNumber }
+import ./stock { Hold, PenNumber }
 import ./transfer { Reason }
 
 // Fish counters are usually right to within this.
@@ -136,3 +136,5 @@ pub fn refusal(objection: Objection) -> Text {
 pub fn short_or_over(surplus: Int) -> Text {
   if surplus < 0 { "{fish(-surplus)} short" } else { "{fish(surplus)} over" }
 }
+
+pub fn origin(hold: Hold) -> Text { "the {hold.treatment.label} in Pen {hold.treated_in}" }

@@ -1,0 +1,23 @@
+// The form's last screen. Nothing in the pens changes until she files the record here.
+import router
+import ./answers { Answers }
+import ./office
+import ./sheet { Sheet }
+import ./transfer { Transfer }
+
+pub view LastCheck(transfer: Transfer) {
+  <title>"Is this what happened?"</title>
+  <h1 tabindex="-1" autofocus>"Is this what happened?"</h1>
+  <Sheet transfer={transfer}/>
+  <p class="actions">
+    <button class="go" on.click={file()}>"Yes, file the record"</button>
+    <a href="#answers">"No, change an answer"</a>
+  </p>
+  <h2 id="answers">"Your answers"</h2>
+  <Answers steps={office.steps}/>
+}
+
+fn file() {
+  number = office.file() else return
+  router.replace("/records/{number}")
+}

@@ -1,0 +1,88 @@
+import test_tabs { css, open_tab }
+import ./manager { answer, begin, grade_pen_3, heading }
+
+with test_tabs
+
+test "the record of a grading has every figure right" {
+  tab = grade_pen_3()
+  if each(false, true) {
+    tab.click("Yes, file the record")
+    tab.reload()
+    expect heading(tab) == "Transfer record 1"
+  }
+
+  expect tab.texts(css(".movements > *")) == [
+    "Part of Pen 3 moved on 28 February 2027, graded into 3 groups",
+    "12,000 small fish at 2.30 kg went to Pen 6.",
+    "15,400 large fish at 4.10 kg went to Pen 5.",
+  ]
+
+  // Pen 3 has (166,400 - 27,600 - 63,140) kg for the 24,600 fish that didn't move. Pen 6 has
+  // (74,725 + 27,600) kg, and Pen 5 has (95,940 + 63,140) kg.
+  expect tab.texts(css("tbody tr")) == [
+    "Pen 3 before 52,000 3.20 kg 4 Apr 2027",
+    "Pen 3 after 24,300 3.08 kg 4 Apr 2027",
+    "Pen 6 before 30,500 2.45 kg 28 Apr 2027",
+    "Pen 6 after 42,500 2.41 kg 28 Apr 2027",
+    "Pen 5 before 24,600 3.90 kg Any time",
+    "Pen 5 after 40,000 3.98 kg 4 Apr 2027",
+  ]
+  expect tab.count(css("tbody .held path")) == 52 + 25 + 31 + 43 + 40
+  expect tab.texts(css(".account dd"))
+    == ["27,400", "24,300", "85", "51,785", "52,000", "215 fish short"]
+  expect tab.texts(css(".differences p"))
+    == ["Pen 3: 215 fish short. Reason: Counter error on the day."]
+
+  signed = "Acknowledged by Morag Lennox."
+  expect tab.texts(css(".holds p")) == [
+    "Pen 3 is held until 4 April 2027, after the in-feed lice treatment in Pen 3.",
+    "Pen 6 is held until 28 April 2027, after the antibiotic course in Pen 6. {signed}",
+    "Pen 5 is held until 4 April 2027, after the in-feed lice treatment in Pen 3. {signed}",
+  ]
+}
+
+test "nothing of the grading reaches the record once she has changed her mind" {
+  tab = grade_pen_3()
+  tab.click("Change: Were the fish graded by size?")
+  answer(tab, ["No", "Pen 8", "No", "51,915", "We didn’t weigh them", "I understand"])
+  tab.click("Your answers so far")
+  tab.click("Change: Did the whole of Pen 3 move?")
+  answer(tab, ["Yes"])
+  tab.click("Yes, file the record")
+
+  expect tab.is_visible("All of Pen 3 moved on 28 February 2027, ungraded")
+  expect tab.texts(css("tbody tr")) == [
+    "Pen 3 before 52,000 3.20 kg 4 Apr 2027",
+    "Pen 3 after 0 – –",
+    "Pen 8 before 0 – –",
+    "Pen 8 after 51,915 3.20 kg 4 Apr 2027",
+  ]
+  expect tab.texts(css(".differences p")) == ["None."]
+}
+
+test "a receiving pen's difference is stated too" {
+  tab = begin(["Today", "Pen 1", "Yes", "No", "Pen 6", "No", "An unrecorded move or harvest"])
+  answer(tab, ["38,400", "We didn’t weigh them", "0", "Morag"])
+  expect tab.texts(css("tbody tr"))[2..]
+    == ["Pen 6 before 30,500 2.45 kg 28 Apr 2027", "Pen 6 after 38,400 4.85 kg Any time"]
+  expect tab.texts(css(".holds p")) == ["None."]
+  expect tab.texts(css(".differences p"))
+    == ["Pen 6: 30,500 fish short. Reason: An unrecorded move or harvest."]
+}
+
+test "the pens change when she files the record, and it can't be filed again from another tab" {
+  tab = grade_pen_3()
+  (pens, twin) = (open_tab("/"), open_tab(tab.address()))
+  expect pens.has_text(css(".site-total"), "205,650 fish")
+  expect twin.is_visible("Yes, file the record")
+
+  tab.click("Yes, file the record")
+  expect pens.has_text(css(".site-total"), "205,350 fish")
+  expect pens.texts(css(".pen-card"))[4] == "Pen 5 40,000 at 3.98 kg Held until 4 Apr 2027"
+  expect heading(twin) == "When did you move the fish?"
+}
+
+test "a record that doesn't exist says so" {
+  number = each(0, 1)
+  expect heading(open_tab("/records/{number}")) == "There’s no record {number} in this browser."
+}

@@ -1,0 +1,74 @@
+// What a record says. She sees the same figures before she files it and on the printed sheet.
+import ./account { Account }
+import ./figures { average_weight, long_date }
+import ./pen_table { PenTable }
+import ./transfer { Difference, Transfer }
+import ./wording { origin, short_or_over }
+
+pub view Sheet(transfer: Transfer) {
+  <div class="sheet">
+    <Movements transfer={transfer}/>
+    <PenTable transfer={transfer}/>
+    <div class="pair">
+      <section>
+        <h2>"Every fish from Pen {transfer.source}"</h2>
+        <Account tally={transfer.tally()}/>
+      </section>
+      <div class="sheet">
+        <Holds transfer={transfer}/>
+        <Differences transfer={transfer}/>
+      </div>
+    </div>
+  </div>
+}
+
+view Movements(transfer: Transfer) {
+  part = if transfer.remaining.is_empty() { "All" } else { "Part" }
+  grading = if transfer.groups == 1 { "ungraded" } else { "graded into {transfer.groups} groups" }
+
+  <section class="movements">
+    <h2>"{part} of Pen {transfer.source} moved on {long_date(transfer.date)}, {grading}"</h2>
+    for delivery in transfer.deliveries key delivery.pen {
+      <p>
+        "{delivery.arrivals.count.with_commas()} {delivery.grade.fish} "
+        "at {average_weight(delivery.arrivals)} went to Pen {delivery.pen}."
+      </p>
+    }
+  </section>
+}
+
+view Holds(transfer: Transfer) {
+  <section class="holds">
+    <h2>"Harvest holds"</h2>
+    for change in transfer.changes() {
+      hold = change.after.hold_on(transfer.date) else continue
+      <p>
+        <strong>"Pen {change.pen} is held until {long_date(hold.until)},"</strong>
+        " after {origin(hold)}."
+        if change.pen != transfer.source { " Acknowledged by {transfer.signed_by}." }
+      </p>
+    }
+    if not transfer.changes().any(change => change.after.is_held_on(transfer.date)) {
+      <p>"None."</p>
+    }
+  </section>
+}
+
+view Differences(transfer: Transfer) {
+  <section class="differences">
+    <h2>"Counting differences"</h2>
+    <Stated pen={transfer.source} difference={transfer.difference}/>
+    for delivery in transfer.deliveries key delivery.pen {
+      <Stated pen={delivery.pen} difference={delivery.difference}/>
+    }
+    if transfer.difference is none and transfer.deliveries.all(it => it.difference is none) {
+      <p>"None."</p>
+    }
+  </section>
+}
+
+view Stated(pen: Int, difference: Difference?) {
+  stated = difference else return
+
+  <p>"Pen {pen}: {short_or_over(stated.fish)}. Reason: {stated.reason.label}."</p>
+}
