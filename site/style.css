@@ -60,7 +60,8 @@ a, button.link { color: var(--ink); font-size: inherit; font-weight: 400; text-d
 
 .pen-grid { display: grid; grid-template-columns: repeat(4, 1fr); gap: 2.5rem 1rem; }
 
-.ruled { border: 0; border-radius: 0; background: none; font-size: inherit; --row-background: #fff; }
+.ruled { border: 0; border-radius: 0; background: none; font-size: inherit; }
+.ruled tr { --row-background: #fff; background: none; box-shadow: none; }
 .ruled table { width: 100%; font-size: inherit; }
 
 .ruled :is(th, td) {
@@ -71,6 +72,7 @@ a, button.link { color: var(--ink); font-size: inherit; font-weight: 400; text-d
   color: var(--ink);
   font-size: inherit;
   overflow-wrap: normal;
+  box-shadow: none;
 }
 
 .ruled :is(th, td):first-child { padding-left: 0; }
@@ -78,12 +80,12 @@ a, button.link { color: var(--ink); font-size: inherit; font-weight: 400; text-d
 
 @media screen and (max-width: 44rem) {
   .pen-grid { grid-template-columns: repeat(2, 1fr); }
-  .ruled { font-size: 1rem; }
+  .ruled { font-size: .9375rem; }
 }
 
 @page { margin: 15mm; }
 
 @media print {
-  body { font-size: 10.5pt; }
+  body { font-size: 10pt; line-height: 1.35; }
   .screen-only { display: none !important; }
 }

@@ -39,5 +39,7 @@ summary { width: fit-content; gap: .75rem; font-size: inherit; font-weight: 400;
 @media (max-width: 52rem) {
   .ask { flex-direction: column; align-items: stretch; gap: 3rem; }
   aside, aside.sum { --pen-size: 8rem; flex: none; }
-  li:not([aria-current]) { width: 1.25rem; font-size: 0; }
+  nav { gap: .75rem; }
+  li { width: auto; }
+  li:not([aria-current]) { width: 1rem; font-size: 0; }
 }

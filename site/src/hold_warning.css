@@ -17,7 +17,12 @@ label { display: flex; align-items: center; gap: 1rem; font-size: 1.375rem; font
 
 input { flex: none; width: 2.5rem; height: 2.5rem; margin: 0; appearance: auto; accent-color: var(--ink); }
 
+input:not(:checked, :focus-visible) { outline: 2px solid var(--ink); outline-offset: -2px; }
+
+/* On a phone the sum runs down the page, with each pen's figures beside it. */
 @media (max-width: 44rem) {
-  .mixing { --card-font-size: .875rem; }
-  .sign { margin-top: 2rem; font-size: 1.5rem; }
+  .mixing { grid-template-columns: 100%; gap: 0; }
+  .sign { width: 6rem; margin: 0; font-size: 1.5rem; text-align: center; }
+  .mixing :global(.pen-card) { grid-template-columns: 6rem 1fr; column-gap: 1.25rem; justify-items: start; }
+  .mixing :global(.pen-picture) { grid-row: span 4; }
 }

@@ -34,7 +34,7 @@ pub view HoldWarning(delivery: Delivery, day: Date, was_acknowledged: Bool, on.a
 
 fn explanation(delivery: Delivery, hold: Hold, day: Date) -> Text {
   cause = "The hold follows {origin(hold)}."
-  effect = delay(delivery.residents, "already there", hold, day)
+  effect = delay(delivery.residents, "already in Pen {delivery.pen}", hold, day)
     else delay(delivery.arrivals, "you moved", hold, day)
     else "No fish has to wait any longer than it would have."
   "{cause} {effect}"

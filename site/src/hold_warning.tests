@@ -11,7 +11,7 @@ test "held fish hold back a pen that was free" {
   tab = move_10_000("Pen 3", "Pen 5", "Yes")
   expect heading(tab) == "Mixing these fish holds back all of Pen 5."
   expect tab.has_text(css(".lead"), "The hold follows the in-feed lice treatment in Pen 3.")
-  expect tab.has_text(css(".lead"), "The 24,600 fish already there could have been harvested")
+  expect tab.has_text(css(".lead"), "The 24,600 fish already in Pen 5 could have been harvested")
   expect tab.has_text(css(".lead"), "must now wait 34 days.")
   expect tab.texts(css(".pen-card")) == [
     "Moved in 10,000 at 3.00 kg Held until 4 Apr 2027",
@@ -31,7 +31,7 @@ test "she can't go on until she has acknowledged it" {
 
 test "the later of two holds wins, whichever pen had it" {
   (to, effect, until) = each(
-    ("Pen 7", "The 18,900 fish already there must now wait 25 days longer.", "before 4 April"),
+    ("Pen 7", "The 18,900 fish already in Pen 7 must now wait 25 days longer.", "before 4 April"),
     ("Pen 6", "The 10,000 fish you moved must now wait 24 days longer.", "before 28 April"),
   )
 

@@ -5,4 +5,9 @@
 .pens :global(tbody tr:nth-child(odd) td) { border-bottom: 0; padding-bottom: .1em; }
 .pens :global(tbody tr:nth-child(even) td) { padding-top: .1em; font-weight: 700; }
 
-@media screen and (max-width: 44rem) { .pen :global(.pen-picture) { display: none; } }
+@media screen and (max-width: 44rem) {
+  .pen { white-space: normal; }
+  .pen :global(.pen-picture) { display: none; }
+}
+
+@media print { .pen { --pen-size: 1.6em; } }

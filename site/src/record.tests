@@ -15,6 +15,7 @@ test "the record of a grading has every figure right" {
     "Part of Pen 3 moved on 28 February 2027, graded into 3 groups",
     "12,000 small fish at 2.30 kg went to Pen 6.",
     "15,400 large fish at 4.10 kg went to Pen 5.",
+    "The rest stayed in Pen 3.",
   ]
 
   // Pen 3 has (166,400 - 27,600 - 63,140) kg for the 24,600 fish that didn't move. Pen 6 has
@@ -85,4 +86,36 @@ test "the pens change when she files the record, and it can't be filed again fro
 test "a record that doesn't exist says so" {
   number = each(0, 1)
   expect heading(open_tab("/records/{number}")) == "There’s no record {number} in this browser."
+}
+
+test "the record of four held groups prints on one sheet of A4" {
+  set_time_limit(120s)
+  tab = begin(["Today", "Pen 3", "No", "Yes", "Four"])
+  for pen in ["Pen 1", "Pen 2", "Pen 5", "Pen 7"] {
+    answer(tab, [pen, "Yes", "10,000", "3", "I understand"])
+  }
+
+  answer(tab, ["10", "11,000", "3", "Not known", "Morag Lennox"])
+  tab.click("Yes, file the record")
+  expect tab.is_visible("Print") and not tab.is_visible("Signature")
+
+  // This is A4 in pixels, less the margins.
+  tab.resize(680, 1009)
+  tab.set_printing(true)
+  expect tab.is_visible("Signature") and not tab.is_visible("Print")
+  expect tab.bounding_box(css("article")).height <= 1009.0
+}
+
+test "every screen of a transfer fits a phone" {
+  set_time_limit(120s)
+  tab = grade_pen_3()
+  tab.resize(360, 740)
+  for number in 1..=22 {
+    tab.visit("/transfer/{number}")
+    expect not tab.overflows_horizontally(css("html"))
+  }
+
+  tab.click("Yes, file the record")
+  expect not tab.overflows_horizontally(css("html"))
+  expect not tab.overflows_horizontally(css(".pens"))
 }

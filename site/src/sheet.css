@@ -4,6 +4,11 @@
 section { break-inside: avoid; }
 h2 { margin-bottom: .4em; font-size: 1.2em; }
 p + p { margin-top: .3em; }
-.holds strong { color: var(--salmon-text); font-weight: 700; }
+.holds strong { display: block; color: var(--salmon-text); font-weight: 700; }
 
 @media screen and (max-width: 44rem) { .pair { grid-template-columns: 100%; } }
+
+@media print {
+  .sheet { gap: 1.25em; }
+  .holds strong { display: inline; }
+}

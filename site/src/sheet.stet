@@ -34,6 +34,7 @@ view Movements(transfer: Transfer) {
         "at {average_weight(delivery.arrivals)} went to Pen {delivery.pen}."
       </p>
     }
+    if not transfer.remaining.is_empty() { <p>"The rest stayed in Pen {transfer.source}."</p> }
   </section>
 }
 
