@@ -1,5 +1,6 @@
 // A test's clock starts on Monday 1 March 2027.
 import test_tabs { css, open_tab }
+import ./manager { answer, grade_pen_3 }
 
 with test_tabs
 
@@ -22,4 +23,24 @@ test "a fish is drawn for each thousand, and held ones stand out" {
   tab = open_tab("/")
   expect tab.count(css(".pen-picture.held path")) == 52 + 31 + 19
   expect tab.count(css(".pen-picture:not(.held) path")) == 39 + 42 + 25
+}
+
+test "a second transfer builds on the first, and the first record stays as it was" {
+  tab = grade_pen_3()
+  tab.click("Yes, file the record")
+  first = tab.texts(css("article"))
+
+  tab.click("Back to the pens")
+  tab.click("Record a transfer")
+  answer(tab, ["Today", "Pen 5", "Yes", "No", "Pen 1", "Yes", "40,000", "We didn’t weigh them"])
+  expect tab.has_text(css(".lead"), "The hold follows the in-feed lice treatment in Pen 3.")
+  answer(tab, ["I understand", "0", "Ewan"])
+  tab.click("Yes, file the record")
+
+  tab.click("Back to the pens")
+  expect tab.texts(css("tbody tr"))
+    == ["Record 2 1 Mar 2027 Pen 5 Pen 1 40,000", "Record 1 28 Feb 2027 Pen 3 Pen 6, Pen 5 27,400"]
+
+  tab.click("Record 1")
+  expect tab.texts(css("article")) == first
 }

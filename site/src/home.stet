@@ -1,9 +1,10 @@
 import icons { Icon }
 import ./figures
+import ./frame { Frame }
 import ./office
 import ./pen_picture { PenCard }
+import ./record_list { RecordList }
 import ./stock { pen_count }
-import ./frame { Frame }
 
 pub view Home() at "/" in Frame {
   <title>"Salmon Pen Transfer Record"</title>
@@ -21,6 +22,7 @@ pub view Home() at "/" in Frame {
     </p>
   </section>
   <Pens/>
+  <Records/>
 }
 
 view Pens() {
@@ -36,5 +38,16 @@ view Pens() {
         <PenCard title="Pen {pen}" stock={office.farm.stock(pen)} day={office.today}/>
       }
     </div>
+  </section>
+}
+
+view Records() {
+  <section>
+    <header><h2>"Filed records"</h2></header>
+    if office.records.is_empty() {
+      <p>"There are none yet. Each transfer that you file is kept here, ready to print."</p>
+    } else {
+      <RecordList records={office.records}/>
+    }
   </section>
 }
