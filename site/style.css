@@ -58,6 +58,9 @@ a, button.link { color: var(--ink); font-size: inherit; font-weight: 400; text-d
 
 .go:hover { background: #333; }
 
+dialog.confirm :is(p, button) { font-size: 1.125rem; }
+dialog.confirm h2 { margin-bottom: .5rem; }
+
 .pen-grid { display: grid; grid-template-columns: repeat(4, 1fr); gap: 2.5rem 1rem; }
 
 .ruled { border: 0; border-radius: 0; background: none; font-size: inherit; }

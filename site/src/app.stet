@@ -1,8 +1,15 @@
 import calls { CallError }
+import widgets/dialog
 import ./form
 import ./frame { Frame }
 import ./home
+import ./office
 import ./record
+
+// Her work is only thrown away once she has said yes to that.
+claim before office.discard_draft() { dialog.confirm returned true }
+claim before office.withdraw(_) { dialog.confirm returned true }
+claim before office.start_new_book() { dialog.confirm returned true }
 
 view NotFound(error: CallError) at else in Frame {
   <title>"Not found"</title>

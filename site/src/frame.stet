@@ -1,4 +1,5 @@
 import icons { Icon }
+import widgets/dialog
 import ./skarra { site_name }
 
 pub view Frame(children: view()) {
@@ -8,5 +9,6 @@ pub view Frame(children: view()) {
       <span>"Pen transfer record"</span>
     </header>
     <main>children()</main>
+    <dialog.ConfirmDialog/>
   </div>
 }

@@ -14,3 +14,5 @@ header {
 }
 
 header p { color: var(--quiet); }
+
+footer { margin-top: 6rem; color: var(--quiet); font-size: 1rem; }

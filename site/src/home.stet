@@ -1,4 +1,6 @@
 import icons { Icon }
+import widgets/dialog
+import ./controls { Problem }
 import ./figures
 import ./frame { Frame }
 import ./office
@@ -19,10 +21,45 @@ pub view Home() at "/" in Frame {
         if office.draft.size == 0 { "Record a transfer" } else { "Carry on with your transfer" }
         <Icon name={icons.arrow_right}/>
       </a>
+      if office.draft.size > 0 {
+        <button class="link" on.click={ask_to_discard()}>"Discard it"</button>
+      }
     </p>
   </section>
+  if office.is_unreadable {
+    <section>
+      <Problem text="The saved book couldn’t be read, so these are the farm’s opening figures."/>
+    </section>
+  }
   <Pens/>
   <Records/>
+  <footer>
+    "This is an invented farm, and its book is kept only in this browser. "
+    <button class="link" on.click={ask_to_reset()}>"Reset the farm"</button>
+  </footer>
+}
+
+action ask_to_discard() {
+  skip if running
+
+  detail = "Your answers will be lost. The pens and the filed records stay as they are."
+  if await dialog.confirm("Discard this transfer?", detail: detail, accept: "Discard") {
+    office.discard_draft()
+  }
+}
+
+action ask_to_reset() {
+  skip if running
+
+  detail = "Every record and answer will be erased, and the pens restocked."
+  if await dialog.confirm(
+    "Reset the farm?",
+    detail: detail,
+    accept: "Erase and reset",
+    is_destructive: true,
+  ) {
+    office.start_new_book()
+  }
 }
 
 view Pens() {

@@ -12,6 +12,7 @@ pub var today = read_date()
 var new_book = Book(opening_farm(read_date()))
 live saved = storage.slot("stock-book", @new_book)
 
+pub live is_unreadable = @saved.is_unreadable
 pub live farm = @saved.value.farm
 pub live draft = @saved.value.draft
 pub live records = @saved.value.records
@@ -33,6 +34,11 @@ pub fn file() -> Int? {
   day = @today
   @saved.change(book => book.file(day))
 }
+
+pub fn can_withdraw(number: Int) -> Bool { @saved.value.can_withdraw(number) }
+pub fn withdraw(number: Int) -> Bool { @saved.change(book => book.withdraw(number)) }
+pub fn discard_draft() { @saved.change(book => book.discard_draft()) }
+pub fn start_new_book() { @saved.set(Book(opening_farm(@today))) }
 
 // The page may be left open overnight.
 task follow_the_date {

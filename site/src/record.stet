@@ -1,5 +1,7 @@
 // A filed record, laid out to print on one sheet.
 import icons { Icon }
+import router
+import widgets/dialog
 import ./frame { Frame }
 import ./office
 import ./sheet { Sheet }
@@ -30,5 +32,17 @@ pub view Record(number: Size) at "/records/{number}" in Frame {
   }
   <p class="actions screen-only">
     <a href="/">"Back to the pens"</a>
+    if office.can_withdraw(number) {
+      <button class="link" on.click={ask_to_withdraw(number)}>"Correct this record"</button>
+    }
   </p>
+}
+
+action ask_to_withdraw(number: Int) {
+  skip if running
+
+  detail =
+    "The pens go back to how they were, until you’ve changed your answers and filed it again."
+  is_sure = await dialog.confirm("Withdraw record {number}?", detail: detail, accept: "Withdraw")
+  if is_sure and office.withdraw(number) { router.replace("/transfer/{office.first_open}") }
 }

@@ -1,0 +1,69 @@
+import test_tabs { css, open_tab, wait }
+import ./manager { answer, begin, grade_pen_3, heading }
+
+with test_tabs
+
+test "a half-filled form waits for her, until she discards it" {
+  tab = begin(["Today", "Pen 1"])
+  tab.visit("/")
+  tab.click("Discard it")
+  tab.click("Cancel")
+  tab.click("Carry on with your transfer")
+  expect heading(tab) == "Did the whole of Pen 1 move?"
+
+  tab.visit("/")
+  tab.click("Discard it")
+  tab.click("Discard")
+  tab.click("Record a transfer")
+  expect heading(tab) == "When did you move the fish?"
+}
+
+test "a corrected record replaces the one that was filed" {
+  tab = grade_pen_3()
+  tab.click("Yes, file the record")
+  tab.click("Correct this record")
+  tab.click("Withdraw")
+  tab.click("Change: How many fish died?")
+  answer(tab, ["300"])
+  tab.click("Yes, file the record")
+
+  expect heading(tab) == "Transfer record 1"
+  expect tab.texts(css(".account dd")) == ["27,400", "24,300", "300", "52,000", "52,000", "None"]
+  tab.click("Back to the pens")
+  expect tab.has_text(css(".site-total"), "205,350 fish")
+}
+
+test "resetting the farm erases the records and restocks the pens" {
+  tab = grade_pen_3()
+  tab.click("Yes, file the record")
+  tab.click("Back to the pens")
+  expect tab.is_visible("Record 1")
+  tab.click("Reset the farm")
+  tab.click("Erase and reset")
+  expect tab.has_text(css(".site-total"), "205,650 fish") and not tab.is_visible("Record 1")
+}
+
+test "a form that's left open overnight keeps the day that she gave" {
+  tab = begin(["Today"])
+  wait(24h)
+  tab.click("Back")
+  expect tab.texts(css("[aria-pressed=true]")) == ["Yesterday Monday 1 March 2027"]
+}
+
+test "a hold runs out on its day" {
+  begin(["Today"]).close()
+  wait(24h * 9)
+  expect open_tab("/").texts(css(".pen-card"))[6] == "Pen 7 18,900 at 2.80 kg No hold"
+}
+
+test "she's told if the saved book can't be read" {
+  tab = open_tab("/")
+  tab.store(:local, "stock-book", "torn")
+  tab.reload()
+  expect tab.has_text(css(".problem"), "The saved book couldn’t be read")
+}
+
+test "pressing and typing at random breaks nothing" {
+  set_time_limit(120s)
+  grade_pen_3().run_random_steps(120)
+}
