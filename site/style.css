@@ -59,6 +59,8 @@ a, button.link { color: var(--ink); font-size: inherit; font-weight: 400; text-d
 .go:hover { background: #333; }
 
 dialog.confirm :is(p, button) { font-size: 1.125rem; }
+dialog.confirm p { color: var(--ink); }
+dialog.confirm button { min-height: 3rem; padding-inline: 1.25rem; }
 dialog.confirm h2 { margin-bottom: .5rem; }
 
 .pen-grid { display: grid; grid-template-columns: repeat(4, 1fr); gap: 2.5rem 1rem; }
@@ -82,7 +84,7 @@ dialog.confirm h2 { margin-bottom: .5rem; }
 .ruled th { border-bottom: 2px solid var(--ink); font-weight: 700; white-space: normal; }
 
 @media screen and (max-width: 44rem) {
-  .pen-grid { grid-template-columns: repeat(2, 1fr); }
+  .pen-grid { --card-font-size: .9375rem; grid-template-columns: repeat(2, 1fr); }
   .ruled { font-size: .9375rem; }
 }
 

@@ -1,4 +1,3 @@
-import calls { CallError }
 import widgets/dialog
 import ./form
 import ./frame { Frame }
@@ -11,7 +10,7 @@ claim before office.discard_draft() { dialog.confirm returned true }
 claim before office.withdraw(_) { dialog.confirm returned true }
 claim before office.start_new_book() { dialog.confirm returned true }
 
-view NotFound(error: CallError) at else in Frame {
+view NotFound() at else in Frame {
   <title>"Not found"</title>
   <h1>"There's nothing here."</h1>
   <p class="actions"><a href="/">"Back to the pens"</a></p>

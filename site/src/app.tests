@@ -38,8 +38,10 @@ test "a second transfer builds on the first, and the first record stays as it wa
   tab.click("Yes, file the record")
 
   tab.click("Back to the pens")
-  expect tab.texts(css("tbody tr"))
-    == ["Record 2 1 Mar 2027 Pen 5 Pen 1 40,000", "Record 1 28 Feb 2027 Pen 3 Pen 6, Pen 5 27,400"]
+  expect tab.texts(css("tbody tr")) == [
+    "Record 2 1 Mar 2027 Pen 5 to Pen 1 40,000 fish",
+    "Record 1 28 Feb 2027 Pen 3 to Pen 6, Pen 5 27,400 fish",
+  ]
 
   tab.click("Record 1")
   expect tab.texts(css("article")) == first

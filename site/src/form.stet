@@ -3,14 +3,13 @@ import icons { Icon }
 import router
 import ./account { Account }
 import ./answers { Answers }
-import ./controls { Choices, DateReply, PenChoice, Problem, TypedReply }
 import ./frame { Frame }
-import ./hold_warning { HoldWarning }
 import ./interview { Interview }
 import ./last_check { LastCheck }
 import ./office
 import ./pen_picture { PenCard }
-import ./questions { Prompt, Question, Reply }
+import ./questions { Prompt, Reply }
+import ./replies { Replies }
 import ./wording { Stage }
 
 // Each question has an address, so the browser's Back and Forward work. A number that's past her
@@ -85,74 +84,4 @@ view Ask(interview: Interview, prompt: Prompt, on.reply: Reply) {
       <aside class="sum"><Account tally={tally}/></aside>
     }
   </div>
-}
-
-view Replies(interview: Interview, prompt: Prompt, on.reply: Reply) {
-  live given = office.draft.get(prompt.question)
-
-  live options = wording.options(prompt, interview.today)
-
-  if @given is some(reply) and interview.objection_to(reply) is some(objection) {
-    <Problem text="The answer you gave doesn’t fit. {wording.refusal(objection)}"/>
-  }
-
-  // Today is nearly always the date, so it goes above the field. Elsewhere the field comes first.
-  if prompt.question == :date {
-    <Choices options={@options} given={@given} on.reply={on.reply(value)}/>
-    <DateReply
-      label="Or an earlier day"
-      interview={interview}
-      given={@given}
-      on.reply={on.reply(value)}
-    />
-  } else {
-    <Field
-      question={prompt.question}
-      interview={interview}
-      given={@given}
-      on.reply={on.reply(value)}
-    />
-    <Choices options={@options} given={@given} on.reply={on.reply(value)}/>
-  }
-}
-
-view Field(question: Question, interview: Interview, given: Reply?, on.reply: Reply) {
-  match question {
-    :source | :destination(_) => <PenChoice
-      interview={interview}
-      given={given}
-      on.reply={on.reply(value)}
-    />
-    :count(_) | :resident_count(_) | :dead(_) | :remaining_count(_) => <TypedReply
-      entry={:count}
-      interview={interview}
-      given={given}
-      on.reply={on.reply(value)}
-    />
-    :weight(_) | :resident_weight(_) | :remaining_weight(_, _) => <TypedReply
-      entry={:weight}
-      interview={interview}
-      given={given}
-      on.reply={on.reply(value)}
-    />
-    :signature => <TypedReply
-      entry={:person}
-      interview={interview}
-      given={given}
-      on.reply={on.reply(value)}
-    />
-    :resident_hold(_) => <DateReply
-      label="Date"
-      interview={interview}
-      given={given}
-      on.reply={on.reply(value)}
-    />
-    :hold(delivery, day) => <HoldWarning
-      delivery={delivery}
-      day={day}
-      was_acknowledged={given == :acknowledged}
-      on.acknowledge={on.reply(:acknowledged)}
-    />
-    else => {}
-  }
 }

@@ -2,16 +2,16 @@
 import fields
 import time { Date }
 import extra/data_table
-import ./figures { short_date }
+import ./figures { fish, short_date }
 import ./transfer { Transfer, count_moved }
 
-data Row { number: Int, date: Date, from: Text, to: Text, moved: Int }
+data Row { number: Int, date: Date, pens: Text, moved: Int }
 pub Row is fields.Fields
 
 fn row(number: Int, transfer: Transfer) -> Row {
-  to = transfer.deliveries.map(it => "Pen {it.pen}").join(", ")
-  moved = count_moved(transfer.deliveries)
-  Row { number, date: transfer.date, from: "Pen {transfer.source}", to, moved }
+  receiving = transfer.deliveries.map(it => "Pen {it.pen}").join(", ")
+  pens = "Pen {transfer.source} to {receiving}"
+  Row { number, date: transfer.date, pens, moved: count_moved(transfer.deliveries) }
 }
 
 pub view RecordList(records: List<Transfer>) {
@@ -19,18 +19,17 @@ pub view RecordList(records: List<Transfer>) {
   live columns = [
     data_table.column("number", "Record"),
     data_table.column("date", "Date"),
-    data_table.column("from", "From"),
-    data_table.column("to", "To"),
-    data_table.column("moved", "Fish moved", numeric: true),
+    data_table.column("pens", "Pens"),
+    data_table.column("moved", "Moved", numeric: true),
   ]
   live table = data_table.table(@rows, it => "{it.number}", @columns, default_sort: "-number")
 
-  <data_table.Table table={@table} label="Filed records" class="ruled">
+  <data_table.Table table={@table} label="Filed records" class="ruled records">
     view cell(record, field) {
       match field {
         "number" => <a href="/records/{record.number}">"Record {record.number}"</a>
         "date" => "{short_date(record.date)}"
-        "moved" => "{record.moved.with_commas()}"
+        "moved" => "{fish(record.moved)}"
         else => "{@table.cell_text(record, field)}"
       }
     }

@@ -1,0 +1,61 @@
+// Picks the controls that answer a question.
+import ./controls { Choices, DateReply, Entry, PenChoice, Problem, TypedReply }
+import ./hold_warning { HoldWarning }
+import ./interview { Interview }
+import ./office
+import ./questions { Prompt, Question, Reply }
+import ./wording
+
+pub view Replies(interview: Interview, prompt: Prompt, on.reply: Reply) {
+  live given = office.draft.get(prompt.question)
+  live options = wording.options(prompt, interview.today)
+
+  if @given is some(reply) and interview.objection_to(reply) is some(objection) {
+    <Problem text="The answer you gave doesn’t fit. {wording.refusal(objection)}"/>
+  }
+
+  // Today is nearly always the date, so it goes above the field. Elsewhere the field comes first.
+  if prompt.question == :date {
+    <Choices options={@options} given={@given} on.reply={on.reply(value)}/>
+    <DateReply
+      label="Or an earlier day"
+      interview={interview}
+      given={@given}
+      on.reply={on.reply(value)}
+    />
+  } else {
+    <Field
+      question={prompt.question}
+      interview={interview}
+      given={@given}
+      on.reply={on.reply(value)}
+    />
+    <Choices options={@options} given={@given} on.reply={on.reply(value)}/>
+  }
+}
+
+view Field(question: Question, interview: Interview, given: Reply?, on.reply: Reply) {
+  if entry_for(question) is some(entry) {
+    <TypedReply entry={entry} interview={interview} given={given} on.reply={on.reply(value)}/>
+  } else if question is :source | :destination(_) {
+    <PenChoice interview={interview} given={given} on.reply={on.reply(value)}/>
+  } else if question is :resident_hold(_) {
+    <DateReply label="Date" interview={interview} given={given} on.reply={on.reply(value)}/>
+  } else if question is :hold(delivery, day) {
+    <HoldWarning
+      delivery={delivery}
+      day={day}
+      was_acknowledged={given == :acknowledged}
+      on.acknowledge={on.reply(:acknowledged)}
+    />
+  }
+}
+
+fn entry_for(question: Question) -> Entry? {
+  match question {
+    :count(_) | :resident_count(_) | :dead(_) | :remaining_count(_) => :count
+    :weight(_) | :resident_weight(_) | :remaining_weight(_, _) => :weight
+    :signature => :person
+    else => none
+  }
+}
