@@ -25,6 +25,7 @@ test "a transfer changes its own pens, and the farm loses only the dead and the 
     ],
     dead: 100,
     remaining: Stock(27_000, 3200, hold: booked.hold),
+    is_remainder_estimated: false,
     difference: Difference { fish: -300, reason: :counter_error },
     signed_by: "Morag",
   })

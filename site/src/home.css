@@ -14,5 +14,6 @@ header {
 }
 
 header p { color: var(--quiet); }
+.unfiled { margin: -1rem 0 2rem; }
 
 footer { margin-top: 6rem; color: var(--quiet); font-size: 1rem; }

@@ -42,7 +42,7 @@ pub view Home() at "/" in Frame {
 action ask_to_discard() {
   skip if running
 
-  detail = "Your answers will be lost. The pens and the filed records stay as they are."
+  detail = "Your answers will be lost, and the book will have no record of this transfer."
   if await dialog.confirm("Discard this transfer?", detail: detail, accept: "Discard") {
     office.discard_draft()
   }
@@ -70,6 +70,11 @@ view Pens() {
         "{figures.fish(office.farm.count())}, {figures.tonnes(office.farm.grams())} tonnes"
       </p>
     </header>
+    if office.draft.size > 0 {
+      <p class="unfiled">
+        "These figures and holds leave out the transfer that you haven’t filed."
+      </p>
+    }
     <div class="pen-grid">
       for pen in 1..=pen_count {
         <PenCard title="Pen {pen}" stock={office.farm.stock(pen)} day={office.today}/>

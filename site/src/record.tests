@@ -15,7 +15,7 @@ test "the record of a grading has every figure right" {
     "Part of Pen 3 moved on 28 February 2027, graded into 3 groups",
     "12,000 small fish at 2.30 kg went to Pen 6.",
     "15,400 large fish at 4.10 kg went to Pen 5.",
-    "The rest stayed in Pen 3.",
+    "24,300 fish stayed in Pen 3.",
   ]
 
   // Pen 3 has (166,400 - 27,600 - 63,140) kg for the 24,600 fish that didn't move. Pen 6 has
@@ -61,6 +61,14 @@ test "nothing of the grading reaches the record once she has changed her mind" {
   expect tab.texts(css(".differences p")) == ["None."]
 }
 
+test "the record says when the remaining fish weren't counted" {
+  tab = grade_pen_3()
+  tab.click("Change: How many fish are left in Pen 3?")
+  answer(tab, ["We didn’t count them"])
+  expect tab.is_visible("24,515 fish stayed in Pen 3. That’s by the book, as they weren’t counted.")
+  expect tab.texts(css(".differences p")) == ["None."]
+}
+
 test "a receiving pen's difference is stated too" {
   tab = begin(["Today", "Pen 1", "Yes", "No", "Pen 6", "No", "An unrecorded move or harvest"])
   answer(tab, ["38,400", "We didn’t weigh them", "0", "Morag"])
@@ -74,11 +82,11 @@ test "a receiving pen's difference is stated too" {
 test "the pens change when she files the record, and it can't be filed again from another tab" {
   tab = grade_pen_3()
   (pens, twin) = (open_tab("/"), open_tab(tab.address()))
-  expect pens.has_text(css(".site-total"), "205,650 fish")
+  expect pens.has_text(css(".site-total"), "205,650 fish") and pens.is_visible(css(".unfiled"))
   expect twin.is_visible("Yes, file the record")
 
   tab.click("Yes, file the record")
-  expect pens.has_text(css(".site-total"), "205,350 fish")
+  expect pens.has_text(css(".site-total"), "205,350 fish") and not pens.is_visible(css(".unfiled"))
   expect pens.texts(css(".pen-card"))[4] == "Pen 5 40,000 at 3.98 kg Held until 4 Apr 2027"
   expect heading(twin) == "When did you move the fish?"
 }

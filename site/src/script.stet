@@ -27,8 +27,18 @@ pub fn ask_transfer(farm: Farm, today: Date, answers: Replies) -> Transfer {
   difference = ask.difference(answers, :source_difference(tally), tally.difference())
   signed_by = ask.name(answers, :signature)
 
-  (date, groups) = (move.date, move.groups)
-  Transfer { date, source, booked, groups, deliveries, dead, remaining, difference, signed_by }
+  Transfer {
+    date: move.date,
+    source,
+    booked,
+    groups: move.groups,
+    deliveries,
+    dead,
+    remaining,
+    is_remainder_estimated: answers.get(:remaining_count(source)) == :estimate,
+    difference,
+    signed_by,
+  }
 }
 
 // If any fish in the receiving pen are held, she has acknowledged exactly this delivery.

@@ -1,6 +1,6 @@
 // What a record says. She sees the same figures before she files it and on the printed sheet.
 import ./account { Account }
-import ./figures { average_weight, long_date }
+import ./figures { average_weight, fish, long_date }
 import ./pen_table { PenTable }
 import ./transfer { Difference, Transfer }
 import ./wording { origin, short_or_over }
@@ -34,7 +34,12 @@ view Movements(transfer: Transfer) {
         "at {average_weight(delivery.arrivals)} went to Pen {delivery.pen}."
       </p>
     }
-    if not transfer.remaining.is_empty() { <p>"The rest stayed in Pen {transfer.source}."</p> }
+    if not transfer.remaining.is_empty() {
+      <p>
+        "{fish(transfer.remaining.count)} stayed in Pen {transfer.source}."
+        if transfer.is_remainder_estimated { " That’s by the book, as they weren’t counted." }
+      </p>
+    }
   </section>
 }
 

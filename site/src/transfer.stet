@@ -51,6 +51,7 @@ pub data Transfer is Json {
   deliveries: List<Delivery>,
   dead: Count,
   remaining: Stock,
+  is_remainder_estimated: Bool,
   difference: Difference?,
   signed_by: Text,
 }
