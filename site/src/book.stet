@@ -2,7 +2,7 @@
 // saved as one value, so a transfer can't be half filed, or filed twice.
 import json { Json }
 import time { Date }
-import ./farm { Farm }
+import ./farm { Farm, is_sound }
 import ./interview { Interview }
 import ./questions { Question, Replies, Reply }
 import ./transfer { Transfer }
@@ -31,6 +31,11 @@ pub fn Book.discard_draft(edit self) { @draft = Replies() }
 pub fn Book.file(edit self, today: Date) -> Int? {
   claim if result is none { identical(self, old self) }
   claim if result is some(number) { number == old @records.size + 1 and @draft.size == 0 }
+
+  // Only a sound transfer is filed, and the earlier records stay as they were.
+  claim if result is some(number) {
+    is_sound(@records[number - 1], old @farm) and @records[..number - 1] == old @records
+  }
 
   interview = @interview(today)
   :finished(transfer) = interview.next else return none

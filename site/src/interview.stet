@@ -65,6 +65,11 @@ pub fn Interview.follow(self, replies: Replies, limit: Int = max_questions) -> I
     if has_asked(self, question) { has_asked(result, question) }
   }
 
+  // It makes up no answer, so every acknowledgment is one that she gave.
+  claim every question, reply in result.answers {
+    replies.get(question) == reply or @answers.get(question) == reply
+  }
+
   if limit <= 0 { return self }
   :asking(prompt) = @next else return self
   reply = replies.get(prompt.question) else return self

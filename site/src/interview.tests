@@ -1,4 +1,6 @@
 import random
+import ./farm { Pen }
+import ./stock { Stock }
 import ./samples { january }
 import ./skarra { opening_farm }
 
@@ -49,6 +51,30 @@ test "a reply that a change has made impossible is asked for again" {
   answer_from(edit replies, 5, [:pen(5), :yes, :count(30_000), :weight(2800), :acknowledged])
   stopped = start().follow(replies)
   expect stopped.steps.size == 10 and stopped.objection_to(:pen(5)) == :has_another_group
+}
+
+test "the longest path is followed to its end" {
+  pens = List.filled_by(8, at => Pen {
+    stock: Stock(if at == 0 { 900 } else { 0 }, 3000),
+    as_of: january(1),
+  })
+
+  var given: List<Reply> = [:date(january(8)), :pen(1), :no, :yes, :groups(4)]
+  for pen in 2..=5 {
+    given.extend([:pen(pen), :yes, :count(5), :weight(900), :yes, :date(january(20))])
+    given.extend([:reason(:unknown), :count(100), :weight(3000), :acknowledged])
+  }
+
+  given.extend([:count(1), :count(2), :weight(3000), :reason(:escape), :name("Morag")])
+
+  beginning = Interview(Farm { pens }, january(8))
+  var replies = Replies()
+  for reply in given {
+    :asking(prompt) = beginning.follow(replies).next else panic("it's over")
+    replies[prompt.question] = reply
+  }
+
+  expect given.size == 50 and beginning.follow(replies).next is :finished(_)
 }
 
 fn candidates() -> List<Reply> {
