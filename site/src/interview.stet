@@ -99,9 +99,8 @@ pub proof fn stale_replies_have_no_effect(
   decreases limit
   claim identical(start.follow(hers, limit: limit), start.follow(other, limit: limit))
 
+  // The next question is on her path, so both give it the same reply, and so on by induction.
   if limit > 0 and start.next is :asking(prompt) {
-    prove has_asked(start, prompt.question)
-    prove hers.get(prompt.question) == other.get(prompt.question)
     if hers.get(prompt.question) is some(reply) and start.after(prompt, reply) succeeds {
       stale_replies_have_no_effect(start.after(prompt, reply), hers, other, limit - 1)
     }

@@ -76,6 +76,7 @@ fn ask_deliveries(farm: Farm, move: Move, answers: Replies) -> List<Delivery> {
   grades = Grade.all.filter(grade => grade.groups == move.groups)
   var deliveries = List<Delivery>()
   for grade in grades {
+    // Each group adds a sound delivery to a new pen, or adds nothing.
     invariant are_sound(deliveries, farm, move, answers)
 
     pen = ask.pen(answers, :destination(Lot { source: move.source, grade }))
