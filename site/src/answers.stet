@@ -11,7 +11,7 @@ pub view Answers(steps: List<Step>) {
         <dt>{title}</dt>
         <dd class="reply">{reply_text(step)}</dd>
         <dd>
-          <a href="/transfer/{index + 1}?resume=true" aria-label="Change: {title}">"Change"</a>
+          <a href="/?question={index + 1}&resume=true" aria-label="Change: {title}">"Change"</a>
         </dd>
       </div>
     }

@@ -1,14 +1,25 @@
 import widgets/dialog
-import ./form
+import ./form { Form }
 import ./frame { Frame }
-import ./home
+import ./home { Home }
 import ./office
-import ./record
+import ./record { Record }
 
 // Her work is only thrown away once she has said yes to that.
 claim before office.discard_draft() { dialog.confirm returned true }
 claim before office.withdraw(_) { dialog.confirm returned true }
 claim before office.start_new_book() { dialog.confirm returned true }
+
+// The screens differ only in their query, so a reload works on a host that just serves files.
+view Screen(question: Size?, record: Size?, resume: Bool = false) at "/" in Frame {
+  if question is some(number) {
+    <Form key={number} number={number} resume={resume}/>
+  } else if record is some(number) {
+    <Record key={number} number={number}/>
+  } else {
+    <Home/>
+  }
+}
 
 view NotFound() at else in Frame {
   <title>"Not found"</title>

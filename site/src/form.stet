@@ -3,7 +3,6 @@ import icons { Icon }
 import router
 import ./account { Account }
 import ./answers { Answers }
-import ./frame { Frame }
 import ./interview { Interview }
 import ./last_check { LastCheck }
 import ./office
@@ -15,7 +14,7 @@ import ./wording { Stage }
 // Each question has an address, so the browser's Back and Forward work. A number that's past her
 // answers gets the first open question. With `resume`, she has come to change one answer, and
 // isn't taken through the others again.
-pub view Form(number: Size, resume: Bool = false) at "/transfer/{number}" in Frame {
+pub view Form(number: Size, resume: Bool) {
   live interview = office.interview_after(number - 1)
   live answered = @interview.steps.size
 
@@ -23,7 +22,7 @@ pub view Form(number: Size, resume: Bool = false) at "/transfer/{number}" in Fra
     next = @answered + 2
     office.answer(prompt.question, reply)
     router.push(
-      if resume { "/transfer/{office.first_open}?resume=true" } else { "/transfer/{next}" }
+      if resume { "/?question={office.first_open}&resume=true" } else { "/?question={next}" }
     )
   }
 
@@ -49,7 +48,7 @@ pub view Form(number: Size, resume: Bool = false) at "/transfer/{number}" in Fra
 
 view Progress(answered: Int, stage: Stage) {
   <nav aria-label="Progress">
-    <a href={if answered == 0 { "/" } else { "/transfer/{answered}" }}>
+    <a href={if answered == 0 { "/" } else { "/?question={answered}" }}>
       <Icon name={icons.arrow_left}/>"Back"
     </a>
     <ol>

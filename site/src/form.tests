@@ -77,7 +77,7 @@ test "a double click answers one question" {
 
 test "an address can't skip a question" {
   tab = begin(["Today"])
-  tab.visit("/transfer/9")
+  tab.visit("/?question=9")
   expect heading(tab) == "Which pen did they come from?"
 }
 
@@ -104,7 +104,7 @@ test "she's told when a change leaves an earlier answer impossible" {
     "0",
     "We didn’t count them",
   ])
-  tab.visit("/transfer/7")
+  tab.visit("/?question=7")
   answer(tab, ["38,400", "5", "0"])
   expect tab.texts(css(".problem"))
     == ["The answer you gave doesn’t fit. This figure can’t be worked out from the book."]

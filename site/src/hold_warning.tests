@@ -62,7 +62,7 @@ test "a tick for one pen doesn't carry over to another" {
   answer(tab, ["I understand"])
   tab.click("Back")
   expect tab.is_checked(css("main input"))
-  tab.visit("/transfer/5")
+  tab.visit("/?question=5")
   answer(tab, ["Pen 1", "Yes", "10,000", "3"])
   expect not tab.is_checked(css("main input"))
 }

@@ -2,13 +2,12 @@ import icons { Icon }
 import widgets/dialog
 import ./controls { Problem }
 import ./figures
-import ./frame { Frame }
 import ./office
 import ./pen_picture { PenCard }
 import ./record_list { RecordList }
 import ./stock { pen_count }
 
-pub view Home() at "/" in Frame {
+pub view Home() {
   <title>"Salmon Pen Transfer Record"</title>
   <section class="welcome">
     <h1>"What went where?"</h1>
@@ -17,7 +16,7 @@ pub view Home() at "/" in Frame {
       "travel with the fish."
     </p>
     <p class="actions">
-      <a class="go" href="/transfer/{office.first_open}">
+      <a class="go" href="/?question={office.first_open}">
         if office.draft.size == 0 { "Record a transfer" } else { "Carry on with your transfer" }
         <Icon name={icons.arrow_right}/>
       </a>

@@ -23,6 +23,7 @@ test "a corrected record replaces the one that was filed" {
   tab.click("Yes, file the record")
   tab.click("Correct this record")
   tab.click("Withdraw")
+  tab.click("No, change an answer")
   tab.click("Change: How many fish died?")
   answer(tab, ["300"])
   tab.click("Yes, file the record")
@@ -58,7 +59,7 @@ test "a hold runs out on its day" {
 
 test "she's told if the saved book can't be read" {
   tab = open_tab("/")
-  tab.store(:local, "stock-book", "torn")
+  tab.store(:unsent, "stock-book", "torn")
   tab.reload()
   expect tab.has_text(css(".problem"), "The saved book couldn’t be read")
 }

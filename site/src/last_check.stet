@@ -19,5 +19,5 @@ pub view LastCheck(transfer: Transfer) {
 
 fn file() {
   number = office.file() else return
-  router.replace("/records/{number}")
+  router.push("/?record={number}")
 }

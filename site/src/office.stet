@@ -10,7 +10,9 @@ import ./skarra { opening_farm }
 pub var today = read_date()
 
 var new_book = Book(opening_farm(read_date()))
-live saved = storage.slot("stock-book", @new_book)
+
+// This area outlasts a browser that's killed just after she has filed a record.
+live saved = storage.slot("stock-book", @new_book, area: :unsent)
 
 pub live is_unreadable = @saved.is_unreadable
 pub live farm = @saved.value.farm

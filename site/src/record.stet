@@ -2,18 +2,17 @@
 import icons { Icon }
 import router
 import widgets/dialog
-import ./frame { Frame }
 import ./office
 import ./sheet { Sheet }
 import ./skarra { company_name, site_name }
 
-pub view Record(number: Size) at "/records/{number}" in Frame {
+pub view Record(number: Size) {
   <title>"{site_name} transfer record {number}"</title>
   if office.records.get(number - 1) is some(transfer) {
     <article>
       <header>
         <hgroup>
-          <h1>"Transfer record {number}"</h1>
+          <h1 tabindex="-1" autofocus>"Transfer record {number}"</h1>
           <p>"{site_name}, {company_name}"</p>
         </hgroup>
         <button class="go screen-only" on.click={Window.print()}>
@@ -44,5 +43,5 @@ action ask_to_withdraw(number: Int) {
   detail =
     "The pens go back to how they were, until you’ve changed your answers and filed it again."
   is_sure = await dialog.confirm("Withdraw record {number}?", detail: detail, accept: "Withdraw")
-  if is_sure and office.withdraw(number) { router.replace("/transfer/{office.first_open}") }
+  if is_sure and office.withdraw(number) { router.push("/?question={office.first_open}") }
 }

@@ -93,7 +93,7 @@ test "the pens change when she files the record, and it can't be filed again fro
 
 test "a record that doesn't exist says so" {
   number = each(0, 1)
-  expect heading(open_tab("/records/{number}")) == "There’s no record {number} in this browser."
+  expect heading(open_tab("/?record={number}")) == "There’s no record {number} in this browser."
 }
 
 test "the record of four held groups prints on one sheet of A4" {
@@ -119,11 +119,12 @@ test "every screen of a transfer fits a phone" {
   tab = grade_pen_3()
   tab.resize(360, 740)
   for number in 1..=22 {
-    tab.visit("/transfer/{number}")
+    tab.visit("/?question={number}")
     expect not tab.overflows_horizontally(css("html"))
   }
 
   tab.click("Yes, file the record")
   expect not tab.overflows_horizontally(css("html"))
   expect not tab.overflows_horizontally(css(".pens"))
+  expect tab.bounding_box(css(".masthead")).y == 0.0
 }

@@ -27,7 +27,7 @@ pub view RecordList(records: List<Transfer>) {
   <data_table.Table table={@table} label="Filed records" class="ruled records">
     view cell(record, field) {
       match field {
-        "number" => <a href="/records/{record.number}">"Record {record.number}"</a>
+        "number" => <a href="/?record={record.number}">"Record {record.number}"</a>
         "date" => "{short_date(record.date)}"
         "moved" => "{fish(record.moved)}"
         else => "{@table.cell_text(record, field)}"
