@@ -1,5 +1,5 @@
 import test_tabs { css }
-import ./manager { answer, begin, heading }
+import ./manager { answer, begin, grade_pen_3, heading }
 
 with test_tabs
 
@@ -24,4 +24,12 @@ test "after a change, she's only asked what's new, and what no longer applies is
     "7 fish",
     "37,993 fish, by the book",
   ]
+}
+
+test "the last check lists every answer" {
+  expect grade_pen_3().texts(css(".reply")).join("; ")
+    == "28 February 2027; Pen 3; No; Yes; 3 groups; "
+      + "Pen 6; Yes; 12,000 fish; 2.30 kg; Acknowledged; Pen 3; "
+      + "Pen 5; Yes; 15,400 fish; 4.10 kg; Acknowledged; "
+      + "85 fish; 24,300 fish; 3.08 kg, by the book; Counter error on the day; Morag Lennox"
 }

@@ -110,3 +110,16 @@ test "she's told when a change leaves an earlier answer impossible" {
     == ["The answer you gave doesn’t fit. This figure can’t be worked out from the book."]
   expect not tab.is_visible("We didn’t count them")
 }
+
+test "a size group has to be weighed, but ungraded fish don't" {
+  tab = begin(["Today", "Pen 1", "Yes"])
+  is_graded = each(true, false)
+  if is_graded { answer(tab, ["Yes", "Two"]) } else { answer(tab, ["No"]) }
+  answer(tab, ["Pen 4", "No", "400"])
+  expect tab.is_visible("We didn’t weigh them") != is_graded
+}
+
+test "a record needs a name" {
+  tab = begin(["Today", "Pen 1", "Yes", "No", "Pen 4", "No", "38,400", "5", "0", "  "])
+  expect tab.texts(css(".problem")) == ["Enter your name."]
+}

@@ -128,3 +128,10 @@ test "every screen of a transfer fits a phone" {
   expect not tab.overflows_horizontally(css(".pens"))
   expect tab.bounding_box(css(".masthead")).y == 0.0
 }
+
+test "a transfer that's written up late shows the holds as they stood on its day" {
+  tab = begin(["2027-02-23"])
+  expect tab.texts(css(".hold-status"))[1] == "Held until 24 Feb 2027"
+  answer(tab, ["Pen 2", "Yes", "No", "Pen 5", "Yes", "41,250", "4.1", "I understand", "0", "Morag"])
+  expect tab.texts(css("td:last-child")) == ["24 Feb 2027", "–", "Any time", "24 Feb 2027"]
+}
