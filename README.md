@@ -1,6 +1,6 @@
 # Salmon Pen Transfer Record
 
-A form for writing up a day of moving salmon at Skarra Sound, an invented farm with eight pens. It asks one question at a time, and ends with a printable record of each pen's count, average weight and earliest harvest date, before and after. There's no server, and the farm's stock book is kept in the browser.
+A form on which a site manager writes up her day of moving salmon at Skarra Sound, an invented farm with eight pens. It asks one question at a time, and ends with a printable record of each pen's count, average weight and earliest harvest date, before and after. There's no server, and the farm's stock book is kept in the browser.
 
 Press **Record a transfer** and answer the questions. To meet a harvest hold, move some fish from Pen 3 to Pen 5. You can change any answer until you file the record, and can withdraw and correct the latest record afterward. The next transfer starts from the pens as you left them.
 
