@@ -1,6 +1,9 @@
 import ./samples { january }
 import ./skarra { opening_farm }
 
+// The page's first version saved this, once Pen 3's larger fish had gone to Pen 5.
+const first_book: [u8] = embed "golden/first_book.json"
+
 fn fill_in(edit book: Book, replies: [Reply]) {
   for reply in replies {
     :asking(prompt) = book.interview(january(8)).next else panic("the form finished early")
@@ -64,4 +67,11 @@ test "a book reads back as it was saved" {
   var book = ready_to_file()
   if each(false, true) { _ = book.file(january(8)) }
   expect json.try_decode<Book>(json.encode(book)) == book
+}
+
+test "a book that the first version saved can be read, and its record withdrawn" {
+  var book = json.decode_saved<Book>(first_book)
+  expect book.records.size == 1 and book.farm.stock(5).count == 44_600
+  expect book.withdraw(1)
+  expect book.farm == opening_farm(january(8))
 }
