@@ -29,7 +29,7 @@ fn reply_text(step: Step) -> Text {
     :weight(grams) => "{kilograms(grams)} kg"
     :estimate => {
       figure = step.prompt.estimate else panic("an estimate is only taken if one was offered")
-      is_count = step.prompt.question is :remaining_count(_)
+      is_count = step.prompt.question is :remainder_count(_)
       if is_count { "{fish(figure)}, by the book" } else { "{kilograms(figure)} kg, by the book" }
     }
     :acknowledged => "Acknowledged"

@@ -10,6 +10,8 @@ test "after a change, she's only asked what's new, and what no longer applies is
   tab.click("Change: Were the fish graded by size?")
   answer(tab, ["No", "Pen 4", "400", "We didn’t weigh them"])
 
+  expect heading(tab) == "How many fish are left in Pen 1?"
+  answer(tab, ["We didn’t count them"])
   expect heading(tab) == "What do the fish left in Pen 1 weigh?"
   tab.click("Your answers so far")
   expect tab.texts(css(".reply")) == [

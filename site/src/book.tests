@@ -1,8 +1,5 @@
-import ./samples { january }
+import ./samples { first_book, january }
 import ./skarra { opening_farm }
-
-// The page's first version saved this, once Pen 3's larger fish had gone to Pen 5.
-const first_book: [u8] = embed "golden/first_book.json"
 
 fn fill_in(edit book: Book, replies: [Reply]) {
   for reply in replies {
@@ -74,4 +71,10 @@ test "a book that the first version saved can be read, and its record withdrawn"
   expect book.records.size == 1 and book.farm.stock(5).count == 44_600
   expect book.withdraw(1)
   expect book.farm == opening_farm(january(8))
+  expect json.try_decode<Book>(json.encode(book)) == book
+
+  // That version didn't save which fish the remainder's figures were for, so she gives them again.
+  fill_in(edit book, [:count(31_900), :weight(2700)])
+  expect book.file(january(8)) == 1
+  expect book.records == json.decode_saved<Book>(first_book).records
 }

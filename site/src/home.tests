@@ -1,5 +1,6 @@
 import test_tabs { css, open_tab, wait }
 import ./manager { answer, begin, grade_pen_3, heading }
+import ./samples { first_book }
 
 with test_tabs
 
@@ -62,6 +63,18 @@ test "she's told if the saved book can't be read" {
   tab.store(:unsent, "stock-book", "torn")
   tab.reload()
   expect tab.has_text(css(".problem"), "The saved book couldn’t be read")
+}
+
+test "the page opens the first version's book, even with two replies to a retired question" {
+  twice = `[{"remaining_count":1},{"count":5}],[{"remaining_count":3}`
+  tab = open_tab("/")
+  tab.store(:unsent, "stock-book", first_book.replace(`[{"remaining_count":3}`, twice))
+  tab.reload()
+  tab.click("Record 1")
+  tab.click("Correct this record")
+  tab.click("Withdraw")
+  tab.reload()
+  expect heading(tab) == "How many fish are left in Pen 3?"
 }
 
 test "pressing and typing at random breaks nothing" {

@@ -11,6 +11,9 @@ pub type Groups = Int where 2 <= it <= 4
 // The fish of one grade from one pen.
 pub data Lot is Json { source: PenNumber, grade: Grade }
 
+// The fish that are left in a pen once those grades have moved out.
+pub data Remainder is Json { source: PenNumber, moved: List<Grade> }
+
 // A question holds whatever it's about. So once an earlier answer changes that, it's a different
 // question, and the old reply doesn't answer it.
 pub type Question =
@@ -30,10 +33,11 @@ pub type Question =
   | weight(Lot)
   | hold(delivery: Delivery, moved_on: Date)
   | dead(PenNumber)
-  | remaining_count(PenNumber)
-  | remaining_weight(pen: PenNumber, groups: Int)
+  | remainder_count(Remainder)
+  | remainder_weight(Remainder)
   | source_difference(Tally)
   | signature
+  | retired(json.Unknown)
 
 // `estimate` accepts the figure that the form offered, and follows it if earlier answers change.
 pub type Reply =
@@ -49,7 +53,9 @@ pub type Reply =
   | reason(Reason)
   | name(Text)
 
-pub Question is Json
+// A saved form may have replies to questions that didn't say which fish they meant. Those are read
+// as `retired`, which is never asked.
+pub Question is Json { removed = ["remaining_count", "remaining_weight"] }
 pub Reply is Json
 
 pub type Replies = Map<Question, Reply>

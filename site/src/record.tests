@@ -135,3 +135,24 @@ test "a transfer that's written up late shows the holds as they stood on its day
   answer(tab, ["Pen 2", "Yes", "No", "Pen 5", "Yes", "41,250", "4.1", "I understand", "0", "Morag"])
   expect tab.texts(css("td:last-child")) == ["24 Feb 2027", "–", "Any time", "24 Feb 2027"]
 }
+
+test "once other fish are put back, she's asked their count and weight afresh" {
+  tab = begin(["Today", "Pen 1", "No", "Yes", "Two", "Pen 1", "Pen 4", "No", "19,200", "5.5", "0"])
+  count = each("We didn’t count them", "19,200")
+  answer(tab, [count, "4.2", "Morag"])
+  tab.click("Change: Where did the smaller fish go?")
+  answer(tab, ["Pen 4", "19,200", "4.2", "Pen 1"])
+
+  expect heading(tab) == "How many fish are left in Pen 1?"
+  expect tab.value("Number of fish") == ""
+  answer(tab, [count])
+  expect heading(tab) == "What do the fish left in Pen 1 weigh?"
+  expect tab.value("Average weight") == ""
+  answer(tab, ["5.5"])
+  expect tab.texts(css("tbody tr")) == [
+    "Pen 1 before 38,400 4.85 kg Any time",
+    "Pen 1 after 19,200 5.50 kg Any time",
+    "Pen 4 before 0 – –",
+    "Pen 4 after 19,200 4.20 kg Any time",
+  ]
+}

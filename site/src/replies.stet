@@ -53,8 +53,8 @@ view Field(question: Question, interview: Interview, given: Reply?, on.reply: Re
 
 fn entry_for(question: Question) -> Entry? {
   match question {
-    :count(_) | :resident_count(_) | :dead(_) | :remaining_count(_) => :count
-    :weight(_) | :resident_weight(_) | :remaining_weight(_, _) => :weight
+    :count(_) | :resident_count(_) | :dead(_) | :remainder_count(_) => :count
+    :weight(_) | :resident_weight(_) | :remainder_weight(_) => :weight
     :signature => :person
     else => none
   }

@@ -2,6 +2,9 @@
 import time { Date }
 import ./stock { Hold }
 
+// The page's first version saved this, once Pen 3's larger fish had gone to Pen 5.
+pub const first_book: Str = embed "golden/first_book.json"
+
 pub fn january(day: Int) -> Date { Date.of(2027, 1, day) else panic("January has 31 days") }
 
 pub fn held_until(day: Int) -> Hold {

@@ -3,7 +3,7 @@
 import time { Date }
 import ./ask
 import ./farm { Farm, is_sound }
-import ./questions { Lot, Objection, Question, Replies }
+import ./questions { Lot, Objection, Question, Remainder, Replies }
 import ./stock { Hold, PenNumber, Stock, no_fish }
 import ./transfer { Delivery, Grade, Tally, Transfer, count_moved, stated }
 
@@ -21,6 +21,8 @@ pub fn ask_transfer(farm: Farm, today: Date, answers: Replies) -> Transfer {
   deliveries = ask_deliveries(farm, move, answers)
   dead = ask.count_or_zero(answers, :dead(source))
   remaining = ask_remaining(booked, move, deliveries, dead, answers)
+  is_remainder_estimated =
+    not move.is_whole and answers.get(:remainder_count(remainder(move, deliveries))) == :estimate
 
   moved = count_moved(deliveries)
   tally = Tally { pen: source, booked: booked.count, moved, remaining: remaining.count, dead }
@@ -35,7 +37,7 @@ pub fn ask_transfer(farm: Farm, today: Date, answers: Replies) -> Transfer {
     deliveries,
     dead,
     remaining,
-    is_remainder_estimated: answers.get(:remaining_count(source)) == :estimate,
+    is_remainder_estimated,
     difference,
     signed_by,
   }
@@ -141,6 +143,10 @@ fn ask_residents(booked: Stock, pen: PenNumber, date: Date, answers: Replies) ->
   Stock(count, weight, hold: Hold { until, treatment: :unnamed, treated_in: pen })
 }
 
+fn remainder(move: Move, deliveries: [Delivery]) -> Remainder {
+  Remainder { source: move.source, moved: deliveries.map(it => it.grade) }
+}
+
 fn ask_remaining(
   booked: Stock,
   move: Move,
@@ -150,12 +156,13 @@ fn ask_remaining(
 ) -> Stock {
   if move.is_whole { return no_fish }
 
+  fish = remainder(move, deliveries)
   left = booked.count - count_moved(deliveries) - dead
   by_the_book: Int? = if left > 0 { left } else { none }
-  count = ask.count(answers, :remaining_count(move.source), estimate: by_the_book)
+  count = ask.count(answers, :remainder_count(fish), estimate: by_the_book)
 
   estimate = if move.groups == 1 { booked.average() } else { average_left(booked, deliveries) }
-  weight = ask.weight(answers, :remaining_weight(move.source, move.groups), estimate: estimate)
+  weight = ask.weight(answers, :remainder_weight(fish), estimate: estimate)
   Stock(count, weight, hold: booked.hold)
 }
 

@@ -18,7 +18,7 @@ pub table Stage | label: Str {
 pub fn stage(question: Question) -> Stage {
   match question {
     :date | :source | :is_whole(_) | :is_graded(_) | :groups(_) => :move
-    :dead(_) | :remaining_count(_) | :remaining_weight(_, _) | :source_difference(_) => :counting
+    :dead(_) | :remainder_count(_) | :remainder_weight(_) | :source_difference(_) => :counting
     :signature => :signing
     else => :receiving
   }
@@ -44,10 +44,11 @@ pub fn title(question: Question) -> Text {
       "Their harvest hold goes with them to Pen {delivery.pen}."
     :hold(delivery, _) => "Mixing these fish holds back all of Pen {delivery.pen}."
     :dead(_) => "How many fish died?"
-    :remaining_count(pen) => "How many fish are left in Pen {pen}?"
-    :remaining_weight(pen, _) => "What do the fish left in Pen {pen} weigh?"
+    :remainder_count(left) => "How many fish are left in Pen {left.source}?"
+    :remainder_weight(left) => "What do the fish left in Pen {left.source} weigh?"
     :source_difference(tally) => "Why is the count {short_or_over(tally.difference())}?"
     :signature => "Who is making this record?"
+    :retired(_) => panic("a retired question is never asked")
   }
 }
 
@@ -57,7 +58,7 @@ pub fn hint(question: Question) -> Text? {
     :groups(_) => "Sizes that went to the same pen count as one group."
     :is_stocked(_) => "Say what you found there, even if the book says otherwise."
     :resident_count(_) => "The book has this pen empty, so the record will state the difference."
-    :resident_weight(_) | :weight(_) | :remaining_weight(_, _) => "Give the average for one fish."
+    :resident_weight(_) | :weight(_) | :remainder_weight(_) => "Give the average for one fish."
     :resident_hold(_) => "Give the first day on which those fish may be harvested."
     :count(_) => "Count the ones that arrived alive. The dead come later."
     :dead(pen) => "Count those from Pen {pen} that you took out dead. If none, enter 0."
@@ -85,11 +86,11 @@ pub fn options(prompt: Prompt, today: Date) -> List<Option> {
       Option { label: "Three", detail: "Small, medium and large", reply: :groups(3) },
       Option { label: "Four", detail: "From smallest to largest", reply: :groups(4) },
     ]
-    :remaining_count(_) if prompt.estimate is some(count) => {
+    :remainder_count(_) if prompt.estimate is some(count) => {
       detail = "By the book, that leaves {fish(count)}."
       [Option { label: "We didn’t count them", detail, reply: :estimate }]
     }
-    :weight(_) | :remaining_weight(_, _) if prompt.estimate is some(grams) => {
+    :weight(_) | :remainder_weight(_) if prompt.estimate is some(grams) => {
       detail = "By the book, they work out at {kilograms(grams)} kg."
       [Option { label: "We didn’t weigh them", detail, reply: :estimate }]
     }
@@ -111,7 +112,8 @@ pub fn subject(question: Question) -> PenNumber? {
   match question {
     :is_whole(pen) | :is_graded(pen) | :groups(pen) | :is_stocked(pen) | :pen_difference(pen, _) =>
       pen
-    :dead(pen) | :remaining_count(pen) | :remaining_weight(pen, _) => pen
+    :dead(pen) => pen
+    :remainder_count(left) | :remainder_weight(left) => left.source
     :count(lot) | :weight(lot) => lot.source
     else => none
   }
