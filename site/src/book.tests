@@ -73,8 +73,8 @@ test "a book that the first version saved can be read, and its record withdrawn"
   expect book.farm == opening_farm(january(8))
   expect json.try_decode<Book>(json.encode(book)) == book
 
-  // That version didn't save which fish the remainder's figures were for, so she gives them again.
-  fill_in(edit book, [:count(31_900), :weight(2700)])
+  // That version didn't save which fish these replies were about, so she gives them again.
+  fill_in(edit book, [:acknowledged, :count(31_900), :weight(2700)])
   expect book.file(january(8)) == 1
   expect book.records == json.decode_saved<Book>(first_book).records
 }

@@ -66,3 +66,12 @@ test "a tick for one pen doesn't carry over to another" {
   answer(tab, ["Pen 1", "Yes", "10,000", "3"])
   expect not tab.is_checked(css("main input"))
 }
+
+test "a tick for one pen's fish doesn't carry over to another's, even with the same figures" {
+  tab = move_10_000("Pen 1", "Pen 7", "Yes")
+  answer(tab, ["I understand"])
+  tab.visit("/?question=2&resume=true")
+  answer(tab, ["Pen 5", "No", "No", "Pen 7", "10,000", "3"])
+  expect heading(tab) == "Mixing these fish holds back all of Pen 7."
+  expect not tab.is_checked(css("main input"))
+}

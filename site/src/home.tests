@@ -74,7 +74,10 @@ test "the page opens the first version's book, even with two replies to a retire
   tab.click("Correct this record")
   tab.click("Withdraw")
   tab.reload()
-  expect heading(tab) == "How many fish are left in Pen 3?"
+  answer(tab, ["I understand"])
+  expect tab.value("Number of fish") == "10"
+  tab.click("Continue")
+  expect heading(tab) == "How many fish are left in Pen 3?" and tab.value("Number of fish") == ""
 }
 
 test "pressing and typing at random breaks nothing" {

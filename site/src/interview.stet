@@ -21,7 +21,9 @@ pub type Interview {
 }
   claim if @next is :finished(transfer) { is_sound(transfer, @farm) }
   claim if @next is :finished(transfer) {
-    every it in transfer.deliveries { is_acknowledged(it, transfer.date, @answers) }
+    every it in transfer.deliveries {
+      is_acknowledged(it, transfer.source, transfer.date, @answers)
+    }
   }
 
 pub fn Interview.new(farm: Farm, today: Date) -> Interview {

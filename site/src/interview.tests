@@ -40,7 +40,7 @@ test "the grading is left out once she says there was none, and is back if she s
 test "a new count needs a new acknowledgment, and a new reason for the difference" {
   var replies = graded_replies()
   answer_from(edit replies, 12, [:count(21_001)])
-  expect start().follow(replies).next is :asking(Prompt { question: :hold(_, _), .. })
+  expect start().follow(replies).next is :asking(Prompt { question: :held_pen(_, _, _), .. })
 
   answer_from(edit replies, 14, [:acknowledged])
   expect start().follow(replies).next is :asking(Prompt { question: :source_difference(_), .. })

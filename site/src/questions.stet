@@ -31,7 +31,7 @@ pub type Question =
   | pen_difference(pen: PenNumber, fish: Int)
   | count(Lot)
   | weight(Lot)
-  | hold(delivery: Delivery, moved_on: Date)
+  | held_pen(source: PenNumber, delivery: Delivery, moved_on: Date)
   | dead(PenNumber)
   | remainder_count(Remainder)
   | remainder_weight(Remainder)
@@ -55,7 +55,7 @@ pub type Reply =
 
 // A saved form may have replies to questions that didn't say which fish they meant. Those are read
 // as `retired`, which is never asked.
-pub Question is Json { removed = ["remaining_count", "remaining_weight"] }
+pub Question is Json { removed = ["hold", "remaining_count", "remaining_weight"] }
 pub Reply is Json
 
 pub type Replies = Map<Question, Reply>

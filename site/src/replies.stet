@@ -41,7 +41,7 @@ view Field(question: Question, interview: Interview, given: Reply?, on.reply: Re
     <PenChoice interview={interview} given={given} on.reply={on.reply(value)}/>
   } else if question is :resident_hold(_) {
     <DateReply label="Date" interview={interview} given={given} on.reply={on.reply(value)}/>
-  } else if question is :hold(delivery, day) {
+  } else if question is :held_pen(_, delivery, day) {
     <HoldWarning
       delivery={delivery}
       day={day}

@@ -13,7 +13,7 @@ data Move { date: Date, source: PenNumber, is_whole: Bool, groups: Int }
 pub fn ask_transfer(farm: Farm, today: Date, answers: Replies) -> Transfer {
   claim if succeeds { is_sound(result, farm) }
   claim if succeeds {
-    every it in result.deliveries { is_acknowledged(it, result.date, answers) }
+    every it in result.deliveries { is_acknowledged(it, result.source, result.date, answers) }
   }
 
   move = ask_move(farm, today, answers)
@@ -44,9 +44,14 @@ pub fn ask_transfer(farm: Farm, today: Date, answers: Replies) -> Transfer {
 }
 
 // If any fish in the receiving pen are held, she has acknowledged exactly this delivery.
-pub spec fn is_acknowledged(delivery: Delivery, date: Date, answers: Replies) -> Bool {
+pub spec fn is_acknowledged(
+  delivery: Delivery,
+  source: PenNumber,
+  date: Date,
+  answers: Replies,
+) -> Bool {
   if delivery.arrivals.is_held_on(date) or delivery.residents.is_held_on(date) {
-    answers.get(Question.hold(delivery, date)) == :acknowledged
+    answers.get(Question.held_pen(source, delivery, date)) == :acknowledged
   }
 }
 
@@ -123,7 +128,7 @@ fn ask_delivery(
   arrivals = Stock(count, weight, hold: source.hold)
   delivery = Delivery { pen, grade, booked, residents, arrivals, difference }
   if delivery.after().is_held_on(move.date) {
-    ask.acknowledgment(answers, :hold(delivery, move.date))
+    ask.acknowledgment(answers, :held_pen(move.source, delivery, move.date))
   }
 
   delivery
@@ -190,5 +195,5 @@ spec fn is_sound_delivery(it: Delivery, farm: Farm, move: Move, answers: Replies
     and it.booked.count + stated(it.difference) == it.residents.count
     and (it.booked.count == 0 or it.residents.count == 0 or it.residents == it.booked)
     and it.arrivals.hold == farm.stock(move.source).hold
-    and is_acknowledged(it, move.date, answers)
+    and is_acknowledged(it, move.source, move.date, answers)
 }

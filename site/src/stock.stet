@@ -31,6 +31,9 @@ pub Stock is Json
 pub const no_fish = Stock { count: 0, grams: 0, hold: none }
 
 pub fn Stock.new(count: Count, average: Weight, hold: Hold? = none) -> Stock {
+  claim result.count == count and result.grams == count * average
+  claim if count > 0 { result.hold == hold }
+
   if count == 0 { return no_fish }
   Stock { count, grams: count * average, hold }
 }
@@ -45,10 +48,19 @@ pub fn Stock.average(self) -> Int? {
   if @is_empty() { none } else { @grams / @count }
 }
 
-pub fn Stock.is_held_on(self, day: Date) -> Bool { @hold is some(hold) and day < hold.until }
+pub fn Stock.is_held_on(self, day: Date) -> Bool {
+  // The other claims about holds call this, so it has its own. Fish are free only if they have no
+  // hold, or the day that it names has come.
+  claim if @hold is some(hold) { result != (day >= hold.until) } else { not result }
+
+  @hold is some(hold) and day < hold.until
+}
 
 // The hold, unless it has run out by that day.
 pub fn Stock.hold_on(self, day: Date) -> Hold? {
+  claim (result is not none) == @is_held_on(day)
+  claim result is none or result == @hold
+
   if @is_held_on(day) { @hold } else { none }
 }
 
@@ -66,6 +78,19 @@ pub fn mix(a: Stock, b: Stock) -> Stock {
   }
 
   Stock { count: a.count + b.count, grams: a.grams + b.grams, hold: later(a.hold, b.hold) }
+}
+
+// These are the fish of both, with all their weight and the later of their holds.
+pub spec fn is_mix(pen: Stock, a: Stock, b: Stock) -> Bool {
+  pen.count == a.count + b.count
+    and pen.grams == a.grams + b.grams
+    and (pen.hold == a.hold or pen.hold == b.hold)
+    and outlasts(pen.hold, a.hold)
+    and outlasts(pen.hold, b.hold)
+}
+
+spec fn outlasts(shared: Hold?, own: Hold?) -> Bool {
+  if own is some(hold) { shared is some(longer) and longer.until >= hold.until }
 }
 
 fn later(a: Hold?, b: Hold?) -> Hold? {

@@ -1,7 +1,7 @@
 // A finished transfer, and the rules that it has to keep.
 import json { Json }
 import time { Date }
-import ./stock { Count, PenNumber, Stock, mix }
+import ./stock { Count, PenNumber, Stock, is_mix, mix }
 
 // Each number of size groups has grades of its own, since the smaller of two groups aren't the
 // same fish as the smallest of four.
@@ -64,9 +64,13 @@ pub data Tally is Json { pen: PenNumber, booked: Int, moved: Int, remaining: Int
 pub fn Tally.found(self) -> Int { @moved + @remaining + @dead }
 
 // How many more fish were found than the book had.
-pub fn Tally.difference(self) -> Int { @found() - @booked }
+pub fn Tally.difference(self) -> Int {
+  claim @booked + result == @moved + @remaining + @dead
 
-pub fn stated(difference: Difference?) -> Int { difference?.fish else 0 }
+  @found() - @booked
+}
+
+pub spec fn stated(difference: Difference?) -> Int { difference?.fish else 0 }
 
 pub fn count_moved(deliveries: [Delivery]) -> Int {
   claim result == total_moved(deliveries)
@@ -78,11 +82,23 @@ pub fn Delivery.after(self) -> Stock { mix(@residents, @arrivals) }
 
 // Each pen before and after, starting with the source. This is what the record prints.
 pub fn Transfer.changes(self) -> List<Change> {
+  claim result.size == @deliveries.size + 1
+  claim result[0] == Change { pen: @source, before: @booked, after: @remaining }
+  claim every at, it in @deliveries {
+    change = result[at + 1]
+    change.pen == it.pen
+      and change.before == it.booked
+      and is_mix(change.after, it.residents, it.arrivals)
+  }
+
   [Change { pen: @source, before: @booked, after: @remaining }]
     + @deliveries.map(it => Change { pen: it.pen, before: it.booked, after: it.after() })
 }
 
 pub fn Transfer.tally(self) -> Tally {
+  claim result.booked == @booked.count and result.moved == total_moved(@deliveries)
+  claim result.remaining == @remaining.count and result.dead == @dead
+
   // The sum that the record prints leaves just the difference that it states.
   claim if is_balanced(self) {
     result.moved + result.remaining + result.dead == result.booked + stated(@difference)

@@ -40,9 +40,9 @@ pub fn title(question: Question) -> Text {
     :pen_difference(pen, surplus) => "Why was the count in Pen {pen} out by {fish(surplus.abs())}?"
     :count(lot) => "How many {lot.grade.fish} did you move?"
     :weight(lot) => "What did the {lot.grade.fish} you moved weigh?"
-    :hold(delivery, _) if delivery.residents.is_empty() =>
+    :held_pen(_, delivery, _) if delivery.residents.is_empty() =>
       "Their harvest hold goes with them to Pen {delivery.pen}."
-    :hold(delivery, _) => "Mixing these fish holds back all of Pen {delivery.pen}."
+    :held_pen(_, delivery, _) => "Mixing these fish holds back all of Pen {delivery.pen}."
     :dead(_) => "How many fish died?"
     :remainder_count(left) => "How many fish are left in Pen {left.source}?"
     :remainder_weight(left) => "What do the fish left in Pen {left.source} weigh?"
