@@ -1,9 +1,10 @@
 // Leads the script through her replies. The page keeps every reply that she has given, but the
 // script is only shown one once it has asked for it, so the rest can't reach the record.
 import time { Date }
+import ./faithful { is_faithful }
 import ./farm { Farm, is_sound }
 import ./questions { Objection, Prompt, Question, Replies, Reply }
-import ./script { ask_transfer, is_acknowledged }
+import ./script { ask_transfer }
 import ./transfer { Transfer }
 
 // The longest path has 50: five to open, ten for each of four groups, and five to close.
@@ -20,11 +21,7 @@ pub type Interview {
   pub readonly next: Next,
 }
   claim if @next is :finished(transfer) { is_sound(transfer, @farm) }
-  claim if @next is :finished(transfer) {
-    every it in transfer.deliveries {
-      is_acknowledged(it, transfer.source, transfer.date, @answers)
-    }
-  }
+  claim if @next is :finished(transfer) { is_faithful(transfer, @answers) }
 
 pub fn Interview.new(farm: Farm, today: Date) -> Interview {
   Interview {

@@ -2,6 +2,7 @@
 // question that `answers` doesn't settle.
 import time { Date }
 import ./ask
+import ./faithful { is_faithful, is_faithful_delivery }
 import ./farm { Farm, is_sound }
 import ./questions { Lot, Objection, Question, Remainder, Replies }
 import ./stock { Hold, PenNumber, Stock, no_fish }
@@ -12,9 +13,7 @@ data Move { date: Date, source: PenNumber, is_whole: Bool, groups: Int }
 
 pub fn ask_transfer(farm: Farm, today: Date, answers: Replies) -> Transfer {
   claim if succeeds { is_sound(result, farm) }
-  claim if succeeds {
-    every it in result.deliveries { is_acknowledged(it, result.source, result.date, answers) }
-  }
+  claim if succeeds { is_faithful(result, answers) }
 
   move = ask_move(farm, today, answers)
   (source, booked) = (move.source, farm.stock(move.source))
@@ -40,18 +39,6 @@ pub fn ask_transfer(farm: Farm, today: Date, answers: Replies) -> Transfer {
     is_remainder_estimated,
     difference,
     signed_by,
-  }
-}
-
-// If any fish in the receiving pen are held, she has acknowledged exactly this delivery.
-pub spec fn is_acknowledged(
-  delivery: Delivery,
-  source: PenNumber,
-  date: Date,
-  answers: Replies,
-) -> Bool {
-  if delivery.arrivals.is_held_on(date) or delivery.residents.is_held_on(date) {
-    answers.get(Question.held_pen(source, delivery, date)) == :acknowledged
   }
 }
 
@@ -195,5 +182,5 @@ spec fn is_sound_delivery(it: Delivery, farm: Farm, move: Move, answers: Replies
     and it.booked.count + stated(it.difference) == it.residents.count
     and (it.booked.count == 0 or it.residents.count == 0 or it.residents == it.booked)
     and it.arrivals.hold == farm.stock(move.source).hold
-    and is_acknowledged(it, move.source, move.date, answers)
+    and is_faithful_delivery(it, move.source, move.date, answers)
 }
