@@ -1,25 +1,119 @@
 // What it means for a record to say what she said. These go from the record back to her replies,
 // and share none of the script's code, so a slip there can't change both.
 import time { Date }
-import ./questions { Question, Replies, Reply }
+import ./questions { Lot, Question, Remainder, Replies, Reply }
 import ./stock { PenNumber, Stock }
-import ./transfer { Delivery, Difference, Transfer }
+import ./transfer { Delivery, Difference, Grade, Tally, Transfer, is_tally_of, total_moved }
 
 pub spec fn is_faithful(transfer: Transfer, replies: Replies) -> Bool {
-  every it in transfer.deliveries {
-    is_faithful_delivery(it, transfer.source, transfer.date, replies)
+  replies.get(:date) == Reply.date(transfer.date)
+    and replies.get(:source) == Reply.pen(transfer.source)
+    and has_her_grading(transfer, replies)
+    and has_every_group(transfer, replies)
+    and has_her_remainder(transfer, replies)
+    and has_her_losses(transfer, replies)
+    and replies.get(:signature) == Reply.name(transfer.signed_by)
+    and every it in transfer.deliveries {
+      is_faithful_delivery(it, transfer.source, transfer.booked, transfer.date, replies)
+    }
+}
+
+spec fn has_her_grading(transfer: Transfer, replies: Replies) -> Bool {
+  match replies.get(:is_graded(transfer.source)) {
+    some(:no) => transfer.groups == 1
+    some(:yes) =>
+      replies.get(:groups(transfer.source)) is some(:groups(groups)) and transfer.groups == groups
+    else => false
   }
+}
+
+// Some fish moved, and a group is missing from the record only if she put it back.
+spec fn has_every_group(transfer: Transfer, replies: Replies) -> Bool {
+  transfer.deliveries.size > 0
+    and transfer.deliveries.all(it => it.grade.groups == transfer.groups)
+    and every grade: Grade {
+      if grade.groups == transfer.groups {
+        is_placed(grade, transfer.source, transfer.deliveries, replies)
+      }
+    }
+}
+
+pub spec fn is_placed(
+  grade: Grade,
+  source: PenNumber,
+  deliveries: [Delivery],
+  replies: Replies,
+) -> Bool {
+  is_put_back = replies.get(:destination(Lot { source, grade })) == Reply.pen(source)
+    and replies.get(:is_whole(source)) == :no
+  is_put_back or deliveries.any(it => it.grade == grade)
+}
+
+// The figures for the fish that stayed are her replies about those very fish: the ones that are
+// left in this pen once this record's groups have gone.
+spec fn has_her_remainder(transfer: Transfer, replies: Replies) -> Bool {
+  left = Remainder { source: transfer.source, moved: transfer.deliveries.map(it => it.grade) }
+  match replies.get(:is_whole(transfer.source)) {
+    some(:yes) => transfer.remaining.count == 0 and not transfer.is_remainder_estimated
+    some(:no) => is_remainder_count(replies.get(:remainder_count(left)), transfer)
+      and is_remainder_weight(replies.get(:remainder_weight(left)), transfer)
+    else => false
+  }
+}
+
+// A remainder that wasn't counted is marked so, and is just what leaves no difference.
+spec fn is_remainder_count(reply: Reply?, transfer: Transfer) -> Bool {
+  if not transfer.is_remainder_estimated { return is_count(reply, transfer.remaining) }
+  reply == :estimate and transfer.remaining.count > 0 and transfer.difference is none
+}
+
+// One that wasn't weighed has the pen's average, or after grading, that of what didn't move.
+spec fn is_remainder_weight(reply: Reply?, transfer: Transfer) -> Bool {
+  (fish, booked) = (transfer.remaining, transfer.booked)
+  if reply != :estimate { return is_weight(reply, fish) }
+  if transfer.groups == 1 { return has_average(fish, booked.grams, booked.count) }
+
+  grams = booked.grams - transfer.deliveries.sum(it => it.arrivals.grams)
+  has_average(fish, grams, booked.count - total_moved(transfer.deliveries))
+}
+
+// The dead are her count, and a difference has the reason that she gave for this very sum.
+spec fn has_her_losses(transfer: Transfer, replies: Replies) -> Bool {
+  replies.get(:dead(transfer.source)) is some(:count(dead))
+    and transfer.dead == dead
+    and if transfer.difference is some(Difference { fish, reason }) {
+      fish != 0 and any tally: Tally {
+        is_tally_of(tally, transfer)
+          and replies.get(:source_difference(tally)) == Reply.reason(reason)
+      }
+    }
 }
 
 pub spec fn is_faithful_delivery(
   it: Delivery,
   source: PenNumber,
+  from: Stock,
   date: Date,
   replies: Replies,
 ) -> Bool {
-  has_her_residents(it, replies)
+  has_her_arrivals(it, source, from, replies)
+    and has_her_residents(it, replies)
     and has_her_reason(it, replies)
     and is_acknowledged(it, source, date, replies)
+}
+
+// The group went where she said, with her count. Only ungraded fish can take their pen's average.
+spec fn has_her_arrivals(it: Delivery, source: PenNumber, from: Stock, replies: Replies) -> Bool {
+  lot = Lot { source, grade: it.grade }
+  has_her_weight = if replies.get(:weight(lot)) == :estimate {
+    it.grade == :ungraded and has_average(it.arrivals, from.grams, from.count)
+  } else {
+    is_weight(replies.get(:weight(lot)), it.arrivals)
+  }
+
+  has_her_weight
+    and replies.get(:destination(lot)) == Reply.pen(it.pen)
+    and is_count(replies.get(:count(lot)), it.arrivals)
 }
 
 // A receiving pen loses the book's fish only if she says that it was empty.
@@ -66,4 +160,8 @@ spec fn is_count(reply: Reply?, fish: Stock) -> Bool {
 
 spec fn is_weight(reply: Reply?, fish: Stock) -> Bool {
   reply is some(:weight(average)) and fish.grams == fish.count * average
+}
+
+spec fn has_average(fish: Stock, grams: Int, count: Int) -> Bool {
+  count > 0 and fish.grams == fish.count * (grams / count)
 }

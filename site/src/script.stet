@@ -2,9 +2,9 @@
 // question that `answers` doesn't settle.
 import time { Date }
 import ./ask
-import ./faithful { is_faithful, is_faithful_delivery }
+import ./faithful { is_faithful, is_faithful_delivery, is_placed }
 import ./farm { Farm, is_sound }
-import ./questions { Lot, Objection, Question, Remainder, Replies }
+import ./questions { Lot, Objection, Question, Remainder, Replies, Reply }
 import ./stock { Hold, PenNumber, Stock, no_fish }
 import ./transfer { Delivery, Grade, Tally, Transfer, count_moved, stated }
 
@@ -65,13 +65,22 @@ fn check_order(farm: Farm, pen: PenNumber, date: Date) {
 }
 
 fn ask_deliveries(farm: Farm, move: Move, answers: Replies) -> List<Delivery> {
-  claim if succeeds { are_sound(result, farm, move, answers) }
+  proved require 1 <= move.groups <= 4
+  proved require move.is_whole or answers.get(:is_whole(move.source)) == :no
+  claim if succeeds { are_sound(result, farm, move, answers) and result.size > 0 }
+  claim if succeeds {
+    every grade: Grade {
+      if grade.groups == move.groups { is_placed(grade, move.source, result, answers) }
+    }
+  }
 
   grades = Grade.all.filter(grade => grade.groups == move.groups)
   var deliveries = List<Delivery>()
-  for grade in grades {
+  for at, grade in grades {
     // Each group adds a sound delivery to a new pen, or adds nothing.
     invariant are_sound(deliveries, farm, move, answers)
+    invariant at < grades.size or deliveries.size > 0
+    invariant every done in grades[..at] { is_placed(done, move.source, deliveries, answers) }
 
     pen = ask.pen(answers, :destination(Lot { source: move.source, grade }))
 
@@ -97,6 +106,7 @@ fn ask_delivery(
   pen: PenNumber,
   answers: Replies,
 ) -> Delivery {
+  proved require answers.get(:destination(Lot { source: move.source, grade })) == Reply.pen(pen)
   claim if succeeds {
     result.pen == pen and is_sound_delivery(result, farm, move, answers)
   }
@@ -173,6 +183,7 @@ spec fn are_sound(deliveries: [Delivery], farm: Farm, move: Move, answers: Repli
   every at, it in deliveries {
     is_sound_delivery(it, farm, move, answers)
       and it.pen != move.source
+      and it.grade.groups == move.groups
       and every earlier in 0..at { deliveries[earlier].pen != it.pen }
   }
 }
@@ -182,5 +193,5 @@ spec fn is_sound_delivery(it: Delivery, farm: Farm, move: Move, answers: Replies
     and it.booked.count + stated(it.difference) == it.residents.count
     and (it.booked.count == 0 or it.residents.count == 0 or it.residents == it.booked)
     and it.arrivals.hold == farm.stock(move.source).hold
-    and is_faithful_delivery(it, move.source, move.date, answers)
+    and is_faithful_delivery(it, move.source, farm.stock(move.source), move.date, answers)
 }

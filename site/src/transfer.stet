@@ -96,8 +96,7 @@ pub fn Transfer.changes(self) -> List<Change> {
 }
 
 pub fn Transfer.tally(self) -> Tally {
-  claim result.booked == @booked.count and result.moved == total_moved(@deliveries)
-  claim result.remaining == @remaining.count and result.dead == @dead
+  claim is_tally_of(result, self)
 
   // The sum that the record prints leaves just the difference that it states.
   claim if is_balanced(self) {
@@ -110,6 +109,14 @@ pub fn Transfer.tally(self) -> Tally {
 
 // The claims' own sum, which can't overflow.
 pub spec fn total_moved(deliveries: [Delivery]) -> Int { deliveries.sum(it => it.arrivals.count) }
+
+pub spec fn is_tally_of(tally: Tally, transfer: Transfer) -> Bool {
+  tally.pen == transfer.source
+    and tally.booked == transfer.booked.count
+    and tally.moved == total_moved(transfer.deliveries)
+    and tally.remaining == transfer.remaining.count
+    and tally.dead == transfer.dead
+}
 
 // Every fish in the book has moved, remains, is dead or is in a stated difference.
 pub spec fn is_balanced(transfer: Transfer) -> Bool {
