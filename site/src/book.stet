@@ -2,8 +2,8 @@
 // saved as one value, so a transfer can't be half filed, or filed twice.
 import json { Json }
 import time { Date }
-import ./farm { Farm, is_sound }
-import ./interview { Interview }
+import ./farm { Farm, agree_elsewhere, is_before, is_sound }
+import ./interview { Interview, Next }
 import ./questions { Question, Replies, Reply }
 import ./transfer { Transfer }
 
@@ -16,6 +16,13 @@ pub type Book {
   pub readonly draft: Replies = Replies(),
   latest: Filing? = none,
 }
+  // What's kept for a withdrawal is the farm as it is now, but for the latest record's "before".
+  claim if @latest is some(filing) {
+    @records.last() is some(record)
+      and is_before(filing.farm_before, record)
+      and agree_elsewhere(filing.farm_before, @farm, record)
+  }
+  claim every method except [file, withdraw] { @farm == old @farm and @records == old @records }
 
 pub Book is Json
 
@@ -37,6 +44,22 @@ pub fn Book.file(edit self, today: Date) -> Int? {
     is_sound(@records[number - 1], old @farm) and @records[..number - 1] == old @records
   }
 
+  // A finished form is always filed, just as it stands, and can then be withdrawn.
+  spec next = (old self).interview(today).next
+  claim if result is some(number) {
+    next == Next.finished(@records[number - 1]) and @can_withdraw(number)
+  } else {
+    next is :asking(_)
+  }
+
+  // The record's pens go from its "before" to its "after", holds included, and no others change.
+  claim if result is some(number) {
+    record = @records[number - 1]
+    agree_elsewhere(@farm, old @farm, record) and every change in record.changes() {
+      (old @farm).stock(change.pen) == change.before and @farm.stock(change.pen) == change.after
+    }
+  }
+
   interview = @interview(today)
   :finished(transfer) = interview.next else return none
   @latest = Filing { farm_before: @farm, replies: interview.answers }
@@ -53,10 +76,38 @@ pub fn Book.can_withdraw(self, number: Int) -> Bool {
 }
 
 pub fn Book.withdraw(edit self, number: Int) -> Bool {
+  claim result == old @can_withdraw(number)
+  claim if not result { identical(self, old self) }
+
+  // Only the latest record goes, and no form that she has started is overwritten.
+  claim if result {
+    number == old @records.size
+      and @records == (old @records)[..number - 1]
+      and old @draft.size == 0
+  }
+
+  // Its pens go back to its "before", holds included, and no others change.
+  claim if result {
+    record = (old @records)[number - 1]
+    agree_elsewhere(@farm, old @farm, record)
+      and every change in record.changes() { @farm.stock(change.pen) == change.before }
+  }
+
   if not @can_withdraw(number) { return false }
   filing = @latest.take() else return false
   @records.pop()
   @farm = filing.farm_before
   @draft = filing.replies
   true
+}
+
+// Filing a record and then withdrawing it leaves no trace, even in the pens' dates.
+pub proof fn withdrawing_undoes_filing(book: Book, today: Date) {
+  claim filed_and_withdrawn(book, today).farm == book.farm
+  claim filed_and_withdrawn(book, today).records == book.records
+}
+
+fn filed_and_withdrawn(take book: Book, today: Date) -> Book {
+  if book.file(today) is some(number) { _ = book.withdraw(number) }
+  book
 }

@@ -2,7 +2,7 @@
 import json { Json }
 import time { Date }
 import ./stock { PenNumber, Stock, pen_count }
-import ./transfer { Delivery, Transfer, carries_holds, is_balanced, stated, total_moved }
+import ./transfer { Delivery, Transfer, carries_holds, is_balanced, names_pen, stated, total_moved }
 
 // `as_of` is the date of the pen's latest entry in the book.
 pub data Pen is Json { stock: Stock, as_of: Date }
@@ -26,6 +26,17 @@ pub spec fn is_sound(transfer: Transfer, farm: Farm) -> Bool {
   starts_from(transfer, farm) and is_balanced(transfer) and carries_holds(transfer)
 }
 
+// Each pen on the record has its "before", with its count, weight and hold.
+pub spec fn is_before(farm: Farm, transfer: Transfer) -> Bool {
+  farm.stock(transfer.source) == transfer.booked
+    and transfer.deliveries.all(it => farm.stock(it.pen) == it.booked)
+}
+
+// The pens that aren't on the record are the same in both farms, down to their dates.
+pub spec fn agree_elsewhere(a: Farm, b: Farm, transfer: Transfer) -> Bool {
+  every at in 0..pen_count { names_pen(transfer, at + 1) or a.pens[at] == b.pens[at] }
+}
+
 pub fn Farm.apply(edit self, transfer: Transfer) {
   proved require is_sound(transfer, self)
 
@@ -37,6 +48,8 @@ pub fn Farm.apply(edit self, transfer: Transfer) {
   claim every pen: PenNumber {
     transfer.changes().any(change => change.pen == pen) or @stock(pen) == old @stock(pen)
   }
+
+  claim agree_elsewhere(self, old self, transfer)
 
   // The farm as a whole gains or loses no fish, but for the dead and the stated differences.
   spec differences = stated(transfer.difference) + total_stated(transfer.deliveries)

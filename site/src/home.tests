@@ -35,6 +35,25 @@ test "a corrected record replaces the one that was filed" {
   expect tab.has_text(css(".site-total"), "205,350 fish")
 }
 
+test "withdrawing a record takes back the hold that it spread, and restores one it wrote off" {
+  tab = begin(["Today", "Pen 3", "Yes", "Yes", "Two", "Pen 5", "Yes", "2,000", "3", "I understand"])
+  answer(tab, ["Pen 6", "No", "Not known", "50,000", "4", "I understand", "0", "Morag"])
+  pens = open_tab("/")
+  before = pens.texts(css(".pen-card"))
+
+  tab.click("Yes, file the record")
+  expect pens.texts(css(".pen-card"))[2..6] == [
+    "Pen 3 Empty",
+    "Pen 4 Empty",
+    "Pen 5 26,600 at 3.83 kg Held until 4 Apr 2027",
+    "Pen 6 50,000 at 4.00 kg Held until 4 Apr 2027",
+  ]
+
+  tab.click("Correct this record")
+  tab.click("Withdraw")
+  expect pens.texts(css(".pen-card")) == before
+}
+
 test "resetting the farm erases the records and restocks the pens" {
   tab = grade_pen_3()
   tab.click("Yes, file the record")

@@ -107,6 +107,10 @@ pub fn Transfer.tally(self) -> Tally {
   Tally { pen: @source, booked: @booked.count, moved, remaining: @remaining.count, dead: @dead }
 }
 
+pub spec fn names_pen(transfer: Transfer, pen: Int) -> Bool {
+  pen == transfer.source or transfer.deliveries.any(it => it.pen == pen)
+}
+
 // The claims' own sum, which can't overflow.
 pub spec fn total_moved(deliveries: [Delivery]) -> Int { deliveries.sum(it => it.arrivals.count) }
 
