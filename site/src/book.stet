@@ -2,7 +2,9 @@
 // saved as one value, so a transfer can't be half filed, or filed twice.
 import json { Json }
 import time { Date }
+import ./faithful { is_faithful, stays_faithful }
 import ./farm { Farm, agree_elsewhere, is_before, is_sound }
+import ./harms { does_no_harm, faithful_records_do_no_harm }
 import ./interview { Interview, Next }
 import ./questions { Question, Replies, Reply }
 import ./transfer { Transfer }
@@ -30,9 +32,19 @@ pub fn Book.new(farm: Farm) -> Book { Book { farm } }
 
 pub fn Book.interview(self, today: Date) -> Interview { Interview(@farm, today).follow(@draft) }
 
-pub fn Book.answer(edit self, question: Question, reply: Reply) { @draft[question] = reply }
+pub fn Book.answer(edit self, question: Question, reply: Reply) {
+  claim every other: Question {
+    @draft.get(other) == if other == question { some(reply) } else { old @draft.get(other) }
+  }
 
-pub fn Book.discard_draft(edit self) { @draft = Replies() }
+  @draft[question] = reply
+}
+
+pub fn Book.discard_draft(edit self) {
+  claim @draft.size == 0
+
+  @draft = Replies()
+}
 
 // Returns the new record's number, or none if the form isn't finished.
 pub fn Book.file(edit self, today: Date) -> Int? {
@@ -42,6 +54,12 @@ pub fn Book.file(edit self, today: Date) -> Int? {
   // Only a sound transfer is filed, and the earlier records stay as they were.
   claim if result is some(number) {
     is_sound(@records[number - 1], old @farm) and @records[..number - 1] == old @records
+  }
+
+  // It says what she said, and no fish or hold is lost against her word.
+  claim if result is some(number) {
+    record = @records[number - 1]
+    is_faithful(record, old @draft) and does_no_harm(record, old @farm, @farm, old @draft)
   }
 
   // A finished form is always filed, just as it stands, and can then be withdrawn.
@@ -62,8 +80,10 @@ pub fn Book.file(edit self, today: Date) -> Int? {
 
   interview = @interview(today)
   :finished(transfer) = interview.next else return none
+  proof stays_faithful(transfer, interview.answers, @draft)
   @latest = Filing { farm_before: @farm, replies: interview.answers }
   @farm.apply(transfer)
+  proof faithful_records_do_no_harm(transfer, old @farm, @farm, @draft)
   @records.push(transfer)
   @draft = Replies()
   @records.size

@@ -165,3 +165,10 @@ spec fn is_weight(reply: Reply?, fish: Stock) -> Bool {
 spec fn has_average(fish: Stock, grams: Int, count: Int) -> Bool {
   count > 0 and fish.grams == fish.count * (grams / count)
 }
+
+// A record that's faithful to the replies on her path is faithful to all that she has given.
+pub proof fn stays_faithful(transfer: Transfer, used: Replies, all: Replies) {
+  require is_faithful(transfer, used)
+  require every question, reply in used { all.get(question) == reply }
+  claim is_faithful(transfer, all)
+}

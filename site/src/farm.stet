@@ -1,7 +1,7 @@
 // What the book has in each pen, and how a transfer changes that.
 import json { Json }
 import time { Date }
-import ./stock { PenNumber, Stock, pen_count }
+import ./stock { PenNumber, Stock, is_mix, pen_count }
 import ./transfer { Delivery, Transfer, carries_holds, is_balanced, names_pen, stated, total_moved }
 
 // `as_of` is the date of the pen's latest entry in the book.
@@ -32,6 +32,12 @@ pub spec fn is_before(farm: Farm, transfer: Transfer) -> Bool {
     and transfer.deliveries.all(it => farm.stock(it.pen) == it.booked)
 }
 
+// The source has the fish that stayed, and each receiving pen has its own mixed with the arrivals.
+pub spec fn is_after(farm: Farm, transfer: Transfer) -> Bool {
+  farm.stock(transfer.source) == transfer.remaining
+    and every it in transfer.deliveries { is_mix(farm.stock(it.pen), it.residents, it.arrivals) }
+}
+
 // The pens that aren't on the record are the same in both farms, down to their dates.
 pub spec fn agree_elsewhere(a: Farm, b: Farm, transfer: Transfer) -> Bool {
   every at in 0..pen_count { names_pen(transfer, at + 1) or a.pens[at] == b.pens[at] }
@@ -49,7 +55,7 @@ pub fn Farm.apply(edit self, transfer: Transfer) {
     transfer.changes().any(change => change.pen == pen) or @stock(pen) == old @stock(pen)
   }
 
-  claim agree_elsewhere(self, old self, transfer)
+  claim is_after(self, transfer) and agree_elsewhere(self, old self, transfer)
 
   // The farm as a whole gains or loses no fish, but for the dead and the stated differences.
   spec differences = stated(transfer.difference) + total_stated(transfer.deliveries)

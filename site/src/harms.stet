@@ -1,0 +1,51 @@
+// What filing a record must never do: lose fish from a pen that she took none from, or let a held
+// fish be harvested. These compare the farm before and after with what she said.
+import time { Date }
+import ./faithful { is_faithful }
+import ./farm { Farm, agree_elsewhere, is_after, is_sound }
+import ./questions { Replies, Reply }
+import ./stock { PenNumber, Stock }
+import ./transfer { Transfer }
+
+pub spec fn does_no_harm(record: Transfer, before: Farm, after: Farm, replies: Replies) -> Bool {
+  (every pen: PenNumber { loses_nothing(pen, before, after, replies) })
+    and every it in record.deliveries {
+      stays_held(before.stock(record.source), after.stock(it.pen))
+        and has_the_hold_she_gave(it.pen, before, after, replies)
+    }
+}
+
+// A pen keeps its fish and its hold, unless she said that she moved from it, or that it was empty.
+spec fn loses_nothing(pen: PenNumber, before: Farm, after: Farm, replies: Replies) -> Bool {
+  (was, now) = (before.stock(pen), after.stock(pen))
+  if replies.get(:source) != Reply.pen(pen) and replies.get(:is_stocked(pen)) != :no {
+    now.count >= was.count and stays_held(was, now)
+  }
+}
+
+// If she found held fish in a pen that the book had empty, it's held at least until her date.
+spec fn has_the_hold_she_gave(pen: PenNumber, before: Farm, after: Farm, replies: Replies) -> Bool {
+  were_found = before.stock(pen).count == 0 and replies.get(:is_stocked(pen)) == :yes
+  if were_found and replies.get(:are_residents_held(pen)) == :yes {
+    replies.get(:resident_hold(pen)) is some(:date(until))
+      and after.stock(pen).hold is some(hold)
+      and hold.until >= until
+  }
+}
+
+spec fn stays_held(fish: Stock, pen: Stock) -> Bool {
+  every day: Date {
+    if fish.is_held_on(day) { pen.is_held_on(day) }
+  }
+}
+
+pub proof fn faithful_records_do_no_harm(
+  record: Transfer,
+  before: Farm,
+  after: Farm,
+  replies: Replies,
+) {
+  require is_sound(record, before) and is_faithful(record, replies)
+  require is_after(after, record) and agree_elsewhere(after, before, record)
+  claim does_no_harm(record, before, after, replies)
+}
