@@ -56,6 +56,8 @@ pub fn Book.file(edit self, today: Date) -> Int? {
     is_sound(@records[number - 1], old @farm) and @records[..number - 1] == old @records
   }
 
+  claim if result is some(number) { @records[number - 1].date <= today }
+
   // It says what she said, and no fish or hold is lost against her word.
   claim if result is some(number) {
     record = @records[number - 1]

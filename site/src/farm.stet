@@ -22,8 +22,17 @@ pub spec fn starts_from(transfer: Transfer, farm: Farm) -> Bool {
   }
 }
 
+// It isn't dated before the latest entry for any of its pens.
+spec fn is_in_order(transfer: Transfer, farm: Farm) -> Bool {
+  farm.as_of(transfer.source) <= transfer.date
+    and every it in transfer.deliveries { farm.as_of(it.pen) <= transfer.date }
+}
+
 pub spec fn is_sound(transfer: Transfer, farm: Farm) -> Bool {
-  starts_from(transfer, farm) and is_balanced(transfer) and carries_holds(transfer)
+  starts_from(transfer, farm)
+    and is_in_order(transfer, farm)
+    and is_balanced(transfer)
+    and carries_holds(transfer)
 }
 
 // Each pen on the record has its "before", with its count, weight and hold.
@@ -56,6 +65,9 @@ pub fn Farm.apply(edit self, transfer: Transfer) {
   }
 
   claim is_after(self, transfer) and agree_elsewhere(self, old self, transfer)
+  claim every pen: PenNumber {
+    if names_pen(transfer, pen) { @as_of(pen) == transfer.date }
+  }
 
   // The farm as a whole gains or loses no fish, but for the dead and the stated differences.
   spec differences = stated(transfer.difference) + total_stated(transfer.deliveries)
@@ -73,6 +85,10 @@ pub fn Farm.apply(edit self, transfer: Transfer) {
   for at, delivery in deliveries {
     invariant every i in at..deliveries.size { @stock(deliveries[i].pen) == deliveries[i].booked }
     invariant every it in deliveries[..at] { is_held_as_both(@stock(it.pen), source, it.residents) }
+    invariant every it in deliveries[..at] {
+      @stock(it.pen) == it.after() and @as_of(it.pen) == transfer.date
+    }
+
     invariant total_fish(self) - start
       == total_moved(deliveries[..at]) + total_stated(deliveries[..at])
 

@@ -20,7 +20,7 @@ pub type Interview {
   pub readonly steps: List<Step>,
   pub readonly next: Next,
 }
-  claim if @next is :finished(transfer) { is_sound(transfer, @farm) }
+  claim if @next is :finished(transfer) { is_sound(transfer, @farm) and transfer.date <= @today }
   claim if @next is :finished(transfer) { is_faithful(transfer, @answers) }
 
 pub fn Interview.new(farm: Farm, today: Date) -> Interview {
@@ -59,7 +59,7 @@ pub fn Interview.objection_to(self, reply: Reply) -> Objection? {
 // Goes on for as long as there's an acceptable reply to the next question, up to `limit` steps.
 pub fn Interview.follow(self, replies: Replies, limit: Int = max_questions) -> Interview {
   decreases limit
-  claim result.farm == @farm
+  claim result.farm == @farm and result.today == @today
   claim every question: Question {
     if has_asked(self, question) { has_asked(result, question) }
   }

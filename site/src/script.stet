@@ -12,7 +12,7 @@ import ./transfer { Delivery, Grade, Tally, Transfer, count_moved, stated }
 data Move { date: Date, source: PenNumber, is_whole: Bool, groups: Int }
 
 pub fn ask_transfer(farm: Farm, today: Date, answers: Replies) -> Transfer {
-  claim if succeeds { is_sound(result, farm) }
+  claim if succeeds { is_sound(result, farm) and result.date <= today }
   claim if succeeds { is_faithful(result, answers) }
 
   move = ask_move(farm, today, answers)
@@ -183,6 +183,7 @@ spec fn are_sound(deliveries: [Delivery], farm: Farm, move: Move, answers: Repli
   every at, it in deliveries {
     is_sound_delivery(it, farm, move, answers)
       and it.pen != move.source
+      and farm.as_of(it.pen) <= move.date
       and it.grade.groups == move.groups
       and every earlier in 0..at { deliveries[earlier].pen != it.pen }
   }
