@@ -1,0 +1,179 @@
+// A manager writes up one day after another, getting each wrong before she corrects it, and the
+// book is compared with a plain model of what really happened. Each body of fish has figures of its
+// own, so a reply that's carried over to other fish shows up.
+import random
+import time { Date }
+import ./book { Book }
+import ./farm { Farm }
+import ./questions { Question, Reply }
+import ./samples { january }
+import ./skarra { opening_farm }
+import ./transfer { Grade }
+
+data PlainPen { count: Int = 0, grams: Int = 0, held_until: Date? = none }
+data Fish { count: Int, weight: Int }
+
+// `destinations` has a pen for each group, from the smallest fish up, and `stocked` has the pens in
+// which she'd find fish.
+data Day { date: Date, source: Int, is_whole: Bool, destinations: List<Int>, stocked: List<Int> }
+
+fn Day.group(self, index: Int) -> Fish {
+  mark = @source * 100 + @destinations.size * 10 + index
+  Fish { count: 5000 + mark, weight: 3000 + mark }
+}
+
+fn Day.remainder(self) -> Fish {
+  var mark = @source * 100 + @destinations.size * 20
+  for index, pen in @destinations {
+    if pen == @source { mark += 1 << index }
+  }
+
+  Fish { count: 9000 + mark, weight: 4000 + mark }
+}
+
+// The fish that she finds in a pen that the book has empty.
+fn strays(pen: Int) -> Fish { Fish { count: 40 + pen, weight: 1500 + pen } }
+
+fn strays_hold(pen: Int) -> Date? {
+  if pen % 3 == 1 { january(20 + pen) } else { none }
+}
+
+fn position(grade: Grade) -> Int {
+  Grade.all.filter(it => it.groups == grade.groups).find(grade) else panic("it's among its own")
+}
+
+fn Day.reply_to(self, question: Question) -> Reply {
+  match question {
+    :date => :date(@date)
+    :source => :pen(@source)
+    :is_whole(_) => yes_if(@is_whole)
+    :is_graded(_) => yes_if(@destinations.size > 1)
+    :groups(_) => :groups(@destinations.size)
+    :destination(lot) => :pen(@destinations[position(lot.grade)])
+    :is_stocked(pen) => yes_if(@stocked.has(pen))
+    :resident_count(pen) => :count(strays(pen).count)
+    :resident_weight(pen) => :weight(strays(pen).weight)
+    :are_residents_held(pen) => yes_if(strays_hold(pen) is not none)
+    :resident_hold(pen) => :date(strays_hold(pen) else panic("she said that they had no hold"))
+    :count(lot) => :count(@group(position(lot.grade)).count)
+    :weight(lot) => :weight(@group(position(lot.grade)).weight)
+    :held_pen(_, _, _) => :acknowledged
+    :dead(_) => :count(@source)
+    :remainder_count(_) => :count(@remainder().count)
+    :remainder_weight(_) => :weight(@remainder().weight)
+    :pen_difference(_, _) | :source_difference(_) => :reason(:unknown)
+    :signature => :name("Morag")
+    :retired(_) => panic("a retired question was asked")
+  }
+}
+
+fn yes_if(is_so: Bool) -> Reply {
+  if is_so { :yes } else { :no }
+}
+
+// She goes through the form from the top, and puts right what went where. But she only gives a
+// figure if the form has none, so it's up to the form to notice that an old one no longer applies.
+fn write_up(edit book: Book, day: Day) {
+  for _ in 0..100 {
+    interview = book.interview(day.date)
+    mistake = interview.steps.first_where(
+      step => is_about_the_route(step.prompt.question)
+        and step.reply != day.reply_to(step.prompt.question)
+    )
+
+    question = if mistake is some(step) {
+      step.prompt.question
+    } else {
+      :asking(prompt) = interview.next else return
+      prompt.question
+    }
+
+    book.answer(question, day.reply_to(question))
+  }
+
+  panic("the form refused a true answer")
+}
+
+fn is_about_the_route(question: Question) -> Bool {
+  question is :source | :is_whole(_) | :is_graded(_) | :groups(_) | :destination(_) | :is_stocked(_)
+}
+
+fn plain(fish: Fish, held_until: Date?) -> PlainPen {
+  PlainPen { count: fish.count, grams: fish.count * fish.weight, held_until }
+}
+
+fn pens_after(pens: [PlainPen], day: Day) -> List<PlainPen> {
+  var after: List<PlainPen> = pens
+  hold = pens[day.source - 1].held_until
+  after[day.source - 1] = if day.is_whole { PlainPen {} } else { plain(day.remainder(), hold) }
+  for index, pen in day.destinations {
+    if pen == day.source { continue }
+
+    var parts: List<PlainPen> = [plain(day.group(index), hold)]
+    if day.stocked.has(pen) {
+      booked = pens[pen - 1]
+      parts.push(if booked.count > 0 { booked } else { plain(strays(pen), strays_hold(pen)) })
+    }
+
+    after[pen - 1] = PlainPen {
+      count: parts.sum(it => it.count),
+      grams: parts.sum(it => it.grams),
+      held_until: parts.filter_map(it => it.held_until).max(),
+    }
+  }
+
+  after
+}
+
+fn pens_of(farm: Farm) -> List<PlainPen> {
+  farm.pens.map(pen => PlainPen {
+    count: pen.stock.count,
+    grams: pen.stock.grams,
+    held_until: pen.stock.hold?.until,
+  })
+}
+
+// A day that could have happened. It usually has the same source and number of groups as `like`.
+fn draw_day(pens: [PlainPen], date: Date, like: Day?, seed: u32) -> Day {
+  var rng = random.new(seed), numbers = List.filled_by(8, at => at + 1)
+  rng.shuffle(edit numbers)
+  var source = numbers.first_where(pen => pens[pen - 1].count > 0) else panic("there are no fish")
+  var groups = 1 + rng.below(4)
+  if like is some(other) {
+    if rng.below(4) > 0 { source = other.source }
+    if rng.below(4) > 0 { groups = other.destinations.size }
+  }
+
+  is_whole = rng.below(4) == 0
+  var destinations: List<Int> = numbers.filter(pen => pen != source)[..groups]
+  if not is_whole { destinations[..rng.below(groups)].fill(source) }
+  rng.shuffle(edit destinations)
+  rng.shuffle(edit numbers)
+  Day { date, source, is_whole, destinations, stocked: numbers[..5] }
+}
+
+test "whatever she first wrote, the book ends up with what really happened" {
+  set_time_limit(120s)
+  var rng = random.new(each(0..40))
+  var book = Book(opening_farm(january(1)))
+  var pens = pens_of(book.farm)
+  for number in 1..=4 {
+    date = january(number * 3)
+    real = draw_day(pens, date, none, u32(rng.below(1_000_000)))
+    mistaken = draw_day(pens, date, real, u32(rng.below(1_000_000)))
+    write_up(edit book, mistaken)
+
+    // Sometimes she only notices once it's filed.
+    if rng.below(3) == 0 {
+      expect book.file(date) == number
+      expect pens_of(book.farm) == pens_after(pens, mistaken)
+      expect book.withdraw(number)
+    }
+
+    write_up(edit book, real)
+    expect pens_of(book.farm) == pens
+    expect book.file(date) == number
+    pens = pens_after(pens, real)
+    expect pens_of(book.farm) == pens
+  }
+}
