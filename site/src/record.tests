@@ -79,6 +79,18 @@ test "a receiving pen's difference is stated too" {
     == ["Pen 6: 30,500 fish short. Reason: An unrecorded move or harvest."]
 }
 
+test "a hold on fish that the book didn't know of reaches the record and the pen" {
+  tab = begin(["Today", "Pen 7", "Yes", "No", "Pen 4", "Yes", "2,100", "1.8", "Yes", "2027-03-20"])
+  answer(tab, ["Not known", "18,900", "2.8", "I understand", "0", "Morag"])
+  tab.click("Yes, file the record")
+  expect tab.texts(css("tbody tr"))[2..]
+    == ["Pen 4 before 0 – –", "Pen 4 after 21,000 2.70 kg 20 Mar 2027"]
+  expect tab.texts(css(".differences p")) == ["Pen 4: 2,100 fish over. Reason: Not known."]
+
+  tab.click("Back to the pens")
+  expect tab.texts(css(".pen-card"))[3] == "Pen 4 21,000 at 2.70 kg Held until 20 Mar 2027"
+}
+
 test "the pens change when she files the record, and it can't be filed again from another tab" {
   tab = grade_pen_3()
   (pens, twin) = (open_tab("/"), open_tab(tab.address()))
