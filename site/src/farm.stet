@@ -84,13 +84,13 @@ pub fn Farm.apply(edit self, transfer: Transfer) {
   spec start = total_fish(self)
   for at, delivery in deliveries {
     invariant every i in at..deliveries.size { @stock(deliveries[i].pen) == deliveries[i].booked }
-    invariant every it in deliveries[..at] { is_held_as_both(@stock(it.pen), source, it.residents) }
+    invariant total_fish(self) - start
+      == total_moved(deliveries[..at]) + total_stated(deliveries[..at])
+
+    // No pen is named twice, so one that has reached its "after" stays there.
     invariant every it in deliveries[..at] {
       @stock(it.pen) == it.after() and @as_of(it.pen) == transfer.date
     }
-
-    invariant total_fish(self) - start
-      == total_moved(deliveries[..at]) + total_stated(deliveries[..at])
 
     @pens[delivery.pen - 1] = Pen { stock: delivery.after(), as_of: transfer.date }
   }

@@ -79,7 +79,6 @@ fn ask_deliveries(farm: Farm, move: Move, answers: Replies) -> List<Delivery> {
   for at, grade in grades {
     // Each group adds a sound delivery to a new pen, or adds nothing.
     invariant are_sound(deliveries, farm, move, answers)
-    invariant at < grades.size or deliveries.size > 0
     invariant every done in grades[..at] { is_placed(done, move.source, deliveries, answers) }
 
     pen = ask.pen(answers, :destination(Lot { source: move.source, grade }))
