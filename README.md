@@ -13,17 +13,33 @@ It's written in Stet, whose pages are experimental. It has only been tried in Ch
 
 ## The rules, and what's proved
 
-**Every fish is accounted for.** It's proved that in any finished form, the source pen's moved, remaining and dead fish come to the book's count, give or take exactly the stated difference. A receiving pen that wasn't as the book had it states its own difference. Applying a transfer changes the farm's total only by the dead and those differences, takes each pen on the record from its "before" to its "after", and changes no other pen's fish. See `transfer.stet`, `farm.stet` and `script.stet`, in site/src.
+The files named here are in site/src.
 
-**A mixed pen takes the latest hold date among its fish.** That's proved, and so is that mixing adds up counts and total weights exactly, and that fish keep the book's hold whether they move or stay. So a receiving pen is held on just those days when some of its fish would have been. That a hold ends on the day it names is only tested. See `stock.stet` and `farm.stet`.
+**Every fish is accounted for.** It's proved that in any finished form, the source pen's moved, remaining and dead fish come to the book's count, give or take exactly the stated difference. A receiving pen that wasn't as the book had it states its own difference. Applying a transfer changes the farm's total only by the dead and those differences. See `transfer.stet`, `farm.stet` and `script.stet`.
 
-**A hold is acknowledged.** It's proved that a form can't finish with a receiving pen under hold on the day of the move, unless there's an acknowledgment of that very delivery, with its pen, figures and date. That it takes a tick in the box is only tested. See `script.stet` and `interview.stet`.
+**The record says what she said.** A difference would balance any figures, so it's also proved that the record's date, pens, groups, counts, weights, reasons and name are her replies, and that no group is left out unless she put it back. Where she accepted an estimate, the figure is the book's, worked out as described below. The date is never in the future, or before the latest entry for any of its pens. See `faithful.stet` and `farm.stet`.
 
-**Replies that no longer apply have no effect.** It's proved that replies to questions off the present path can be added, changed or removed without changing the questions or the record. Which changes make a question a new one, as a new count does for the reason for a difference, is only tested. See `interview.stet`.
+**A mixed pen takes the latest hold date among its fish.** That's proved, and so is that mixing adds up counts and total weights exactly, that fish keep the book's hold whether they move or stay, and that a hold ends on the day it names. A receiving pen loses its fish or its hold only if she answered that it was empty. If she gives a hold for fish that the book didn't know of, their pen is held at least that long. See `stock.stet`, `farm.stet` and `harms.stet`.
 
-It's also proved that the page's calls to discard a form, withdraw a record and reset the farm each follow a yes in a dialog. The proofs are about calls that return, and don't rule out a panic.
+**A hold is acknowledged.** It's proved that a form can't finish with a receiving pen under hold on the day of the move, unless there's an acknowledgment of that very delivery, with both its pens, its figures and its date. That it takes a tick in the box is only tested. See `faithful.stet`.
 
-**Only tested:** that the right question comes next and a form can be finished, that the record's figures are the ones that were typed, the estimates that the form offers, saving and withdrawing, and all that's drawn or printed. Page tests compare the figures on screen with ones worked out by hand, and check the fit on a phone and on A4.
+**Replies that no longer apply have no effect.** It's proved that replies to questions off the present path can be added, changed or removed without changing the questions or the record. It's also proved that each count and weight comes from her reply about those very fish. A group is known by its source pen and grade, the remainder by its pen and the grades that left, and the dead and any fish that she found by their pen. That this is enough to tell fish apart is only tested, against the model. See `interview.stet` and `faithful.stet`.
+
+**The book follows its records.** It's proved that filing a finished form takes each pen on its record from "before" to "after", and that withdrawing puts back "before", holds included. Neither changes another pen or an earlier record, and nothing else changes a book's pens or records, though "Reset the farm" replaces the whole book. See `book.stet`.
+
+It's also proved that the page's calls to discard a form, withdraw a record and reset the farm each follow a yes in a dialog.
+
+### Where the proofs stop
+
+They start at a reply that's in the book, and end at the record and the pens as values. They're about calls that return, so they don't rule out a panic, or a form that refuses a true answer.
+
+**Only tested:**
+- That the right question comes next, and that a form can be finished. In `model.tests`, a manager writes up 160 random days wrongly and then corrects them, and the pens have to match a plain model of what happened.
+- That what she types or presses becomes the reply to the question on screen, and that the estimate she's shown is the one that's recorded.
+- Saving, opening a book that the first version saved, and getting her answers back after a withdrawal.
+- All that's drawn or printed, including rounding. Page tests compare the figures on screen with ones worked out by hand, and check the fit on a phone and on A4.
+
+**Checked as a saved book is read:** an empty pen has no weight or hold, and what's kept for a withdrawal matches the latest record's "before" and the other pens. If not, she's told that the book couldn't be read. Other figures in a book that was edited by hand are taken as they are.
 
 ## Where the brief was silent
 
@@ -34,6 +50,8 @@ It's also proved that the page's calls to discard a form, withdraw a record and 
 - The remaining fish needn't be counted, and then the record says so. Size groups that move have to be weighed. Other weights can come from the book: the pen's average, or after grading, whatever makes its total weight add up.
 - A transfer can't be dated in the future, or before the latest entry for any of its pens.
 - An old reply is kept, and applies again if she changes back.
+- If a change leaves other fish behind, she's asked the remainder's count and weight again. A group that moved keeps its figures when she changes its destination, the date or whether the whole pen moved.
+- A form that the first version saved asks again for its acknowledgments and the remainder's figures, since it didn't say which fish they were for.
 - The farm's opening dates are counted from the day that it's first used or reset. Treatments, growth and harvests can't be entered.
 - Each fish that's drawn stands for a thousand, rounded up, to a limit of 120 in a pen.
 
