@@ -47,7 +47,7 @@ They start at a reply that's in the book, and end at the record and the pens as 
 - Every difference needs a reason, which may be "Not known". One of over 2% of the source pen asks her to check, but isn't refused.
 - She acknowledges every receiving pen that ends up held, even if it was empty or the hold was its own.
 - Fish are graded into two to four groups. Each goes to a different pen, or back where it came from, and at least one has to leave.
-- The remaining fish needn't be counted, and then the record says so. Size groups that move have to be weighed. Other weights can come from the book: the pen's average, or after grading, whatever makes its total weight add up.
+- The remaining fish needn't be counted. They're then the book's count less the moved and the dead, and the record says so. Size groups that move have to be weighed. Other weights can come from the book: the pen's average, or after grading, whatever makes its total weight add up.
 - A transfer can't be dated in the future, or before the latest entry for any of its pens.
 - An old reply is kept, and applies again if she changes back.
 - If a change leaves other fish behind, she's asked the remainder's count and weight again. A group that moved keeps its figures when she changes its destination, the date or whether the whole pen moved.
