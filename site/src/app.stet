@@ -10,6 +10,9 @@ claim before office.discard_draft() { dialog.confirm returned true }
 claim before office.withdraw(_) { dialog.confirm returned true }
 claim before office.start_new_book() { dialog.confirm returned true }
 
+// Nothing else saves over her book.
+claim never uses Storage.set except [office.change, office.start_new_book]
+
 // The screens differ only in their query, so a reload works on a host that just serves files.
 view Screen(question: Size?, record: Size?, resume: Bool = false) at "/" in Frame {
   if question is some(number) {

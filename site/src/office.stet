@@ -27,19 +27,20 @@ pub fn interview_after(steps: Int) -> Interview {
   Interview(@farm, @today).follow(@draft, limit: steps)
 }
 
-pub fn answer(question: Question, reply: Reply) {
-  @saved.change(book => book.answer(question, reply))
-}
+// Every change but a reset is made here.
+fn change<R: Owned>(make_change: pure fn(edit Book) -> R) -> R { @saved.change(make_change) }
+
+pub fn answer(question: Question, reply: Reply) { change(book => book.answer(question, reply)) }
 
 // Returns the new record's number.
 pub fn file() -> Int? {
   day = @today
-  @saved.change(book => book.file(day))
+  change(book => book.file(day))
 }
 
 pub fn can_withdraw(number: Int) -> Bool { @saved.value.can_withdraw(number) }
-pub fn withdraw(number: Int) -> Bool { @saved.change(book => book.withdraw(number)) }
-pub fn discard_draft() { @saved.change(book => book.discard_draft()) }
+pub fn withdraw(number: Int) -> Bool { change(book => book.withdraw(number)) }
+pub fn discard_draft() { change(book => book.discard_draft()) }
 pub fn start_new_book() { @saved.set(Book(opening_farm(@today))) }
 
 // The page may be left open overnight.

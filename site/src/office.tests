@@ -1,14 +1,62 @@
-import test_tabs { css }
-import ./manager { grade_pen_3 }
+import test_tabs { BrowserTab, css }
+import ./manager { begin, grade_pen_3 }
 
 with test_tabs
+
+// Each way of changing the book, and the button that does it.
+table Errand  | button: Str {
+  answering   | "Continue"
+  filing      | "Yes, file the record"
+  discarding  | "Discard"
+  withdrawing | "Withdraw"
+  resetting   | "Erase and reset"
+}
+
+// Takes her to where only that button is left to press.
+fn on_the_point_of(errand: Errand) -> BrowserTab {
+  tab = begin(["Today", "Pen 1", "Yes", "No", "Pen 4", "No", "38,400", "5", "0", "Morag"])
+  clicks: List<Str> = match errand {
+    :answering => ["Back"]
+    :filing => []
+    :discarding => ["Skarra Sound", "Discard it"]
+    :withdrawing => ["Yes, file the record", "Correct this record"]
+    :resetting => ["Skarra Sound", "Reset the farm"]
+  }
+
+  for target in clicks { tab.click(target) }
+  if errand == :answering { tab.type("Your name", "Isla") }
+  tab
+}
+
+fn saved_text(tab: BrowserTab) -> Text {
+  tab.stored(:unsent, "stock-book") else panic("she has answered a question")
+}
 
 test "she's told of an unreadable book when the page opens at a question" {
   tab = grade_pen_3()
   tab.click("Yes, file the record")
-  text = tab.stored(:unsent, "stock-book") else panic("she has filed a record")
-  tab.store(:unsent, "stock-book", text.replace("lice_feed", "newer_treatment"))
+  tab.store(:unsent, "stock-book", saved_text(tab).replace("lice_feed", "newer_treatment"))
 
   tab.visit("/?question=1")
   expect tab.has_text(css("main"), "The saved book couldn’t be read")
+}
+
+test "no screen passes off the opening farm as her unreadable book" {
+  tab = begin(["Today"])
+  tab.store(:unsent, "stock-book", each("torn", "\{}", saved_text(tab).replace("52000", "0")))
+  tab.visit(each("/", "/?question=1", "/?question=9&resume=true", "/?record=1"))
+  expect tab.has_text(css("main"), "The saved book couldn’t be read")
+  expect tab.texts(css("main a, main button, .pen-card")) == ["Reset the farm"]
+
+  tab.click("Reset the farm")
+  tab.click("Erase and reset")
+  expect tab.count(css(".pen-card")) == 8 and tab.is_visible("Record a transfer")
+}
+
+test "only a reset saves over an unreadable book, even in a tab that hasn't heard of it" {
+  errand = each(Errand.all)
+  tab = on_the_point_of(errand)
+  tab.store(:unsent, "stock-book", "a newer version's book", is_heard: false)
+  tab.click(errand.button)
+  expect errand == :resetting or saved_text(tab) == "a newer version's book"
 }
