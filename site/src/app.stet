@@ -1,7 +1,7 @@
 import widgets/dialog
 import ./form { Form }
 import ./frame { Frame }
-import ./home { Home }
+import ./home { Home, Unreadable }
 import ./office
 import ./record { Record }
 
@@ -15,7 +15,9 @@ claim never uses Storage.set except [office.change, office.start_new_book]
 
 // The screens differ only in their query, so a reload works on a host that just serves files.
 view Screen(question: Size?, record: Size?, resume: Bool = false) at "/" in Frame {
-  if question is some(number) {
+  if office.is_unreadable {
+    <Unreadable/>
+  } else if question is some(number) {
     <Form key={number} number={number} resume={resume}/>
   } else if record is some(number) {
     <Record key={number} number={number}/>

@@ -1,4 +1,5 @@
 import icons { Icon }
+import router
 import widgets/dialog
 import ./controls { Problem }
 import ./figures
@@ -25,17 +26,24 @@ pub view Home() {
       }
     </p>
   </section>
-  if office.is_unreadable {
-    <section>
-      <Problem text="The saved book couldn’t be read, so these are the farm’s opening figures."/>
-    </section>
-  }
   <Pens/>
   <Records/>
   <footer>
     "This is an invented farm, and its book is kept only in this browser. "
     <button class="link" on.click={ask_to_reset()}>"Reset the farm"</button>
   </footer>
+}
+
+// This takes the place of every screen, since the opening farm's holds would pass for hers.
+pub view Unreadable() {
+  <title>"The book won’t open"</title>
+  <h1>"The book won’t open."</h1>
+  <div class="lead"><Problem text="The saved book couldn’t be read."/></div>
+  <p class="lead">
+    "It has been left as it was. A newer version of this page may have saved it, so try "
+    "reloading. Until it opens, go by your printed records for the harvest holds."
+  </p>
+  <p class="actions"><button class="link" on.click={ask_to_reset()}>"Reset the farm"</button></p>
 }
 
 action ask_to_discard() {
@@ -58,6 +66,7 @@ action ask_to_reset() {
     is_destructive: true,
   ) {
     office.start_new_book()
+    router.replace("/")
   }
 }
 
