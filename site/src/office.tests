@@ -1,5 +1,5 @@
-import test_tabs { BrowserTab, css }
-import ./manager { begin, grade_pen_3 }
+import test_tabs { BrowserTab, css, open_tab }
+import ./manager { begin, grade_pen_3, heading }
 
 with test_tabs
 
@@ -59,4 +59,13 @@ test "only a reset saves over an unreadable book, even in a tab that hasn't hear
   tab.store(:unsent, "stock-book", "a newer version's book", is_heard: false)
   tab.click(errand.button)
   expect errand == :resetting or saved_text(tab) == "a newer version's book"
+}
+
+test "a yes to discarding one form doesn't discard the next" {
+  forgotten = on_the_point_of(:discarding)
+  open_tab("/?question=11").click("Yes, file the record")
+  tab = grade_pen_3()
+
+  forgotten.click("Discard")
+  expect heading(tab) == "Is this what happened?"
 }
