@@ -1,4 +1,4 @@
-import test_tabs { BrowserTab, css, open_tab }
+import test_tabs { BrowserTab, css, open_tab, wait }
 import ./manager { begin, grade_pen_3, heading }
 
 with test_tabs
@@ -68,4 +68,37 @@ test "a yes to discarding one form doesn't discard the next" {
 
   forgotten.click("Discard")
   expect heading(tab) == "Is this what happened?"
+}
+
+// A reset is left out, since she agrees to erase whatever is there.
+test "a press changes only the book that she was shown, and she's told if that has gone" {
+  errand = each(Errand.all.filter(it => it != :resetting))
+  tab = on_the_point_of(errand)
+  elsewhere = saved_text(tab).replace("Morag", "Ewan")
+
+  // A dialog hides the change from her, and a frozen tab doesn't hear of it.
+  is_heard = tab.count(css("dialog")) > 0 and each(true, false)
+  tab.store(:unsent, "stock-book", elsewhere, is_heard: is_heard)
+  tab.click(errand.button)
+  expect saved_text(tab) == elsewhere
+  expect tab.has_text(css(".problem"), "The book was changed in another tab")
+
+  if tab.address() == "/" {
+    tab.click("Carry on with your transfer")
+  } else {
+    tab.click("Skarra Sound")
+  }
+
+  expect tab.count(css(".problem")) == 0
+}
+
+test "once she has seen another tab's change, she can file it" {
+  tab = on_the_point_of(:filing)
+  tab.store(:unsent, "stock-book", saved_text(tab).replace("Morag", "Ewan"), is_heard: false)
+  tab.click("Yes, file the record")
+  expect tab.texts(css(".reply")).last() == "Ewan"
+
+  wait(5s)
+  tab.click("Yes, file the record")
+  expect heading(tab) == "Transfer record 1" and tab.count(css(".problem")) == 0
 }
