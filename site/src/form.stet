@@ -20,7 +20,7 @@ pub view Form(number: Size, resume: Bool) {
 
   fn answer(prompt: Prompt, reply: Reply) {
     next = @answered + 2
-    office.answer(prompt.question, reply)
+    if not office.answer(prompt.question, reply) { return }
     router.push(
       if resume { "/?question={office.first_open}&resume=true" } else { "/?question={next}" }
     )

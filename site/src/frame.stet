@@ -1,5 +1,7 @@
 import icons { Icon }
 import widgets/dialog
+import ./controls { Problem }
+import ./office
 import ./skarra { site_name }
 
 pub view Frame(children: view()) {
@@ -8,6 +10,11 @@ pub view Frame(children: view()) {
       <a href="/"><Icon name={icons.fish}/>{site_name}</a>
       <span>"Pen transfer record"</span>
     </header>
+    if office.was_overtaken {
+      <div class="warning screen-only">
+        <Problem text="The book was changed in another tab, so that wasn’t done. Check it first."/>
+      </div>
+    }
     <main>children()</main>
     <dialog.ConfirmDialog/>
   </div>

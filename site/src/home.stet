@@ -49,9 +49,10 @@ pub view Unreadable() {
 action ask_to_discard() {
   skip if running
 
+  seen = copy office.shown
   detail = "Your answers will be lost, and the book will have no record of this transfer."
   if await dialog.confirm("Discard this transfer?", detail: detail, accept: "Discard") {
-    office.discard_draft()
+    office.discard_draft(seen)
   }
 }
 

@@ -1,5 +1,6 @@
 // The page's state: the book, which is kept in the browser, and today's date.
 import locale
+import router
 import storage
 import time { Date }
 import ./book { Book }
@@ -11,16 +12,20 @@ const book_key = "stock-book"
 
 pub var today = read_date()
 
+// Whether her last press on this screen did nothing, as another tab had changed the book.
+pub var was_overtaken = false
+
 var new_book = Book(opening_farm(read_date()))
 
 // This area outlasts a browser that's killed just after she has filed a record.
 live saved = storage.slot(book_key, @new_book, area: :unsent)
 
 pub live is_unreadable = @saved.is_unreadable
-pub live farm = @saved.value.farm
-pub live draft = @saved.value.draft
-pub live records = @saved.value.records
-pub live steps = @saved.value.interview(@today).steps
+pub live shown = @saved.value
+pub live farm = @shown.farm
+pub live draft = @shown.draft
+pub live records = @shown.records
+pub live steps = @shown.interview(@today).steps
 
 // The number of the first question that's still open.
 pub live first_open = @steps.size + 1
@@ -29,32 +34,47 @@ pub fn interview_after(steps: Int) -> Interview {
   Interview(@farm, @today).follow(@draft, limit: steps)
 }
 
-// Every change but a reset is made here. It returns none, and saves nothing, if the book can't be
-// read.
-fn change<R: Owned>(make_change: pure fn(edit Book) -> R) -> R? {
+// Every change but a reset is made here. It returns none, and saves nothing, unless the saved book
+// is the one that she has `seen`.
+fn change<R: Owned>(take seen: Book, make_change: pure fn(edit Book) -> R) -> R? {
   // A tab that was frozen may have missed another's save.
   @saved.read_again()
   if @is_unreadable { return none }
+
+  @was_overtaken = @shown != seen
+  if @was_overtaken { return none }
   some(@saved.change(make_change))
 }
 
-pub fn answer(question: Question, reply: Reply) { _ = change(book => book.answer(question, reply)) }
+pub fn answer(question: Question, reply: Reply) -> Bool {
+  change(@shown, book => book.answer(question, reply)) is not none
+}
 
 // Returns the new record's number.
 pub fn file() -> Int? {
   day = @today
-  try change(book => book.file(day))
+  try change(@shown, book => book.file(day))
 }
 
-pub fn can_withdraw(number: Int) -> Bool { @saved.value.can_withdraw(number) }
-pub fn withdraw(number: Int) -> Bool { change(book => book.withdraw(number)) else false }
-pub fn discard_draft() { _ = change(book => book.discard_draft()) }
+// These two follow a dialog, so `seen` is the book as it was when that opened.
+pub fn withdraw(seen: Book, number: Int) -> Bool {
+  change(seen, book => book.withdraw(number)) else false
+}
+
+pub fn discard_draft(seen: Book) { _ = change(seen, book => book.discard_draft()) }
 
 pub fn start_new_book() {
+  @was_overtaken = false
   @saved.set(Book(opening_farm(@today)))
 
   // The slot skips that save if the new book equals the one that stands in for unreadable text.
   if @is_unreadable { _ = Storage.set(:unsent, book_key, none) }
+}
+
+task forget_the_last_screen {
+  restart on router.url
+
+  @was_overtaken = false
 }
 
 // The page may be left open overnight.

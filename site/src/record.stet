@@ -31,7 +31,7 @@ pub view Record(number: Size) {
   }
   <p class="actions screen-only">
     <a href="/">"Back to the pens"</a>
-    if office.can_withdraw(number) {
+    if office.shown.can_withdraw(number) {
       <button class="link" on.click={ask_to_withdraw(number)}>"Correct this record"</button>
     }
   </p>
@@ -40,8 +40,9 @@ pub view Record(number: Size) {
 action ask_to_withdraw(number: Int) {
   skip if running
 
+  seen = copy office.shown
   detail =
     "The pens go back to how they were, until you’ve changed your answers and filed it again."
   is_sure = await dialog.confirm("Withdraw record {number}?", detail: detail, accept: "Withdraw")
-  if is_sure and office.withdraw(number) { router.push("/?question={office.first_open}") }
+  if is_sure and office.withdraw(seen, number) { router.push("/?question={office.first_open}") }
 }
