@@ -102,3 +102,13 @@ test "once she has seen another tab's change, she can file it" {
   tab.click("Yes, file the record")
   expect heading(tab) == "Transfer record 1" and tab.count(css(".problem")) == 0
 }
+
+test "a record that wasn't saved says so, though she dismissed an earlier notice" {
+  tab = on_the_point_of(:answering)
+  tab.set_storage_full(true)
+  tab.click("Continue")
+  if tab.is_visible("Dismiss") { tab.click("Dismiss") }
+
+  tab.click("Yes, file the record")
+  expect heading(tab) == "Transfer record 1" and tab.has_text(css("body"), "be saved")
+}
