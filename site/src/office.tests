@@ -112,3 +112,22 @@ test "a record that wasn't saved says so, though she dismissed an earlier notice
   tab.click("Yes, file the record")
   expect heading(tab) == "Transfer record 1" and tab.has_text(css("body"), "be saved")
 }
+
+test "every screen warns of an unsaved change, until a save works and includes it" {
+  errand = each(Errand.all)
+  tab = on_the_point_of(errand)
+  tab.set_storage_full(true)
+  tab.click(errand.button)
+  for link in ["Skarra Sound", css("a.go"), "Skarra Sound"] {
+    expect tab.has_text(css("body"), "The book couldn’t be saved") and not tab.is_visible("Dismiss")
+    tab.click(link)
+  }
+
+  pens = tab.texts(css(".pen-card"))
+  tab.set_storage_full(false)
+  tab.click(css("a.go"))
+  if heading(tab) == "Is this what happened?" { tab.click("Change: When did you move the fish?") }
+  manager.answer(tab, ["Yesterday"])
+  expect not tab.has_text(css("body"), "The book couldn’t be saved")
+  expect open_tab("/").texts(css(".pen-card")) == pens
+}
