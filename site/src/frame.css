@@ -12,7 +12,7 @@
 
 .masthead a { display: flex; align-items: center; gap: .5rem; font-weight: 700; text-decoration: none; }
 
-/* It stays in view, since the button that she pressed may be far down the page. */
-.warning { position: sticky; top: 0; z-index: 10; margin-bottom: 2rem; padding: 1rem; border: 2px solid var(--ink); background: #fff; }
+/* They stay in view, since the button that she pressed may be far down the page. */
+.warnings { position: sticky; top: 0; z-index: 10; margin-bottom: 2rem; padding: 1rem; border: 2px solid var(--ink); background: #fff; }
 
 @media print { .frame { max-width: none; padding: 0; } }

@@ -18,9 +18,10 @@ pub var was_overtaken = false
 var new_book = Book(opening_farm(read_date()))
 
 // This area outlasts a browser that's killed just after she has filed a record.
-live saved = storage.slot(book_key, @new_book, area: :unsent)
+live saved = storage.slot(book_key, @new_book, area: :unsent, shows_notice: false)
 
 pub live is_unreadable = @saved.is_unreadable
+pub live is_unsaved = @saved.has_failed
 pub live shown = @saved.value
 pub live farm = @shown.farm
 pub live draft = @shown.draft
