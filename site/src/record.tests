@@ -86,6 +86,7 @@ test "a hold on fish that the book didn't know of reaches the record and the pen
   expect tab.texts(css("tbody tr"))[2..]
     == ["Pen 4 before 0 – –", "Pen 4 after 21,000 2.70 kg 20 Mar 2027"]
   expect tab.texts(css(".differences p")) == ["Pen 4: 2,100 fish over. Reason: Not known."]
+  expect tab.has_text(css(".holds p"), "20 March 2027, after the treatment of fish found in Pen 4.")
 
   tab.click("Back to the pens")
   expect tab.texts(css(".pen-card"))[3] == "Pen 4 21,000 at 2.70 kg Held until 20 Mar 2027"
