@@ -126,11 +126,13 @@ spec fn has_her_residents(it: Delivery, replies: Replies) -> Bool {
   }
 }
 
-// Fish that the book didn't know of have the count, the weight and the hold that she gave.
+// Fish that the book didn't know of have the count, the weight and the hold that she gave. She
+// isn't asked what they were treated with, so the hold mustn't say.
 spec fn are_as_found(fish: Stock, pen: PenNumber, replies: Replies) -> Bool {
   has_her_hold = if fish.hold is some(hold) {
     replies.get(:are_residents_held(pen)) == :yes
       and replies.get(:resident_hold(pen)) == Reply.date(hold.until)
+      and hold.treatment == :unnamed
       and hold.treated_in == pen
   } else {
     replies.get(:are_residents_held(pen)) == :no

@@ -75,3 +75,25 @@ test "a tick for one pen's fish doesn't carry over to another's, even with the s
   expect heading(tab) == "Mixing these fish holds back all of Pen 7."
   expect not tab.is_checked(css("main input"))
 }
+
+test "however far a hold travels, no screen says more of its cause than is known" {
+  (to, found, cause) = each(
+    ("Pen 3", false, "the in-feed lice treatment in Pen 3."),
+    ("Pen 6", false, "the antibiotic course in Pen 6."),
+    ("Pen 7", false, "the lice bath in Pen 7."),
+    ("Pen 4", true, "the treatment of fish found in Pen 4."),
+  )
+
+  tab = begin(["Today", "Pen 1", "Yes", "No", to, "Yes"])
+  if found { answer(tab, ["500", "2", "Yes", "2027-03-20", "Not known"]) }
+  for is_first_move in [true, false] {
+    answer(tab, ["30,000", "4"])
+    expect tab.has_text(css(".lead"), "The hold follows {cause}")
+    answer(tab, ["I understand", "0", "Not known", "Morag"])
+    tab.click("Yes, file the record")
+    expect tab.has_text(css(".holds p"), "after {cause}")
+
+    tab.visit("/?question=1")
+    if is_first_move { answer(tab, ["Today", to, "Yes", "No", "Pen 5", "Yes"]) }
+  }
+}
