@@ -86,7 +86,10 @@ test "a hold on fish that the book didn't know of reaches the record and the pen
   expect tab.texts(css("tbody tr"))[2..]
     == ["Pen 4 before 0 – –", "Pen 4 after 21,000 2.70 kg 20 Mar 2027"]
   expect tab.texts(css(".differences p")) == ["Pen 4: 2,100 fish over. Reason: Not known."]
-  expect tab.has_text(css(".holds p"), "20 March 2027, after the treatment of fish found in Pen 4.")
+  expect tab.texts(css(".holds p")) == [
+    "Pen 4 is held until 20 March 2027, after the treatment of fish found in Pen 4. "
+      + "Acknowledged by Morag.",
+  ]
 
   tab.click("Back to the pens")
   expect tab.texts(css(".pen-card"))[3] == "Pen 4 21,000 at 2.70 kg Held until 20 Mar 2027"

@@ -18,7 +18,8 @@ pub table Treatment | label: Str {
   unnamed           | "treatment"
 }
 
-// `until` is the first day on which the fish may be harvested.
+// `until` is the first day on which the fish may be harvested. Nobody has said where an `unnamed`
+// treatment was given, so its `treated_in` is only the pen where the fish were found.
 pub data Hold is Json { until: Date, treatment: Treatment, treated_in: PenNumber }
 
 // It keeps the weight of all the fish together, so that mixing never rounds anything.

@@ -139,4 +139,7 @@ pub fn short_or_over(surplus: Int) -> Text {
   if surplus < 0 { "{fish(-surplus)} short" } else { "{fish(surplus)} over" }
 }
 
-pub fn origin(hold: Hold) -> Text { "the {hold.treatment.label} in Pen {hold.treated_in}" }
+pub fn origin(hold: Hold) -> Text {
+  place = if hold.treatment == :unnamed { "of fish found in" } else { "in" }
+  "the {hold.treatment.label} {place} Pen {hold.treated_in}"
+}
