@@ -7,7 +7,8 @@ import ./farm { Farm, agree_elsewhere, is_before, is_sound }
 import ./harms { does_no_harm, faithful_records_do_no_harm }
 import ./interview { Interview, Next }
 import ./questions { Question, Replies, Reply }
-import ./transfer { Transfer }
+import ./transfer { Transfer, names_pen }
+import ./stock { PenNumber }
 
 // What's needed to take back the latest record.
 data Filing is Json { farm_before: Farm, replies: Replies }
@@ -57,6 +58,14 @@ pub fn Book.file(edit self, today: Date) -> Int? {
   }
 
   claim if result is some(number) { @records[number - 1].date <= today }
+
+  // It becomes its pens' latest entry, so no later record can be dated before it.
+  claim if result is some(number) {
+    record = @records[number - 1]
+    every pen: PenNumber {
+      if names_pen(record, pen) { @farm.as_of(pen) == record.date }
+    }
+  }
 
   // It says what she said, and no fish or hold is lost against her word.
   claim if result is some(number) {
@@ -127,6 +136,11 @@ pub fn Book.withdraw(edit self, number: Int) -> Bool {
 pub proof fn withdrawing_undoes_filing(book: Book, today: Date) {
   claim filed_and_withdrawn(book, today).farm == book.farm
   claim filed_and_withdrawn(book, today).records == book.records
+
+  // She gets back every answer that the record was made from.
+  claim every question, reply in book.interview(today).answers {
+    filed_and_withdrawn(book, today).draft.get(question) == reply
+  }
 }
 
 fn filed_and_withdrawn(take book: Book, today: Date) -> Book {

@@ -18,6 +18,9 @@ pub table Grade | groups: Int | fish: Str {
   largest       | 4           | "largest fish"
 }
 
+// The form and its claims both list the groups from that table, so neither would notice a lost row.
+claim every groups in 1..=4 { Grade.all.count(grade => grade.groups == groups) == groups }
+
 pub table Reason | label: Str {
   counter_error  | "Counter error on the day"
   book_error     | "The book’s figure was wrong"
