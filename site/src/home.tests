@@ -1,4 +1,4 @@
-import test_tabs { css, open_tab, wait }
+import test_tabs { css, open_blank_tab, open_tab, wait }
 import ./manager { answer, begin, grade_pen_3, heading }
 import ./samples { first_book }
 
@@ -69,6 +69,15 @@ test "a form that's left open overnight keeps the day that she gave" {
   wait(24h)
   tab.click("Back")
   expect tab.texts(css("[aria-pressed=true]")) == ["Yesterday Monday 1 March 2027"]
+}
+
+test "today is the day where she is" {
+  tab = open_blank_tab()
+  tab.set_time_zone("Pacific/Honolulu")
+  tab.visit("/?question=1")
+  expect tab.texts(css(".choice"))[0] == "Today Sunday 28 February 2027"
+  answer(tab, ["2027-03-01"])
+  expect tab.texts(css(".problem")) == ["That day hasn’t come yet."]
 }
 
 test "a hold runs out on its day" {
