@@ -11,6 +11,17 @@ Press **Record a transfer** and answer the questions. To meet a harvest hold, mo
 
 It's written in Stet, whose pages are experimental. It has only been tried in Chromium.
 
+## Questions for the owner
+
+The brief doesn't settle these. The first three can leave treated fish marked as free to harvest, so settle them before a release.
+
+1. **Should an empty pen end a hold?** If she says that held Pen 6 was empty, and gives a reason, its hold is written off. She's warned, but there's no tick, and the record's "Harvest holds" doesn't mention it. Those two replies also apply, unasked, if she then sends a different group there. The form could ask again for each group and print the lost hold, or keep the pen held.
+2. **Should it ask the order of a day's moves?** They're taken in the order that she files them. If held fish went from Pen 3 to Pen 5, and then some from Pen 5 to Pen 1, filing the second move first leaves Pen 1 free. The form could ask whenever a pen already has a record for that day.
+3. **Should extra fish in the source pen be asked about?** A count that's over needs only a reason, even "An unrecorded move or harvest". The form could ask for their hold, as it does for fish in a pen that the book has empty.
+4. **Should "Did the whole pen move?" clear the count?** If she changes it to no after giving 38,000 of 38,400 fish, that count stays, and she's offered what's left as the remainder. That suits a wrong press. The form could ask the count again.
+5. **Should the record mark a weight that wasn't measured?** It marks only an uncounted remainder. The book's estimate can also make the smaller fish heavier than the larger ones that she weighed. The record could say "by the book", and the form could withhold such an estimate.
+6. **Should a correction leave a trace?** A corrected record keeps its number and the name on it, so two printouts of "record 1" can differ. It could be marked as revised, and signed again.
+
 ## The rules, and what's proved
 
 The files named here are in site/src.
@@ -25,9 +36,9 @@ The files named here are in site/src.
 
 **Replies that no longer apply have no effect.** It's proved that replies to questions off the present path can be added, changed or removed without changing the questions or the record. It's also proved that each count and weight comes from her reply about those very fish. A group is known by its source pen and grade, the remainder by its pen and the grades that left, and the dead and any fish that she found by their pen. That this is enough to tell fish apart is only tested, against the model. See `interview.stet` and `faithful.stet`.
 
-**The book follows its records.** It's proved that filing a finished form takes each pen on its record from "before" to "after", and that withdrawing puts back "before", holds included. Neither changes another pen or an earlier record, and nothing else changes a book's pens or records, though "Reset the farm" replaces the whole book. See `book.stet`.
+**The book follows its records.** It's proved that filing a finished form takes each pen on its record from "before" to "after", and that withdrawing puts back "before", holds included. Withdrawing a record that was just filed also gives back every answer that it was made from. Neither changes another pen or an earlier record, and nothing else changes a book's pens or records, though "Reset the farm" replaces the whole book. See `book.stet`.
 
-It's also proved that the page's calls to discard a form, withdraw a record and reset the farm each follow a yes in a dialog.
+It's also proved that the page's calls to discard a form, withdraw a record and reset the farm each follow a yes in a dialog, and that only a reset and `change` in `office.stet` save anything. That the yes was for that very form or record is only tested.
 
 ### Where the proofs stop
 
@@ -36,8 +47,9 @@ They start at a reply that's in the book, and end at the record and the pens as 
 **Only tested:**
 - That the right question comes next, and that a form can be finished. In `model.tests`, a manager writes up 160 random days wrongly and then corrects them, and the pens have to match a plain model of what happened.
 - That what she types or presses becomes the reply to the question on screen, and that the estimate she's shown is the one that's recorded.
-- Saving, opening a book that the first version saved, and getting her answers back after a withdrawal.
-- All that's drawn or printed, including rounding. Page tests compare the figures on screen with ones worked out by hand, and check the fit on a phone and on A4.
+- Saving, and opening a book that the first version saved. `office.tests` tries changing a book that can't be read, can't be saved, or has been changed in another tab.
+- That "today" is the day in her time zone.
+- All that's drawn or printed, including rounding. Page tests compare the figures on screen with ones worked out by hand, and check the fit on a phone and on A4. Four held groups fit one sheet, but with differences in several pens too, a record runs onto a second.
 
 **Checked as a saved book is read:** an empty pen has no weight or hold, and what's kept for a withdrawal matches the latest record's "before" and the other pens. If not, she's told that the book couldn't be read. Other figures in a book that was edited by hand are taken as they are.
 
@@ -47,12 +59,16 @@ They start at a reply that's in the book, and end at the record and the pens as 
 - Every difference needs a reason, which may be "Not known". One of over 2% of the source pen asks her to check, but isn't refused.
 - She acknowledges every receiving pen that ends up held, even if it was empty or the hold was its own.
 - Fish are graded into two to four groups. Each goes to a different pen, or back where it came from, and at least one has to leave.
-- The remaining fish needn't be counted. They're then the book's count less the moved and the dead, and the record says so. Size groups that move have to be weighed. Other weights can come from the book: the pen's average, or after grading, whatever makes its total weight add up.
+- The remaining fish needn't be counted. They're then the book's count less the moved and the dead, and the record says so. Size groups that move have to be weighed. Other weights can come from the book: the pen's average, or after grading, the average of the book's fish that didn't move, if that's from half to twice the pen's.
 - A transfer can't be dated in the future, or before the latest entry for any of its pens.
 - An old reply is kept, and applies again if she changes back.
 - If a change leaves other fish behind, she's asked the remainder's count and weight again. A group that moved keeps its figures when she changes its destination, the date or whether the whole pen moved.
 - A form that the first version saved asks again for its acknowledgments and the remainder's figures, since it didn't say which fish they were for.
-- The farm's opening dates are counted from the day that it's first used or reset. Treatments, growth and harvests can't be entered.
+- Only the record that was filed last can be corrected, and only while no other form has been started. If she withdraws and discards it, the one before still can't be.
+- A book that can't be read is left as it is, and every screen says so, until she resets the farm.
+- If a save fails, she can carry on, and every screen warns her until one works.
+- If another tab has changed the book since she was shown it, her press does nothing, and she's told why. A reset goes ahead anyway.
+- The farm's opening dates are counted from the day of her first answer, or of a reset. Until then they move with each visit. Treatments, growth and harvests can't be entered.
 - Each fish that's drawn stands for a thousand, rounded up, to a limit of 120 in a pen.
 
 ## Stet's parts

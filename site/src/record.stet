@@ -1,4 +1,4 @@
-// A filed record, laid out to print on one sheet.
+// A filed record, laid out to print on A4.
 import icons { Icon }
 import router
 import widgets/dialog

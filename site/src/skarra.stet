@@ -6,7 +6,8 @@ import ./stock { Hold, Stock, no_fish }
 pub const site_name = "Skarra Sound"
 pub const company_name = "Selkie Salmon Ltd"
 
-// Its dates are counted from the first visit, so that there are always holds to meet.
+// Its dates are counted from the day that the book is started, so that there are always holds to
+// meet.
 pub fn opening_farm(today: Date) -> Farm {
   run_out = Hold { until: offset(today, -5), treatment: :lice_bath, treated_in: 2 }
   medium = Hold { until: offset(today, 34), treatment: :lice_feed, treated_in: 3 }
