@@ -11,16 +11,12 @@ Press **Record a transfer** and answer the questions. To meet a harvest hold, mo
 
 It's written in Stet, whose pages are experimental. It has only been tried in Chromium.
 
-## Questions for the owner
+## The owner's rules, beyond the brief
 
-The brief doesn't settle these. The first three can leave treated fish marked as free to harvest, so settle them before a release.
-
-1. **Should an empty pen end a hold?** If she says that held Pen 6 was empty, and gives a reason, its hold is written off. She's warned, but there's no tick, and the record's "Harvest holds" doesn't mention it. Those two replies also apply, unasked, if she then sends a different group there. The form could ask again for each group and print the lost hold, or keep the pen held.
-2. **Should it ask the order of a day's moves?** They're taken in the order that she files them. If held fish went from Pen 3 to Pen 5, and then some from Pen 5 to Pen 1, filing the second move first leaves Pen 1 free. The form could ask whenever a pen already has a record for that day.
-3. **Should extra fish in the source pen be asked about?** A count that's over needs only a reason, even "An unrecorded move or harvest". The form could ask for their hold, as it does for fish in a pen that the book has empty.
-4. **Should "Did the whole pen move?" clear the count?** If she changes it to no after giving 38,000 of 38,400 fish, that count stays, and she's offered what's left as the remainder. That suits a wrong press. The form could ask the count again.
-5. **Should the record mark a weight that wasn't measured?** It marks only an uncounted remainder. The book's estimate can also make the smaller fish heavier than the larger ones that she weighed. The record could say "by the book", and the form could withhold such an estimate.
-6. **Should a correction leave a trace?** A corrected record keeps its number and the name on it, so two printouts of "record 1" can differ. It could be marked as revised, and signed again.
+- **Extra fish in the source pen have a past too.** If its count is over, and her reason is "An unrecorded move or harvest" or "Not known", she's asked for their hold. All of that pen's fish take the later of that hold and the book's, and each held receiving pen is acknowledged with the date that it ends up with.
+- **The record says which weights are by the book.**
+- **A correction leaves a trace.** A record that's filed under a withdrawn number says which revision it is, and that it replaces earlier printouts, even if it's of a different transfer.
+- **A group that moved keeps its figures** when she changes whether the whole pen moved.
 
 ## The rules, and what's proved
 
@@ -62,7 +58,7 @@ They start at a reply that's in the book, and end at the record and the pens as 
 - The remaining fish needn't be counted. They're then the book's count less the moved and the dead, and the record says so. Size groups that move have to be weighed. Other weights can come from the book: the pen's average, or after grading, the average of the book's fish that didn't move, if that's from half to twice the pen's.
 - A transfer can't be dated in the future, or before the latest entry for any of its pens.
 - An old reply is kept, and applies again if she changes back.
-- If a change leaves other fish behind, she's asked the remainder's count and weight again. A group that moved keeps its figures when she changes its destination, the date or whether the whole pen moved.
+- If a change leaves other fish behind, she's asked the remainder's count and weight again. A group that moved keeps its figures when she changes its destination or the date.
 - A form that the first version saved asks again for its acknowledgments and the remainder's figures, since it didn't say which fish they were for.
 - Only the record that was filed last can be corrected, and only while no other form has been started. If she withdraws and discards it, the one before still can't be.
 - A book that can't be read is left as it is, and every screen says so, until she resets the farm.
