@@ -1,5 +1,6 @@
 import test_tabs { css, open_tab }
 import ./manager { answer, begin, grade_pen_3, heading }
+import ./samples { second_book }
 
 with test_tabs
 
@@ -171,4 +172,48 @@ test "once other fish are put back, she's asked their count and weight afresh" {
     "Pen 4 before 0 – –",
     "Pen 4 after 19,200 4.20 kg Any time",
   ]
+}
+
+test "the second version's records print as they did, and its form is still finished" {
+  tab = open_tab("/")
+  tab.store(:unsent, "stock-book", second_book)
+  printed = css("article p, article tbody tr")
+
+  tab.visit("/?record=1")
+  expect tab.texts(printed) == [
+    "Skarra Sound, Selkie Salmon Ltd",
+    "38,400 fish at 4.85 kg went to Pen 6.",
+    "Pen 1 before 38,400 4.85 kg Any time",
+    "Pen 1 after 0 – –",
+    "Pen 6 before 30,500 2.45 kg 28 Apr 2027",
+    "Pen 6 after 38,400 4.85 kg Any time",
+    "None.",
+    "Pen 6: 30,500 fish short. Reason: Not known.",
+    "Recorded by Morag",
+  ]
+
+  tab.visit("/?record=2")
+  expect tab.texts(printed) == [
+    "Skarra Sound, Selkie Salmon Ltd",
+    "4,600 fish at 3.90 kg went to Pen 2.",
+    "21,000 fish stayed in Pen 5.",
+    "Pen 5 before 24,600 3.90 kg Any time",
+    "Pen 5 after 21,000 3.90 kg Any time",
+    "Pen 2 before 41,250 4.10 kg Any time",
+    "Pen 2 after 45,850 4.08 kg Any time",
+    "None.",
+    "Pen 5: 1,000 fish over. Reason: Not known.",
+    "Recorded by Morag",
+  ]
+
+  tab.visit("/?question=99")
+  expect heading(tab) == "Is this what happened?"
+}
+
+test "a group keeps its figures when she changes whether the whole pen moved" {
+  tab = begin(["Today", "Pen 1", "Yes", "No", "Pen 4", "No", "38,000", "5", "0"])
+  tab.visit("/?question=3&resume=true")
+  answer(tab, ["No", "400", "4", "Morag"])
+  expect tab.texts(css(".movements p"))
+    == ["38,000 fish at 5.00 kg went to Pen 4.", "400 fish stayed in Pen 1."]
 }

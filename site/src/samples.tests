@@ -5,6 +5,10 @@ import ./stock { Hold }
 // The page's first version saved this, once Pen 3's larger fish had gone to Pen 5.
 pub const first_book: Str = embed "golden/first_book.json"
 
+// The second saved this, on 1 March. Record 1 wrote off Pen 6's hold, record 2 found extra fish in
+// Pen 5, both took a weight from the book, and a third form is ready to file.
+pub const second_book: Str = embed "golden/second_book.json"
+
 pub fn january(day: Int) -> Date { Date.of(2027, 1, day) else panic("January has 31 days") }
 
 pub fn held_until(day: Int) -> Hold {
