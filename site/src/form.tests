@@ -123,3 +123,12 @@ test "a record needs a name" {
   tab = begin(["Today", "Pen 1", "Yes", "No", "Pen 4", "No", "38,400", "5", "0", "  "])
   expect tab.texts(css(".problem")) == ["Enter your name."]
 }
+
+test "the smaller fish aren't offered a weight above the larger's" {
+  (larger, offers): (Str, List<Text>) =
+    each(("4", []), ("5.5", ["By the book, they work out at 4.20 kg."]))
+  tab = begin(["Today", "Pen 1", "No", "Yes", "Two", "Pen 1", "Pen 4", "No", "19,200", larger])
+  answer(tab, ["0", "19,200"])
+  expect heading(tab) == "What do the fish left in Pen 1 weigh?"
+  expect tab.texts(css(".choice small")) == offers
+}
