@@ -79,3 +79,24 @@ test "replies that can't be true are refused" {
   first: List<Reply> = [:yes, :yes, :groups(2), :pen(4), :no, :count(5), :weight(900)]
   expect from_pen(1, first + [:pen(4)]) fails Objection.has_another_group
 }
+
+// Pen 1 averages 4.85 kg, so if half of it moves, the book puts the rest as far to the other side.
+test "a weight is offered for the remainder just if it keeps the sizes in order" {
+  (groups, weighed) = (each(2..=4), each(4840, 4850, 4860))
+  moved = each(0..groups)
+  var replies: List<Reply> = [:no, :yes, :groups(groups)]
+  for at in 0..groups {
+    if at == moved {
+      replies.extend([:pen(4), :no, :count(19_200), :weight(weighed)])
+    } else {
+      replies.push(:pen(1))
+    }
+  }
+
+  replies.extend([:count(0), :count(19_200), :estimate])
+  if (moved == 0 and weighed == 4860) or (moved == groups - 1 and weighed == 4840) {
+    expect from_pen(1, replies) fails Objection.no_estimate
+  } else {
+    expect from_pen(1, replies).remaining == Stock(19_200, 9700 - weighed)
+  }
+}
