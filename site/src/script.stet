@@ -174,8 +174,17 @@ fn average_left(booked: Stock, deliveries: [Delivery]) -> Int? {
   if count <= 0 { return none }
 
   average = (booked.grams - deliveries.sum(it => it.arrivals.grams)) / count
+  if deliveries.any(it => rules_out(it, average)) { return none }
+
   before = try booked.average()
   if before / 2 <= average <= before * 2 { average } else { none }
+}
+
+// The fish that stayed can't be lighter than the smallest group, or heavier than the largest.
+fn rules_out(group: Delivery, average: Int) -> Bool {
+  weighed = group.arrivals.average() else panic("a group has at least one fish")
+  (group.grade.rank == 1 and average < weighed)
+    or (group.grade.rank == group.grade.groups and average > weighed)
 }
 
 spec fn are_sound(deliveries: [Delivery], farm: Farm, move: Move, answers: Replies) -> Bool {

@@ -4,18 +4,18 @@ import time { Date }
 import ./stock { Count, PenNumber, Stock, is_mix, mix }
 
 // Each number of size groups has grades of its own, since the smaller of two groups aren't the
-// same fish as the smallest of four.
-pub table Grade | groups: Int | fish: Str {
-  ungraded      | 1           | "fish"
-  smaller       | 2           | "smaller fish"
-  larger        | 2           | "larger fish"
-  small         | 3           | "small fish"
-  medium        | 3           | "medium fish"
-  large         | 3           | "large fish"
-  smallest      | 4           | "smallest fish"
-  medium_small  | 4           | "medium-small fish"
-  medium_large  | 4           | "medium-large fish"
-  largest       | 4           | "largest fish"
+// same fish as the smallest of four. `rank` counts up from the smallest.
+pub table Grade | groups: Int | rank: Int | fish: Str {
+  ungraded      | 1           | 1 | "fish"
+  smaller       | 2           | 1 | "smaller fish"
+  larger        | 2           | 2 | "larger fish"
+  small         | 3           | 1 | "small fish"
+  medium        | 3           | 2 | "medium fish"
+  large         | 3           | 3 | "large fish"
+  smallest      | 4           | 1 | "smallest fish"
+  medium_small  | 4           | 2 | "medium-small fish"
+  medium_large  | 4           | 3 | "medium-large fish"
+  largest       | 4           | 4 | "largest fish"
 }
 
 // The form and its claims both list the groups from that table, so neither would notice a lost row.
