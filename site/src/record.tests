@@ -217,3 +217,21 @@ test "a group keeps its figures when she changes whether the whole pen moved" {
   expect tab.texts(css(".movements p"))
     == ["38,000 fish at 5.00 kg went to Pen 4.", "400 fish stayed in Pen 1."]
 }
+
+test "a hold on missing fish needs a tick, and the record says that it was written off" {
+  tab = begin(["Today", "Pen 1", "Yes", "No", "Pen 6", "No", "Not known"])
+  expect heading(tab) == "The fish missing from Pen 6 were under a harvest hold."
+  tab.click("Continue")
+  expect tab.is_visible("Tick the box to go on.")
+  expect tab.texts(css("label"))
+    == ["I understand that the hold until 28 April 2027 on these 30,500 fish is written off."]
+
+  answer(tab, ["I understand", "38,400", "4.85", "0", "Morag"])
+  tab.click("Yes, file the record")
+  tab.reload()
+  expect tab.texts(css("tbody tr"))[3] == "Pen 6 after 38,400 4.85 kg Any time"
+  expect tab.texts(css(".holds p")) == [
+    "The hold until 28 April 2027 on 30,500 fish missing from Pen 6 was written off. "
+      + "Acknowledged by Morag.",
+  ]
+}
