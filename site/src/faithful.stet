@@ -80,11 +80,13 @@ spec fn is_remainder_weight(reply: Reply?, transfer: Transfer) -> Bool {
 
 // The fish that stayed are no lighter than the smallest group, and no heavier than the largest.
 spec fn is_in_size_order(stayed: Stock, moved: Delivery) -> Bool {
-  stayed.average() is some(left) and moved.arrivals.average() is some(weighed) and match moved.grade {
-    :smaller | :small | :smallest => left >= weighed
-    :larger | :large | :largest => left <= weighed
-    :ungraded | :medium | :medium_small | :medium_large => true
-  }
+  stayed.average() is some(left)
+    and moved.arrivals.average() is some(weighed)
+    and match moved.grade {
+      :smaller | :small | :smallest => left >= weighed
+      :larger | :large | :largest => left <= weighed
+      :ungraded | :medium | :medium_small | :medium_large => true
+    }
 }
 
 // The dead are her count, and a difference has the reason that she gave for this very sum.

@@ -5,10 +5,11 @@ import ./faithful { is_faithful }
 import ./farm { Farm, agree_elsewhere, is_after, is_sound }
 import ./questions { Replies, Reply }
 import ./stock { PenNumber, Stock }
-import ./transfer { Transfer }
+import ./transfer { Transfer, WriteOff }
 
 pub spec fn does_no_harm(record: Transfer, before: Farm, after: Farm, replies: Replies) -> Bool {
   (every pen: PenNumber { loses_nothing(pen, before, after, replies) })
+    and (every pen: PenNumber { drops_no_hold_unnoticed(pen, record, before, after, replies) })
     and every it in record.deliveries {
       stays_held(before.stock(record.source), after.stock(it.pen))
         and has_the_hold_she_gave(it.pen, before, after, replies)
@@ -20,6 +21,24 @@ spec fn loses_nothing(pen: PenNumber, before: Farm, after: Farm, replies: Replie
   (was, now) = (before.stock(pen), after.stock(pen))
   if replies.get(:source) != Reply.pen(pen) and replies.get(:is_stocked(pen)) != :no {
     now.count >= was.count and stays_held(was, now)
+  }
+}
+
+// Whatever she said, a hold that's in force stays on its pen, or leaves with the last of its fish,
+// or else she has acknowledged its loss and the record gives it.
+spec fn drops_no_hold_unnoticed(
+  pen: PenNumber,
+  record: Transfer,
+  before: Farm,
+  after: Farm,
+  replies: Replies,
+) -> Bool {
+  (was, now) = (before.stock(pen), after.stock(pen))
+  if was.hold is some(hold) and record.date < hold.until {
+    lost = WriteOff { pen, fish: was.count, hold }
+    stays_held(was, now)
+      or (pen == record.source and now.count == 0)
+      or (record.write_offs.has(lost) and replies.get(:write_off(lost)) == :acknowledged)
   }
 }
 

@@ -57,7 +57,7 @@ fn Day.reply_to(self, question: Question) -> Reply {
     :resident_hold(pen) => :date(strays_hold(pen) else panic("she said that they had no hold"))
     :count(lot) => :count(@group(position(lot.grade)).count)
     :weight(lot) => :weight(@group(position(lot.grade)).weight)
-    :held_pen(_, _, _) => :acknowledged
+    :held_pen(_, _, _) | :write_off(_) => :acknowledged
     :dead(_) => :count(@source)
     :remainder_count(_) => :count(@remainder().count)
     :remainder_weight(_) => :weight(@remainder().weight)

@@ -2,7 +2,7 @@
 import json { Json }
 import time { Date }
 import ./stock { PenNumber, Weight }
-import ./transfer { Delivery, Grade, Reason, Tally }
+import ./transfer { Delivery, Grade, Reason, Tally, WriteOff }
 
 // A sea pen holds some 200,000 salmon at most, so a seventh digit is a slip of the finger.
 pub type Counted = Int where 0 <= it <= 999_999
@@ -29,6 +29,7 @@ pub type Question =
   | are_residents_held(PenNumber)
   | resident_hold(PenNumber)
   | pen_difference(pen: PenNumber, fish: Int)
+  | write_off(WriteOff)
   | count(Lot)
   | weight(Lot)
   | held_pen(source: PenNumber, delivery: Delivery, moved_on: Date)

@@ -1,21 +1,21 @@
 // A finished transfer, and the rules that it has to keep.
 import json { Json }
 import time { Date }
-import ./stock { Count, PenNumber, Stock, is_mix, mix }
+import ./stock { Count, Hold, PenNumber, Stock, is_mix, mix }
 
 // Each number of size groups has grades of its own, since the smaller of two groups aren't the
 // same fish as the smallest of four. `rank` counts up from the smallest.
 pub table Grade | groups: Int | rank: Int | fish: Str {
-  ungraded      | 1           | 1 | "fish"
-  smaller       | 2           | 1 | "smaller fish"
-  larger        | 2           | 2 | "larger fish"
-  small         | 3           | 1 | "small fish"
-  medium        | 3           | 2 | "medium fish"
-  large         | 3           | 3 | "large fish"
-  smallest      | 4           | 1 | "smallest fish"
-  medium_small  | 4           | 2 | "medium-small fish"
-  medium_large  | 4           | 3 | "medium-large fish"
-  largest       | 4           | 4 | "largest fish"
+  ungraded      | 1           | 1         | "fish"
+  smaller       | 2           | 1         | "smaller fish"
+  larger        | 2           | 2         | "larger fish"
+  small         | 3           | 1         | "small fish"
+  medium        | 3           | 2         | "medium fish"
+  large         | 3           | 3         | "large fish"
+  smallest      | 4           | 1         | "smallest fish"
+  medium_small  | 4           | 2         | "medium-small fish"
+  medium_large  | 4           | 3         | "medium-large fish"
+  largest       | 4           | 4         | "largest fish"
 }
 
 // The form and its claims both list the groups from that table, so neither would notice a lost row.
@@ -46,6 +46,10 @@ pub data Delivery is Json {
   difference: Difference?,
 }
 
+// A hold that ended because its fish weren't in their pen.
+pub data WriteOff is Json { pen: PenNumber, fish: Count, hold: Hold }
+
+// Older records have none of the fields with defaults, and so print as they always did.
 pub data Transfer is Json {
   date: Date,
   source: PenNumber,
@@ -57,6 +61,7 @@ pub data Transfer is Json {
   is_remainder_estimated: Bool,
   difference: Difference?,
   signed_by: Text,
+  write_offs: List<WriteOff> = [],
 }
 
 pub data Change { key pen: PenNumber, before: Stock, after: Stock }

@@ -38,6 +38,7 @@ pub fn title(question: Question) -> Text {
     :are_residents_held(pen) => "Was Pen {pen} under a harvest hold?"
     :resident_hold(pen) => "When does Pen {pen}’s own hold end?"
     :pen_difference(pen, surplus) => "Why was the count in Pen {pen} out by {fish(surplus.abs())}?"
+    :write_off(lost) => "The fish missing from Pen {lost.pen} were under a harvest hold."
     :count(lot) => "How many {lot.grade.fish} did you move?"
     :weight(lot) => "What did the {lot.grade.fish} you moved weigh?"
     :held_pen(_, delivery, _) if delivery.residents.is_empty() =>
