@@ -3,7 +3,9 @@
 import time { Date }
 import ./questions { Lot, Question, Remainder, Replies, Reply }
 import ./stock { PenNumber, Stock }
-import ./transfer { Delivery, Difference, Grade, Tally, Transfer, is_tally_of, total_moved }
+import ./transfer {
+  Delivery, Difference, Grade, Tally, Transfer, WriteOff, is_tally_of, total_moved,
+}
 
 pub spec fn is_faithful(transfer: Transfer, replies: Replies) -> Bool {
   replies.get(:date) == Reply.date(transfer.date)
@@ -12,6 +14,7 @@ pub spec fn is_faithful(transfer: Transfer, replies: Replies) -> Bool {
     and has_every_group(transfer, replies)
     and has_her_remainder(transfer, replies)
     and has_her_losses(transfer, replies)
+    and has_every_write_off(transfer)
     and replies.get(:signature) == Reply.name(transfer.signed_by)
     and every it in transfer.deliveries {
       is_faithful_delivery(it, transfer.source, transfer.booked, transfer.date, replies)
@@ -101,6 +104,21 @@ spec fn has_her_losses(transfer: Transfer, replies: Replies) -> Bool {
     }
 }
 
+// The record writes off just the holds that were in force on pens that she found empty.
+spec fn has_every_write_off(transfer: Transfer) -> Bool {
+  every lost: WriteOff {
+    transfer.write_offs.has(lost) == transfer.deliveries.any(it => loses(it, lost, transfer.date))
+  }
+}
+
+spec fn loses(it: Delivery, lost: WriteOff, date: Date) -> Bool {
+  it.residents.count == 0
+    and lost.pen == it.pen
+    and lost.fish == it.booked.count
+    and it.booked.hold == lost.hold
+    and date < lost.hold.until
+}
+
 pub spec fn is_faithful_delivery(
   it: Delivery,
   source: PenNumber,
@@ -112,6 +130,9 @@ pub spec fn is_faithful_delivery(
     and has_her_residents(it, replies)
     and has_her_reason(it, replies)
     and is_acknowledged(it, source, date, replies)
+    and every lost: WriteOff {
+      if loses(it, lost, date) { replies.get(:write_off(lost)) == :acknowledged }
+    }
 }
 
 // The group went where she said, with her count. Only ungraded fish can take their pen's average.

@@ -1,16 +1,13 @@
-// Shows what a delivery does to the receiving pen's harvest, and has her acknowledge it.
+// Shows what a transfer does to a pen's hold, and has her acknowledge it.
 import time { Date }
 import ./controls { Problem }
 import ./figures { fish, long_date }
 import ./pen_picture { PenCard }
 import ./stock { Hold, Stock }
-import ./transfer { Delivery }
+import ./transfer { Delivery, WriteOff }
 import ./wording { origin }
 
 pub view HoldWarning(delivery: Delivery, day: Date, was_acknowledged: Bool, on.acknowledge) {
-  var is_ticked = was_acknowledged
-  var has_tried = false
-
   after = delivery.after()
   hold = after.hold_on(day) else return
 
@@ -22,11 +19,29 @@ pub view HoldWarning(delivery: Delivery, day: Date, was_acknowledged: Bool, on.a
     <span class="sign">"="</span>
     <PenCard title="Pen {delivery.pen} now" stock={after} day={day}/>
   </div>
+  <Tick was_acknowledged={was_acknowledged} on.acknowledge={on.acknowledge()}>
+    "I understand that no fish in Pen {delivery.pen} may be harvested before {long_date(hold.until)}."
+  </Tick>
+}
+
+pub view WriteOffWarning(lost: WriteOff, was_acknowledged: Bool, on.acknowledge) {
+  until = long_date(lost.hold.until)
+
+  <p class="lead">
+    "The hold follows {origin(lost.hold)}. The book will no longer show it, but wherever those "
+    "fish are, they mustn’t be harvested before {until}."
+  </p>
+  <Tick was_acknowledged={was_acknowledged} on.acknowledge={on.acknowledge()}>
+    "I understand that the hold until {until} on these {fish(lost.fish)} is written off."
+  </Tick>
+}
+
+view Tick(was_acknowledged: Bool, children: view(), on.acknowledge) {
+  var is_ticked = was_acknowledged
+  var has_tried = false
+
   <form on.submit={if @is_ticked { on.acknowledge() } else { @has_tried = true }}>
-    <label>
-      <input type="checkbox" checked={edit @is_ticked}/>
-      "I understand that no fish in Pen {delivery.pen} may be harvested before {long_date(hold.until)}."
-    </label>
+    <label><input type="checkbox" checked={edit @is_ticked}/>children()</label>
     if @has_tried and not @is_ticked { <Problem text="Tick the box to go on."/> }
     <button class="go">"Continue"</button>
   </form>

@@ -37,7 +37,9 @@ test "a corrected record replaces the one that was filed" {
 
 test "withdrawing a record takes back the hold that it spread, and restores one it wrote off" {
   tab = begin(["Today", "Pen 3", "Yes", "Yes", "Two", "Pen 5", "Yes", "2,000", "3", "I understand"])
-  answer(tab, ["Pen 6", "No", "Not known", "50,000", "4", "I understand", "0", "Morag"])
+  answer(tab, [
+    "Pen 6", "No", "Not known", "I understand", "50,000", "4", "I understand", "0", "Morag",
+  ])
   pens = open_tab("/")
   before = pens.texts(css(".pen-card"))
 

@@ -72,10 +72,9 @@ test "the record says when the remaining fish weren't counted" {
 
 test "a receiving pen's difference is stated too" {
   tab = begin(["Today", "Pen 1", "Yes", "No", "Pen 6", "No", "An unrecorded move or harvest"])
-  answer(tab, ["38,400", "We didn’t weigh them", "0", "Morag"])
+  answer(tab, ["I understand", "38,400", "We didn’t weigh them", "0", "Morag"])
   expect tab.texts(css("tbody tr"))[2..]
     == ["Pen 6 before 30,500 2.45 kg 28 Apr 2027", "Pen 6 after 38,400 4.85 kg Any time"]
-  expect tab.texts(css(".holds p")) == ["None."]
   expect tab.texts(css(".differences p"))
     == ["Pen 6: 30,500 fish short. Reason: An unrecorded move or harvest."]
 }
@@ -234,4 +233,30 @@ test "a hold on missing fish needs a tick, and the record says that it was writt
     "The hold until 28 April 2027 on 30,500 fish missing from Pen 6 was written off. "
       + "Acknowledged by Morag.",
   ]
+}
+
+test "a hold is only written off if it was running on the day of the move" {
+  (date, was_held) = each(("2027-02-23", true), ("2027-02-24", false), ("Today", false))
+  tab = begin([date, "Pen 1", "Yes", "No", "Pen 2", "No", "Not known"])
+  if was_held { answer(tab, ["I understand"]) }
+  answer(tab, ["38,400", "4.85", "0", "Morag"])
+
+  lost = "The hold until 24 February 2027 on 41,250 fish missing from Pen 2 was written off."
+  expect tab.texts(css(".holds p"))
+    == [if was_held { "{lost} Acknowledged by Morag." } else { "None." }]
+}
+
+test "a write-off stands if another group goes to that pen, and goes if the pen was stocked" {
+  tab = begin(["Today", "Pen 1", "Yes", "Yes", "Two", "Pen 6", "No", "Not known", "I understand"])
+  answer(tab, ["19,200", "4", "Pen 4", "No", "19,200", "5.7", "0", "Morag"])
+  written_off = tab.texts(css(".holds p"))
+
+  tab.click("Change: Where did the smaller fish go?")
+  answer(tab, ["Pen 4", "Pen 6"])
+  expect tab.is_visible("19,200 larger fish at 5.70 kg went to Pen 6.")
+  expect tab.texts(css(".holds p")) == written_off and written_off[0].contains("written off")
+
+  tab.click("Change: Was Pen 6 already stocked?")
+  answer(tab, ["Yes", "I understand"])
+  expect tab.texts(css(".holds strong")) == ["Pen 6 is held until 28 April 2027,"]
 }

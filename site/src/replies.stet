@@ -1,6 +1,6 @@
 // Picks the controls that answer a question.
 import ./controls { Choices, DateReply, Entry, PenChoice, Problem, TypedReply }
-import ./hold_warning { HoldWarning }
+import ./hold_warning { HoldWarning, WriteOffWarning }
 import ./interview { Interview }
 import ./office
 import ./questions { Prompt, Question, Reply }
@@ -45,6 +45,12 @@ view Field(question: Question, interview: Interview, given: Reply?, on.reply: Re
     <HoldWarning
       delivery={delivery}
       day={day}
+      was_acknowledged={given == :acknowledged}
+      on.acknowledge={on.reply(:acknowledged)}
+    />
+  } else if question is :write_off(lost) {
+    <WriteOffWarning
+      lost={lost}
       was_acknowledged={given == :acknowledged}
       on.acknowledge={on.reply(:acknowledged)}
     />

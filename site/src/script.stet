@@ -6,7 +6,7 @@ import ./faithful { is_faithful, is_faithful_delivery, is_placed }
 import ./farm { Farm, is_sound }
 import ./questions { Lot, Objection, Question, Remainder, Replies, Reply }
 import ./stock { Hold, PenNumber, Stock, no_fish }
-import ./transfer { Delivery, Grade, Tally, Transfer, count_moved, stated }
+import ./transfer { Delivery, Grade, Tally, Transfer, WriteOff, count_moved, stated }
 
 // What the opening questions settle. Ungraded fish are one group.
 data Move { date: Date, source: PenNumber, is_whole: Bool, groups: Int }
@@ -39,6 +39,7 @@ pub fn ask_transfer(farm: Farm, today: Date, answers: Replies) -> Transfer {
     is_remainder_estimated,
     difference,
     signed_by,
+    write_offs: deliveries.filter_map(it => write_off(it.pen, it.booked, it.residents, move.date)),
   }
 }
 
@@ -114,6 +115,9 @@ fn ask_delivery(
   residents = ask_residents(booked, pen, move.date, answers)
   surplus = residents.count - booked.count
   difference = ask.difference(answers, :pen_difference(pen, surplus), surplus)
+  if write_off(pen, booked, residents, move.date) is some(lost) {
+    ask.acknowledgment(answers, :write_off(lost))
+  }
 
   // The pen's average says nothing about one size group, so those have to be weighed.
   lot = Lot { source: move.source, grade }
@@ -128,6 +132,11 @@ fn ask_delivery(
   }
 
   delivery
+}
+
+fn write_off(pen: PenNumber, booked: Stock, found: Stock, date: Date) -> WriteOff? {
+  if not found.is_empty() { return none }
+  WriteOff { pen, fish: booked.count, hold: try booked.hold_on(date) }
 }
 
 fn ask_residents(booked: Stock, pen: PenNumber, date: Date, answers: Replies) -> Stock {

@@ -44,6 +44,8 @@ view Movements(transfer: Transfer) {
 }
 
 view Holds(transfer: Transfer) {
+  has_held_pen = transfer.changes().any(change => change.after.is_held_on(transfer.date))
+
   <section class="holds">
     <h2>"Harvest holds"</h2>
     for change in transfer.changes() {
@@ -54,9 +56,16 @@ view Holds(transfer: Transfer) {
         if change.pen != transfer.source { " Acknowledged by {transfer.signed_by}." }
       </p>
     }
-    if not transfer.changes().any(change => change.after.is_held_on(transfer.date)) {
-      <p>"None."</p>
+    for lost in transfer.write_offs key lost.pen {
+      <p>
+        <strong>
+          "The hold until {long_date(lost.hold.until)} on {fish(lost.fish)} missing from "
+          "Pen {lost.pen} was written off."
+        </strong>
+        " Acknowledged by {transfer.signed_by}."
+      </p>
     }
+    if not has_held_pen and transfer.write_offs.is_empty() { <p>"None."</p> }
   </section>
 }
 

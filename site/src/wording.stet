@@ -114,6 +114,7 @@ pub fn subject(question: Question) -> PenNumber? {
     :is_whole(pen) | :is_graded(pen) | :groups(pen) | :is_stocked(pen) | :pen_difference(pen, _) =>
       pen
     :dead(pen) => pen
+    :write_off(lost) => lost.pen
     :remainder_count(left) | :remainder_weight(left) => left.source
     :count(lot) | :weight(lot) => lot.source
     else => none
