@@ -13,6 +13,7 @@ pub spec fn is_faithful(transfer: Transfer, replies: Replies) -> Bool {
     and has_her_grading(transfer, replies)
     and has_every_group(transfer, replies)
     and has_her_remainder(transfer, replies)
+    and marks_her_estimates(transfer, replies)
     and has_her_losses(transfer, replies)
     and has_every_write_off(transfer)
     and replies.get(:signature) == Reply.name(transfer.signed_by)
@@ -90,6 +91,16 @@ spec fn is_in_size_order(stayed: Stock, moved: Delivery) -> Bool {
       :larger | :large | :largest => left <= weighed
       :ungraded | :medium | :medium_small | :medium_large => true
     }
+}
+
+// A weight is marked as the book's just if she didn't weigh those very fish.
+spec fn marks_her_estimates(transfer: Transfer, replies: Replies) -> Bool {
+  left = Remainder { source: transfer.source, moved: transfer.deliveries.map(it => it.grade) }
+  is_unweighed = transfer.remaining.count > 0 and replies.get(:remainder_weight(left)) == :estimate
+  transfer.is_remainder_weight_estimated == is_unweighed and every it in transfer.deliveries {
+    lot = Lot { source: transfer.source, grade: it.grade }
+    transfer.is_moved_weight_estimated == (replies.get(:weight(lot)) == :estimate)
+  }
 }
 
 // The dead are her count, and a difference has the reason that she gave for this very sum.

@@ -4,6 +4,8 @@ import ./samples { second_book }
 
 with test_tabs
 
+const by_the_book = "Their weight is by the book, as they weren’t weighed."
+
 test "the record of a grading has every figure right" {
   tab = grade_pen_3()
   if each(false, true) {
@@ -16,7 +18,7 @@ test "the record of a grading has every figure right" {
     "Part of Pen 3 moved on 28 February 2027, graded into 3 groups",
     "12,000 small fish at 2.30 kg went to Pen 6.",
     "15,400 large fish at 4.10 kg went to Pen 5.",
-    "24,300 fish stayed in Pen 3.",
+    "24,300 fish stayed in Pen 3. {by_the_book}",
   ]
 
   // Pen 3 has (166,400 - 27,600 - 63,140) kg for the 24,600 fish that didn't move. Pen 6 has
@@ -66,7 +68,9 @@ test "the record says when the remaining fish weren't counted" {
   tab = grade_pen_3()
   tab.click("Change: How many fish are left in Pen 3?")
   answer(tab, ["We didn’t count them"])
-  expect tab.is_visible("24,515 fish stayed in Pen 3. That’s by the book, as they weren’t counted.")
+  expect tab.is_visible(
+    "24,515 fish stayed in Pen 3. That’s by the book, as they weren’t counted. {by_the_book}"
+  )
   expect tab.texts(css(".differences p")) == ["None."]
 }
 
@@ -259,4 +263,27 @@ test "a write-off stands if another group goes to that pen, and goes if the pen 
   tab.click("Change: Was Pen 6 already stocked?")
   answer(tab, ["Yes", "I understand"])
   expect tab.texts(css(".holds strong")) == ["Pen 6 is held until 28 April 2027,"]
+}
+
+test "the record marks the remainder's weight as the book's, and not the group that she weighed" {
+  tab = begin(["Today", "Pen 1", "No", "Yes", "Two", "Pen 1", "Pen 4", "No", "19,200", "5.5", "0"])
+  answer(tab, ["19,200", "We didn’t weigh them", "Morag"])
+  tab.click("Yes, file the record")
+  tab.reload()
+  expect tab.texts(css("tbody tr"))[1] == "Pen 1 after 19,200 4.20 kg Any time"
+  expect tab.texts(css(".movements p")) == [
+    "19,200 larger fish at 5.50 kg went to Pen 4.",
+    "19,200 fish stayed in Pen 1. {by_the_book}",
+  ]
+}
+
+test "the mark on the moved fish goes once she gives their weight, even if it's the same" {
+  tab = begin(["Today", "Pen 1", "No", "No", "Pen 4", "No", "400", "We didn’t weigh them", "0"])
+  answer(tab, ["38,000", "4.85", "Morag"])
+  (moved, stayed) = ("400 fish at 4.85 kg went to Pen 4.", "38,000 fish stayed in Pen 1.")
+  expect tab.texts(css(".movements p")) == ["{moved} {by_the_book}", stayed]
+
+  tab.click("Change: What did the fish you moved weigh?")
+  answer(tab, ["4.85"])
+  expect tab.texts(css(".movements p")) == [moved, stayed]
 }

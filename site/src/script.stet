@@ -20,8 +20,12 @@ pub fn ask_transfer(farm: Farm, today: Date, answers: Replies) -> Transfer {
   deliveries = ask_deliveries(farm, move, answers)
   dead = ask.count_or_zero(answers, :dead(source))
   remaining = ask_remaining(booked, move, deliveries, dead, answers)
-  is_remainder_estimated =
-    not move.is_whole and answers.get(:remainder_count(remainder(move, deliveries))) == :estimate
+
+  (ungraded, left) = (Lot { source, grade: :ungraded }, remainder(move, deliveries))
+  is_moved_weight_estimated = move.groups == 1 and answers.get(:weight(ungraded)) == :estimate
+  is_remainder_estimated = not move.is_whole and answers.get(:remainder_count(left)) == :estimate
+  is_remainder_weight_estimated =
+    not move.is_whole and answers.get(:remainder_weight(left)) == :estimate
 
   moved = count_moved(deliveries)
   tally = Tally { pen: source, booked: booked.count, moved, remaining: remaining.count, dead }
@@ -40,6 +44,8 @@ pub fn ask_transfer(farm: Farm, today: Date, answers: Replies) -> Transfer {
     difference,
     signed_by,
     write_offs: deliveries.filter_map(it => write_off(it.pen, it.booked, it.residents, move.date)),
+    is_moved_weight_estimated,
+    is_remainder_weight_estimated,
   }
 }
 

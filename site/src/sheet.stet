@@ -5,6 +5,8 @@ import ./pen_table { PenTable }
 import ./transfer { Difference, Transfer }
 import ./wording { origin, short_or_over }
 
+const unweighed = "Their weight is by the book, as they weren’t weighed."
+
 pub view Sheet(transfer: Transfer) {
   <div class="sheet">
     <Movements transfer={transfer}/>
@@ -32,12 +34,14 @@ view Movements(transfer: Transfer) {
       <p>
         "{delivery.arrivals.count.with_commas()} {delivery.grade.fish} "
         "at {average_weight(delivery.arrivals)} went to Pen {delivery.pen}."
+        if transfer.is_moved_weight_estimated { " {unweighed}" }
       </p>
     }
     if not transfer.remaining.is_empty() {
       <p>
         "{fish(transfer.remaining.count)} stayed in Pen {transfer.source}."
         if transfer.is_remainder_estimated { " That’s by the book, as they weren’t counted." }
+        if transfer.is_remainder_weight_estimated { " {unweighed}" }
       </p>
     }
   </section>

@@ -62,6 +62,8 @@ pub data Transfer is Json {
   difference: Difference?,
   signed_by: Text,
   write_offs: List<WriteOff> = [],
+  is_moved_weight_estimated: Bool = false,
+  is_remainder_weight_estimated: Bool = false,
 }
 
 pub data Change { key pen: PenNumber, before: Stock, after: Stock }
