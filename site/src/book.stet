@@ -18,6 +18,8 @@ pub type Book {
   pub readonly records: List<Transfer> = [],
   pub readonly draft: Replies = Replies(),
   latest: Filing? = none,
+  // A record's number goes here each time that it's withdrawn.
+  withdrawn: List<Int> = [],
 }
   // What's kept for a withdrawal is the farm as it is now, but for the latest record's "before".
   claim if @latest is some(filing) {
@@ -25,13 +27,27 @@ pub type Book {
       and is_before(filing.farm_before, record)
       and agree_elsewhere(filing.farm_before, @farm, record)
   }
-  claim every method except [file, withdraw] { @farm == old @farm and @records == old @records }
+  claim every method except [file, withdraw] {
+    @farm == old @farm and @records == old @records and @withdrawn == old @withdrawn
+  }
 
 pub Book is Json
 
-pub fn Book.new(farm: Farm) -> Book { Book { farm } }
+pub fn Book.new(farm: Farm) -> Book {
+  claim every number: Int { result.revision(number) == 1 }
+
+  Book { farm }
+}
 
 pub fn Book.interview(self, today: Date) -> Interview { Interview(@farm, today).follow(@draft) }
+
+// The first record to be filed under a number is its revision 1.
+pub fn Book.revision(self, number: Int) -> Int { 1 + @withdrawn.count(it => it == number) }
+
+// Older versions didn't note a withdrawal, but nothing else leaves records with no `latest`.
+fn Book.has_unnoted_withdrawal(self) -> Bool {
+  @withdrawn.is_empty() and @latest is none and not @records.is_empty()
+}
 
 pub fn Book.answer(edit self, question: Question, reply: Reply) {
   claim every other: Question {
@@ -89,8 +105,15 @@ pub fn Book.file(edit self, today: Date) -> Int? {
     }
   }
 
+  // Filing changes no revision, except to count a withdrawal that an older version didn't.
+  claim every number: Int {
+    is_unnoted = result == number and old @has_unnoted_withdrawal()
+    @revision(number) == if is_unnoted { 2 } else { old @revision(number) }
+  }
+
   interview = @interview(today)
   :finished(transfer) = interview.next else return none
+  if @has_unnoted_withdrawal() { @withdrawn.push(@records.size + 1) }
   proof stays_faithful(transfer, interview.answers, @draft)
   @latest = Filing { farm_before: @farm, replies: interview.answers }
   @farm.apply(transfer)
@@ -124,15 +147,21 @@ pub fn Book.withdraw(edit self, number: Int) -> Bool {
       and every change in record.changes() { @farm.stock(change.pen) == change.before }
   }
 
+  // Whatever is next filed under its number is one revision further on.
+  claim every other: Int {
+    @revision(other) == old @revision(other) + if result and other == number { 1 } else { 0 }
+  }
+
   if not @can_withdraw(number) { return false }
   filing = @latest.take() else return false
   @records.pop()
+  @withdrawn.push(number)
   @farm = filing.farm_before
   @draft = filing.replies
   true
 }
 
-// Filing a record and then withdrawing it leaves no trace, even in the pens' dates.
+// Filing a record and then withdrawing it leaves no trace in the pens, even in their dates.
 pub proof fn withdrawing_undoes_filing(book: Book, today: Date) {
   claim filed_and_withdrawn(book, today).farm == book.farm
   claim filed_and_withdrawn(book, today).records == book.records

@@ -1,4 +1,4 @@
-import ./samples { first_book, january }
+import ./samples { first_book, january, second_book }
 import ./skarra { opening_farm }
 
 fn fill_in(edit book: Book, replies: [Reply]) {
@@ -44,12 +44,12 @@ test "a transfer can't be dated before a pen's latest record, but other pens are
   expect book.interview(january(8)).objection_to(:pen(8)) is none
 }
 
-test "withdrawing a record puts the book back as it was" {
+test "withdrawing a record puts the book back as it was, but for a note of that" {
   var book = ready_to_file()
   _ = book.file(january(8))
   expect not book.withdraw(2)
   expect book.withdraw(1)
-  expect book == ready_to_file()
+  expect book == Book { ..ready_to_file(), withdrawn: [1] }
   expect not book.withdraw(0)
 }
 
@@ -77,4 +77,12 @@ test "a book that the first version saved can be read, and its record withdrawn"
   fill_in(edit book, [:acknowledged, :count(31_900), :weight(2700)])
   expect book.file(january(8)) == 1
   expect book.records == json.decode_saved<Book>(first_book).records
+}
+
+test "a record that an older version withdrew is filed again as a revision" {
+  (was_withdrawn, revision) = each((false, 1), (true, 2))
+  var book = json.decode_saved<Book>(second_book)
+  if was_withdrawn { book.latest = none }
+  expect book.file(book.farm.as_of(1)) == 3
+  expect [1, 2, 3].map(number => book.revision(number)) == [1, 1, revision]
 }

@@ -36,3 +36,15 @@ pub fn grade_pen_3() -> BrowserTab {
   answer(tab, ["85", "24,300", "We didn’t weigh them", "Counter error on the day", "Morag Lennox"])
   tab
 }
+
+pub fn withdraw(tab: BrowserTab) {
+  tab.click("Correct this record")
+  tab.click("Withdraw")
+}
+
+// Files the form that she has finished, and starts on another.
+pub fn file_and_begin(tab: BrowserTab, replies: [Str]) {
+  tab.click("Yes, file the record")
+  tab.visit("/?question=1")
+  answer(tab, replies)
+}

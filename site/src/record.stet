@@ -7,6 +7,8 @@ import ./sheet { Sheet }
 import ./skarra { company_name, site_name }
 
 pub view Record(number: Size) {
+  live revision = office.shown.revision(number)
+
   <title>"{site_name} transfer record {number}"</title>
   if office.records.get(number - 1) is some(transfer) {
     <article>
@@ -14,6 +16,12 @@ pub view Record(number: Size) {
         <hgroup>
           <h1 tabindex="-1" autofocus>"Transfer record {number}"</h1>
           <p>"{site_name}, {company_name}"</p>
+          if @revision > 1 {
+            <p class="revision">
+              <strong>"Revision {@revision}."</strong>
+              " This replaces all earlier printouts of record {number}."
+            </p>
+          }
         </hgroup>
         <button class="go screen-only" on.click={Window.print()}>
           <Icon name={icons.printer}/>"Print"

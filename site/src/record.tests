@@ -1,5 +1,5 @@
 import test_tabs { css, open_tab }
-import ./manager { answer, begin, grade_pen_3, heading }
+import ./manager { answer, begin, file_and_begin, grade_pen_3, heading, withdraw }
 import ./samples { second_book }
 
 with test_tabs
@@ -286,4 +286,31 @@ test "the mark on the moved fish goes once she gives their weight, even if it's 
   tab.click("Change: What did the fish you moved weigh?")
   answer(tab, ["4.85"])
   expect tab.texts(css(".movements p")) == [moved, stayed]
+}
+
+test "whatever is filed under a withdrawn number says which revision it is" {
+  set_time_limit(120s)
+  (mark, notice) = (css(".revision"), "This replaces all earlier printouts of record 1.")
+  tab = begin(["Today", "Pen 1", "Yes", "No", "Pen 4", "No", "38,400", "5", "0", "Morag"])
+  tab.click("Yes, file the record")
+  expect heading(tab) == "Transfer record 1" and tab.count(mark) == 0
+
+  withdraw(tab)
+  tab.click("Change: What did the fish you moved weigh?")
+  answer(tab, ["4.9"])
+  tab.click("Yes, file the record")
+  expect heading(tab) == "Transfer record 1" and tab.texts(mark) == ["Revision 2. {notice}"]
+
+  withdraw(tab)
+  for target in ["Skarra Sound", "Discard it", "Discard"] { tab.click(target) }
+  tab.reload()
+  tab.click("Record a transfer")
+  answer(tab, ["Today", "Pen 5", "Yes", "No", "Pen 8", "No", "24,600", "4", "0", "Ewan"])
+  file_and_begin(tab, ["Today", "Pen 1", "Yes", "No", "Pen 4", "No", "38,400", "5", "0", "Ewan"])
+  tab.click("Yes, file the record")
+  expect heading(tab) == "Transfer record 2" and tab.count(mark) == 0
+
+  tab.visit("/?record=1")
+  tab.set_printing(true)
+  expect tab.is_visible("Revision 3. {notice}") and not tab.is_visible("Print")
 }
