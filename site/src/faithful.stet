@@ -2,7 +2,7 @@
 // and share none of the script's code, so a slip there can't change both.
 import time { Date }
 import ./questions { Lot, Question, Remainder, Replies, Reply }
-import ./stock { PenNumber, Stock }
+import ./stock { Hold, PenNumber, Stock, outlasts }
 import ./transfer {
   Delivery, Difference, Grade, Tally, Transfer, WriteOff, is_tally_of, total_moved,
 }
@@ -15,10 +15,14 @@ pub spec fn is_faithful(transfer: Transfer, replies: Replies) -> Bool {
     and has_her_remainder(transfer, replies)
     and marks_her_estimates(transfer, replies)
     and has_her_losses(transfer, replies)
+    and has_her_extra_fish(transfer, replies)
     and has_every_write_off(transfer)
     and replies.get(:signature) == Reply.name(transfer.signed_by)
     and every it in transfer.deliveries {
-      is_faithful_delivery(it, transfer.source, transfer.booked, transfer.date, replies)
+      // She gives each delivery before she's asked about extra fish, so with the book's hold.
+      given = Delivery { ..it, arrivals: it.arrivals.with_hold(transfer.booked.hold) }
+      is_faithful_delivery(given, transfer.source, transfer.booked, transfer.date, replies)
+        and is_extra_hold_acknowledged(given, transfer.extra_hold(), transfer.date, replies)
     }
 }
 
@@ -115,6 +119,24 @@ spec fn has_her_losses(transfer: Transfer, replies: Replies) -> Bool {
     }
 }
 
+// Fish that may have come into the source pen unrecorded have the hold that she gave them.
+spec fn has_her_extra_fish(transfer: Transfer, replies: Replies) -> Bool {
+  (pen, fish) = (transfer.source, transfer.difference?.fish else 0)
+  if fish <= 0 or transfer.difference?.reason is not some(:unrecorded | :unknown) {
+    return transfer.extra_fish is none
+  }
+
+  transfer.extra_fish is some(extra)
+    and if extra.hold is some(hold) {
+      replies.get(:are_extras_held(pen, fish)) == :yes
+        and replies.get(:extra_hold(pen, fish)) == Reply.date(hold.until)
+        and hold.treatment == :unnamed
+        and hold.treated_in == pen
+    } else {
+      replies.get(:are_extras_held(pen, fish)) == :no
+    }
+}
+
 // The record writes off just the holds that were in force on pens that she found empty.
 spec fn has_every_write_off(transfer: Transfer) -> Bool {
   every lost: WriteOff {
@@ -197,6 +219,20 @@ spec fn has_her_reason(it: Delivery, replies: Replies) -> Bool {
 spec fn is_acknowledged(it: Delivery, source: PenNumber, date: Date, replies: Replies) -> Bool {
   if it.arrivals.is_held_on(date) or it.residents.is_held_on(date) {
     replies.get(Question.held_pen(source, it, date)) == :acknowledged
+  }
+}
+
+// If extra fish hold the receiving pen for longer still, she has acknowledged their date too.
+pub spec fn is_extra_hold_acknowledged(
+  it: Delivery,
+  extra: Hold?,
+  date: Date,
+  replies: Replies,
+) -> Bool {
+  if extra is some(hold) {
+    outlasts(it.arrivals.hold, hold)
+      or outlasts(it.residents.hold, hold)
+      or replies.get(:held_by_extras(it, hold, date)) == :acknowledged
   }
 }
 

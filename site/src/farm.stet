@@ -1,7 +1,7 @@
 // What the book has in each pen, and how a transfer changes that.
 import json { Json }
 import time { Date }
-import ./stock { PenNumber, Stock, is_mix, pen_count }
+import ./stock { Hold, PenNumber, Stock, is_later_of, is_mix, pen_count }
 import ./transfer { Delivery, Transfer, carries_holds, is_balanced, names_pen, stated, total_moved }
 
 // `as_of` is the date of the pen's latest entry in the book.
@@ -75,8 +75,12 @@ pub fn Farm.apply(edit self, transfer: Transfer) {
 
   // On no day may a pen be harvested while a fish that's now in it would still have been held.
   spec source = old @stock(transfer.source)
-  claim transfer.remaining.count == 0 or @stock(transfer.source).hold == source.hold
-  claim every it in transfer.deliveries { is_held_as_both(@stock(it.pen), source, it.residents) }
+  spec extra = transfer.extra_hold()
+  claim transfer.remaining.count == 0
+    or is_later_of(@stock(transfer.source).hold, source.hold, extra)
+  claim every it in transfer.deliveries {
+    is_held_as_all(@stock(it.pen), source, it.residents, extra)
+  }
 
   @pens[transfer.source - 1] = Pen { stock: transfer.remaining, as_of: transfer.date }
 
@@ -99,8 +103,9 @@ pub fn Farm.apply(edit self, transfer: Transfer) {
 spec fn total_fish(farm: Farm) -> Int { farm.pens.sum(pen => pen.stock.count) }
 spec fn total_stated(deliveries: [Delivery]) -> Int { deliveries.sum(it => stated(it.difference)) }
 
-spec fn is_held_as_both(pen: Stock, a: Stock, b: Stock) -> Bool {
+spec fn is_held_as_all(pen: Stock, a: Stock, b: Stock, extra: Hold?) -> Bool {
   every day: Date {
-    pen.is_held_on(day) == (a.is_held_on(day) or b.is_held_on(day))
+    is_extra_held = extra is some(hold) and day < hold.until
+    pen.is_held_on(day) == (a.is_held_on(day) or b.is_held_on(day) or is_extra_held)
   }
 }

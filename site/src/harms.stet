@@ -4,7 +4,7 @@ import time { Date }
 import ./faithful { is_faithful }
 import ./farm { Farm, agree_elsewhere, is_after, is_sound }
 import ./questions { Replies, Reply }
-import ./stock { PenNumber, Stock }
+import ./stock { PenNumber, Stock, outlasts }
 import ./transfer { Transfer, WriteOff }
 
 pub spec fn does_no_harm(record: Transfer, before: Farm, after: Farm, replies: Replies) -> Bool {
@@ -13,6 +13,7 @@ pub spec fn does_no_harm(record: Transfer, before: Farm, after: Farm, replies: R
     and every it in record.deliveries {
       stays_held(before.stock(record.source), after.stock(it.pen))
         and has_the_hold_she_gave(it.pen, before, after, replies)
+        and outlasts(after.stock(it.pen).hold, record.extra_hold())
     }
 }
 

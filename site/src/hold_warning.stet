@@ -3,11 +3,29 @@ import time { Date }
 import ./controls { Problem }
 import ./figures { fish, long_date }
 import ./pen_picture { PenCard }
-import ./stock { Hold, Stock }
-import ./transfer { Delivery, WriteOff }
+import ./questions { Question, Reply }
+import ./stock { Hold, PenNumber, Stock }
+import ./transfer { Delivery }
 import ./wording { origin }
 
-pub view HoldWarning(delivery: Delivery, day: Date, was_acknowledged: Bool, on.acknowledge) {
+pub view HoldWarning(question: Question) {
+  match question {
+    :held_pen(_, delivery, day) => <Mixing delivery={delivery} day={day}/>
+    :held_by_extras(delivery, hold, day) => <LongerHold
+      pen={delivery.pen}
+      stock={delivery.after()}
+      hold={hold}
+      day={day}
+    />
+    :write_off(lost) => <p class="lead">
+      "The hold follows {origin(lost.hold)}. The book will no longer show it, but wherever those "
+      "fish are, they mustn’t be harvested before {long_date(lost.hold.until)}."
+    </p>
+    else => {}
+  }
+}
+
+view Mixing(delivery: Delivery, day: Date) {
   after = delivery.after()
   hold = after.hold_on(day) else return
 
@@ -19,29 +37,26 @@ pub view HoldWarning(delivery: Delivery, day: Date, was_acknowledged: Bool, on.a
     <span class="sign">"="</span>
     <PenCard title="Pen {delivery.pen} now" stock={after} day={day}/>
   </div>
-  <Tick was_acknowledged={was_acknowledged} on.acknowledge={on.acknowledge()}>
-    "I understand that no fish in Pen {delivery.pen} may be harvested before {long_date(hold.until)}."
-  </Tick>
 }
 
-pub view WriteOffWarning(lost: WriteOff, was_acknowledged: Bool, on.acknowledge) {
-  until = long_date(lost.hold.until)
-
+view LongerHold(pen: PenNumber, stock: Stock, hold: Hold, day: Date) {
   <p class="lead">
-    "The hold follows {origin(lost.hold)}. The book will no longer show it, but wherever those "
-    "fish are, they mustn’t be harvested before {until}."
+    "The hold follows {origin(hold)}."
+    if delay(stock, "in Pen {pen}", hold, day) is some(effect) { " {effect}" }
   </p>
-  <Tick was_acknowledged={was_acknowledged} on.acknowledge={on.acknowledge()}>
-    "I understand that the hold until {until} on these {fish(lost.fish)} is written off."
-  </Tick>
+  <div class="mixing">
+    <PenCard title="Without this hold" stock={stock} day={day}/>
+    <span class="sign">"→"</span>
+    <PenCard title="Pen {pen} now" stock={stock.with_hold(hold)} day={day}/>
+  </div>
 }
 
-view Tick(was_acknowledged: Bool, children: view(), on.acknowledge) {
-  var is_ticked = was_acknowledged
+pub view Tick(statement: Str, given: Reply?, on.reply: Reply) {
+  var is_ticked = given == :acknowledged
   var has_tried = false
 
-  <form on.submit={if @is_ticked { on.acknowledge() } else { @has_tried = true }}>
-    <label><input type="checkbox" checked={edit @is_ticked}/>children()</label>
+  <form on.submit={if @is_ticked { on.reply(:acknowledged) } else { @has_tried = true }}>
+    <label><input type="checkbox" checked={edit @is_ticked}/>{statement}</label>
     if @has_tried and not @is_ticked { <Problem text="Tick the box to go on."/> }
     <button class="go">"Continue"</button>
   </form>

@@ -7,7 +7,7 @@ import ./questions { Objection, Prompt, Question, Replies, Reply }
 import ./script { ask_transfer }
 import ./transfer { Transfer }
 
-// The longest path has 50: five to open, ten for each of four groups, and five to close.
+// The longest path has 56: five to open, eleven for each of four groups, and seven to close.
 const max_questions = 64
 
 pub data Step { prompt: Prompt, reply: Reply }

@@ -8,14 +8,21 @@ import ./farm { Farm }
 import ./questions { Question, Reply }
 import ./samples { january }
 import ./skarra { opening_farm }
-import ./transfer { Grade }
+import ./transfer { Grade, Reason }
 
 data PlainPen { count: Int = 0, grams: Int = 0, held_until: Date? = none }
 data Fish { count: Int, weight: Int }
 
 // `destinations` has a pen for each group, from the smallest fish up, and `stocked` has the pens in
-// which she'd find fish.
-data Day { date: Date, source: Int, is_whole: Bool, destinations: List<Int>, stocked: List<Int> }
+// which she'd find fish. `reason` is for any difference in the source pen.
+data Day {
+  date: Date,
+  source: Int,
+  is_whole: Bool,
+  destinations: List<Int>,
+  stocked: List<Int>,
+  reason: Reason,
+}
 
 fn Day.group(self, index: Int) -> Fish {
   mark = @source * 100 + @destinations.size * 10 + index
@@ -38,6 +45,11 @@ fn strays_hold(pen: Int) -> Date? {
   if pen % 3 == 1 { january(20 + pen) } else { none }
 }
 
+// The hold on any extra fish that she finds in a source pen.
+fn extras_hold(pen: Int) -> Date? {
+  if pen % 4 == 0 { none } else { january(22 + pen) }
+}
+
 fn position(grade: Grade) -> Int {
   Grade.all.filter(it => it.groups == grade.groups).find(grade) else panic("it's among its own")
 }
@@ -57,11 +69,14 @@ fn Day.reply_to(self, question: Question) -> Reply {
     :resident_hold(pen) => :date(strays_hold(pen) else panic("she said that they had no hold"))
     :count(lot) => :count(@group(position(lot.grade)).count)
     :weight(lot) => :weight(@group(position(lot.grade)).weight)
-    :held_pen(_, _, _) | :write_off(_) => :acknowledged
+    :held_pen(_, _, _) | :write_off(_) | :held_by_extras(_, _, _) => :acknowledged
     :dead(_) => :count(@source)
     :remainder_count(_) => :count(@remainder().count)
     :remainder_weight(_) => :weight(@remainder().weight)
-    :pen_difference(_, _) | :source_difference(_) => :reason(:unknown)
+    :pen_difference(_, _) => :reason(:unknown)
+    :source_difference(_) => :reason(@reason)
+    :are_extras_held(pen, _) => yes_if(extras_hold(pen) is not none)
+    :extra_hold(pen, _) => :date(extras_hold(pen) else panic("she said that they had no hold"))
     :signature => :name("Morag")
     :retired(_) => panic("a retired question was asked")
   }
@@ -71,13 +86,13 @@ fn yes_if(is_so: Bool) -> Reply {
   if is_so { :yes } else { :no }
 }
 
-// She goes through the form from the top, and puts right what went where. But she only gives a
-// figure if the form has none, so it's up to the form to notice that an old one no longer applies.
+// She goes through the form from the top, and puts right what went where, and why. But she only
+// gives a figure if the form has none, so the form has to notice that an old one no longer applies.
 fn write_up(edit book: Book, day: Day) {
   for _ in 0..100 {
     interview = book.interview(day.date)
     mistake = interview.steps.first_where(
-      step => is_about_the_route(step.prompt.question)
+      step => is_checked_again(step.prompt.question)
         and step.reply != day.reply_to(step.prompt.question)
     )
 
@@ -94,17 +109,33 @@ fn write_up(edit book: Book, day: Day) {
   panic("the form refused a true answer")
 }
 
-fn is_about_the_route(question: Question) -> Bool {
+fn is_checked_again(question: Question) -> Bool {
   question is :source | :is_whole(_) | :is_graded(_) | :groups(_) | :destination(_) | :is_stocked(_)
+    or question is :source_difference(_)
 }
 
 fn plain(fish: Fish, held_until: Date?) -> PlainPen {
   PlainPen { count: fish.count, grams: fish.count * fish.weight, held_until }
 }
 
+fn source_hold(booked: PlainPen, day: Day) -> Date? {
+  dead = day.source
+  var found = dead + if day.is_whole { 0 } else { day.remainder().count }
+  for index, pen in day.destinations {
+    if pen != day.source { found += day.group(index).count }
+  }
+
+  var holds: List<Date?> = [booked.held_until]
+  if found > booked.count and day.reason is :unrecorded | :unknown {
+    holds.push(extras_hold(day.source))
+  }
+
+  holds.filter_map(it => it).max()
+}
+
 fn pens_after(pens: [PlainPen], day: Day) -> List<PlainPen> {
   var after: List<PlainPen> = pens
-  hold = pens[day.source - 1].held_until
+  hold = source_hold(pens[day.source - 1], day)
   after[day.source - 1] = if day.is_whole { PlainPen {} } else { plain(day.remainder(), hold) }
   for index, pen in day.destinations {
     if pen == day.source { continue }
@@ -149,7 +180,8 @@ fn draw_day(pens: [PlainPen], date: Date, like: Day?, seed: u32) -> Day {
   if not is_whole { destinations[..rng.below(groups)].fill(source) }
   rng.shuffle(edit destinations)
   rng.shuffle(edit numbers)
-  Day { date, source, is_whole, destinations, stocked: numbers[..5] }
+  reason = Reason.all[rng.below(Reason.all.size)]
+  Day { date, source, is_whole, destinations, stocked: numbers[..5], reason }
 }
 
 test "whatever she first wrote, the book ends up with what really happened" {

@@ -1,7 +1,7 @@
 // The questions that the form can ask, and the replies that it can take.
 import json { Json }
 import time { Date }
-import ./stock { PenNumber, Weight }
+import ./stock { Hold, PenNumber, Weight }
 import ./transfer { Delivery, Grade, Reason, Tally, WriteOff }
 
 // A sea pen holds some 200,000 salmon at most, so a seventh digit is a slip of the finger.
@@ -37,6 +37,9 @@ pub type Question =
   | remainder_count(Remainder)
   | remainder_weight(Remainder)
   | source_difference(Tally)
+  | are_extras_held(pen: PenNumber, fish: Int)
+  | extra_hold(pen: PenNumber, fish: Int)
+  | held_by_extras(delivery: Delivery, hold: Hold, moved_on: Date)
   | signature
   | retired(json.Unknown)
 

@@ -1,6 +1,6 @@
 // Picks the controls that answer a question.
 import ./controls { Choices, DateReply, Entry, PenChoice, Problem, TypedReply }
-import ./hold_warning { HoldWarning, WriteOffWarning }
+import ./hold_warning { HoldWarning, Tick }
 import ./interview { Interview }
 import ./office
 import ./questions { Prompt, Question, Reply }
@@ -39,21 +39,11 @@ view Field(question: Question, interview: Interview, given: Reply?, on.reply: Re
     <TypedReply entry={entry} interview={interview} given={given} on.reply={on.reply(value)}/>
   } else if question is :source | :destination(_) {
     <PenChoice interview={interview} given={given} on.reply={on.reply(value)}/>
-  } else if question is :resident_hold(_) {
+  } else if question is :resident_hold(_) | :extra_hold(_, _) {
     <DateReply label="Date" interview={interview} given={given} on.reply={on.reply(value)}/>
-  } else if question is :held_pen(_, delivery, day) {
-    <HoldWarning
-      delivery={delivery}
-      day={day}
-      was_acknowledged={given == :acknowledged}
-      on.acknowledge={on.reply(:acknowledged)}
-    />
-  } else if question is :write_off(lost) {
-    <WriteOffWarning
-      lost={lost}
-      was_acknowledged={given == :acknowledged}
-      on.acknowledge={on.reply(:acknowledged)}
-    />
+  } else if wording.statement(question) is some(statement) {
+    <HoldWarning question={question}/>
+    <Tick statement={statement} given={given} on.reply={on.reply(value)}/>
   }
 }
 

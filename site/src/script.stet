@@ -5,8 +5,10 @@ import ./ask
 import ./faithful { is_faithful, is_faithful_delivery, is_placed }
 import ./farm { Farm, is_sound }
 import ./questions { Lot, Objection, Question, Remainder, Replies, Reply }
-import ./stock { Hold, PenNumber, Stock, no_fish }
-import ./transfer { Delivery, Grade, Tally, Transfer, WriteOff, count_moved, stated }
+import ./stock { Hold, PenNumber, Stock, later, no_fish }
+import ./transfer {
+  Delivery, Difference, ExtraFish, Grade, Tally, Transfer, WriteOff, count_moved, stated,
+}
 
 // What the opening questions settle. Ungraded fish are one group.
 data Move { date: Date, source: PenNumber, is_whole: Bool, groups: Int }
@@ -30,6 +32,11 @@ pub fn ask_transfer(farm: Farm, today: Date, answers: Replies) -> Transfer {
   moved = count_moved(deliveries)
   tally = Tally { pen: source, booked: booked.count, moved, remaining: remaining.count, dead }
   difference = ask.difference(answers, :source_difference(tally), tally.difference())
+
+  // So far the fish have had the book's hold. Only the count could show that there's a later one.
+  extra_fish = ask_extra_fish(move, difference, answers)
+  if extra_fish?.hold is some(theirs) { acknowledge_extra_hold(deliveries, theirs, move, answers) }
+  hold = later(booked.hold, extra_fish?.hold)
   signed_by = ask.name(answers, :signature)
 
   Transfer {
@@ -37,15 +44,16 @@ pub fn ask_transfer(farm: Farm, today: Date, answers: Replies) -> Transfer {
     source,
     booked,
     groups: move.groups,
-    deliveries,
+    deliveries: deliveries.map(it => Delivery { ..it, arrivals: it.arrivals.with_hold(hold) }),
     dead,
-    remaining,
+    remaining: remaining.with_hold(hold),
     is_remainder_estimated,
     difference,
     signed_by,
     write_offs: deliveries.filter_map(it => write_off(it.pen, it.booked, it.residents, move.date)),
     is_moved_weight_estimated,
     is_remainder_weight_estimated,
+    extra_fish,
   }
 }
 
@@ -153,10 +161,32 @@ fn ask_residents(booked: Stock, pen: PenNumber, date: Date, answers: Replies) ->
   count = ask.count(answers, :resident_count(pen))
   weight = ask.weight(answers, :resident_weight(pen))
   if not ask.whether(answers, :are_residents_held(pen)) { return Stock(count, weight) }
+  Stock(count, weight, hold: ask_found_hold(:resident_hold(pen), pen, date, answers))
+}
 
-  until = ask.date(answers, :resident_hold(pen))
+fn ask_found_hold(question: Question, pen: PenNumber, date: Date, answers: Replies) -> Hold {
+  until = ask.date(answers, question)
   if until <= date { fail Objection.hold_is_over }
-  Stock(count, weight, hold: Hold { until, treatment: :unnamed, treated_in: pen })
+  Hold { until, treatment: :unnamed, treated_in: pen }
+}
+
+// Only these two reasons leave room for fish that came from somewhere else.
+fn ask_extra_fish(move: Move, difference: Difference?, answers: Replies) -> ExtraFish? {
+  Difference { fish, reason } = try difference
+  if fish < 0 or reason is not :unrecorded | :unknown { return none }
+
+  pen = move.source
+  if not ask.whether(answers, :are_extras_held(pen, fish)) { return ExtraFish { hold: none } }
+  ExtraFish { hold: ask_found_hold(:extra_hold(pen, fish), pen, move.date, answers) }
+}
+
+// A pen that was already held as long has been acknowledged with the right date.
+fn acknowledge_extra_hold(deliveries: [Delivery], hold: Hold, move: Move, answers: Replies) {
+  for delivery in deliveries {
+    if delivery.after().is_delayed_by(hold) {
+      ask.acknowledgment(answers, :held_by_extras(delivery, hold, move.date))
+    }
+  }
 }
 
 fn remainder(move: Move, deliveries: [Delivery]) -> Remainder {

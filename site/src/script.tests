@@ -32,9 +32,18 @@ test "a whole pen moves to an empty one" {
 
 test "missing fish and extra fish both need a reason" {
   (moved, fish) = each((38_000, -390), (38_500, 110))
-  done =
-    from_pen(1, [:yes, :no, :pen(4), :no, :count(moved), :estimate, :count(10), :reason(:unknown)])
-  expect done.difference == Difference { fish, reason: :unknown }
+  var replies: List<Reply> = [
+    :yes,
+    :no,
+    :pen(4),
+    :no,
+    :count(moved),
+    :estimate,
+    :count(10),
+    :reason(:unknown),
+  ]
+  if fish > 0 { replies.push(:no) }
+  expect from_pen(1, replies).difference == Difference { fish, reason: :unknown }
 }
 
 test "a group that's put back remains, at the weight that's left over" {

@@ -77,6 +77,16 @@ view Differences(transfer: Transfer) {
   <section class="differences">
     <h2>"Counting differences"</h2>
     <Stated pen={transfer.source} difference={transfer.difference}/>
+    if transfer.extra_fish is some(extra) {
+      <p>
+        "The extra fish were found in Pen {transfer.source}, and "
+        if extra.hold is some(hold) {
+          "were held until {long_date(hold.until)}."
+        } else {
+          "had no hold of their own."
+        }
+      </p>
+    }
     for delivery in transfer.deliveries key delivery.pen {
       <Stated pen={delivery.pen} difference={delivery.difference}/>
     }

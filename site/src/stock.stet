@@ -65,6 +65,22 @@ pub fn Stock.hold_on(self, day: Date) -> Hold? {
   if @is_held_on(day) { @hold } else { none }
 }
 
+// Whether there are fish here that would have to wait longer under that hold.
+pub fn Stock.is_delayed_by(self, hold: Hold) -> Bool {
+  claim result == (@count > 0 and not outlasts(@hold, hold))
+
+  own = @hold else return not @is_empty()
+  hold.until > own.until
+}
+
+// The same fish under another hold.
+pub fn Stock.with_hold(self, hold: Hold?) -> Stock {
+  claim result.count == @count and result.grams == @grams
+  claim if @count > 0 { result.hold == hold }
+
+  if @is_empty() { no_fish } else { Stock { ..self, hold } }
+}
+
 pub fn mix(a: Stock, b: Stock) -> Stock {
   claim result.count == a.count + b.count and result.grams == a.grams + b.grams
 
@@ -85,16 +101,19 @@ pub fn mix(a: Stock, b: Stock) -> Stock {
 pub spec fn is_mix(pen: Stock, a: Stock, b: Stock) -> Bool {
   pen.count == a.count + b.count
     and pen.grams == a.grams + b.grams
-    and (pen.hold == a.hold or pen.hold == b.hold)
-    and outlasts(pen.hold, a.hold)
-    and outlasts(pen.hold, b.hold)
+    and is_later_of(pen.hold, a.hold, b.hold)
 }
 
-spec fn outlasts(shared: Hold?, own: Hold?) -> Bool {
+pub spec fn is_later_of(hold: Hold?, a: Hold?, b: Hold?) -> Bool {
+  (hold == a or hold == b) and outlasts(hold, a) and outlasts(hold, b)
+}
+
+pub spec fn outlasts(shared: Hold?, own: Hold?) -> Bool {
   if own is some(hold) { shared is some(longer) and longer.until >= hold.until }
 }
 
-fn later(a: Hold?, b: Hold?) -> Hold? {
+// If they end on the same day, it's `a`.
+pub fn later(a: Hold?, b: Hold?) -> Hold? {
   first = a else return b
   second = b else return a
   if second.until > first.until { second } else { first }

@@ -1,7 +1,7 @@
 // A finished transfer, and the rules that it has to keep.
 import json { Json }
 import time { Date }
-import ./stock { Count, Hold, PenNumber, Stock, is_mix, mix }
+import ./stock { Count, Hold, PenNumber, Stock, is_later_of, is_mix, mix }
 
 // Each number of size groups has grades of its own, since the smaller of two groups aren't the
 // same fish as the smallest of four. `rank` counts up from the smallest.
@@ -49,6 +49,9 @@ pub data Delivery is Json {
 // A hold that ended because its fish weren't in their pen.
 pub data WriteOff is Json { pen: PenNumber, fish: Count, hold: Hold }
 
+// What she said of the fish that the source pen had beyond the book's, if she was asked.
+pub data ExtraFish is Json { hold: Hold? }
+
 // Older records have none of the fields with defaults, and so print as they always did.
 pub data Transfer is Json {
   date: Date,
@@ -64,6 +67,7 @@ pub data Transfer is Json {
   write_offs: List<WriteOff> = [],
   is_moved_weight_estimated: Bool = false,
   is_remainder_weight_estimated: Bool = false,
+  extra_fish: ExtraFish? = none,
 }
 
 pub data Change { key pen: PenNumber, before: Stock, after: Stock }
@@ -89,6 +93,8 @@ pub fn count_moved(deliveries: [Delivery]) -> Int {
 }
 
 pub fn Delivery.after(self) -> Stock { mix(@residents, @arrivals) }
+
+pub fn Transfer.extra_hold(self) -> Hold? { @extra_fish?.hold }
 
 // Each pen before and after, starting with the source. This is what the record prints.
 pub fn Transfer.changes(self) -> List<Change> {
@@ -141,11 +147,13 @@ pub spec fn is_balanced(transfer: Transfer) -> Bool {
     }
 }
 
-// Every fish keeps the hold that the book had for it, whether it moved, stayed or was joined.
+// Every fish keeps the hold that the book had for it, whether it moved, stayed or was joined. But
+// if extra fish in the source pen had a later one, all of that pen's fish take theirs.
 pub spec fn carries_holds(transfer: Transfer) -> Bool {
-  (transfer.remaining.count == 0 or transfer.remaining.hold == transfer.booked.hold)
+  (booked, extra) = (transfer.booked.hold, transfer.extra_hold())
+  (transfer.remaining.count == 0 or is_later_of(transfer.remaining.hold, booked, extra))
     and every it in transfer.deliveries {
-      it.arrivals.hold == transfer.booked.hold
+      is_later_of(it.arrivals.hold, booked, extra)
         and if it.booked.count > 0 and it.residents.count > 0 { it.residents == it.booked }
     }
 }

@@ -19,6 +19,7 @@ pub fn stage(question: Question) -> Stage {
   match question {
     :date | :source | :is_whole(_) | :is_graded(_) | :groups(_) => :move
     :dead(_) | :remainder_count(_) | :remainder_weight(_) | :source_difference(_) => :counting
+    :are_extras_held(_, _) | :extra_hold(_, _) | :held_by_extras(_, _, _) => :counting
     :signature => :signing
     else => :receiving
   }
@@ -48,6 +49,9 @@ pub fn title(question: Question) -> Text {
     :remainder_count(left) => "How many fish are left in Pen {left.source}?"
     :remainder_weight(left) => "What do the fish left in Pen {left.source} weigh?"
     :source_difference(tally) => "Why is the count {short_or_over(tally.difference())}?"
+    :are_extras_held(pen, _) => "Were the extra fish in Pen {pen} under a harvest hold?"
+    :extra_hold(_, _) => "When does the hold on the extra fish end?"
+    :held_by_extras(delivery, _, _) => "The extra fish hold back all of Pen {delivery.pen}."
     :signature => "Who is making this record?"
     :retired(_) => panic("a retired question is never asked")
   }
@@ -60,7 +64,9 @@ pub fn hint(question: Question) -> Text? {
     :is_stocked(_) => "Say what you found there, even if the book says otherwise."
     :resident_count(_) => "The book has this pen empty, so the record will state the difference."
     :resident_weight(_) | :weight(_) | :remainder_weight(_) => "Give the average for one fish."
-    :resident_hold(_) => "Give the first day on which those fish may be harvested."
+    :are_extras_held(pen, extra) => "You found {fish(extra)} more than the book had. Their hold applies to every fish from Pen {pen}."
+    :resident_hold(_) | :extra_hold(_, _) =>
+      "Give the first day on which those fish may be harvested."
     :count(_) => "Count the ones that arrived alive. The dead come later."
     :dead(pen) => "Count those from Pen {pen} that you took out dead. If none, enter 0."
     :pen_difference(_, surplus) if surplus < 0 => "You found it empty, so the book’s fish, and any hold on them, will be written off. If they were there, go back."
@@ -72,16 +78,37 @@ pub fn hint(question: Question) -> Text? {
   }
 }
 
+// What she ticks, if the question is an acknowledgment.
+pub fn statement(question: Question) -> Text? {
+  match question {
+    :held_pen(_, delivery, _) => no_harvest(delivery.pen, try delivery.after().hold)
+    :held_by_extras(delivery, hold, _) => no_harvest(delivery.pen, hold)
+    :write_off(lost) => {
+      until = long_date(lost.hold.until)
+      "I understand that the hold until {until} on these {fish(lost.fish)} is written off."
+    }
+    else => none
+  }
+}
+
+fn no_harvest(pen: PenNumber, hold: Hold) -> Text {
+  "I understand that no fish in Pen {pen} may be harvested before {long_date(hold.until)}."
+}
+
 // A reply that's given with one press.
 pub data Option { key label: Text, detail: Text? = none, reply: Reply }
 
 pub fn options(prompt: Prompt, today: Date) -> List<Option> {
   match prompt.question {
     :date => recent_days(today)
-    :is_whole(_) | :is_graded(_) | :is_stocked(_) | :are_residents_held(_) => [
-      Option { label: "Yes", reply: :yes },
-      Option { label: "No", reply: :no },
-    ]
+    :is_whole(_)
+      | :is_graded(_)
+      | :is_stocked(_)
+      | :are_residents_held(_)
+      | :are_extras_held(_, _) => [
+        Option { label: "Yes", reply: :yes },
+        Option { label: "No", reply: :no },
+      ]
     :groups(_) => [
       Option { label: "Two", detail: "Smaller and larger", reply: :groups(2) },
       Option { label: "Three", detail: "Small, medium and large", reply: :groups(3) },
@@ -113,7 +140,7 @@ pub fn subject(question: Question) -> PenNumber? {
   match question {
     :is_whole(pen) | :is_graded(pen) | :groups(pen) | :is_stocked(pen) | :pen_difference(pen, _) =>
       pen
-    :dead(pen) => pen
+    :dead(pen) | :are_extras_held(pen, _) | :extra_hold(pen, _) => pen
     :write_off(lost) => lost.pen
     :remainder_count(left) | :remainder_weight(left) => left.source
     :count(lot) | :weight(lot) => lot.source
