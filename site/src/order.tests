@@ -1,0 +1,64 @@
+// Moves of one day that are filed in another order than they happened.
+import test_tabs { BrowserTab, css, open_tab }
+import ./manager { answer, begin, file_and_begin, heading, withdraw }
+
+with test_tabs
+
+const asks_about_record_1 = "Did the fish reach Pen 5 before those in record 1 left it?"
+
+fn pen_5_to_pen_1(date: Str = "Today") -> BrowserTab {
+  begin([date, "Pen 5", "No", "No", "Pen 1", "Yes", "4,600", "3.9", "0", "20,000", "3.9", "Morag"])
+}
+
+// Files her form, and writes up a move of 10,000 held fish as far as the count.
+fn then_move_held(tab: BrowserTab, from: Str, to: Str, date: Str = "Today") {
+  file_and_begin(tab, [date, from, "No", "No", to, "Yes", "10,000", "We didn’t weigh them"])
+  answer(tab, ["I understand", "0", "We didn’t count them", "We didn’t weigh them"])
+}
+
+fn holds_of(pens: [Int]) -> List<Text> {
+  cards = open_tab("/").texts(css(".pen-card > span:last-child"))
+  pens.map(pen => cards[pen - 1])
+}
+
+test "held fish that arrived first hold the pen that an earlier record's fish went to" {
+  tab = pen_5_to_pen_1()
+  then_move_held(tab, "Pen 3", "Pen 5")
+  expect heading(tab) == asks_about_record_1
+  expect tab.has_text(css(".question"), "Record 1 moved 4,600 fish from Pen 5 to Pen 1 that day.")
+
+  answer(tab, ["Yes"])
+  expect heading(tab) == "These fish may have reached Pen 1, which holds it back too."
+  tab.click("Continue")
+  expect tab.is_visible("Tick the box to go on.")
+  expect tab.texts(css(".pen-card, label")) == [
+    "Without this hold 43,000 at 4.75 kg No hold",
+    "Pen 1 now 43,000 at 4.75 kg Held until 4 Apr 2027",
+    "I understand that no fish in Pen 1 may be harvested before 4 April 2027.",
+  ]
+
+  answer(tab, ["I understand", "Ewan"])
+  tab.click("Yes, file the record")
+  tab.reload()
+  expect tab.texts(css("tbody tr"))[2..] == [
+    "Pen 5 before 20,000 3.90 kg Any time",
+    "Pen 5 after 30,000 3.67 kg 4 Apr 2027",
+    "Pen 1 before 43,000 4.75 kg Any time",
+    "Pen 1 after 43,000 4.75 kg 4 Apr 2027",
+  ]
+  expect tab.texts(css(".holds p"))[2]
+    == "Pen 1 is held until 4 April 2027, after the in-feed lice treatment in Pen 3. "
+      + "Held fish may have reached it among those that left Pen 5 in record 1. "
+      + "Acknowledged by Ewan."
+  expect holds_of([5, 1]) == ["Held until 4 Apr 2027", "Held until 4 Apr 2027"]
+  expect open_tab("/?record=1").texts(css(".holds p")) == ["None."]
+
+  withdraw(tab)
+  expect holds_of([5, 1]) == ["No hold", "No hold"]
+
+  tab.click("Change: {asks_about_record_1}")
+  answer(tab, ["No"])
+  tab.click("Yes, file the record")
+  expect holds_of([5, 1]) == ["Held until 4 Apr 2027", "No hold"]
+  expect heading(tab) == "Transfer record 2" and not tab.has_text(css("article"), "Pen 1")
+}
