@@ -14,7 +14,8 @@ data PlainPen { count: Int = 0, grams: Int = 0, held_until: Date? = none }
 data Fish { count: Int, weight: Int }
 
 // `destinations` has a pen for each group, from the smallest fish up, and `stocked` has the pens in
-// which she'd find fish. `reason` is for any difference in the source pen.
+// which she'd find fish. `reason` is for any difference in the source pen, and `follows` has the
+// records that she's sure came before this move.
 data Day {
   date: Date,
   source: Int,
@@ -22,6 +23,7 @@ data Day {
   destinations: List<Int>,
   stocked: List<Int>,
   reason: Reason,
+  follows: List<Int>,
 }
 
 fn Day.group(self, index: Int) -> Fish {
@@ -111,7 +113,7 @@ fn write_up(edit book: Book, day: Day) {
 
 fn is_checked_again(question: Question) -> Bool {
   question is :source | :is_whole(_) | :is_graded(_) | :groups(_) | :destination(_) | :is_stocked(_)
-    or question is :source_difference(_)
+    or question is :date | :source_difference(_)
 }
 
 fn plain(fish: Fish, held_until: Date?) -> PlainPen {
@@ -156,6 +158,37 @@ fn pens_after(pens: [PlainPen], day: Day) -> List<PlainPen> {
   after
 }
 
+// Each record dyes the fish that it moves with its number, and `dyes` has those in each pen.
+data Model { pens: List<PlainPen>, dyes: List<List<Int>>, days: List<Day> = [] }
+
+fn Model.after(self, day: Day) -> Model {
+  var pens = pens_after(@pens, day), dyes = copy @dyes
+  carried = @dyes[day.source - 1] + [@days.size + 1]
+  receiving = day.destinations.filter(pen => pen != day.source)
+  if day.is_whole { dyes[day.source - 1] = [] }
+  for pen in receiving {
+    if not day.stocked.has(pen) { dyes[pen - 1] = [] }
+    dyes[pen - 1].extend(carried)
+  }
+
+  others =
+    List.filled_by(8, at => at + 1).filter(pen => pen != day.source and not receiving.has(pen))
+  until = source_hold(@pens[day.source - 1], day) else day.date
+  for through in receiving {
+    for at, earlier in @days {
+      if until <= day.date or earlier.date != day.date or earlier.source != through { continue }
+
+      dyed = others.filter(pen => @dyes[pen - 1].has(at + 1))
+      delayed = dyed.filter(pen => (pens[pen - 1].held_until else day.date) < until)
+      if delayed.is_empty() or day.follows.has(at + 1) { continue }
+      for pen in delayed { pens[pen - 1].held_until = until }
+      for pen in dyed { dyes[pen - 1].extend(carried) }
+    }
+  }
+
+  Model { pens, dyes, days: @days + [day] }
+}
+
 fn pens_of(farm: Farm) -> List<PlainPen> {
   farm.pens.map(pen => PlainPen {
     count: pen.stock.count,
@@ -181,31 +214,52 @@ fn draw_day(pens: [PlainPen], date: Date, like: Day?, seed: u32) -> Day {
   rng.shuffle(edit destinations)
   rng.shuffle(edit numbers)
   reason = Reason.all[rng.below(Reason.all.size)]
-  Day { date, source, is_whole, destinations, stocked: numbers[..5], reason }
+  follows = List.filled_by(3, _ => 1 + rng.below(8))
+  Day { date, source, is_whole, destinations, stocked: numbers[..5], reason, follows }
 }
 
-test "whatever she first wrote, the book ends up with what really happened" {
-  set_time_limit(120s)
-  var rng = random.new(each(0..40))
+// She files a move for each of these dates, or later if one of its pens has a later entry.
+fn compare_with_model(dates: [Date], seed: u32) {
+  var rng = random.new(seed)
   var book = Book(opening_farm(january(1)))
-  var pens = pens_of(book.farm)
-  for number in 1..=4 {
-    date = january(number * 3)
-    real = draw_day(pens, date, none, u32(rng.below(1_000_000)))
-    mistaken = draw_day(pens, date, real, u32(rng.below(1_000_000)))
+  var model = Model { pens: pens_of(book.farm), dyes: List.filled(8, List<Int>()) }
+  for at, date in dates {
+    number = at + 1
+    real = in_order(draw_day(model.pens, date, none, u32(rng.below(1_000_000))), model)
+    mistaken = in_order(draw_day(model.pens, date, real, u32(rng.below(1_000_000))), model)
     write_up(edit book, mistaken)
 
     // Sometimes she only notices once it's filed.
     if rng.below(3) == 0 {
-      expect book.file(date) == number
-      expect pens_of(book.farm) == pens_after(pens, mistaken)
+      expect book.file(mistaken.date) == number
+      expect pens_of(book.farm) == model.after(mistaken).pens
       expect book.withdraw(number)
     }
 
     write_up(edit book, real)
-    expect pens_of(book.farm) == pens
-    expect book.file(date) == number
-    pens = pens_after(pens, real)
-    expect pens_of(book.farm) == pens
+    expect pens_of(book.farm) == model.pens
+    expect book.file(real.date) == number
+    model = model.after(real)
+    expect pens_of(book.farm) == model.pens
   }
+}
+
+fn in_order(take day: Day, model: Model) -> Day {
+  pens = day.destinations + [day.source]
+  for earlier in model.days {
+    is_shared = pens.any(pen => pen == earlier.source or earlier.destinations.has(pen))
+    if is_shared and earlier.date > day.date { day.date = earlier.date }
+  }
+
+  day
+}
+
+test "whatever she first wrote, the book ends up with what really happened" {
+  set_time_limit(120s)
+  compare_with_model([3, 6, 9, 12].map(january), u32(each(0..40)))
+}
+
+test "in whatever order she files a day's moves, a pen is held if held fish may have reached it" {
+  set_time_limit(120s)
+  compare_with_model([3, 3, 3, 3, 3, 3, 4, 3].map(january), u32(each(0..60)))
 }
