@@ -14,6 +14,8 @@ It's written in Stet, whose pages are experimental. It has only been tried in Ch
 ## The owner's rules, beyond the brief
 
 - **A hold on missing fish is written off openly.** If she finds a receiving pen empty, and its fish were held on the day of the move, she ticks an acknowledgment. "Harvest holds" gives their pen, count and date, and who acknowledged it. Her replies about a pen still apply if she sends another group there.
+- **She's asked the order of a day's moves.** If held fish go into a pen that a filed record of the same date took fish from, she's asked whether they arrived first, for each such record whose answer could lengthen a hold. Unless she says no, every other pen that may still have the fish that left takes the arriving hold, if it's later than its own. Its count, weight and latest entry stay. She acknowledges it, and the new record shows it and says why.
+- **Otherwise, moves are taken in the order filed.** So if fish really went from Pen 3 to 5, then 5 to 1, then 1 to 2, and she files those backward, Pen 2 is left free.
 - **Extra fish in the source pen have a past too.** If its count is over, and her reason is "An unrecorded move or harvest" or "Not known", she's asked for their hold. All of that pen's fish take the later of that hold and the book's, and each held receiving pen is acknowledged with the date that it ends up with.
 - **The record says which weights are by the book.** No weight is offered for the remainder that's heavier than the largest size group, if that moved, or lighter than the smallest, if that moved.
 - **A correction leaves a trace.** A record that's filed under a withdrawn number says which revision it is, and that it replaces earlier printouts, even if it's of a different transfer.

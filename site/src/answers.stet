@@ -22,6 +22,7 @@ fn reply_text(step: Step) -> Text {
   match step.reply {
     :yes => "Yes"
     :no => "No"
+    :not_sure => "Not sure"
     :date(day) => long_date(day)
     :pen(number) => "Pen {number}"
     :groups(number) => "{number} groups"

@@ -17,6 +17,11 @@ pub fn whether(answers: Replies, question: Question) -> Bool {
   }
 }
 
+// It's true unless she says no.
+pub fn perhaps(answers: Replies, question: Question) -> Bool {
+  reply(answers, question) == :not_sure or whether(answers, question)
+}
+
 pub fn date(answers: Replies, question: Question) -> Date {
   :date(day) = reply(answers, question) else fail Objection.wrong_kind
   day

@@ -39,7 +39,9 @@ pub fn Book.new(farm: Farm) -> Book {
   Book { farm }
 }
 
-pub fn Book.interview(self, today: Date) -> Interview { Interview(@farm, today).follow(@draft) }
+pub fn Book.interview(self, today: Date) -> Interview {
+  Interview(@farm, @records, today).follow(@draft)
+}
 
 // The first record to be filed under a number is its revision 1.
 pub fn Book.revision(self, number: Int) -> Int { 1 + @withdrawn.count(it => it == number) }
@@ -75,11 +77,12 @@ pub fn Book.file(edit self, today: Date) -> Int? {
 
   claim if result is some(number) { @records[number - 1].date <= today }
 
-  // It becomes its pens' latest entry, so no later record can be dated before it.
+  // It becomes its pens' latest entry, so no later record can be dated before it. A pen that it
+  // only holds back keeps its own.
   claim if result is some(number) {
     record = @records[number - 1]
     every pen: PenNumber {
-      if names_pen(record, pen) { @farm.as_of(pen) == record.date }
+      @farm.as_of(pen) == if names_pen(record, pen) { record.date } else { (old @farm).as_of(pen) }
     }
   }
 

@@ -86,3 +86,48 @@ test "a record that an older version withdrew is filed again as a revision" {
   expect book.file(book.farm.as_of(1)) == 3
   expect [1, 2, 3].map(number => book.revision(number)) == [1, 1, revision]
 }
+
+fn move_one_fish(edit book: Book, day: Int, from: PenNumber, to: PenNumber) {
+  fill_in(edit book, [:date(january(day)), :pen(from), :no, :no, :pen(to), :yes, :count(1)])
+  fill_in(edit book, [:estimate])
+  if book.farm.stock(from).is_held_on(january(day)) { fill_in(edit book, [:acknowledged]) }
+  fill_in(edit book, [:count(0), :estimate, :estimate])
+}
+
+fn sign_and_file(edit book: Book) {
+  fill_in(edit book, [:name("Morag")])
+  expect book.file(january(8)) is not none
+}
+
+test "a pen that's only held back keeps its fish and its latest entry, and is put back" {
+  var book = Book(opening_farm(january(8)))
+  move_one_fish(edit book, 6, 5, 1)
+  sign_and_file(edit book)
+  move_one_fish(edit book, 8, 1, 2)
+  sign_and_file(edit book)
+
+  before = copy book.farm
+  move_one_fish(edit book, 6, 7, 5)
+  fill_in(edit book, [:not_sure, :acknowledged, :acknowledged])
+  sign_and_file(edit book)
+  pen = each(1, 2)
+  expect book.farm.stock(pen) == before.stock(pen).with_hold(before.stock(7).hold)
+  expect book.farm.as_of(pen) == january(8)
+  expect json.try_decode<Book>(json.encode(book)) == book
+  expect book.withdraw(3)
+  expect book.farm == before
+}
+
+test "a form can be finished however many records she's asked about" {
+  set_time_limit(120s)
+  var book = Book(opening_farm(january(8)))
+  for _ in 0..70 {
+    move_one_fish(edit book, 8, 5, 1)
+    sign_and_file(edit book)
+  }
+
+  move_one_fish(edit book, 8, 3, 5)
+  fill_in(edit book, List.filled(69, Reply.no) + [:yes, :acknowledged])
+  sign_and_file(edit book)
+  expect book.farm.stock(1).hold == book.farm.stock(3).hold
+}

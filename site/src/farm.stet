@@ -2,7 +2,9 @@
 import json { Json }
 import time { Date }
 import ./stock { Hold, PenNumber, Stock, is_later_of, is_mix, pen_count }
-import ./transfer { Delivery, Transfer, carries_holds, is_balanced, names_pen, stated, total_moved }
+import ./transfer {
+  Delivery, Exposure, Transfer, carries_holds, is_balanced, names_pen, stated, total_moved,
+}
 
 // `as_of` is the date of the pen's latest entry in the book.
 pub data Pen is Json { stock: Stock, as_of: Date }
@@ -22,6 +24,15 @@ pub spec fn starts_from(transfer: Transfer, farm: Farm) -> Bool {
   }
 }
 
+// So do its exposures, which are of other pens.
+pub spec fn are_other_pens(exposures: [Exposure], transfer: Transfer, farm: Farm) -> Bool {
+  every at, it in exposures {
+    it.booked == farm.stock(it.pen)
+      and not names_pen(transfer, it.pen)
+      and every earlier in 0..at { exposures[earlier].pen != it.pen }
+  }
+}
+
 // It isn't dated before the latest entry for any of its pens.
 spec fn is_in_order(transfer: Transfer, farm: Farm) -> Bool {
   farm.as_of(transfer.source) <= transfer.date
@@ -30,6 +41,7 @@ spec fn is_in_order(transfer: Transfer, farm: Farm) -> Bool {
 
 pub spec fn is_sound(transfer: Transfer, farm: Farm) -> Bool {
   starts_from(transfer, farm)
+    and are_other_pens(transfer.exposures, transfer, farm)
     and is_in_order(transfer, farm)
     and is_balanced(transfer)
     and carries_holds(transfer)
@@ -39,17 +51,29 @@ pub spec fn is_sound(transfer: Transfer, farm: Farm) -> Bool {
 pub spec fn is_before(farm: Farm, transfer: Transfer) -> Bool {
   farm.stock(transfer.source) == transfer.booked
     and transfer.deliveries.all(it => farm.stock(it.pen) == it.booked)
+    and transfer.exposures.all(it => farm.stock(it.pen) == it.booked)
 }
 
 // The source has the fish that stayed, and each receiving pen has its own mixed with the arrivals.
+// An exposed pen has the same fish, under the later of the two holds.
 pub spec fn is_after(farm: Farm, transfer: Transfer) -> Bool {
   farm.stock(transfer.source) == transfer.remaining
     and every it in transfer.deliveries { is_mix(farm.stock(it.pen), it.residents, it.arrivals) }
+    and every it in transfer.exposures {
+      now = farm.stock(it.pen)
+      now.count == it.booked.count
+        and now.grams == it.booked.grams
+        and (now.count == 0 or is_later_of(now.hold, it.booked.hold, it.hold))
+    }
 }
 
 // The pens that aren't on the record are the same in both farms, down to their dates.
 pub spec fn agree_elsewhere(a: Farm, b: Farm, transfer: Transfer) -> Bool {
-  every at in 0..pen_count { names_pen(transfer, at + 1) or a.pens[at] == b.pens[at] }
+  every at in 0..pen_count {
+    names_pen(transfer, at + 1)
+      or transfer.exposures.any(it => it.pen == at + 1 and it.is_delayed())
+      or a.pens[at] == b.pens[at]
+  }
 }
 
 pub fn Farm.apply(edit self, transfer: Transfer) {
@@ -66,7 +90,7 @@ pub fn Farm.apply(edit self, transfer: Transfer) {
 
   claim is_after(self, transfer) and agree_elsewhere(self, old self, transfer)
   claim every pen: PenNumber {
-    if names_pen(transfer, pen) { @as_of(pen) == transfer.date }
+    @as_of(pen) == if names_pen(transfer, pen) { transfer.date } else { old @as_of(pen) }
   }
 
   // The farm as a whole gains or loses no fish, but for the dead and the stated differences.
@@ -81,6 +105,8 @@ pub fn Farm.apply(edit self, transfer: Transfer) {
   claim every it in transfer.deliveries {
     is_held_as_all(@stock(it.pen), source, it.residents, extra)
   }
+
+  for it in transfer.exposures { @pens[it.pen - 1].stock = it.after() }
 
   @pens[transfer.source - 1] = Pen { stock: transfer.remaining, as_of: transfer.date }
 

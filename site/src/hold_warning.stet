@@ -5,8 +5,8 @@ import ./figures { fish, long_date }
 import ./pen_picture { PenCard }
 import ./questions { Question, Reply }
 import ./stock { Hold, PenNumber, Stock }
-import ./transfer { Delivery }
-import ./wording { origin }
+import ./transfer { Delivery, Transfer }
+import ./wording { earlier_move, origin, route }
 
 pub view HoldWarning(question: Question) {
   match question {
@@ -16,6 +16,13 @@ pub view HoldWarning(question: Question) {
       stock={delivery.after()}
       hold={hold}
       day={day}
+    />
+    :exposed_pen(_, it, day) => <LongerHold
+      pen={it.pen}
+      stock={it.booked}
+      hold={it.hold}
+      day={day}
+      how={route(it)}
     />
     :write_off(lost) => <p class="lead">
       "The hold follows {origin(lost.hold)}. The book will no longer show it, but wherever those "
@@ -39,8 +46,9 @@ view Mixing(delivery: Delivery, day: Date) {
   </div>
 }
 
-view LongerHold(pen: PenNumber, stock: Stock, hold: Hold, day: Date) {
+view LongerHold(pen: PenNumber, stock: Stock, hold: Hold, day: Date, how: Text? = none) {
   <p class="lead">
+    if how is some(sentence) { "{sentence} " }
     "The hold follows {origin(hold)}."
     if delay(stock, "in Pen {pen}", hold, day) is some(effect) { " {effect}" }
   </p>
@@ -49,6 +57,12 @@ view LongerHold(pen: PenNumber, stock: Stock, hold: Hold, day: Date) {
     <span class="sign">"→"</span>
     <PenCard title="Pen {pen} now" stock={stock.with_hold(hold)} day={day}/>
   </div>
+}
+
+pub view EarlierMove(number: Int, record: Transfer) {
+  <p class="lead">
+    "{earlier_move(number, record)} Unless you answer no, the hold goes wherever they went."
+  </p>
 }
 
 pub view Tick(statement: Str, given: Reply?, on.reply: Reply) {

@@ -7,14 +7,15 @@ import ./questions { Objection, Prompt, Question, Replies, Reply }
 import ./script { ask_transfer }
 import ./transfer { Transfer }
 
-// The longest path has 56: five to open, eleven for each of four groups, and seven to close.
-const max_questions = 64
+// Any filed record can add a question, so no path is the longest.
+const no_limit = Int.max_value()
 
 pub data Step { prompt: Prompt, reply: Reply }
 pub type Next = asking(Prompt) | finished(Transfer)
 
 pub type Interview {
   pub readonly farm: Farm,
+  pub readonly records: Frozen<List<Transfer>>,
   pub readonly today: Date,
   pub readonly answers: Replies,
   pub readonly steps: List<Step>,
@@ -23,9 +24,10 @@ pub type Interview {
   claim if @next is :finished(transfer) { is_sound(transfer, @farm) and transfer.date <= @today }
   claim if @next is :finished(transfer) { is_faithful(transfer, @answers) }
 
-pub fn Interview.new(farm: Farm, today: Date) -> Interview {
+pub fn Interview.new(farm: Farm, take records: List<Transfer>, today: Date) -> Interview {
   Interview {
     farm,
+    records: Frozen.of(records),
     today,
     answers: Replies(),
     steps: [],
@@ -41,7 +43,10 @@ fn Interview.after(self, prompt: Prompt, reply: Reply) -> Interview {
 
   var answers = @answers
   answers[prompt.question] = reply
-  next = Next.finished(ask_transfer(@farm, @today, answers)) catch Prompt(it) { Next.asking(it) }
+  next = Next.finished(ask_transfer(@farm, @records.value, @today, answers)) catch Prompt(it) {
+    Next.asking(it)
+  }
+
   Interview { ..self, answers, steps: @steps + [Step { prompt, reply }], next }
 }
 
@@ -57,7 +62,7 @@ pub fn Interview.objection_to(self, reply: Reply) -> Objection? {
 }
 
 // Goes on for as long as there's an acceptable reply to the next question, up to `limit` steps.
-pub fn Interview.follow(self, replies: Replies, limit: Int = max_questions) -> Interview {
+pub fn Interview.follow(self, replies: Replies, limit: Int = no_limit) -> Interview {
   decreases limit
   claim result.farm == @farm and result.today == @today
   claim every question: Question {

@@ -4,7 +4,7 @@ import ./stock { Stock }
 import ./samples { january }
 import ./skarra { opening_farm }
 
-fn start() -> Interview { Interview(opening_farm(january(8)), january(8)) }
+fn start() -> Interview { Interview(opening_farm(january(8)), [], january(8)) }
 
 // Answers question after question, beginning with the one at `position`.
 fn answer_from(edit replies: Replies, position: Int, given: [Reply]) {
@@ -53,7 +53,7 @@ test "a reply that a change has made impossible is asked for again" {
   expect stopped.steps.size == 10 and stopped.objection_to(:pen(5)) == :has_another_group
 }
 
-test "the longest path is followed to its end" {
+test "a path of fifty questions is followed to its end" {
   pens = List.filled_by(8, at => Pen {
     stock: Stock(if at == 0 { 900 } else { 0 }, 3000),
     as_of: january(1),
@@ -67,7 +67,7 @@ test "the longest path is followed to its end" {
 
   given.extend([:count(1), :count(2), :weight(3000), :reason(:escape), :name("Morag")])
 
-  beginning = Interview(Farm { pens }, january(8))
+  beginning = Interview(Farm { pens }, [], january(8))
   var replies = Replies()
   for reply in given {
     :asking(prompt) = beginning.follow(replies).next else panic("it's over")

@@ -71,7 +71,8 @@ fn Day.reply_to(self, question: Question) -> Reply {
     :resident_hold(pen) => :date(strays_hold(pen) else panic("she said that they had no hold"))
     :count(lot) => :count(@group(position(lot.grade)).count)
     :weight(lot) => :weight(@group(position(lot.grade)).weight)
-    :held_pen(_, _, _) | :write_off(_) | :held_by_extras(_, _, _) => :acknowledged
+    :held_pen(_, _, _) | :write_off(_) | :held_by_extras(_, _, _) | :exposed_pen(_, _, _) =>
+      :acknowledged
     :dead(_) => :count(@source)
     :remainder_count(_) => :count(@remainder().count)
     :remainder_weight(_) => :weight(@remainder().weight)
@@ -79,6 +80,8 @@ fn Day.reply_to(self, question: Question) -> Reply {
     :source_difference(_) => :reason(@reason)
     :are_extras_held(pen, _) => yes_if(extras_hold(pen) is not none)
     :extra_hold(pen, _) => :date(extras_hold(pen) else panic("she said that they had no hold"))
+    :arrived_first(_, _, record) if @follows.has(record) => :no
+    :arrived_first(_, pen, _) => if pen % 2 == 0 { :yes } else { :not_sure }
     :signature => :name("Morag")
     :retired(_) => panic("a retired question was asked")
   }
@@ -113,7 +116,7 @@ fn write_up(edit book: Book, day: Day) {
 
 fn is_checked_again(question: Question) -> Bool {
   question is :source | :is_whole(_) | :is_graded(_) | :groups(_) | :destination(_) | :is_stocked(_)
-    or question is :date | :source_difference(_)
+    or question is :date | :source_difference(_) | :arrived_first(_, _, _)
 }
 
 fn plain(fish: Fish, held_until: Date?) -> PlainPen {

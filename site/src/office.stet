@@ -32,7 +32,7 @@ pub live steps = @shown.interview(@today).steps
 pub live first_open = @steps.size + 1
 
 pub fn interview_after(steps: Int) -> Interview {
-  Interview(@farm, @today).follow(@draft, limit: steps)
+  Interview(@farm, @records, @today).follow(@draft, limit: steps)
 }
 
 // Every change but a reset is made here. It returns none, and saves nothing, unless the saved book

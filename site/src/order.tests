@@ -6,8 +6,8 @@ with test_tabs
 
 const asks_about_record_1 = "Did the fish reach Pen 5 before those in record 1 left it?"
 
-fn pen_5_to_pen_1(date: Str = "Today") -> BrowserTab {
-  begin([date, "Pen 5", "No", "No", "Pen 1", "Yes", "4,600", "3.9", "0", "20,000", "3.9", "Morag"])
+fn pen_5_to(pen: Str, date: Str = "Today") -> BrowserTab {
+  begin([date, "Pen 5", "No", "No", pen, "Yes", "4,600", "3.9", "0", "20,000", "3.9", "Morag"])
 }
 
 // Files her form, and writes up a move of 10,000 held fish as far as the count.
@@ -22,7 +22,7 @@ fn holds_of(pens: [Int]) -> List<Text> {
 }
 
 test "held fish that arrived first hold the pen that an earlier record's fish went to" {
-  tab = pen_5_to_pen_1()
+  tab = pen_5_to("Pen 1")
   then_move_held(tab, "Pen 3", "Pen 5")
   expect heading(tab) == asks_about_record_1
   expect tab.has_text(css(".question"), "Record 1 moved 4,600 fish from Pen 5 to Pen 1 that day.")
@@ -61,4 +61,66 @@ test "held fish that arrived first hold the pen that an earlier record's fish we
   tab.click("Yes, file the record")
   expect holds_of([5, 1]) == ["Held until 4 Apr 2027", "No hold"]
   expect heading(tab) == "Transfer record 2" and not tab.has_text(css("article"), "Pen 1")
+}
+
+test "the hold follows the fish through later records, and not the pen that they left" {
+  tab = pen_5_to("Pen 1")
+  file_and_begin(tab, ["Today", "Pen 1", "Yes", "No", "Pen 4", "No", "43,000", "5", "0", "Morag"])
+  file_and_begin(tab, ["Today", "Pen 2", "No", "No", "Pen 1", "No", "5,000", "4", "0", "36,250"])
+  answer(tab, ["4", "Morag"])
+  then_move_held(tab, "Pen 3", "Pen 5")
+  answer(tab, ["Not sure", "I understand", "Morag"])
+  expect tab.texts(css(".reply")).has("Not sure")
+
+  tab.click("Yes, file the record")
+  expect holds_of([5, 4, 1, 2])
+    == ["Held until 4 Apr 2027", "Held until 4 Apr 2027", "No hold", "No hold"]
+}
+
+test "she isn't asked about another day's record" {
+  tab = pen_5_to("Pen 1", date: "Yesterday")
+  then_move_held(tab, "Pen 3", "Pen 5")
+  expect heading(tab) == "Who is making this record?"
+}
+
+test "she isn't asked if the fish went to a pen that's held for as long" {
+  tab = begin(["Today", "Pen 5", "No", "No", each("Pen 6", "Pen 3"), "Yes", "4,600", "3.9"])
+  answer(tab, ["I understand", "0", "20,000", "3.9", "Morag"])
+  then_move_held(tab, "Pen 3", "Pen 5")
+  expect heading(tab) == "Who is making this record?"
+}
+
+test "she's asked about a second record, unless her first answer has already held its pens" {
+  (second_pen, first_reply) = (each("Pen 1", "Pen 2"), each("Yes", "No"))
+  tab = pen_5_to("Pen 1")
+  file_and_begin(tab, ["Today", "Pen 5", "No", "No", second_pen, "Yes", "1,000", "4", "0"])
+  answer(tab, ["19,000", "4", "Morag"])
+  then_move_held(tab, "Pen 3", "Pen 5")
+  answer(tab, [first_reply])
+
+  is_asked = heading(tab) == "Did the fish reach Pen 5 before those in record 2 left it?"
+  expect is_asked == (second_pen == "Pen 2" or first_reply == "No")
+}
+
+test "a hold on extra fish in the source pen arrives like any other" {
+  tab = pen_5_to("Pen 1")
+  file_and_begin(tab, ["Today", "Pen 2", "Yes", "No", "Pen 5", "Yes", "42,000", "4", "0"])
+  answer(tab, ["Not known", "Yes", "2027-03-20", "I understand", "Yes", "I understand", "Morag"])
+  tab.click("Yes, file the record")
+  expect holds_of([1]) == ["Held until 20 Mar 2027"]
+}
+
+// The real order was Pen 6 to Pen 7, Pen 7 to Pen 5, and Pen 5 to Pens 1 and 3.
+test "a hold goes on to the pens that she has already said its pen's fish may have reached" {
+  tab = begin(["Today", "Pen 5", "No", "Yes", "Two", "Pen 1", "Yes", "600", "3", "Pen 3", "Yes"])
+  answer(tab, ["4,000", "4", "I understand", "0", "20,000", "3.9", "Morag"])
+  then_move_held(tab, "Pen 7", "Pen 5")
+  expect tab.has_text(css(".lead"), "moved 4,600 fish from Pen 5 to Pen 1 and Pen 3 that day.")
+  answer(tab, ["Yes", "I understand", "Morag"])
+  expect not tab.has_text(css("tbody"), "Pen 3")
+
+  then_move_held(tab, "Pen 6", "Pen 7")
+  answer(tab, ["Yes", "I understand", "I understand", "I understand", "Morag"])
+  tab.click("Yes, file the record")
+  expect holds_of([7, 5, 1, 3]).all(it => it == "Held until 28 Apr 2027")
 }

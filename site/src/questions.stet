@@ -2,7 +2,7 @@
 import json { Json }
 import time { Date }
 import ./stock { Hold, PenNumber, Weight }
-import ./transfer { Delivery, Grade, Reason, Tally, WriteOff }
+import ./transfer { Delivery, Exposure, Grade, Reason, Tally, WriteOff }
 
 // A sea pen holds some 200,000 salmon at most, so a seventh digit is a slip of the finger.
 pub type Counted = Int where 0 <= it <= 999_999
@@ -40,6 +40,8 @@ pub type Question =
   | are_extras_held(pen: PenNumber, fish: Int)
   | extra_hold(pen: PenNumber, fish: Int)
   | held_by_extras(delivery: Delivery, hold: Hold, moved_on: Date)
+  | arrived_first(lot: Lot, pen: PenNumber, record: Int)
+  | exposed_pen(source: PenNumber, exposure: Exposure, moved_on: Date)
   | signature
   | retired(json.Unknown)
 
@@ -47,6 +49,7 @@ pub type Question =
 pub type Reply =
   | yes
   | no
+  | not_sure
   | date(Date)
   | pen(PenNumber)
   | groups(Groups)

@@ -1,6 +1,6 @@
 // Picks the controls that answer a question.
 import ./controls { Choices, DateReply, Entry, PenChoice, Problem, TypedReply }
-import ./hold_warning { HoldWarning, Tick }
+import ./hold_warning { EarlierMove, HoldWarning, Tick }
 import ./interview { Interview }
 import ./office
 import ./questions { Prompt, Question, Reply }
@@ -41,6 +41,8 @@ view Field(question: Question, interview: Interview, given: Reply?, on.reply: Re
     <PenChoice interview={interview} given={given} on.reply={on.reply(value)}/>
   } else if question is :resident_hold(_) | :extra_hold(_, _) {
     <DateReply label="Date" interview={interview} given={given} on.reply={on.reply(value)}/>
+  } else if question is :arrived_first(_, _, number) {
+    <EarlierMove number={number} record={interview.records.value[number - 1]}/>
   } else if wording.statement(question) is some(statement) {
     <HoldWarning question={question}/>
     <Tick statement={statement} given={given} on.reply={on.reply(value)}/>

@@ -4,6 +4,7 @@ import time { Date }
 import ./ask
 import ./faithful { is_faithful, is_faithful_delivery, is_placed }
 import ./farm { Farm, is_sound }
+import ./order { ask_exposures }
 import ./questions { Lot, Objection, Question, Remainder, Replies, Reply }
 import ./stock { Hold, PenNumber, Stock, later, no_fish }
 import ./transfer {
@@ -13,10 +14,17 @@ import ./transfer {
 // What the opening questions settle. Ungraded fish are one group.
 data Move { date: Date, source: PenNumber, is_whole: Bool, groups: Int }
 
-pub fn ask_transfer(farm: Farm, today: Date, answers: Replies) -> Transfer {
+pub fn ask_transfer(farm: Farm, records: [Transfer], today: Date, answers: Replies) -> Transfer {
   claim if succeeds { is_sound(result, farm) and result.date <= today }
   claim if succeeds { is_faithful(result, answers) }
 
+  unsigned = ask_figures(farm, today, answers)
+  exposures = ask_exposures(unsigned, farm, records, answers)
+  Transfer { ..unsigned, exposures, signed_by: ask.name(answers, :signature) }
+}
+
+// All that the record says about its own pens.
+fn ask_figures(farm: Farm, today: Date, answers: Replies) -> Transfer {
   move = ask_move(farm, today, answers)
   (source, booked) = (move.source, farm.stock(move.source))
   deliveries = ask_deliveries(farm, move, answers)
@@ -37,7 +45,6 @@ pub fn ask_transfer(farm: Farm, today: Date, answers: Replies) -> Transfer {
   extra_fish = ask_extra_fish(move, difference, answers)
   if extra_fish?.hold is some(theirs) { acknowledge_extra_hold(deliveries, theirs, move, answers) }
   hold = later(booked.hold, extra_fish?.hold)
-  signed_by = ask.name(answers, :signature)
 
   Transfer {
     date: move.date,
@@ -49,7 +56,7 @@ pub fn ask_transfer(farm: Farm, today: Date, answers: Replies) -> Transfer {
     remaining: remaining.with_hold(hold),
     is_remainder_estimated,
     difference,
-    signed_by,
+    signed_by: "",
     write_offs: deliveries.filter_map(it => write_off(it.pen, it.booked, it.residents, move.date)),
     is_moved_weight_estimated,
     is_remainder_weight_estimated,

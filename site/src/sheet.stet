@@ -3,7 +3,7 @@ import ./account { Account }
 import ./figures { average_weight, fish, long_date }
 import ./pen_table { PenTable }
 import ./transfer { Difference, Transfer }
-import ./wording { origin, short_or_over }
+import ./wording { origin, route, short_or_over }
 
 const unweighed = "Their weight is by the book, as they weren’t weighed."
 
@@ -57,6 +57,9 @@ view Holds(transfer: Transfer) {
       <p>
         <strong>"Pen {change.pen} is held until {long_date(hold.until)},"</strong>
         " after {origin(hold)}."
+        if transfer.exposures.first_where(it => it.pen == change.pen) is some(exposure) {
+          " {route(exposure)}"
+        }
         if change.pen != transfer.source { " Acknowledged by {transfer.signed_by}." }
       </p>
     }

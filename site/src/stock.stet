@@ -7,6 +7,8 @@ pub const pen_count = 8
 pub type PenNumber = Int where 1 <= it <= pen_count
 pub type Count = Int where it >= 0
 
+pub const all_pens: List<PenNumber> = List.filled_by(pen_count, at => at + 1)
+
 // One fish's weight in grams. The top is far above any farmed salmon, so that it catches a weight
 // that was typed in grams where kilograms were asked for.
 pub type Weight = Int where 10 <= it <= 20_000

@@ -1,7 +1,7 @@
 // A finished transfer, and the rules that it has to keep.
 import json { Json }
 import time { Date }
-import ./stock { Count, Hold, PenNumber, Stock, is_later_of, is_mix, mix }
+import ./stock { Count, Hold, PenNumber, Stock, is_later_of, is_mix, later, mix }
 
 // Each number of size groups has grades of its own, since the smaller of two groups aren't the
 // same fish as the smallest of four. `rank` counts up from the smallest.
@@ -52,6 +52,17 @@ pub data WriteOff is Json { pen: PenNumber, fish: Count, hold: Hold }
 // What she said of the fish that the source pen had beyond the book's, if she was asked.
 pub data ExtraFish is Json { hold: Hold? }
 
+// Another pen that held arrivals may have reached, among the fish that an earlier `record` took out
+// of the receiving pen, `through`. It's kept even if the pen was already held for as long, since a
+// longer hold may yet turn out to have gone the same way.
+pub data Exposure is Json {
+  pen: PenNumber,
+  booked: Stock,
+  hold: Hold,
+  through: PenNumber,
+  record: Int,
+}
+
 // Older records have none of the fields with defaults, and so print as they always did.
 pub data Transfer is Json {
   date: Date,
@@ -68,6 +79,7 @@ pub data Transfer is Json {
   is_moved_weight_estimated: Bool = false,
   is_remainder_weight_estimated: Bool = false,
   extra_fish: ExtraFish? = none,
+  exposures: List<Exposure> = [],
 }
 
 pub data Change { key pen: PenNumber, before: Stock, after: Stock }
@@ -94,11 +106,17 @@ pub fn count_moved(deliveries: [Delivery]) -> Int {
 
 pub fn Delivery.after(self) -> Stock { mix(@residents, @arrivals) }
 
+pub fn Exposure.is_delayed(self) -> Bool { @booked.is_delayed_by(@hold) }
+pub fn Exposure.after(self) -> Stock { @booked.with_hold(later(@booked.hold, @hold)) }
+
+// The exposures that lengthen a hold. No others are printed, or change a pen.
+pub fn Transfer.delays(self) -> List<Exposure> { @exposures.filter(it => it.is_delayed()) }
+
 pub fn Transfer.extra_hold(self) -> Hold? { @extra_fish?.hold }
 
 // Each pen before and after, starting with the source. This is what the record prints.
 pub fn Transfer.changes(self) -> List<Change> {
-  claim result.size == @deliveries.size + 1
+  claim result.size == 1 + @deliveries.size + @delays().size
   claim result[0] == Change { pen: @source, before: @booked, after: @remaining }
   claim every at, it in @deliveries {
     change = result[at + 1]
@@ -107,8 +125,14 @@ pub fn Transfer.changes(self) -> List<Change> {
       and is_mix(change.after, it.residents, it.arrivals)
   }
 
+  claim every at, it in @delays() {
+    result[1 + @deliveries.size + at]
+      == Change { pen: it.pen, before: it.booked, after: it.booked.with_hold(it.hold) }
+  }
+
   [Change { pen: @source, before: @booked, after: @remaining }]
     + @deliveries.map(it => Change { pen: it.pen, before: it.booked, after: it.after() })
+    + @delays().map(it => Change { pen: it.pen, before: it.booked, after: it.after() })
 }
 
 pub fn Transfer.tally(self) -> Tally {
@@ -123,7 +147,8 @@ pub fn Transfer.tally(self) -> Tally {
   Tally { pen: @source, booked: @booked.count, moved, remaining: @remaining.count, dead: @dead }
 }
 
-pub spec fn names_pen(transfer: Transfer, pen: Int) -> Bool {
+// Whether the transfer moves fish out of that pen or into it.
+pub fn names_pen(transfer: Transfer, pen: Int) -> Bool {
   pen == transfer.source or transfer.deliveries.any(it => it.pen == pen)
 }
 

@@ -3,7 +3,7 @@ import time { Date }
 import ./figures { fish, full_date, kilograms, long_date, short_date }
 import ./questions { Objection, Prompt, Question, Reply }
 import ./stock { Hold, PenNumber }
-import ./transfer { Reason }
+import ./transfer { Exposure, Reason, Transfer, count_moved }
 
 // Fish counters are usually right to within this.
 const usual_error_percent = 2
@@ -20,7 +20,7 @@ pub fn stage(question: Question) -> Stage {
     :date | :source | :is_whole(_) | :is_graded(_) | :groups(_) => :move
     :dead(_) | :remainder_count(_) | :remainder_weight(_) | :source_difference(_) => :counting
     :are_extras_held(_, _) | :extra_hold(_, _) | :held_by_extras(_, _, _) => :counting
-    :signature => :signing
+    :arrived_first(_, _, _) | :exposed_pen(_, _, _) | :signature => :signing
     else => :receiving
   }
 }
@@ -52,6 +52,10 @@ pub fn title(question: Question) -> Text {
     :are_extras_held(pen, _) => "Were the extra fish in Pen {pen} under a harvest hold?"
     :extra_hold(_, _) => "When does the hold on the extra fish end?"
     :held_by_extras(delivery, _, _) => "The extra fish hold back all of Pen {delivery.pen}."
+    :arrived_first(lot, pen, record) =>
+      "Did the {lot.grade.fish} reach Pen {pen} before those in record {record} left it?"
+    :exposed_pen(_, exposure, _) =>
+      "These fish may have reached Pen {exposure.pen}, which holds it back too."
     :signature => "Who is making this record?"
     :retired(_) => panic("a retired question is never asked")
   }
@@ -83,6 +87,7 @@ pub fn statement(question: Question) -> Text? {
   match question {
     :held_pen(_, delivery, _) => no_harvest(delivery.pen, try delivery.after().hold)
     :held_by_extras(delivery, hold, _) => no_harvest(delivery.pen, hold)
+    :exposed_pen(_, exposure, _) => no_harvest(exposure.pen, exposure.hold)
     :write_off(lost) => {
       until = long_date(lost.hold.until)
       "I understand that the hold until {until} on these {fish(lost.fish)} is written off."
@@ -109,6 +114,11 @@ pub fn options(prompt: Prompt, today: Date) -> List<Option> {
         Option { label: "Yes", reply: :yes },
         Option { label: "No", reply: :no },
       ]
+    :arrived_first(_, _, _) => [
+      Option { label: "Yes", reply: :yes },
+      Option { label: "No", reply: :no },
+      Option { label: "Not sure", reply: :not_sure },
+    ]
     :groups(_) => [
       Option { label: "Two", detail: "Smaller and larger", reply: :groups(2) },
       Option { label: "Three", detail: "Small, medium and large", reply: :groups(3) },
@@ -171,4 +181,14 @@ pub fn short_or_over(surplus: Int) -> Text {
 pub fn origin(hold: Hold) -> Text {
   place = if hold.treatment == :unnamed { "of fish found in" } else { "in" }
   "the {hold.treatment.label} {place} Pen {hold.treated_in}"
+}
+
+pub fn earlier_move(number: Int, record: Transfer) -> Text {
+  moved = fish(count_moved(record.deliveries))
+  pens = record.deliveries.map(it => "Pen {it.pen}").join(" and ")
+  "Record {number} moved {moved} from Pen {record.source} to {pens} that day."
+}
+
+pub fn route(exposure: Exposure) -> Text {
+  "Held fish may have reached it among those that left Pen {exposure.through} in record {exposure.record}."
 }
