@@ -4,7 +4,7 @@ import json { Json }
 import time { Date }
 import ./faithful { is_faithful, stays_faithful }
 import ./farm { Farm, agree_elsewhere, is_before, is_sound }
-import ./harms { does_no_harm, faithful_records_do_no_harm }
+import ./harms { does_no_harm, faithful_records_do_no_harm, frees_no_pen, her_order_frees_no_pen }
 import ./interview { Interview, Next }
 import ./questions { Question, Replies, Reply }
 import ./transfer { Transfer, names_pen }
@@ -92,6 +92,10 @@ pub fn Book.file(edit self, today: Date) -> Int? {
     is_faithful(record, old @draft) and does_no_harm(record, old @farm, @farm, old @draft)
   }
 
+  claim if result is some(number) {
+    frees_no_pen(@records[number - 1], old @records, @farm, old @draft)
+  }
+
   // A finished form is always filed, just as it stands, and can then be withdrawn.
   spec next = (old self).interview(today).next
   claim if result is some(number) {
@@ -117,10 +121,12 @@ pub fn Book.file(edit self, today: Date) -> Int? {
   interview = @interview(today)
   :finished(transfer) = interview.next else return none
   if @has_unnoted_withdrawal() { @withdrawn.push(@records.size + 1) }
-  proof stays_faithful(transfer, interview.answers, @draft)
+  spec used = interview.answers
+  proof stays_faithful(transfer, used, @draft)
   @latest = Filing { farm_before: @farm, replies: interview.answers }
   @farm.apply(transfer)
   proof faithful_records_do_no_harm(transfer, old @farm, @farm, @draft)
+  proof her_order_frees_no_pen(transfer, @records, old @farm, @farm, used, @draft)
   @records.push(transfer)
   @draft = Replies()
   @records.size

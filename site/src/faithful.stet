@@ -4,10 +4,17 @@ import time { Date }
 import ./questions { Lot, Question, Remainder, Replies, Reply }
 import ./stock { Hold, PenNumber, Stock, outlasts }
 import ./transfer {
-  Delivery, Difference, Grade, Tally, Transfer, WriteOff, is_tally_of, total_moved,
+  Delivery, Difference, Exposure, Grade, Tally, Transfer, WriteOff, is_tally_of, total_moved,
 }
 
 pub spec fn is_faithful(transfer: Transfer, replies: Replies) -> Bool {
+  has_her_figures(transfer, replies)
+    and has_her_extra_fish(transfer, replies)
+    and are_acknowledged(transfer.exposures, transfer.source, transfer.date, replies)
+    and replies.get(:signature) == Reply.name(transfer.signed_by)
+}
+
+pub spec fn has_her_figures(transfer: Transfer, replies: Replies) -> Bool {
   replies.get(:date) == Reply.date(transfer.date)
     and replies.get(:source) == Reply.pen(transfer.source)
     and has_her_grading(transfer, replies)
@@ -15,14 +22,11 @@ pub spec fn is_faithful(transfer: Transfer, replies: Replies) -> Bool {
     and has_her_remainder(transfer, replies)
     and marks_her_estimates(transfer, replies)
     and has_her_losses(transfer, replies)
-    and has_her_extra_fish(transfer, replies)
     and has_every_write_off(transfer)
-    and replies.get(:signature) == Reply.name(transfer.signed_by)
     and every it in transfer.deliveries {
       // She gives each delivery before she's asked about extra fish, so with the book's hold.
-      given = Delivery { ..it, arrivals: it.arrivals.with_hold(transfer.booked.hold) }
+      given = it.with_hold(transfer.booked.hold)
       is_faithful_delivery(given, transfer.source, transfer.booked, transfer.date, replies)
-        and is_extra_hold_acknowledged(given, transfer.extra_hold(), transfer.date, replies)
     }
 }
 
@@ -120,7 +124,7 @@ spec fn has_her_losses(transfer: Transfer, replies: Replies) -> Bool {
 }
 
 // Fish that may have come into the source pen unrecorded have the hold that she gave them.
-spec fn has_her_extra_fish(transfer: Transfer, replies: Replies) -> Bool {
+pub spec fn has_her_extra_fish(transfer: Transfer, replies: Replies) -> Bool {
   (pen, fish) = (transfer.source, transfer.difference?.fish else 0)
   if fish <= 0 or transfer.difference?.reason is not some(:unrecorded | :unknown) {
     return transfer.extra_fish is none
@@ -130,6 +134,7 @@ spec fn has_her_extra_fish(transfer: Transfer, replies: Replies) -> Bool {
     and if extra.hold is some(hold) {
       replies.get(:are_extras_held(pen, fish)) == :yes
         and replies.get(:extra_hold(pen, fish)) == Reply.date(hold.until)
+        and transfer.deliveries.all(it => is_extra_hold_acknowledged(it, hold, transfer, replies))
         and hold.treatment == :unnamed
         and hold.treated_in == pen
     } else {
@@ -223,16 +228,27 @@ spec fn is_acknowledged(it: Delivery, source: PenNumber, date: Date, replies: Re
 }
 
 // If extra fish hold the receiving pen for longer still, she has acknowledged their date too.
-pub spec fn is_extra_hold_acknowledged(
+spec fn is_extra_hold_acknowledged(
   it: Delivery,
-  extra: Hold?,
+  hold: Hold,
+  transfer: Transfer,
+  replies: Replies,
+) -> Bool {
+  given = it.with_hold(transfer.booked.hold)
+  outlasts(transfer.booked.hold, hold)
+    or outlasts(it.residents.hold, hold)
+    or replies.get(:held_by_extras(given, hold, transfer.date)) == :acknowledged
+}
+
+// She has acknowledged each other pen whose hold gets longer.
+pub spec fn are_acknowledged(
+  exposures: [Exposure],
+  source: PenNumber,
   date: Date,
   replies: Replies,
 ) -> Bool {
-  if extra is some(hold) {
-    outlasts(it.arrivals.hold, hold)
-      or outlasts(it.residents.hold, hold)
-      or replies.get(:held_by_extras(it, hold, date)) == :acknowledged
+  every it in exposures {
+    if it.is_delayed() { replies.get(:exposed_pen(source, it, date)) == :acknowledged }
   }
 }
 
@@ -253,4 +269,11 @@ pub proof fn stays_faithful(transfer: Transfer, used: Replies, all: Replies) {
   require is_faithful(transfer, used)
   require every question, reply in used { all.get(question) == reply }
   claim is_faithful(transfer, all)
+
+  // It's proved much sooner a part at a time.
+  prove has_her_remainder(transfer, all)
+  prove marks_her_estimates(transfer, all)
+  prove has_her_losses(transfer, all)
+  prove has_her_extra_fish(transfer, all)
+  prove has_her_figures(transfer, all)
 }

@@ -24,12 +24,14 @@ pub spec fn starts_from(transfer: Transfer, farm: Farm) -> Bool {
   }
 }
 
-// So do its exposures, which are of other pens.
-pub spec fn are_other_pens(exposures: [Exposure], transfer: Transfer, farm: Farm) -> Bool {
+// So do its exposures, which are all of other pens.
+pub spec fn are_elsewhere(exposures: [Exposure], transfer: Transfer, farm: Farm) -> Bool {
+  are_of_different_pens(exposures, farm) and exposures.all(it => not names_pen(transfer, it.pen))
+}
+
+spec fn are_of_different_pens(exposures: [Exposure], farm: Farm) -> Bool {
   every at, it in exposures {
-    it.booked == farm.stock(it.pen)
-      and not names_pen(transfer, it.pen)
-      and every earlier in 0..at { exposures[earlier].pen != it.pen }
+    it.booked == farm.stock(it.pen) and every earlier in 0..at { exposures[earlier].pen != it.pen }
   }
 }
 
@@ -41,7 +43,7 @@ spec fn is_in_order(transfer: Transfer, farm: Farm) -> Bool {
 
 pub spec fn is_sound(transfer: Transfer, farm: Farm) -> Bool {
   starts_from(transfer, farm)
-    and are_other_pens(transfer.exposures, transfer, farm)
+    and are_elsewhere(transfer.exposures, transfer, farm)
     and is_in_order(transfer, farm)
     and is_balanced(transfer)
     and carries_holds(transfer)
@@ -106,8 +108,8 @@ pub fn Farm.apply(edit self, transfer: Transfer) {
     is_held_as_all(@stock(it.pen), source, it.residents, extra)
   }
 
-  for it in transfer.exposures { @pens[it.pen - 1].stock = it.after() }
-
+  @hold_back(transfer.exposures)
+  spec held_back = self
   @pens[transfer.source - 1] = Pen { stock: transfer.remaining, as_of: transfer.date }
 
   deliveries = transfer.deliveries
@@ -116,6 +118,9 @@ pub fn Farm.apply(edit self, transfer: Transfer) {
     invariant every i in at..deliveries.size { @stock(deliveries[i].pen) == deliveries[i].booked }
     invariant total_fish(self) - start
       == total_moved(deliveries[..at]) + total_stated(deliveries[..at])
+    invariant every i in 0..pen_count {
+      names_pen(transfer, i + 1) or @pens[i] == held_back.pens[i]
+    }
 
     // No pen is named twice, so one that has reached its "after" stays there.
     invariant every it in deliveries[..at] {
@@ -124,6 +129,31 @@ pub fn Farm.apply(edit self, transfer: Transfer) {
 
     @pens[delivery.pen - 1] = Pen { stock: delivery.after(), as_of: transfer.date }
   }
+
+  prove every pen: PenNumber { held_back.pens[pen - 1].as_of == old @pens[pen - 1].as_of }
+  prove every pen: PenNumber {
+    names_pen(transfer, pen) or @pens[pen - 1] == held_back.pens[pen - 1]
+  }
+
+  prove @pens[transfer.source - 1] == Pen { stock: transfer.remaining, as_of: transfer.date }
+  prove every it in deliveries {
+    @stock(it.pen) == it.after() and @as_of(it.pen) == transfer.date
+  }
+
+  prove every it in deliveries { is_mix(@stock(it.pen), it.residents, it.arrivals) }
+  prove every it in transfer.exposures { @stock(it.pen) == it.after() }
+}
+
+fn Farm.hold_back(edit self, exposures: [Exposure]) {
+  proved require are_of_different_pens(exposures, self)
+  claim total_fish(self) == total_fish(old self)
+  claim every it in exposures { @stock(it.pen) == it.after() }
+  claim every at in 0..pen_count {
+    @pens[at].as_of == old @pens[at].as_of
+      and (exposures.any(it => it.pen == at + 1 and it.is_delayed()) or @pens[at] == old @pens[at])
+  }
+
+  for it in exposures { @pens[it.pen - 1].stock = it.after() }
 }
 
 spec fn total_fish(farm: Farm) -> Int { farm.pens.sum(pen => pen.stock.count) }

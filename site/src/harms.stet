@@ -3,6 +3,7 @@
 import time { Date }
 import ./faithful { is_faithful }
 import ./farm { Farm, agree_elsewhere, is_after, is_sound }
+import ./order { could_precede, follows_her_order, her_reply, whereabouts }
 import ./questions { Replies, Reply }
 import ./stock { PenNumber, Stock, outlasts }
 import ./transfer { Transfer, WriteOff }
@@ -68,4 +69,38 @@ pub proof fn faithful_records_do_no_harm(
   require is_sound(record, before) and is_faithful(record, replies)
   require is_after(after, record) and agree_elsewhere(after, before, record)
   claim does_no_harm(record, before, after, replies)
+}
+
+// Unless she said that held fish came after an earlier record's fish left, no pen that may have
+// those can be harvested before they could.
+pub spec fn frees_no_pen(
+  record: Transfer,
+  earlier: [Transfer],
+  after: Farm,
+  replies: Replies,
+) -> Bool {
+  every it in record.deliveries {
+    every at in 0..earlier.size {
+      if could_precede(it, record, earlier[at]) and her_reply(it, record, at + 1, replies) != :no {
+        every pen in whereabouts(earlier[at..]) {
+          after.stock(pen).count == 0 or outlasts(after.stock(pen).hold, it.arrivals.hold)
+        }
+      }
+    }
+  }
+}
+
+pub proof fn her_order_frees_no_pen(
+  record: Transfer,
+  earlier: [Transfer],
+  before: Farm,
+  after: Farm,
+  used: Replies,
+  all: Replies,
+) {
+  require is_sound(record, before)
+    and follows_her_order(record.exposures, record, before, earlier, used)
+  require is_after(after, record) and agree_elsewhere(after, before, record)
+  require every question, reply in used { all.get(question) == reply }
+  claim frees_no_pen(record, earlier, after, all)
 }

@@ -3,6 +3,7 @@
 import time { Date }
 import ./faithful { is_faithful }
 import ./farm { Farm, is_sound }
+import ./order { follows_her_order }
 import ./questions { Objection, Prompt, Question, Replies, Reply }
 import ./script { ask_transfer }
 import ./transfer { Transfer }
@@ -23,6 +24,9 @@ pub type Interview {
 }
   claim if @next is :finished(transfer) { is_sound(transfer, @farm) and transfer.date <= @today }
   claim if @next is :finished(transfer) { is_faithful(transfer, @answers) }
+  claim if @next is :finished(transfer) {
+    follows_her_order(transfer.exposures, transfer, @farm, @records.value, @answers)
+  }
 
 pub fn Interview.new(farm: Farm, take records: List<Transfer>, today: Date) -> Interview {
   Interview {
@@ -64,7 +68,7 @@ pub fn Interview.objection_to(self, reply: Reply) -> Objection? {
 // Goes on for as long as there's an acceptable reply to the next question, up to `limit` steps.
 pub fn Interview.follow(self, replies: Replies, limit: Int = no_limit) -> Interview {
   decreases limit
-  claim result.farm == @farm and result.today == @today
+  claim result.farm == @farm and identical(result.records, @records) and result.today == @today
   claim every question: Question {
     if has_asked(self, question) { has_asked(result, question) }
   }

@@ -2,13 +2,16 @@
 // question that `answers` doesn't settle.
 import time { Date }
 import ./ask
-import ./faithful { is_faithful, is_faithful_delivery, is_placed }
+import ./faithful {
+  has_her_figures, has_her_extra_fish, is_faithful, is_faithful_delivery, is_placed,
+}
 import ./farm { Farm, is_sound }
-import ./order { ask_exposures }
+import ./order { ask_exposures, follows_her_order }
 import ./questions { Lot, Objection, Question, Remainder, Replies, Reply }
 import ./stock { Hold, PenNumber, Stock, later, no_fish }
 import ./transfer {
-  Delivery, Difference, ExtraFish, Grade, Tally, Transfer, WriteOff, count_moved, stated,
+  Delivery, Difference, ExtraFish, Grade, Tally, Transfer, WriteOff, carries_holds, count_moved,
+  stated, total_moved,
 }
 
 // What the opening questions settle. Ungraded fish are one group.
@@ -17,14 +20,20 @@ data Move { date: Date, source: PenNumber, is_whole: Bool, groups: Int }
 pub fn ask_transfer(farm: Farm, records: [Transfer], today: Date, answers: Replies) -> Transfer {
   claim if succeeds { is_sound(result, farm) and result.date <= today }
   claim if succeeds { is_faithful(result, answers) }
+  claim if succeeds {
+    follows_her_order(result.exposures, result, farm, records, answers)
+  }
 
-  unsigned = ask_figures(farm, today, answers)
+  unsigned = add_extra_fish(ask_figures(farm, today, answers), answers)
   exposures = ask_exposures(unsigned, farm, records, answers)
   Transfer { ..unsigned, exposures, signed_by: ask.name(answers, :signature) }
 }
 
-// All that the record says about its own pens.
+// The record as far as the count.
 fn ask_figures(farm: Farm, today: Date, answers: Replies) -> Transfer {
+  claim if succeeds { is_sound(result, farm) and result.date <= today }
+  claim if succeeds { has_her_figures(result, answers) }
+
   move = ask_move(farm, today, answers)
   (source, booked) = (move.source, farm.stock(move.source))
   deliveries = ask_deliveries(farm, move, answers)
@@ -41,26 +50,20 @@ fn ask_figures(farm: Farm, today: Date, answers: Replies) -> Transfer {
   tally = Tally { pen: source, booked: booked.count, moved, remaining: remaining.count, dead }
   difference = ask.difference(answers, :source_difference(tally), tally.difference())
 
-  // So far the fish have had the book's hold. Only the count could show that there's a later one.
-  extra_fish = ask_extra_fish(move, difference, answers)
-  if extra_fish?.hold is some(theirs) { acknowledge_extra_hold(deliveries, theirs, move, answers) }
-  hold = later(booked.hold, extra_fish?.hold)
-
   Transfer {
     date: move.date,
     source,
     booked,
     groups: move.groups,
-    deliveries: deliveries.map(it => Delivery { ..it, arrivals: it.arrivals.with_hold(hold) }),
+    deliveries,
     dead,
-    remaining: remaining.with_hold(hold),
+    remaining,
     is_remainder_estimated,
     difference,
     signed_by: "",
     write_offs: deliveries.filter_map(it => write_off(it.pen, it.booked, it.residents, move.date)),
     is_moved_weight_estimated,
     is_remainder_weight_estimated,
-    extra_fish,
   }
 }
 
@@ -177,23 +180,50 @@ fn ask_found_hold(question: Question, pen: PenNumber, date: Date, answers: Repli
   Hold { until, treatment: :unnamed, treated_in: pen }
 }
 
-// Only these two reasons leave room for fish that came from somewhere else.
-fn ask_extra_fish(move: Move, difference: Difference?, answers: Replies) -> ExtraFish? {
-  Difference { fish, reason } = try difference
-  if fish < 0 or reason is not :unrecorded | :unknown { return none }
+// So far the fish have had the book's hold. Only the count could show that there's a later one.
+fn add_extra_fish(counted: Transfer, answers: Replies) -> Transfer {
+  proved require counted.extra_fish is none and carries_holds(counted)
+  proved require has_her_figures(counted, answers)
+  claim if succeeds {
+    has_her_figures(result, answers) and has_her_extra_fish(result, answers)
+  }
 
-  pen = move.source
-  if not ask.whether(answers, :are_extras_held(pen, fish)) { return ExtraFish { hold: none } }
-  ExtraFish { hold: ask_found_hold(:extra_hold(pen, fish), pen, move.date, answers) }
-}
-
-// A pen that was already held as long has been acknowledged with the right date.
-fn acknowledge_extra_hold(deliveries: [Delivery], hold: Hold, move: Move, answers: Replies) {
-  for delivery in deliveries {
-    if delivery.after().is_delayed_by(hold) {
-      ask.acknowledgment(answers, :held_by_extras(delivery, hold, move.date))
+  claim if succeeds {
+    every farm: Farm {
+      if is_sound(counted, farm) { is_sound(result, farm) }
     }
   }
+
+  extra = ask_extra_fish(counted, answers) else return counted
+  for delivery in counted.deliveries {
+    // A pen that was already held as long has been acknowledged with the right date.
+    if extra.hold is some(theirs) and delivery.after().is_delayed_by(theirs) {
+      ask.acknowledgment(answers, :held_by_extras(delivery, theirs, counted.date))
+    }
+  }
+
+  hold = later(counted.booked.hold, extra.hold)
+  deliveries = counted.deliveries.map(it => it.with_hold(hold))
+  prove every at, it in deliveries { it.with_hold(counted.booked.hold) == counted.deliveries[at] }
+  prove deliveries.map(it => it.grade) == counted.deliveries.map(it => it.grade)
+  prove deliveries.sum(it => it.arrivals.grams) == counted.deliveries.sum(it => it.arrivals.grams)
+  prove total_moved(deliveries) == total_moved(counted.deliveries)
+  Transfer {
+    ..counted,
+    deliveries,
+    remaining: counted.remaining.with_hold(hold),
+    extra_fish: extra,
+  }
+}
+
+// Only these two reasons leave room for fish that came from somewhere else.
+fn ask_extra_fish(counted: Transfer, answers: Replies) -> ExtraFish? {
+  Difference { fish, reason } = try counted.difference
+  if fish <= 0 or reason is not :unrecorded | :unknown { return none }
+
+  pen = counted.source
+  if not ask.whether(answers, :are_extras_held(pen, fish)) { return ExtraFish { hold: none } }
+  ExtraFish { hold: ask_found_hold(:extra_hold(pen, fish), pen, counted.date, answers) }
 }
 
 fn remainder(move: Move, deliveries: [Delivery]) -> Remainder {

@@ -106,6 +106,11 @@ pub fn count_moved(deliveries: [Delivery]) -> Int {
 
 pub fn Delivery.after(self) -> Stock { mix(@residents, @arrivals) }
 
+// The same delivery, with the arrivals under another hold.
+pub fn Delivery.with_hold(self, hold: Hold?) -> Delivery {
+  Delivery { ..self, arrivals: @arrivals.with_hold(hold) }
+}
+
 pub fn Exposure.is_delayed(self) -> Bool { @booked.is_delayed_by(@hold) }
 pub fn Exposure.after(self) -> Stock { @booked.with_hold(later(@booked.hold, @hold)) }
 
@@ -128,6 +133,14 @@ pub fn Transfer.changes(self) -> List<Change> {
   claim every at, it in @delays() {
     result[1 + @deliveries.size + at]
       == Change { pen: it.pen, before: it.booked, after: it.booked.with_hold(it.hold) }
+  }
+
+  claim every change in result[1 + @deliveries.size..] {
+    @exposures.any(it => change == Change { pen: it.pen, before: it.booked, after: it.after() })
+  }
+
+  claim every it in @exposures {
+    if it.is_delayed() { result.any(change => change.pen == it.pen) }
   }
 
   [Change { pen: @source, before: @booked, after: @remaining }]
