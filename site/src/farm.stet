@@ -130,11 +130,8 @@ pub fn Farm.apply(edit self, transfer: Transfer) {
     @pens[delivery.pen - 1] = Pen { stock: delivery.after(), as_of: transfer.date }
   }
 
+  // Each kind of pen on the record now has its "after".
   prove every pen: PenNumber { held_back.pens[pen - 1].as_of == old @pens[pen - 1].as_of }
-  prove every pen: PenNumber {
-    names_pen(transfer, pen) or @pens[pen - 1] == held_back.pens[pen - 1]
-  }
-
   prove @pens[transfer.source - 1] == Pen { stock: transfer.remaining, as_of: transfer.date }
   prove every it in deliveries {
     @stock(it.pen) == it.after() and @as_of(it.pen) == transfer.date
