@@ -23,6 +23,7 @@ input:not(:checked, :focus-visible) { outline: 2px solid var(--ink); outline-off
 @media (max-width: 44rem) {
   .mixing { grid-template-columns: 100%; gap: 0; }
   .sign { width: 6rem; margin: 0; font-size: 1.5rem; text-align: center; }
+  .arrow { rotate: 90deg; }
   .mixing :global(.pen-card) { grid-template-columns: 6rem 1fr; column-gap: 1.25rem; justify-items: start; }
   .mixing :global(.pen-picture) { grid-row: span 4; }
 }

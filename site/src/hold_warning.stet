@@ -54,7 +54,7 @@ view LongerHold(pen: PenNumber, stock: Stock, hold: Hold, day: Date, how: Text? 
   </p>
   <div class="mixing">
     <PenCard title="Without this hold" stock={stock} day={day}/>
-    <span class="sign">"→"</span>
+    <span class="sign arrow">"→"</span>
     <PenCard title="Pen {pen} now" stock={stock.with_hold(hold)} day={day}/>
   </div>
 }

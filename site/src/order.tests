@@ -124,3 +124,24 @@ test "a hold goes on to the pens that she has already said its pen's fish may ha
   tab.click("Yes, file the record")
   expect holds_of([7, 5, 1, 3]).all(it => it == "Held until 28 Apr 2027")
 }
+
+test "a record that changes all eight pens lists them all, and its questions fit a phone" {
+  set_time_limit(120s)
+  tab = begin(["Today", "Pen 5", "No", "Yes", "Three", "Pen 1", "Yes", "100", "3"])
+  answer(tab, ["Pen 2", "Yes", "100", "4", "Pen 4", "No", "100", "5", "0", "24,300", "4", "Morag"])
+  file_and_begin(tab, ["Today", "Pen 6", "Yes", "Yes", "Four"])
+  for (pen, is_stocked) in [("Pen 3", "Yes"), ("Pen 5", "Yes"), ("Pen 7", "Yes"), ("Pen 8", "No")] {
+    answer(tab, [pen, is_stocked, "7,625", "2", "I understand"])
+  }
+
+  answer(tab, ["0"])
+  expect heading(tab) == "Did the medium-small fish reach Pen 5 before those in record 1 left it?"
+  tab.resize(360, 740)
+  for reply in ["Yes", "I understand", "I understand", "I understand", "Morag"] {
+    expect not tab.overflows_horizontally(css("html"))
+    answer(tab, [reply])
+  }
+
+  expect tab.texts(css("tbody tr:nth-child(even) .pen"))
+    == [6, 3, 5, 7, 8, 1, 2, 4].map(pen => "Pen {pen} after")
+}
