@@ -11,6 +11,10 @@ Press **Record a transfer** and answer the questions. To meet a harvest hold, mo
 
 It's written in Stet, whose pages are experimental. It has only been tried in Chromium.
 
+## A question for the owner
+
+**Should a hold on fish that she finds in a pen reach that day's earlier records?** Say record 1 took fish from Pen 5 to Pen 1, and record 2 finds held extra fish in Pen 5. Some may have left in record 1, but she's only asked about the order when held fish are moved in, so Pen 1 stays free. The form could ask the same question about found fish.
+
 ## The owner's rules, beyond the brief
 
 - **A hold on missing fish is written off openly.** If she finds a receiving pen empty, and its fish were held on the day of the move, she ticks an acknowledgment. "Harvest holds" gives their pen, count and date, and who acknowledged it. Her replies about a pen still apply if she sends another group there.
@@ -27,15 +31,19 @@ The files named here are in site/src.
 
 **Every fish is accounted for.** It's proved that in any finished form, the source pen's moved, remaining and dead fish come to the book's count, give or take exactly the stated difference. A receiving pen that wasn't as the book had it states its own difference. Applying a transfer changes the farm's total only by the dead and those differences. See `transfer.stet`, `farm.stet` and `script.stet`.
 
-**The record says what she said.** A difference would balance any figures, so it's also proved that the record's date, pens, groups, counts, weights, reasons and name are her replies, and that no group is left out unless she put it back. Where she accepted an estimate, the figure is the book's, worked out as described below. The date is never in the future, or before the latest entry for any of its pens. See `faithful.stet` and `farm.stet`.
+**The record says what she said.** A difference would balance any figures, so it's also proved that the record's date, pens, groups, counts, weights, reasons and name are her replies, and that no group is left out unless she put it back. Where she accepted an estimate, the figure is the book's, worked out as described below, and is marked so. Such a weight never puts the remainder above the largest group or below the smallest. The date is never in the future, or before the latest entry for any of its pens. See `faithful.stet` and `farm.stet`.
 
-**A mixed pen takes the latest hold date among its fish.** That's proved, and so is that mixing adds up counts and total weights exactly, that fish keep the book's hold whether they move or stay, and that a hold ends on the day it names. A receiving pen loses its fish or its hold only if she answered that it was empty. If she gives a hold for fish that the book didn't know of, their pen is held at least that long. See `stock.stet`, `farm.stet` and `harms.stet`.
+**A mixed pen takes the latest hold date among its fish.** That's proved, and so is that mixing adds up counts and total weights exactly, that fish keep the book's hold whether they move or stay, unless extra fish among them have a later one, and that a hold ends on the day it names. A receiving pen loses its fish or its hold only if she answered that it was empty. If she gives a hold for fish that the book didn't know of, their pen is held at least that long. See `stock.stet`, `farm.stet` and `harms.stet`.
 
-**A hold is acknowledged.** It's proved that a form can't finish with a receiving pen under hold on the day of the move, unless there's an acknowledgment of that very delivery, with both its pens, its figures and its date. That it takes a tick in the box is only tested. See `faithful.stet`.
+**That includes fish that may have reached it.** It's proved that unless she answered no, each pen that may have an earlier record's fish ends up held at least as long as the arrivals. No other pen is held back, and none without her yes or not sure. Such a pen keeps its count, weight and latest entry. The search for those pens is proved to miss no route from record to record. Which pens a single record fills or empties, and that the search finds no pen too many, are only tested, against the model. See `order.stet` and `harms.stet`.
+
+**No hold in force is written off unnoticed.** It's proved that when a record is filed, each hold that's in force on its date stays on its pen, or goes with the source pen's fish, or else she has acknowledged its loss and the record has its pen, count and date. The record has no other write-off. See `harms.stet` and `faithful.stet`.
+
+**A hold is acknowledged.** It's proved that a form can't finish with a receiving pen under hold on the day of the move, unless there's an acknowledgment of that very delivery, with both its pens, its figures, its date and the hold that the pen ends up with. Any other pen whose hold the order of moves lengthens needs one too. That it takes a tick in the box is only tested. See `faithful.stet`.
 
 **Replies that no longer apply have no effect.** It's proved that replies to questions off the present path can be added, changed or removed without changing the questions or the record. It's also proved that each count and weight comes from her reply about those very fish. A group is known by its source pen and grade, the remainder by its pen and the grades that left, and the dead and any fish that she found by their pen. That this is enough to tell fish apart is only tested, against the model. See `interview.stet` and `faithful.stet`.
 
-**The book follows its records.** It's proved that filing a finished form takes each pen on its record from "before" to "after", and that withdrawing puts back "before", holds included. Withdrawing a record that was just filed also gives back every answer that it was made from. Neither changes another pen or an earlier record, and nothing else changes a book's pens or records, though "Reset the farm" replaces the whole book. See `book.stet`.
+**The book follows its records.** It's proved that filing a finished form takes each pen on its record from "before" to "after", and that withdrawing puts back "before", holds included. Withdrawing a record that was just filed also gives back every answer that it was made from. Neither changes another pen or an earlier record, and nothing else changes a book's pens or records, though "Reset the farm" replaces the whole book. Each withdrawal adds one to its number's revision, and answering or discarding a form changes none. See `book.stet`.
 
 It's also proved that the page's calls to discard a form, withdraw a record and reset the farm each follow a yes in a dialog, and that only a reset and `change` in `office.stet` save anything. That the yes was for that very form or record is only tested.
 
@@ -44,11 +52,11 @@ It's also proved that the page's calls to discard a form, withdraw a record and 
 They start at a reply that's in the book, and end at the record and the pens as values. They're about calls that return, so they don't rule out a panic, or a form that refuses a true answer.
 
 **Only tested:**
-- That the right question comes next, and that a form can be finished. In `model.tests`, a manager writes up 160 random days wrongly and then corrects them, and the pens have to match a plain model of what happened.
+- That the right question comes next, and that a form can be finished. In `model.tests`, a manager writes up 640 random moves wrongly and then corrects them, most of them several to a day, and the pens have to match a plain model of what happened.
 - That what she types or presses becomes the reply to the question on screen, and that the estimate she's shown is the one that's recorded.
-- Saving, and opening a book that the first version saved. `office.tests` tries changing a book that can't be read, can't be saved, or has been changed in another tab.
+- Saving, and opening books that the first two versions saved. `office.tests` tries changing a book that can't be read, can't be saved, or has been changed in another tab.
 - That "today" is the day in her time zone.
-- All that's drawn or printed, including rounding. Page tests compare the figures on screen with ones worked out by hand, and check the fit on a phone and on A4. Four held groups fit one sheet, but with differences in several pens too, a record runs onto a second.
+- All that's drawn or printed, including rounding. Page tests compare the figures on screen with ones worked out by hand, and check the fit on a phone and on A4. Four held groups fit one sheet, but a very full record runs onto a second.
 
 **Checked as a saved book is read:** an empty pen has no weight or hold, and what's kept for a withdrawal matches the latest record's "before" and the other pens. If not, she's told that the book couldn't be read. Other figures in a book that was edited by hand are taken as they are.
 
@@ -56,13 +64,18 @@ They start at a reply that's in the book, and end at the record and the pens as 
 
 - **What she found overrules the book.** If a pen that the book has stocked was empty, its fish are written off as a stated difference, and their hold goes with them. If a pen that it has empty was stocked, she gives those fish's count, weight and hold. "Before" is always the book's figure.
 - Every difference needs a reason, which may be "Not known". One of over 2% of the source pen asks her to check, but isn't refused.
-- She acknowledges every receiving pen that ends up held, even if it was empty or the hold was its own.
+- A source pen that's short needs no tick, even if it's held, since its hold goes on with the rest of its fish.
+- She acknowledges every receiving pen that ends up held, even if it was empty or the hold was its own. Extra fish only come to light at the count, so she ticks again then for each pen whose date they change.
+- The order of moves is asked after the count. A record is skipped if an earlier answer has already held all its pens.
+- Fish are followed into every pen that a record moved some of their pen's fish to, or that she said those may have reached. They've left a pen once it's emptied or found empty, even if other fish turn up there later.
 - Fish are graded into two to four groups. Each goes to a different pen, or back where it came from, and at least one has to leave.
 - The remaining fish needn't be counted. They're then the book's count less the moved and the dead, and the record says so. Size groups that move have to be weighed. Other weights can come from the book: the pen's average, or after grading, the average of the book's fish that didn't move, if that's from half to twice the pen's.
 - A transfer can't be dated in the future, or before the latest entry for any of its pens.
 - An old reply is kept, and applies again if she changes back.
 - If a change leaves other fish behind, she's asked the remainder's count and weight again. A group that moved keeps its figures when she changes its destination or the date.
 - A form that the first version saved asks again for its acknowledgments and the remainder's figures, since it didn't say which fish they were for.
+- Records that earlier versions filed print as they did, with no write-offs or marks. Those versions didn't count withdrawals. If one had withdrawn a record and not yet replaced it, the replacement is revision 2, but of a withdrawn record 1 they left no sign.
+- Don't go back to an earlier version. It would refuse the book, or drop its write-offs, marks and revisions at the next save.
 - Only the record that was filed last can be corrected, and only while no other form has been started. If she withdraws and discards it, the one before still can't be.
 - A book that can't be read is left as it is, and every screen says so, until she resets the farm.
 - If a save fails, she can carry on, and every screen warns her until one works.
