@@ -11,15 +11,16 @@ Press **Record a transfer** and answer the questions. To meet a harvest hold, mo
 
 It's written in Stet, whose pages are experimental. It has only been tried in Chromium.
 
-## A question for the owner
-
-**Should a hold on fish that she finds in a pen reach that day's earlier records?** Say record 1 took fish from Pen 5 to Pen 1, and record 2 finds held extra fish in Pen 5. Some may have left in record 1, but she's only asked about the order when held fish are moved in, so Pen 1 stays free. The form could ask the same question about found fish.
-
 ## The owner's rules, beyond the brief
 
+- **Transfers, treatments and harvests** share one open form, one run of numbers, and one list, which gives each record's kind.
+- **A treatment's hold** ends some days after its last day: the withdrawal period (1 to 2,000 degree-days) divided by the sea temperature (1.0 to 20.0 °C), rounded up. Its date is its first day, from 90 days ago to today, which becomes its pen's latest entry unless that's later. The last day is 0 to 30 days after it.
+- **The treated fish** are those that the book leaves in the pen on the first day, and those that left it that day, unless she says that they left first. If there were none, it's refused. Every pen that may still have some takes the hold, if it's later than its own, and she acknowledges it.
+- **A harvest** is asked like an ungraded transfer with no receiving pen, but its fish must be weighed. A pen that's held on its date is refused, with no override. The record gives the tonnes, and says that no hold was in force.
+- **A hold can come to light after a harvest.** If the harvest may have included fish that were held on its date, she acknowledges that, and the new record gives its number, date and count. The harvest keeps its figures, but warns of it and names each record that showed it, and the list marks it. Withdrawing a record takes back that record's warning alone.
 - **A hold on missing fish is written off openly.** If she finds a receiving pen empty, and its fish were held on the day of the move, she ticks an acknowledgment. "Harvest holds" gives their pen, count and date, and who acknowledged it. Her replies about a pen still apply if she sends another group there.
-- **She's asked the order of a day's moves.** If held fish go into a pen that a filed record of the same date took fish from, she's asked whether they arrived first, for each such record whose answer could lengthen a hold. Unless she says no, every other pen that may still have the fish that left takes the arriving hold, if it's later than its own. Its count, weight and latest entry stay. She acknowledges it, and the new record shows it and says why.
-- **Otherwise, moves are taken in the order filed.** So if fish really went from Pen 3 to 5, then 5 to 1, then 1 to 2, and she files those backward, Pen 2 is left free.
+- **She's asked the order of a day's moves.** If held fish go into a pen that a filed record of the same date took fish from, she's asked whether they arrived first, for each such record whose answer could lengthen a hold or put a harvest in doubt. A harvest is a record that took fish from its pen, and held fish that she finds in a pen raise the same question. Unless she says no, every other pen that may still have the fish that left takes the arriving hold, if it's later than its own. Its count, weight and latest entry stay. She acknowledges it, and the new record shows it and says why.
+- **Otherwise, records are taken in the order filed.** So if fish really went from Pen 3 to 5, then 5 to 1, then 1 to 2, and she files those backward, Pen 2 is left free.
 - **Extra fish in the source pen have a past too.** If its count is over, and her reason is "An unrecorded move or harvest" or "Not known", she's asked for their hold. All of that pen's fish take the later of that hold and the book's, and each held receiving pen is acknowledged with the date that it ends up with.
 - **The record says which weights are by the book.** No weight is offered for the remainder that's heavier than the largest size group, if that moved, or lighter than the smallest, if that moved.
 - **A correction leaves a trace.** A record that's filed under a withdrawn number says which revision it is, and that it replaces earlier printouts, even if it's of a different transfer.
