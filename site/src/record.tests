@@ -1,6 +1,6 @@
 import test_tabs { css, open_tab }
 import ./manager { answer, begin, file_and_begin, grade_pen_3, heading, withdraw }
-import ./samples { second_book }
+import ./samples { second_book, third_book }
 
 with test_tabs
 
@@ -211,6 +211,29 @@ test "the second version's records print as they did, and its form is still fini
 
   tab.visit("/?question=99")
   expect heading(tab) == "Is this what happened?"
+}
+
+test "the third version's record prints as it did, and can be withdrawn and filed again" {
+  tab = open_tab("/")
+  tab.store(:unsent, "stock-book", third_book)
+  tab.visit("/?record=2")
+  for revision in [2, 3] {
+    held = "is held until 10 March 2027, after the lice bath in Pen 7."
+    expect tab.texts(css(".revision strong, .holds p, tbody tr:nth-child(even)")) == [
+      "Revision {revision}.",
+      "Pen 7 after 8,900 2.80 kg 10 Mar 2027",
+      "Pen 5 after 30,000 3.53 kg 10 Mar 2027",
+      "Pen 1 after 43,000 4.75 kg 10 Mar 2027",
+      "Pen 7 {held}",
+      "Pen 5 {held} Acknowledged by Ewan.",
+      "Pen 1 {held} Held fish may have reached it among those that left Pen 5 in record 1. "
+        + "Acknowledged by Ewan.",
+    ]
+
+    withdraw(tab)
+    expect open_tab("/").texts(css(".pen-card"))[0] == "Pen 1 43,000 at 4.75 kg No hold"
+    tab.click("Yes, file the record")
+  }
 }
 
 test "a group keeps its figures when she changes whether the whole pen moved" {

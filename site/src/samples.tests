@@ -9,6 +9,10 @@ pub const first_book: Str = embed "golden/first_book.json"
 // Pen 5, both took a weight from the book, and a third form is ready to file.
 pub const second_book: Str = embed "golden/second_book.json"
 
+// The third saved this, on 1 March. Record 1 moved fish from Pen 5 to Pen 1. Record 2, revision 2,
+// moved some of Pen 7 to Pen 5, and she wasn't sure which came first.
+pub const third_book: Str = embed "golden/third_book.json"
+
 pub fn january(day: Int) -> Date { Date.of(2027, 1, day) else panic("January has 31 days") }
 
 pub fn held_until(day: Int) -> Hold {
