@@ -240,7 +240,8 @@ spec fn is_extra_hold_acknowledged(
     or replies.get(:held_by_extras(given, hold, transfer.date)) == :acknowledged
 }
 
-// She has acknowledged each other pen whose hold gets longer.
+// She has acknowledged each pen whose hold an exposure lengthens, with the date that it ends up
+// with.
 pub spec fn are_acknowledged(
   exposures: [Exposure],
   source: PenNumber,
@@ -248,7 +249,10 @@ pub spec fn are_acknowledged(
   replies: Replies,
 ) -> Bool {
   every it in exposures {
-    if it.is_delayed() { replies.get(:exposed_pen(source, it, date)) == :acknowledged }
+    is_outlasted = exposures.any(other => other.pen == it.pen and other.hold.until > it.hold.until)
+    if it.is_delayed() and not is_outlasted {
+      replies.get(:exposed_pen(source, it, date)) == :acknowledged
+    }
   }
 }
 

@@ -1,7 +1,7 @@
 // What the book has in each pen, and how a transfer changes that.
 import json { Json }
 import time { Date }
-import ./stock { Hold, PenNumber, Stock, is_later_of, is_mix, pen_count }
+import ./stock { PenNumber, Stock, no_fish, pen_count }
 import ./transfer {
   Delivery, Exposure, Transfer, carries_holds, is_balanced, names_pen, stated, total_moved,
 }
@@ -15,6 +15,13 @@ pub fn Farm.as_of(self, pen: PenNumber) -> Date { @pens[pen - 1].as_of }
 pub fn Farm.count(self) -> Int { @pens.sum(pen => pen.stock.count) }
 pub fn Farm.grams(self) -> Int { @pens.sum(pen => pen.stock.grams) }
 
+// What a pen would have once the fish had moved, if it weren't exposed to any other hold.
+pub fn Farm.stock_after(self, transfer: Transfer, pen: PenNumber) -> Stock {
+  if pen == transfer.source { return transfer.remaining }
+  delivery = transfer.deliveries.first_where(it => it.pen == pen) else return @stock(pen)
+  delivery.after()
+}
+
 // The transfer starts from this farm's figures, and names no pen twice.
 pub spec fn starts_from(transfer: Transfer, farm: Farm) -> Bool {
   transfer.booked == farm.stock(transfer.source) and every at, it in transfer.deliveries {
@@ -24,15 +31,19 @@ pub spec fn starts_from(transfer: Transfer, farm: Farm) -> Bool {
   }
 }
 
-// So do its exposures, which are all of other pens.
-pub spec fn are_elsewhere(exposures: [Exposure], transfer: Transfer, farm: Farm) -> Bool {
-  are_of_different_pens(exposures, farm) and exposures.all(it => not names_pen(transfer, it.pen))
+// So do its exposures, and a pen is only exposed again to a longer hold.
+pub spec fn are_from_farm(exposures: [Exposure], transfer: Transfer, farm: Farm) -> Bool {
+  every at, it in exposures {
+    is_left_in(it.pen, it.booked, transfer, farm) and every earlier in 0..at {
+      exposures[earlier].pen != it.pen or exposures[earlier].hold.until < it.hold.until
+    }
+  }
 }
 
-spec fn are_of_different_pens(exposures: [Exposure], farm: Farm) -> Bool {
-  every at, it in exposures {
-    it.booked == farm.stock(it.pen) and every earlier in 0..at { exposures[earlier].pen != it.pen }
-  }
+pub spec fn is_left_in(pen: PenNumber, fish: Stock, transfer: Transfer, farm: Farm) -> Bool {
+  if not names_pen(transfer, pen) { return fish == farm.stock(pen) }
+  if pen == transfer.source { return fish == transfer.remaining }
+  transfer.deliveries.any(it => it.pen == pen and fish == it.after())
 }
 
 // It isn't dated before the latest entry for any of its pens.
@@ -43,7 +54,7 @@ spec fn is_in_order(transfer: Transfer, farm: Farm) -> Bool {
 
 pub spec fn is_sound(transfer: Transfer, farm: Farm) -> Bool {
   starts_from(transfer, farm)
-    and are_elsewhere(transfer.exposures, transfer, farm)
+    and are_from_farm(transfer.exposures, transfer, farm)
     and is_in_order(transfer, farm)
     and is_balanced(transfer)
     and carries_holds(transfer)
@@ -53,19 +64,16 @@ pub spec fn is_sound(transfer: Transfer, farm: Farm) -> Bool {
 pub spec fn is_before(farm: Farm, transfer: Transfer) -> Bool {
   farm.stock(transfer.source) == transfer.booked
     and transfer.deliveries.all(it => farm.stock(it.pen) == it.booked)
-    and transfer.exposures.all(it => farm.stock(it.pen) == it.booked)
+    and transfer.exposures.all(it => names_pen(transfer, it.pen) or farm.stock(it.pen) == it.booked)
 }
 
 // The source has the fish that stayed, and each receiving pen has its own mixed with the arrivals.
-// An exposed pen has the same fish, under the later of the two holds.
+// Any other pen has the same fish. Each is under the latest hold that it's exposed to.
 pub spec fn is_after(farm: Farm, transfer: Transfer) -> Bool {
-  farm.stock(transfer.source) == transfer.remaining
-    and every it in transfer.deliveries { is_mix(farm.stock(it.pen), it.residents, it.arrivals) }
+  farm.stock(transfer.source) == transfer.held_back(transfer.source, transfer.remaining)
+    and transfer.deliveries.all(it => farm.stock(it.pen) == transfer.held_back(it.pen, it.after()))
     and every it in transfer.exposures {
-      now = farm.stock(it.pen)
-      now.count == it.booked.count
-        and now.grams == it.booked.grams
-        and (now.count == 0 or is_later_of(now.hold, it.booked.hold, it.hold))
+      names_pen(transfer, it.pen) or farm.stock(it.pen) == transfer.held_back(it.pen, it.booked)
     }
 }
 
@@ -101,15 +109,28 @@ pub fn Farm.apply(edit self, transfer: Transfer) {
 
   // On no day may a pen be harvested while a fish that's now in it would still have been held.
   spec source = old @stock(transfer.source)
-  spec extra = transfer.extra_hold()
   claim transfer.remaining.count == 0
-    or is_later_of(@stock(transfer.source).hold, source.hold, extra)
+    or is_held_as_all(self, transfer.source, source, no_fish, transfer)
   claim every it in transfer.deliveries {
-    is_held_as_all(@stock(it.pen), source, it.residents, extra)
+    is_held_as_all(self, it.pen, source, it.residents, transfer)
   }
 
-  @hold_back(transfer.exposures)
-  spec held_back = self
+  @move_fish(transfer)
+  @hold_back(transfer)
+}
+
+fn Farm.move_fish(edit self, transfer: Transfer) {
+  proved require starts_from(transfer, self) and is_balanced(transfer)
+  claim @pens[transfer.source - 1] == Pen { stock: transfer.remaining, as_of: transfer.date }
+  claim every it in transfer.deliveries {
+    @stock(it.pen) == it.after() and @as_of(it.pen) == transfer.date
+  }
+
+  claim every at in 0..pen_count { names_pen(transfer, at + 1) or @pens[at] == old @pens[at] }
+
+  spec differences = stated(transfer.difference) + total_stated(transfer.deliveries)
+  claim total_fish(self) == total_fish(old self) - transfer.dead + differences
+
   @pens[transfer.source - 1] = Pen { stock: transfer.remaining, as_of: transfer.date }
 
   deliveries = transfer.deliveries
@@ -118,9 +139,7 @@ pub fn Farm.apply(edit self, transfer: Transfer) {
     invariant every i in at..deliveries.size { @stock(deliveries[i].pen) == deliveries[i].booked }
     invariant total_fish(self) - start
       == total_moved(deliveries[..at]) + total_stated(deliveries[..at])
-    invariant every i in 0..pen_count {
-      names_pen(transfer, i + 1) or @pens[i] == held_back.pens[i]
-    }
+    invariant every i in 0..pen_count { names_pen(transfer, i + 1) or @pens[i] == old @pens[i] }
 
     // No pen is named twice, so one that has reached its "after" stays there.
     invariant every it in deliveries[..at] {
@@ -129,36 +148,26 @@ pub fn Farm.apply(edit self, transfer: Transfer) {
 
     @pens[delivery.pen - 1] = Pen { stock: delivery.after(), as_of: transfer.date }
   }
-
-  // Each kind of pen on the record now has its "after".
-  prove every pen: PenNumber { held_back.pens[pen - 1].as_of == old @pens[pen - 1].as_of }
-  prove @pens[transfer.source - 1] == Pen { stock: transfer.remaining, as_of: transfer.date }
-  prove every it in deliveries {
-    @stock(it.pen) == it.after() and @as_of(it.pen) == transfer.date
-  }
-
-  prove every it in deliveries { is_mix(@stock(it.pen), it.residents, it.arrivals) }
-  prove every it in transfer.exposures { @stock(it.pen) == it.after() }
 }
 
-fn Farm.hold_back(edit self, exposures: [Exposure]) {
-  proved require are_of_different_pens(exposures, self)
+fn Farm.hold_back(edit self, transfer: Transfer) {
   claim total_fish(self) == total_fish(old self)
-  claim every it in exposures { @stock(it.pen) == it.after() }
-  claim every at in 0..pen_count {
-    @pens[at].as_of == old @pens[at].as_of
-      and (exposures.any(it => it.pen == at + 1 and it.is_delayed()) or @pens[at] == old @pens[at])
+  claim every pen: PenNumber {
+    @stock(pen) == transfer.held_back(pen, old @stock(pen)) and @as_of(pen) == old @as_of(pen)
   }
 
-  for it in exposures { @pens[it.pen - 1].stock = it.after() }
+  for pen in 1..=pen_count { @pens[pen - 1].stock = transfer.held_back(pen, @stock(pen)) }
 }
 
 spec fn total_fish(farm: Farm) -> Int { farm.pens.sum(pen => pen.stock.count) }
 spec fn total_stated(deliveries: [Delivery]) -> Int { deliveries.sum(it => stated(it.difference)) }
 
-spec fn is_held_as_all(pen: Stock, a: Stock, b: Stock, extra: Hold?) -> Bool {
+// The pen is held just while `a` or `b` would be, or any extra fish, or any that may have reached
+// it.
+spec fn is_held_as_all(farm: Farm, pen: PenNumber, a: Stock, b: Stock, transfer: Transfer) -> Bool {
   every day: Date {
-    is_extra_held = extra is some(hold) and day < hold.until
-    pen.is_held_on(day) == (a.is_held_on(day) or b.is_held_on(day) or is_extra_held)
+    are_others_held = (transfer.extra_hold() is some(hold) and day < hold.until)
+      or transfer.exposures.any(it => it.pen == pen and day < it.hold.until)
+    farm.stock(pen).is_held_on(day) == (a.is_held_on(day) or b.is_held_on(day) or are_others_held)
   }
 }

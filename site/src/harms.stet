@@ -3,7 +3,7 @@
 import time { Date }
 import ./faithful { is_faithful }
 import ./farm { Farm, agree_elsewhere, is_after, is_sound }
-import ./order { could_precede, follows_her_order, her_reply, whereabouts }
+import ./order { HeldFish, follows_her_order, is_shown, whereabouts }
 import ./questions { Replies, Reply }
 import ./stock { PenNumber, Stock, outlasts }
 import ./transfer { Transfer, WriteOff }
@@ -79,11 +79,16 @@ pub spec fn frees_no_pen(
   after: Farm,
   replies: Replies,
 ) -> Bool {
-  every it in record.deliveries {
+  every fish: HeldFish {
     every at in 0..earlier.size {
-      if could_precede(it, record, earlier[at]) and her_reply(it, record, at + 1, replies) != :no {
+      if is_shown(fish, record.exposures, record)
+          and earlier[at].took_from(fish.pen, record.date)
+          and replies.get(fish.question(at + 1)) != :no {
         every pen in whereabouts(earlier[at..]) {
-          after.stock(pen).count == 0 or outlasts(after.stock(pen).hold, it.arrivals.hold)
+          was_found_empty = record.deliveries.any(it => it.pen == pen and it.residents.count == 0)
+          after.stock(pen).count == 0
+            or outlasts(after.stock(pen).hold, fish.hold)
+            or (was_found_empty and fish.origin is :found(_))
         }
       }
     }

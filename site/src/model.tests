@@ -14,8 +14,8 @@ data PlainPen { count: Int = 0, grams: Int = 0, held_until: Date? = none }
 data Fish { count: Int, weight: Int }
 
 // `destinations` has a pen for each group, from the smallest fish up, and `stocked` has the pens in
-// which she'd find fish. `reason` is for any difference in the source pen, and `follows` has the
-// records that she's sure came before this move.
+// which she'd find fish. `reason` is for any difference in the source pen. `follows` has the
+// records that she's sure came before this move, and `found_later` before any fish that she found.
 data Day {
   date: Date,
   source: Int,
@@ -24,6 +24,7 @@ data Day {
   stocked: List<Int>,
   reason: Reason,
   follows: List<Int>,
+  found_later: List<Int>,
 }
 
 fn Day.group(self, index: Int) -> Fish {
@@ -81,7 +82,12 @@ fn Day.reply_to(self, question: Question) -> Reply {
     :are_extras_held(pen, _) => yes_if(extras_hold(pen) is not none)
     :extra_hold(pen, _) => :date(extras_hold(pen) else panic("she said that they had no hold"))
     :arrived_first(_, _, record) if @follows.has(record) => :no
-    :arrived_first(_, pen, _) => if pen % 2 == 0 { :yes } else { :not_sure }
+    :found_first(_, _, record) if @found_later.has(record) => :no
+    :arrived_first(_, pen, _) | :found_first(pen, _, _) => if pen % 2 == 0 {
+      :yes
+    } else {
+      :not_sure
+    }
     :signature => :name("Morag")
     :retired(_) => panic("a retired question was asked")
   }
@@ -116,26 +122,26 @@ fn write_up(edit book: Book, day: Day) {
 
 fn is_checked_again(question: Question) -> Bool {
   question is :source | :is_whole(_) | :is_graded(_) | :groups(_) | :destination(_) | :is_stocked(_)
-    or question is :date | :source_difference(_) | :arrived_first(_, _, _)
+    or question is :date | :source_difference(_) | :arrived_first(_, _, _) | :found_first(_, _, _)
 }
 
 fn plain(fish: Fish, held_until: Date?) -> PlainPen {
   PlainPen { count: fish.count, grams: fish.count * fish.weight, held_until }
 }
 
-fn source_hold(booked: PlainPen, day: Day) -> Date? {
+fn hold_found_in_source(booked: PlainPen, day: Day) -> Date? {
   dead = day.source
   var found = dead + if day.is_whole { 0 } else { day.remainder().count }
   for index, pen in day.destinations {
     if pen != day.source { found += day.group(index).count }
   }
 
-  var holds: List<Date?> = [booked.held_until]
-  if found > booked.count and day.reason is :unrecorded | :unknown {
-    holds.push(extras_hold(day.source))
-  }
+  has_extras = found > booked.count and day.reason is :unrecorded | :unknown
+  if has_extras { extras_hold(day.source) } else { none }
+}
 
-  holds.filter_map(it => it).max()
+fn source_hold(booked: PlainPen, day: Day) -> Date? {
+  [booked.held_until, hold_found_in_source(booked, day)].filter_map(it => it).max()
 }
 
 fn pens_after(pens: [PlainPen], day: Day) -> List<PlainPen> {
@@ -174,22 +180,52 @@ fn Model.after(self, day: Day) -> Model {
     dyes[pen - 1].extend(carried)
   }
 
-  others =
-    List.filled_by(8, at => at + 1).filter(pen => pen != day.source and not receiving.has(pen))
-  until = source_hold(@pens[day.source - 1], day) else day.date
-  for through in receiving {
-    for at, earlier in @days {
-      if until <= day.date or earlier.date != day.date or earlier.source != through { continue }
+  var found = List<(Int, Date?)>()
+  found.push((day.source, hold_found_in_source(@pens[day.source - 1], day)))
+  for pen in receiving {
+    if day.stocked.has(pen) and @pens[pen - 1].count == 0 { found.push((pen, strays_hold(pen))) }
+  }
 
-      dyed = others.filter(pen => @dyes[pen - 1].has(at + 1))
-      delayed = dyed.filter(pen => (pens[pen - 1].held_until else day.date) < until)
-      if delayed.is_empty() or day.follows.has(at + 1) { continue }
-      for pen in delayed { pens[pen - 1].held_until = until }
-      for pen in dyed { dyes[pen - 1].extend(carried) }
+  var until = source_hold(@pens[day.source - 1], day) else day.date
+  for (through, hold) in found {
+    theirs = hold else continue
+    for number in @took_from(through, day.date) {
+      if day.found_later.has(number) { continue }
+      _ = hold_back(edit pens, dyed_with(number, dyes), theirs)
+      if carried.has(number) and theirs > until { until = theirs }
+    }
+  }
+
+  for through in receiving {
+    for number in @took_from(through, day.date) {
+      if until <= day.date or day.follows.has(number) { continue }
+
+      dyed = dyed_with(number, @dyes).filter(pen => pen != day.source and not receiving.has(pen))
+      if hold_back(edit pens, dyed, until) {
+        for pen in dyed { dyes[pen - 1].extend(carried) }
+      }
     }
   }
 
   Model { pens, dyes, days: @days + [day] }
+}
+
+// The numbers of the records that took fish from a pen on that date.
+fn Model.took_from(self, pen: Int, date: Date) -> List<Int> {
+  List
+    .filled_by(@days.size, at => at + 1)
+    .filter(number => @days[number - 1].source == pen and @days[number - 1].date == date)
+}
+
+fn dyed_with(dye: Int, dyes: [List<Int>]) -> List<Int> {
+  List.filled_by(8, at => at + 1).filter(pen => dyes[pen - 1].has(dye))
+}
+
+// Returns whether any of them is now held for longer.
+fn hold_back(edit pens: List<PlainPen>, numbers: [Int], until: Date) -> Bool {
+  delayed = numbers.filter(pen => not (pens[pen - 1].held_until is some(own) and own >= until))
+  for pen in delayed { pens[pen - 1].held_until = until }
+  not delayed.is_empty()
 }
 
 fn pens_of(farm: Farm) -> List<PlainPen> {
@@ -218,7 +254,8 @@ fn draw_day(pens: [PlainPen], date: Date, like: Day?, seed: u32) -> Day {
   rng.shuffle(edit numbers)
   reason = Reason.all[rng.below(Reason.all.size)]
   follows = List.filled_by(3, _ => 1 + rng.below(8))
-  Day { date, source, is_whole, destinations, stocked: numbers[..5], reason, follows }
+  found_later = List.filled_by(3, _ => 1 + rng.below(8))
+  Day { date, source, is_whole, destinations, stocked: numbers[..5], reason, follows, found_later }
 }
 
 // She files a move for each of these dates, or later if one of its pens has a later entry.

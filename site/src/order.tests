@@ -5,6 +5,7 @@ import ./manager { answer, begin, file_and_begin, heading, withdraw }
 with test_tabs
 
 const asks_about_record_1 = "Did the fish reach Pen 5 before those in record 1 left it?"
+const asks_about_extra_fish = "Were the extra fish in Pen 5 before those in record 1 left it?"
 
 fn pen_5_to(pen: Str, date: Str = "Today") -> BrowserTab {
   begin([date, "Pen 5", "No", "No", pen, "Yes", "4,600", "3.9", "0", "20,000", "3.9", "Morag"])
@@ -144,4 +145,83 @@ test "a record that changes all eight pens lists them all, and its questions fit
 
   expect tab.texts(css("tbody tr:nth-child(even) .pen"))
     == [6, 3, 5, 7, 8, 1, 2, 4].map(pen => "Pen {pen} after")
+}
+
+test "held fish that she finds in the source pen may have left it in an earlier record" {
+  reply = each("Yes", "Not sure", "No")
+  tab = pen_5_to("Pen 1")
+  file_and_begin(tab, ["Today", "Pen 5", "Yes", "No", "Pen 4", "No", "21,000", "3.9", "0"])
+  answer(tab, ["Not known", "Yes", "2027-03-20", "I understand"])
+  expect heading(tab) == asks_about_extra_fish
+
+  answer(tab, [reply])
+  if reply != "No" {
+    expect heading(tab) == "The extra fish may have reached Pen 1, which holds it back too."
+    answer(tab, ["I understand"])
+  }
+
+  answer(tab, ["Morag"])
+  tab.click("Yes, file the record")
+  expect tab.has_text(css("article"), "Pen 1") == (reply != "No")
+
+  held = "Held until 20 Mar 2027"
+  expect holds_of([4, 1]) == [held, if reply == "No" { "No hold" } else { held }]
+}
+
+fn all_of_pen_5_to(pen: Str) -> BrowserTab {
+  begin(["Today", "Pen 5", "Yes", "No", pen, "Yes", "24,600", "3.9", "0", "Morag"])
+}
+
+// A group of 1,000 goes to Pen 5, where she finds 500 fish that are held until 20 March.
+fn send_group_to_strays(tab: BrowserTab) {
+  answer(tab, ["Pen 5", "Yes", "500", "2", "Yes", "2027-03-20", "Not known"])
+  answer(tab, ["1,000", "2", "I understand"])
+}
+
+test "held fish that she finds in a receiving pen may have reached another of the record's pens" {
+  tab = all_of_pen_5_to("Pen 1")
+  file_and_begin(tab, ["Today", "Pen 7", "No", "Yes", "Two"])
+  send_group_to_strays(tab)
+  answer(tab, ["Pen 1", "Yes", "1,000", "4", "I understand", "0", "16,900", "2.8"])
+  expect heading(tab) == asks_about_extra_fish
+
+  answer(tab, ["Yes", "I understand", "Morag"])
+  tab.click("Yes, file the record")
+  tab.reload()
+  expect tab.texts(css("tbody tr:nth-child(even)")) == [
+    "Pen 7 after 16,900 2.80 kg 10 Mar 2027",
+    "Pen 5 after 1,500 2.00 kg 20 Mar 2027",
+    "Pen 1 after 64,000 4.47 kg 20 Mar 2027",
+  ]
+
+  withdraw(tab)
+  expect holds_of([1]) == ["No hold"]
+}
+
+test "found fish that may have reached the source pen go with every group, and on from there" {
+  tab = all_of_pen_5_to("Pen 1")
+  file_and_begin(tab, ["Today", "Pen 2", "Yes", "No", "Pen 8", "No", "41,250", "4", "0", "Morag"])
+  file_and_begin(tab, ["Today", "Pen 1", "No", "Yes", "Two"])
+  send_group_to_strays(tab)
+  answer(tab, ["Pen 2", "No", "1,000", "5", "0", "61,000", "4.5", "Not sure"])
+  expect heading(tab) == "Did the larger fish reach Pen 2 before those in record 2 left it?"
+
+  answer(tab, ["Yes", "I understand", "I understand", "I understand", "Morag"])
+  tab.click("Yes, file the record")
+  expect holds_of([1, 2, 5, 8]).all(it => it == "Held until 20 Mar 2027")
+  expect tab.texts(css(".holds p")).count(it => it.ends_with("Acknowledged by Morag.")) == 4
+}
+
+test "a pen that two holds may have reached is acknowledged once, with the later" {
+  tab = all_of_pen_5_to("Pen 1")
+  file_and_begin(tab, ["Today", "Pen 3", "No", "No"])
+  send_group_to_strays(tab)
+  answer(tab, ["0", "51,000", "3.2", "Yes"])
+  expect heading(tab) == asks_about_record_1
+
+  (reply, until) = each(("Yes", "4 April"), ("No", "20 March"))
+  answer(tab, [reply])
+  expect tab.has_text(css("label"), "Pen 1 may be harvested before {until}")
+  answer(tab, ["I understand", "Morag"])
+  expect tab.texts(css(".holds strong"))[2..] == ["Pen 1 is held until {until} 2027,"]
 }

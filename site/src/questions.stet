@@ -41,6 +41,7 @@ pub type Question =
   | extra_hold(pen: PenNumber, fish: Int)
   | held_by_extras(delivery: Delivery, hold: Hold, moved_on: Date)
   | arrived_first(lot: Lot, pen: PenNumber, record: Int)
+  | found_first(pen: PenNumber, fish: Int, record: Int)
   | exposed_pen(source: PenNumber, exposure: Exposure, moved_on: Date)
   | signature
   | retired(json.Unknown)

@@ -41,7 +41,7 @@ view Field(question: Question, interview: Interview, given: Reply?, on.reply: Re
     <PenChoice interview={interview} given={given} on.reply={on.reply(value)}/>
   } else if question is :resident_hold(_) | :extra_hold(_, _) {
     <DateReply label="Date" interview={interview} given={given} on.reply={on.reply(value)}/>
-  } else if question is :arrived_first(_, _, number) {
+  } else if question is :arrived_first(_, _, number) | :found_first(_, _, number) {
     <EarlierMove number={number} record={interview.records.value[number - 1]}/>
   } else if wording.statement(question) is some(statement) {
     <HoldWarning question={question}/>

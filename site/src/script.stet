@@ -6,7 +6,7 @@ import ./faithful {
   has_her_figures, has_her_extra_fish, is_faithful, is_faithful_delivery, is_placed,
 }
 import ./farm { Farm, is_sound }
-import ./order { ask_exposures, follows_her_order }
+import ./order { ask_order, follows_her_order }
 import ./questions { Lot, Objection, Question, Remainder, Replies, Reply }
 import ./stock { Hold, PenNumber, Stock, later, no_fish }
 import ./transfer {
@@ -24,9 +24,9 @@ pub fn ask_transfer(farm: Farm, records: [Transfer], today: Date, answers: Repli
     follows_her_order(result.exposures, result, farm, records, answers)
   }
 
-  unsigned = add_extra_fish(ask_figures(farm, today, answers), answers)
-  exposures = ask_exposures(unsigned, farm, records, answers)
-  Transfer { ..unsigned, exposures, signed_by: ask.name(answers, :signature) }
+  counted = add_extra_fish(ask_figures(farm, today, answers), answers)
+  unsigned = ask_order(counted, farm, records, answers)
+  Transfer { ..unsigned, signed_by: ask.name(answers, :signature) }
 }
 
 // The record as far as the count.

@@ -54,13 +54,14 @@ view Holds(transfer: Transfer) {
     <h2>"Harvest holds"</h2>
     for change in transfer.changes() {
       hold = change.after.hold_on(transfer.date) else continue
+      delay = transfer.delays().first_where(it => it.pen == change.pen)
       <p>
         <strong>"Pen {change.pen} is held until {long_date(hold.until)},"</strong>
         " after {origin(hold)}."
-        if transfer.exposures.first_where(it => it.pen == change.pen) is some(exposure) {
-          " {route(exposure)}"
+        if delay is some(exposure) { " {route(exposure)}" }
+        if change.pen != transfer.source or delay is not none {
+          " Acknowledged by {transfer.signed_by}."
         }
-        if change.pen != transfer.source { " Acknowledged by {transfer.signed_by}." }
       </p>
     }
     for lost in transfer.write_offs key lost.pen {

@@ -1,7 +1,7 @@
 // A finished transfer, and the rules that it has to keep.
 import json { Json }
 import time { Date }
-import ./stock { Count, Hold, PenNumber, Stock, is_later_of, is_mix, later, mix }
+import ./stock { Count, Hold, PenNumber, Stock, is_later_of, is_mix, later, mix, outlasts }
 
 // Each number of size groups has grades of its own, since the smaller of two groups aren't the
 // same fish as the smallest of four. `rank` counts up from the smallest.
@@ -52,15 +52,17 @@ pub data WriteOff is Json { pen: PenNumber, fish: Count, hold: Hold }
 // What she said of the fish that the source pen had beyond the book's, if she was asked.
 pub data ExtraFish is Json { hold: Hold? }
 
-// Another pen that held arrivals may have reached, among the fish that an earlier `record` took out
-// of the receiving pen, `through`. It's kept even if the pen was already held for as long, since a
-// longer hold may yet turn out to have gone the same way.
+// A pen that held fish may have reached, among the fish that an earlier `record` took out of the
+// pen that they were moved into or found in, `through`. `booked` is what the pen would be left with
+// otherwise. It's kept even if the pen was already held for as long, since a longer hold may yet
+// turn out to have gone the same way.
 pub data Exposure is Json {
   pen: PenNumber,
   booked: Stock,
   hold: Hold,
   through: PenNumber,
   record: Int,
+  were_found: Bool = false,
 }
 
 // Older records have none of the fields with defaults, and so print as they always did.
@@ -104,7 +106,11 @@ pub fn count_moved(deliveries: [Delivery]) -> Int {
   deliveries.sum(delivery => delivery.arrivals.count)
 }
 
-pub fn Delivery.after(self) -> Stock { mix(@residents, @arrivals) }
+pub fn Delivery.after(self) -> Stock {
+  claim is_mix(result, @residents, @arrivals)
+
+  mix(@residents, @arrivals)
+}
 
 // The same delivery, with the arrivals under another hold.
 pub fn Delivery.with_hold(self, hold: Hold?) -> Delivery {
@@ -112,40 +118,76 @@ pub fn Delivery.with_hold(self, hold: Hold?) -> Delivery {
 }
 
 pub fn Exposure.is_delayed(self) -> Bool { @booked.is_delayed_by(@hold) }
-pub fn Exposure.after(self) -> Stock { @booked.with_hold(later(@booked.hold, @hold)) }
 
-// The exposures that lengthen a hold. No others are printed, or change a pen.
-pub fn Transfer.delays(self) -> List<Exposure> { @exposures.filter(it => it.is_delayed()) }
+// The latest of a pen's own hold and those that it's exposed to. If none is later, it's its own.
+pub fn latest_hold(pen: PenNumber, own: Hold?, exposures: [Exposure]) -> Hold? {
+  claim is_latest_hold(result, pen, own, exposures)
+
+  var latest = own
+  for it in exposures {
+    if it.pen == pen { latest = later(latest, it.hold) }
+  }
+
+  latest
+}
+
+spec fn is_latest_hold(latest: Hold?, pen: PenNumber, own: Hold?, exposures: [Exposure]) -> Bool {
+  is_brought =
+    exposures.any(it => it.pen == pen and latest == it.hold and not outlasts(own, latest))
+  (latest == own or is_brought) and exposures.all(it => it.pen != pen or outlasts(latest, it.hold))
+}
+
+// The fish that the move leaves in a pen, under the hold that they end up with.
+pub fn Transfer.held_back(self, pen: PenNumber, fish: Stock) -> Stock {
+  claim result.count == fish.count and result.grams == fish.grams
+  claim fish.count == 0 or is_latest_hold(result.hold, pen, fish.hold, @exposures)
+
+  fish.with_hold(latest_hold(pen, fish.hold, @exposures))
+}
+
+// Each pen's longest exposure, if that lengthens its hold. No others are printed, or change a pen.
+pub fn Transfer.delays(self) -> List<Exposure> {
+  @exposures.filter(
+    it => it.is_delayed()
+      and @exposures.all(other => other.pen != it.pen or other.hold.until <= it.hold.until)
+  )
+}
 
 pub fn Transfer.extra_hold(self) -> Hold? { @extra_fish?.hold }
 
 // Each pen before and after, starting with the source. This is what the record prints.
 pub fn Transfer.changes(self) -> List<Change> {
-  claim result.size == 1 + @deliveries.size + @delays().size
-  claim result[0] == Change { pen: @source, before: @booked, after: @remaining }
+  spec others = @delays().filter(it => not names_pen(self, it.pen))
+  claim result.size == 1 + @deliveries.size + others.size
+  claim result[0]
+    == Change { pen: @source, before: @booked, after: @held_back(@source, @remaining) }
   claim every at, it in @deliveries {
-    change = result[at + 1]
-    change.pen == it.pen
-      and change.before == it.booked
-      and is_mix(change.after, it.residents, it.arrivals)
+    result[at + 1]
+      == Change { pen: it.pen, before: it.booked, after: @held_back(it.pen, it.after()) }
   }
 
-  claim every at, it in @delays() {
+  claim every at, it in others {
     result[1 + @deliveries.size + at]
-      == Change { pen: it.pen, before: it.booked, after: it.booked.with_hold(it.hold) }
+      == Change { pen: it.pen, before: it.booked, after: @held_back(it.pen, it.booked) }
   }
 
   claim every change in result[1 + @deliveries.size..] {
-    @exposures.any(it => change == Change { pen: it.pen, before: it.booked, after: it.after() })
+    not names_pen(self, change.pen)
+      and @exposures.any(it => change == @change(it.pen, it.booked, it.booked))
   }
 
   claim every it in @exposures {
     if it.is_delayed() { result.any(change => change.pen == it.pen) }
   }
 
-  [Change { pen: @source, before: @booked, after: @remaining }]
-    + @deliveries.map(it => Change { pen: it.pen, before: it.booked, after: it.after() })
-    + @delays().map(it => Change { pen: it.pen, before: it.booked, after: it.after() })
+  elsewhere = @delays().filter(it => not names_pen(self, it.pen))
+  [@change(@source, @booked, @remaining)]
+    + @deliveries.map(it => @change(it.pen, it.booked, it.after()))
+    + elsewhere.map(it => @change(it.pen, it.booked, it.booked))
+}
+
+fn Transfer.change(self, pen: PenNumber, before: Stock, left: Stock) -> Change {
+  Change { pen, before, after: @held_back(pen, left) }
 }
 
 pub fn Transfer.tally(self) -> Tally {
@@ -158,6 +200,10 @@ pub fn Transfer.tally(self) -> Tally {
 
   moved = count_moved(@deliveries)
   Tally { pen: @source, booked: @booked.count, moved, remaining: @remaining.count, dead: @dead }
+}
+
+pub fn Transfer.took_from(self, pen: PenNumber, day: Date) -> Bool {
+  @source == pen and @date == day
 }
 
 // Whether the transfer moves fish out of that pen or into it.

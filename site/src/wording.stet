@@ -20,7 +20,7 @@ pub fn stage(question: Question) -> Stage {
     :date | :source | :is_whole(_) | :is_graded(_) | :groups(_) => :move
     :dead(_) | :remainder_count(_) | :remainder_weight(_) | :source_difference(_) => :counting
     :are_extras_held(_, _) | :extra_hold(_, _) | :held_by_extras(_, _, _) => :counting
-    :arrived_first(_, _, _) | :exposed_pen(_, _, _) | :signature => :signing
+    :arrived_first(_, _, _) | :found_first(_, _, _) | :exposed_pen(_, _, _) | :signature => :signing
     else => :receiving
   }
 }
@@ -54,6 +54,10 @@ pub fn title(question: Question) -> Text {
     :held_by_extras(delivery, _, _) => "The extra fish hold back all of Pen {delivery.pen}."
     :arrived_first(lot, pen, record) =>
       "Did the {lot.grade.fish} reach Pen {pen} before those in record {record} left it?"
+    :found_first(pen, _, record) =>
+      "Were the extra fish in Pen {pen} before those in record {record} left it?"
+    :exposed_pen(_, exposure, _) if exposure.were_found =>
+      "The extra fish may have reached Pen {exposure.pen}, which holds it back too."
     :exposed_pen(_, exposure, _) =>
       "These fish may have reached Pen {exposure.pen}, which holds it back too."
     :signature => "Who is making this record?"
@@ -114,7 +118,7 @@ pub fn options(prompt: Prompt, today: Date) -> List<Option> {
         Option { label: "Yes", reply: :yes },
         Option { label: "No", reply: :no },
       ]
-    :arrived_first(_, _, _) => [
+    :arrived_first(_, _, _) | :found_first(_, _, _) => [
       Option { label: "Yes", reply: :yes },
       Option { label: "No", reply: :no },
       Option { label: "Not sure", reply: :not_sure },
