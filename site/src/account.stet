@@ -4,7 +4,11 @@ import ./wording { short_or_over }
 
 pub view Account(tally: Tally) {
   <dl class="account">
-    <div><dt>"Moved"</dt><dd>{tally.moved.with_commas()}</dd></div>
+    if tally.harvested > 0 {
+      <div><dt>"Harvested"</dt><dd>{tally.harvested.with_commas()}</dd></div>
+    } else {
+      <div><dt>"Moved"</dt><dd>{tally.moved.with_commas()}</dd></div>
+    }
     <div><dt>"Remaining"</dt><dd>{tally.remaining.with_commas()}</dd></div>
     <div><dt>"Dead"</dt><dd>{tally.dead.with_commas()}</dd></div>
     <div class="total"><dt>"Together"</dt><dd>{tally.found().with_commas()}</dd></div>

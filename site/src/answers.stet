@@ -1,12 +1,13 @@
 // The answers that apply, each with a link to change it.
 import ./figures { fish, kilograms, long_date }
 import ./interview { Step }
+import ./questions { Kind }
 import ./wording
 
-pub view Answers(steps: List<Step>) {
+pub view Answers(steps: List<Step>, kind: Kind) {
   <dl class="answers">
     for index, step in steps key index {
-      title = wording.title(step.prompt.question)
+      title = wording.title(step.prompt.question, kind)
       <div>
         <dt>{title}</dt>
         <dd class="reply">{reply_text(step)}</dd>

@@ -3,6 +3,7 @@ import ./form { Form }
 import ./frame { Frame }
 import ./home { Home, Unreadable }
 import ./office
+import ./questions { Kind }
 import ./record { Record }
 
 // Her work is only thrown away once she has said yes to that.
@@ -14,11 +15,16 @@ claim before office.start_new_book() { dialog.confirm returned true }
 claim never uses Storage.set except [office.change, office.start_new_book]
 
 // The screens differ only in their query, so a reload works on a host that just serves files.
-view Screen(question: Size?, record: Size?, resume: Bool = false) at "/" in Frame {
+view Screen(
+  question: Size?,
+  record: Size?,
+  resume: Bool = false,
+  kind: Kind = :transfer,
+) at "/" in Frame {
   if office.is_unreadable {
     <Unreadable/>
   } else if question is some(number) {
-    <Form key={number} number={number} resume={resume}/>
+    <Form key={number} number={number} resume={resume} wanted={kind}/>
   } else if record is some(number) {
     <Record key={number} number={number}/>
   } else {

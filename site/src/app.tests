@@ -39,8 +39,8 @@ test "a second transfer builds on the first, and the first record stays as it wa
 
   tab.click("Back to the pens")
   expect tab.texts(css("tbody tr")) == [
-    "Record 2 1 Mar 2027 Pen 5 to Pen 1 40,000 fish",
-    "Record 1 28 Feb 2027 Pen 3 to Pen 6, Pen 5 27,400 fish",
+    "Record 2 Transfer 1 Mar 2027 Pen 5 to Pen 1 40,000 fish",
+    "Record 1 Transfer 28 Feb 2027 Pen 3 to Pen 6, Pen 5 27,400 fish",
   ]
 
   tab.click("Record 1")

@@ -6,7 +6,7 @@ import ./faithful { is_faithful, stays_faithful }
 import ./farm { Farm, agree_elsewhere, is_before, is_sound }
 import ./harms { does_no_harm, faithful_records_do_no_harm, frees_no_pen, her_order_frees_no_pen }
 import ./interview { Interview, Next }
-import ./questions { Question, Replies, Reply }
+import ./questions { Question, Replies, Reply, kind_of }
 import ./transfer { Transfer, names_pen }
 import ./stock { PenNumber }
 
@@ -40,7 +40,7 @@ pub fn Book.new(farm: Farm) -> Book {
 }
 
 pub fn Book.interview(self, today: Date) -> Interview {
-  Interview(@farm, @records, today).follow(@draft)
+  Interview(kind_of(@draft), @farm, @records, today).follow(@draft)
 }
 
 // The first record to be filed under a number is its revision 1.
@@ -76,6 +76,12 @@ pub fn Book.file(edit self, today: Date) -> Int? {
   }
 
   claim if result is some(number) { @records[number - 1].date <= today }
+
+  // No harvest is filed from a pen that the book has held on that day.
+  claim if result is some(number) {
+    record = @records[number - 1]
+    record.harvested.count == 0 or not (old @farm).stock(record.source).is_held_on(record.date)
+  }
 
   // It becomes its pens' latest entry, so no later record can be dated before it. A pen that it
   // only holds back keeps its own.

@@ -38,9 +38,9 @@ pub view PenChoice(interview: Interview, given: Reply?, on.reply: Reply) {
         aria-pressed={given == Reply.pen(pen)}
         on.click={on.reply(:pen(pen))}
       >
-        <PenCard title="Pen {pen}" stock={interview.farm.stock(pen)} day={interview.moved_on()}/>
+        <PenCard title="Pen {pen}" stock={interview.farm.stock(pen)} day={interview.date()}/>
         if objection is some(reason) {
-          <small>{wording.refusal(reason)}</small>
+          <small>{wording.refusal(reason, interview.kind)}</small>
         } else if interview.answers.get(:source) == Reply.pen(pen) {
           <small>"They were put back."</small>
         }
@@ -82,7 +82,7 @@ pub view TypedReply(entry: Entry, interview: Interview, given: Reply?, on.reply:
       return
     }
 
-    @problem = interview.objection_to(reply).map(wording.refusal)
+    @problem = interview.objection_to(reply).map(it => wording.refusal(it, interview.kind))
     if @problem is none { on.reply(reply) }
   }
 
@@ -115,7 +115,7 @@ pub view DateReply(label: Str, interview: Interview, given: Reply?, on.reply: Re
       return
     }
 
-    @problem = interview.objection_to(:date(day)).map(wording.refusal)
+    @problem = interview.objection_to(:date(day)).map(it => wording.refusal(it, interview.kind))
     if @problem is none { on.reply(:date(day)) }
   }
 

@@ -15,10 +15,16 @@ pub spec fn is_faithful(transfer: Transfer, replies: Replies) -> Bool {
 }
 
 pub spec fn has_her_figures(transfer: Transfer, replies: Replies) -> Bool {
-  replies.get(:date) == Reply.date(transfer.date)
+  has_her_opening = if transfer.harvested.count > 0 {
+    replies.get(:harvest_date) == Reply.date(transfer.date) and has_her_harvest(transfer, replies)
+  } else {
+    replies.get(:date) == Reply.date(transfer.date)
+      and has_her_grading(transfer, replies)
+      and has_every_group(transfer, replies)
+  }
+
+  has_her_opening
     and replies.get(:source) == Reply.pen(transfer.source)
-    and has_her_grading(transfer, replies)
-    and has_every_group(transfer, replies)
     and has_her_remainder(transfer, replies)
     and marks_her_estimates(transfer, replies)
     and has_her_losses(transfer, replies)
@@ -28,6 +34,14 @@ pub spec fn has_her_figures(transfer: Transfer, replies: Replies) -> Bool {
       given = it.with_hold(transfer.booked.hold)
       is_faithful_delivery(given, transfer.source, transfer.booked, transfer.date, replies)
     }
+}
+
+// She counted and weighed the harvested fish, and none went to another pen.
+spec fn has_her_harvest(transfer: Transfer, replies: Replies) -> Bool {
+  is_count(replies.get(:harvest_count(transfer.source)), transfer.harvested)
+    and is_weight(replies.get(:harvest_weight(transfer.source)), transfer.harvested)
+    and transfer.groups == 1
+    and transfer.deliveries.is_empty()
 }
 
 spec fn has_her_grading(transfer: Transfer, replies: Replies) -> Bool {

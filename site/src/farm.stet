@@ -58,6 +58,7 @@ pub spec fn is_sound(transfer: Transfer, farm: Farm) -> Bool {
     and is_in_order(transfer, farm)
     and is_balanced(transfer)
     and carries_holds(transfer)
+    and not (transfer.is_harvest() and transfer.booked.is_held_on(transfer.date))
 }
 
 // Each pen on the record has its "before", with its count, weight and hold.
@@ -103,9 +104,10 @@ pub fn Farm.apply(edit self, transfer: Transfer) {
     @as_of(pen) == if names_pen(transfer, pen) { transfer.date } else { old @as_of(pen) }
   }
 
-  // The farm as a whole gains or loses no fish, but for the dead and the stated differences.
+  // The farm gains or loses no fish, but for the harvested, the dead and the stated differences.
   spec differences = stated(transfer.difference) + total_stated(transfer.deliveries)
-  claim total_fish(self) == total_fish(old self) - transfer.dead + differences
+  claim total_fish(self)
+    == total_fish(old self) - transfer.harvested.count - transfer.dead + differences
 
   // On no day may a pen be harvested while a fish that's now in it would still have been held.
   spec source = old @stock(transfer.source)
@@ -129,7 +131,8 @@ fn Farm.move_fish(edit self, transfer: Transfer) {
   claim every at in 0..pen_count { names_pen(transfer, at + 1) or @pens[at] == old @pens[at] }
 
   spec differences = stated(transfer.difference) + total_stated(transfer.deliveries)
-  claim total_fish(self) == total_fish(old self) - transfer.dead + differences
+  claim total_fish(self)
+    == total_fish(old self) - transfer.harvested.count - transfer.dead + differences
 
   @pens[transfer.source - 1] = Pen { stock: transfer.remaining, as_of: transfer.date }
 

@@ -7,15 +7,16 @@ import ./interview { Interview }
 import ./last_check { LastCheck }
 import ./office
 import ./pen_picture { PenCard }
-import ./questions { Prompt, Reply }
+import ./questions { Kind, Prompt, Reply }
 import ./replies { Replies }
 import ./wording { Stage }
 
 // Each question has an address, so the browser's Back and Forward work. A number that's past her
 // answers gets the first open question. With `resume`, she has come to change one answer, and
 // isn't taken through the others again.
-pub view Form(number: Size, resume: Bool) {
-  live interview = office.interview_after(number - 1)
+pub view Form(number: Size, resume: Bool, wanted: Kind) {
+  live interview = office.interview_after(number - 1, wanted)
+  live kind = @interview.kind
   live answered = @interview.steps.size
 
   fn answer(prompt: Prompt, reply: Reply) {
@@ -28,7 +29,7 @@ pub view Form(number: Size, resume: Bool) {
 
   match @interview.next {
     :asking(prompt) => {
-      <Progress answered={@answered} stage={wording.stage(prompt.question)}/>
+      <Progress answered={@answered} kind={@kind} stage={wording.stage(prompt.question, @kind)}/>
       <Ask
         key={prompt.question}
         interview={@interview}
@@ -36,23 +37,25 @@ pub view Form(number: Size, resume: Bool) {
         on.reply={answer(prompt, value)}
       />
       if not office.steps.is_empty() {
-        <details><summary>"Your answers so far"</summary><Answers steps={office.steps}/></details>
+        <details>
+          <summary>"Your answers so far"</summary><Answers steps={office.steps} kind={@kind}/>
+        </details>
       }
     }
     :finished(transfer) => {
-      <Progress answered={@answered} stage={:signing}/>
+      <Progress answered={@answered} kind={@kind} stage={:signing}/>
       <LastCheck transfer={transfer}/>
     }
   }
 }
 
-view Progress(answered: Int, stage: Stage) {
+view Progress(answered: Int, kind: Kind, stage: Stage) {
   <nav aria-label="Progress">
     <a href={if answered == 0 { "/" } else { "/?question={answered}" }}>
       <Icon name={icons.arrow_left}/>"Back"
     </a>
     <ol>
-      for other in Stage.all {
+      for other in wording.stages(kind) {
         <li class.reached={Int(other) <= Int(stage)} aria-current={if other == stage { "step" }}>
           <span>{other.label}</span>
         </li>
@@ -62,11 +65,13 @@ view Progress(answered: Int, stage: Stage) {
 }
 
 view Ask(interview: Interview, prompt: Prompt, on.reply: Reply) {
-  <title>{wording.title(prompt.question)}</title>
+  <title>{wording.title(prompt.question, interview.kind)}</title>
   <div class="ask">
     <div class="question">
-      <h1 id="question" tabindex="-1" autofocus>{wording.title(prompt.question)}</h1>
-      if wording.hint(prompt.question) is some(hint) { <p class="lead">{hint}</p> }
+      <h1 id="question" tabindex="-1" autofocus>
+        {wording.title(prompt.question, interview.kind)}
+      </h1>
+      if wording.hint(prompt.question, interview.kind) is some(hint) { <p class="lead">{hint}</p> }
       <div class="replies">
         <Replies interview={interview} prompt={prompt} on.reply={on.reply(value)}/>
       </div>
@@ -76,7 +81,7 @@ view Ask(interview: Interview, prompt: Prompt, on.reply: Reply) {
         <PenCard
           title="Pen {pen} in the book"
           stock={interview.farm.stock(pen)}
-          day={interview.moved_on()}
+          day={interview.date()}
         />
       </aside>
     } else if prompt.question is :source_difference(tally) {

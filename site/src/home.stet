@@ -18,11 +18,17 @@ pub view Home() {
     </p>
     <p class="actions">
       <a class="go" href="/?question={office.first_open}">
-        if office.draft.size == 0 { "Record a transfer" } else { "Carry on with your transfer" }
+        if office.draft.size == 0 {
+          "Record a transfer"
+        } else {
+          "Carry on with your {office.draft_kind.name}"
+        }
         <Icon name={icons.arrow_right}/>
       </a>
       if office.draft.size > 0 {
         <button class="link" on.click={ask_to_discard()}>"Discard it"</button>
+      } else {
+        <a href="/?question=1&kind=harvest">"Record a harvest"</a>
       }
     </p>
   </section>
@@ -50,8 +56,9 @@ action ask_to_discard() {
   skip if running
 
   seen = copy office.shown
-  detail = "Your answers will be lost, and the book will have no record of this transfer."
-  if await dialog.confirm("Discard this transfer?", detail: detail, accept: "Discard") {
+  kind = office.draft_kind
+  detail = "Your answers will be lost, and the book will have no record of this {kind.name}."
+  if await dialog.confirm("Discard this {kind.name}?", detail: detail, accept: "Discard") {
     office.discard_draft(seen)
   }
 }
@@ -81,7 +88,7 @@ view Pens() {
     </header>
     if office.draft.size > 0 {
       <p class="unfiled">
-        "These figures and holds leave out the transfer that you haven’t filed."
+        "These figures and holds leave out the {office.draft_kind.name} that you haven’t filed."
       </p>
     }
     <div class="pen-grid">
@@ -96,7 +103,7 @@ view Records() {
   <section>
     <header><h2>"Filed records"</h2></header>
     if office.records.is_empty() {
-      <p>"There are none yet. Each transfer that you file is kept here, ready to print."</p>
+      <p>"There are none yet. Each record that you file is kept here, ready to print."</p>
     } else {
       <RecordList records={office.records}/>
     }

@@ -4,8 +4,8 @@ import time { Date }
 import ./faithful { is_faithful }
 import ./farm { Farm, is_sound }
 import ./order { follows_her_order }
-import ./questions { Objection, Prompt, Question, Replies, Reply }
-import ./script { ask_transfer }
+import ./questions { Kind, Objection, Prompt, Question, Replies, Reply, first_question }
+import ./script { ask_record }
 import ./transfer { Transfer }
 
 // Any filed record can add a question, so no path is the longest.
@@ -15,6 +15,7 @@ pub data Step { prompt: Prompt, reply: Reply }
 pub type Next = asking(Prompt) | finished(Transfer)
 
 pub type Interview {
+  pub readonly kind: Kind,
   pub readonly farm: Farm,
   pub readonly records: Frozen<List<Transfer>>,
   pub readonly today: Date,
@@ -28,14 +29,20 @@ pub type Interview {
     follows_her_order(transfer.exposures, transfer, @farm, @records.value, @answers)
   }
 
-pub fn Interview.new(farm: Farm, take records: List<Transfer>, today: Date) -> Interview {
+pub fn Interview.new(
+  kind: Kind,
+  farm: Farm,
+  take records: List<Transfer>,
+  today: Date,
+) -> Interview {
   Interview {
+    kind,
     farm,
     records: Frozen.of(records),
     today,
     answers: Replies(),
     steps: [],
-    next: :asking(Prompt { question: :date }),
+    next: :asking(Prompt { question: first_question(kind) }),
   }
 }
 
@@ -47,16 +54,16 @@ fn Interview.after(self, prompt: Prompt, reply: Reply) -> Interview {
 
   var answers = @answers
   answers[prompt.question] = reply
-  next = Next.finished(ask_transfer(@farm, @records.value, @today, answers)) catch Prompt(it) {
+  next = Next.finished(ask_record(@kind, @farm, @records.value, @today, answers)) catch Prompt(it) {
     Next.asking(it)
   }
 
   Interview { ..self, answers, steps: @steps + [Step { prompt, reply }], next }
 }
 
-// Until she has said when the fish moved, it's taken to be today.
-pub fn Interview.moved_on(self) -> Date {
-  if @answers.get(:date) is some(:date(day)) { day } else { @today }
+// Until she has given the record's date, it's taken to be today.
+pub fn Interview.date(self) -> Date {
+  if @answers.get(first_question(@kind)) is some(:date(day)) { day } else { @today }
 }
 
 pub fn Interview.objection_to(self, reply: Reply) -> Objection? {

@@ -4,7 +4,9 @@ import ./stock { Stock }
 import ./samples { january }
 import ./skarra { opening_farm }
 
-fn start() -> Interview { Interview(opening_farm(january(8)), [], january(8)) }
+fn start() -> Interview {
+  Interview(:transfer, opening_farm(january(8)), [], january(8))
+}
 
 // Answers question after question, beginning with the one at `position`.
 fn answer_from(edit replies: Replies, position: Int, given: [Reply]) {
@@ -67,7 +69,7 @@ test "a path of fifty questions is followed to its end" {
 
   given.extend([:count(1), :count(2), :weight(3000), :reason(:escape), :name("Morag")])
 
-  beginning = Interview(Farm { pens }, [], january(8))
+  beginning = Interview(:transfer, Farm { pens }, [], january(8))
   var replies = Replies()
   for reply in given {
     :asking(prompt) = beginning.follow(replies).next else panic("it's over")

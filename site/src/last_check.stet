@@ -14,7 +14,7 @@ pub view LastCheck(transfer: Transfer) {
     <a href="#answers">"No, change an answer"</a>
   </p>
   <h2 id="answers">"Your answers"</h2>
-  <Answers steps={office.steps}/>
+  <Answers steps={office.steps} kind={office.draft_kind}/>
 }
 
 fn file() {

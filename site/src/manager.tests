@@ -17,9 +17,9 @@ pub fn answer(tab: BrowserTab, replies: [Str]) {
   }
 }
 
-pub fn begin(replies: [Str]) -> BrowserTab {
+pub fn begin(replies: [Str], kind: Str = "transfer") -> BrowserTab {
   tab = open_tab("/")
-  tab.click("Record a transfer")
+  tab.click("Record a {kind}")
   answer(tab, replies)
   tab
 }
@@ -43,8 +43,14 @@ pub fn withdraw(tab: BrowserTab) {
 }
 
 // Files the form that she has finished, and starts on another.
-pub fn file_and_begin(tab: BrowserTab, replies: [Str]) {
+pub fn file_and_begin(tab: BrowserTab, replies: [Str], kind: Str = "transfer") {
   tab.click("Yes, file the record")
-  tab.visit("/?question=1")
+  tab.visit("/?question=1&kind={kind}")
   answer(tab, replies)
+}
+
+// What the first screen says of these pens' holds.
+pub fn holds_of(pens: [Int]) -> List<Text> {
+  cards = open_tab("/").texts(css(".pen-card > span:last-child"))
+  pens.map(pen => cards[pen - 1])
 }

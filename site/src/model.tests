@@ -13,9 +13,10 @@ import ./transfer { Grade, Reason }
 data PlainPen { count: Int = 0, grams: Int = 0, held_until: Date? = none }
 data Fish { count: Int, weight: Int }
 
-// `destinations` has a pen for each group, from the smallest fish up, and `stocked` has the pens in
-// which she'd find fish. `reason` is for any difference in the source pen. `follows` has the
-// records that she's sure came before this move, and `found_later` before any fish that she found.
+// `destinations` has a pen for each group, from the smallest fish up, and none for a harvest.
+// `stocked` has the pens in which she'd find fish. `reason` is for any difference in the source
+// pen. `follows` has the records that she's sure came before this move, and `found_later` before
+// any fish that she found.
 data Day {
   date: Date,
   source: Int,
@@ -59,7 +60,9 @@ fn position(grade: Grade) -> Int {
 
 fn Day.reply_to(self, question: Question) -> Reply {
   match question {
-    :date => :date(@date)
+    :date | :harvest_date => :date(@date)
+    :harvest_count(_) => :count(@group(0).count)
+    :harvest_weight(_) => :weight(@group(0).weight)
     :source => :pen(@source)
     :is_whole(_) => yes_if(@is_whole)
     :is_graded(_) => yes_if(@destinations.size > 1)

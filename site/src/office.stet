@@ -5,7 +5,7 @@ import storage
 import time { Date }
 import ./book { Book }
 import ./interview { Interview }
-import ./questions { Question, Reply }
+import ./questions { Kind, Question, Reply, kind_of }
 import ./skarra { opening_farm }
 
 const book_key = "stock-book"
@@ -25,14 +25,17 @@ pub live is_unsaved = @saved.has_failed
 pub live shown = @saved.value
 pub live farm = @shown.farm
 pub live draft = @shown.draft
+pub live draft_kind = kind_of(@draft)
 pub live records = @shown.records
 pub live steps = @shown.interview(@today).steps
 
 // The number of the first question that's still open.
 pub live first_open = @steps.size + 1
 
-pub fn interview_after(steps: Int) -> Interview {
-  Interview(@farm, @records, @today).follow(@draft, limit: steps)
+// The form is of the `wanted` kind, unless one has been started.
+pub fn interview_after(steps: Int, wanted: Kind) -> Interview {
+  kind = if @draft.size == 0 { wanted } else { @draft_kind }
+  Interview(kind, @farm, @records, @today).follow(@draft, limit: steps)
 }
 
 // Every change but a reset is made here. It returns none, and saves nothing, unless the saved book

@@ -1,6 +1,6 @@
 // Moves of one day that are filed in another order than they happened.
 import test_tabs { BrowserTab, css, open_tab }
-import ./manager { answer, begin, file_and_begin, heading, withdraw }
+import ./manager { answer, begin, file_and_begin, heading, holds_of, withdraw }
 
 with test_tabs
 
@@ -15,11 +15,6 @@ fn pen_5_to(pen: Str, date: Str = "Today") -> BrowserTab {
 fn then_move_held(tab: BrowserTab, from: Str, to: Str, date: Str = "Today") {
   file_and_begin(tab, [date, from, "No", "No", to, "Yes", "10,000", "We didn’t weigh them"])
   answer(tab, ["I understand", "0", "We didn’t count them", "We didn’t weigh them"])
-}
-
-fn holds_of(pens: [Int]) -> List<Text> {
-  cards = open_tab("/").texts(css(".pen-card > span:last-child"))
-  pens.map(pen => cards[pen - 1])
 }
 
 test "held fish that arrived first hold the pen that an earlier record's fish went to" {

@@ -43,6 +43,9 @@ pub type Question =
   | arrived_first(lot: Lot, pen: PenNumber, record: Int)
   | found_first(pen: PenNumber, fish: Int, record: Int)
   | exposed_pen(source: PenNumber, exposure: Exposure, moved_on: Date)
+  | harvest_date
+  | harvest_count(PenNumber)
+  | harvest_weight(PenNumber)
   | signature
   | retired(json.Unknown)
 
@@ -68,6 +71,21 @@ pub Reply is Json
 
 pub type Replies = Map<Question, Reply>
 
+pub table Kind | label: Str {
+  transfer     | "Transfer"
+  harvest      | "Harvest"
+}
+
+pub table first_question(kind: Kind) -> Question {
+  :transfer => :date
+  :harvest  => :harvest_date
+}
+
+// No two kinds of form begin alike, so her first reply settles which kind is open.
+pub fn kind_of(replies: Replies) -> Kind {
+  Kind.all.first_where(kind => replies.has(first_question(kind))) else :transfer
+}
+
 // A question as it's put. `estimate` is a count or a weight that the form can offer.
 pub data Prompt { question: Question, estimate: Int? = none }
 
@@ -78,6 +96,7 @@ pub type Objection =
   | before_the_book(Date)
   | has_later_entry(Date)
   | empty_source
+  | is_held(Hold)
   | is_the_source
   | has_another_group
   | no_fish

@@ -9,12 +9,12 @@ import ./skarra { company_name, site_name }
 pub view Record(number: Size) {
   live revision = office.shown.revision(number)
 
-  <title>"{site_name} transfer record {number}"</title>
   if office.records.get(number - 1) is some(transfer) {
+    <title>"{site_name} {transfer.kind().name} record {number}"</title>
     <article>
       <header>
         <hgroup>
-          <h1 tabindex="-1" autofocus>"Transfer record {number}"</h1>
+          <h1 tabindex="-1" autofocus>"{transfer.kind().label} record {number}"</h1>
           <p>"{site_name}, {company_name}"</p>
           if @revision > 1 {
             <p class="revision">
@@ -35,6 +35,7 @@ pub view Record(number: Size) {
       </footer>
     </article>
   } else {
+    <title>"{site_name} record {number}"</title>
     <h1>"There’s no record {number} in this browser."</h1>
   }
   <p class="actions screen-only">

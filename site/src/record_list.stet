@@ -5,22 +5,29 @@ import extra/data_table
 import ./figures { fish, short_date }
 import ./transfer { Transfer, count_moved }
 
-data Row { number: Int, date: Date, pens: Text, moved: Int }
+data Row { number: Int, kind: Text, date: Date, pens: Text, count: Int }
 pub Row is fields.Fields
 
 fn row(number: Int, transfer: Transfer) -> Row {
   receiving = transfer.deliveries.map(it => "Pen {it.pen}").join(", ")
-  pens = "Pen {transfer.source} to {receiving}"
-  Row { number, date: transfer.date, pens, moved: count_moved(transfer.deliveries) }
+  pens = if transfer.is_harvest() {
+    "Pen {transfer.source}"
+  } else {
+    "Pen {transfer.source} to {receiving}"
+  }
+
+  count = count_moved(transfer.deliveries) + transfer.harvested.count
+  Row { number, kind: transfer.kind().label, date: transfer.date, pens, count }
 }
 
 pub view RecordList(records: List<Transfer>) {
   live rows = List.filled_by(records.size, at => row(at + 1, records[at]))
   live columns = [
     data_table.column("number", "Record"),
+    data_table.column("kind", "Kind"),
     data_table.column("date", "Date"),
     data_table.column("pens", "Pens"),
-    data_table.column("moved", "Moved", numeric: true),
+    data_table.column("count", "Moved or harvested", numeric: true),
   ]
   live table = data_table.table(@rows, it => "{it.number}", @columns, default_sort: "-number")
 
@@ -29,7 +36,7 @@ pub view RecordList(records: List<Transfer>) {
       match field {
         "number" => <a href="/?record={record.number}">"Record {record.number}"</a>
         "date" => "{short_date(record.date)}"
-        "moved" => "{fish(record.moved)}"
+        "count" => "{fish(record.count)}"
         else => "{@table.cell_text(record, field)}"
       }
     }

@@ -3,7 +3,7 @@ import ./controls { Choices, DateReply, Entry, PenChoice, Problem, TypedReply }
 import ./hold_warning { EarlierMove, HoldWarning, Tick }
 import ./interview { Interview }
 import ./office
-import ./questions { Prompt, Question, Reply }
+import ./questions { Prompt, Question, Reply, first_question }
 import ./wording
 
 pub view Replies(interview: Interview, prompt: Prompt, on.reply: Reply) {
@@ -11,11 +11,11 @@ pub view Replies(interview: Interview, prompt: Prompt, on.reply: Reply) {
   live options = wording.options(prompt, interview.today)
 
   if @given is some(reply) and interview.objection_to(reply) is some(objection) {
-    <Problem text="The answer you gave doesn’t fit. {wording.refusal(objection)}"/>
+    <Problem text="The answer you gave doesn’t fit. {wording.refusal(objection, interview.kind)}"/>
   }
 
   // Today is nearly always the date, so it goes above the field. Elsewhere the field comes first.
-  if prompt.question == :date {
+  if prompt.question == first_question(interview.kind) {
     <Choices options={@options} given={@given} on.reply={on.reply(value)}/>
     <DateReply
       label="Or an earlier day"
@@ -51,8 +51,8 @@ view Field(question: Question, interview: Interview, given: Reply?, on.reply: Re
 
 fn entry_for(question: Question) -> Entry? {
   match question {
-    :count(_) | :resident_count(_) | :dead(_) | :remainder_count(_) => :count
-    :weight(_) | :resident_weight(_) | :remainder_weight(_) => :weight
+    :count(_) | :resident_count(_) | :dead(_) | :remainder_count(_) | :harvest_count(_) => :count
+    :weight(_) | :resident_weight(_) | :remainder_weight(_) | :harvest_weight(_) => :weight
     :signature => :person
     else => none
   }

@@ -7,7 +7,7 @@ import ./faithful {
 }
 import ./farm { Farm, is_sound }
 import ./order { ask_order, follows_her_order }
-import ./questions { Lot, Objection, Question, Remainder, Replies, Reply }
+import ./questions { Kind, Lot, Objection, Question, Remainder, Replies, Reply }
 import ./stock { Hold, PenNumber, Stock, later, no_fish }
 import ./transfer {
   Delivery, Difference, ExtraFish, Grade, Tally, Transfer, WriteOff, carries_holds, count_moved,
@@ -17,37 +17,53 @@ import ./transfer {
 // What the opening questions settle. Ungraded fish are one group.
 data Move { date: Date, source: PenNumber, is_whole: Bool, groups: Int }
 
-pub fn ask_transfer(farm: Farm, records: [Transfer], today: Date, answers: Replies) -> Transfer {
+pub fn ask_record(
+  kind: Kind,
+  farm: Farm,
+  records: [Transfer],
+  today: Date,
+  answers: Replies,
+) -> Transfer {
   claim if succeeds { is_sound(result, farm) and result.date <= today }
   claim if succeeds { is_faithful(result, answers) }
   claim if succeeds {
     follows_her_order(result.exposures, result, farm, records, answers)
   }
 
-  counted = add_extra_fish(ask_figures(farm, today, answers), answers)
+  counted = add_extra_fish(ask_figures(kind == :harvest, farm, today, answers), answers)
   unsigned = ask_order(counted, farm, records, answers)
   Transfer { ..unsigned, signed_by: ask.name(answers, :signature) }
 }
 
 // The record as far as the count.
-fn ask_figures(farm: Farm, today: Date, answers: Replies) -> Transfer {
+fn ask_figures(is_harvest: Bool, farm: Farm, today: Date, answers: Replies) -> Transfer {
   claim if succeeds { is_sound(result, farm) and result.date <= today }
   claim if succeeds { has_her_figures(result, answers) }
 
-  move = ask_move(farm, today, answers)
+  move = ask_move(is_harvest, farm, today, answers)
   (source, booked) = (move.source, farm.stock(move.source))
-  deliveries = ask_deliveries(farm, move, answers)
+  deliveries = if is_harvest { List<Delivery>() } else { ask_deliveries(farm, move, answers) }
+  harvested = if is_harvest { ask_harvested(source, answers) } else { no_fish }
   dead = ask.count_or_zero(answers, :dead(source))
-  remaining = ask_remaining(booked, move, deliveries, dead, answers)
+  remaining = ask_remaining(booked, move, deliveries, harvested.count + dead, answers)
 
   (ungraded, left) = (Lot { source, grade: :ungraded }, remainder(move, deliveries))
-  is_moved_weight_estimated = move.groups == 1 and answers.get(:weight(ungraded)) == :estimate
+  is_moved_weight_estimated =
+    not is_harvest and move.groups == 1 and answers.get(:weight(ungraded)) == :estimate
   is_remainder_estimated = not move.is_whole and answers.get(:remainder_count(left)) == :estimate
   is_remainder_weight_estimated =
     not move.is_whole and answers.get(:remainder_weight(left)) == :estimate
 
   moved = count_moved(deliveries)
-  tally = Tally { pen: source, booked: booked.count, moved, remaining: remaining.count, dead }
+  tally = Tally {
+    pen: source,
+    booked: booked.count,
+    moved,
+    remaining: remaining.count,
+    dead,
+    harvested: harvested.count,
+  }
+
   difference = ask.difference(answers, :source_difference(tally), tally.difference())
 
   Transfer {
@@ -64,11 +80,12 @@ fn ask_figures(farm: Farm, today: Date, answers: Replies) -> Transfer {
     write_offs: deliveries.filter_map(it => write_off(it.pen, it.booked, it.residents, move.date)),
     is_moved_weight_estimated,
     is_remainder_weight_estimated,
+    harvested,
   }
 }
 
-fn ask_move(farm: Farm, today: Date, answers: Replies) -> Move {
-  date = ask.date(answers, :date)
+fn ask_move(is_harvest: Bool, farm: Farm, today: Date, answers: Replies) -> Move {
+  date = ask.date(answers, if is_harvest { :harvest_date } else { :date })
   if date > today { fail Objection.in_the_future }
   if farm.pens.map(pen => pen.as_of).min() is some(earliest) and date < earliest {
     fail Objection.before_the_book(earliest)
@@ -77,9 +94,10 @@ fn ask_move(farm: Farm, today: Date, answers: Replies) -> Move {
   source = ask.pen(answers, :source)
   check_order(farm, source, date)
   if farm.stock(source).is_empty() { fail Objection.empty_source }
+  if is_harvest and farm.stock(source).hold_on(date) is some(hold) { fail Objection.is_held(hold) }
 
   is_whole = ask.whether(answers, :is_whole(source))
-  is_graded = ask.whether(answers, :is_graded(source))
+  is_graded = not is_harvest and ask.whether(answers, :is_graded(source))
   groups: Int = if is_graded { ask.groups(answers, :groups(source)) } else { 1 }
   Move { date, source, is_whole, groups }
 }
@@ -87,6 +105,11 @@ fn ask_move(farm: Farm, today: Date, answers: Replies) -> Move {
 // The book only knows what's in a pen since its latest entry, so a transfer can't go before that.
 fn check_order(farm: Farm, pen: PenNumber, date: Date) {
   if date < farm.as_of(pen) { fail Objection.has_later_entry(farm.as_of(pen)) }
+}
+
+fn ask_harvested(pen: PenNumber, answers: Replies) -> Stock {
+  count = ask.count(answers, :harvest_count(pen))
+  Stock(count, ask.weight(answers, :harvest_weight(pen)))
 }
 
 fn ask_deliveries(farm: Farm, move: Move, answers: Replies) -> List<Delivery> {
@@ -234,13 +257,13 @@ fn ask_remaining(
   booked: Stock,
   move: Move,
   deliveries: [Delivery],
-  dead: Int,
+  harvested_or_dead: Int,
   answers: Replies,
 ) -> Stock {
   if move.is_whole { return no_fish }
 
   fish = remainder(move, deliveries)
-  left = booked.count - count_moved(deliveries) - dead
+  left = booked.count - count_moved(deliveries) - harvested_or_dead
   by_the_book: Int? = if left > 0 { left } else { none }
   count = ask.count(answers, :remainder_count(fish), estimate: by_the_book)
 

@@ -1,6 +1,6 @@
 // What a record says. She sees the same figures before she files it and on the printed sheet.
 import ./account { Account }
-import ./figures { average_weight, fish, long_date }
+import ./figures { average_weight, fish, long_date, tonnes }
 import ./pen_table { PenTable }
 import ./transfer { Difference, Transfer }
 import ./wording { origin, route, short_or_over }
@@ -29,7 +29,15 @@ view Movements(transfer: Transfer) {
   grading = if transfer.groups == 1 { "ungraded" } else { "graded into {transfer.groups} groups" }
 
   <section class="movements">
-    <h2>"{part} of Pen {transfer.source} moved on {long_date(transfer.date)}, {grading}"</h2>
+    if transfer.is_harvest() {
+      <h2>"{part} of Pen {transfer.source} was harvested on {long_date(transfer.date)}"</h2>
+      <p>
+        "{fish(transfer.harvested.count)} at {average_weight(transfer.harvested)} were harvested, "
+        "which is {tonnes(transfer.harvested.grams)} tonnes."
+      </p>
+    } else {
+      <h2>"{part} of Pen {transfer.source} moved on {long_date(transfer.date)}, {grading}"</h2>
+    }
     for delivery in transfer.deliveries key delivery.pen {
       <p>
         "{delivery.arrivals.count.with_commas()} {delivery.grade.fish} "
@@ -73,7 +81,11 @@ view Holds(transfer: Transfer) {
         " Acknowledged by {transfer.signed_by}."
       </p>
     }
-    if not has_held_pen and transfer.write_offs.is_empty() { <p>"None."</p> }
+    if not has_held_pen and transfer.write_offs.is_empty() {
+      <p>
+        if transfer.is_harvest() { "No hold was in force." } else { "None." }
+      </p>
+    }
   </section>
 }
 

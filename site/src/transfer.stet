@@ -1,7 +1,8 @@
-// A finished transfer, and the rules that it has to keep.
+// A finished transfer, and the rules that it has to keep. A harvest is a transfer to no pen.
 import json { Json }
 import time { Date }
-import ./stock { Count, Hold, PenNumber, Stock, is_later_of, is_mix, later, mix, outlasts }
+import ./questions { Kind }
+import ./stock { Count, Hold, PenNumber, Stock, is_later_of, is_mix, later, mix, no_fish, outlasts }
 
 // Each number of size groups has grades of its own, since the smaller of two groups aren't the
 // same fish as the smallest of four. `rank` counts up from the smallest.
@@ -82,18 +83,26 @@ pub data Transfer is Json {
   is_remainder_weight_estimated: Bool = false,
   extra_fish: ExtraFish? = none,
   exposures: List<Exposure> = [],
+  harvested: Stock = no_fish,
 }
 
 pub data Change { key pen: PenNumber, before: Stock, after: Stock }
 
 // What became of the fish that the book had in the source pen.
-pub data Tally is Json { pen: PenNumber, booked: Int, moved: Int, remaining: Int, dead: Int }
+pub data Tally is Json {
+  pen: PenNumber,
+  booked: Int,
+  moved: Int,
+  remaining: Int,
+  dead: Int,
+  harvested: Int = 0,
+}
 
-pub fn Tally.found(self) -> Int { @moved + @remaining + @dead }
+pub fn Tally.found(self) -> Int { @moved + @harvested + @remaining + @dead }
 
 // How many more fish were found than the book had.
 pub fn Tally.difference(self) -> Int {
-  claim @booked + result == @moved + @remaining + @dead
+  claim @booked + result == @moved + @harvested + @remaining + @dead
 
   @found() - @booked
 }
@@ -153,6 +162,12 @@ pub fn Transfer.delays(self) -> List<Exposure> {
   )
 }
 
+pub fn Transfer.is_harvest(self) -> Bool { not @harvested.is_empty() }
+
+pub fn Transfer.kind(self) -> Kind {
+  if @is_harvest() { :harvest } else { :transfer }
+}
+
 pub fn Transfer.extra_hold(self) -> Hold? { @extra_fish?.hold }
 
 // Each pen before and after, starting with the source. This is what the record prints.
@@ -195,11 +210,19 @@ pub fn Transfer.tally(self) -> Tally {
 
   // The sum that the record prints leaves just the difference that it states.
   claim if is_balanced(self) {
-    result.moved + result.remaining + result.dead == result.booked + stated(@difference)
+    result.moved + result.harvested + result.remaining + result.dead
+      == result.booked + stated(@difference)
   }
 
   moved = count_moved(@deliveries)
-  Tally { pen: @source, booked: @booked.count, moved, remaining: @remaining.count, dead: @dead }
+  Tally {
+    pen: @source,
+    booked: @booked.count,
+    moved,
+    remaining: @remaining.count,
+    dead: @dead,
+    harvested: @harvested.count,
+  }
 }
 
 pub fn Transfer.took_from(self, pen: PenNumber, day: Date) -> Bool {
@@ -220,11 +243,13 @@ pub spec fn is_tally_of(tally: Tally, transfer: Transfer) -> Bool {
     and tally.moved == total_moved(transfer.deliveries)
     and tally.remaining == transfer.remaining.count
     and tally.dead == transfer.dead
+    and tally.harvested == transfer.harvested.count
 }
 
-// Every fish in the book has moved, remains, is dead or is in a stated difference.
+// Every fish in the book has moved, is harvested, remains, is dead or is in a stated difference.
 pub spec fn is_balanced(transfer: Transfer) -> Bool {
-  accounted = total_moved(transfer.deliveries) + transfer.remaining.count + transfer.dead
+  gone = total_moved(transfer.deliveries) + transfer.harvested.count
+  accounted = gone + transfer.remaining.count + transfer.dead
   transfer.booked.count + stated(transfer.difference) == accounted
     and every it in transfer.deliveries {
       it.booked.count + stated(it.difference) == it.residents.count

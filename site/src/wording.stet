@@ -1,7 +1,7 @@
 // The words for each question, and for each reason to refuse a reply.
 import time { Date }
 import ./figures { fish, full_date, kilograms, long_date, short_date }
-import ./questions { Objection, Prompt, Question, Reply }
+import ./questions { Kind, Objection, Prompt, Question, Reply }
 import ./stock { Hold, PenNumber }
 import ./transfer { Exposure, Reason, Transfer, count_moved }
 
@@ -10,13 +10,23 @@ const usual_error_percent = 2
 
 pub table Stage | label: Str {
   move          | "The move"
+  harvest       | "The harvest"
   receiving     | "Where they went"
   counting      | "The count"
   signing       | "Sign off"
 }
 
-pub fn stage(question: Question) -> Stage {
+pub fn stages(kind: Kind) -> List<Stage> {
+  match kind {
+    :transfer => [:move, :receiving, :counting, :signing]
+    :harvest => [:harvest, :counting, :signing]
+  }
+}
+
+pub fn stage(question: Question, kind: Kind) -> Stage {
   match question {
+    :harvest_date | :harvest_count(_) | :harvest_weight(_) => :harvest
+    :source | :is_whole(_) if kind == :harvest => :harvest
     :date | :source | :is_whole(_) | :is_graded(_) | :groups(_) => :move
     :dead(_) | :remainder_count(_) | :remainder_weight(_) | :source_difference(_) => :counting
     :are_extras_held(_, _) | :extra_hold(_, _) | :held_by_extras(_, _, _) => :counting
@@ -25,8 +35,12 @@ pub fn stage(question: Question) -> Stage {
   }
 }
 
-pub fn title(question: Question) -> Text {
+pub fn title(question: Question, kind: Kind) -> Text {
   match question {
+    :harvest_date => "When did you harvest the fish?"
+    :is_whole(pen) if kind == :harvest => "Was the whole of Pen {pen} harvested?"
+    :harvest_count(_) => "How many fish did you harvest?"
+    :harvest_weight(_) => "What did the fish you harvested weigh?"
     :date => "When did you move the fish?"
     :source => "Which pen did they come from?"
     :is_whole(pen) => "Did the whole of Pen {pen} move?"
@@ -65,8 +79,11 @@ pub fn title(question: Question) -> Text {
   }
 }
 
-pub fn hint(question: Question) -> Text? {
+pub fn hint(question: Question, kind: Kind) -> Text? {
   match question {
+    :is_whole(_) if kind == :harvest => "If any stayed behind, answer no."
+    :harvest_count(_) => "Leave out any that you found dead. They come later."
+    :harvest_weight(_) => "Give the average for one fish. Harvested fish have to be weighed."
     :is_whole(_) => "If any stayed behind, or were graded and put back, answer no."
     :groups(_) => "Sizes that went to the same pen count as one group."
     :is_stocked(_) => "Say what you found there, even if the book says otherwise."
@@ -109,7 +126,7 @@ pub data Option { key label: Text, detail: Text? = none, reply: Reply }
 
 pub fn options(prompt: Prompt, today: Date) -> List<Option> {
   match prompt.question {
-    :date => recent_days(today)
+    :date | :harvest_date => recent_days(today)
     :is_whole(_)
       | :is_graded(_)
       | :is_stocked(_)
@@ -155,6 +172,7 @@ pub fn subject(question: Question) -> PenNumber? {
     :is_whole(pen) | :is_graded(pen) | :groups(pen) | :is_stocked(pen) | :pen_difference(pen, _) =>
       pen
     :dead(pen) | :are_extras_held(pen, _) | :extra_hold(pen, _) => pen
+    :harvest_count(pen) | :harvest_weight(pen) => pen
     :write_off(lost) => lost.pen
     :remainder_count(left) | :remainder_weight(left) => left.source
     :count(lot) | :weight(lot) => lot.source
@@ -162,18 +180,20 @@ pub fn subject(question: Question) -> PenNumber? {
   }
 }
 
-pub fn refusal(objection: Objection) -> Text {
+pub fn refusal(objection: Objection, kind: Kind) -> Text {
+  deed = if kind == :harvest { "harvest" } else { "move" }
   match objection {
     :wrong_kind => "That doesn’t answer this question."
     :in_the_future => "That day hasn’t come yet."
-    :before_the_book(earliest) => "The book can’t take a transfer before {long_date(earliest)}."
+    :before_the_book(earliest) => "The book can’t take a {kind.name} before {long_date(earliest)}."
     :has_later_entry(date) => "It has a later record, of {short_date(date)}."
-    :empty_source => "It has no fish to move."
+    :empty_source => "It has no fish to {deed}."
+    :is_held(hold) => "It’s held until {long_date(hold.until)}, after {origin(hold)}."
     :is_the_source => "They came from here."
     :has_another_group => "Another group went here."
     :no_fish => "There has to be at least one fish."
     :no_estimate => "This figure can’t be worked out from the book."
-    :hold_is_over => "A hold has to end after the day of the move."
+    :hold_is_over => "A hold has to end after the day of the {deed}."
     :no_name => "Enter your name."
   }
 }
@@ -188,6 +208,10 @@ pub fn origin(hold: Hold) -> Text {
 }
 
 pub fn earlier_move(number: Int, record: Transfer) -> Text {
+  if record.is_harvest() {
+    return "Record {number} harvested {fish(record.harvested.count)} from Pen {record.source} that day."
+  }
+
   moved = fish(count_moved(record.deliveries))
   pens = record.deliveries.map(it => "Pen {it.pen}").join(" and ")
   "Record {number} moved {moved} from Pen {record.source} to {pens} that day."
