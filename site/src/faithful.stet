@@ -1,6 +1,7 @@
 // What it means for a record to say what she said. These go from the record back to her replies,
 // and share none of the script's code, so a slip there can't change both.
 import time { Date }
+import ./doubt { Doubt }
 import ./questions { Lot, Question, Remainder, Replies, Reply }
 import ./stock { Hold, PenNumber, Stock, outlasts }
 import ./transfer {
@@ -11,6 +12,7 @@ pub spec fn is_faithful(transfer: Transfer, replies: Replies) -> Bool {
   has_her_figures(transfer, replies)
     and has_her_extra_fish(transfer, replies)
     and are_acknowledged(transfer.exposures, transfer.source, transfer.date, replies)
+    and are_doubts_acknowledged(transfer.doubts, replies)
     and replies.get(:signature) == Reply.name(transfer.signed_by)
 }
 
@@ -268,6 +270,10 @@ pub spec fn are_acknowledged(
       replies.get(:exposed_pen(source, it, date)) == :acknowledged
     }
   }
+}
+
+pub spec fn are_doubts_acknowledged(doubts: [Doubt], replies: Replies) -> Bool {
+  doubts.all(it => replies.get(:doubted_harvest(it)) == :acknowledged)
 }
 
 spec fn is_count(reply: Reply?, fish: Stock) -> Bool {

@@ -1,11 +1,13 @@
 // What filing a record must never do: lose fish from a pen that she took none from, or let a held
 // fish be harvested. These compare the farm before and after with what she said.
 import time { Date }
+import ./doubt
 import ./faithful { is_faithful }
 import ./farm { Farm, agree_elsewhere, is_after, is_sound }
-import ./order { HeldFish, follows_her_order, is_shown, whereabouts }
+import ./order { HeldFish, follows_her_order, is_shown }
 import ./questions { Replies, Reply }
 import ./stock { PenNumber, Stock, outlasts }
+import ./trail
 import ./transfer { Transfer, WriteOff }
 
 pub spec fn does_no_harm(record: Transfer, before: Farm, after: Farm, replies: Replies) -> Bool {
@@ -72,7 +74,7 @@ pub proof fn faithful_records_do_no_harm(
 }
 
 // Unless she said that held fish came after an earlier record's fish left, no pen that may have
-// those can be harvested before they could.
+// those can be harvested before they could, and no harvest that was is left clear.
 pub spec fn frees_no_pen(
   record: Transfer,
   earlier: [Transfer],
@@ -84,7 +86,8 @@ pub spec fn frees_no_pen(
       if is_shown(fish, record.exposures, record)
           and earlier[at].took_from(fish.pen, record.date)
           and replies.get(fish.question(at + 1)) != :no {
-        every pen in whereabouts(earlier[at..]) {
+        gone = trail.taken_by(earlier, at)
+        doubt.covers(record.doubts, gone.harvests, fish.hold) and every pen in gone.pens {
           was_found_empty = record.deliveries.any(it => it.pen == pen and it.residents.count == 0)
           after.stock(pen).count == 0
             or outlasts(after.stock(pen).hold, fish.hold)
@@ -104,7 +107,7 @@ pub proof fn her_order_frees_no_pen(
   all: Replies,
 ) {
   require is_sound(record, before)
-    and follows_her_order(record.exposures, record, before, earlier, used)
+    and follows_her_order(record.exposures, record.doubts, record, before, earlier, used)
   require is_after(after, record) and agree_elsewhere(after, before, record)
   require every question, reply in used { all.get(question) == reply }
   claim frees_no_pen(record, earlier, after, all)

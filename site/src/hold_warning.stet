@@ -28,6 +28,10 @@ pub view HoldWarning(question: Question) {
       "The hold follows {origin(lost.hold)}. The book will no longer show it, but wherever those "
       "fish are, they mustn’t be harvested before {long_date(lost.hold.until)}."
     </p>
+    :doubted_harvest(it) => <p class="lead">
+      "Some of its fish may have been held until {long_date(it.hold.until)}, after "
+      "{origin(it.hold)}. Its record will keep its figures, and carry a warning."
+    </p>
     else => {}
   }
 }
@@ -61,7 +65,12 @@ view LongerHold(pen: PenNumber, stock: Stock, hold: Hold, day: Date, how: Text? 
 
 pub view EarlierMove(number: Int, record: Transfer) {
   <p class="lead">
-    "{earlier_move(number, record)} Unless you answer no, the hold goes wherever they went."
+    "{earlier_move(number, record)} Unless you answer no, "
+    if record.is_harvest() {
+      "that harvest may have included held fish."
+    } else {
+      "the hold goes wherever they went."
+    }
   </p>
 }
 

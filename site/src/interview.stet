@@ -26,7 +26,9 @@ pub type Interview {
   claim if @next is :finished(transfer) { is_sound(transfer, @farm) and transfer.date <= @today }
   claim if @next is :finished(transfer) { is_faithful(transfer, @answers) }
   claim if @next is :finished(transfer) {
-    follows_her_order(transfer.exposures, transfer, @farm, @records.value, @answers)
+    follows_her_order(
+      transfer.exposures, transfer.doubts, transfer, @farm, @records.value, @answers,
+    )
   }
 
 pub fn Interview.new(

@@ -1,6 +1,7 @@
 // The form's last screen. Nothing in the pens changes until she files the record here.
 import router
 import ./answers { Answers }
+import ./doubt { doubted_by }
 import ./office
 import ./sheet { Sheet }
 import ./transfer { Transfer }
@@ -8,7 +9,10 @@ import ./transfer { Transfer }
 pub view LastCheck(transfer: Transfer) {
   <title>"Is this what happened?"</title>
   <h1 tabindex="-1" autofocus>"Is this what happened?"</h1>
-  <Sheet transfer={transfer}/>
+  <Sheet
+    transfer={transfer}
+    doubted_by={doubted_by(office.records + [transfer], office.records.size + 1)}
+  />
   <p class="actions">
     <button class="go" on.click={file()}>"Yes, file the record"</button>
     <a href="#answers">"No, change an answer"</a>

@@ -77,6 +77,7 @@ fn Day.reply_to(self, question: Question) -> Reply {
     :weight(lot) => :weight(@group(position(lot.grade)).weight)
     :held_pen(_, _, _) | :write_off(_) | :held_by_extras(_, _, _) | :exposed_pen(_, _, _) =>
       :acknowledged
+    :doubted_harvest(_) => :acknowledged
     :dead(_) => :count(@source)
     :remainder_count(_) => :count(@remainder().count)
     :remainder_weight(_) => :weight(@remainder().weight)

@@ -1,11 +1,13 @@
 // Held fish that she moves into a pen, or finds there, may have been in it before a record that's
 // already filed took fish out.
 import ./ask
-import ./faithful { are_acknowledged }
+import ./doubt { Doubt, Harvest }
+import ./faithful { are_acknowledged, are_doubts_acknowledged }
 import ./farm { Farm, are_from_farm }
 import ./questions { Lot, Question, Replies }
 import ./stock { Hold, PenNumber, all_pens, later }
-import ./transfer { Exposure, Transfer, latest_hold, names_pen }
+import ./trail
+import ./transfer { Exposure, Transfer, delays, latest_hold, names_pen }
 
 pub type Origin = moved_in(Lot) | found(fish: Int)
 pub data HeldFish { pen: PenNumber, hold: Hold, origin: Origin }
@@ -18,37 +20,42 @@ pub fn HeldFish.question(self, record: Int) -> Question {
   }
 }
 
-// Adds the pens that, by her answers, this transfer's held fish may have reached.
-pub fn ask_order(counted: Transfer, farm: Farm, records: [Transfer], answers: Replies) -> Transfer {
+// What her answers about order add to a record.
+pub data Spread { exposures: List<Exposure>, doubts: List<Doubt>, harvests_reached: List<Harvest> }
+
+// The pens and the harvests that, by her answers, this transfer's held fish may have reached.
+pub fn ask_order(transfer: Transfer, farm: Farm, records: [Transfer], answers: Replies) -> Spread {
+  claim if succeeds { are_from_farm(result.exposures, transfer, farm) }
   claim if succeeds {
-    result == Transfer { ..counted, exposures: result.exposures }
+    follows_her_order(result.exposures, result.doubts, transfer, farm, records, answers)
   }
 
-  claim if succeeds { are_from_farm(result.exposures, counted, farm) }
   claim if succeeds {
-    follows_her_order(result.exposures, counted, farm, records, answers)
+    are_acknowledged(result.exposures, transfer.source, transfer.date, answers)
+      and are_doubts_acknowledged(result.doubts, answers)
   }
 
-  claim if succeeds {
-    are_acknowledged(result.exposures, counted.source, counted.date, answers)
+  var spread = Spread { exposures: [], doubts: [], harvests_reached: [] }
+  if transfer.is_harvest() and transfer.extra_hold() is some(hold) {
+    spread.doubts.push(Doubt { harvest: transfer.as_harvest(records.size + 1), hold })
   }
 
   // The fish that she found come first, since they may turn out to be among those that she moved.
-  var exposures = List<Exposure>()
-  for fish in found_fish(counted) {
-    ask_about(fish, edit exposures, counted, farm, records, answers)
+  for fish in found_fish(transfer) {
+    ask_about(fish, edit spread, transfer, farm, records, answers)
   }
 
-  for fish in moved_fish(counted, exposures) {
-    ask_about(fish, edit exposures, counted, farm, records, answers)
+  for fish in moved_fish(transfer, spread.exposures) {
+    ask_about(fish, edit spread, transfer, farm, records, answers)
   }
 
-  transfer = Transfer { ..counted, exposures }
-  for it in transfer.delays() {
+  for it in delays(spread.exposures) {
     ask.acknowledgment(answers, :exposed_pen(transfer.source, it, transfer.date))
   }
 
-  transfer
+  for it in spread.doubts { ask.acknowledgment(answers, :doubted_harvest(it)) }
+
+  spread
 }
 
 fn found_fish(transfer: Transfer) -> List<HeldFish> {
@@ -83,7 +90,7 @@ fn moving_hold(transfer: Transfer, exposures: [Exposure]) -> Hold? {
 // Asks about each record that took fish from their pen that day, if the answer could matter.
 fn ask_about(
   fish: HeldFish,
-  edit exposures: List<Exposure>,
+  edit spread: Spread,
   transfer: Transfer,
   farm: Farm,
   records: [Transfer],
@@ -92,10 +99,12 @@ fn ask_about(
   for at, earlier in records {
     if not earlier.took_from(fish.pen, transfer.date) { continue }
 
-    pens = whereabouts(records[at..])
+    gone = trail.taken_by(records, at)
     more = all_pens
-      .filter(pen => fish.would_reach(pen, pens, transfer))
-      .filter(pen => not exposures.any(it => it.pen == pen and it.hold.until >= fish.hold.until))
+      .filter(pen => fish.would_reach(pen, gone.pens, transfer))
+      .filter(
+        pen => not spread.exposures.any(it => it.pen == pen and it.hold.until >= fish.hold.until)
+      )
       .map(pen => Exposure {
         pen,
         booked: farm.stock_after(transfer, pen),
@@ -105,8 +114,18 @@ fn ask_about(
         were_found: fish.origin is :found(_),
       })
 
-    could_matter = more.any(it => it.is_delayed() or could_go_on(it, transfer, records))
-    if could_matter and ask.perhaps(answers, fish.question(at + 1)) { exposures.append(more) }
+    doubts = doubt.cast_by(fish.hold, gone.harvests)
+      .filter(it => not spread.doubts.any(known => known.harvest == it.harvest))
+
+    could_lengthen = more.any(it => it.is_delayed() or could_go_on(it, transfer, records))
+    if not could_lengthen and doubts.is_empty() { continue }
+    if not ask.perhaps(answers, fish.question(at + 1)) { continue }
+
+    spread.exposures.append(more)
+    spread.doubts.append(doubts)
+    if fish.origin is :moved_in(_) {
+      spread.harvests_reached = trail.union(spread.harvests_reached, gone.harvests)
+    }
   }
 }
 
@@ -130,67 +149,24 @@ fn could_go_on(exposure: Exposure, transfer: Transfer, records: [Transfer]) -> B
     )
 }
 
-// The pens that may still have some of the fish that the first of these records moved.
-pub fn whereabouts(records: [Transfer]) -> List<PenNumber> {
-  claim every at, pen in result {
-    every earlier in 0..at { result[earlier] != pen }
-  }
-
-  // Whichever way one of those fish went, its pen is among them.
-  claim every route: List<PenNumber> {
-    if records.size > 0 and is_route(route, records) { result.has(route[records.size - 1]) }
-  }
-
-  var pens = List<PenNumber>()
-  for at, record in records {
-    invariant every route: List<PenNumber> {
-      if at > 0 and is_route(route, records) { pens.has(route[at - 1]) }
-    }
-
-    were_moved = at == 0 or pens.has(record.source)
-    pens = all_pens.filter(
-      pen => (were_moved and reaches(record, pen)) or (pens.has(pen) and not empties(record, pen))
-    )
-  }
-
-  pens
-}
-
-// Where the fish that she found may have gone says nothing of the source pen's own.
-fn reaches(record: Transfer, pen: PenNumber) -> Bool {
-  record.deliveries.any(it => it.pen == pen)
-    or record.exposures.any(it => it.pen == pen and not it.were_found)
-}
-
-// None of the fish that the pen had before this record are still in it.
-fn empties(record: Transfer, pen: PenNumber) -> Bool {
-  (pen == record.source and record.remaining.is_empty())
-    or record.deliveries.any(it => it.pen == pen and it.residents.is_empty())
-}
-
-// One fish could be in these pens after each record in turn. The first moves it, and each of the
-// others moves it on, or leaves it in a pen that's neither emptied nor found empty.
-spec fn is_route(route: [PenNumber], records: [Transfer]) -> Bool {
-  route.size == records.size and every at, record in records {
-    pen = route[at]
-    moves = (at == 0 or route[at - 1] == record.source) and reaches(record, pen)
-    moves or (at > 0 and route[at - 1] == pen and not empties(record, pen))
-  }
-}
-
-// The exposures are just those that her answers call for.
+// The exposures and the doubts are just those that her answers call for.
 pub spec fn follows_her_order(
   exposures: [Exposure],
+  doubts: [Doubt],
   transfer: Transfer,
   farm: Farm,
   records: [Transfer],
   replies: Replies,
 ) -> Bool {
   exposures.all(it => is_warranted(it, exposures, transfer, records, replies))
+    and doubts.all(it => is_doubt_warranted(it, exposures, transfer, records, replies))
+    and (every it: Doubt {
+      if is_own_doubt(it, transfer, records) { doubts.has(it) }
+    })
     and every fish: HeldFish {
       if is_shown(fish, exposures, transfer) {
         every at in 0..records.size {
-          is_followed(fish, at, exposures, transfer, farm, records, replies)
+          is_followed(fish, at, exposures, doubts, transfer, farm, records, replies)
         }
       }
     }
@@ -237,16 +213,47 @@ spec fn is_warranted(
       and fish.pen == exposure.through
       and fish.hold == exposure.hold
       and records[at].took_from(fish.pen, transfer.date)
-      and fish.would_reach(exposure.pen, whereabouts(records[at..]), transfer)
+      and fish.would_reach(exposure.pen, trail.taken_by(records, at).pens, transfer)
       and replies.get(fish.question(exposure.record)) is some(:yes | :not_sure)
   }
 }
 
-// Unless she said no, no pen that may have that record's fish is left with a shorter hold.
+// The same goes for a harvest, whose date their hold has to outlast.
+spec fn is_doubt_warranted(
+  it: Doubt,
+  exposures: [Exposure],
+  transfer: Transfer,
+  records: [Transfer],
+  replies: Replies,
+) -> Bool {
+  is_own_doubt(it, transfer, records) or any fish: HeldFish {
+    is_shown(fish, exposures, transfer)
+      and fish.hold == it.hold
+      and it.harvest.date < it.hold.until
+      and any at in 0..records.size {
+        records[at].took_from(fish.pen, transfer.date)
+          and trail.taken_by(records, at).harvests.has(it.harvest)
+          and replies.get(fish.question(at + 1)) is some(:yes | :not_sure)
+      }
+  }
+}
+
+// This record is itself the harvest, and its count turned up held fish.
+spec fn is_own_doubt(it: Doubt, transfer: Transfer, records: [Transfer]) -> Bool {
+  transfer.harvested.count > 0
+    and transfer.extra_hold() == it.hold
+    and it.harvest.record == records.size + 1
+    and it.harvest.date == transfer.date
+    and it.harvest.fish == transfer.harvested.count
+}
+
+// Unless she said no, no pen that may have that record's fish is left with a shorter hold, and no
+// harvest that may have had some while they were held is left clear.
 spec fn is_followed(
   fish: HeldFish,
   at: Int,
   exposures: [Exposure],
+  doubts: [Doubt],
   transfer: Transfer,
   farm: Farm,
   records: [Transfer],
@@ -255,8 +262,9 @@ spec fn is_followed(
   if 0 <= at < records.size
       and records[at].took_from(fish.pen, transfer.date)
       and replies.get(fish.question(at + 1)) != :no {
-    every pen: PenNumber {
-      if fish.would_reach(pen, whereabouts(records[at..]), transfer) {
+    gone = trail.taken_by(records, at)
+    doubt.covers(doubts, gone.harvests, fish.hold) and every pen: PenNumber {
+      if fish.would_reach(pen, gone.pens, transfer) {
         exposures.any(it => it.pen == pen and it.hold.until >= fish.hold.until)
           or not farm.stock_after(transfer, pen).is_delayed_by(fish.hold)
       }

@@ -1,6 +1,7 @@
 // The questions that the form can ask, and the replies that it can take.
 import json { Json }
 import time { Date }
+import ./doubt { Doubt }
 import ./stock { Hold, PenNumber, Weight }
 import ./transfer { Delivery, Exposure, Grade, Reason, Tally, WriteOff }
 
@@ -46,6 +47,7 @@ pub type Question =
   | harvest_date
   | harvest_count(PenNumber)
   | harvest_weight(PenNumber)
+  | doubted_harvest(Doubt)
   | signature
   | retired(json.Unknown)
 

@@ -2,6 +2,7 @@
 import icons { Icon }
 import router
 import widgets/dialog
+import ./doubt { doubted_by }
 import ./office
 import ./sheet { Sheet }
 import ./skarra { company_name, site_name }
@@ -27,7 +28,7 @@ pub view Record(number: Size) {
           <Icon name={icons.printer}/>"Print"
         </button>
       </header>
-      <Sheet transfer={transfer}/>
+      <Sheet transfer={transfer} doubted_by={doubted_by(office.records, number)}/>
       <footer>
         <p>"Recorded by " <strong>{transfer.signed_by}</strong></p>
         <p class="blank">"Signature"</p>

@@ -2,6 +2,7 @@
 import fields
 import time { Date }
 import extra/data_table
+import ./doubt { doubted_by }
 import ./figures { fish, short_date }
 import ./transfer { Transfer, count_moved }
 
@@ -35,6 +36,12 @@ pub view RecordList(records: List<Transfer>) {
     view cell(record, field) {
       match field {
         "number" => <a href="/?record={record.number}">"Record {record.number}"</a>
+        "kind" => <span>
+          {record.kind}
+          if not doubted_by(records, record.number).is_empty() {
+            " " <strong class="doubted">"May have included held fish"</strong>
+          }
+        </span>
         "date" => "{short_date(record.date)}"
         "count" => "{fish(record.count)}"
         else => "{@table.cell_text(record, field)}"

@@ -6,7 +6,7 @@ import ./faithful {
   has_her_figures, has_her_extra_fish, is_faithful, is_faithful_delivery, is_placed,
 }
 import ./farm { Farm, is_sound }
-import ./order { ask_order, follows_her_order }
+import ./order { Spread, ask_order, follows_her_order }
 import ./questions { Kind, Lot, Objection, Question, Remainder, Replies, Reply }
 import ./stock { Hold, PenNumber, Stock, later, no_fish }
 import ./transfer {
@@ -27,12 +27,13 @@ pub fn ask_record(
   claim if succeeds { is_sound(result, farm) and result.date <= today }
   claim if succeeds { is_faithful(result, answers) }
   claim if succeeds {
-    follows_her_order(result.exposures, result, farm, records, answers)
+    follows_her_order(result.exposures, result.doubts, result, farm, records, answers)
   }
 
   counted = add_extra_fish(ask_figures(kind == :harvest, farm, today, answers), answers)
-  unsigned = ask_order(counted, farm, records, answers)
-  Transfer { ..unsigned, signed_by: ask.name(answers, :signature) }
+  Spread { exposures, doubts, harvests_reached } = ask_order(counted, farm, records, answers)
+  signed_by = ask.name(answers, :signature)
+  Transfer { ..counted, exposures, doubts, harvests_reached, signed_by }
 }
 
 // The record as far as the count.

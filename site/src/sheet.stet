@@ -1,14 +1,17 @@
 // What a record says. She sees the same figures before she files it and on the printed sheet.
 import ./account { Account }
+import ./doubt { Doubt }
 import ./figures { average_weight, fish, long_date, tonnes }
 import ./pen_table { PenTable }
-import ./transfer { Difference, Transfer }
-import ./wording { origin, route, short_or_over }
+import ./transfer { Difference, Transfer, delays }
+import ./wording { harvest, origin, route, short_or_over }
 
 const unweighed = "Their weight is by the book, as they weren’t weighed."
 
-pub view Sheet(transfer: Transfer) {
+// `doubted_by` has the numbers of any records that have put this one in doubt.
+pub view Sheet(transfer: Transfer, doubted_by: List<Int>) {
   <div class="sheet">
+    <Warning doubted_by={doubted_by}/>
     <Movements transfer={transfer}/>
     <PenTable transfer={transfer}/>
     <div class="pair">
@@ -17,11 +20,22 @@ pub view Sheet(transfer: Transfer) {
         <Account tally={transfer.tally()}/>
       </section>
       <div class="sheet">
-        <Holds transfer={transfer}/>
+        <Holds transfer={transfer} is_doubted={not doubted_by.is_empty()}/>
         <Differences transfer={transfer}/>
       </div>
     </div>
   </div>
+}
+
+view Warning(doubted_by: List<Int>) {
+  if doubted_by.is_empty() { return }
+
+  records = doubted_by.map(number => "record {number}").join(" and ")
+
+  <p class="doubted">
+    <strong>"Warning: this harvest may have included held fish."</strong>
+    " That came to light in {records}."
+  </p>
 }
 
 view Movements(transfer: Transfer) {
@@ -55,14 +69,14 @@ view Movements(transfer: Transfer) {
   </section>
 }
 
-view Holds(transfer: Transfer) {
+view Holds(transfer: Transfer, is_doubted: Bool) {
   has_held_pen = transfer.changes().any(change => change.after.is_held_on(transfer.date))
 
   <section class="holds">
     <h2>"Harvest holds"</h2>
     for change in transfer.changes() {
       hold = change.after.hold_on(transfer.date) else continue
-      delay = transfer.delays().first_where(it => it.pen == change.pen)
+      delay = delays(transfer.exposures).first_where(it => it.pen == change.pen)
       <p>
         <strong>"Pen {change.pen} is held until {long_date(hold.until)},"</strong>
         " after {origin(hold)}."
@@ -81,12 +95,28 @@ view Holds(transfer: Transfer) {
         " Acknowledged by {transfer.signed_by}."
       </p>
     }
-    if not has_held_pen and transfer.write_offs.is_empty() {
+    <Doubts doubts={transfer.doubts} signed_by={transfer.signed_by}/>
+    if not has_held_pen and transfer.write_offs.is_empty() and transfer.doubts.is_empty() {
       <p>
-        if transfer.is_harvest() { "No hold was in force." } else { "None." }
+        if is_doubted {
+          "See the warning above."
+        } else if transfer.is_harvest() {
+          "No hold was in force."
+        } else {
+          "None."
+        }
       </p>
     }
   </section>
+}
+
+view Doubts(doubts: List<Doubt>, signed_by: Str) {
+  for it in doubts key it.harvest.record {
+    <p>
+      <strong>"The {harvest(it.harvest)} may have included held fish."</strong>
+      " Acknowledged by {signed_by}."
+    </p>
+  }
 }
 
 view Differences(transfer: Transfer) {

@@ -1,6 +1,7 @@
 // A finished transfer, and the rules that it has to keep. A harvest is a transfer to no pen.
 import json { Json }
 import time { Date }
+import ./doubt { Doubt, Harvest }
 import ./questions { Kind }
 import ./stock { Count, Hold, PenNumber, Stock, is_later_of, is_mix, later, mix, no_fish, outlasts }
 
@@ -84,6 +85,10 @@ pub data Transfer is Json {
   extra_fish: ExtraFish? = none,
   exposures: List<Exposure> = [],
   harvested: Stock = no_fish,
+  doubts: List<Doubt> = [],
+  // The earlier harvests that she said the moved fish may have reached. Like an exposure, each is
+  // kept even if their hold had run out by then.
+  harvests_reached: List<Harvest> = [],
 }
 
 pub data Change { key pen: PenNumber, before: Stock, after: Stock }
@@ -155,10 +160,10 @@ pub fn Transfer.held_back(self, pen: PenNumber, fish: Stock) -> Stock {
 }
 
 // Each pen's longest exposure, if that lengthens its hold. No others are printed, or change a pen.
-pub fn Transfer.delays(self) -> List<Exposure> {
-  @exposures.filter(
+pub fn delays(exposures: [Exposure]) -> List<Exposure> {
+  exposures.filter(
     it => it.is_delayed()
-      and @exposures.all(other => other.pen != it.pen or other.hold.until <= it.hold.until)
+      and exposures.all(other => other.pen != it.pen or other.hold.until <= it.hold.until)
   )
 }
 
@@ -172,7 +177,7 @@ pub fn Transfer.extra_hold(self) -> Hold? { @extra_fish?.hold }
 
 // Each pen before and after, starting with the source. This is what the record prints.
 pub fn Transfer.changes(self) -> List<Change> {
-  spec others = @delays().filter(it => not names_pen(self, it.pen))
+  spec others = delays(@exposures).filter(it => not names_pen(self, it.pen))
   claim result.size == 1 + @deliveries.size + others.size
   claim result[0]
     == Change { pen: @source, before: @booked, after: @held_back(@source, @remaining) }
@@ -195,7 +200,7 @@ pub fn Transfer.changes(self) -> List<Change> {
     if it.is_delayed() { result.any(change => change.pen == it.pen) }
   }
 
-  elsewhere = @delays().filter(it => not names_pen(self, it.pen))
+  elsewhere = delays(@exposures).filter(it => not names_pen(self, it.pen))
   [@change(@source, @booked, @remaining)]
     + @deliveries.map(it => @change(it.pen, it.booked, it.after()))
     + elsewhere.map(it => @change(it.pen, it.booked, it.booked))
@@ -223,6 +228,10 @@ pub fn Transfer.tally(self) -> Tally {
     dead: @dead,
     harvested: @harvested.count,
   }
+}
+
+pub fn Transfer.as_harvest(self, number: Int) -> Harvest {
+  Harvest { record: number, date: @date, fish: @harvested.count }
 }
 
 pub fn Transfer.took_from(self, pen: PenNumber, day: Date) -> Bool {

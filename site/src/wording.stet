@@ -1,5 +1,6 @@
 // The words for each question, and for each reason to refuse a reply.
 import time { Date }
+import ./doubt { Harvest }
 import ./figures { fish, full_date, kilograms, long_date, short_date }
 import ./questions { Kind, Objection, Prompt, Question, Reply }
 import ./stock { Hold, PenNumber }
@@ -31,6 +32,7 @@ pub fn stage(question: Question, kind: Kind) -> Stage {
     :dead(_) | :remainder_count(_) | :remainder_weight(_) | :source_difference(_) => :counting
     :are_extras_held(_, _) | :extra_hold(_, _) | :held_by_extras(_, _, _) => :counting
     :arrived_first(_, _, _) | :found_first(_, _, _) | :exposed_pen(_, _, _) | :signature => :signing
+    :doubted_harvest(_) => :signing
     else => :receiving
   }
 }
@@ -74,6 +76,7 @@ pub fn title(question: Question, kind: Kind) -> Text {
       "The extra fish may have reached Pen {exposure.pen}, which holds it back too."
     :exposed_pen(_, exposure, _) =>
       "These fish may have reached Pen {exposure.pen}, which holds it back too."
+    :doubted_harvest(it) => "The harvest in record {it.harvest.record} may have included held fish."
     :signature => "Who is making this record?"
     :retired(_) => panic("a retired question is never asked")
   }
@@ -109,6 +112,8 @@ pub fn statement(question: Question) -> Text? {
     :held_pen(_, delivery, _) => no_harvest(delivery.pen, try delivery.after().hold)
     :held_by_extras(delivery, hold, _) => no_harvest(delivery.pen, hold)
     :exposed_pen(_, exposure, _) => no_harvest(exposure.pen, exposure.hold)
+    :doubted_harvest(it) =>
+      "I understand that the {harvest(it.harvest)} may have included held fish."
     :write_off(lost) => {
       until = long_date(lost.hold.until)
       "I understand that the hold until {until} on these {fish(lost.fish)} is written off."
@@ -219,4 +224,8 @@ pub fn earlier_move(number: Int, record: Transfer) -> Text {
 
 pub fn route(exposure: Exposure) -> Text {
   "Held fish may have reached it among those that left Pen {exposure.through} in record {exposure.record}."
+}
+
+pub fn harvest(it: Harvest) -> Text {
+  "harvest of {fish(it.fish)} on {long_date(it.date)}, in record {it.record},"
 }

@@ -1,0 +1,90 @@
+import test_tabs { BrowserTab, css, open_tab }
+import ./manager { answer, begin, file_and_begin, heading, holds_of, withdraw }
+
+with test_tabs
+
+const clear = "No hold was in force."
+
+fn warning(records: Str) -> Text {
+  "Warning: this harvest may have included held fish. That came to light in {records}."
+}
+
+// What a filed harvest says of itself, which the list's mark has to agree with.
+fn verdict_on(number: Int) -> Text {
+  tab = open_tab("/?record={number}")
+  verdict = (tab.texts(css(".doubted")) + tab.texts(css("p", text: clear))).join(" ")
+  tab.visit("/")
+  row = tab.texts(css("tbody tr")).reversed()[number - 1]
+  expect row.contains("May have included held fish") == (verdict != clear)
+  verdict
+}
+
+fn harvest_pen_5() -> BrowserTab {
+  begin(["Today", "Pen 5", "No", "4,600", "3.9", "0", "20,000", "3.9", "Morag"], kind: "harvest")
+}
+
+fn then_move_to_pen_5(tab: BrowserTab, from: Str) {
+  file_and_begin(tab, ["Today", from, "No", "No", "Pen 5", "Yes", "10,000", "We didn’t weigh them"])
+  answer(tab, ["I understand", "0", "We didn’t count them", "We didn’t weigh them"])
+}
+
+test "a harvest stays clear if she says that held fish arrived after it" {
+  tab = harvest_pen_5()
+  then_move_to_pen_5(tab, "Pen 3")
+  expect heading(tab) == "Did the fish reach Pen 5 before those in record 1 left it?"
+  expect tab.has_text(css(".lead"), "Record 1 harvested 4,600 fish from Pen 5 that day.")
+  answer(tab, ["No", "Ewan"])
+  tab.click("Yes, file the record")
+  expect verdict_on(1) == clear
+}
+
+test "otherwise she acknowledges it, and it has a warning until that record is withdrawn" {
+  tab = harvest_pen_5()
+  figures = tab.texts(css(".movements, tbody, .account"))
+  then_move_to_pen_5(tab, "Pen 3")
+  answer(tab, [each("Yes", "Not sure")])
+  expect heading(tab) == "The harvest in record 1 may have included held fish."
+  tab.click("Continue")
+  expect tab.is_visible("Tick the box to go on.")
+
+  answer(tab, ["I understand", "Ewan"])
+  tab.click("Yes, file the record")
+  expect tab.texts(css(".holds p"))[2]
+    == "The harvest of 4,600 fish on 1 March 2027, in record 1, may have included held fish. "
+      + "Acknowledged by Ewan."
+  expect verdict_on(1) == warning("record 2")
+  expect open_tab("/?record=1").texts(css(".movements, tbody, .account")) == figures
+
+  withdraw(tab)
+  expect verdict_on(1) == clear
+}
+
+test "held extra fish put their own harvest in doubt, until her reason changes" {
+  tab = begin(["Today", "Pen 1", "No", "10,000", "4.85", "0", "29,000", "4.85"], kind: "harvest")
+  answer(tab, ["Not known", "Yes", "2027-03-01"])
+  expect tab.is_visible("A hold has to end after the day of the harvest.")
+  answer(tab, ["2027-03-20", "I understand", "Morag"])
+  expect tab.texts(css(".doubted")) == [warning("record 1")]
+  tab.click("Yes, file the record")
+  expect verdict_on(1) == warning("record 1") and holds_of([1]) == ["Held until 20 Mar 2027"]
+
+  withdraw(tab)
+  tab.click("Change: Why is the count 600 fish over?")
+  answer(tab, ["Counter error on the day"])
+  tab.click("Yes, file the record")
+  expect verdict_on(1) == clear and holds_of([1]) == ["No hold"]
+}
+
+test "held fish that she finds in a harvested pen put that day's harvest in doubt, on paper too" {
+  set_time_limit(120s)
+  tab = begin(["Today", "Pen 5", "Yes", "24,600", "3.9", "0", "Morag"], kind: "harvest")
+  file_and_begin(tab, ["Today", "Pen 1", "Yes", "No", "Pen 5", "Yes", "500", "2", "Yes"])
+  answer(tab, ["2027-03-20", "Not known", "38,400", "5", "I understand", "0", "Not sure"])
+  answer(tab, ["I understand", "Morag"])
+  tab.click("Yes, file the record")
+
+  tab.visit("/?record=1")
+  tab.set_printing(true)
+  expect tab.texts(css(".doubted")) == [warning("record 2")]
+  expect tab.is_visible(css(".doubted")) and not tab.is_visible("Print")
+}
