@@ -1,4 +1,5 @@
 // Reads the numbers that she types. Anything that could mean two things is refused.
+import ./course { DegreeDays, Temperature }
 import ./questions { Counted }
 import ./stock { Weight }
 
@@ -23,6 +24,18 @@ pub fn read_weight(text: Str) -> Weight? {
   Weight.of(try "{whole}{decimals.pad_end(3, fill: '0')}".parse_digits(10))
 }
 
+pub fn read_period(text: Str) -> DegreeDays? { DegreeDays.of(try read_count(text)) }
+
+// It's in degrees, with up to one decimal after a point or a comma.
+pub fn read_temperature(text: Str) -> Temperature? {
+  pointed = text.trim().replace(",", ".")
+  (whole, fraction) = pointed.cut('.')
+  tenths = fraction else ""
+  if tenths.size > 1 { return none }
+
+  Temperature.of(try "{whole}{tenths.pad_end(1, fill: '0')}".parse_digits(10))
+}
+
 test "a count is read with or without its separators" {
   expect read_count(each("12400", "12,400", " 12 400 ")) == 12_400
   expect read_count("0") == 0 and read_count("999,999") == 999_999
@@ -44,4 +57,15 @@ test "a weight in grams, or one that's no weight at all, is refused" {
 
 test "a count reads back as it's shown" (count: Counted) {
   expect read_count(count.with_commas()) == count
+}
+
+test "a withdrawal period is 1 to 2,000 whole degree-days" {
+  expect read_period("1") == 1 and read_period(each("2000", "2,000")) == 2000
+  expect read_period(each("", "0", "2,001", "17.5", "17,5", "-5")) is none
+}
+
+test "a temperature is 1.0 to 20.0 degrees, in tenths" {
+  expect read_temperature(each("7.5", " 7,5 ")) == 75
+  expect read_temperature("1") == 10 and read_temperature("20.0") == 200
+  expect read_temperature(each("", ".", "0.9", "20.1", "75", "7.55", "1.05", "-3", "7.x")) is none
 }

@@ -1,0 +1,30 @@
+// A course of treatment, and the hold that follows it.
+import time { Date }
+
+pub type DegreeDays = Int where 1 <= it <= 2000
+
+// The sea's temperature in tenths of a degree Celsius, so that dividing by it is exact.
+pub type Temperature = Int where 10 <= it <= 200
+
+pub fn withdrawal_days(period: DegreeDays, sea: Temperature) -> Int {
+  // They're the fewest whole days in which the fish have had all their degree-days.
+  claim (result - 1) * sea < period * 10 <= result * sea
+
+  (period * 10).ceil_div(sea)
+}
+
+pub fn hold_ends(last_day: Date, period: DegreeDays, sea: Temperature) -> Date {
+  claim time.days_between(last_day, result) == withdrawal_days(period, sea)
+
+  last_day.plus_days(withdrawal_days(period, sea))
+    else panic("the clock is at the end of the calendar")
+}
+
+// In floating point, 84 / 5.6 comes to a little over 15.
+test withdrawal_days {
+  175, 80  => 22
+  84, 56   => 15
+  500, 75  => 67
+  1, 200   => 1
+  2000, 10 => 2000
+}
