@@ -4,6 +4,7 @@ import json { Json }
 import time { Date }
 import ./faithful { is_faithful, stays_faithful }
 import ./farm { Farm, agree_elsewhere, is_before, is_sound }
+import ./filed { Filed }
 import ./harms { does_no_harm, faithful_records_do_no_harm, frees_no_pen, her_order_frees_no_pen }
 import ./interview { Interview, Next }
 import ./questions { Question, Replies, Reply, kind_of }
@@ -15,7 +16,7 @@ data Filing is Json { farm_before: Farm, replies: Replies }
 
 pub type Book {
   pub readonly farm: Farm,
-  pub readonly records: List<Transfer> = [],
+  pub readonly records: List<Filed> = [],
   pub readonly draft: Replies = Replies(),
   latest: Filing? = none,
   // A record's number goes here each time that it's withdrawn.
@@ -23,15 +24,47 @@ pub type Book {
 }
   // What's kept for a withdrawal is the farm as it is now, but for the latest record's "before".
   claim if @latest is some(filing) {
-    @records.last() is some(record)
-      and is_before(filing.farm_before, record)
-      and agree_elsewhere(filing.farm_before, @farm, record)
+    @records.last() is some(record) and undoes(filing.farm_before, @farm, record)
   }
   claim every method except [file, withdraw] {
     @farm == old @farm and @records == old @records and @withdrawn == old @withdrawn
   }
 
-pub Book is Json
+spec fn undoes(before: Farm, after: Farm, record: Filed) -> Bool {
+  match record {
+    :transfer(it) => is_before(before, it) and agree_elsewhere(before, after, it)
+  }
+}
+
+pub Book is Json {
+  is_saved = true
+  version = 2
+  fn upgrade(take old: BookV1) -> Book {
+    Book {
+      farm: old.farm,
+      records: old.records.map(it => Filed.transfer(it)),
+      draft: old.draft,
+      latest: old.latest,
+      withdrawn: old.withdrawn,
+    }
+  }
+}
+
+// The book as it was saved while every record was a transfer.
+type BookV1 {
+  farm: Farm,
+  records: List<Transfer> = [],
+  draft: Replies = Replies(),
+  latest: Filing? = none,
+  withdrawn: List<Int> = [],
+}
+  claim if @latest is some(filing) {
+    @records.last() is some(record)
+      and is_before(filing.farm_before, record)
+      and agree_elsewhere(filing.farm_before, @farm, record)
+  }
+
+pub BookV1 is Json
 
 pub fn Book.new(farm: Farm) -> Book {
   claim every number: Int { result.revision(number) == 1 }
@@ -70,36 +103,31 @@ pub fn Book.file(edit self, today: Date) -> Int? {
   claim if result is none { identical(self, old self) }
   claim if result is some(number) { number == old @records.size + 1 and @draft.size == 0 }
 
-  // Only a sound transfer is filed, and the earlier records stay as they were.
-  claim if result is some(number) {
-    is_sound(@records[number - 1], old @farm) and @records[..number - 1] == old @records
+  // The earlier records stay as they were.
+  claim if result is some(number) { @records[..number - 1] == old @records }
+  claim if result is some(number) { @records[number - 1].date() <= today }
+
+  // Only a sound transfer is filed, and no harvest from a pen that the book has held on that day.
+  claim if result is some(number) and @records[number - 1] is :transfer(record) {
+    is_held = (old @farm).stock(record.source).is_held_on(record.date)
+    is_sound(record, old @farm) and not (is_held and record.harvested.count > 0)
   }
 
-  claim if result is some(number) { @records[number - 1].date <= today }
-
-  // No harvest is filed from a pen that the book has held on that day.
-  claim if result is some(number) {
-    record = @records[number - 1]
-    record.harvested.count == 0 or not (old @farm).stock(record.source).is_held_on(record.date)
-  }
-
-  // It becomes its pens' latest entry, so no later record can be dated before it. A pen that it
+  // It becomes its pens' latest entry, so no later transfer can be dated before it. A pen that it
   // only holds back keeps its own.
-  claim if result is some(number) {
-    record = @records[number - 1]
+  claim if result is some(number) and @records[number - 1] is :transfer(record) {
     every pen: PenNumber {
       @farm.as_of(pen) == if names_pen(record, pen) { record.date } else { (old @farm).as_of(pen) }
     }
   }
 
   // It says what she said, and no fish or hold is lost against her word.
-  claim if result is some(number) {
-    record = @records[number - 1]
+  claim if result is some(number) and @records[number - 1] is :transfer(record) {
     is_faithful(record, old @draft) and does_no_harm(record, old @farm, @farm, old @draft)
   }
 
-  claim if result is some(number) {
-    frees_no_pen(@records[number - 1], old @records, @farm, old @draft)
+  claim if result is some(number) and @records[number - 1] is :transfer(record) {
+    frees_no_pen(record, old @records, @farm, old @draft)
   }
 
   // A finished form is always filed, just as it stands, and can then be withdrawn.
@@ -113,7 +141,7 @@ pub fn Book.file(edit self, today: Date) -> Int? {
   // The record's pens go from its "before" to its "after", holds included, and no others change.
   claim if result is some(number) {
     record = @records[number - 1]
-    agree_elsewhere(@farm, old @farm, record) and every change in record.changes() {
+    undoes(old @farm, @farm, record) and every change in record.changes() {
       (old @farm).stock(change.pen) == change.before and @farm.stock(change.pen) == change.after
     }
   }
@@ -125,15 +153,20 @@ pub fn Book.file(edit self, today: Date) -> Int? {
   }
 
   interview = @interview(today)
-  :finished(transfer) = interview.next else return none
+  :finished(record) = interview.next else return none
   if @has_unnoted_withdrawal() { @withdrawn.push(@records.size + 1) }
   spec used = interview.answers
-  proof stays_faithful(transfer, used, @draft)
   @latest = Filing { farm_before: @farm, replies: interview.answers }
-  @farm.apply(transfer)
-  proof faithful_records_do_no_harm(transfer, old @farm, @farm, @draft)
-  proof her_order_frees_no_pen(transfer, @records, old @farm, @farm, used, @draft)
-  @records.push(transfer)
+  match record {
+    :transfer(transfer) => {
+      @farm.apply(transfer)
+      proof stays_faithful(transfer, used, @draft)
+      proof faithful_records_do_no_harm(transfer, old @farm, @farm, @draft)
+      proof her_order_frees_no_pen(transfer, @records, old @farm, @farm, used, @draft)
+    }
+  }
+
+  @records.push(record)
   @draft = Replies()
   @records.size
 }
@@ -158,7 +191,7 @@ pub fn Book.withdraw(edit self, number: Int) -> Bool {
   // Its pens go back to its "before", holds included, and no others change.
   claim if result {
     record = (old @records)[number - 1]
-    agree_elsewhere(@farm, old @farm, record)
+    undoes(@farm, old @farm, record)
       and every change in record.changes() { @farm.stock(change.pen) == change.before }
   }
 

@@ -2,8 +2,8 @@
 // harvest's own is never rewritten, so a withdrawal takes back just that record's warning.
 import json { Json }
 import time { Date }
+import ./filed { Filed }
 import ./stock { Count, Hold }
-import ./transfer { Transfer }
 
 pub data Harvest is Json { record: Int, date: Date, fish: Count }
 
@@ -21,16 +21,16 @@ pub fn cast_by(hold: Hold, harvests: [Harvest]) -> List<Doubt> {
 }
 
 // The numbers of the records that have put a harvest in doubt. It's clear only if there are none.
-pub fn doubted_by(records: [Transfer], harvest: Int) -> List<Int> {
+pub fn doubted_by(records: [Filed], harvest: Int) -> List<Int> {
   claim every number: Int {
     result.has(number)
       == (1 <= number <= records.size
-        and records[number - 1].doubts.any(it => it.harvest.record == harvest))
+        and records[number - 1].doubts().any(it => it.harvest.record == harvest))
   }
 
   var numbers = List<Int>()
   for at, record in records {
-    if record.doubts.any(it => it.harvest.record == harvest) { numbers.push(at + 1) }
+    if record.doubts().any(it => it.harvest.record == harvest) { numbers.push(at + 1) }
   }
 
   numbers

@@ -42,9 +42,9 @@ pub view Form(number: Size, resume: Bool, wanted: Kind) {
         </details>
       }
     }
-    :finished(transfer) => {
+    :finished(record) => {
       <Progress answered={@answered} kind={@kind} stage={:signing}/>
-      <LastCheck transfer={transfer}/>
+      <LastCheck record={record}/>
     }
   }
 }

@@ -4,6 +4,7 @@ import time { Date }
 import ./doubt
 import ./faithful { is_faithful }
 import ./farm { Farm, agree_elsewhere, is_after, is_sound }
+import ./filed { Filed }
 import ./order { HeldFish, follows_her_order, is_shown }
 import ./questions { Replies, Reply }
 import ./stock { PenNumber, Stock, outlasts }
@@ -77,7 +78,7 @@ pub proof fn faithful_records_do_no_harm(
 // those can be harvested before they could, and no harvest that was is left clear.
 pub spec fn frees_no_pen(
   record: Transfer,
-  earlier: [Transfer],
+  earlier: [Filed],
   after: Farm,
   replies: Replies,
 ) -> Bool {
@@ -100,7 +101,7 @@ pub spec fn frees_no_pen(
 
 pub proof fn her_order_frees_no_pen(
   record: Transfer,
-  earlier: [Transfer],
+  earlier: [Filed],
   before: Farm,
   after: Farm,
   used: Replies,

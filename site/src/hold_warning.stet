@@ -2,10 +2,11 @@
 import time { Date }
 import ./controls { Problem }
 import ./figures { fish, long_date }
+import ./filed { Filed }
 import ./pen_picture { PenCard }
 import ./questions { Question, Reply }
 import ./stock { Hold, PenNumber, Stock }
-import ./transfer { Delivery, Transfer }
+import ./transfer { Delivery }
 import ./wording { earlier_move, origin, route }
 
 pub view HoldWarning(question: Question) {
@@ -63,7 +64,9 @@ view LongerHold(pen: PenNumber, stock: Stock, hold: Hold, day: Date, how: Text? 
   </div>
 }
 
-pub view EarlierMove(number: Int, record: Transfer) {
+pub view EarlierMove(number: Int, filed: Filed) {
+  :transfer(record) = filed else return
+
   <p class="lead">
     "{earlier_move(number, record)} Unless you answer no, "
     if record.is_harvest() {

@@ -1,42 +1,31 @@
 // Leads the script through her replies. The page keeps every reply that she has given, but the
 // script is only shown one once it has asked for it, so the rest can't reach the record.
 import time { Date }
-import ./faithful { is_faithful }
-import ./farm { Farm, is_sound }
-import ./order { follows_her_order }
+import ./farm { Farm }
+import ./filed { Filed }
 import ./questions { Kind, Objection, Prompt, Question, Replies, Reply, first_question }
-import ./script { ask_record }
-import ./transfer { Transfer }
+import ./script { ask_record, is_right }
 
 // Any filed record can add a question, so no path is the longest.
 const no_limit = Int.max_value()
 
 pub data Step { prompt: Prompt, reply: Reply }
-pub type Next = asking(Prompt) | finished(Transfer)
+pub type Next = asking(Prompt) | finished(Filed)
 
 pub type Interview {
   pub readonly kind: Kind,
   pub readonly farm: Farm,
-  pub readonly records: Frozen<List<Transfer>>,
+  pub readonly records: Frozen<List<Filed>>,
   pub readonly today: Date,
   pub readonly answers: Replies,
   pub readonly steps: List<Step>,
   pub readonly next: Next,
 }
-  claim if @next is :finished(transfer) { is_sound(transfer, @farm) and transfer.date <= @today }
-  claim if @next is :finished(transfer) { is_faithful(transfer, @answers) }
-  claim if @next is :finished(transfer) {
-    follows_her_order(
-      transfer.exposures, transfer.doubts, transfer, @farm, @records.value, @answers,
-    )
+  claim if @next is :finished(record) {
+    is_right(record, @farm, @records.value, @answers) and record.date() <= @today
   }
 
-pub fn Interview.new(
-  kind: Kind,
-  farm: Farm,
-  take records: List<Transfer>,
-  today: Date,
-) -> Interview {
+pub fn Interview.new(kind: Kind, farm: Farm, take records: List<Filed>, today: Date) -> Interview {
   Interview {
     kind,
     farm,

@@ -33,7 +33,7 @@ test "the grading is left out once she says there was none, and is back if she s
   answer_from(edit replies, 3, [:no, :pen(8), :no, :count(51_950), :estimate, :acknowledged])
   :finished(plain) = start().follow(replies).next else panic("the later answers still apply")
   expect plain.changes().map(it => (it.pen, it.after.count)) == [(3, 0), (8, 51_950)]
-  expect plain.difference is none
+  expect plain is :transfer(it) and it.difference is none
 
   answer_from(edit replies, 3, [:yes])
   expect start().follow(replies).next == graded

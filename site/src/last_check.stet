@@ -2,16 +2,16 @@
 import router
 import ./answers { Answers }
 import ./doubt { doubted_by }
+import ./filed { Filed }
 import ./office
 import ./sheet { Sheet }
-import ./transfer { Transfer }
 
-pub view LastCheck(transfer: Transfer) {
+pub view LastCheck(record: Filed) {
   <title>"Is this what happened?"</title>
   <h1 tabindex="-1" autofocus>"Is this what happened?"</h1>
   <Sheet
-    transfer={transfer}
-    doubted_by={doubted_by(office.records + [transfer], office.records.size + 1)}
+    record={record}
+    doubted_by={doubted_by(office.records + [record], office.records.size + 1)}
   />
   <p class="actions">
     <button class="go" on.click={file()}>"Yes, file the record"</button>

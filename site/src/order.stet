@@ -4,6 +4,7 @@ import ./ask
 import ./doubt { Doubt, Harvest }
 import ./faithful { are_acknowledged, are_doubts_acknowledged }
 import ./farm { Farm, are_from_farm }
+import ./filed { Filed }
 import ./questions { Lot, Question, Replies }
 import ./stock { Hold, PenNumber, all_pens, later }
 import ./trail
@@ -24,7 +25,7 @@ pub fn HeldFish.question(self, record: Int) -> Question {
 pub data Spread { exposures: List<Exposure>, doubts: List<Doubt>, harvests_reached: List<Harvest> }
 
 // The pens and the harvests that, by her answers, this transfer's held fish may have reached.
-pub fn ask_order(transfer: Transfer, farm: Farm, records: [Transfer], answers: Replies) -> Spread {
+pub fn ask_order(transfer: Transfer, farm: Farm, records: [Filed], answers: Replies) -> Spread {
   claim if succeeds { are_from_farm(result.exposures, transfer, farm) }
   claim if succeeds {
     follows_her_order(result.exposures, result.doubts, transfer, farm, records, answers)
@@ -93,7 +94,7 @@ fn ask_about(
   edit spread: Spread,
   transfer: Transfer,
   farm: Farm,
-  records: [Transfer],
+  records: [Filed],
   answers: Replies,
 ) {
   for at, earlier in records {
@@ -140,7 +141,7 @@ fn HeldFish.would_reach(self, pen: PenNumber, pens: [PenNumber], transfer: Trans
 }
 
 // A longer hold on the source pen goes with every group, and so may have left another group's pen.
-fn could_go_on(exposure: Exposure, transfer: Transfer, records: [Transfer]) -> Bool {
+fn could_go_on(exposure: Exposure, transfer: Transfer, records: [Filed]) -> Bool {
   exposure.pen == transfer.source
     and transfer.deliveries.any(
       it => it.pen != exposure.through
@@ -155,7 +156,7 @@ pub spec fn follows_her_order(
   doubts: [Doubt],
   transfer: Transfer,
   farm: Farm,
-  records: [Transfer],
+  records: [Filed],
   replies: Replies,
 ) -> Bool {
   exposures.all(it => is_warranted(it, exposures, transfer, records, replies))
@@ -204,7 +205,7 @@ spec fn is_warranted(
   exposure: Exposure,
   exposures: [Exposure],
   transfer: Transfer,
-  records: [Transfer],
+  records: [Filed],
   replies: Replies,
 ) -> Bool {
   at = exposure.record - 1
@@ -223,7 +224,7 @@ spec fn is_doubt_warranted(
   it: Doubt,
   exposures: [Exposure],
   transfer: Transfer,
-  records: [Transfer],
+  records: [Filed],
   replies: Replies,
 ) -> Bool {
   is_own_doubt(it, transfer, records) or any fish: HeldFish {
@@ -239,7 +240,7 @@ spec fn is_doubt_warranted(
 }
 
 // This record is itself the harvest, and its count turned up held fish.
-spec fn is_own_doubt(it: Doubt, transfer: Transfer, records: [Transfer]) -> Bool {
+spec fn is_own_doubt(it: Doubt, transfer: Transfer, records: [Filed]) -> Bool {
   transfer.harvested.count > 0
     and transfer.extra_hold() == it.hold
     and it.harvest.record == records.size + 1
@@ -256,7 +257,7 @@ spec fn is_followed(
   doubts: [Doubt],
   transfer: Transfer,
   farm: Farm,
-  records: [Transfer],
+  records: [Filed],
   replies: Replies,
 ) -> Bool {
   if 0 <= at < records.size

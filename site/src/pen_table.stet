@@ -1,11 +1,11 @@
-// Each pen's count, average weight and earliest harvest, before and after a transfer.
+// Each pen's count, average weight and earliest harvest, before and after a record.
 import fields
 import time { Date }
 import extra/data_table
 import ./figures
+import ./filed { Filed }
 import ./pen_picture { PenPicture }
 import ./stock { Stock }
-import ./transfer { Transfer }
 
 // `position` finds the row's stock, which a table's row can't hold.
 data Row { position: Int, pen: Text, count: Text, weight: Text, harvest: Text }
@@ -16,11 +16,11 @@ fn row(position: Int, pen: Str, stock: Stock, day: Date) -> Row {
   Row { position, pen, count: stock.count.with_commas(), weight, harvest }
 }
 
-pub view PenTable(transfer: Transfer) {
-  live stocks = transfer.changes()
+pub view PenTable(filed: Filed) {
+  live stocks = filed.changes()
     .flat_map(it => [("Pen {it.pen} before", it.before), ("Pen {it.pen} after", it.after)])
   live rows =
-    List.filled_by(@stocks.size, at => row(at, @stocks[at].0, @stocks[at].1, transfer.date))
+    List.filled_by(@stocks.size, at => row(at, @stocks[at].0, @stocks[at].1, filed.date()))
   live columns = [
     data_table.column("pen", "Pen", sortable: false),
     data_table.column("count", "Fish", sortable: false, numeric: true),
@@ -39,9 +39,9 @@ pub view PenTable(transfer: Transfer) {
       stock = @stocks[record.position].1
       match field {
         "pen" => <span class="pen">
-          <PenPicture stock={stock} day={transfer.date}/>{record.pen}
+          <PenPicture stock={stock} day={filed.date()}/>{record.pen}
         </span>
-        "harvest" => <span class.held={stock.is_held_on(transfer.date)}>{record.harvest}</span>
+        "harvest" => <span class.held={stock.is_held_on(filed.date())}>{record.harvest}</span>
         else => "{@table.cell_text(record, field)}"
       }
     }

@@ -10,12 +10,12 @@ import ./skarra { company_name, site_name }
 pub view Record(number: Size) {
   live revision = office.shown.revision(number)
 
-  if office.records.get(number - 1) is some(transfer) {
-    <title>"{site_name} {transfer.kind().name} record {number}"</title>
+  if office.records.get(number - 1) is some(record) {
+    <title>"{site_name} {record.kind().name} record {number}"</title>
     <article>
       <header>
         <hgroup>
-          <h1 tabindex="-1" autofocus>"{transfer.kind().label} record {number}"</h1>
+          <h1 tabindex="-1" autofocus>"{record.kind().label} record {number}"</h1>
           <p>"{site_name}, {company_name}"</p>
           if @revision > 1 {
             <p class="revision">
@@ -28,9 +28,9 @@ pub view Record(number: Size) {
           <Icon name={icons.printer}/>"Print"
         </button>
       </header>
-      <Sheet transfer={transfer} doubted_by={doubted_by(office.records, number)}/>
+      <Sheet record={record} doubted_by={doubted_by(office.records, number)}/>
       <footer>
-        <p>"Recorded by " <strong>{transfer.signed_by}</strong></p>
+        <p>"Recorded by " <strong>{record.signed_by()}</strong></p>
         <p class="blank">"Signature"</p>
         <p class="blank">"Date"</p>
       </footer>

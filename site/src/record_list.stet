@@ -4,24 +4,25 @@ import time { Date }
 import extra/data_table
 import ./doubt { doubted_by }
 import ./figures { fish, short_date }
-import ./transfer { Transfer, count_moved }
+import ./filed { Filed }
+import ./transfer { count_moved }
 
 data Row { number: Int, kind: Text, date: Date, pens: Text, count: Int }
 pub Row is fields.Fields
 
-fn row(number: Int, transfer: Transfer) -> Row {
-  receiving = transfer.deliveries.map(it => "Pen {it.pen}").join(", ")
-  pens = if transfer.is_harvest() {
-    "Pen {transfer.source}"
-  } else {
-    "Pen {transfer.source} to {receiving}"
+fn row(number: Int, record: Filed) -> Row {
+  (pens, count): (Text, Int) = match record {
+    :transfer(harvest) if harvest.is_harvest() => ("Pen {harvest.source}", harvest.harvested.count)
+    :transfer(move) => {
+      receiving = move.deliveries.map(it => "Pen {it.pen}").join(", ")
+      ("Pen {move.source} to {receiving}", count_moved(move.deliveries))
+    }
   }
 
-  count = count_moved(transfer.deliveries) + transfer.harvested.count
-  Row { number, kind: transfer.kind().label, date: transfer.date, pens, count }
+  Row { number, kind: record.kind().label, date: record.date(), pens, count }
 }
 
-pub view RecordList(records: List<Transfer>) {
+pub view RecordList(records: List<Filed>) {
   live rows = List.filled_by(records.size, at => row(at + 1, records[at]))
   live columns = [
     data_table.column("number", "Record"),

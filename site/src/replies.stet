@@ -42,7 +42,7 @@ view Field(question: Question, interview: Interview, given: Reply?, on.reply: Re
   } else if question is :resident_hold(_) | :extra_hold(_, _) {
     <DateReply label="Date" interview={interview} given={given} on.reply={on.reply(value)}/>
   } else if question is :arrived_first(_, _, number) | :found_first(_, _, number) {
-    <EarlierMove number={number} record={interview.records.value[number - 1]}/>
+    <EarlierMove number={number} filed={interview.records.value[number - 1]}/>
   } else if wording.statement(question) is some(statement) {
     <HoldWarning question={question}/>
     <Tick statement={statement} given={given} on.reply={on.reply(value)}/>

@@ -6,6 +6,7 @@ import ./faithful {
   has_her_figures, has_her_extra_fish, is_faithful, is_faithful_delivery, is_placed,
 }
 import ./farm { Farm, is_sound }
+import ./filed { Filed }
 import ./order { Spread, ask_order, follows_her_order }
 import ./questions { Kind, Lot, Objection, Question, Remainder, Replies, Reply }
 import ./stock { Hold, PenNumber, Stock, later, no_fish }
@@ -20,7 +21,32 @@ data Move { date: Date, source: PenNumber, is_whole: Bool, groups: Int }
 pub fn ask_record(
   kind: Kind,
   farm: Farm,
-  records: [Transfer],
+  records: [Filed],
+  today: Date,
+  answers: Replies,
+) -> Filed {
+  claim if succeeds {
+    is_right(result, farm, records, answers) and result.date() <= today
+  }
+
+  match kind {
+    :transfer | :harvest => :transfer(ask_transfer(kind == :harvest, farm, records, today, answers))
+  }
+}
+
+// The record follows from the book and her replies.
+pub spec fn is_right(record: Filed, farm: Farm, records: [Filed], replies: Replies) -> Bool {
+  match record {
+    :transfer(it) => is_sound(it, farm)
+      and is_faithful(it, replies)
+      and follows_her_order(it.exposures, it.doubts, it, farm, records, replies)
+  }
+}
+
+fn ask_transfer(
+  is_harvest: Bool,
+  farm: Farm,
+  records: [Filed],
   today: Date,
   answers: Replies,
 ) -> Transfer {
@@ -30,7 +56,7 @@ pub fn ask_record(
     follows_her_order(result.exposures, result.doubts, result, farm, records, answers)
   }
 
-  counted = add_extra_fish(ask_figures(kind == :harvest, farm, today, answers), answers)
+  counted = add_extra_fish(ask_figures(is_harvest, farm, today, answers), answers)
   Spread { exposures, doubts, harvests_reached } = ask_order(counted, farm, records, answers)
   signed_by = ask.name(answers, :signature)
   Transfer { ..counted, exposures, doubts, harvests_reached, signed_by }

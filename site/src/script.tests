@@ -8,7 +8,7 @@ fn converse(replies: [Reply]) -> Transfer {
   farm = opening_farm(january(8))
   var answers = Replies()
   for reply in replies {
-    _ = ask_record(:transfer, farm, [], january(8), answers) catch Prompt(prompt) {
+    _ = ask_transfer(false, farm, [], january(8), answers) catch Prompt(prompt) {
       answers[prompt.question] = reply
       continue
     }
@@ -16,7 +16,7 @@ fn converse(replies: [Reply]) -> Transfer {
     panic("the form finished early")
   }
 
-  ask_record(:transfer, farm, [], january(8), answers)
+  ask_transfer(false, farm, [], january(8), answers)
 }
 
 fn from_pen(source: PenNumber, rest: List<Reply>) -> Transfer {

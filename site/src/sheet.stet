@@ -2,6 +2,7 @@
 import ./account { Account }
 import ./doubt { Doubt }
 import ./figures { average_weight, fish, long_date, tonnes }
+import ./filed { Filed }
 import ./pen_table { PenTable }
 import ./transfer { Difference, Transfer, delays }
 import ./wording { harvest, origin, route, short_or_over }
@@ -9,21 +10,25 @@ import ./wording { harvest, origin, route, short_or_over }
 const unweighed = "Their weight is by the book, as they weren’t weighed."
 
 // `doubted_by` has the numbers of any records that have put this one in doubt.
-pub view Sheet(transfer: Transfer, doubted_by: List<Int>) {
+pub view Sheet(record: Filed, doubted_by: List<Int>) {
   <div class="sheet">
     <Warning doubted_by={doubted_by}/>
-    <Movements transfer={transfer}/>
-    <PenTable transfer={transfer}/>
-    <div class="pair">
-      <section>
-        <h2>"Every fish from Pen {transfer.source}"</h2>
-        <Account tally={transfer.tally()}/>
-      </section>
-      <div class="sheet">
-        <Holds transfer={transfer} is_doubted={not doubted_by.is_empty()}/>
-        <Differences transfer={transfer}/>
-      </div>
-    </div>
+    match record {
+      :transfer(transfer) => {
+        <Movements transfer={transfer}/>
+        <PenTable filed={record}/>
+        <div class="pair">
+          <section>
+            <h2>"Every fish from Pen {transfer.source}"</h2>
+            <Account tally={transfer.tally()}/>
+          </section>
+          <div class="sheet">
+            <Holds transfer={transfer} is_doubted={not doubted_by.is_empty()}/>
+            <Differences transfer={transfer}/>
+          </div>
+        </div>
+      }
+    }
   </div>
 }
 

@@ -1,5 +1,6 @@
 // Follows some fish through the records, in the order that those were filed.
 import ./doubt { Harvest }
+import ./filed { Filed }
 import ./stock { PenNumber, all_pens }
 import ./transfer { Transfer }
 
@@ -7,8 +8,8 @@ import ./transfer { Transfer }
 pub data Trail { pens: List<PenNumber> = [], harvests: List<Harvest> = [] }
 
 // The trail of the fish that a record took from its pen.
-pub fn taken_by(records: [Transfer], at: Size) -> Trail {
-  record = records[at]
+pub fn taken_by(records: [Filed], at: Size) -> Trail {
+  :transfer(record) = records[at] else return Trail {}
   start = Trail {
     pens: all_pens.filter(pen => reaches(record, pen)),
     harvests: harvests_of(record, at),
@@ -18,7 +19,7 @@ pub fn taken_by(records: [Transfer], at: Size) -> Trail {
 }
 
 // Carries a trail on through the records from that position.
-fn follow(start: Trail, records: [Transfer], from: Size) -> Trail {
+fn follow(start: Trail, records: [Filed], from: Size) -> Trail {
   claim every it in start.harvests { result.harvests.has(it) }
 
   // Whichever way one of those fish went, the trail has its pen, or the harvest that took it.
@@ -28,15 +29,17 @@ fn follow(start: Trail, records: [Transfer], from: Size) -> Trail {
 
   claim every route: List<PenNumber> {
     every at in from..records.size {
-      if is_route(route, start, records, from, at) and records[at].source == route[at] {
-        harvests_of(records[at], at).all(it => result.harvests.has(it))
+      if is_route(route, start, records, from, at)
+          and records[at] is :transfer(record)
+          and record.source == route[at] {
+        harvests_of(record, at).all(it => result.harvests.has(it))
       }
     }
   }
 
   var pens = start.pens, harvests = start.harvests
   for at in from..records.size {
-    record = records[at]
+    :transfer(record) = records[at] else continue
     were_taken = pens.has(record.source)
     if were_taken { harvests = union(harvests, harvests_of(record, at)) }
     pens = all_pens.filter(
@@ -73,18 +76,15 @@ fn empties(record: Transfer, pen: PenNumber) -> Bool {
 
 // One fish could be in these pens before each record in turn. Each moves it on, or leaves it in a
 // pen that's neither emptied nor found empty.
-spec fn is_route(
-  route: [PenNumber],
-  start: Trail,
-  records: [Transfer],
-  from: Int,
-  to: Int,
-) -> Bool {
+spec fn is_route(route: [PenNumber], start: Trail, records: [Filed], from: Int, to: Int) -> Bool {
   0 <= from <= to <= records.size
     and route.size == records.size + 1
     and start.pens.has(route[from])
     and every at in from..to {
-      (record, pen, next) = (records[at], route[at], route[at + 1])
-      (pen == record.source and reaches(record, next)) or (next == pen and not empties(record, pen))
+      (pen, next) = (route[at], route[at + 1])
+      match records[at] {
+        :transfer(it) =>
+          (pen == it.source and reaches(it, next)) or (next == pen and not empties(it, pen))
+      }
     }
 }

@@ -2,7 +2,6 @@
 import json { Json }
 import time { Date }
 import ./doubt { Doubt, Harvest }
-import ./questions { Kind }
 import ./stock { Count, Hold, PenNumber, Stock, is_later_of, is_mix, later, mix, no_fish, outlasts }
 
 // Each number of size groups has grades of its own, since the smaller of two groups aren't the
@@ -169,10 +168,6 @@ pub fn delays(exposures: [Exposure]) -> List<Exposure> {
 
 pub fn Transfer.is_harvest(self) -> Bool { not @harvested.is_empty() }
 
-pub fn Transfer.kind(self) -> Kind {
-  if @is_harvest() { :harvest } else { :transfer }
-}
-
 pub fn Transfer.extra_hold(self) -> Hold? { @extra_fish?.hold }
 
 // Each pen before and after, starting with the source. This is what the record prints.
@@ -232,10 +227,6 @@ pub fn Transfer.tally(self) -> Tally {
 
 pub fn Transfer.as_harvest(self, number: Int) -> Harvest {
   Harvest { record: number, date: @date, fish: @harvested.count }
-}
-
-pub fn Transfer.took_from(self, pen: PenNumber, day: Date) -> Bool {
-  @source == pen and @date == day
 }
 
 // Whether the transfer moves fish out of that pen or into it.
