@@ -1,5 +1,5 @@
 // The answers that apply, each with a link to change it.
-import ./figures { fish, kilograms, long_date }
+import ./figures { degree_days, degrees, fish, kilograms, long_date }
 import ./interview { Step }
 import ./questions { Kind }
 import ./wording
@@ -37,5 +37,8 @@ fn reply_text(step: Step) -> Text {
     :acknowledged => "Acknowledged"
     :reason(reason) => reason.label
     :name(name) => name
+    :treatment(kind) => kind.title
+    :period(period) => degree_days(period)
+    :temperature(sea) => "{degrees(sea)} °C"
   }
 }

@@ -1,8 +1,9 @@
 // Each of these gives the answer to one question. It fails with a Prompt if there's no reply yet,
 // and with an Objection if the reply won't do.
 import time { Date }
+import ./course { DegreeDays, Temperature }
 import ./questions { Counted, Groups, Objection, Prompt, Question, Replies, Reply }
-import ./stock { Count, PenNumber, Weight }
+import ./stock { Count, PenNumber, Treatment, Weight }
 import ./transfer { Difference }
 
 fn reply(answers: Replies, question: Question, estimate: Int? = none) -> Reply {
@@ -62,6 +63,22 @@ pub fn weight(answers: Replies, question: Question, estimate: Int? = none) -> We
     :estimate => offered else fail Objection.no_estimate
     else => fail Objection.wrong_kind
   }
+}
+
+pub fn treatment(answers: Replies, question: Question) -> Treatment {
+  :treatment(kind) = reply(answers, question) else fail Objection.wrong_kind
+  if kind == :unnamed { fail Objection.wrong_kind }
+  kind
+}
+
+pub fn period(answers: Replies, question: Question) -> DegreeDays {
+  :period(degree_days) = reply(answers, question) else fail Objection.wrong_kind
+  degree_days
+}
+
+pub fn temperature(answers: Replies, question: Question) -> Temperature {
+  :temperature(tenths) = reply(answers, question) else fail Objection.wrong_kind
+  tenths
 }
 
 pub fn acknowledgment(answers: Replies, question: Question) {

@@ -1,10 +1,35 @@
 // A course of treatment, and the hold that follows it.
+import json { Json }
 import time { Date }
+import ./doubt { Doubt }
+import ./stock { Hold, PenNumber, Treatment }
+import ./transfer { Change }
+
+pub const max_days_ago = 90
+pub const max_days_after_first = 30
 
 pub type DegreeDays = Int where 1 <= it <= 2000
 
 // The sea's temperature in tenths of a degree Celsius, so that dividing by it is exact.
 pub type Temperature = Int where 10 <= it <= 200
+
+// `changes` has the pen that was treated, and then each other pen whose hold gets longer.
+pub data Course is Json {
+  first_day: Date,
+  pen: PenNumber,
+  treatment: Treatment,
+  last_day: Date,
+  period: DegreeDays,
+  sea: Temperature,
+  until: Date,
+  changes: List<Change>,
+  doubts: List<Doubt>,
+  signed_by: Text,
+}
+
+pub fn Course.hold(self) -> Hold {
+  Hold { until: @until, treatment: @treatment, treated_in: @pen }
+}
 
 pub fn withdrawal_days(period: DegreeDays, sea: Temperature) -> Int {
   // They're the fewest whole days in which the fish have had all their degree-days.

@@ -1,6 +1,7 @@
 // What it means for a record to say what she said. These go from the record back to her replies,
 // and share none of the script's code, so a slip there can't change both.
 import time { Date }
+import ./course { Course, withdrawal_days }
 import ./doubt { Doubt }
 import ./questions { Lot, Question, Remainder, Replies, Reply }
 import ./stock { Hold, PenNumber, Stock, outlasts }
@@ -274,6 +275,26 @@ pub spec fn are_acknowledged(
 
 pub spec fn are_doubts_acknowledged(doubts: [Doubt], replies: Replies) -> Bool {
   doubts.all(it => replies.get(:doubted_harvest(it)) == :acknowledged)
+}
+
+// A treatment has her figures and the hold that they give, and she has acknowledged all that it
+// does.
+pub spec fn is_faithful_course(course: Course, replies: Replies) -> Bool {
+  replies.get(:first_day) == Reply.date(course.first_day)
+    and replies.get(:treated_pen) == Reply.pen(course.pen)
+    and replies.get(:treatment) == Reply.treatment(course.treatment)
+    and replies.get(:last_day(course.first_day)) == Reply.date(course.last_day)
+    and replies.get(:period(course.treatment)) == Reply.period(course.period)
+    and replies.get(:temperature) == Reply.temperature(course.sea)
+    and replies.get(:signature) == Reply.name(course.signed_by)
+    and 0 <= time.days_between(course.first_day, course.last_day) <= 30
+    and time.days_between(course.last_day, course.until)
+      == withdrawal_days(course.period, course.sea)
+    and are_doubts_acknowledged(course.doubts, replies)
+    and every it in course.changes {
+      it.after == it.before
+        or replies.get(:held_by_treatment(it, course.first_day)) == :acknowledged
+    }
 }
 
 spec fn is_count(reply: Reply?, fish: Stock) -> Bool {

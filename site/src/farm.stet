@@ -1,6 +1,7 @@
 // What the book has in each pen, and how a transfer changes that.
 import json { Json }
 import time { Date }
+import ./course { Course }
 import ./stock { PenNumber, Stock, no_fish, pen_count }
 import ./transfer {
   Delivery, Exposure, Transfer, carries_holds, is_balanced, names_pen, stated, total_moved,
@@ -172,5 +173,16 @@ spec fn is_held_as_all(farm: Farm, pen: PenNumber, a: Stock, b: Stock, transfer:
     are_others_held = (transfer.extra_hold() is some(hold) and day < hold.until)
       or transfer.exposures.any(it => it.pen == pen and day < it.hold.until)
     farm.stock(pen).is_held_on(day) == (a.is_held_on(day) or b.is_held_on(day) or are_others_held)
+  }
+}
+
+// A treatment starts from this farm's figures, names no pen twice, and can only lengthen holds.
+pub spec fn is_sound_course(course: Course, farm: Farm) -> Bool {
+  hold = course.hold()
+  course.changes.first()?.pen == course.pen and every at, it in course.changes {
+    is_held_longer = it.before.is_delayed_by(hold) and it.after == it.before.with_hold(hold)
+    it.before == farm.stock(it.pen)
+      and (is_held_longer or it.after == it.before)
+      and every earlier in 0..at { course.changes[earlier].pen != it.pen }
   }
 }

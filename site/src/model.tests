@@ -93,7 +93,7 @@ fn Day.reply_to(self, question: Question) -> Reply {
       :not_sure
     }
     :signature => :name("Morag")
-    :retired(_) => panic("a retired question was asked")
+    else => panic("that question doesn't belong on this form")
   }
 }
 

@@ -1,9 +1,10 @@
 // The questions that the form can ask, and the replies that it can take.
 import json { Json }
 import time { Date }
+import ./course { DegreeDays, Temperature }
 import ./doubt { Doubt }
-import ./stock { Hold, PenNumber, Weight }
-import ./transfer { Delivery, Exposure, Grade, Reason, Tally, WriteOff }
+import ./stock { Hold, PenNumber, Treatment, Weight }
+import ./transfer { Change, Delivery, Exposure, Grade, Reason, Tally, WriteOff }
 
 // A sea pen holds some 200,000 salmon at most, so a seventh digit is a slip of the finger.
 pub type Counted = Int where 0 <= it <= 999_999
@@ -48,6 +49,14 @@ pub type Question =
   | harvest_count(PenNumber)
   | harvest_weight(PenNumber)
   | doubted_harvest(Doubt)
+  | first_day
+  | treated_pen
+  | treatment
+  | last_day(first_day: Date)
+  | period(Treatment)
+  | temperature
+  | treated_first(pen: PenNumber, record: Int)
+  | held_by_treatment(change: Change, first_day: Date)
   | signature
   | retired(json.Unknown)
 
@@ -65,6 +74,9 @@ pub type Reply =
   | acknowledged
   | reason(Reason)
   | name(Text)
+  | treatment(Treatment)
+  | period(DegreeDays)
+  | temperature(Temperature)
 
 // A saved form may have replies to questions that didn't say which fish they meant. Those are read
 // as `retired`, which is never asked.
@@ -104,4 +116,8 @@ pub type Objection =
   | no_fish
   | no_estimate
   | hold_is_over
+  | too_long_ago
+  | wrong_length
+  | was_empty
+  | all_left_first
   | no_name

@@ -13,11 +13,11 @@ pub const all_pens: List<PenNumber> = List.filled_by(pen_count, at => at + 1)
 // that was typed in grams where kilograms were asked for.
 pub type Weight = Int where 10 <= it <= 20_000
 
-pub table Treatment | label: Str {
-  lice_feed         | "in-feed lice treatment"
-  lice_bath         | "lice bath"
-  antibiotic        | "antibiotic course"
-  unnamed           | "treatment"
+pub table Treatment | label: Str               | title: Str {
+  lice_feed         | "in-feed lice treatment" | "In-feed lice treatment"
+  lice_bath         | "lice bath"              | "Lice bath"
+  antibiotic        | "antibiotic course"      | "Antibiotic course"
+  unnamed           | "treatment"              | "Treatment"
 }
 
 // `until` is the first day on which the fish may be harvested. Nobody has said where an `unnamed`

@@ -1,8 +1,10 @@
 // Follows some fish through the records, in the order that those were filed.
+import time { Date }
 import ./doubt { Harvest }
+import ./farm { Farm }
 import ./filed { Filed }
 import ./stock { PenNumber, all_pens }
-import ./transfer { Transfer }
+import ./transfer { Transfer, names_pen }
 
 // The pens that may still have some of the fish, and the harvests that may have included some.
 pub data Trail { pens: List<PenNumber> = [], harvests: List<Harvest> = [] }
@@ -16,6 +18,18 @@ pub fn taken_by(records: [Filed], at: Size) -> Trail {
   }
 
   follow(start, records, at + 1)
+}
+
+// The trail of the fish that the book leaves in a pen on that day, or none if it leaves it empty.
+// A pen's transfers are filed in order of date, so they're the "before" of its first later one.
+pub fn left_in(pen: PenNumber, day: Date, farm: Farm, records: [Filed]) -> Trail? {
+  here = Trail { pens: [pen] }
+  next =
+    records.find_where(record => record is :transfer(it) and it.date > day and names_pen(it, pen))
+  at = next else return if farm.stock(pen).is_empty() { none } else { here }
+
+  was_stocked = records[at].changes().any(it => it.pen == pen and not it.before.is_empty())
+  if was_stocked { follow(here, records, at) } else { none }
 }
 
 // Carries a trail on through the records from that position.
@@ -50,11 +64,10 @@ fn follow(start: Trail, records: [Filed], from: Size) -> Trail {
   Trail { pens, harvests }
 }
 
-pub fn union(take known: List<Harvest>, more: [Harvest]) -> List<Harvest> {
-  claim every it: Harvest { result.has(it) == ((old known).has(it) or more.has(it)) }
+pub fn union(known: [Harvest], more: [Harvest]) -> List<Harvest> {
+  claim every it: Harvest { result.has(it) == (known.has(it) or more.has(it)) }
 
-  unknown = more.filter(it => not known.has(it))
-  known + unknown
+  known + more.filter(it => not known.has(it))
 }
 
 // Where the fish that she found may have gone says nothing of the source pen's own.

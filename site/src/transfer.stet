@@ -90,7 +90,7 @@ pub data Transfer is Json {
   harvests_reached: List<Harvest> = [],
 }
 
-pub data Change { key pen: PenNumber, before: Stock, after: Stock }
+pub data Change is Json { key pen: PenNumber, before: Stock, after: Stock }
 
 // What became of the fish that the book had in the source pen.
 pub data Tally is Json {

@@ -1,5 +1,6 @@
 // The words for each question, and for each reason to refuse a reply.
 import time { Date }
+import ./course { max_days_after_first, max_days_ago }
 import ./doubt { Harvest }
 import ./figures { fish, full_date, kilograms, long_date, short_date }
 import ./questions { Kind, Objection, Prompt, Question, Reply }
@@ -77,6 +78,15 @@ pub fn title(question: Question, kind: Kind) -> Text {
     :exposed_pen(_, exposure, _) =>
       "These fish may have reached Pen {exposure.pen}, which holds it back too."
     :doubted_harvest(it) => "The harvest in record {it.harvest.record} may have included held fish."
+    :first_day => "When did the treatment begin?"
+    :treated_pen => "Which pen was treated?"
+    :treatment => "What kind of treatment was it?"
+    :last_day(_) => "When is the treatment’s last day?"
+    :period(_) => "What is the medicine’s withdrawal period?"
+    :temperature => "What was the sea temperature?"
+    :treated_first(pen, record) =>
+      "Did the treatment begin before the fish in record {record} left Pen {pen}?"
+    :held_by_treatment(change, _) => "The treatment holds back all of Pen {change.pen}."
     :signature => "Who is making this record?"
     :retired(_) => panic("a retired question is never asked")
   }
@@ -199,6 +209,10 @@ pub fn refusal(objection: Objection, kind: Kind) -> Text {
     :no_fish => "There has to be at least one fish."
     :no_estimate => "This figure can’t be worked out from the book."
     :hold_is_over => "A hold has to end after the day of the {deed}."
+    :too_long_ago => "The first day can’t be more than {max_days_ago} days ago."
+    :wrong_length => "The last day has to be 0 to {max_days_after_first} days after the first."
+    :was_empty => "It had no fish that day."
+    :all_left_first => "If those fish left first, no fish were treated, so this can’t be filed."
     :no_name => "Enter your name."
   }
 }
