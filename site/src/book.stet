@@ -1,15 +1,17 @@
 // The site's stock book: the pens, the filed records, and the form that's being filled in. They're
-// saved as one value, so a transfer can't be half filed, or filed twice.
+// saved as one value, so a record can't be half filed, or filed twice.
 import json { Json }
 import time { Date }
-import ./faithful { is_faithful, stays_faithful }
-import ./farm { Farm, agree_elsewhere, is_before, is_sound }
+import ./faithful { is_faithful, is_faithful_course, stays_faithful }
+import ./farm { Farm, agree_elsewhere, is_before, is_entered, is_sound, only_holds_back }
 import ./filed { Filed }
-import ./harms { does_no_harm, faithful_records_do_no_harm, frees_no_pen, her_order_frees_no_pen }
+import ./harms {
+  does_no_harm, faithful_records_do_no_harm, frees_no_pen, her_order_frees_no_pen, holds_its_fish,
+}
 import ./interview { Interview, Next }
 import ./questions { Question, Replies, Reply, kind_of }
 import ./transfer { Transfer, names_pen }
-import ./stock { PenNumber }
+import ./stock { PenNumber, pen_count }
 
 // What's needed to take back the latest record.
 data Filing is Json { farm_before: Farm, replies: Replies }
@@ -33,6 +35,10 @@ pub type Book {
 spec fn undoes(before: Farm, after: Farm, record: Filed) -> Bool {
   match record {
     :transfer(it) => is_before(before, it) and agree_elsewhere(before, after, it)
+    :treatment(course) => course.changes.all(it => before.stock(it.pen) == it.before)
+      and every at in 0..pen_count {
+        course.changes.any(it => it.pen == at + 1) or before.pens[at] == after.pens[at]
+      }
   }
 }
 
@@ -130,6 +136,14 @@ pub fn Book.file(edit self, today: Date) -> Int? {
     frees_no_pen(record, old @records, @farm, old @draft)
   }
 
+  // A treatment says what she said, holds every pen that may have its fish, and shortens no hold.
+  claim if result is some(number) and @records[number - 1] is :treatment(course) {
+    is_faithful_course(course, old @draft)
+      and holds_its_fish(course, old @records, old @farm, @farm, old @draft)
+      and only_holds_back(old @farm, @farm)
+      and is_entered(course, old @farm, @farm)
+  }
+
   // A finished form is always filed, just as it stands, and can then be withdrawn.
   spec next = (old self).interview(today).next
   claim if result is some(number) {
@@ -158,6 +172,7 @@ pub fn Book.file(edit self, today: Date) -> Int? {
   spec used = interview.answers
   @latest = Filing { farm_before: @farm, replies: interview.answers }
   match record {
+    :treatment(course) => @farm.treat(course)
     :transfer(transfer) => {
       @farm.apply(transfer)
       proof stays_faithful(transfer, used, @draft)

@@ -41,7 +41,7 @@
 form { display: grid; justify-items: start; gap: 1.5rem; }
 label { font-size: 1.25rem; font-weight: 400; }
 
-.entry { display: flex; align-items: baseline; gap: 1rem; width: 100%; font-size: 2rem; }
+.entry { display: flex; flex-wrap: wrap; align-items: baseline; gap: 0 1rem; width: 100%; font-size: 2rem; }
 
 input {
   width: 5.5em;

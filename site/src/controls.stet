@@ -1,7 +1,7 @@
 // The controls that take a reply. `given` is the reply that the question already has, if any.
 import icons { Icon }
 import time { Date }
-import ./entries { read_count, read_weight }
+import ./entries { read_count, read_period, read_temperature, read_weight }
 import ./figures
 import ./interview { Interview }
 import ./pen_picture { PenCard }
@@ -49,16 +49,20 @@ pub view PenChoice(interview: Interview, given: Reply?, on.reply: Reply) {
   </div>
 }
 
-pub table Entry | label: Str       | unit: Str | keys: Literal | advice: Str {
-  count         | "Number of fish" | "fish"    | "numeric"     | "Enter a whole number below a million, such as 12,400."
-  weight        | "Average weight" | "kg"      | "decimal"     | "Enter 0.01 to 20 kg, to two decimals at most, such as 3.25."
-  person        | "Your name"      | ""        | "text"        | "Enter your name."
+pub table Entry | label: Str          | unit: Str     | keys: Literal | advice: Str {
+  count         | "Number of fish"    | "fish"        | "numeric"     | "Enter a whole number below a million, such as 12,400."
+  weight        | "Average weight"    | "kg"          | "decimal"     | "Enter 0.01 to 20 kg, to two decimals at most, such as 3.25."
+  period        | "Withdrawal period" | "degree-days" | "numeric"     | "Enter a whole number from 1 to 2,000, such as 175."
+  temperature   | "Sea temperature"   | "°C"          | "decimal"     | "Enter 1.0 to 20.0 °C, to one decimal at most, such as 8.5."
+  person        | "Your name"         | ""            | "text"        | "Enter your name."
 }
 
 fn Entry.read(self, text: Str) -> Reply? {
   match self {
     :count => Reply.count(try read_count(text))
     :weight => Reply.weight(try read_weight(text))
+    :period => Reply.period(try read_period(text))
+    :temperature => Reply.temperature(try read_temperature(text))
     :person => Reply.name(text.trim())
   }
 }
@@ -67,6 +71,8 @@ fn as_typed(reply: Reply?) -> Text {
   match reply {
     some(:count(fish)) => fish.with_commas()
     some(:weight(grams)) => figures.kilograms(grams)
+    some(:period(degree_days)) => degree_days.with_commas()
+    some(:temperature(tenths)) => figures.degrees(tenths)
     some(:name(name)) => name
     else => ""
   }

@@ -13,7 +13,8 @@ pub type DegreeDays = Int where 1 <= it <= 2000
 // The sea's temperature in tenths of a degree Celsius, so that dividing by it is exact.
 pub type Temperature = Int where 10 <= it <= 200
 
-// `changes` has the pen that was treated, and then each other pen whose hold gets longer.
+// `changes` has the pen that was treated, and then each other pen whose hold gets longer. The
+// treated pen's figures are `as_of` its latest entry, which may be after the first day.
 pub data Course is Json {
   first_day: Date,
   pen: PenNumber,
@@ -22,6 +23,7 @@ pub data Course is Json {
   period: DegreeDays,
   sea: Temperature,
   until: Date,
+  as_of: Date,
   changes: List<Change>,
   doubts: List<Doubt>,
   signed_by: Text,
@@ -29,6 +31,17 @@ pub data Course is Json {
 
 pub fn Course.hold(self) -> Hold {
   Hold { until: @until, treatment: @treatment, treated_in: @pen }
+}
+
+// A pen that ends up without the hold, or a longer one, has none of the treated fish.
+pub fn Course.has_left(self, change: Change) -> Bool {
+  change.after.is_empty() or change.after.is_delayed_by(@hold())
+}
+
+// The day on which the record judges a pen's holds. Fish that have replaced the treated ones may
+// have had a hold that ended before they came, and that never held this pen.
+pub fn Course.day_for(self, change: Change) -> Date {
+  if @has_left(change) { @as_of } else { @first_day }
 }
 
 pub fn withdrawal_days(period: DegreeDays, sea: Temperature) -> Int {

@@ -1,5 +1,5 @@
 import test_tabs { BrowserTab, css, open_tab }
-import ./manager { answer, begin, file_and_begin, heading, holds_of, withdraw }
+import ./manager { answer, bath, begin, file_and_begin, heading, holds_of, withdraw }
 
 with test_tabs
 
@@ -87,4 +87,69 @@ test "held fish that she finds in a harvested pen put that day's harvest in doub
   tab.set_printing(true)
   expect tab.texts(css(".doubted")) == [warning("record 2")]
   expect tab.is_visible(css(".doubted")) and not tab.is_visible("Print")
+}
+
+test "a late treatment puts a harvest in doubt just if its hold outlasts the harvest's date" {
+  tab = begin(["2027-02-25", "Pen 5", "No", "No", "Pen 1", "Yes", "4,600", "3.9", "0", "20,000"])
+  answer(tab, ["3.9", "Morag"])
+  file_and_begin(
+    tab,
+    ["2027-02-28", "Pen 1", "Yes", "43,000", "4.75", "0", "Morag"],
+    kind: "harvest",
+  )
+  file_and_begin(
+    tab,
+    bath("Pen 5", "2027-02-20", "70", "8.0") + ["I understand"],
+    kind: "treatment",
+  )
+  doubt = "harvest of 43,000 fish on 28 February 2027, in record 2, may have included held fish."
+  expect tab.texts(css("label")) == ["I understand that the {doubt}"]
+  answer(tab, ["I understand", "Ewan"])
+  tab.click("Yes, file the record")
+  expect tab.texts(css(".holds strong")) == ["Pen 5 is held until 1 March 2027,", "The {doubt}"]
+  expect verdict_on(2) == warning("record 3")
+
+  withdraw(tab)
+  expect verdict_on(2) == clear
+  tab.click("Change: What is the medicine’s withdrawal period?")
+  answer(tab, ["64", "I understand"])
+  tab.click("Yes, file the record")
+  expect tab.has_text(css(".revision"), "Revision 2.") and verdict_on(2) == clear
+}
+
+test "a harvest names each record that put it in doubt, and a withdrawal takes back only one" {
+  tab = harvest_pen_5()
+  then_move_to_pen_5(tab, "Pen 3")
+  answer(tab, ["Not sure", "I understand", "Morag"])
+  file_and_begin(tab, bath("Pen 5", "2027-02-27", "175", "7.0"), kind: "treatment")
+  answer(tab, ["I understand", "Morag"])
+  tab.click("Yes, file the record")
+  expect verdict_on(1) == warning("record 2 and record 3")
+
+  withdraw(tab)
+  expect verdict_on(1) == warning("record 2")
+}
+
+test "a late treatment's fish reach a harvest that she said they may have arrived before" {
+  tab = harvest_pen_5()
+  then_move_to_pen_5(tab, "Pen 3")
+  answer(tab, ["Yes", "I understand", "Morag"])
+  file_and_begin(tab, bath("Pen 3", "2027-02-27", "175", "7.0"), kind: "treatment")
+  answer(tab, ["I understand", "Morag"])
+  tab.click("Yes, file the record")
+  expect verdict_on(1) == warning("record 2 and record 3")
+}
+
+test "a harvest on a treatment's first day is clear only if its fish left first" {
+  reply = each("No", "Not sure")
+  tab = harvest_pen_5()
+  file_and_begin(
+    tab,
+    bath("Pen 5", "Today", "175", "7.0") + [reply, "I understand"],
+    kind: "treatment",
+  )
+  if reply != "No" { answer(tab, ["I understand"]) }
+  answer(tab, ["Morag"])
+  tab.click("Yes, file the record")
+  expect verdict_on(1) == if reply == "No" { clear } else { warning("record 2") }
 }

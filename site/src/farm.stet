@@ -1,8 +1,8 @@
-// What the book has in each pen, and how a transfer changes that.
+// What the book has in each pen, and how a record changes that.
 import json { Json }
 import time { Date }
 import ./course { Course }
-import ./stock { PenNumber, Stock, no_fish, pen_count }
+import ./stock { PenNumber, Stock, no_fish, outlasts, pen_count }
 import ./transfer {
   Delivery, Exposure, Transfer, carries_holds, is_balanced, names_pen, stated, total_moved,
 }
@@ -184,5 +184,35 @@ pub spec fn is_sound_course(course: Course, farm: Farm) -> Bool {
     it.before == farm.stock(it.pen)
       and (is_held_longer or it.after == it.before)
       and every earlier in 0..at { course.changes[earlier].pen != it.pen }
+  }
+}
+
+pub fn Farm.treat(edit self, course: Course) {
+  proved require is_sound_course(course, self)
+  claim every it in course.changes { @stock(it.pen) == it.after }
+  claim every at in 0..pen_count {
+    course.changes.any(it => it.pen == at + 1) or @pens[at] == old @pens[at]
+  }
+
+  claim only_holds_back(old self, self)
+  claim is_entered(course, old self, self)
+
+  for it in course.changes { @pens[it.pen - 1].stock = it.after }
+  if course.first_day > @as_of(course.pen) { @pens[course.pen - 1].as_of = course.first_day }
+}
+
+// Every pen keeps its count and weight, and no hold gets shorter.
+pub spec fn only_holds_back(before: Farm, after: Farm) -> Bool {
+  every pen: PenNumber {
+    (was, now) = (before.stock(pen), after.stock(pen))
+    now.count == was.count and now.grams == was.grams and outlasts(now.hold, was.hold)
+  }
+}
+
+// Its first day is its pen's latest entry, unless that was later. Other pens keep theirs.
+pub spec fn is_entered(course: Course, before: Farm, after: Farm) -> Bool {
+  every pen: PenNumber {
+    is_latest = pen == course.pen and course.first_day >= before.as_of(pen)
+    after.as_of(pen) == if is_latest { course.first_day } else { before.as_of(pen) }
   }
 }

@@ -1,6 +1,7 @@
 // What filing a record must never do: lose fish from a pen that she took none from, or let a held
 // fish be harvested. These compare the farm before and after with what she said.
 import time { Date }
+import ./course { Course }
 import ./doubt
 import ./faithful { is_faithful }
 import ./farm { Farm, agree_elsewhere, is_after, is_sound }
@@ -112,4 +113,28 @@ pub proof fn her_order_frees_no_pen(
   require is_after(after, record) and agree_elsewhere(after, before, record)
   require every question, reply in used { all.get(question) == reply }
   claim frees_no_pen(record, earlier, after, all)
+}
+
+// No pen that may have treated fish can be harvested before they could, and no harvest that was is
+// left clear. Only her no lets off the fish that left on the first day.
+pub spec fn holds_its_fish(
+  course: Course,
+  earlier: [Filed],
+  before: Farm,
+  after: Farm,
+  replies: Replies,
+) -> Bool {
+  (pen, day) = (course.pen, course.first_day)
+  (if trail.left_in(pen, day, before, earlier) is some(stayed) { is_held(stayed, course, after) })
+    and every at in 0..earlier.size {
+      if earlier[at].took_from(pen, day) and replies.get(:treated_first(pen, at + 1)) != :no {
+        is_held(trail.taken_by(earlier, at), course, after)
+      }
+    }
+}
+
+spec fn is_held(fish: trail.Trail, course: Course, farm: Farm) -> Bool {
+  doubt.covers(course.doubts, fish.harvests, course.hold()) and every pen in fish.pens {
+    farm.stock(pen).count == 0 or outlasts(farm.stock(pen).hold, course.hold())
+  }
 }

@@ -1,4 +1,4 @@
-// Shows what a transfer does to a pen's hold, and has her acknowledge it.
+// Shows what a record does to a pen's hold, and has her acknowledge it.
 import time { Date }
 import ./controls { Problem }
 import ./figures { fish, long_date }
@@ -6,7 +6,7 @@ import ./filed { Filed }
 import ./pen_picture { PenCard }
 import ./questions { Question, Reply }
 import ./stock { Hold, PenNumber, Stock }
-import ./transfer { Delivery }
+import ./transfer { Change, Delivery }
 import ./wording { earlier_move, origin, route }
 
 pub view HoldWarning(question: Question) {
@@ -29,6 +29,7 @@ pub view HoldWarning(question: Question) {
       "The hold follows {origin(lost.hold)}. The book will no longer show it, but wherever those "
       "fish are, they mustn’t be harvested before {long_date(lost.hold.until)}."
     </p>
+    :held_by_treatment(change, day) => <Treated change={change} day={day}/>
     :doubted_harvest(it) => <p class="lead">
       "Some of its fish may have been held until {long_date(it.hold.until)}, after "
       "{origin(it.hold)}. Its record will keep its figures, and carry a warning."
@@ -57,6 +58,21 @@ view LongerHold(pen: PenNumber, stock: Stock, hold: Hold, day: Date, how: Text? 
     "The hold follows {origin(hold)}."
     if delay(stock, "in Pen {pen}", hold, day) is some(effect) { " {effect}" }
   </p>
+  <WithAndWithout pen={pen} stock={stock} hold={hold} day={day}/>
+}
+
+// It doesn't say how long they must now wait, as a late treatment's hold may have run out.
+view Treated(change: Change, day: Date) {
+  hold = change.after.hold else return
+
+  <p class="lead">
+    if change.pen != hold.treated_in { "It may have some of the treated fish. " }
+    "The hold follows {origin(hold)}, which began on {long_date(day)}."
+  </p>
+  <WithAndWithout pen={change.pen} stock={change.before} hold={hold} day={day}/>
+}
+
+view WithAndWithout(pen: PenNumber, stock: Stock, hold: Hold, day: Date) {
   <div class="mixing">
     <PenCard title="Without this hold" stock={stock} day={day}/>
     <span class="sign arrow">"→"</span>

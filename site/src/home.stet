@@ -28,6 +28,7 @@ pub view Home() {
       if office.draft.size > 0 {
         <button class="link" on.click={ask_to_discard()}>"Discard it"</button>
       } else {
+        <a href="/?question=1&kind=treatment">"Record a treatment"</a>
         <a href="/?question=1&kind=harvest">"Record a harvest"</a>
       }
     </p>

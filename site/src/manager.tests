@@ -54,3 +54,8 @@ pub fn holds_of(pens: [Int]) -> List<Text> {
   cards = open_tab("/").texts(css(".pen-card > span:last-child"))
   pens.map(pen => cards[pen - 1])
 }
+
+// The replies for a lice bath of one day, as far as its hold.
+pub fn bath(pen: Str, day: Str, period: Str, sea: Str) -> List<Str> {
+  [day, pen, "Lice bath", "The same day", period, sea]
+}

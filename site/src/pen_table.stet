@@ -17,10 +17,13 @@ fn row(position: Int, pen: Str, stock: Stock, day: Date) -> Row {
 }
 
 pub view PenTable(filed: Filed) {
-  live stocks = filed.changes()
-    .flat_map(it => [("Pen {it.pen} before", it.before), ("Pen {it.pen} after", it.after)])
+  live stocks = filed.changes().flat_map(it => {
+    day = if filed is :treatment(course) { course.day_for(it) } else { filed.date() }
+    [("Pen {it.pen} before", it.before, day), ("Pen {it.pen} after", it.after, day)]
+  })
+
   live rows =
-    List.filled_by(@stocks.size, at => row(at, @stocks[at].0, @stocks[at].1, filed.date()))
+    List.filled_by(@stocks.size, at => row(at, @stocks[at].0, @stocks[at].1, @stocks[at].2))
   live columns = [
     data_table.column("pen", "Pen", sortable: false),
     data_table.column("count", "Fish", sortable: false, numeric: true),
@@ -36,12 +39,12 @@ pub view PenTable(filed: Filed) {
     class="ruled pens"
   >
     view cell(record, field) {
-      stock = @stocks[record.position].1
+      (_, stock, day) = @stocks[record.position]
       match field {
         "pen" => <span class="pen">
-          <PenPicture stock={stock} day={filed.date()}/>{record.pen}
+          <PenPicture stock={stock} day={day}/>{record.pen}
         </span>
-        "harvest" => <span class.held={stock.is_held_on(filed.date())}>{record.harvest}</span>
+        "harvest" => <span class.held={stock.is_held_on(day)}>{record.harvest}</span>
         else => "{@table.cell_text(record, field)}"
       }
     }

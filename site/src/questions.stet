@@ -88,11 +88,13 @@ pub type Replies = Map<Question, Reply>
 pub table Kind | label: Str {
   transfer     | "Transfer"
   harvest      | "Harvest"
+  treatment    | "Treatment"
 }
 
 pub table first_question(kind: Kind) -> Question {
-  :transfer => :date
-  :harvest  => :harvest_date
+  :transfer  => :date
+  :harvest   => :harvest_date
+  :treatment => :first_day
 }
 
 // No two kinds of form begin alike, so her first reply settles which kind is open.

@@ -7,11 +7,12 @@ import ./figures { fish, short_date }
 import ./filed { Filed }
 import ./transfer { count_moved }
 
-data Row { number: Int, kind: Text, date: Date, pens: Text, count: Int }
+data Row { number: Int, kind: Text, date: Date, pens: Text, count: Int? }
 pub Row is fields.Fields
 
 fn row(number: Int, record: Filed) -> Row {
-  (pens, count): (Text, Int) = match record {
+  (pens, count): (Text, Int?) = match record {
+    :treatment(course) => ("Pen {course.pen}", none)
     :transfer(harvest) if harvest.is_harvest() => ("Pen {harvest.source}", harvest.harvested.count)
     :transfer(move) => {
       receiving = move.deliveries.map(it => "Pen {it.pen}").join(", ")
@@ -44,7 +45,7 @@ pub view RecordList(records: List<Filed>) {
           }
         </span>
         "date" => "{short_date(record.date)}"
-        "count" => "{fish(record.count)}"
+        "count" => "{record.count.map(fish) else "–"}"
         else => "{@table.cell_text(record, field)}"
       }
     }

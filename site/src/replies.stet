@@ -14,11 +14,11 @@ pub view Replies(interview: Interview, prompt: Prompt, on.reply: Reply) {
     <Problem text="The answer you gave doesn’t fit. {wording.refusal(objection, interview.kind)}"/>
   }
 
-  // Today is nearly always the date, so it goes above the field. Elsewhere the field comes first.
-  if prompt.question == first_question(interview.kind) {
+  // The likeliest dates go above the field. Elsewhere the field comes first.
+  if prompt.question == first_question(interview.kind) or prompt.question is :last_day(_) {
     <Choices options={@options} given={@given} on.reply={on.reply(value)}/>
     <DateReply
-      label="Or an earlier day"
+      label={if prompt.question is :last_day(_) { "Or a later day" } else { "Or an earlier day" }}
       interview={interview}
       given={@given}
       on.reply={on.reply(value)}
@@ -37,11 +37,13 @@ pub view Replies(interview: Interview, prompt: Prompt, on.reply: Reply) {
 view Field(question: Question, interview: Interview, given: Reply?, on.reply: Reply) {
   if entry_for(question) is some(entry) {
     <TypedReply entry={entry} interview={interview} given={given} on.reply={on.reply(value)}/>
-  } else if question is :source | :destination(_) {
+  } else if question is :source | :destination(_) | :treated_pen {
     <PenChoice interview={interview} given={given} on.reply={on.reply(value)}/>
   } else if question is :resident_hold(_) | :extra_hold(_, _) {
     <DateReply label="Date" interview={interview} given={given} on.reply={on.reply(value)}/>
-  } else if question is :arrived_first(_, _, number) | :found_first(_, _, number) {
+  } else if question is :arrived_first(_, _, number)
+      | :found_first(_, _, number)
+      | :treated_first(_, number) {
     <EarlierMove number={number} filed={interview.records.value[number - 1]}/>
   } else if wording.statement(question) is some(statement) {
     <HoldWarning question={question}/>
@@ -53,6 +55,8 @@ fn entry_for(question: Question) -> Entry? {
   match question {
     :count(_) | :resident_count(_) | :dead(_) | :remainder_count(_) | :harvest_count(_) => :count
     :weight(_) | :resident_weight(_) | :remainder_weight(_) | :harvest_weight(_) => :weight
+    :period(_) => :period
+    :temperature => :temperature
     :signature => :person
     else => none
   }

@@ -3,9 +3,10 @@
 import time { Date }
 import ./ask
 import ./faithful {
-  has_her_figures, has_her_extra_fish, is_faithful, is_faithful_delivery, is_placed,
+  has_her_figures, has_her_extra_fish, is_faithful, is_faithful_course, is_faithful_delivery,
+  is_placed,
 }
-import ./farm { Farm, is_sound }
+import ./farm { Farm, is_sound, is_sound_course }
 import ./filed { Filed }
 import ./order { Spread, ask_order, follows_her_order }
 import ./questions { Kind, Lot, Objection, Question, Remainder, Replies, Reply }
@@ -14,6 +15,7 @@ import ./transfer {
   Delivery, Difference, ExtraFish, Grade, Tally, Transfer, WriteOff, carries_holds, count_moved,
   stated, total_moved,
 }
+import ./treatment { ask_treatment, reaches_its_fish }
 
 // What the opening questions settle. Ungraded fish are one group.
 data Move { date: Date, source: PenNumber, is_whole: Bool, groups: Int }
@@ -30,6 +32,7 @@ pub fn ask_record(
   }
 
   match kind {
+    :treatment => :treatment(ask_treatment(farm, records, today, answers))
     :transfer | :harvest => :transfer(ask_transfer(kind == :harvest, farm, records, today, answers))
   }
 }
@@ -37,6 +40,9 @@ pub fn ask_record(
 // The record follows from the book and her replies.
 pub spec fn is_right(record: Filed, farm: Farm, records: [Filed], replies: Replies) -> Bool {
   match record {
+    :treatment(it) => is_sound_course(it, farm)
+      and is_faithful_course(it, replies)
+      and reaches_its_fish(it, farm, records, replies)
     :transfer(it) => is_sound(it, farm)
       and is_faithful(it, replies)
       and follows_her_order(it.exposures, it.doubts, it, farm, records, replies)

@@ -1,10 +1,12 @@
 // What a record says. She sees the same figures before she files it and on the printed sheet.
+import time { Date }
 import ./account { Account }
+import ./course { Course, withdrawal_days }
 import ./doubt { Doubt }
-import ./figures { average_weight, fish, long_date, tonnes }
+import ./figures { average_weight, degree_days, degrees, fish, long_date, tonnes }
 import ./filed { Filed }
 import ./pen_table { PenTable }
-import ./transfer { Difference, Transfer, delays }
+import ./transfer { Change, Difference, Transfer, delays }
 import ./wording { harvest, origin, route, short_or_over }
 
 const unweighed = "Their weight is by the book, as they weren’t weighed."
@@ -14,6 +16,11 @@ pub view Sheet(record: Filed, doubted_by: List<Int>) {
   <div class="sheet">
     <Warning doubted_by={doubted_by}/>
     match record {
+      :treatment(course) => {
+        <Working course={course}/>
+        <PenTable filed={record}/>
+        <TreatmentHolds course={course}/>
+      }
       :transfer(transfer) => {
         <Movements transfer={transfer}/>
         <PenTable filed={record}/>
@@ -80,16 +87,13 @@ view Holds(transfer: Transfer, is_doubted: Bool) {
   <section class="holds">
     <h2>"Harvest holds"</h2>
     for change in transfer.changes() {
-      hold = change.after.hold_on(transfer.date) else continue
       delay = delays(transfer.exposures).first_where(it => it.pen == change.pen)
-      <p>
-        <strong>"Pen {change.pen} is held until {long_date(hold.until)},"</strong>
-        " after {origin(hold)}."
+      <HeldPen change={change} day={transfer.date}>
         if delay is some(exposure) { " {route(exposure)}" }
         if change.pen != transfer.source or delay is not none {
           " Acknowledged by {transfer.signed_by}."
         }
-      </p>
+      </HeldPen>
     }
     for lost in transfer.write_offs key lost.pen {
       <p>
@@ -113,6 +117,52 @@ view Holds(transfer: Transfer, is_doubted: Bool) {
       </p>
     }
   </section>
+}
+
+view Working(course: Course) {
+  days = withdrawal_days(course.period, course.sea).with_noun("day", "days")
+
+  <section class="working">
+    <h2>
+      "{course.treatment.title} in Pen {course.pen} "
+      if course.last_day == course.first_day {
+        "on {long_date(course.first_day)}"
+      } else {
+        "from {long_date(course.first_day)} to {long_date(course.last_day)}"
+      }
+    </h2>
+    <p>
+      "The withdrawal period is {degree_days(course.period)} ÷ {degrees(course.sea)} °C = {days}, "
+      "rounded up."
+    </p>
+    <p>"Its hold ends {days} after the last day, on {long_date(course.until)}."</p>
+  </section>
+}
+
+view TreatmentHolds(course: Course) {
+  <section class="holds">
+    <h2>"Harvest holds"</h2>
+    for change in course.changes {
+      if course.has_left(change) {
+        <p>"Pen {change.pen} no longer has any of the treated fish."</p>
+      }
+      <HeldPen change={change} day={course.day_for(change)}>
+        if change.after != change.before { " Acknowledged by {course.signed_by}." }
+      </HeldPen>
+    }
+    <Doubts doubts={course.doubts} signed_by={course.signed_by}/>
+  </section>
+}
+
+// It draws nothing unless the record leaves the pen held on that day.
+view HeldPen(change: Change, day: Date, children: view()) {
+  hold = change.after.hold_on(day) else return
+
+  <p>
+    <strong>"Pen {change.pen} is held until {long_date(hold.until)},"</strong>
+    " after {origin(hold)}."
+    children()
+  </p>
 }
 
 view Doubts(doubts: List<Doubt>, signed_by: Str) {

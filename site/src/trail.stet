@@ -96,6 +96,7 @@ spec fn is_route(route: [PenNumber], start: Trail, records: [Filed], from: Int, 
     and every at in from..to {
       (pen, next) = (route[at], route[at + 1])
       match records[at] {
+        :treatment(_) => next == pen
         :transfer(it) =>
           (pen == it.source and reaches(it, next)) or (next == pen and not empties(it, pen))
       }

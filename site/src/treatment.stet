@@ -56,7 +56,20 @@ pub fn ask_treatment(farm: Farm, records: [Filed], today: Date, answers: Replies
   for it in doubts { ask.acknowledgment(answers, :doubted_harvest(it)) }
 
   signed_by = ask.name(answers, :signature)
-  Course { first_day, pen, treatment, last_day, period, sea, until, changes, doubts, signed_by }
+  as_of = if farm.as_of(pen) > first_day { farm.as_of(pen) } else { first_day }
+  Course {
+    first_day,
+    pen,
+    treatment,
+    last_day,
+    period,
+    sea,
+    until,
+    as_of,
+    changes,
+    doubts,
+    signed_by,
+  }
 }
 
 // Fish that left on the first day were treated too, unless she says that they left first. She's

@@ -4,7 +4,7 @@ import ./course { max_days_after_first, max_days_ago }
 import ./doubt { Harvest }
 import ./figures { fish, full_date, kilograms, long_date, short_date }
 import ./questions { Kind, Objection, Prompt, Question, Reply }
-import ./stock { Hold, PenNumber }
+import ./stock { Hold, PenNumber, Treatment }
 import ./transfer { Exposure, Reason, Transfer, count_moved }
 
 // Fish counters are usually right to within this.
@@ -13,6 +13,8 @@ const usual_error_percent = 2
 pub table Stage | label: Str {
   move          | "The move"
   harvest       | "The harvest"
+  treatment     | "The treatment"
+  hold          | "The hold"
   receiving     | "Where they went"
   counting      | "The count"
   signing       | "Sign off"
@@ -22,6 +24,7 @@ pub fn stages(kind: Kind) -> List<Stage> {
   match kind {
     :transfer => [:move, :receiving, :counting, :signing]
     :harvest => [:harvest, :counting, :signing]
+    :treatment => [:treatment, :hold, :signing]
   }
 }
 
@@ -33,7 +36,9 @@ pub fn stage(question: Question, kind: Kind) -> Stage {
     :dead(_) | :remainder_count(_) | :remainder_weight(_) | :source_difference(_) => :counting
     :are_extras_held(_, _) | :extra_hold(_, _) | :held_by_extras(_, _, _) => :counting
     :arrived_first(_, _, _) | :found_first(_, _, _) | :exposed_pen(_, _, _) | :signature => :signing
-    :doubted_harvest(_) => :signing
+    :first_day | :treated_pen | :treatment | :last_day(_) => :treatment
+    :period(_) | :temperature => :hold
+    :treated_first(_, _) | :held_by_treatment(_, _) | :doubted_harvest(_) => :signing
     else => :receiving
   }
 }
@@ -98,6 +103,12 @@ pub fn hint(question: Question, kind: Kind) -> Text? {
     :harvest_count(_) => "Leave out any that you found dead. They come later."
     :harvest_weight(_) => "Give the average for one fish. Harvested fish have to be weighed."
     :is_whole(_) => "If any stayed behind, or were graded and put back, answer no."
+    :treated_pen =>
+      "Choose the pen that the fish were in on the first day. The figures are the book’s latest."
+    :last_day(_) =>
+      "It can be up to {max_days_after_first} days after the first, and may be still to come."
+    :period(_) => "Give it in degree-days, as on the label or the prescription."
+    :temperature => "The colder the sea, the longer the fish are held."
     :groups(_) => "Sizes that went to the same pen count as one group."
     :is_stocked(_) => "Say what you found there, even if the book says otherwise."
     :resident_count(_) => "The book has this pen empty, so the record will state the difference."
@@ -121,6 +132,7 @@ pub fn statement(question: Question) -> Text? {
   match question {
     :held_pen(_, delivery, _) => no_harvest(delivery.pen, try delivery.after().hold)
     :held_by_extras(delivery, hold, _) => no_harvest(delivery.pen, hold)
+    :held_by_treatment(change, _) => no_harvest(change.pen, try change.after.hold)
     :exposed_pen(_, exposure, _) => no_harvest(exposure.pen, exposure.hold)
     :doubted_harvest(it) =>
       "I understand that the {harvest(it.harvest)} may have included held fish."
@@ -141,7 +153,13 @@ pub data Option { key label: Text, detail: Text? = none, reply: Reply }
 
 pub fn options(prompt: Prompt, today: Date) -> List<Option> {
   match prompt.question {
-    :date | :harvest_date => recent_days(today)
+    :date | :harvest_date | :first_day => recent_days(today)
+    :last_day(first) => [
+      Option { label: "The same day", detail: full_date(first), reply: :date(first) },
+    ]
+    :treatment => Treatment.all
+      .filter(it => it != :unnamed)
+      .map(it => Option { label: it.title, reply: :treatment(it) })
     :is_whole(_)
       | :is_graded(_)
       | :is_stocked(_)
@@ -150,7 +168,7 @@ pub fn options(prompt: Prompt, today: Date) -> List<Option> {
         Option { label: "Yes", reply: :yes },
         Option { label: "No", reply: :no },
       ]
-    :arrived_first(_, _, _) | :found_first(_, _, _) => [
+    :arrived_first(_, _, _) | :found_first(_, _, _) | :treated_first(_, _) => [
       Option { label: "Yes", reply: :yes },
       Option { label: "No", reply: :no },
       Option { label: "Not sure", reply: :not_sure },
