@@ -4,6 +4,7 @@
 import random
 import time { Date }
 import ./book { Book }
+import ./doubt
 import ./farm { Farm }
 import ./questions { Question, Reply }
 import ./samples { january }
@@ -27,6 +28,8 @@ data Day {
   follows: List<Int>,
   found_later: List<Int>,
 }
+
+fn Day.is_harvest(self) -> Bool { @destinations.is_empty() }
 
 fn Day.group(self, index: Int) -> Fish {
   mark = @source * 100 + @destinations.size * 10 + index
@@ -104,6 +107,7 @@ fn yes_if(is_so: Bool) -> Reply {
 // She goes through the form from the top, and puts right what went where, and why. But she only
 // gives a figure if the form has none, so the form has to notice that an old one no longer applies.
 fn write_up(edit book: Book, day: Day) {
+  if day.is_harvest() { book.answer(:harvest_date, :date(day.date)) }
   for _ in 0..100 {
     interview = book.interview(day.date)
     mistake = interview.steps.first_where(
@@ -136,6 +140,7 @@ fn plain(fish: Fish, held_until: Date?) -> PlainPen {
 fn hold_found_in_source(booked: PlainPen, day: Day) -> Date? {
   dead = day.source
   var found = dead + if day.is_whole { 0 } else { day.remainder().count }
+  if day.is_harvest() { found += day.group(0).count }
   for index, pen in day.destinations {
     if pen != day.source { found += day.group(index).count }
   }
@@ -171,12 +176,42 @@ fn pens_after(pens: [PlainPen], day: Day) -> List<PlainPen> {
   after
 }
 
-// Each record dyes the fish that it moves with its number, and `dyes` has those in each pen.
-data Model { pens: List<PlainPen>, dyes: List<List<Int>>, days: List<Day> = [] }
+data PlainHarvest { number: Int, date: Date, dyes: List<Int>, doubted_by: List<Int> = [] }
+
+// Each record dyes the fish that it takes with its number, and each night dyes every pen's fish
+// with a color of their own. `dyes` has those in each pen, and `nights` every night's that met any
+// fish. A treatment is a none among the `days`.
+data Model {
+  pens: List<PlainPen>,
+  as_of: List<Date> = List.filled(8, january(1)),
+  dyes: List<List<Int>> = List.filled(8, List<Int>()),
+  nights: List<Int> = [],
+  harvests: List<PlainHarvest> = [],
+  days: List<Day?> = [],
+}
+
+fn night_dye(pen: Int, day: Int) -> Int { pen * 100 + day }
+
+fn Model.pass_nights(edit self, pen: Int, until: Date) {
+  for day in @as_of[pen - 1].day..until.day {
+    if @pens[pen - 1].count == 0 { continue }
+    @dyes[pen - 1].push(night_dye(pen, day))
+    @nights.push(night_dye(pen, day))
+  }
+
+  if until > @as_of[pen - 1] { @as_of[pen - 1] = until }
+}
 
 fn Model.after(self, day: Day) -> Model {
-  var pens = pens_after(@pens, day), dyes = copy @dyes
-  carried = @dyes[day.source - 1] + [@days.size + 1]
+  var morning = self
+  for pen in day.destinations + [day.source] { morning.pass_nights(pen, day.date) }
+  morning.after_move(day)
+}
+
+fn Model.after_move(self, day: Day) -> Model {
+  var pens = pens_after(@pens, day), dyes = copy @dyes, harvests = copy @harvests
+  own = @days.size + 1
+  carried = @dyes[day.source - 1] + [own]
   receiving = day.destinations.filter(pen => pen != day.source)
   if day.is_whole { dyes[day.source - 1] = [] }
   for pen in receiving {
@@ -190,12 +225,18 @@ fn Model.after(self, day: Day) -> Model {
     if day.stocked.has(pen) and @pens[pen - 1].count == 0 { found.push((pen, strays_hold(pen))) }
   }
 
+  if day.is_harvest() {
+    doubted_by: List<Int> = if found[0].1 is none { [] } else { [own] }
+    harvests.push(PlainHarvest { number: own, date: day.date, dyes: carried, doubted_by })
+  }
+
   var until = source_hold(@pens[day.source - 1], day) else day.date
   for (through, hold) in found {
     theirs = hold else continue
     for number in @took_from(through, day.date) {
       if day.found_later.has(number) { continue }
       _ = hold_back(edit pens, dyed_with(number, dyes), theirs)
+      _ = cast_doubt(edit harvests, number, theirs, own)
       if carried.has(number) and theirs > until { until = theirs }
     }
   }
@@ -205,20 +246,83 @@ fn Model.after(self, day: Day) -> Model {
       if until <= day.date or day.follows.has(number) { continue }
 
       dyed = dyed_with(number, @dyes).filter(pen => pen != day.source and not receiving.has(pen))
-      if hold_back(edit pens, dyed, until) {
+      has_delayed = hold_back(edit pens, dyed, until)
+      if cast_doubt(edit harvests, number, until, own) or has_delayed {
         for pen in dyed { dyes[pen - 1].extend(carried) }
+        for at, harvest in @harvests {
+          if harvest.dyes.has(number) { harvests[at].dyes.extend(carried) }
+        }
       }
     }
   }
 
-  Model { pens, dyes, days: @days + [day] }
+  Model { ..self, pens, dyes, harvests, days: @days + [some(day)] }
+}
+
+// Returns whether record `by` has put another harvest in doubt.
+fn cast_doubt(edit harvests: List<PlainHarvest>, dye: Int, until: Date, by: Int) -> Bool {
+  var is_news = false
+  for edit it in harvests {
+    if it.dyes.has(dye) and it.date < until and not it.doubted_by.has(by) {
+      it.doubted_by.push(by)
+      is_news = true
+    }
+  }
+
+  is_news
+}
+
+// `follows` has the records whose fish she's sure left before it.
+data Bath { date: Date, pen: Int, days: Int, follows: List<Int> }
+
+// It's none if no fish were treated.
+fn Model.after_bath(self, bath: Bath) -> Model? {
+  // The rest of the month is only passed to see where that night's dye is.
+  var dyed = copy self
+  dyed.pass_nights(bath.pen, january(31))
+  treated = dyed.nights.filter(it => it == night_dye(bath.pen, bath.date.day))
+    + @took_from(bath.pen, bath.date).filter(it => not bath.follows.has(it))
+  if treated.is_empty() { return none }
+
+  var after = self
+  until = january(bath.date.day + bath.days)
+  for dye in treated {
+    _ = hold_back(edit after.pens, dyed_with(dye, dyed.dyes), until)
+    _ = cast_doubt(edit after.harvests, dye, until, @days.size + 1)
+  }
+
+  after.pass_nights(bath.pen, bath.date)
+  after.days.push(none)
+  after
+}
+
+// Returns false if the form refuses one of her answers.
+fn write_up_bath(edit book: Book, bath: Bath) -> Bool {
+  book.answer(:first_day, :date(bath.date))
+  loop {
+    interview = book.interview(january(31))
+    :asking(prompt) = interview.next else return true
+    reply: Reply = match prompt.question {
+      :treated_pen => :pen(bath.pen)
+      :treatment => :treatment(:lice_bath)
+      :last_day(_) => :date(bath.date)
+      :period(_) => :period(bath.days * 8 - 3)
+      :temperature => :temperature(80)
+      :treated_first(_, record) => if bath.follows.has(record) { :no } else { :not_sure }
+      :signature => :name("Morag")
+      else => :acknowledged
+    }
+
+    if interview.objection_to(reply) is not none { return false }
+    book.answer(prompt.question, reply)
+  }
 }
 
 // The numbers of the records that took fish from a pen on that date.
 fn Model.took_from(self, pen: Int, date: Date) -> List<Int> {
   List
     .filled_by(@days.size, at => at + 1)
-    .filter(number => @days[number - 1].source == pen and @days[number - 1].date == date)
+    .filter(number => @days[number - 1] is some(it) and it.source == pen and it.date == date)
 }
 
 fn dyed_with(dye: Int, dyes: [List<Int>]) -> List<Int> {
@@ -266,7 +370,7 @@ fn draw_day(pens: [PlainPen], date: Date, like: Day?, seed: u32) -> Day {
 fn compare_with_model(dates: [Date], seed: u32) {
   var rng = random.new(seed)
   var book = Book(opening_farm(january(1)))
-  var model = Model { pens: pens_of(book.farm), dyes: List.filled(8, List<Int>()) }
+  var model = Model { pens: pens_of(book.farm) }
   for at, date in dates {
     number = at + 1
     real = in_order(draw_day(model.pens, date, none, u32(rng.below(1_000_000))), model)
@@ -289,10 +393,8 @@ fn compare_with_model(dates: [Date], seed: u32) {
 }
 
 fn in_order(take day: Day, model: Model) -> Day {
-  pens = day.destinations + [day.source]
-  for earlier in model.days {
-    is_shared = pens.any(pen => pen == earlier.source or earlier.destinations.has(pen))
-    if is_shared and earlier.date > day.date { day.date = earlier.date }
+  for pen in day.destinations + [day.source] {
+    if model.as_of[pen - 1] > day.date { day.date = model.as_of[pen - 1] }
   }
 
   day
@@ -306,4 +408,55 @@ test "whatever she first wrote, the book ends up with what really happened" {
 test "in whatever order she files a day's moves, a pen is held if held fish may have reached it" {
   set_time_limit(120s)
   compare_with_model([3, 3, 3, 3, 3, 3, 4, 3].map(january), u32(each(0..60)))
+}
+
+// A transfer of one or two groups, or a harvest. Few fish turn up, so that some pens stay free.
+fn draw_quiet_day(model: Model, date: Date, seed: u32) -> Day {
+  var rng = random.new(seed), day = draw_day(model.pens, date, none, seed + 1)
+  day.destinations.retain(pen => pen != day.source)
+  day.destinations.truncate(1 + rng.below(2))
+  if rng.below(3) > 0 {
+    day.stocked = List.filled_by(8, at => at + 1).filter(pen => model.pens[pen - 1].count > 0)
+  }
+
+  is_free = (model.pens[day.source - 1].held_until else date) <= date
+  is_last_pen = model.pens.count(it => it.count > 0) == 1
+  if is_free and not is_last_pen and rng.below(2) == 0 { day.destinations.clear() }
+  in_order(day, model)
+}
+
+test "with harvests and late treatments too, the holds and the warnings are the model's" {
+  set_time_limit(120s)
+  var rng = random.new(u32(each(0..150)))
+
+  // Pen 3's hold ends on 4 January, and Pen 6's on the 28th.
+  var book = Book(opening_farm(january(1).plus_days(-31) else panic("it's in the calendar")))
+  var model = Model { pens: pens_of(book.farm) }
+  for today in [2, 3, 3, 3, 3, 3, 3, 4, 3, 3, 5, 5, 5, 5] {
+    if rng.below(4) == 0 {
+      follows = List.filled_by(4, _ => 1 + rng.below(12))
+      bath = Bath {
+        date: january(1 + rng.below(today)),
+        pen: 1 + rng.below(8),
+        days: 1 + rng.below(5),
+        follows,
+      }
+
+      expected = model.after_bath(bath)
+      expect write_up_bath(edit book, bath) == (expected is not none)
+      model = expected else {
+        book.discard_draft()
+        continue
+      }
+    } else {
+      day = draw_quiet_day(model, january(today), u32(rng.below(1_000_000)))
+      write_up(edit book, day)
+      model = model.after(day)
+    }
+
+    expect book.file(january(31)) == model.days.size
+    expect pens_of(book.farm) == model.pens
+    expect model.harvests.map(it => doubt.doubted_by(book.records, it.number))
+      == model.harvests.map(it => it.doubted_by)
+  }
 }
