@@ -1,6 +1,6 @@
 // Moves of one day that are filed in another order than they happened.
 import test_tabs { BrowserTab, css, open_tab }
-import ./manager { answer, begin, file_and_begin, heading, holds_of, withdraw }
+import ./manager { answer, bath, begin, file_and_begin, heading, holds_of, withdraw }
 
 with test_tabs
 
@@ -219,4 +219,27 @@ test "a pen that two holds may have reached is acknowledged once, with the later
   expect tab.has_text(css("label"), "Pen 1 may be harvested before {until}")
   answer(tab, ["I understand", "Morag"])
   expect tab.texts(css(".holds strong"))[2..] == ["Pen 1 is held until {until} 2027,"]
+}
+
+test "a later hold doesn't go where only the fish that she found may have gone" {
+  tab = pen_5_to("Pen 1")
+  file_and_begin(tab, ["Today", "Pen 5", "Yes", "No", "Pen 4", "No", "21,000", "3.9", "0"])
+  answer(tab, ["Not known", "Yes", "2027-03-20", "I understand", "Yes", "I understand", "Morag"])
+  file_and_begin(tab, bath("Pen 5", "Today", "175", "7.0"), kind: "treatment")
+  answer(tab, ["No", "Yes", "I understand", "Morag"])
+  tab.click("Yes, file the record")
+  expect holds_of([1, 4]) == ["Held until 20 Mar 2027", "Held until 26 Mar 2027"]
+}
+
+// Pen 1 is emptied and Pen 2 is held for longer, so only Pen 8 is at stake.
+test "she's asked about found fish even if they could only matter beyond the record's own pens" {
+  tab = all_of_pen_5_to("Pen 1")
+  file_and_begin(tab, ["Today", "Pen 2", "No", "No", "Pen 8", "No", "250", "4", "0", "41,000"])
+  answer(tab, ["4", "Morag"])
+  file_and_begin(tab, bath("Pen 2", "Today", "175", "7.0"), kind: "treatment")
+  answer(tab, ["No", "I understand", "Morag"])
+  file_and_begin(tab, ["Today", "Pen 1", "Yes", "Yes", "Two"])
+  send_group_to_strays(tab)
+  answer(tab, ["Pen 2", "Yes", "62,000", "5", "I understand", "0", "Yes", "Yes"])
+  expect tab.has_text(css("label"), "Pen 8 may be harvested before 20 March")
 }
