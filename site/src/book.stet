@@ -2,11 +2,13 @@
 // saved as one value, so a record can't be half filed, or filed twice.
 import json { Json }
 import time { Date }
+import ./doubt { Doubt }
 import ./faithful { is_faithful, is_faithful_course, stays_faithful }
 import ./farm { Farm, agree_elsewhere, is_before, is_entered, is_sound, only_holds_back }
 import ./filed { Filed }
 import ./harms {
   does_no_harm, faithful_records_do_no_harm, frees_no_pen, her_order_frees_no_pen, holds_its_fish,
+  treatments_hold_their_fish,
 }
 import ./interview { Interview, Next }
 import ./questions { Question, Replies, Reply, kind_of }
@@ -136,6 +138,13 @@ pub fn Book.file(edit self, today: Date) -> Int? {
     frees_no_pen(record, old @records, @farm, old @draft)
   }
 
+  // A harvest whose count turns up held fish is in doubt from the start.
+  claim if result is some(number) and @records[number - 1] is :transfer(record) {
+    if record.harvested.count > 0 and record.extra_hold() is some(hold) {
+      record.doubts.has(Doubt { harvest: record.as_harvest(number), hold })
+    }
+  }
+
   // A treatment says what she said, holds every pen that may have its fish, and shortens no hold.
   claim if result is some(number) and @records[number - 1] is :treatment(course) {
     is_faithful_course(course, old @draft)
@@ -172,7 +181,10 @@ pub fn Book.file(edit self, today: Date) -> Int? {
   spec used = interview.answers
   @latest = Filing { farm_before: @farm, replies: interview.answers }
   match record {
-    :treatment(course) => @farm.treat(course)
+    :treatment(course) => {
+      @farm.treat(course)
+      proof treatments_hold_their_fish(course, @records, old @farm, @farm, used, @draft)
+    }
     :transfer(transfer) => {
       @farm.apply(transfer)
       proof stays_faithful(transfer, used, @draft)

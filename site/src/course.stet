@@ -51,11 +51,13 @@ pub fn withdrawal_days(period: DegreeDays, sea: Temperature) -> Int {
   (period * 10).ceil_div(sea)
 }
 
-pub fn hold_ends(last_day: Date, period: DegreeDays, sea: Temperature) -> Date {
-  claim time.days_between(last_day, result) == withdrawal_days(period, sea)
+// It's none if that's past the end of the calendar.
+pub fn hold_ends(last_day: Date, period: DegreeDays, sea: Temperature) -> Date? {
+  claim if result is some(until) {
+    time.days_between(last_day, until) == withdrawal_days(period, sea)
+  }
 
   last_day.plus_days(withdrawal_days(period, sea))
-    else panic("the clock is at the end of the calendar")
 }
 
 // In floating point, 84 / 5.6 comes to a little over 15.

@@ -17,6 +17,8 @@ pub fn cast_by(hold: Hold, harvests: [Harvest]) -> List<Doubt> {
       == (it.hold == hold and harvests.has(it.harvest) and it.harvest.date < hold.until)
   }
 
+  claim covers(result, harvests, hold)
+
   harvests.filter(it => it.date < hold.until).map(harvest => Doubt { harvest, hold })
 }
 
@@ -30,6 +32,12 @@ pub fn doubted_by(records: [Filed], harvest: Int) -> List<Int> {
 
   var numbers = List<Int>()
   for at, record in records {
+    invariant every number: Int {
+      numbers.has(number)
+        == (1 <= number <= at
+          and records[number - 1].doubts().any(it => it.harvest.record == harvest))
+    }
+
     if record.doubts().any(it => it.harvest.record == harvest) { numbers.push(at + 1) }
   }
 

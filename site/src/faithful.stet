@@ -266,9 +266,10 @@ pub spec fn are_acknowledged(
   replies: Replies,
 ) -> Bool {
   every it in exposures {
-    is_outlasted = exposures.any(other => other.pen == it.pen and other.hold.until > it.hold.until)
-    if it.is_delayed() and not is_outlasted {
-      replies.get(:exposed_pen(source, it, date)) == :acknowledged
+    not it.is_delayed() or any longest in exposures {
+      longest.pen == it.pen
+        and longest.hold.until >= it.hold.until
+        and replies.get(:exposed_pen(source, longest, date)) == :acknowledged
     }
   }
 }

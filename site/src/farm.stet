@@ -2,9 +2,10 @@
 import json { Json }
 import time { Date }
 import ./course { Course }
-import ./stock { PenNumber, Stock, no_fish, outlasts, pen_count }
+import ./stock { PenNumber, Stock, is_later_of, is_mix, mix, no_fish, outlasts, pen_count }
 import ./transfer {
-  Delivery, Exposure, Transfer, carries_holds, is_balanced, names_pen, stated, total_moved,
+  Delivery, Exposure, Transfer, carries_holds, is_balanced, is_held_back, names_pen, stated,
+  total_moved,
 }
 
 // `as_of` is the date of the pen's latest entry in the book.
@@ -18,6 +19,8 @@ pub fn Farm.grams(self) -> Int { @pens.sum(pen => pen.stock.grams) }
 
 // What a pen would have once the fish had moved, if it weren't exposed to any other hold.
 pub fn Farm.stock_after(self, transfer: Transfer, pen: PenNumber) -> Stock {
+  claim is_left_in(pen, result, transfer, self)
+
   if pen == transfer.source { return transfer.remaining }
   delivery = transfer.deliveries.first_where(it => it.pen == pen) else return @stock(pen)
   delivery.after()
@@ -41,10 +44,10 @@ pub spec fn are_from_farm(exposures: [Exposure], transfer: Transfer, farm: Farm)
   }
 }
 
-pub spec fn is_left_in(pen: PenNumber, fish: Stock, transfer: Transfer, farm: Farm) -> Bool {
+spec fn is_left_in(pen: PenNumber, fish: Stock, transfer: Transfer, farm: Farm) -> Bool {
   if not names_pen(transfer, pen) { return fish == farm.stock(pen) }
   if pen == transfer.source { return fish == transfer.remaining }
-  transfer.deliveries.any(it => it.pen == pen and fish == it.after())
+  transfer.deliveries.any(it => it.pen == pen and is_mix(fish, it.residents, it.arrivals))
 }
 
 // It isn't dated before the latest entry for any of its pens.
@@ -57,6 +60,7 @@ pub spec fn is_sound(transfer: Transfer, farm: Farm) -> Bool {
   starts_from(transfer, farm)
     and are_from_farm(transfer.exposures, transfer, farm)
     and is_in_order(transfer, farm)
+    and transfer.deliveries.all(it => it.arrivals.count > 0)
     and is_balanced(transfer)
     and carries_holds(transfer)
     and not (transfer.is_harvest() and transfer.booked.is_held_on(transfer.date))
@@ -71,11 +75,14 @@ pub spec fn is_before(farm: Farm, transfer: Transfer) -> Bool {
 
 // The source has the fish that stayed, and each receiving pen has its own mixed with the arrivals.
 // Any other pen has the same fish. Each is under the latest hold that it's exposed to.
-pub spec fn is_after(farm: Farm, transfer: Transfer) -> Bool {
-  farm.stock(transfer.source) == transfer.held_back(transfer.source, transfer.remaining)
-    and transfer.deliveries.all(it => farm.stock(it.pen) == transfer.held_back(it.pen, it.after()))
-    and every it in transfer.exposures {
-      names_pen(transfer, it.pen) or farm.stock(it.pen) == transfer.held_back(it.pen, it.booked)
+pub spec fn is_after(farm: Farm, before: Farm, transfer: Transfer) -> Bool {
+  exposures = transfer.exposures
+  is_held_back(farm.stock(transfer.source), transfer.source, transfer.remaining, exposures)
+    and transfer.deliveries.all(
+      it => it.after() returns _ and is_held_back(farm.stock(it.pen), it.pen, it.after(), exposures)
+    )
+    and every pen: PenNumber {
+      names_pen(transfer, pen) or is_held_back(farm.stock(pen), pen, before.stock(pen), exposures)
     }
 }
 
@@ -100,7 +107,7 @@ pub fn Farm.apply(edit self, transfer: Transfer) {
     transfer.changes().any(change => change.pen == pen) or @stock(pen) == old @stock(pen)
   }
 
-  claim is_after(self, transfer) and agree_elsewhere(self, old self, transfer)
+  claim is_after(self, old self, transfer) and agree_elsewhere(self, old self, transfer)
   claim every pen: PenNumber {
     @as_of(pen) == if names_pen(transfer, pen) { transfer.date } else { old @as_of(pen) }
   }
@@ -120,13 +127,43 @@ pub fn Farm.apply(edit self, transfer: Transfer) {
 
   @move_fish(transfer)
   @hold_back(transfer)
+  prove is_after(self, old self, transfer)
+  proof leaves_other_pens(old self, self, transfer)
+  proof holds_as_all(self, transfer.source, transfer.remaining, no_fish, transfer)
+  prove every it in transfer.deliveries {
+    is_held_as_all(self, it.pen, source, it.residents, transfer)
+  } by {
+    holds_as_all(self, it.pen, it.arrivals, it.residents, transfer)
+  }
+}
+
+proof fn leaves_other_pens(before: Farm, after: Farm, transfer: Transfer) {
+  require are_from_farm(transfer.exposures, transfer, before) and is_after(after, before, transfer)
+  claim every pen: PenNumber {
+    names_pen(transfer, pen)
+      or transfer.exposures.any(it => it.pen == pen and it.is_delayed())
+      or after.stock(pen) == before.stock(pen)
+  }
+
+  prove transfer.exposures.all(
+    it => names_pen(transfer, it.pen) or it.booked == before.stock(it.pen)
+  )
+}
+
+// `own` are the fish from the source pen, and `others` any that they joined.
+proof fn holds_as_all(farm: Farm, pen: PenNumber, own: Stock, others: Stock, transfer: Transfer) {
+  claim if own.count > 0
+      and is_later_of(own.hold, transfer.booked.hold, transfer.extra_hold())
+      and is_held_back(farm.stock(pen), pen, mix(others, own), transfer.exposures) {
+    is_held_as_all(farm, pen, transfer.booked, others, transfer)
+  }
 }
 
 fn Farm.move_fish(edit self, transfer: Transfer) {
   proved require starts_from(transfer, self) and is_balanced(transfer)
   claim @pens[transfer.source - 1] == Pen { stock: transfer.remaining, as_of: transfer.date }
   claim every it in transfer.deliveries {
-    @stock(it.pen) == it.after() and @as_of(it.pen) == transfer.date
+    it.after() returns _ and @stock(it.pen) == it.after() and @as_of(it.pen) == transfer.date
   }
 
   claim every at in 0..pen_count { names_pen(transfer, at + 1) or @pens[at] == old @pens[at] }
@@ -147,7 +184,7 @@ fn Farm.move_fish(edit self, transfer: Transfer) {
 
     // No pen is named twice, so one that has reached its "after" stays there.
     invariant every it in deliveries[..at] {
-      @stock(it.pen) == it.after() and @as_of(it.pen) == transfer.date
+      it.after() returns _ and @stock(it.pen) == it.after() and @as_of(it.pen) == transfer.date
     }
 
     @pens[delivery.pen - 1] = Pen { stock: delivery.after(), as_of: transfer.date }

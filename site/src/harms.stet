@@ -3,14 +3,17 @@
 import time { Date }
 import ./course { Course }
 import ./doubt
-import ./faithful { is_faithful }
-import ./farm { Farm, agree_elsewhere, is_after, is_sound }
+import ./faithful { is_faithful, is_faithful_course }
+import ./farm { Farm, agree_elsewhere, is_after, is_sound, only_holds_back }
 import ./filed { Filed }
-import ./order { HeldFish, follows_her_order, is_shown }
+import ./order {
+  HeldFish, follows_her_order, is_covered, is_shown, source_exposures_reach_every_pen,
+}
 import ./questions { Replies, Reply }
-import ./stock { PenNumber, Stock, outlasts }
+import ./stock { Hold, PenNumber, Stock, outlasts }
 import ./trail
-import ./transfer { Transfer, WriteOff }
+import ./transfer { Transfer, WriteOff, is_held_back, names_pen }
+import ./treatment { reaches_its_fish }
 
 pub spec fn does_no_harm(record: Transfer, before: Farm, after: Farm, replies: Replies) -> Bool {
   (every pen: PenNumber { loses_nothing(pen, before, after, replies) })
@@ -71,8 +74,45 @@ pub proof fn faithful_records_do_no_harm(
   replies: Replies,
 ) {
   require is_sound(record, before) and is_faithful(record, replies)
-  require is_after(after, record) and agree_elsewhere(after, before, record)
+  require is_after(after, before, record) and agree_elsewhere(after, before, record)
   claim does_no_harm(record, before, after, replies)
+
+  keeps_fish_and_holds(record, before, after)
+  prove every it in record.deliveries {
+    replies.get(:is_stocked(it.pen)) == :no or it.booked.count == 0 or it.residents == it.booked
+  }
+
+  prove every it in record.deliveries { loses_nothing(it.pen, before, after, replies) }
+  prove every it in record.deliveries {
+    drops_no_hold_unnoticed(it.pen, record, before, after, replies)
+  }
+
+  prove every it in record.deliveries { has_the_hold_she_gave(it.pen, before, after, replies) }
+  prove every pen: PenNumber { loses_nothing(pen, before, after, replies) }
+  prove every pen: PenNumber { drops_no_hold_unnoticed(pen, record, before, after, replies) }
+}
+
+// Exposures only ever lengthen the holds that the move itself gives.
+proof fn keeps_fish_and_holds(record: Transfer, before: Farm, after: Farm) {
+  require is_sound(record, before) and is_after(after, before, record)
+  claim every pen: PenNumber {
+    (was, now) = (before.stock(pen), after.stock(pen))
+    names_pen(record, pen) or (now.count == was.count and outlasts(now.hold, was.hold))
+  }
+
+  claim every it in record.deliveries {
+    now = after.stock(it.pen)
+    now.count > it.residents.count and outlasts(now.hold, it.residents.hold)
+  }
+
+  claim every pen: PenNumber {
+    now = after.stock(pen)
+    if names_pen(record, pen) and now.count > 0 {
+      outlasts(now.hold, record.booked.hold) and outlasts(now.hold, record.extra_hold())
+    }
+  }
+
+  prove every it in record.deliveries { outlasts(after.stock(it.pen).hold, it.arrivals.hold) }
 }
 
 // Unless she said that held fish came after an earlier record's fish left, no pen that may have
@@ -110,9 +150,51 @@ pub proof fn her_order_frees_no_pen(
 ) {
   require is_sound(record, before)
     and follows_her_order(record.exposures, record.doubts, record, before, earlier, used)
-  require is_after(after, record) and agree_elsewhere(after, before, record)
+  require is_after(after, before, record) and agree_elsewhere(after, before, record)
   require every question, reply in used { all.get(question) == reply }
   claim frees_no_pen(record, earlier, after, all)
+
+  keeps_fish_and_holds(record, before, after)
+  holds_what_it_exposes(record, before, after)
+  source_exposures_reach_every_pen(record, before, earlier, used)
+  prove every fish: HeldFish {
+    every pen: PenNumber {
+      if is_shown(fish, record.exposures, record)
+          and fish.origin is :moved_in(_)
+          and names_pen(record, pen) {
+        not after.stock(pen).is_delayed_by(fish.hold)
+      }
+    }
+  }
+
+  prove every fish: HeldFish {
+    every at in 0..earlier.size {
+      if is_shown(fish, record.exposures, record)
+          and earlier[at].took_from(fish.pen, record.date)
+          and all.get(fish.question(at + 1)) != :no {
+        every pen: PenNumber {
+          if fish.would_reach(pen, trail.taken_by(earlier, at).pens, record) {
+            not after.stock(pen).is_delayed_by(fish.hold)
+          }
+        }
+      }
+    }
+  }
+}
+
+proof fn holds_what_it_exposes(record: Transfer, before: Farm, after: Farm) {
+  require is_after(after, before, record)
+  claim every pen: PenNumber {
+    every hold: Hold {
+      if is_covered(pen, hold, record.exposures, record, before) {
+        not after.stock(pen).is_delayed_by(hold)
+      }
+    }
+  }
+
+  prove every pen: PenNumber {
+    is_held_back(after.stock(pen), pen, before.stock_after(record, pen), record.exposures)
+  }
 }
 
 // No pen that may have treated fish can be harvested before they could, and no harvest that was is
@@ -137,4 +219,20 @@ spec fn is_held(fish: trail.Trail, course: Course, farm: Farm) -> Bool {
   doubt.covers(course.doubts, fish.harvests, course.hold()) and every pen in fish.pens {
     farm.stock(pen).count == 0 or outlasts(farm.stock(pen).hold, course.hold())
   }
+}
+
+pub proof fn treatments_hold_their_fish(
+  course: Course,
+  earlier: [Filed],
+  before: Farm,
+  after: Farm,
+  used: Replies,
+  all: Replies,
+) {
+  require is_faithful_course(course, used) and reaches_its_fish(course, before, earlier, used)
+  require course.changes.all(it => after.stock(it.pen) == it.after)
+    and only_holds_back(before, after)
+  require every question, reply in used { all.get(question) == reply }
+  claim is_faithful_course(course, all)
+  claim holds_its_fish(course, earlier, before, after, all)
 }

@@ -8,7 +8,7 @@ import ./faithful {
 }
 import ./farm { Farm, is_sound, is_sound_course }
 import ./filed { Filed }
-import ./order { Spread, ask_order, follows_her_order }
+import ./order { Spread, ask_order, follows_her_order, signing_keeps_her_order }
 import ./questions { Kind, Lot, Objection, Question, Remainder, Replies, Reply }
 import ./stock { Hold, PenNumber, Stock, later, no_fish }
 import ./transfer {
@@ -65,7 +65,10 @@ fn ask_transfer(
   counted = add_extra_fish(ask_figures(is_harvest, farm, today, answers), answers)
   Spread { exposures, doubts, harvests_reached } = ask_order(counted, farm, records, answers)
   signed_by = ask.name(answers, :signature)
-  Transfer { ..counted, exposures, doubts, harvests_reached, signed_by }
+  spec unsigned = counted
+  transfer = Transfer { ..counted, exposures, doubts, harvests_reached, signed_by }
+  proof signing_keeps_her_order(unsigned, transfer, farm, records, answers)
+  transfer
 }
 
 // The record as far as the count.
@@ -141,6 +144,8 @@ fn check_order(farm: Farm, pen: PenNumber, date: Date) {
 }
 
 fn ask_harvested(pen: PenNumber, answers: Replies) -> Stock {
+  claim if succeeds { result.count > 0 }
+
   count = ask.count(answers, :harvest_count(pen))
   Stock(count, ask.weight(answers, :harvest_weight(pen)))
 }
@@ -238,8 +243,11 @@ fn ask_found_hold(question: Question, pen: PenNumber, date: Date, answers: Repli
 
 // So far the fish have had the book's hold. Only the count could show that there's a later one.
 fn add_extra_fish(counted: Transfer, answers: Replies) -> Transfer {
-  proved require counted.extra_fish is none and carries_holds(counted)
+  proved require counted.extra_fish is none
+    and counted.exposures.is_empty()
+    and carries_holds(counted)
   proved require has_her_figures(counted, answers)
+  claim if succeeds { result.date == counted.date }
   claim if succeeds {
     has_her_figures(result, answers) and has_her_extra_fish(result, answers)
   }

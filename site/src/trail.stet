@@ -11,6 +11,12 @@ pub data Trail { pens: List<PenNumber> = [], harvests: List<Harvest> = [] }
 
 // The trail of the fish that a record took from its pen.
 pub fn taken_by(records: [Filed], at: Size) -> Trail {
+  claim if records[at] is :transfer(first) {
+    harvests_of(first, at).all(it => result.harvests.has(it)) and every pen: PenNumber {
+      if reaches(first, pen) { misses_no_route(result, pen, records, at + 1) }
+    }
+  }
+
   :transfer(record) = records[at] else return Trail {}
   start = Trail {
     pens: all_pens.filter(pen => reaches(record, pen)),
@@ -23,36 +29,51 @@ pub fn taken_by(records: [Filed], at: Size) -> Trail {
 // The trail of the fish that the book leaves in a pen on that day, or none if it leaves it empty.
 // A pen's transfers are filed in order of date, so they're the "before" of its first later one.
 pub fn left_in(pen: PenNumber, day: Date, farm: Farm, records: [Filed]) -> Trail? {
-  here = Trail { pens: [pen] }
-  next =
-    records.find_where(record => record is :transfer(it) and it.date > day and names_pen(it, pen))
-  at = next else return if farm.stock(pen).is_empty() { none } else { here }
+  claim if result is some(trail) {
+    every from in 0..=records.size {
+      is_first = not records[..from].any(it => moves_later(it, pen, day))
+      if is_first and (from == records.size or moves_later(records[from], pen, day)) {
+        misses_no_route(trail, pen, records, from)
+      }
+    }
+  }
 
-  was_stocked = records[at].changes().any(it => it.pen == pen and not it.before.is_empty())
-  if was_stocked { follow(here, records, at) } else { none }
+  at = records.find_where(it => moves_later(it, pen, day)) else records.size
+  was_stocked = match records.get(at) {
+    some(next) => next.changes().any(it => it.pen == pen and not it.before.is_empty())
+    none => not farm.stock(pen).is_empty()
+  }
+
+  if was_stocked { follow(Trail { pens: [pen] }, records, at) } else { none }
+}
+
+fn moves_later(record: Filed, pen: PenNumber, day: Date) -> Bool {
+  record is :transfer(it) and it.date > day and names_pen(it, pen)
 }
 
 // Carries a trail on through the records from that position.
 fn follow(start: Trail, records: [Filed], from: Size) -> Trail {
   claim every it in start.harvests { result.harvests.has(it) }
-
-  // Whichever way one of those fish went, the trail has its pen, or the harvest that took it.
-  claim every route: List<PenNumber> {
-    if is_route(route, start, records, from, records.size) { result.pens.has(route[records.size]) }
-  }
-
-  claim every route: List<PenNumber> {
-    every at in from..records.size {
-      if is_route(route, start, records, from, at)
-          and records[at] is :transfer(record)
-          and record.source == route[at] {
-        harvests_of(record, at).all(it => result.harvests.has(it))
-      }
-    }
-  }
+  claim every pen in start.pens { misses_no_route(result, pen, records, from) }
 
   var pens = start.pens, harvests = start.harvests
   for at in from..records.size {
+    invariant start.harvests.all(it => harvests.has(it))
+    invariant every route: List<PenNumber> {
+      if is_route(route, records, from, at) and start.pens.has(route[from]) { pens.has(route[at]) }
+    }
+
+    invariant every route: List<PenNumber> {
+      every i in from..at {
+        if is_route(route, records, from, i)
+            and start.pens.has(route[from])
+            and records[i] is :transfer(earlier)
+            and earlier.source == route[i] {
+          harvests_of(earlier, i).all(it => harvests.has(it))
+        }
+      }
+    }
+
     :transfer(record) = records[at] else continue
     were_taken = pens.has(record.source)
     if were_taken { harvests = union(harvests, harvests_of(record, at)) }
@@ -87,18 +108,31 @@ fn empties(record: Transfer, pen: PenNumber) -> Bool {
     or record.deliveries.any(it => it.pen == pen and it.residents.is_empty())
 }
 
-// One fish could be in these pens before each record in turn. Each moves it on, or leaves it in a
-// pen that's neither emptied nor found empty.
-spec fn is_route(route: [PenNumber], start: Trail, records: [Filed], from: Int, to: Int) -> Bool {
-  0 <= from <= to <= records.size
-    and route.size == records.size + 1
-    and start.pens.has(route[from])
-    and every at in from..to {
-      (pen, next) = (route[at], route[at + 1])
-      match records[at] {
-        :treatment(_) => next == pen
-        :transfer(it) =>
-          (pen == it.source and reaches(it, next)) or (next == pen and not empties(it, pen))
+// Whichever way a fish went from that pen, the trail has where it is, or the harvest that took it.
+spec fn misses_no_route(trail: Trail, pen: PenNumber, records: [Filed], from: Int) -> Bool {
+  every route: List<PenNumber> {
+    every to in from..=records.size {
+      if is_route(route, records, from, to) and route[from] == pen {
+        match records.get(to) {
+          none => trail.pens.has(route[to])
+          some(:transfer(next)) if next.source == route[to] =>
+            harvests_of(next, to).all(it => trail.harvests.has(it))
+          else => true
+        }
       }
     }
+  }
+}
+
+// One fish could be in these pens before each record in turn. Each moves it on, or leaves it in a
+// pen that's neither emptied nor found empty.
+spec fn is_route(route: [PenNumber], records: [Filed], from: Int, to: Int) -> Bool {
+  0 <= from <= to <= records.size and route.size == records.size + 1 and every at in from..to {
+    (pen, next) = (route[at], route[at + 1])
+    match records[at] {
+      :treatment(_) => next == pen
+      :transfer(it) =>
+        (pen == it.source and reaches(it, next)) or (next == pen and not empties(it, pen))
+    }
+  }
 }

@@ -137,7 +137,9 @@ pub fn latest_hold(pen: PenNumber, own: Hold?, exposures: [Exposure]) -> Hold? {
   claim is_latest_hold(result, pen, own, exposures)
 
   var latest = own
-  for it in exposures {
+  for at, it in exposures {
+    invariant is_latest_hold(latest, pen, own, exposures[..at])
+
     if it.pen == pen { latest = later(latest, it.hold) }
   }
 
@@ -152,18 +154,43 @@ spec fn is_latest_hold(latest: Hold?, pen: PenNumber, own: Hold?, exposures: [Ex
 
 // The fish that the move leaves in a pen, under the hold that they end up with.
 pub fn Transfer.held_back(self, pen: PenNumber, fish: Stock) -> Stock {
-  claim result.count == fish.count and result.grams == fish.grams
-  claim fish.count == 0 or is_latest_hold(result.hold, pen, fish.hold, @exposures)
+  claim is_held_back(result, pen, fish, @exposures)
 
   fish.with_hold(latest_hold(pen, fish.hold, @exposures))
 }
 
+pub spec fn is_held_back(now: Stock, pen: PenNumber, fish: Stock, exposures: [Exposure]) -> Bool {
+  now.count == fish.count
+    and now.grams == fish.grams
+    and outlasts(now.hold, fish.hold)
+    and (fish.count == 0 or is_latest_hold(now.hold, pen, fish.hold, exposures))
+}
+
 // Each pen's longest exposure, if that lengthens its hold. No others are printed, or change a pen.
 pub fn delays(exposures: [Exposure]) -> List<Exposure> {
-  exposures.filter(
-    it => it.is_delayed()
-      and exposures.all(other => other.pen != it.pen or other.hold.until <= it.hold.until)
-  )
+  claim result.all(it => it.is_delayed() and exposures.has(it))
+  claim are_all_outlasted(exposures, result)
+
+  var longest = List<Exposure>()
+  for at, it in exposures {
+    invariant longest.all(other => other.is_delayed() and exposures.has(other))
+    invariant are_all_outlasted(exposures[..at], longest)
+
+    if not it.is_delayed() or is_exposed(it.pen, it.hold, longest) { continue }
+    longest.retain(other => other.pen != it.pen)
+    longest.push(it)
+  }
+
+  longest
+}
+
+spec fn are_all_outlasted(exposures: [Exposure], longest: [Exposure]) -> Bool {
+  exposures.all(it => not it.is_delayed() or is_exposed(it.pen, it.hold, longest))
+}
+
+// Whether the pen is exposed to a hold that's at least as long as this one.
+pub fn is_exposed(pen: PenNumber, hold: Hold, exposures: [Exposure]) -> Bool {
+  exposures.any(it => it.pen == pen and it.hold.until >= hold.until)
 }
 
 pub fn Transfer.is_harvest(self) -> Bool { not @harvested.is_empty() }

@@ -2,12 +2,12 @@
 import time { Date }
 import ./ask
 import ./course { Course, hold_ends, max_days_after_first, max_days_ago }
-import ./doubt
-import ./faithful { is_faithful_course }
+import ./doubt { Doubt, Harvest }
+import ./faithful { are_doubts_acknowledged, is_faithful_course }
 import ./farm { Farm, is_sound_course }
 import ./filed { Filed }
 import ./questions { Objection, Replies }
-import ./stock { Hold, PenNumber, all_pens }
+import ./stock { Hold, PenNumber, pen_count }
 import ./trail { Trail }
 import ./transfer { Change }
 
@@ -41,23 +41,17 @@ pub fn ask_treatment(farm: Farm, records: [Filed], today: Date, answers: Replies
 
   period = ask.period(answers, :period(treatment))
   sea = ask.temperature(answers, :temperature)
-  until = hold_ends(last_day, period, sea)
+  until = hold_ends(last_day, period, sea) else fail Objection.in_the_future
 
   hold = Hold { until, treatment, treated_in: pen }
   treated = ask_which_fish(hold, first_day, farm, records, answers)
   changes = hold_pens(hold, treated.pens, farm)
-  for it in changes {
-    if it.after != it.before {
-      ask.acknowledgment(answers, :held_by_treatment(it, first_day))
-    }
-  }
-
   doubts = doubt.cast_by(hold, treated.harvests)
-  for it in doubts { ask.acknowledgment(answers, :doubted_harvest(it)) }
+  ask_acknowledgments(changes, doubts, first_day, answers)
 
   signed_by = ask.name(answers, :signature)
   as_of = if farm.as_of(pen) > first_day { farm.as_of(pen) } else { first_day }
-  Course {
+  course = Course {
     first_day,
     pen,
     treatment,
@@ -70,16 +64,71 @@ pub fn ask_treatment(farm: Farm, records: [Filed], today: Date, answers: Replies
     doubts,
     signed_by,
   }
+
+  prove every fish: Trail {
+    if takes_in(treated, fish, hold, farm) { reaches(course, fish, farm) }
+  }
+
+  prove course.doubts.all(it => treated.harvests.has(it.harvest) and it.harvest.date < until)
+  course
+}
+
+fn ask_acknowledgments(changes: [Change], doubts: [Doubt], day: Date, answers: Replies) {
+  claim if succeeds { are_doubts_acknowledged(doubts, answers) }
+  claim if succeeds {
+    changes.all(
+      it => it.after == it.before or answers.get(:held_by_treatment(it, day)) == :acknowledged
+    )
+  }
+
+  for it in changes.filter(change => change.after != change.before) {
+    ask.acknowledgment(answers, :held_by_treatment(it, day))
+  }
+
+  for it in doubts { ask.acknowledgment(answers, :doubted_harvest(it)) }
 }
 
 // Fish that left on the first day were treated too, unless she says that they left first. She's
 // only asked if that could change a hold or a harvest, or decide whether any fish were treated.
 fn ask_which_fish(hold: Hold, day: Date, farm: Farm, records: [Filed], answers: Replies) -> Trail {
+  spec source = hold.treated_in
+  claim if succeeds {
+    result.pens.all(it => may_have_some(it, source, day, farm, records, answers))
+  }
+
+  claim if succeeds {
+    result.harvests.all(it => may_have_had_some(it, source, day, farm, records, answers))
+  }
+
+  claim if succeeds and trail.left_in(source, day, farm, records) is some(fish) {
+    takes_in(result, fish, hold, farm)
+  }
+
+  claim if succeeds {
+    every at in 0..records.size {
+      if records[at].took_from(source, day) and answers.get(:treated_first(source, at + 1)) != :no {
+        takes_in(result, trail.taken_by(records, at), hold, farm)
+      }
+    }
+  }
+
   pen = hold.treated_in
   stayed = trail.left_in(pen, day, farm, records)
   var treated = stayed else Trail {}
   var are_there_any = stayed is not none
   for at, earlier in records {
+    invariant treated.pens.all(it => may_have_some(it, pen, day, farm, records, answers))
+    invariant treated.harvests.all(it => may_have_had_some(it, pen, day, farm, records, answers))
+    invariant if trail.left_in(pen, day, farm, records) is some(fish) {
+      takes_in(treated, fish, hold, farm)
+    }
+
+    invariant every i in 0..at {
+      if records[i].took_from(pen, day) and answers.get(:treated_first(pen, i + 1)) != :no {
+        takes_in(treated, trail.taken_by(records, i), hold, farm)
+      }
+    }
+
     if not earlier.took_from(pen, day) { continue }
 
     gone = trail.taken_by(records, at)
@@ -101,12 +150,39 @@ fn ask_which_fish(hold: Hold, day: Date, farm: Farm, records: [Filed], answers: 
 
 // The pen that was treated is on the record even if it doesn't change.
 fn hold_pens(hold: Hold, pens: [PenNumber], farm: Farm) -> List<Change> {
-  delayed = all_pens.filter(pen => pens.has(pen) and farm.stock(pen).is_delayed_by(hold))
-  listed = [hold.treated_in] + delayed.filter(pen => pen != hold.treated_in)
-  listed.map(pen => {
-    before = farm.stock(pen)
-    Change { pen, before, after: if delayed.has(pen) { before.with_hold(hold) } else { before } }
-  })
+  claim result.first()?.pen == hold.treated_in
+  claim every at, it in result {
+    every earlier in 0..at { result[earlier].pen != it.pen }
+  }
+
+  claim every it in result {
+    is_delayed = pens.has(it.pen) and it.before.is_delayed_by(hold)
+    it.before == farm.stock(it.pen)
+      and it.after == if is_delayed { it.before.with_hold(hold) } else { it.before }
+  }
+
+  claim every pen in pens {
+    if farm.stock(pen).is_delayed_by(hold) {
+      result.any(it => it.pen == pen and it.after.hold == hold)
+    }
+  }
+
+  var changes: List<Change> = [hold_pen(hold.treated_in, hold, pens, farm)]
+  for pen in 1..=pen_count {
+    invariant changes.size > 0 and changes[0].pen == hold.treated_in
+    invariant changes.all(it => it.pen == hold.treated_in or it.pen < pen)
+
+    change = hold_pen(pen, hold, pens, farm)
+    if pen != hold.treated_in and change.after != change.before { changes.push(change) }
+  }
+
+  changes
+}
+
+fn hold_pen(pen: PenNumber, hold: Hold, pens: [PenNumber], farm: Farm) -> Change {
+  before = farm.stock(pen)
+  is_delayed = pens.has(pen) and before.is_delayed_by(hold)
+  Change { pen, before, after: if is_delayed { before.with_hold(hold) } else { before } }
 }
 
 // It holds every pen that may have its fish, and leaves no harvest clear that may have had some too
@@ -167,7 +243,7 @@ spec fn may_have_some(
 }
 
 spec fn may_have_had_some(
-  harvest: doubt.Harvest,
+  harvest: Harvest,
   pen: PenNumber,
   day: Date,
   farm: Farm,
@@ -190,4 +266,10 @@ spec fn left_after(
   replies: Replies,
 ) -> Bool {
   record.took_from(pen, day) and replies.get(:treated_first(pen, number)) is some(:yes | :not_sure)
+}
+
+// The whole has each of the part's pens and harvests that the hold would make a difference to.
+spec fn takes_in(whole: Trail, part: Trail, hold: Hold, farm: Farm) -> Bool {
+  part.pens.all(it => whole.pens.has(it) or not farm.stock(it).is_delayed_by(hold))
+    and part.harvests.all(it => whole.harvests.has(it) or it.date >= hold.until)
 }
