@@ -32,12 +32,6 @@ pub fn doubted_by(records: [Filed], harvest: Int) -> List<Int> {
 
   var numbers = List<Int>()
   for at, record in records {
-    invariant every number: Int {
-      numbers.has(number)
-        == (1 <= number <= at
-          and records[number - 1].doubts().any(it => it.harvest.record == harvest))
-    }
-
     if record.doubts().any(it => it.harvest.record == harvest) { numbers.push(at + 1) }
   }
 

@@ -80,7 +80,7 @@ pub spec fn is_placed(
 
 // The figures for the fish that stayed are her replies about those very fish: the ones that are
 // left in this pen once this record's groups have gone.
-spec fn has_her_remainder(transfer: Transfer, replies: Replies) -> Bool {
+pub spec fn has_her_remainder(transfer: Transfer, replies: Replies) -> Bool {
   left = Remainder { source: transfer.source, moved: transfer.deliveries.map(it => it.grade) }
   match replies.get(:is_whole(transfer.source)) {
     some(:yes) => transfer.remaining.count == 0 and not transfer.is_remainder_estimated
@@ -160,7 +160,7 @@ pub spec fn has_her_extra_fish(transfer: Transfer, replies: Replies) -> Bool {
 }
 
 // The record writes off just the holds that were in force on pens that she found empty.
-spec fn has_every_write_off(transfer: Transfer) -> Bool {
+pub spec fn has_every_write_off(transfer: Transfer) -> Bool {
   every lost: WriteOff {
     transfer.write_offs.has(lost) == transfer.deliveries.any(it => loses(it, lost, transfer.date))
   }

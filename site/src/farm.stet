@@ -127,9 +127,7 @@ pub fn Farm.apply(edit self, transfer: Transfer) {
 
   @move_fish(transfer)
   @hold_back(transfer)
-  prove is_after(self, old self, transfer)
   proof leaves_other_pens(old self, self, transfer)
-  proof holds_as_all(self, transfer.source, transfer.remaining, no_fish, transfer)
   prove every it in transfer.deliveries {
     is_held_as_all(self, it.pen, source, it.residents, transfer)
   } by {
@@ -144,10 +142,6 @@ proof fn leaves_other_pens(before: Farm, after: Farm, transfer: Transfer) {
       or transfer.exposures.any(it => it.pen == pen and it.is_delayed())
       or after.stock(pen) == before.stock(pen)
   }
-
-  prove transfer.exposures.all(
-    it => names_pen(transfer, it.pen) or it.booked == before.stock(it.pen)
-  )
 }
 
 // `own` are the fish from the source pen, and `others` any that they joined.
@@ -180,7 +174,6 @@ fn Farm.move_fish(edit self, transfer: Transfer) {
     invariant every i in at..deliveries.size { @stock(deliveries[i].pen) == deliveries[i].booked }
     invariant total_fish(self) - start
       == total_moved(deliveries[..at]) + total_stated(deliveries[..at])
-    invariant every i in 0..pen_count { names_pen(transfer, i + 1) or @pens[i] == old @pens[i] }
 
     // No pen is named twice, so one that has reached its "after" stays there.
     invariant every it in deliveries[..at] {

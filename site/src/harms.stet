@@ -78,18 +78,14 @@ pub proof fn faithful_records_do_no_harm(
   claim does_no_harm(record, before, after, replies)
 
   keeps_fish_and_holds(record, before, after)
-  prove every it in record.deliveries {
-    replies.get(:is_stocked(it.pen)) == :no or it.booked.count == 0 or it.residents == it.booked
-  }
 
+  // The receiving pens are the hard part, since she may have found one empty.
   prove every it in record.deliveries { loses_nothing(it.pen, before, after, replies) }
   prove every it in record.deliveries {
     drops_no_hold_unnoticed(it.pen, record, before, after, replies)
   }
 
   prove every it in record.deliveries { has_the_hold_she_gave(it.pen, before, after, replies) }
-  prove every pen: PenNumber { loses_nothing(pen, before, after, replies) }
-  prove every pen: PenNumber { drops_no_hold_unnoticed(pen, record, before, after, replies) }
 }
 
 // Exposures only ever lengthen the holds that the move itself gives.
@@ -111,8 +107,6 @@ proof fn keeps_fish_and_holds(record: Transfer, before: Farm, after: Farm) {
       outlasts(now.hold, record.booked.hold) and outlasts(now.hold, record.extra_hold())
     }
   }
-
-  prove every it in record.deliveries { outlasts(after.stock(it.pen).hold, it.arrivals.hold) }
 }
 
 // Unless she said that held fish came after an earlier record's fish left, no pen that may have
@@ -154,8 +148,10 @@ pub proof fn her_order_frees_no_pen(
   require every question, reply in used { all.get(question) == reply }
   claim frees_no_pen(record, earlier, after, all)
 
-  keeps_fish_and_holds(record, before, after)
   holds_what_it_exposes(record, before, after)
+
+  // The record's own pens have every hold of the fish that she moved.
+  keeps_fish_and_holds(record, before, after)
   source_exposures_reach_every_pen(record, before, earlier, used)
   prove every fish: HeldFish {
     every pen: PenNumber {
@@ -167,6 +163,7 @@ pub proof fn her_order_frees_no_pen(
     }
   }
 
+  // Any other pen that held fish would reach is exposed to their hold, unless it has no need to be.
   prove every fish: HeldFish {
     every at in 0..earlier.size {
       if is_shown(fish, record.exposures, record)
@@ -190,10 +187,6 @@ proof fn holds_what_it_exposes(record: Transfer, before: Farm, after: Farm) {
         not after.stock(pen).is_delayed_by(hold)
       }
     }
-  }
-
-  prove every pen: PenNumber {
-    is_held_back(after.stock(pen), pen, before.stock_after(record, pen), record.exposures)
   }
 }
 

@@ -47,7 +47,6 @@ pub fn ask_order(transfer: Transfer, farm: Farm, records: [Filed], answers: Repl
   spec own = spread.doubts
   for done, fish in found {
     invariant is_grounded(spread, transfer, farm, records, answers)
-    invariant own.all(it => spread.doubts.has(it))
     invariant found[..done].all(it => is_settled(it, spread, transfer, farm, records, answers))
 
     spec was = spread
@@ -65,11 +64,10 @@ pub fn ask_order(transfer: Transfer, farm: Farm, records: [Filed], answers: Repl
     invariant before.all(it => spread.exposures.has(it))
     invariant spread.exposures.all(it => it.pen != transfer.source or before.has(it))
 
-    spec was = spread
     ask_about(fish, edit spread, transfer, farm, records, answers)
-    proof growth_undoes_nothing(was, spread, transfer, farm, records, answers)
   }
 
+  // The two lists have all the held fish that the transfer shows.
   prove every fish: HeldFish {
     if was_found(fish, transfer) { is_settled(fish, spread, transfer, farm, records, answers) }
   }
@@ -472,10 +470,6 @@ proof fn growth_undoes_nothing(
       }
     }
   }
-
-  prove every fish: HeldFish {
-    if is_shown(fish, was.exposures, transfer) { is_shown(fish, now.exposures, transfer) }
-  }
 }
 
 // She's only asked about a group's longest hold, which goes wherever its others do.
@@ -522,10 +516,6 @@ pub proof fn signing_keeps_her_order(
   claim follows_her_order(exposures, doubts, signed, farm, records, replies)
 
   prove every pen: PenNumber { names_pen(signed, pen) == names_pen(counted, pen) }
-  prove are_from_farm(exposures, signed, farm)
-  prove every pen: PenNumber {
-    farm.stock_after(signed, pen) == farm.stock_after(counted, pen)
-  }
 
   prove every fish: HeldFish {
     is_shown(fish, exposures, signed) == is_shown(fish, exposures, counted)

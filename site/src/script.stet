@@ -3,8 +3,8 @@
 import time { Date }
 import ./ask
 import ./faithful {
-  has_her_figures, has_her_extra_fish, is_faithful, is_faithful_course, is_faithful_delivery,
-  is_placed,
+  has_every_write_off, has_her_remainder, has_her_figures, has_her_extra_fish, is_faithful,
+  is_faithful_course, is_faithful_delivery, is_placed,
 }
 import ./farm { Farm, is_sound, is_sound_course }
 import ./filed { Filed }
@@ -102,7 +102,7 @@ fn ask_figures(is_harvest: Bool, farm: Farm, today: Date, answers: Replies) -> T
 
   difference = ask.difference(answers, :source_difference(tally), tally.difference())
 
-  Transfer {
+  transfer = Transfer {
     date: move.date,
     source,
     booked,
@@ -118,6 +118,10 @@ fn ask_figures(is_harvest: Bool, farm: Farm, today: Date, answers: Replies) -> T
     is_remainder_weight_estimated,
     harvested,
   }
+
+  prove has_her_remainder(transfer, answers)
+  prove has_every_write_off(transfer)
+  transfer
 }
 
 fn ask_move(is_harvest: Bool, farm: Farm, today: Date, answers: Replies) -> Move {

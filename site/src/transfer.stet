@@ -137,9 +137,7 @@ pub fn latest_hold(pen: PenNumber, own: Hold?, exposures: [Exposure]) -> Hold? {
   claim is_latest_hold(result, pen, own, exposures)
 
   var latest = own
-  for at, it in exposures {
-    invariant is_latest_hold(latest, pen, own, exposures[..at])
-
+  for it in exposures {
     if it.pen == pen { latest = later(latest, it.hold) }
   }
 
@@ -172,9 +170,8 @@ pub fn delays(exposures: [Exposure]) -> List<Exposure> {
   claim are_all_outlasted(exposures, result)
 
   var longest = List<Exposure>()
-  for at, it in exposures {
+  for it in exposures {
     invariant longest.all(other => other.is_delayed() and exposures.has(other))
-    invariant are_all_outlasted(exposures[..at], longest)
 
     if not it.is_delayed() or is_exposed(it.pen, it.hold, longest) { continue }
     longest.retain(other => other.pen != it.pen)
