@@ -6,9 +6,8 @@ import ./doubt
 import ./faithful { is_faithful, is_faithful_course }
 import ./farm { Farm, agree_elsewhere, is_after, is_sound, only_holds_back }
 import ./filed { Filed }
-import ./order {
-  HeldFish, follows_her_order, is_covered, is_shown, source_exposures_reach_every_pen,
-}
+import ./order { HeldFish }
+import ./order_claims { follows_her_order, is_covered, is_shown, source_exposures_reach_every_pen }
 import ./questions { Replies, Reply }
 import ./stock { Hold, PenNumber, Stock, outlasts }
 import ./trail

@@ -8,7 +8,8 @@ import ./faithful {
 }
 import ./farm { Farm, is_sound, is_sound_course }
 import ./filed { Filed }
-import ./order { Spread, ask_order, follows_her_order, signing_keeps_her_order }
+import ./order { Spread, ask_order }
+import ./order_claims { follows_her_order, signing_keeps_her_order }
 import ./questions { Kind, Lot, Objection, Question, Remainder, Replies, Reply }
 import ./stock { Hold, PenNumber, Stock, later, no_fish }
 import ./transfer {
