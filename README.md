@@ -1,8 +1,8 @@
 # Salmon Pen Transfer Record
 
-A form on which a site manager writes up her day of moving salmon at Skarra Sound, an invented farm with eight pens. It asks one question at a time, and ends with a printable record of each pen's count, average weight and earliest harvest date, before and after. There's no server, and the farm's stock book is kept in the browser.
+A form on which a site manager writes up her day of moving, treating or harvesting salmon at Skarra Sound, an invented farm with eight pens. It asks one question at a time, and ends with a printable record of each pen's count, average weight and earliest harvest date, before and after. There's no server, and the farm's stock book is kept in the browser.
 
-Press **Record a transfer** and answer the questions. To meet a harvest hold, move some fish from Pen 3 to Pen 5. You can change any answer until you file the record, and can withdraw and correct the latest record afterward. The next transfer starts from the pens as you left them.
+Press **Record a transfer** and answer the questions. To meet a harvest hold, move some fish from Pen 3 to Pen 5. You can change any answer until you file the record, and can withdraw and correct the latest record afterward. The next record starts from the pens as you left them. **Record a treatment** puts a pen under a hold, and **Record a harvest** refuses a pen that has one. To see a harvest put in doubt, harvest some of Pen 5, and then record a bath there yesterday.
 
     stet run --watch    # serves it at http://127.0.0.1:8080
     stet test           # needs Node 22.15 or later, and Chromium
@@ -10,6 +10,12 @@ Press **Record a transfer** and answer the questions. To meet a harvest hold, mo
     stet release        # writes site/dist, to be served at the top of a site
 
 It's written in Stet, whose pages are experimental. It has only been tried in Chromium.
+
+## Questions for the owner
+
+**Should a late treatment reopen the order of a later day's records?** Say record 1 harvests from Pen 5, and record 2 moves fish there from Pen 1 on the same day. She isn't asked which came first, as those fish aren't held. If record 3 then shows that they'd been treated, the two are taken in the order filed, and the harvest stays clear. Had she filed the treatment first, she'd have been asked.
+
+**Should held fish that she finds put earlier days' harvests in doubt?** Nobody knows how long they've been in the pen, but she's only asked about that day's records, so yesterday's harvest stays clear.
 
 ## The owner's rules, beyond the brief
 
@@ -30,17 +36,23 @@ It's written in Stet, whose pages are experimental. It has only been tried in Ch
 
 The files named here are in site/src.
 
-**Every fish is accounted for.** It's proved that in any finished form, the source pen's moved, remaining and dead fish come to the book's count, give or take exactly the stated difference. A receiving pen that wasn't as the book had it states its own difference. Applying a transfer changes the farm's total only by the dead and those differences. See `transfer.stet`, `farm.stet` and `script.stet`.
+**Every fish is accounted for.** It's proved that in any finished transfer or harvest, the source pen's moved, harvested, remaining and dead fish come to the book's count, give or take exactly the stated difference. A receiving pen that wasn't as the book had it states its own difference. Filing it changes the farm's total only by the harvested, the dead and those differences. See `transfer.stet`, `farm.stet` and `script.stet`.
 
-**The record says what she said.** A difference would balance any figures, so it's also proved that the record's date, pens, groups, counts, weights, reasons and name are her replies, and that no group is left out unless she put it back. Where she accepted an estimate, the figure is the book's, worked out as described below, and is marked so. Such a weight never puts the remainder above the largest group or below the smallest. The date is never in the future, or before the latest entry for any of its pens. See `faithful.stet` and `farm.stet`.
+**The record says what she said.** A difference would balance any figures, so it's also proved that the record's date, pens, groups, counts, weights, reasons and name are her replies, and that no group is left out unless she put it back. Where she accepted an estimate, the figure is the book's, worked out as described below, and is marked so. Such a weight never puts the remainder above the largest group or below the smallest. A harvest's weight is never an estimate. The date is never in the future, and only a treatment's can be before the latest entry for a pen that she named. See `faithful.stet` and `farm.stet`.
 
-**A mixed pen takes the latest hold date among its fish.** That's proved, and so is that mixing adds up counts and total weights exactly, that fish keep the book's hold whether they move or stay, unless extra fish among them have a later one, and that a hold ends on the day it names. A receiving pen loses its fish or its hold only if she answered that it was empty. If she gives a hold for fish that the book didn't know of, their pen is held at least that long. See `stock.stet`, `farm.stet` and `harms.stet`.
+**A mixed pen takes the latest hold date among its fish.** That's proved, and so is that mixing adds up counts and total weights exactly, that fish keep the book's hold whether they move or stay, unless fish that she found may be among them and have a later one, and that a hold ends on the day it names. A receiving pen loses its fish or its hold only if she answered that it was empty. If she gives a hold for fish that the book didn't know of, their pen is held at least that long. See `stock.stet`, `farm.stet` and `harms.stet`.
 
-**That includes fish that may have reached it.** It's proved that unless she answered no, each pen that may have an earlier record's fish ends up held at least as long as the arrivals. No other pen is held back, and none without her yes or not sure. Such a pen keeps its count, weight and latest entry. The search for those pens is proved to miss no route from record to record. Which pens a single record fills or empties, and that the search finds no pen too many, are only tested, against the model. See `order.stet` and `harms.stet`.
+**That includes fish that may have reached it.** It's proved that unless she answered no, each pen that may have an earlier record's fish ends up held at least as long as the held fish that she moved in or found. No other pen is held back, and none without her yes or not sure. That changes no count, weight or latest entry. See `order_claims.stet` and `harms.stet`.
 
-**No hold in force is written off unnoticed.** It's proved that when a record is filed, each hold that's in force on its date stays on its pen, or goes with the source pen's fish, or else she has acknowledged its loss and the record has its pen, count and date. The record has no other write-off. See `harms.stet` and `faithful.stet`.
+**A treatment holds every pen that may have its fish, and never shortens a hold.** It's proved that its figures are her replies, that its hold ends on the day that they give, and that each pen that the search finds ends up held at least that long. Only her no lets off fish that left on the first day. It holds no other pen, and changes no count, weight or other pen's latest entry. That it's refused just when no fish were treated is only tested. See `course.stet`, `treatment.stet` and `harms.stet`.
 
-**A hold is acknowledged.** It's proved that a form can't finish with a receiving pen under hold on the day of the move, unless there's an acknowledgment of that very delivery, with both its pens, its figures, its date and the hold that the pen ends up with. Any other pen whose hold the order of moves lengthens needs one too. That it takes a tick in the box is only tested. See `faithful.stet`.
+**No harvest is filed from a pen that the book has held on that day.** That's proved. So is that a new record puts in doubt each harvest that the search finds for its held fish, if they were held on its date, and no other but its own, if it's a harvest whose extra fish were held. A harvest's warning is worked out from just the records that put it in doubt. Drawing the warning is only tested. See `book.stet`, `doubt.stet` and `harms.stet`.
+
+**The search** that those three rest on is proved to miss no route from record to record, to a pen or to a harvest. These are only tested, against the model: which pens a single record fills or empties, whether a pen had fish on a past day, that a record keeps her answers about order for later searches, and that the search finds nothing too many. See `trail.stet`.
+
+**No hold in force is written off unnoticed.** It's proved that when a transfer or a harvest is filed, each hold that's in force on its date stays on its pen, or goes with the source pen's fish, or else she has acknowledged its loss and the record has its pen, count and date. The record has no other write-off. See `harms.stet` and `faithful.stet`.
+
+**A hold is acknowledged.** It's proved that a form can't finish with a receiving pen under hold on the day of the move, unless there's an acknowledgment of that very delivery, with both its pens, its figures, its date and its hold. Any pen whose hold is lengthened by extra fish, the order of moves or a treatment needs one of the date that it ends up with. Each harvest that's put in doubt needs one too. That it takes a tick in the box is only tested. See `faithful.stet`.
 
 **Replies that no longer apply have no effect.** It's proved that replies to questions off the present path can be added, changed or removed without changing the questions or the record. It's also proved that each count and weight comes from her reply about those very fish. A group is known by its source pen and grade, the remainder by its pen and the grades that left, and the dead and any fish that she found by their pen. That this is enough to tell fish apart is only tested, against the model. See `interview.stet` and `faithful.stet`.
 
@@ -53,9 +65,9 @@ It's also proved that the page's calls to discard a form, withdraw a record and 
 They start at a reply that's in the book, and end at the record and the pens as values. They're about calls that return, so they don't rule out a panic, or a form that refuses a true answer.
 
 **Only tested:**
-- That the right question comes next, and that a form can be finished. In `model.tests`, a manager writes up 640 random moves wrongly and then corrects them, most of them several to a day, and the pens have to match a plain model of what happened.
+- That the right question comes next, and that a form can be finished. In `model.tests`, a manager writes up 640 random moves wrongly and then corrects them, most of them several to a day, and the pens have to match a plain model of what happened. In 150 more books she mixes in harvests and late treatments, and the warnings have to match too.
 - That what she types or presses becomes the reply to the question on screen, and that the estimate she's shown is the one that's recorded.
-- Saving, and opening books that the first two versions saved. `office.tests` tries changing a book that can't be read, can't be saved, or has been changed in another tab.
+- Saving, and opening books that the first three versions saved. `office.tests` tries changing a book that can't be read, can't be saved, or has been changed in another tab.
 - That "today" is the day in her time zone.
 - All that's drawn or printed, including rounding. Page tests compare the figures on screen with ones worked out by hand, and check the fit on a phone and on A4. Four held groups fit one sheet, but a very full record runs onto a second.
 
@@ -67,16 +79,21 @@ They start at a reply that's in the book, and end at the record and the pens as 
 - Every difference needs a reason, which may be "Not known". One of over 2% of the source pen asks her to check, but isn't refused.
 - A source pen that's short needs no tick, even if it's held, since its hold goes on with the rest of its fish.
 - She acknowledges every receiving pen that ends up held, even if it was empty or the hold was its own. Extra fish only come to light at the count, so she ticks again then for each pen whose date they change.
-- The order of moves is asked after the count. A record is skipped if an earlier answer has already held all its pens.
+- The order of moves is asked after the count. Fish that she found are asked about before those that she moved. A record is skipped if an earlier answer has already held all its pens and put its harvests in doubt.
 - Fish are followed into every pen that a record moved some of their pen's fish to, or that she said those may have reached. They've left a pen once it's emptied or found empty, even if other fish turn up there later.
+- A late treatment's fish are followed the same way, so they also reach any pen or harvest that an earlier yes or not sure let them into.
+- She's also asked whether fish left before a treatment if that decides whether any were treated at all.
+- A late treatment's hold is taken and acknowledged even if it has run out. Its record lists the treated pen and each pen whose hold gets longer, with the book's latest figures. It's filed even if none of its fish are left.
+- If she changes a treatment's first day, she's asked its last day again, and if she changes its kind, the withdrawal period.
+- A form's kind is settled by its first answer. To start another kind, she files or discards it.
 - Fish are graded into two to four groups. Each goes to a different pen, or back where it came from, and at least one has to leave.
 - The remaining fish needn't be counted. They're then the book's count less the moved and the dead, and the record says so. Size groups that move have to be weighed. Other weights can come from the book: the pen's average, or after grading, the average of the book's fish that didn't move, if that's from half to twice the pen's.
-- A transfer can't be dated in the future, or before the latest entry for any of its pens.
+- A transfer or a harvest can't be dated in the future, or before the latest entry for any of its pens.
 - An old reply is kept, and applies again if she changes back.
 - If a change leaves other fish behind, she's asked the remainder's count and weight again. A group that moved keeps its figures when she changes its destination or the date.
 - A form that the first version saved asks again for its acknowledgments and the remainder's figures, since it didn't say which fish they were for.
 - Records that earlier versions filed print as they did, with no write-offs or marks. Those versions didn't count withdrawals. If one had withdrawn a record and not yet replaced it, the replacement is revision 2, but of a withdrawn record 1 they left no sign.
-- Don't go back to an earlier version. It would refuse the book, or drop its write-offs, marks and revisions at the next save.
+- Don't go back to an earlier version. It would refuse a book that this one has saved.
 - Only the record that was filed last can be corrected, and only while no other form has been started. If she withdraws and discards it, the one before still can't be.
 - A book that can't be read is left as it is, and every screen says so, until she resets the farm.
 - If a save fails, she can carry on, and every screen warns her until one works.
