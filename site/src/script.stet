@@ -120,7 +120,7 @@ fn ask_figures(is_harvest: Bool, farm: Farm, today: Date, answers: Replies) -> T
     harvested,
   }
 
-  prove has_her_remainder(transfer, answers)
+  prove has_her_remainder(transfer, answers) by { cases is_harvest }
   prove has_every_write_off(transfer)
   transfer
 }
