@@ -1,6 +1,6 @@
 import test_tabs { css, open_tab }
 import ./manager { answer, begin, file_and_begin, grade_pen_3, heading, withdraw }
-import ./samples { second_book, third_book }
+import ./samples { fourth_book, second_book, third_book }
 
 with test_tabs
 
@@ -234,6 +234,26 @@ test "the third version's record prints as it did, and can be withdrawn and file
     expect open_tab("/").texts(css(".pen-card"))[0] == "Pen 1 43,000 at 4.75 kg No hold"
     tab.click("Yes, file the record")
   }
+}
+
+test "the fourth version's treatment prints as it did, though it had run out when it was filed" {
+  tab = open_tab("/")
+  tab.store(:unsent, "stock-book", fourth_book)
+  tab.visit("/?record=3")
+  held = "is held until 25 February 2027, after the lice bath in Pen 1. Acknowledged by Ewan."
+  expect tab.texts(css(".working > *, tbody tr, .holds p")) == [
+    "Lice bath in Pen 1 on 20 February 2027",
+    "The withdrawal period is 35 degree-days ÷ 7.0 °C = 5 days, rounded up.",
+    "Its hold ends 5 days after the last day, on 25 February 2027.",
+    "Pen 1 before 30,000 4.85 kg Any time",
+    "Pen 1 after 30,000 4.85 kg 25 Feb 2027",
+    "Pen 4 before 8,000 4.85 kg Any time",
+    "Pen 4 after 8,000 4.85 kg 25 Feb 2027",
+    "Pen 1 {held}",
+    "Pen 4 {held}",
+    "The harvest of 400 fish on 23 February 2027, in record 2, may have included held fish. "
+      + "Acknowledged by Ewan.",
+  ]
 }
 
 test "a group keeps its figures when she changes whether the whole pen moved" {

@@ -13,6 +13,10 @@ pub const second_book: Str = embed "golden/second_book.json"
 // moved some of Pen 7 to Pen 5, and she wasn't sure which came first.
 pub const third_book: Str = embed "golden/third_book.json"
 
+// The fourth saved this, on 1 March. Some of Pen 1 had gone to Pen 4, and some of those had been
+// harvested. Record 3 is a bath that they'd all had, and she acknowledged it though it had run out.
+pub const fourth_book: Str = embed "golden/fourth_book.json"
+
 pub fn january(day: Int) -> Date { Date.of(2027, 1, day) else panic("January has 31 days") }
 
 pub fn held_until(day: Int) -> Hold {
