@@ -14,7 +14,8 @@ pub type DegreeDays = Int where 1 <= it <= 2000
 pub type Temperature = Int where 10 <= it <= 200
 
 // `changes` has the pen that was treated, and then each other pen whose hold gets longer. The
-// treated pen's figures are `as_of` its latest entry, which may be after the first day.
+// treated pen's figures are `as_of` its latest entry, which may be after the first day. Earlier
+// versions didn't save `filed_on`, and asked and printed every hold as if it were still running.
 pub data Course is Json {
   first_day: Date,
   pen: PenNumber,
@@ -27,10 +28,20 @@ pub data Course is Json {
   changes: List<Change>,
   doubts: List<Doubt>,
   signed_by: Text,
+  filed_on: Date? = none,
 }
 
 pub fn Course.hold(self) -> Hold {
   Hold { until: @until, treatment: @treatment, treated_in: @pen }
+}
+
+// Whether its hold had ended when it was filed. Its pens still take that hold, as she may yet write
+// up a harvest or a move from before it ended.
+pub fn Course.had_run_out(self) -> Bool { @filed_on is some(day) and @until <= day }
+
+// The pens that the record shows.
+pub fn Course.shown(self) -> List<Change> {
+  @changes.filter(it => it.pen == @pen or not @had_run_out())
 }
 
 // A pen that ends up without the hold, or a longer one, has none of the treated fish.
@@ -41,6 +52,7 @@ pub fn Course.has_left(self, change: Change) -> Bool {
 // The day on which the record judges a pen's holds. Fish that have replaced the treated ones may
 // have had a hold that ended before they came, and that never held this pen.
 pub fn Course.day_for(self, change: Change) -> Date {
+  if @had_run_out() and @filed_on is some(day) { return day }
   if @has_left(change) { @as_of } else { @first_day }
 }
 

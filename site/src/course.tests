@@ -1,4 +1,4 @@
-import test_tabs { BrowserTab, css, open_tab }
+import test_tabs { BrowserTab, css, open_tab, wait }
 import ./manager { answer, bath, begin, file_and_begin, heading, holds_of, withdraw }
 
 with test_tabs
@@ -132,6 +132,166 @@ test "she's asked about fish that are held for longer anyway only if no others w
 
   file_and_begin(tab, bath("Pen 1", "Today", "175", "7.0"), kind: "treatment")
   expect heading(tab).starts_with("Did the treatment begin before") == (is_whole == "Yes")
+}
+
+const her_name = "Who is making this record?"
+const ended = "This treatment’s hold ended on"
+
+// At 35 degree-days, its hold ended on 25 February.
+fn old_bath(pen: Str, period: Str = "35") -> List<Str> { bath(pen, "2027-02-20", period, "7.0") }
+
+fn pens_and_holds(tab: BrowserTab) -> List<Text> { tab.texts(css("tbody tr, .holds p")) }
+
+// Her name has to be the next question, and the last check has to agree with the record.
+fn sign_and_file(tab: BrowserTab) -> List<Text> {
+  expect heading(tab) == her_name
+  answer(tab, ["Morag"])
+  checked = pens_and_holds(tab)
+  tab.click("Yes, file the record")
+  tab.reload()
+  expect heading(tab).starts_with("Treatment record") and pens_and_holds(tab) == checked
+  checked
+}
+
+// Pen 1 as the farm opens, under a treatment that has run out.
+fn free_since(day: Str) -> List<Text> {
+  ["Pen 1 before 38,400 4.85 kg Any time", "Pen 1 after 38,400 4.85 kg Any time", "{ended} {day}."]
+}
+
+test "a bath that has run out needs no tick, and its record says when its hold ended" {
+  tab = begin(old_bath("Pen 1"), kind: "treatment")
+  expect sign_and_file(tab) == free_since("25 February 2027")
+  expect tab.texts(css(".working > *")) == [
+    "Lice bath in Pen 1 on 20 February 2027",
+    "The withdrawal period is 35 degree-days ÷ 7.0 °C = 5 days, rounded up.",
+    "Its hold ends 5 days after the last day, on 25 February 2027.",
+  ]
+  expect holds_of([1]) == ["No hold"]
+  expect open_tab("/").texts(css("tbody tr")) == ["Record 1 Treatment 20 Feb 2027 Pen 1 –"]
+}
+
+test "a hold that ends today has run out, and one that ends tomorrow hasn't" {
+  tab = begin(old_bath("Pen 1", period: "63") + ["Morag"], kind: "treatment")
+  expect pens_and_holds(tab) == free_since("1 March 2027")
+
+  tab.click("Change: What is the medicine’s withdrawal period?")
+  answer(tab, ["64"])
+  expect tab.texts(css("label"))
+    == ["I understand that no fish in Pen 1 may be harvested before 2 March 2027."]
+  answer(tab, ["I understand"])
+  expect pens_and_holds(tab) == held_until_2_march
+
+  tab.click("Change: What is the medicine’s withdrawal period?")
+  answer(tab, ["63"])
+  expect not tab.has_text(css("main"), "Acknowledged")
+  tab.click("Yes, file the record")
+  expect pens_and_holds(tab) == free_since("1 March 2027")
+}
+
+const held_until_2_march: List<Text> = [
+  "Pen 1 before 38,400 4.85 kg Any time",
+  "Pen 1 after 38,400 4.85 kg 2 Mar 2027",
+  "Pen 1 is held until 2 March 2027, after the lice bath in Pen 1. Acknowledged by Morag.",
+]
+
+fn split_pen_1(day: Str) -> BrowserTab {
+  begin([day, "Pen 1", "No", "No", "Pen 4", "No", "8,400", "4.85", "0", "30,000", "4.85", "Morag"])
+}
+
+test "a bath that has run out shows only its own pen, wherever its fish have gone" {
+  tab = split_pen_1("2027-02-27")
+  file_and_begin(tab, old_bath("Pen 1"), kind: "treatment")
+  expect sign_and_file(tab) == [
+    "Pen 1 before 30,000 4.85 kg Any time",
+    "Pen 1 after 30,000 4.85 kg Any time",
+    "{ended} 25 February 2027.",
+  ]
+  expect holds_of([1, 4]) == ["No hold", "No hold"]
+}
+
+test "fish that left on the first day of a bath that has run out were treated, with no question" {
+  tab = begin(["2027-02-20", "Pen 1", "Yes", "No", "Pen 4", "No", "38,400", "4.85", "0", "Morag"])
+  file_and_begin(tab, ["2027-02-20"], kind: "treatment")
+  expect tab.texts(css("button:disabled")) == ["Pen 8 Empty It had no fish that day."]
+  answer(tab, old_bath("Pen 1")[1..])
+  expect sign_and_file(tab)
+    == ["Pen 1 before 0 – –", "Pen 1 after 0 – –", "{ended} 25 February 2027."]
+}
+
+test "a bath that has run out gives its pen's other hold, if that was running when it was filed" {
+  tab = begin(old_bath("Pen 3"), kind: "treatment")
+  printed = sign_and_file(tab)
+  expect printed == [
+    "Pen 3 before 52,000 3.20 kg 4 Apr 2027",
+    "Pen 3 after 52,000 3.20 kg 4 Apr 2027",
+    "{ended} 25 February 2027.",
+    "Pen 3 is held until 4 April 2027, after the in-feed lice treatment in Pen 3.",
+  ]
+
+  tab.close()
+  wait(24h * 40)
+  expect holds_of([3]) == ["No hold"] and pens_and_holds(open_tab("/?record=1")) == printed
+}
+
+// Pen 2's own hold ended on 24 February, which is after the first of these and before the second.
+test "a bath that has run out leaves out another hold that has too" {
+  (period, day) = each(("7", 21), ("35", 25))
+  expect sign_and_file(begin(old_bath("Pen 2", period: period), kind: "treatment")) == [
+    "Pen 2 before 41,250 4.10 kg Any time",
+    "Pen 2 after 41,250 4.10 kg Any time",
+    "{ended} {day} February 2027.",
+  ]
+}
+
+test "a record keeps her acknowledgment once its hold has ended" {
+  tab = begin(old_bath("Pen 1", period: "64") + ["I understand"], kind: "treatment")
+  expect sign_and_file(tab) == held_until_2_march
+  tab.close()
+  wait(24h * 4)
+  expect holds_of([1]) == ["No hold"]
+  expect pens_and_holds(open_tab("/?record=1")) == held_until_2_march
+}
+
+test "a hold that runs out while the form waits needs no tick, even if she gave one" {
+  tab = begin(old_bath("Pen 1", period: "64"), kind: "treatment")
+  expect heading(tab) == "The treatment holds back all of Pen 1."
+  if each(false, true) { answer(tab, ["I understand"]) }
+  tab.click("Skarra Sound")
+  wait(24h)
+  tab.click("Carry on with your treatment")
+  expect sign_and_file(tab) == free_since("2 March 2027")
+}
+
+test "a bath that has run out is its pen's latest entry, and can be corrected to one that hasn't" {
+  tab = begin(old_bath("Pen 1") + ["Morag"], kind: "treatment")
+  file_and_begin(tab, ["2027-02-19"])
+  expect tab.texts(css("button:disabled small"))[0] == "It has a later record, of 20 Feb 2027."
+  for target in ["Skarra Sound", "Discard it", "Discard", "Record 1"] { tab.click(target) }
+
+  withdraw(tab)
+  tab.click("Change: What is the medicine’s withdrawal period?")
+  answer(tab, ["175"])
+  expect tab.texts(css("label"))
+    == ["I understand that no fish in Pen 1 may be harvested before 17 March 2027."]
+  answer(tab, ["I understand"])
+  tab.click("Yes, file the record")
+  expect tab.has_text(css(".revision"), "Revision 2.")
+  expect holds_of([1]) == ["Held until 17 Mar 2027"]
+}
+
+test "a bath that has run out still refuses a harvest of its fish that's dated before it did" {
+  tab = split_pen_1("2027-02-21")
+  file_and_begin(tab, old_bath("Pen 1") + ["Morag"], kind: "treatment")
+  file_and_begin(tab, ["2027-02-24"], kind: "harvest")
+  refusal = "It’s held until 25 February 2027, after the lice bath in Pen 1."
+  for pen in ["Pen 1", "Pen 4"] {
+    expect tab.texts(css("button:disabled"))
+      .any(it => it.starts_with(pen) and it.ends_with(refusal))
+  }
+
+  tab.click("Back")
+  answer(tab, ["2027-02-25"])
+  expect tab.texts(css("button:disabled strong")) == ["Pen 3", "Pen 6", "Pen 7", "Pen 8"]
 }
 
 test "every screen of a treatment fits a phone" {

@@ -99,22 +99,33 @@ test "a late treatment puts a harvest in doubt just if its hold outlasts the har
   )
   file_and_begin(
     tab,
-    bath("Pen 5", "2027-02-20", "70", "8.0") + ["I understand"],
+    bath("Pen 5", "2027-02-20", "80", "8.0") + ["I understand"],
     kind: "treatment",
   )
   doubt = "harvest of 43,000 fish on 28 February 2027, in record 2, may have included held fish."
   expect tab.texts(css("label")) == ["I understand that the {doubt}"]
   answer(tab, ["I understand", "Ewan"])
   tab.click("Yes, file the record")
-  expect tab.texts(css(".holds strong")) == ["Pen 5 is held until 1 March 2027,", "The {doubt}"]
+  expect tab.texts(css(".holds strong")) == ["Pen 5 is held until 2 March 2027,", "The {doubt}"]
+  expect tab.texts(css(".holds p")).last() == "The {doubt} Acknowledged by Ewan."
   expect verdict_on(2) == warning("record 3")
+
+  // This hold ends today, so there's nothing to tick, but the fish were still harvested too soon.
+  withdraw(tab)
+  expect verdict_on(2) == clear
+  tab.click("Change: What is the medicine’s withdrawal period?")
+  answer(tab, ["70"])
+  holds = ["This treatment’s hold ended on 1 March 2027.", "The {doubt}"]
+  expect tab.texts(css(".holds p")) == holds
+  tab.click("Yes, file the record")
+  expect tab.texts(css(".holds p")) == holds and verdict_on(2) == warning("record 3")
 
   withdraw(tab)
   expect verdict_on(2) == clear
   tab.click("Change: What is the medicine’s withdrawal period?")
-  answer(tab, ["64", "I understand"])
+  answer(tab, ["64"])
   tab.click("Yes, file the record")
-  expect tab.has_text(css(".revision"), "Revision 2.") and verdict_on(2) == clear
+  expect tab.has_text(css(".revision"), "Revision 3.") and verdict_on(2) == clear
 }
 
 test "a harvest names each record that put it in doubt, and a withdrawal takes back only one" {
@@ -152,4 +163,15 @@ test "a harvest on a treatment's first day is clear only if its fish left first"
   answer(tab, ["Morag"])
   tab.click("Yes, file the record")
   expect verdict_on(1) == if reply == "No" { clear } else { warning("record 2") }
+}
+
+test "her no doesn't clear a harvest on the first day, once the treatment is one that has run out" {
+  tab = begin(["2027-02-20", "Pen 5", "No", "4,600", "3.9", "0", "20,000", "3.9"], kind: "harvest")
+  answer(tab, ["Morag"])
+  file_and_begin(tab, bath("Pen 5", "2027-02-20", "175", "7.0"), kind: "treatment")
+  answer(tab, ["No", "I understand", "Morag"])
+  tab.click("Change: What is the medicine’s withdrawal period?")
+  answer(tab, ["35"])
+  tab.click("Yes, file the record")
+  expect verdict_on(1) == warning("record 2")
 }

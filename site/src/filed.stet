@@ -32,7 +32,7 @@ pub fn Filed.signed_by(self) -> Str {
   }
 }
 
-// Each of its pens before and after, as the record prints them.
+// Each of its pens before and after.
 pub fn Filed.changes(self) -> List<Change> {
   match self {
     :transfer(it) => it.changes()

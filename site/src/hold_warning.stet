@@ -61,7 +61,7 @@ view LongerHold(pen: PenNumber, stock: Stock, hold: Hold, day: Date, how: Text? 
   <WithAndWithout pen={pen} stock={stock} hold={hold} day={day}/>
 }
 
-// It doesn't say how long they must now wait, as a late treatment's hold may have run out.
+// It doesn't say how long they must now wait, as a late treatment's hold may be nearly over.
 view Treated(change: Change, day: Date) {
   hold = change.after.hold else return
 

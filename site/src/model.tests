@@ -273,7 +273,9 @@ fn cast_doubt(edit harvests: List<PlainHarvest>, dye: Int, until: Date, by: Int)
 }
 
 // `follows` has the records whose fish she's sure left before it.
-data Bath { date: Date, pen: Int, days: Int, follows: List<Int> }
+data Bath { date: Date, pen: Int, days: Int, follows: List<Int>, filed_on: Date }
+
+fn Bath.has_run_out(self) -> Bool { @date.day + @days <= @filed_on.day }
 
 // It's none if no fish were treated.
 fn Model.after_bath(self, bath: Bath) -> Model? {
@@ -281,7 +283,7 @@ fn Model.after_bath(self, bath: Bath) -> Model? {
   var dyed = copy self
   dyed.pass_nights(bath.pen, january(31))
   treated = dyed.nights.filter(it => it == night_dye(bath.pen, bath.date.day))
-    + @took_from(bath.pen, bath.date).filter(it => not bath.follows.has(it))
+    + @took_from(bath.pen, bath.date).filter(it => bath.has_run_out() or not bath.follows.has(it))
   if treated.is_empty() { return none }
 
   var after = self
@@ -300,8 +302,12 @@ fn Model.after_bath(self, bath: Bath) -> Model? {
 fn write_up_bath(edit book: Book, bath: Bath) -> Bool {
   book.answer(:first_day, :date(bath.date))
   loop {
-    interview = book.interview(january(31))
+    interview = book.interview(bath.filed_on)
     :asking(prompt) = interview.next else return true
+    if bath.has_run_out() and interview.answers.has(:temperature) {
+      expect prompt.question == :signature
+    }
+
     reply: Reply = match prompt.question {
       :treated_pen => :pen(bath.pen)
       :treatment => :treatment(:lice_bath)
@@ -425,22 +431,20 @@ fn draw_quiet_day(model: Model, date: Date, seed: u32) -> Day {
   in_order(day, model)
 }
 
-test "with harvests and late treatments too, the holds and the warnings are the model's" {
-  set_time_limit(120s)
-  var rng = random.new(u32(each(0..150)))
+// She files each bath `delay` days after giving it, and its hold lasts from one day to five.
+fn compare_with_baths(delay: Int, seed: u32) {
+  var rng = random.new(seed)
 
   // Pen 3's hold ends on 4 January, and Pen 6's on the 28th.
   var book = Book(opening_farm(january(1).plus_days(-31) else panic("it's in the calendar")))
   var model = Model { pens: pens_of(book.farm) }
   for today in [2, 3, 3, 3, 3, 3, 3, 4, 3, 3, 5, 5, 5, 5] {
+    var filed_on = january(31)
     if rng.below(4) == 0 {
       follows = List.filled_by(4, _ => 1 + rng.below(12))
-      bath = Bath {
-        date: january(1 + rng.below(today)),
-        pen: 1 + rng.below(8),
-        days: 1 + rng.below(5),
-        follows,
-      }
+      date = january(1 + rng.below(today))
+      filed_on = january(date.day + delay)
+      bath = Bath { date, pen: 1 + rng.below(8), days: 1 + rng.below(5), follows, filed_on }
 
       expected = model.after_bath(bath)
       expect write_up_bath(edit book, bath) == (expected is not none)
@@ -454,9 +458,19 @@ test "with harvests and late treatments too, the holds and the warnings are the 
       model = model.after(day)
     }
 
-    expect book.file(january(31)) == model.days.size
+    expect book.file(filed_on) == model.days.size
     expect pens_of(book.farm) == model.pens
     expect model.harvests.map(it => doubt.doubted_by(book.records, it.number))
       == model.harvests.map(it => it.doubted_by)
   }
+}
+
+test "with harvests and late treatments too, the holds and the warnings are the model's" {
+  set_time_limit(120s)
+  compare_with_baths(0, u32(each(0..150)))
+}
+
+test "a treatment that has run out asks nothing more, but its holds and warnings are the model's" {
+  set_time_limit(120s)
+  compare_with_baths(each(3, 5), u32(each(0..50)))
 }

@@ -104,7 +104,7 @@ view Holds(transfer: Transfer, is_doubted: Bool) {
         " Acknowledged by {transfer.signed_by}."
       </p>
     }
-    <Doubts doubts={transfer.doubts} signed_by={transfer.signed_by}/>
+    <Doubts doubts={transfer.doubts} acknowledged_by={transfer.signed_by}/>
     if not has_held_pen and transfer.write_offs.is_empty() and transfer.doubts.is_empty() {
       <p>
         if is_doubted {
@@ -140,17 +140,25 @@ view Working(course: Course) {
 }
 
 view TreatmentHolds(course: Course) {
+  is_running = not course.had_run_out()
+
   <section class="holds">
     <h2>"Harvest holds"</h2>
-    for change in course.changes {
-      if course.has_left(change) {
+    if not is_running {
+      <p>"This treatment’s hold ended on {long_date(course.until)}."</p>
+    }
+    for change in course.shown() {
+      if is_running and course.has_left(change) {
         <p>"Pen {change.pen} no longer has any of the treated fish."</p>
       }
       <HeldPen change={change} day={course.day_for(change)}>
         if change.after != change.before { " Acknowledged by {course.signed_by}." }
       </HeldPen>
     }
-    <Doubts doubts={course.doubts} signed_by={course.signed_by}/>
+    <Doubts
+      doubts={course.doubts}
+      acknowledged_by={if is_running { course.signed_by } else { none }}
+    />
   </section>
 }
 
@@ -165,11 +173,11 @@ view HeldPen(change: Change, day: Date, children: view()) {
   </p>
 }
 
-view Doubts(doubts: List<Doubt>, signed_by: Str) {
+view Doubts(doubts: List<Doubt>, acknowledged_by: Text?) {
   for it in doubts key it.harvest.record {
     <p>
       <strong>"The {harvest(it.harvest)} may have included held fish."</strong>
-      " Acknowledged by {signed_by}."
+      if acknowledged_by is some(name) { " Acknowledged by {name}." }
     </p>
   }
 }

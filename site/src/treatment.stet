@@ -44,10 +44,11 @@ pub fn ask_treatment(farm: Farm, records: [Filed], today: Date, answers: Replies
   until = hold_ends(last_day, period, sea) else fail Objection.in_the_future
 
   hold = Hold { until, treatment, treated_in: pen }
-  treated = ask_which_fish(hold, first_day, farm, records, answers)
+  has_run_out = until <= today
+  treated = ask_which_fish(hold, first_day, has_run_out, farm, records, answers)
   changes = hold_pens(hold, treated.pens, farm)
   doubts = doubt.cast_by(hold, treated.harvests)
-  ask_acknowledgments(changes, doubts, first_day, answers)
+  if not has_run_out { ask_acknowledgments(changes, doubts, first_day, answers) }
 
   signed_by = ask.name(answers, :signature)
   as_of = if farm.as_of(pen) > first_day { farm.as_of(pen) } else { first_day }
@@ -63,6 +64,7 @@ pub fn ask_treatment(farm: Farm, records: [Filed], today: Date, answers: Replies
     changes,
     doubts,
     signed_by,
+    filed_on: today,
   }
 
   prove every fish: Trail {
@@ -89,8 +91,16 @@ fn ask_acknowledgments(changes: [Change], doubts: [Doubt], day: Date, answers: R
 }
 
 // Fish that left on the first day were treated too, unless she says that they left first. She's
-// only asked if that could change a hold or a harvest, or decide whether any fish were treated.
-fn ask_which_fish(hold: Hold, day: Date, farm: Farm, records: [Filed], answers: Replies) -> Trail {
+// only asked if that could change a hold or a harvest, or decide whether any fish were treated, and
+// never if the hold has run out.
+fn ask_which_fish(
+  hold: Hold,
+  day: Date,
+  has_run_out: Bool,
+  farm: Farm,
+  records: [Filed],
+  answers: Replies,
+) -> Trail {
   spec source = hold.treated_in
   claim if succeeds {
     result.pens.all(it => may_have_some(it, source, day, farm, records, answers))
@@ -137,7 +147,7 @@ fn ask_which_fish(hold: Hold, day: Date, farm: Farm, records: [Filed], answers: 
     could_matter = not are_there_any
       or pens.any(it => farm.stock(it).is_delayed_by(hold))
       or harvests.any(it => it.date < hold.until)
-    if could_matter and ask.perhaps(answers, :treated_first(pen, at + 1)) {
+    if could_matter and (has_run_out or ask.perhaps(answers, :treated_first(pen, at + 1))) {
       treated.pens.append(pens)
       treated.harvests.append(harvests)
       are_there_any = true

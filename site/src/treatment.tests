@@ -30,7 +30,8 @@ fn bath(pen: PenNumber, first: Int, last: Int) -> Course {
     :treatment(:lice_bath),
     :date(from_today(last)),
   ]
-  converse(course + [:period(100), :temperature(100), :acknowledged, :name("Morag")])
+  ticks: List<Reply> = if last + 10 > 0 { [:acknowledged] } else { [] }
+  converse(course + [:period(100), :temperature(100)] + ticks + [:name("Morag")])
 }
 
 test "the first day is from 90 days ago to today, even if that's before the book was opened" {
