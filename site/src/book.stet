@@ -7,8 +7,8 @@ import ./faithful { is_faithful, is_faithful_course, stays_faithful }
 import ./farm { Farm, agree_elsewhere, is_before, is_entered, is_sound, only_holds_back }
 import ./filed { Filed }
 import ./harms {
-  does_no_harm, faithful_records_do_no_harm, frees_no_pen, her_order_frees_no_pen, holds_its_fish,
-  treatments_hold_their_fish,
+  are_held_alike_from, does_no_harm, faithful_records_do_no_harm, frees_no_pen,
+  her_order_frees_no_pen, holds_its_fish, treatments_hold_their_fish,
 }
 import ./interview { Interview, Next }
 import ./questions { Question, Replies, Reply, kind_of }
@@ -151,6 +151,13 @@ pub fn Book.file(edit self, today: Date) -> Int? {
       and holds_its_fish(course, old @records, old @farm, @farm, old @draft)
       and only_holds_back(old @farm, @farm)
       and is_entered(course, old @farm, @farm)
+  }
+
+  // It had run out just if its hold had ended by today, and then it holds nothing back from now on.
+  claim if result is some(number) and @records[number - 1] is :treatment(course) {
+    course.filed_on == today
+      and course.had_run_out() == (course.until <= today)
+      and if course.had_run_out() { are_held_alike_from(today, old @farm, @farm) }
   }
 
   // A finished form is always filed, just as it stands, and can then be withdrawn.

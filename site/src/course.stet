@@ -41,6 +41,10 @@ pub fn Course.had_run_out(self) -> Bool { @filed_on is some(day) and @until <= d
 
 // The pens that the record shows.
 pub fn Course.shown(self) -> List<Change> {
+  claim every it: Change {
+    result.has(it) == (@changes.has(it) and if @had_run_out() { it.pen == @pen })
+  }
+
   @changes.filter(it => it.pen == @pen or not @had_run_out())
 }
 

@@ -190,7 +190,8 @@ proof fn holds_what_it_exposes(record: Transfer, before: Farm, after: Farm) {
 }
 
 // No pen that may have treated fish can be harvested before they could, and no harvest that was is
-// left clear. Only her no lets off the fish that left on the first day.
+// left clear. Only her no lets off the fish that left on the first day, and not once it has run
+// out.
 pub spec fn holds_its_fish(
   course: Course,
   earlier: [Filed],
@@ -201,7 +202,8 @@ pub spec fn holds_its_fish(
   (pen, day) = (course.pen, course.first_day)
   (if trail.left_in(pen, day, before, earlier) is some(stayed) { is_held(stayed, course, after) })
     and every at in 0..earlier.size {
-      if earlier[at].took_from(pen, day) and replies.get(:treated_first(pen, at + 1)) != :no {
+      if earlier[at].took_from(pen, day)
+          and (course.had_run_out() or replies.get(:treated_first(pen, at + 1)) != :no) {
         is_held(trail.taken_by(earlier, at), course, after)
       }
     }
@@ -210,6 +212,15 @@ pub spec fn holds_its_fish(
 spec fn is_held(fish: trail.Trail, course: Course, farm: Farm) -> Bool {
   doubt.covers(course.doubts, fish.harvests, course.hold()) and every pen in fish.pens {
     farm.stock(pen).count == 0 or outlasts(farm.stock(pen).hold, course.hold())
+  }
+}
+
+// From that day on, each pen may be harvested on the same days in both farms.
+pub spec fn are_held_alike_from(first: Date, a: Farm, b: Farm) -> Bool {
+  every pen: PenNumber {
+    every day: Date {
+      if day >= first { a.stock(pen).is_held_on(day) == b.stock(pen).is_held_on(day) }
+    }
   }
 }
 

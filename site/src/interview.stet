@@ -24,6 +24,7 @@ pub type Interview {
   claim if @next is :finished(record) {
     is_right(record, @farm, @records.value, @answers) and record.date() <= @today
   }
+  claim if @next is :finished(:treatment(course)) { course.filed_on == @today }
 
 pub fn Interview.new(kind: Kind, farm: Farm, take records: List<Filed>, today: Date) -> Interview {
   Interview {

@@ -32,6 +32,8 @@ pub fn ask_record(
     is_right(result, farm, records, answers) and result.date() <= today
   }
 
+  claim if succeeds and result is :treatment(course) { course.filed_on == today }
+
   match kind {
     :treatment => :treatment(ask_treatment(farm, records, today, answers))
     :transfer | :harvest => :transfer(ask_transfer(kind == :harvest, farm, records, today, answers))

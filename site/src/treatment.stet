@@ -1,12 +1,12 @@
 // A treatment's questions in order, as script.stet has a transfer's.
 import time { Date }
 import ./ask
-import ./course { Course, hold_ends, max_days_after_first, max_days_ago }
+import ./course { Course, hold_ends, max_days_after_first, max_days_ago, withdrawal_days }
 import ./doubt { Doubt, Harvest }
 import ./faithful { are_doubts_acknowledged, is_faithful_course }
 import ./farm { Farm, is_sound_course }
 import ./filed { Filed }
-import ./questions { Objection, Replies }
+import ./questions { Objection, Prompt, Question, Replies }
 import ./stock { Hold, PenNumber, pen_count }
 import ./trail { Trail }
 import ./transfer { Change }
@@ -22,6 +22,10 @@ pub fn ask_treatment(farm: Farm, records: [Filed], today: Date, answers: Replies
 
   claim if succeeds { reaches_its_fish(result, farm, records, answers) }
   claim if succeeds { reaches_no_others(result, farm, records, answers) }
+  claim if succeeds { result.filed_on == today }
+
+  // She's only asked about order, or for a tick, while the hold is still running.
+  claim if fails Prompt(asked) and is_about_the_hold(asked.question) { is_running(answers, today) }
 
   first_day = ask.date(answers, :first_day)
   if first_day > today { fail Objection.in_the_future }
@@ -103,11 +107,13 @@ fn ask_which_fish(
 ) -> Trail {
   spec source = hold.treated_in
   claim if succeeds {
-    result.pens.all(it => may_have_some(it, source, day, farm, records, answers))
+    result.pens.all(it => may_have_some(it, source, day, has_run_out, farm, records, answers))
   }
 
   claim if succeeds {
-    result.harvests.all(it => may_have_had_some(it, source, day, farm, records, answers))
+    result.harvests.all(
+      it => may_have_had_some(it, source, day, has_run_out, farm, records, answers)
+    )
   }
 
   claim if succeeds and trail.left_in(source, day, farm, records) is some(fish) {
@@ -116,7 +122,8 @@ fn ask_which_fish(
 
   claim if succeeds {
     every at in 0..records.size {
-      if records[at].took_from(source, day) and answers.get(:treated_first(source, at + 1)) != :no {
+      if records[at].took_from(source, day)
+          and (has_run_out or answers.get(:treated_first(source, at + 1)) != :no) {
         takes_in(result, trail.taken_by(records, at), hold, farm)
       }
     }
@@ -127,14 +134,19 @@ fn ask_which_fish(
   var treated = stayed else Trail {}
   var are_there_any = stayed is not none
   for at, earlier in records {
-    invariant treated.pens.all(it => may_have_some(it, pen, day, farm, records, answers))
-    invariant treated.harvests.all(it => may_have_had_some(it, pen, day, farm, records, answers))
+    invariant treated.pens.all(
+      it => may_have_some(it, pen, day, has_run_out, farm, records, answers)
+    )
+    invariant treated.harvests.all(
+      it => may_have_had_some(it, pen, day, has_run_out, farm, records, answers)
+    )
     invariant if trail.left_in(pen, day, farm, records) is some(fish) {
       takes_in(treated, fish, hold, farm)
     }
 
     invariant every i in 0..at {
-      if records[i].took_from(pen, day) and answers.get(:treated_first(pen, i + 1)) != :no {
+      if records[i].took_from(pen, day)
+          and (has_run_out or answers.get(:treated_first(pen, i + 1)) != :no) {
         takes_in(treated, trail.taken_by(records, i), hold, farm)
       }
     }
@@ -195,8 +207,29 @@ fn hold_pen(pen: PenNumber, hold: Hold, pens: [PenNumber], farm: Farm) -> Change
   Change { pen, before, after: if is_delayed { before.with_hold(hold) } else { before } }
 }
 
+// It's any question but those for the treatment's figures and her name.
+spec fn is_about_the_hold(question: Question) -> Bool {
+  not (question is :first_day
+    | :treated_pen
+    | :treatment
+    | :last_day(_)
+    | :period(_)
+    | :temperature
+    | :signature)
+}
+
+// By her replies, the withdrawal period isn't over yet.
+spec fn is_running(replies: Replies, today: Date) -> Bool {
+  replies.get(:first_day) is some(:date(first_day))
+    and replies.get(:treatment) is some(:treatment(kind))
+    and replies.get(:last_day(first_day)) is some(:date(last_day))
+    and replies.get(:period(kind)) is some(:period(period))
+    and replies.get(:temperature) is some(:temperature(sea))
+    and time.days_between(last_day, today) < withdrawal_days(period, sea)
+}
+
 // It holds every pen that may have its fish, and leaves no harvest clear that may have had some too
-// soon. Only her no lets off the fish that left on the first day.
+// soon. Only her no lets off the fish that left on the first day, and not once it has run out.
 pub spec fn reaches_its_fish(
   course: Course,
   farm: Farm,
@@ -206,7 +239,8 @@ pub spec fn reaches_its_fish(
   (pen, day) = (course.pen, course.first_day)
   (if trail.left_in(pen, day, farm, records) is some(stayed) { reaches(course, stayed, farm) })
     and every at in 0..records.size {
-      if records[at].took_from(pen, day) and replies.get(:treated_first(pen, at + 1)) != :no {
+      if records[at].took_from(pen, day)
+          and (course.had_run_out() or replies.get(:treated_first(pen, at + 1)) != :no) {
         reaches(course, trail.taken_by(records, at), farm)
       }
     }
@@ -229,11 +263,12 @@ pub spec fn reaches_no_others(
 ) -> Bool {
   (pen, day) = (course.pen, course.first_day)
   (every it in course.changes {
-    it.after == it.before or may_have_some(it.pen, pen, day, farm, records, replies)
+    it.after == it.before
+      or may_have_some(it.pen, pen, day, course.had_run_out(), farm, records, replies)
   })
     and every it in course.doubts {
       it.harvest.date < course.until
-        and may_have_had_some(it.harvest, pen, day, farm, records, replies)
+        and may_have_had_some(it.harvest, pen, day, course.had_run_out(), farm, records, replies)
     }
 }
 
@@ -241,13 +276,14 @@ spec fn may_have_some(
   other: PenNumber,
   pen: PenNumber,
   day: Date,
+  has_run_out: Bool,
   farm: Farm,
   records: [Filed],
   replies: Replies,
 ) -> Bool {
   (trail.left_in(pen, day, farm, records) is some(stayed) and stayed.pens.has(other))
     or any at in 0..records.size {
-      left_after(records[at], at + 1, pen, day, replies)
+      left_after(records[at], at + 1, pen, day, has_run_out, replies)
         and trail.taken_by(records, at).pens.has(other)
     }
 }
@@ -256,26 +292,30 @@ spec fn may_have_had_some(
   harvest: Harvest,
   pen: PenNumber,
   day: Date,
+  has_run_out: Bool,
   farm: Farm,
   records: [Filed],
   replies: Replies,
 ) -> Bool {
   (trail.left_in(pen, day, farm, records) is some(stayed) and stayed.harvests.has(harvest))
     or any at in 0..records.size {
-      left_after(records[at], at + 1, pen, day, replies)
+      left_after(records[at], at + 1, pen, day, has_run_out, replies)
         and trail.taken_by(records, at).harvests.has(harvest)
     }
 }
 
-// She said that the record's fish did or may have left after the treatment began.
+// She said that the record's fish did or may have left after the treatment began, or it had run
+// out.
 spec fn left_after(
   record: Filed,
   number: Int,
   pen: PenNumber,
   day: Date,
+  has_run_out: Bool,
   replies: Replies,
 ) -> Bool {
-  record.took_from(pen, day) and replies.get(:treated_first(pen, number)) is some(:yes | :not_sure)
+  record.took_from(pen, day)
+    and (has_run_out or replies.get(:treated_first(pen, number)) is some(:yes | :not_sure))
 }
 
 // The whole has each of the part's pens and harvests that the hold would make a difference to.
