@@ -23,7 +23,7 @@ The ticket calls a treatment that has run out "only history". But its fish were 
 
 - **Transfers, treatments and harvests** share one open form, one run of numbers, and one list, which gives each record's kind.
 - **A treatment's hold** ends some days after its last day: the withdrawal period (1 to 2,000 degree-days) divided by the sea temperature (1.0 to 20.0 °C), rounded up. Its date is its first day, from 90 days ago to today, which becomes its pen's latest entry unless that's later. The last day is 0 to 30 days after it.
-- **The treated fish** are those that the book leaves in the pen on the first day, and those that left it that day, unless she says that they left first. If there were none, it's refused. Every pen that may still have some takes the hold, if it's later than its own, and she acknowledges it.
+- **The treated fish** are those that the book leaves in the pen on the first day, and those that left it that day, unless she says that they left first. If there were none, it's refused. Every pen that may still have some takes the hold, if it's later than its own, and she acknowledges it if it's still running.
 - **A treatment has run out** if its hold ends on or before the day that she files it. She then goes from the sea temperature straight to her name, with no question about order and nothing to tick, and fish that left on the first day count as treated. Its record gives the working, and only the treated pen, with the book's latest figures and its earliest harvest as of the day of filing. "Harvest holds" says when the hold ended, and gives any other that's still running on that pen. It reads the same on whatever day it's opened.
 - **A harvest** is asked like an ungraded transfer with no receiving pen, but its fish must be weighed. A pen that's held on its date is refused, with no override. The record gives the tonnes, and says that no hold was in force.
 - **A hold can come to light after a harvest.** If the harvest may have included fish that were held on its date, the new record gives its number, date and count. She acknowledges that, unless it's a treatment that has run out. The harvest keeps its figures, but warns of it and names each record that showed it, and the list marks it. Withdrawing a record takes back that record's warning alone.
@@ -52,7 +52,9 @@ The files named here are in site/src.
 
 **That includes fish that may have reached it.** It's proved that unless she answered no, each pen that may have an earlier record's fish ends up held at least as long as the held fish that she moved in or found. No other pen is held back, and none without her yes or not sure. That changes no count, weight or latest entry. See `order_claims.stet` and `harms.stet`.
 
-**A treatment holds every pen that may have its fish, and never shortens a hold.** It's proved that its figures are her replies, that its hold ends on the day that they give, and that each pen that the search finds ends up held at least that long. Only her no lets off fish that left on the first day. It holds no other pen, and changes no count, weight or other pen's latest entry. That it's refused just when no fish were treated is only tested. See `course.stet`, `treatment.stet` and `harms.stet`.
+**A treatment holds every pen that may have its fish, and never shortens a hold.** It's proved that its figures are her replies, that its hold ends on the day that they give, and that each pen that the search finds ends up held at least that long. Only her no lets off fish that left on the first day, and not if it has run out. It holds no other pen, and changes no count, weight or other pen's latest entry. That it's refused just when no fish were treated is only tested. See `course.stet`, `treatment.stet` and `harms.stet`.
+
+**A treatment that has run out asks nothing more, and holds nothing back from the day that it's filed.** It's proved that a new record keeps that day, and counts as run out just if its hold had ended by then. It's proved that she's then asked only its figures and her name, and that from that day on each pen may be harvested just when it could before. What the record prints, and that it's the same on a later day, is only tested. See `treatment.stet` and `book.stet`.
 
 **No harvest is filed from a pen that the book has held on that day.** That's proved. So is that a new record puts in doubt each harvest that the search finds for its held fish, if they were held on its date, and no other but its own, if it's a harvest whose extra fish were held. A harvest's warning is worked out from just the records that put it in doubt. Drawing the warning is only tested. See `book.stet`, `doubt.stet` and `harms.stet`.
 
@@ -60,11 +62,11 @@ The files named here are in site/src.
 
 **No hold in force is written off unnoticed.** It's proved that when a transfer or a harvest is filed, each hold that's in force on its date stays on its pen, or goes with the source pen's fish, or else she has acknowledged its loss and the record has its pen, count and date. The record has no other write-off. See `harms.stet` and `faithful.stet`.
 
-**A hold is acknowledged.** It's proved that a form can't finish with a receiving pen under hold on the day of the move, unless there's an acknowledgment of that very delivery, with both its pens, its figures, its date and its hold. Any pen whose hold is lengthened by extra fish, the order of moves or a treatment needs one of the date that it ends up with. Each harvest that's put in doubt needs one too. That it takes a tick in the box is only tested. See `faithful.stet`.
+**A hold is acknowledged.** It's proved that a form can't finish with a receiving pen under hold on the day of the move, unless there's an acknowledgment of that very delivery, with both its pens, its figures, its date and its hold. Any pen whose hold is lengthened by extra fish, the order of moves or a treatment needs one of the date that it ends up with. Each harvest that's put in doubt needs one too. Only a treatment that has run out needs neither. That it takes a tick in the box is only tested. See `faithful.stet`.
 
 **Replies that no longer apply have no effect.** It's proved that replies to questions off the present path can be added, changed or removed without changing the questions or the record. It's also proved that each count and weight comes from her reply about those very fish. A group is known by its source pen and grade, the remainder by its pen and the grades that left, and the dead and any fish that she found by their pen. That this is enough to tell fish apart is only tested, against the model. See `interview.stet` and `faithful.stet`.
 
-**The book follows its records.** It's proved that filing a finished form takes each pen on its record from "before" to "after", and that withdrawing puts back "before", holds included. Withdrawing a record that was just filed also gives back every answer that it was made from. Neither changes another pen or an earlier record, and nothing else changes a book's pens or records, though "Reset the farm" replaces the whole book. Each withdrawal adds one to its number's revision, and answering or discarding a form changes none. See `book.stet`.
+**The book follows its records.** It's proved that filing a finished form takes each pen on its record from "before" to "after", and that withdrawing puts back "before", holds included. Withdrawing a record that was just filed also gives back every answer that it was made from. A treatment that has run out keeps its other pens on its record, though it doesn't print them. Neither filing nor withdrawing changes another pen or an earlier record, and nothing else changes a book's pens or records, though "Reset the farm" replaces the whole book. Each withdrawal adds one to its number's revision, and answering or discarding a form changes none. See `book.stet`.
 
 It's also proved that the page's calls to discard a form, withdraw a record and reset the farm each follow a yes in a dialog, and that only a reset and `change` in `office.stet` save anything. That the yes was for that very form or record is only tested.
 
@@ -73,9 +75,9 @@ It's also proved that the page's calls to discard a form, withdraw a record and 
 They start at a reply that's in the book, and end at the record and the pens as values. They're about calls that return, so they don't rule out a panic, or a form that refuses a true answer.
 
 **Only tested:**
-- That the right question comes next, and that a form can be finished. In `model.tests`, a manager writes up 640 random moves wrongly and then corrects them, most of them several to a day, and the pens have to match a plain model of what happened. In 150 more books she mixes in harvests and late treatments, and the warnings have to match too.
+- That the right question comes next, and that a form can be finished. In `model.tests`, a manager writes up 640 random moves wrongly and then corrects them, most of them several to a day, and the pens have to match a plain model of what happened. In 250 more books she mixes in harvests and late treatments, some of which have run out, and the warnings have to match too.
 - That what she types or presses becomes the reply to the question on screen, and that the estimate she's shown is the one that's recorded.
-- Saving, and opening books that the first three versions saved. `office.tests` tries changing a book that can't be read, can't be saved, or has been changed in another tab.
+- Saving, and opening books that the first four versions saved. `office.tests` tries changing a book that can't be read, can't be saved, or has been changed in another tab.
 - That "today" is the day in her time zone.
 - All that's drawn or printed, including rounding. Page tests compare the figures on screen with ones worked out by hand, and check the fit on a phone and on A4. Four held groups fit one sheet, but a very full record runs onto a second.
 
@@ -90,7 +92,7 @@ They start at a reply that's in the book, and end at the record and the pens as 
 - The order of moves is asked after the count. Fish that she found are asked about before those that she moved. A record is skipped if an earlier answer has already held all its pens and put its harvests in doubt.
 - Fish are followed into every pen that a record moved some of their pen's fish to, or that she said those may have reached. They've left a pen once it's emptied or found empty, even if other fish turn up there later.
 - A late treatment's fish are followed the same way, so they also reach any pen or harvest that an earlier yes or not sure let them into.
-- She's also asked whether fish left before a treatment if that decides whether any were treated at all.
+- She's also asked whether fish left before a treatment that's still running if that decides whether any were treated at all.
 - While a late treatment's hold is still running, its record lists the treated pen and each pen whose hold gets longer, with the book's latest figures. A treatment is filed even if none of its fish are left.
 - A treatment that's withdrawn and filed again has run out or not by the day that it's filed again.
 - If she changes a treatment's first day, she's asked its last day again, and if she changes its kind, the withdrawal period.
@@ -101,8 +103,8 @@ They start at a reply that's in the book, and end at the record and the pens as 
 - An old reply is kept, and applies again if she changes back.
 - If a change leaves other fish behind, she's asked the remainder's count and weight again. A group that moved keeps its figures when she changes its destination or the date.
 - A form that the first version saved asks again for its acknowledgments and the remainder's figures, since it didn't say which fish they were for.
-- Records that earlier versions filed print as they did, with no write-offs or marks. Those versions didn't count withdrawals. If one had withdrawn a record and not yet replaced it, the replacement is revision 2, but of a withdrawn record 1 they left no sign.
-- Don't go back to an earlier version. It would refuse a book that this one has saved.
+- Records that earlier versions filed print as they did, even a treatment that had run out. The first two versions' have no write-offs or marks, and those versions didn't count withdrawals. If one had withdrawn a record and not yet replaced it, the replacement is revision 2, but of a withdrawn record 1 they left no sign.
+- Don't go back to an earlier version. The last would forget which treatments had run out, and print them as acknowledged. The others would refuse a book that this one has saved.
 - Only the record that was filed last can be corrected, and only while no other form has been started. If she withdraws and discards it, the one before still can't be.
 - A book that can't be read is left as it is, and every screen says so, until she resets the farm.
 - If a save fails, she can carry on, and every screen warns her until one works.
