@@ -46,40 +46,44 @@ The files named here are in site/src.
 
 **Every fish is accounted for.** It's proved that in any finished transfer or harvest, the source pen's moved, harvested, remaining and dead fish come to the book's count, give or take exactly the stated difference. A receiving pen that wasn't as the book had it states its own difference. Filing it changes the farm's total only by the harvested, the dead and those differences. See `transfer.stet`, `farm.stet` and `script.stet`.
 
-**The record says what she said.** A difference would balance any figures, so it's also proved that the record's date, pens, groups, counts, weights, reasons and name are her replies, and that no group is left out unless she put it back. Where she accepted an estimate, the figure is the book's, worked out as described below, and is marked so. Such a weight never puts the remainder above the largest group or below the smallest. A harvest's weight is never an estimate. The date is never in the future, and only a treatment's can be before the latest entry for a pen that she named. See `faithful.stet` and `farm.stet`.
+**The record says what she said.** It's proved that the record's date, pens, groups, counts, weights, reasons and name are her replies, and that no group is left out unless she put it back. Where she accepted an estimate, the figure is the book's, worked out as described below, and is marked so. A remainder's estimated weight is never above the largest group's, if that moved, or below the smallest's, if that moved. It isn't compared with the groups in between. A harvest's weight is never an estimate. The date is never in the future, and only a treatment's can be before the latest entry for a pen that she named. See `faithful.stet` and `farm.stet`.
 
-**A mixed pen takes the latest hold date among its fish.** That's proved, and so is that mixing adds up counts and total weights exactly, that fish keep the book's hold whether they move or stay, unless fish that she found may be among them and have a later one, and that a hold ends on the day it names. A receiving pen loses its fish or its hold only if she answered that it was empty. If she gives a hold for fish that the book didn't know of, their pen is held at least that long. See `stock.stet`, `farm.stet` and `harms.stet`.
+**A mixed pen takes the latest hold date among its fish.** That's proved, and so is that mixing adds up counts and total weights exactly, and that a hold ends on the day it names. Fish keep the book's hold, or take a later one, whether they move or stay. A receiving pen loses its fish or its hold only if she answered that it was empty. If she gives a hold for fish that the book didn't know of, their pen is held at least that long. See `stock.stet`, `farm.stet` and `harms.stet`.
 
-**That includes fish that may have reached it.** It's proved that unless she answered no, each pen that may have an earlier record's fish ends up held at least as long as the held fish that she moved in or found. No other pen is held back, and none without her yes or not sure. That changes no count, weight or latest entry. See `order_claims.stet` and `harms.stet`.
+**Holds follow the fish through the records.** A search works out which pens and harvests some fish may have reached, taking the records in the order filed. It's proved to follow every chain of the moves that it's given. Giving it the right moves is only tested: which records took fish from a pen on a day, which pens a record fills or empties, whether a pen had fish on a past day, and her earlier answers about order. **One of those answers can be lost, which frees a pen too soon** (REVIEWS.md, bug 1). That the search finds nothing too many is also only tested. The next three rules are proved only for the pens and harvests that it finds. See `trail.stet`.
 
-**A treatment holds every pen that may have its fish, and never shortens a hold.** It's proved that its figures are her replies, that its hold ends on the day that they give, and that each pen that the search finds ends up held at least that long. Only her no lets off fish that left on the first day, and not if it has run out. It holds no other pen, and changes no count, weight or other pen's latest entry. That it's refused just when no fish were treated is only tested. See `course.stet`, `treatment.stet` and `harms.stet`.
+**A pen is held if held fish may have reached it that day.** Say that she moves held fish into a pen, or finds some there, and an earlier record took fish from that pen on the same day. It's proved that unless she says that those left first, each pen that may have them ends up held at least as long. No other pen is held back, and none without her yes or not sure. That changes no count, weight or latest entry. See `order_claims.stet` and `harms.stet`.
 
-**A treatment that has run out asks nothing more, and holds nothing back from the day that it's filed.** It's proved that a new record keeps that day, and counts as run out just if its hold had ended by then. It's proved that she's then asked only its figures and her name, and that from that day on each pen may be harvested just when it could before. What the record prints, and that it's the same on a later day, is only tested. See `treatment.stet` and `book.stet`.
+**A treatment holds every pen that may have its fish, and never shortens a hold.** Its fish are those of its first day, and not any that replace them during the course. It's proved that its figures are her replies, that its hold ends on the day that they give, and that each pen that may have its fish ends up held at least that long. Fish that left on the first day are let off only if she says that they left first, and never if it has run out. It holds no other pen, and changes no count, weight or other pen's latest entry. That it's refused just when no fish were treated is only tested. See `course.stet`, `treatment.stet` and `harms.stet`.
 
-**No harvest is filed from a pen that the book has held on that day.** That's proved. So is that a new record puts in doubt each harvest that the search finds for its held fish, if they were held on its date, and no other but its own, if it's a harvest whose extra fish were held. A harvest's warning is worked out from just the records that put it in doubt. Drawing the warning is only tested. See `book.stet`, `doubt.stet` and `harms.stet`.
+**A harvest that may have included held fish is put in doubt.** It's proved that a new record does that to each harvest that its held fish may have reached, if they were held on that harvest's date. A harvest is also in doubt if its own count turns up held fish. No other harvest is. A harvest's warning is worked out from just the records that put it in doubt. See `doubt.stet` and `harms.stet`.
 
-**The search** that those three rest on is proved to miss no route from record to record, to a pen or to a harvest. These are only tested, against the model: which pens a single record fills or empties, whether a pen had fish on a past day, that a record keeps her answers about order for later searches, and that the search finds nothing too many. See `trail.stet`.
+**No harvest is filed from a pen that the book has held on that day.** That's proved. See `book.stet`.
 
-**No hold in force is written off unnoticed.** It's proved that when a transfer or a harvest is filed, each hold that's in force on its date stays on its pen, or goes with the source pen's fish, or else she has acknowledged its loss and the record has its pen, count and date. The record has no other write-off. See `harms.stet` and `faithful.stet`.
+**A treatment that has run out asks nothing more, and holds nothing back from the day that it's filed.** It's proved that a new record keeps that day, and counts as run out just if its hold had ended by then. It's proved that she's then asked only its figures and her name, and that from that day on each pen may be harvested just when it could before. That its record reads the same on a later day is only tested. See `treatment.stet` and `book.stet`.
 
-**A hold is acknowledged.** It's proved that a form can't finish with a receiving pen under hold on the day of the move, unless there's an acknowledgment of that very delivery, with both its pens, its figures, its date and its hold. Any pen whose hold is lengthened by extra fish, the order of moves or a treatment needs one of the date that it ends up with. Each harvest that's put in doubt needs one too. Only a treatment that has run out needs neither. That it takes a tick in the box is only tested. See `faithful.stet`.
+**No hold in force is written off unnoticed.** That's proved for the holds that the book has when a transfer or a harvest is filed. Each that's in force on its date stays on its pen, or goes with the source pen's fish, or else she has acknowledged its loss and the record has its pen, count and date. The record has no other write-off: none for held fish that a source pen is short of, and none for missing fish whose treatment is filed later. See `harms.stet` and `faithful.stet`.
 
-**Replies that no longer apply have no effect.** It's proved that replies to questions off the present path can be added, changed or removed without changing the questions or the record. It's also proved that each count and weight comes from her reply about those very fish. A group is known by its source pen and grade, the remainder by its pen and the grades that left, and the dead and any fish that she found by their pen. That this is enough to tell fish apart is only tested, against the model. See `interview.stet` and `faithful.stet`.
+**A hold is acknowledged.** It's proved that a form can't finish until she has acknowledged each receiving pen that's held on the day of the move, for that very move, with its pens, figures, date and hold. She also has to acknowledge each harvest that's put in doubt, and the final date of each pen whose hold is lengthened by extra fish, the order of moves or a treatment. There are two exceptions: the source pen, when its own extra fish hold it, and a treatment that has run out. That it takes a tick in the box is only tested. See `faithful.stet`.
 
-**The book follows its records.** It's proved that filing a finished form takes each pen on its record from "before" to "after", and that withdrawing puts back "before", holds included. Withdrawing a record that was just filed also gives back every answer that it was made from. A treatment that has run out keeps its other pens on its record, though it doesn't print them. Neither filing nor withdrawing changes another pen or an earlier record, and nothing else changes a book's pens or records, though "Reset the farm" replaces the whole book. Each withdrawal adds one to its number's revision, and answering or discarding a form changes none. See `book.stet`.
+**Replies that no longer apply have no effect.** It's proved that replies to questions off the present path can be added, changed or removed without changing the questions or the record. It's also proved that each count and weight comes from her reply about those very fish. A group is known by its source pen and grade, the remainder by its pen and the grades that left, and the dead and any fish that she found by their pen. That this is enough to tell fish apart is only tested. See `interview.stet` and `faithful.stet`.
 
-It's also proved that the page's calls to discard a form, withdraw a record and reset the farm each follow a yes in a dialog, and that only a reset and `change` in `office.stet` save anything. That the yes was for that very form or record is only tested.
+**The book follows its records.** It's proved that filing a finished form takes each pen on its record from "before" to "after", and that withdrawing puts back "before", holds included. For a treatment that has run out, that includes the pens that it doesn't print. Withdrawing a record that was just filed also gives back every answer that it was made from. **It isn't proved that she can file them again, and for an old treatment she can't** (REVIEWS.md, bug 3). Neither filing nor withdrawing changes another pen or an earlier record, and nothing else changes a book's pens or records, though "Reset the farm" replaces the whole book. Each withdrawal adds one to its number's revision, and answering or discarding a form changes none. See `book.stet`.
+
+**Her work is only thrown away once she has said yes.** It's proved that discarding a form, withdrawing a record and resetting the farm each follow a yes in a dialog, and that only a reset and `change` in `office.stet` save anything. That the yes was for that very form or record is only tested. See `app.stet`.
 
 ### Where the proofs stop
 
-They start at a reply that's in the book, and end at the record and the pens as values. They're about calls that return, so they don't rule out a panic, or a form that refuses a true answer.
+They start once a reply is in the book, and end before the record is drawn or saved. They don't rule out a crash, or a form that refuses a true answer.
+
+They're about the book as one tab has it. **After a failed save, a tab can miss a hold that another tab has filed, and let that pen be harvested** (REVIEWS.md, bug 2).
 
 **Only tested:**
 - That the right question comes next, and that a form can be finished. In `model.tests`, a manager writes up 640 random moves wrongly and then corrects them, most of them several to a day, and the pens have to match a plain model of what happened. In 250 more books she mixes in harvests and late treatments, some of which have run out, and the warnings have to match too.
 - That what she types or presses becomes the reply to the question on screen, and that the estimate she's shown is the one that's recorded.
-- Saving, and opening books that the first four versions saved. `office.tests` tries changing a book that can't be read, can't be saved, or has been changed in another tab.
+- Saving, and opening books that the first four versions saved. `office.tests` tries changing a book that can't be read, can't be saved, or has been changed in another tab, but only one of those at a time.
 - That "today" is the day in her time zone.
-- All that's drawn or printed, including rounding. Page tests compare the figures on screen with ones worked out by hand, and check the fit on a phone and on A4. Four held groups fit one sheet, but a very full record runs onto a second.
+- All that's drawn or printed, including rounding and a harvest's warning. Page tests compare the figures on screen with ones worked out by hand, and check the fit on a phone and on A4. Four held groups fit one sheet, but a very full record runs onto a second.
 
 **Checked as a saved book is read:** an empty pen has no weight or hold, and what's kept for a withdrawal matches the latest record's "before" and the other pens. If not, she's told that the book couldn't be read. Other figures in a book that was edited by hand are taken as they are.
 
