@@ -11,25 +11,18 @@ Press **Record a transfer** and answer the questions. To meet a harvest hold, mo
 
 It's written in Stet, whose pages are experimental. It has only been tried in Chromium.
 
-## Questions for the owner
-
-The ticket calls a treatment that has run out "only history". But its fish were held until it did, and two earlier rules must always hold: no harvest that may have included held fish is shown as clear, and a treatment holds every pen that may have its fish. Both are kept, which leaves two questions. Say that on 1 March she writes up a bath of 20 February, whose hold ended on the 25th.
-
-**Should she tick for a harvest that it puts in doubt?** A harvest of those fish on 23 February still gets its warning, and the last check and the new record say so. She ticks nothing, as the ticket asks, so nobody is named as acknowledging it. A harvest on the 20th gets the warning too, and she can't say that it came first.
-
-**Should it still count for a record that's dated before it ended?** It does. The book keeps the hold on every pen that may have its fish, though the record shows only the treated one. So a harvest that she then dates 23 February is refused, and a transfer of that date carries the hold and asks for its usual tick. Nothing is held back from the 25th on.
-
 ## The owner's rules, beyond the brief
 
 - **Transfers, treatments and harvests** share one open form, one run of numbers, and one list, which gives each record's kind.
 - **A treatment's hold** ends some days after its last day: the withdrawal period (1 to 2,000 degree-days) divided by the sea temperature (1.0 to 20.0 °C), rounded up. Its date is its first day, from 90 days ago to today, which becomes its pen's latest entry unless that's later. The last day is 0 to 30 days after it.
 - **The treated fish** are those that the book leaves in the pen on the first day, and those that left it that day, unless she says that they left first. If there were none, it's refused. Every pen that may still have some takes the hold, if it's later than its own, and she acknowledges it if it's still running.
-- **A treatment has run out** if its hold ends on or before the day that she files it. She then goes from the sea temperature straight to her name, with no question about order and nothing to tick, and fish that left on the first day count as treated. Its record gives the working, and only the treated pen, with the book's latest figures and its earliest harvest as of the day of filing. "Harvest holds" says when the hold ended, and gives any other that's still running on that pen. It reads the same on whatever day it's opened.
+- **A treatment has run out** if its hold ends on or before the day that she files it. She ticks for each harvest that it puts in doubt, and the record names her for that harvest. She's asked whether fish left first where that decides a harvest's warning, and her answer counts as it does for a running hold. Other fish that left on the first day count as treated, and she's asked nothing else, and ticks nothing else. Its record gives the working, and only the treated pen, with the book's latest figures and its earliest harvest as of the day of filing. "Harvest holds" says when the hold ended, and gives any other that's still running on that pen. It reads the same on whatever day it's opened.
+- **It still counts for a record that's dated before it ended.** The book keeps its hold on every pen that may have its fish. So a harvest of such a date is refused, and a transfer carries the hold and asks for its usual tick.
 - **A harvest** is asked like an ungraded transfer with no receiving pen, but its fish must be weighed. A pen that's held on its date is refused, with no override. The record gives the tonnes, and says that no hold was in force.
-- **A hold can come to light after a harvest.** If the harvest may have included fish that were held on its date, the new record gives its number, date and count. She acknowledges that, unless it's a treatment that has run out. The harvest keeps its figures, but warns of it and names each record that showed it, and the list marks it. Withdrawing a record takes back that record's warning alone.
+- **A hold can come to light after a harvest.** If the harvest may have included fish that were held on its date, the new record gives its number, date and count. She acknowledges that. The harvest keeps its figures, but warns of it and names each record that showed it, and the list marks it. Withdrawing a record takes back that record's warning alone.
 - **A hold on missing fish is written off openly.** If she finds a receiving pen empty, and its fish were held on the day of the move, she ticks an acknowledgment. "Harvest holds" gives their pen, count and date, and who acknowledged it. Her replies about a pen still apply if she sends another group there.
 - **She's asked the order of a day's moves.** If held fish go into a pen that a filed record of the same date took fish from, she's asked whether they arrived first, for each such record whose answer could lengthen a hold or put a harvest in doubt. A harvest is a record that took fish from its pen, and held fish that she finds in a pen raise the same question. Unless she says no, every other pen that may still have the fish that left takes the arriving hold, if it's later than its own. Its count, weight and latest entry stay. She acknowledges it, and the new record shows it and says why.
-- **Otherwise, records are taken in the order filed.** So if fish really went from Pen 3 to 5, then 5 to 1, then 1 to 2, and she files those backward, Pen 2 is left free.
+- **Otherwise, records are taken in the order filed,** even if the fish were held. So if fish really went from Pen 3 to 5, then 5 to 1, then 1 to 2, and she files those backward, Pen 2 is left free.
 - **Extra fish in the source pen have a past too.** If its count is over, and her reason is "An unrecorded move or harvest" or "Not known", she's asked for their hold. All of that pen's fish take the later of that hold and the book's, and each held receiving pen is acknowledged with the date that it ends up with.
 - **The record says which weights are by the book.** No weight is offered for the remainder that's heavier than the largest size group, if that moved, or lighter than the smallest, if that moved.
 - **A correction leaves a trace.** A record that's filed under a withdrawn number says which revision it is, and that it replaces earlier printouts, even if it's of a different transfer.
@@ -37,8 +30,16 @@ The ticket calls a treatment that has run out "only history". But its fish were 
 
 ### Limits that the owner has accepted
 
-- **A late treatment doesn't reopen the order of a later day's records.** Say record 1 harvests from Pen 5, and record 2 moves fish there from Pen 1 on the same day. She isn't asked which came first, as those fish aren't held. If record 3 then shows that they'd been treated, the two are taken in the order filed, and the harvest stays clear. Had she filed the treatment first, she'd have been asked.
+- **A late treatment doesn't reopen the order of a later day's records.** Say record 1 harvests from Pen 5, and record 2 moves fish there from Pen 1 on the same day. She isn't asked which came first, as those fish aren't held. If record 3 then shows that they'd been treated, the two are taken in the order filed, and the harvest stays clear. Had she filed the treatment first, she'd have been asked. The same goes for held fish that she wasn't asked about, because the earlier record's pens were held for as long.
 - **Held fish that she finds don't put earlier days' harvests in doubt.** Nobody knows how long they've been in the pen, but she's only asked about that day's records, so yesterday's harvest stays clear.
+- **A day that's filed backward can free a held pen.** If she files the second move into a pen first, and then truthfully says that it was empty before the first, its hold is written off with her tick.
+- **It can also count fish twice.** Her yes about order carries holds, and corrects no count.
+- **A forgotten move can't be filed under its true date** once one of its pens has a later record that can't be withdrawn, so its hold isn't carried.
+- **A treatment misses fish that enter its pen during the course,** and can't be dated before the book knew of the fish. Nor can she be "Not sure" whether fish that she found were held.
+- **Some missing held fish go unmentioned.** Nothing is written off for those that a source pen is short of, or whose treatment is filed after they were found missing.
+- **A transfer's sheet doesn't warn of a hold that comes to light later.** Only a harvest's does.
+- **A record that's withdrawn and discarded leaves no trace in the list,** and a treatment's hold goes with it.
+- **The book has no backup.** If the browser's site data is cleared, the opening farm comes back with no warning.
 
 ## The rules, and what's proved
 
