@@ -1,5 +1,5 @@
 // Moves of one day that are filed in another order than they happened.
-import test_tabs { BrowserTab, css, open_tab }
+import test_tabs { BrowserTab, css, open_tab, wait }
 import ./manager { answer, bath, begin, file_and_begin, heading, holds_of, withdraw }
 
 with test_tabs
@@ -242,4 +242,105 @@ test "she's asked about found fish even if they could only matter beyond the rec
   send_group_to_strays(tab)
   answer(tab, ["Pen 2", "Yes", "62,000", "5", "I understand", "0", "Yes", "Yes"])
   expect tab.has_text(css("label"), "Pen 8 may be harvested before 20 March")
+}
+
+// Writes up a move of today, by the book's figures, as far as any question about order.
+fn write_move(tab: BrowserTab, from: Str, to: Str, count: Str = "5,000") {
+  answer(tab, ["Today", from, "No", "No", to, "Yes", count, "We didn’t weigh them"])
+  if heading(tab).starts_with("Mixing") { answer(tab, ["I understand"]) }
+  answer(tab, ["0", "We didn’t count them", "We didn’t weigh them"])
+}
+
+fn sign_and_begin(tab: BrowserTab, kind: Str = "transfer") {
+  answer(tab, ["Morag"])
+  file_and_begin(tab, [], kind: kind)
+}
+
+// Acknowledges just these pens, and files the record.
+fn tick_and_file(tab: BrowserTab, pens: [Int], until: Str) {
+  for pen in pens {
+    expect tab.texts(css("label"))
+      == ["I understand that no fish in Pen {pen} may be harvested before {until} 2027."]
+    answer(tab, ["I understand"])
+  }
+
+  expect heading(tab) == "Who is making this record?"
+  answer(tab, ["Morag"])
+  tab.click("Yes, file the record")
+}
+
+fn held_until(days: [Str]) -> List<Text> { days.map(day => "Held until {day} 2027") }
+
+fn is_harvest_refused(pen: Str, day: Str) -> Bool {
+  begin([day], kind: "harvest").texts(css("button:disabled strong")).has(pen)
+}
+
+// Pen 5's fish go to Pen 1, and then to Pen 3, which is held for longer than Pen 7's that join
+// Pen 5. So she's only asked about the first of those records.
+fn pen_7_joins_pen_5(reply: Str) -> BrowserTab {
+  tab = begin([])
+  for pen in ["Pen 1", "Pen 3"] {
+    write_move(tab, "Pen 5", pen)
+    sign_and_begin(tab)
+  }
+
+  write_move(tab, "Pen 7", "Pen 5")
+  expect heading(tab) == asks_about_record_1
+  answer(tab, [reply])
+  tick_and_file(tab, if reply == "No" { List<Int>() } else { [1] }, "10 March")
+  tab
+}
+
+fn bathe(tab: BrowserTab, pen: Str, day: Str) {
+  tab.visit("/?question=1&kind=treatment")
+  answer(tab, bath(pen, day, "500", "7.5"))
+}
+
+test "her yes about one record counts for the pen's next, so a late bath follows those fish too" {
+  tab = pen_7_joins_pen_5(each("Yes", "Not sure"))
+  bathe(tab, "Pen 7", "Yesterday")
+  answer(tab, ["I understand", "I understand"])
+  expect tab.texts(css(".pen-card")) == [
+    "Without this hold 57,000 at 3.26 kg Held until 4 Apr 2027",
+    "Pen 3 now 57,000 at 3.26 kg Held until 6 May 2027",
+  ]
+
+  tick_and_file(tab, [3, 5], "6 May")
+  expect holds_of([1, 3, 5, 7]) == held_until(["6 May", "6 May", "6 May", "6 May"])
+  tab.close()
+  wait(24h * 34)
+  expect is_harvest_refused("Pen 3", "2027-04-04")
+}
+
+test "her no about one record lets off the pen's next too" {
+  tab = pen_7_joins_pen_5("No")
+  bathe(tab, "Pen 7", "Yesterday")
+  tick_and_file(tab, [7, 5], "6 May")
+  expect holds_of([1, 3, 5, 7]) == ["No hold"] + held_until(["4 Apr", "6 May", "6 May"])
+}
+
+test "held fish that join them go on to the next record's pen too, until that's withdrawn" {
+  tab = pen_7_joins_pen_5("Yes")
+  tab.visit("/?question=1")
+  write_move(tab, "Pen 6", "Pen 7", count: "1,000")
+  answer(tab, ["Yes"])
+  tick_and_file(tab, [1, 3, 5], "28 April")
+  expect holds_of([1, 3, 5, 7]) == held_until(["28 Apr", "28 Apr", "28 Apr", "28 Apr"])
+
+  withdraw(tab)
+  expect holds_of([1, 3, 5, 7]) == held_until(["10 Mar", "4 Apr", "10 Mar", "10 Mar"])
+}
+
+test "her yes doesn't count for a record that she says no about, but does for the one after" {
+  tab = begin([])
+  for pen in ["Pen 1", "Pen 2", "Pen 3"] {
+    write_move(tab, "Pen 5", pen)
+    sign_and_begin(tab)
+  }
+
+  write_move(tab, "Pen 7", "Pen 5")
+  answer(tab, ["Yes", "No"])
+  tick_and_file(tab, [1], "10 March")
+  bathe(tab, "Pen 7", "Yesterday")
+  tick_and_file(tab, [7, 1, 3, 5], "6 May")
 }
