@@ -344,3 +344,24 @@ test "her yes doesn't count for a record that she says no about, but does for th
   bathe(tab, "Pen 7", "Yesterday")
   tick_and_file(tab, [7, 1, 3, 5], "6 May")
 }
+
+test "her yes about the fish that she moved reaches a pen that the extra fish already hold" {
+  about_extra_fish = each("Not sure", "No")
+  tab = begin([])
+  write_move(tab, "Pen 1", "Pen 2")
+  sign_and_begin(tab)
+  answer(tab, ["Today", "Pen 5", "No", "Yes", "Two", "Pen 4", "No", "4,000", "3.5"])
+  answer(tab, ["Pen 2", "Yes", "4,000", "4.3", "0", "16,600", "3.9"])
+  sign_and_begin(tab)
+  answer(tab, ["Today", "Pen 1", "No", "No", "Pen 5", "Yes", "10,000", "4.85", "0", "24,000"])
+  answer(tab, ["4.85", "Not known", "Yes", "2027-03-10", "I understand", about_extra_fish, "Yes"])
+  tick_and_file(tab, [2, 4], "10 March")
+
+  bathe(tab, "Pen 1", "Today")
+  answer(tab, ["No", "Yes"])
+  tick_and_file(tab, [1, 2, 4, 5], "7 May")
+  expect holds_of([1, 2, 4, 5]) == held_until(["7 May", "7 May", "7 May", "7 May"])
+  tab.close()
+  wait(24h * 9)
+  expect is_harvest_refused("Pen 2", "2027-03-10")
+}
