@@ -11,6 +11,7 @@ import ./harms {
   her_order_frees_no_pen, holds_its_fish, treatments_hold_their_fish,
 }
 import ./interview { Interview, Next }
+import ./order_claims { keeps_her_order }
 import ./questions { Question, Replies, Reply, kind_of }
 import ./transfer { Transfer, names_pen }
 import ./stock { PenNumber, pen_count }
@@ -136,6 +137,11 @@ pub fn Book.file(edit self, today: Date) -> Int? {
 
   claim if result is some(number) and @records[number - 1] is :transfer(record) {
     frees_no_pen(record, old @records, @farm, old @draft)
+  }
+
+  // It keeps her answers about order, for any hold that comes to light later.
+  claim if result is some(number) and @records[number - 1] is :transfer(record) {
+    keeps_her_order(record, old @records, (old self).interview(today).answers)
   }
 
   // A harvest whose count turns up held fish is in doubt from the start.

@@ -9,6 +9,7 @@ import ./farm { Farm }
 import ./questions { Question, Reply }
 import ./samples { january }
 import ./skarra { opening_farm }
+import ./trail
 import ./transfer { Grade, Reason }
 
 data PlainPen { count: Int = 0, grams: Int = 0, held_until: Date? = none }
@@ -242,16 +243,25 @@ fn Model.after_move(self, day: Day) -> Model {
   }
 
   for through in receiving {
+    var came_first = false
     for number in @took_from(through, day.date) {
-      if until <= day.date or day.follows.has(number) { continue }
+      if until <= day.date { continue }
 
-      dyed = dyed_with(number, @dyes).filter(pen => pen != day.source and not receiving.has(pen))
-      has_delayed = hold_back(edit pens, dyed, until)
-      if cast_doubt(edit harvests, number, until, own) or has_delayed {
-        for pen in dyed { dyes[pen - 1].extend(carried) }
-        for at, harvest in @harvests {
-          if harvest.dyes.has(number) { harvests[at].dyes.extend(carried) }
-        }
+      // She's asked if a yes would change anything now. If not, an earlier yes of hers counts.
+      var held = copy pens, doubted = copy harvests
+      dyed = dyed_with(number, @dyes).filter(pen => not (pen == day.source and day.is_whole))
+      others = dyed.filter(pen => pen != day.source and not receiving.has(pen))
+      has_delayed = hold_back(edit held, others, until)
+      is_asked = cast_doubt(edit doubted, number, until, own) or has_delayed
+      counts = if is_asked { not day.follows.has(number) } else { came_first }
+      if not counts { continue }
+
+      came_first = true
+      pens = held
+      harvests = doubted
+      for pen in dyed { dyes[pen - 1].extend(carried) }
+      for at, harvest in @harvests {
+        if harvest.dyes.has(number) { harvests[at].dyes.extend(carried) }
       }
     }
   }
@@ -395,6 +405,17 @@ fn compare_with_model(dates: [Date], seed: u32) {
     expect book.file(real.date) == number
     model = model.after(real)
     expect pens_of(book.farm) == model.pens
+    compare_trails(book, model)
+  }
+}
+
+// A hold may yet come to light on any record's fish, so the book has to know where they all are.
+fn compare_trails(book: Book, model: Model) {
+  for at in 0..book.records.size {
+    gone = trail.taken_by(book.records, at)
+    expect gone.pens == dyed_with(at + 1, model.dyes)
+    expect gone.harvests.map(it => it.record).sorted()
+      == model.harvests.filter(it => it.dyes.has(at + 1)).map(it => it.number)
   }
 }
 
@@ -462,6 +483,7 @@ fn compare_with_baths(delay: Int, seed: u32) {
     expect pens_of(book.farm) == model.pens
     expect model.harvests.map(it => doubt.doubted_by(book.records, it.number))
       == model.harvests.map(it => it.doubted_by)
+    compare_trails(book, model)
   }
 }
 

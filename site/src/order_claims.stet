@@ -31,6 +31,32 @@ pub spec fn follows_her_order(
     }
 }
 
+// Say that the fish she moved reached a pen before a record's left it, or may have. A hold that's
+// found on them later then goes wherever that record's fish are, and those of each later record
+// from that pen that day, unless she said no about that one.
+pub spec fn keeps_her_order(transfer: Transfer, records: [Filed], replies: Replies) -> Bool {
+  every it in transfer.deliveries {
+    lot = Lot { source: transfer.source, grade: it.grade }
+    every at in 0..records.size {
+      every first in 0..=at {
+        if records[first].took_from(it.pen, transfer.date)
+            and records[at].took_from(it.pen, transfer.date)
+            and replies.get(:arrived_first(lot, it.pen, first + 1)) is some(:yes | :not_sure)
+            and replies.get(:arrived_first(lot, it.pen, at + 1)) != :no {
+          goes_on_to(trail.taken_by(records, at), transfer, records.size)
+        }
+      }
+    }
+  }
+}
+
+// The search follows this transfer's fish into all of that trail, but for a pen that it empties.
+spec fn goes_on_to(gone: trail.Trail, transfer: Transfer, at: Size) -> Bool {
+  gone.harvests.all(it => trail.harvests_of(transfer, at).has(it)) and every pen in gone.pens {
+    trail.reaches(transfer, pen) or (pen == transfer.source and transfer.remaining.count == 0)
+  }
+}
+
 // Nothing has been added that her answers don't call for.
 pub spec fn is_grounded(
   spread: Spread,

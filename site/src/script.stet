@@ -9,7 +9,7 @@ import ./faithful {
 import ./farm { Farm, is_sound, is_sound_course }
 import ./filed { Filed }
 import ./order { Spread, ask_order }
-import ./order_claims { follows_her_order, signing_keeps_her_order }
+import ./order_claims { follows_her_order, keeps_her_order, signing_keeps_her_order }
 import ./questions { Kind, Lot, Objection, Question, Remainder, Replies, Reply }
 import ./stock { Hold, PenNumber, Stock, later, no_fish }
 import ./transfer {
@@ -49,6 +49,7 @@ pub spec fn is_right(record: Filed, farm: Farm, records: [Filed], replies: Repli
     :transfer(it) => is_sound(it, farm)
       and is_faithful(it, replies)
       and follows_her_order(it.exposures, it.doubts, it, farm, records, replies)
+      and keeps_her_order(it, records, replies)
   }
 }
 
@@ -64,6 +65,8 @@ fn ask_transfer(
   claim if succeeds {
     follows_her_order(result.exposures, result.doubts, result, farm, records, answers)
   }
+
+  claim if succeeds { keeps_her_order(result, records, answers) }
 
   counted = add_extra_fish(ask_figures(is_harvest, farm, today, answers), answers)
   Spread { exposures, doubts, harvests_reached } = ask_order(counted, farm, records, answers)

@@ -92,13 +92,13 @@ pub fn union(known: [Harvest], more: [Harvest]) -> List<Harvest> {
 }
 
 // Where the fish that she found may have gone says nothing of the source pen's own.
-fn reaches(record: Transfer, pen: PenNumber) -> Bool {
+pub fn reaches(record: Transfer, pen: PenNumber) -> Bool {
   record.deliveries.any(it => it.pen == pen)
     or record.exposures.any(it => it.pen == pen and not it.were_found)
 }
 
 // The harvests that the fish which a record took may have gone straight into.
-fn harvests_of(record: Transfer, at: Size) -> List<Harvest> {
+pub fn harvests_of(record: Transfer, at: Size) -> List<Harvest> {
   if record.is_harvest() { [record.as_harvest(at + 1)] } else { record.harvests_reached }
 }
 
