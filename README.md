@@ -22,6 +22,7 @@ It's written in Stet, whose pages are experimental. It has only been tried in Ch
 - **A hold can come to light after a harvest.** If the harvest may have included fish that were held on its date, the new record gives its number, date and count. She acknowledges that. The harvest keeps its figures, but warns of it and names each record that showed it, and the list marks it. Withdrawing a record takes back that record's warning alone.
 - **A hold on missing fish is written off openly.** If she finds a receiving pen empty, and its fish were held on the day of the move, she ticks an acknowledgment. "Harvest holds" gives their pen, count and date, and who acknowledged it. Her replies about a pen still apply if she sends another group there.
 - **She's asked the order of a day's moves.** If held fish go into a pen that a filed record of the same date took fish from, she's asked whether they arrived first, for each such record whose answer could lengthen a hold or put a harvest in doubt. A harvest is a record that took fish from its pen, and held fish that she finds in a pen raise the same question. Unless she says no, every other pen that may still have the fish that left takes the arriving hold, if it's later than its own. Its count, weight and latest entry stay. She acknowledges it, and the new record shows it and says why.
+- **Her yes or not sure counts for each later record** that took fish from that pen that day, unless she's asked about that one and says no. Any hold that's later found on the fish that she moved goes wherever her answers let them.
 - **Otherwise, records are taken in the order filed,** even if the fish were held. So if fish really went from Pen 3 to 5, then 5 to 1, then 1 to 2, and she files those backward, Pen 2 is left free.
 - **Extra fish in the source pen have a past too.** If its count is over, and her reason is "An unrecorded move or harvest" or "Not known", she's asked for their hold. All of that pen's fish take the later of that hold and the book's, and each held receiving pen is acknowledged with the date that it ends up with.
 - **The record says which weights are by the book.** No weight is offered for the remainder that's heavier than the largest size group, if that moved, or lighter than the smallest, if that moved.

@@ -6,13 +6,14 @@ import ./faithful { are_acknowledged, are_doubts_acknowledged }
 import ./farm { Farm, are_from_farm, is_sound }
 import ./filed { Filed }
 import ./order_claims {
-  follows_her_order, growth_undoes_nothing, has_grown, is_doubt_warranted, is_followed, is_grounded,
-  is_settled, is_shown, is_warranted, settles_shorter_holds, was_found, was_moved_in,
+  came_first, follows_her_order, growth_undoes_nothing, has_grown, is_doubt_warranted, is_followed,
+  is_grounded, is_settled, is_shown, is_warranted, may_have_left_with, settles_shorter_holds,
+  was_found, was_moved_in,
 }
 import ./questions { Lot, Question, Replies }
 import ./stock { Hold, PenNumber, all_pens }
-import ./trail
-import ./transfer { Exposure, Transfer, delays, is_exposed, latest_hold, names_pen }
+import ./trail { Trail }
+import ./transfer { Delivery, Exposure, Transfer, delays, is_exposed, latest_hold, names_pen }
 
 pub type Origin = moved_in(Lot) | found(fish: Int)
 pub data HeldFish { pen: PenNumber, hold: Hold, origin: Origin }
@@ -26,7 +27,7 @@ pub fn HeldFish.question(self, record: Int) -> Question {
 }
 
 // What her answers about order add to a record.
-pub data Spread { exposures: List<Exposure>, doubts: List<Doubt>, harvests_reached: List<Harvest> }
+pub data Spread { exposures: List<Exposure>, doubts: List<Doubt> }
 
 // The pens and the harvests that, by her answers, this transfer's held fish may have reached.
 pub fn ask_order(transfer: Transfer, farm: Farm, records: [Filed], answers: Replies) -> Spread {
@@ -41,7 +42,7 @@ pub fn ask_order(transfer: Transfer, farm: Farm, records: [Filed], answers: Repl
       and are_doubts_acknowledged(result.doubts, answers)
   }
 
-  var spread = Spread { exposures: [], doubts: [], harvests_reached: [] }
+  var spread = Spread { exposures: [], doubts: [] }
   if transfer.is_harvest() and transfer.extra_hold() is some(hold) {
     spread.doubts.push(Doubt { harvest: transfer.as_harvest(records.size + 1), hold })
   }
@@ -90,6 +91,66 @@ pub fn ask_order(transfer: Transfer, farm: Farm, records: [Filed], answers: Repl
 
   ask_acknowledgments(spread, transfer, answers)
   spread
+}
+
+// Where her answers let the fish that she moved go, whatever their hold.
+pub fn reached_by(transfer: Transfer, records: [Filed], answers: Replies) -> Trail {
+  claim every group in transfer.deliveries {
+    every at in 0..records.size {
+      if may_have_left_with(group, at, transfer, records, answers) {
+        gone = trail.taken_by(records, at)
+        gone.harvests.all(it => result.harvests.has(it)) and every pen in gone.pens {
+          result.pens.has(pen) or (pen == transfer.source and transfer.remaining.count == 0)
+        }
+      }
+    }
+  }
+
+  var taken = List<Size>()
+  for done, group in transfer.deliveries {
+    invariant every it in transfer.deliveries[..done] {
+      every at in 0..records.size {
+        if may_have_left_with(it, at, transfer, records, answers) { taken.has(at) }
+      }
+    }
+
+    taken.append(left_with(group, transfer, records, answers))
+  }
+
+  gone = trail.taken_by_any(records, taken)
+  is_emptied = transfer.remaining.is_empty()
+  Trail { ..gone, pens: gone.pens.filter(pen => not (is_emptied and pen == transfer.source)) }
+}
+
+// The positions of the records that may have taken some of a group on. Fish that were in a pen
+// before one record's left were there for the next too, unless she was asked and said no.
+fn left_with(
+  group: Delivery,
+  transfer: Transfer,
+  records: [Filed],
+  answers: Replies,
+) -> List<Size> {
+  claim every at: Size {
+    result.has(at) == may_have_left_with(group, at, transfer, records, answers)
+  }
+
+  lot = Lot { source: transfer.source, grade: group.grade }
+  var taken = List<Size>(), had_arrived = false
+  for at, earlier in records {
+    invariant every i: Size {
+      taken.has(i) == (i < at and may_have_left_with(group, i, transfer, records, answers))
+    }
+
+    invariant had_arrived == any i in 0..at { came_first(group, i, transfer, records, answers) }
+
+    if not earlier.took_from(group.pen, transfer.date) { continue }
+
+    reply = answers.get(:arrived_first(lot, group.pen, at + 1))
+    if reply is some(:yes | :not_sure) { had_arrived = true }
+    if had_arrived and reply != :no { taken.push(at) }
+  }
+
+  taken
 }
 
 fn ask_acknowledgments(spread: Spread, transfer: Transfer, answers: Replies) {
@@ -182,10 +243,6 @@ fn ask_about(
     prove doubts.all(it => is_doubt_warranted(it, was.exposures, transfer, records, answers))
     spread.exposures.extend(more)
     spread.doubts.extend(doubts)
-    if fish.origin is :moved_in(_) {
-      spread.harvests_reached = trail.union(spread.harvests_reached, gone.harvests)
-    }
-
     proof growth_undoes_nothing(was, spread, transfer, farm, records, answers)
     prove is_followed(fish, at, spread.exposures, spread.doubts, transfer, farm, records, answers)
   }

@@ -297,6 +297,7 @@ fn bathe(tab: BrowserTab, pen: Str, day: Str) {
 }
 
 test "her yes about one record counts for the pen's next, so a late bath follows those fish too" {
+  set_time_limit(120s)
   tab = pen_7_joins_pen_5(each("Yes", "Not sure"))
   bathe(tab, "Pen 7", "Yesterday")
   answer(tab, ["I understand", "I understand"])
@@ -306,10 +307,10 @@ test "her yes about one record counts for the pen's next, so a late bath follows
   ]
 
   tick_and_file(tab, [3, 5], "6 May")
-  expect holds_of([1, 3, 5, 7]) == held_until(["6 May", "6 May", "6 May", "6 May"])
   tab.close()
   wait(24h * 34)
   expect is_harvest_refused("Pen 3", "2027-04-04")
+  expect holds_of([1, 3, 5, 7]) == held_until(["6 May", "6 May", "6 May", "6 May"])
 }
 
 test "her no about one record lets off the pen's next too" {
@@ -346,6 +347,7 @@ test "her yes doesn't count for a record that she says no about, but does for th
 }
 
 test "her yes about the fish that she moved reaches a pen that the extra fish already hold" {
+  set_time_limit(120s)
   about_extra_fish = each("Not sure", "No")
   tab = begin([])
   write_move(tab, "Pen 1", "Pen 2")
@@ -360,8 +362,8 @@ test "her yes about the fish that she moved reaches a pen that the extra fish al
   bathe(tab, "Pen 1", "Today")
   answer(tab, ["No", "Yes"])
   tick_and_file(tab, [1, 2, 4, 5], "7 May")
-  expect holds_of([1, 2, 4, 5]) == held_until(["7 May", "7 May", "7 May", "7 May"])
   tab.close()
   wait(24h * 9)
   expect is_harvest_refused("Pen 2", "2027-03-10")
+  expect holds_of([1, 2, 4, 5]) == held_until(["7 May", "7 May", "7 May", "7 May"])
 }

@@ -6,7 +6,7 @@ import ./order { HeldFish, Spread }
 import ./questions { Lot, Replies }
 import ./stock { Hold, PenNumber }
 import ./trail
-import ./transfer { Exposure, Transfer, is_exposed, names_pen }
+import ./transfer { Delivery, Exposure, Transfer, is_exposed, names_pen }
 
 // The exposures and the doubts are just those that her answers call for.
 pub spec fn follows_her_order(
@@ -31,23 +31,44 @@ pub spec fn follows_her_order(
     }
 }
 
-// Say that the fish she moved reached a pen before a record's left it, or may have. A hold that's
-// found on them later then goes wherever that record's fish are, and those of each later record
-// from that pen that day, unless she said no about that one.
+// A hold that's later found on the fish that she moved goes wherever her answers let them.
 pub spec fn keeps_her_order(transfer: Transfer, records: [Filed], replies: Replies) -> Bool {
   every it in transfer.deliveries {
-    lot = Lot { source: transfer.source, grade: it.grade }
     every at in 0..records.size {
-      every first in 0..=at {
-        if records[first].took_from(it.pen, transfer.date)
-            and records[at].took_from(it.pen, transfer.date)
-            and replies.get(:arrived_first(lot, it.pen, first + 1)) is some(:yes | :not_sure)
-            and replies.get(:arrived_first(lot, it.pen, at + 1)) != :no {
-          goes_on_to(trail.taken_by(records, at), transfer, records.size)
-        }
+      if may_have_left_with(it, at, transfer, records, replies) {
+        goes_on_to(trail.taken_by(records, at), transfer, records.size)
       }
     }
   }
+}
+
+// That record took fish from the group's pen that day. She said yes or not sure about it, or about
+// an earlier one, and didn't say no about this one.
+pub spec fn may_have_left_with(
+  group: Delivery,
+  at: Int,
+  transfer: Transfer,
+  records: [Filed],
+  replies: Replies,
+) -> Bool {
+  lot = Lot { source: transfer.source, grade: group.grade }
+  0 <= at < records.size
+    and records[at].took_from(group.pen, transfer.date)
+    and replies.get(:arrived_first(lot, group.pen, at + 1)) != :no
+    and any first in 0..=at { came_first(group, first, transfer, records, replies) }
+}
+
+pub spec fn came_first(
+  group: Delivery,
+  at: Int,
+  transfer: Transfer,
+  records: [Filed],
+  replies: Replies,
+) -> Bool {
+  lot = Lot { source: transfer.source, grade: group.grade }
+  0 <= at < records.size
+    and records[at].took_from(group.pen, transfer.date)
+    and replies.get(:arrived_first(lot, group.pen, at + 1)) is some(:yes | :not_sure)
 }
 
 // The search follows this transfer's fish into all of that trail, but for a pen that it empties.
@@ -283,6 +304,7 @@ pub proof fn signing_keeps_her_order(
     ..counted,
     exposures,
     doubts,
+    pens_reached: signed.pens_reached,
     harvests_reached: signed.harvests_reached,
     signed_by: signed.signed_by,
   })

@@ -8,7 +8,7 @@ import ./faithful {
 }
 import ./farm { Farm, is_sound, is_sound_course }
 import ./filed { Filed }
-import ./order { Spread, ask_order }
+import ./order { Spread, ask_order, reached_by }
 import ./order_claims { follows_her_order, keeps_her_order, signing_keeps_her_order }
 import ./questions { Kind, Lot, Objection, Question, Remainder, Replies, Reply }
 import ./stock { Hold, PenNumber, Stock, later, no_fish }
@@ -69,10 +69,19 @@ fn ask_transfer(
   claim if succeeds { keeps_her_order(result, records, answers) }
 
   counted = add_extra_fish(ask_figures(is_harvest, farm, today, answers), answers)
-  Spread { exposures, doubts, harvests_reached } = ask_order(counted, farm, records, answers)
+  Spread { exposures, doubts } = ask_order(counted, farm, records, answers)
+  reached = reached_by(counted, records, answers)
   signed_by = ask.name(answers, :signature)
   spec unsigned = counted
-  transfer = Transfer { ..counted, exposures, doubts, harvests_reached, signed_by }
+  transfer = Transfer {
+    ..counted,
+    exposures,
+    doubts,
+    pens_reached: reached.pens,
+    harvests_reached: reached.harvests,
+    signed_by,
+  }
+
   proof signing_keeps_her_order(unsigned, transfer, farm, records, answers)
   transfer
 }

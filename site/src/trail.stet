@@ -26,6 +26,22 @@ pub fn taken_by(records: [Filed], at: Size) -> Trail {
   follow(start, records, at + 1)
 }
 
+// The trails of all those records' fish together.
+pub fn taken_by_any(records: [Filed], positions: [Size]) -> Trail {
+  claim every at in positions {
+    part = taken_by(records, at)
+    part.pens.all(it => result.pens.has(it)) and part.harvests.all(it => result.harvests.has(it))
+  }
+
+  var all = Trail {}
+  for at in positions {
+    part = taken_by(records, at)
+    all = Trail { pens: union(all.pens, part.pens), harvests: union(all.harvests, part.harvests) }
+  }
+
+  all
+}
+
 // The trail of the fish that the book leaves in a pen on that day, or none if it leaves it empty.
 // A pen's transfers are filed in order of date, so they're the "before" of its first later one.
 pub fn left_in(pen: PenNumber, day: Date, farm: Farm, records: [Filed]) -> Trail? {
@@ -85,8 +101,8 @@ fn follow(start: Trail, records: [Filed], from: Size) -> Trail {
   Trail { pens, harvests }
 }
 
-pub fn union(known: [Harvest], more: [Harvest]) -> List<Harvest> {
-  claim every it: Harvest { result.has(it) == (known.has(it) or more.has(it)) }
+fn union<T: Equal + Copy>(known: [T], more: [T]) -> List<T> {
+  claim every it: T { result.has(it) == (known.has(it) or more.has(it)) }
 
   known + more.filter(it => not known.has(it))
 }
@@ -94,6 +110,7 @@ pub fn union(known: [Harvest], more: [Harvest]) -> List<Harvest> {
 // Where the fish that she found may have gone says nothing of the source pen's own.
 pub fn reaches(record: Transfer, pen: PenNumber) -> Bool {
   record.deliveries.any(it => it.pen == pen)
+    or record.pens_reached.has(pen)
     or record.exposures.any(it => it.pen == pen and not it.were_found)
 }
 

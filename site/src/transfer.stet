@@ -55,8 +55,7 @@ pub data ExtraFish is Json { hold: Hold? }
 
 // A pen that held fish may have reached, among the fish that an earlier `record` took out of the
 // pen that they were moved into or found in, `through`. `booked` is what the pen would be left with
-// otherwise. It's kept even if the pen was already held for as long, since a longer hold may yet
-// turn out to have gone the same way.
+// otherwise. It's kept even if the pen was already held for as long.
 pub data Exposure is Json {
   pen: PenNumber,
   booked: Stock,
@@ -85,8 +84,9 @@ pub data Transfer is Json {
   exposures: List<Exposure> = [],
   harvested: Stock = no_fish,
   doubts: List<Doubt> = [],
-  // The earlier harvests that she said the moved fish may have reached. Like an exposure, each is
-  // kept even if their hold had run out by then.
+  // Where her answers about order let the moved fish go, besides their own pens. Each is kept even
+  // if their hold made no difference to it, since a longer one may yet come to light.
+  pens_reached: List<PenNumber> = [],
   harvests_reached: List<Harvest> = [],
 }
 
