@@ -24,6 +24,13 @@ pub fn begin(replies: [Str], kind: Str = "transfer") -> BrowserTab {
   tab
 }
 
+pub fn open_book(saved: Str) -> BrowserTab {
+  tab = open_tab("/")
+  tab.store(:unsent, "stock-book", saved)
+  tab.reload()
+  tab
+}
+
 pub fn heading(tab: BrowserTab) -> Text { tab.texts(css("h1")).join(" | ") }
 
 // Pen 3 is graded into three. The small fish join Pen 6, which has a longer hold, the medium are

@@ -1,6 +1,7 @@
 // Moves of one day that are filed in another order than they happened.
 import test_tabs { BrowserTab, css, open_tab, wait }
-import ./manager { answer, bath, begin, file_and_begin, heading, holds_of, withdraw }
+import ./manager { answer, bath, begin, file_and_begin, heading, holds_of, open_book, withdraw }
+import ./samples { fifth_book_of_extras, fifth_book_of_moves }
 
 with test_tabs
 
@@ -366,4 +367,18 @@ test "her yes about the fish that she moved reaches a pen that the extra fish al
   wait(24h * 9)
   expect is_harvest_refused("Pen 2", "2027-03-10")
   expect holds_of([1, 2, 4, 5]) == held_until(["7 May", "7 May", "7 May", "7 May"])
+}
+
+test "her yes and her no in the fifth version's book count for a bath that's filed now" {
+  tab = open_book(fifth_book_of_moves)
+  expect holds_of([1, 2, 3]) == ["Held until 10 Mar 2027", "No hold", "Held until 4 Apr 2027"]
+  bathe(tab, "Pen 7", "Yesterday")
+  tick_and_file(tab, [7, 1, 3, 5], "6 May")
+}
+
+test "her yes in the fifth version's book counts for a pen that the extra fish already held" {
+  tab = open_book(fifth_book_of_extras)
+  bathe(tab, "Pen 1", "Today")
+  answer(tab, ["No", "Yes"])
+  tick_and_file(tab, [1, 2, 4, 5], "7 May")
 }

@@ -17,6 +17,14 @@ pub const third_book: Str = embed "golden/third_book.json"
 // harvested. Record 3 is a bath that they'd all had, and she acknowledged it though it had run out.
 pub const fourth_book: Str = embed "golden/fourth_book.json"
 
+// The fifth saved these, on 1 March. In the first, Pen 5's fish went to Pens 1, 2 and 3, and then
+// some of Pen 7's joined Pen 5. She said yes about record 1 and no about 2, and wasn't asked about 3.
+pub const fifth_book_of_moves: Str = embed "golden/fifth_book_of_moves.json"
+
+// Pen 1's fish went to Pen 2, Pen 5's to Pens 4 and 2, and then Pen 1's to Pen 5. She wasn't sure
+// about Pen 1's extra fish, which held Pen 2, and said yes about those that she moved.
+pub const fifth_book_of_extras: Str = embed "golden/fifth_book_of_extras.json"
+
 pub fn january(day: Int) -> Date { Date.of(2027, 1, day) else panic("January has 31 days") }
 
 pub fn held_until(day: Int) -> Hold {
