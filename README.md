@@ -110,7 +110,8 @@ They're about the book as one tab has it. **After a failed save, a tab can miss 
 - If a change leaves other fish behind, she's asked the remainder's count and weight again. A group that moved keeps its figures when she changes its destination or the date.
 - A form that the first version saved asks again for its acknowledgments and the remainder's figures, since it didn't say which fish they were for.
 - Records that earlier versions filed print as they did, even a treatment that had run out. The first two versions' have no write-offs or marks, and those versions didn't count withdrawals. If one had withdrawn a record and not yet replaced it, the replacement is revision 2, but of a withdrawn record 1 they left no sign.
-- Don't go back to an earlier version. The last would forget which treatments had run out, and print them as acknowledged. The others would refuse a book that this one has saved.
+- The first five versions didn't save her answers about order, so those are read back from what each record did. In the rare case that this leaves one unclear, the fish are taken to have gone on. A hold that those versions missed isn't put back until she files its treatment again.
+- Don't go back to an earlier version, which would refuse a book that this one has saved.
 - Only the record that was filed last can be corrected, and only while no other form has been started. If she withdraws and discards it, the one before still can't be.
 - A book that can't be read is left as it is, and every screen says so, until she resets the farm.
 - If a save fails, she can carry on, and every screen warns her until one works.

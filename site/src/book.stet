@@ -11,6 +11,7 @@ import ./harms {
   her_order_frees_no_pen, holds_its_fish, treatments_hold_their_fish,
 }
 import ./interview { Interview, Next }
+import ./old_answers
 import ./order_claims { keeps_her_order }
 import ./questions { Question, Replies, Reply, kind_of }
 import ./transfer { Transfer, names_pen }
@@ -47,9 +48,34 @@ spec fn undoes(before: Farm, after: Farm, record: Filed) -> Bool {
 
 pub Book is Json {
   is_saved = true
-  version = 2
-  fn upgrade(take old: BookV1) -> Book {
+  version = 3
+  fn upgrade(take old: BookV2) -> Book {
     Book {
+      farm: old.farm,
+      records: old_answers.restore(old.records),
+      draft: old.draft,
+      latest: old.latest,
+      withdrawn: old.withdrawn,
+    }
+  }
+}
+
+// The book as it was saved before its records kept all that her answers about order reach.
+type BookV2 {
+  farm: Farm,
+  records: List<Filed> = [],
+  draft: Replies = Replies(),
+  latest: Filing? = none,
+  withdrawn: List<Int> = [],
+}
+  claim if @latest is some(filing) {
+    @records.last() is some(record) and undoes(filing.farm_before, @farm, record)
+  }
+
+pub BookV2 is Json {
+  version = 2
+  fn upgrade(take old: BookV1) -> BookV2 {
+    BookV2 {
       farm: old.farm,
       records: old.records.map(it => Filed.transfer(it)),
       draft: old.draft,

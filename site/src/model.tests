@@ -6,6 +6,8 @@ import time { Date }
 import ./book { Book }
 import ./doubt
 import ./farm { Farm }
+import ./old_answers
+import ./order
 import ./questions { Question, Reply }
 import ./samples { january }
 import ./skarra { opening_farm }
@@ -406,6 +408,7 @@ fn compare_with_model(dates: [Date], seed: u32) {
     model = model.after(real)
     expect pens_of(book.farm) == model.pens
     compare_trails(book, model)
+    read_answers_back(book)
   }
 }
 
@@ -417,6 +420,15 @@ fn compare_trails(book: Book, model: Model) {
     expect gone.harvests.map(it => it.record).sorted()
       == model.harvests.filter(it => it.dyes.has(at + 1)).map(it => it.number)
   }
+}
+
+// Read back as an older version's would be, the latest record's answers lose no pen or harvest.
+fn read_answers_back(book: Book) {
+  some(:transfer(record)) = book.records.last() else return
+  earlier = book.records[..book.records.size - 1]
+  reached = order.reached_by(record, earlier, old_answers.her_answers(record, earlier))
+  expect record.pens_reached.all(it => reached.pens.has(it))
+  expect record.harvests_reached.all(it => reached.harvests.has(it))
 }
 
 fn in_order(take day: Day, model: Model) -> Day {
@@ -484,6 +496,7 @@ fn compare_with_baths(delay: Int, seed: u32) {
     expect model.harvests.map(it => doubt.doubted_by(book.records, it.number))
       == model.harvests.map(it => it.doubted_by)
     compare_trails(book, model)
+    read_answers_back(book)
   }
 }
 

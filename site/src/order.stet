@@ -184,7 +184,7 @@ fn found_fish(transfer: Transfer) -> List<HeldFish> {
   found
 }
 
-fn moved_fish(transfer: Transfer, exposures: [Exposure]) -> List<HeldFish> {
+pub fn moved_fish(transfer: Transfer, exposures: [Exposure]) -> List<HeldFish> {
   claim result.all(it => was_moved_in(it, exposures, transfer))
   claim every fish: HeldFish {
     if was_moved_in(fish, exposures, transfer) {

@@ -18,7 +18,8 @@ pub const third_book: Str = embed "golden/third_book.json"
 pub const fourth_book: Str = embed "golden/fourth_book.json"
 
 // The fifth saved these, on 1 March. In the first, Pen 5's fish went to Pens 1, 2 and 3, and then
-// some of Pen 7's joined Pen 5. She said yes about record 1 and no about 2, and wasn't asked about 3.
+// some of Pen 7's joined Pen 5. She said yes about record 1 and no about 2, and wasn't asked
+// about 3.
 pub const fifth_book_of_moves: Str = embed "golden/fifth_book_of_moves.json"
 
 // Pen 1's fish went to Pen 2, Pen 5's to Pens 4 and 2, and then Pen 1's to Pen 5. She wasn't sure

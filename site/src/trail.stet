@@ -107,11 +107,9 @@ fn union<T: Equal + Copy>(known: [T], more: [T]) -> List<T> {
   known + more.filter(it => not known.has(it))
 }
 
-// Where the fish that she found may have gone says nothing of the source pen's own.
+// The pens that the fish which a record took may have gone straight into.
 pub fn reaches(record: Transfer, pen: PenNumber) -> Bool {
-  record.deliveries.any(it => it.pen == pen)
-    or record.pens_reached.has(pen)
-    or record.exposures.any(it => it.pen == pen and not it.were_found)
+  record.deliveries.any(it => it.pen == pen) or record.pens_reached.has(pen)
 }
 
 // The harvests that the fish which a record took may have gone straight into.
