@@ -1,4 +1,5 @@
 import widgets/dialog
+import ./book { Book }
 import ./form { Form }
 import ./frame { Frame }
 import ./home { Home, Unreadable }
@@ -13,6 +14,9 @@ claim before office.start_new_book() { dialog.confirm returned true }
 
 // Nothing else saves over her book.
 claim never uses Storage.set except [office.change, office.start_new_book]
+
+// A record is filed on the day that the clock gave at that very press.
+claim before Book.file(_, day) { office.read_date() returned day }
 
 // The screens differ only in their query, so a reload works on a host that just serves files.
 view Screen(
