@@ -26,6 +26,7 @@ It's written in Stet, whose pages are experimental. It has only been tried in Ch
 - **Otherwise, records are taken in the order filed,** even if the fish were held. So if fish really went from Pen 3 to 5, then 5 to 1, then 1 to 2, and she files those backward, Pen 2 is left free.
 - **Extra fish in the source pen have a past too.** If its count is over, and her reason is "An unrecorded move or harvest" or "Not known", she's asked for their hold. All of that pen's fish take the later of that hold and the book's, and each held receiving pen is acknowledged with the date that it ends up with.
 - **The record says which weights are by the book.** No weight is offered for the remainder that's heavier than the largest size group, if that moved, or lighter than the smallest, if that moved.
+- **Each press goes by the clock at that moment:** for "Today" and "Yesterday", for checking a typed date, and for the day of filing. An answer that she has already given keeps its date.
 - **A correction leaves a trace.** A record that's filed under a withdrawn number says which revision it is, and that it replaces earlier printouts, even if it's of a different transfer.
 - **A group that moved keeps its figures** when she changes whether the whole pen moved.
 

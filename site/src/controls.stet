@@ -4,19 +4,27 @@ import time { Date }
 import ./entries { read_count, read_period, read_temperature, read_weight }
 import ./figures
 import ./interview { Interview }
+import ./office
 import ./pen_picture { PenCard }
-import ./questions { Reply }
+import ./questions { Prompt, Reply }
 import ./stock { pen_count }
-import ./wording { Option }
+import ./wording
 
-pub view Choices(options: List<Option>, given: Reply?, on.reply: Reply) {
-  for option in options {
+pub view Choices(prompt: Prompt, given: Reply?, on.reply: Reply) {
+  // "Today" may have become another day since it was drawn.
+  fn choose(label: Str) {
+    options = wording.options(prompt, office.check_the_date())
+    option = options.first_where(it => it.label == label) else panic("no label depends on the day")
+    on.reply(option.reply)
+  }
+
+  for option in wording.options(prompt, office.today) {
     is_chosen = given == option.reply
     <button
       type="button"
       class="plain choice"
       aria-pressed={is_chosen}
-      on.click={on.reply(option.reply)}
+      on.click={choose(option.label)}
     >
       <span>
         <strong>{option.label}</strong>
@@ -121,7 +129,9 @@ pub view DateReply(label: Str, interview: Interview, given: Reply?, on.reply: Re
       return
     }
 
-    @problem = interview.objection_to(:date(day)).map(it => wording.refusal(it, interview.kind))
+    _ = office.check_the_date()
+    now = office.interview_after(interview.steps.size, interview.kind)
+    @problem = now.objection_to(:date(day)).map(it => wording.refusal(it, interview.kind))
     if @problem is none { on.reply(:date(day)) }
   }
 

@@ -10,6 +10,7 @@ import ./skarra { opening_farm }
 
 const book_key = "stock-book"
 
+// The date that screens are drawn by. A press goes by `check_the_date`, as this may be behind.
 pub var today = read_date()
 
 // Whether her last press on this screen did nothing, as another tab had changed the book.
@@ -56,7 +57,7 @@ pub fn answer(question: Question, reply: Reply) -> Bool {
 
 // Returns the new record's number.
 pub fn file() -> Int? {
-  day = @today
+  day = check_the_date()
   try change(@shown, book => book.file(day))
 }
 
@@ -69,7 +70,7 @@ pub fn discard_draft(seen: Book) { _ = change(seen, book => book.discard_draft()
 
 pub fn start_new_book() {
   @was_overtaken = false
-  @saved.set(Book(opening_farm(@today)))
+  @saved.set(Book(opening_farm(check_the_date())))
 
   // The slot skips that save if the new book equals the one that stands in for unreadable text.
   if @is_unreadable { _ = Storage.set(:unsent, book_key, none) }
@@ -83,10 +84,18 @@ task forget_the_last_screen {
 
 // The page may be left open overnight.
 task follow_the_date {
+  restart on router.url
+
   loop {
+    _ = check_the_date()
     await sleep(1m)
-    @today = read_date()
   }
+}
+
+pub fn check_the_date() -> Date {
+  day = read_date()
+  @today = day
+  day
 }
 
 fn read_date() -> Date { locale.local_date(Clock.now()) else time.date(Clock.now()) }

@@ -8,7 +8,6 @@ import ./wording
 
 pub view Replies(interview: Interview, prompt: Prompt, on.reply: Reply) {
   live given = office.draft.get(prompt.question)
-  live options = wording.options(prompt, interview.today)
 
   if @given is some(reply) and interview.objection_to(reply) is some(objection) {
     <Problem text="The answer you gave doesn’t fit. {wording.refusal(objection, interview.kind)}"/>
@@ -16,7 +15,7 @@ pub view Replies(interview: Interview, prompt: Prompt, on.reply: Reply) {
 
   // The likeliest dates go above the field. Elsewhere the field comes first.
   if prompt.question == first_question(interview.kind) or prompt.question is :last_day(_) {
-    <Choices options={@options} given={@given} on.reply={on.reply(value)}/>
+    <Choices prompt={prompt} given={@given} on.reply={on.reply(value)}/>
     <DateReply
       label={if prompt.question is :last_day(_) { "Or a later day" } else { "Or an earlier day" }}
       interview={interview}
@@ -30,7 +29,7 @@ pub view Replies(interview: Interview, prompt: Prompt, on.reply: Reply) {
       given={@given}
       on.reply={on.reply(value)}
     />
-    <Choices options={@options} given={@given} on.reply={on.reply(value)}/>
+    <Choices prompt={prompt} given={@given} on.reply={on.reply(value)}/>
   }
 }
 
