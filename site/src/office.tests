@@ -1,5 +1,5 @@
 import test_tabs { BrowserTab, css, open_tab, wait }
-import ./manager { begin, grade_pen_3, heading }
+import ./manager { bath, begin, file_and_begin, grade_pen_3, heading, holds_of }
 
 with test_tabs
 
@@ -130,4 +130,26 @@ test "every screen warns of an unsaved change, until a save works and includes i
   manager.answer(tab, ["Yesterday"])
   expect not tab.has_text(css("body"), "The book couldn’t be saved")
   expect open_tab("/").texts(css(".pen-card")) == pens
+}
+
+const work_lost = "The book was changed in another tab, so that wasn’t done, and this tab’s unsaved work isn’t in it. Check it first."
+
+test "after a failed save, a tab can't harvest a pen that another has held since" {
+  tab = begin(["Today", "Pen 5", "No", "No", "Pen 4", "No", "5,000", "3.9", "0", "19,600", "3.9"])
+  manager.answer(tab, ["Morag"])
+  file_and_begin(tab, [], kind: "harvest")
+  tab.set_storage_full(true)
+  manager.answer(tab, ["Today"])
+  tab.set_storage_full(false)
+
+  other = begin(bath("Pen 1", "Today", "500", "7.5") + ["I understand", "Ewan"], kind: "treatment")
+  other.click("Yes, file the record")
+  manager.answer(tab, ["Pen 1"])
+  expect tab.texts(css(".problem")) == [work_lost]
+
+  for target in ["Skarra Sound", "Record a harvest"] { tab.click(target) }
+  manager.answer(tab, ["Today"])
+  expect tab.texts(css("button:disabled strong")).has("Pen 1") and tab.count(css(".problem")) == 0
+  tab.visit("/?record=2")
+  expect heading(tab) == "Treatment record 2" and holds_of([1]) == ["Held until 7 May 2027"]
 }
