@@ -15,6 +15,12 @@ table Errand  | button: Str {
 // Takes her to where only that button is left to press.
 fn on_the_point_of(errand: Errand) -> BrowserTab {
   tab = begin(["Today", "Pen 1", "Yes", "No", "Pen 4", "No", "38,400", "5", "0", "Morag"])
+  go_on_to(tab, errand)
+  tab
+}
+
+// From the last check.
+fn go_on_to(tab: BrowserTab, errand: Errand) {
   clicks: List<Str> = match errand {
     :answering => ["Back"]
     :filing => []
@@ -25,7 +31,6 @@ fn on_the_point_of(errand: Errand) -> BrowserTab {
 
   for target in clicks { tab.click(target) }
   if errand == :answering { tab.type("Your name", "Isla") }
-  tab
 }
 
 fn saved_text(tab: BrowserTab) -> Text {
@@ -152,4 +157,75 @@ test "after a failed save, a tab can't harvest a pen that another has held since
   expect tab.texts(css("button:disabled strong")).has("Pen 1") and tab.count(css(".problem")) == 0
   tab.visit("/?record=2")
   expect heading(tab) == "Treatment record 2" and holds_of([1]) == ["Held until 7 May 2027"]
+}
+
+// The same place, but her last answer wasn't saved.
+fn unsaved_on_the_point_of(errand: Errand) -> BrowserTab {
+  tab = begin(["Today", "Pen 1", "Yes", "No", "Pen 4", "No", "38,400", "5", "0", "Morag"])
+  tab.click("Back")
+  tab.set_storage_full(true)
+  manager.answer(tab, ["Morag Lennox"])
+  go_on_to(tab, errand)
+  expect tab.has_text(css(".problem"), "The book couldn’t be saved")
+  tab
+}
+
+test "with unsaved work too, no press but a reset changes another tab's book, which she then has" {
+  set_time_limit(120s)
+  errand = each(Errand.all.filter(it => it != :resetting))
+  tab = unsaved_on_the_point_of(errand)
+  elsewhere = saved_text(tab).replace("Morag", "Ewan")
+  tab.set_storage_full(false)
+  tab.store(:unsent, "stock-book", elsewhere, is_heard: each(true, false))
+  tab.set_storage_full(each(true, false))
+  tab.click(errand.button)
+  expect saved_text(tab) == elsewhere and tab.texts(css(".problem")) == [work_lost]
+
+  tab.set_storage_full(false)
+  for target in ["Skarra Sound", "Carry on with your transfer", "Yes, file the record"] {
+    tab.click(target)
+  }
+
+  expect tab.count(css(".problem")) == 0
+  expect open_tab("/?record=1").has_text(css("footer"), "Recorded by Ewan")
+}
+
+test "with unsaved work too, only a reset saves over a book that has become unreadable" {
+  errand = each(Errand.all)
+  tab = unsaved_on_the_point_of(errand)
+  tab.set_storage_full(false)
+  tab.store(:unsent, "stock-book", "a newer version's book", is_heard: each(true, false))
+  tab.click(errand.button)
+  if errand != :resetting {
+    expect saved_text(tab) == "a newer version's book" and heading(tab) == "The book won’t open."
+    for target in ["Reset the farm", "Erase and reset"] { tab.click(target) }
+  }
+
+  expect tab.is_visible("Record a transfer") and tab.count(css(".problem")) == 0
+  expect open_tab("/").is_visible("Record a transfer")
+}
+
+test "a reset goes ahead over unsaved work and another tab's, and is saved once it can be" {
+  tab = unsaved_on_the_point_of(:resetting)
+  tab.set_storage_full(false)
+  tab.store(:unsent, "stock-book", saved_text(tab).replace("Morag", "Ewan"))
+  tab.set_storage_full(each(true, false))
+  tab.click("Erase and reset")
+  tab.set_storage_full(false)
+  tab.click("Record a harvest")
+  manager.answer(tab, ["Today"])
+  expect tab.count(css(".problem")) == 0 and open_tab("/").is_visible("Carry on with your harvest")
+}
+
+test "she isn't told to print an unsaved record once another tab has changed the book" {
+  tab = unsaved_on_the_point_of(:filing)
+  tab.click("Yes, file the record")
+  tab.set_storage_full(false)
+  is_heard = each(true, false)
+  tab.store(:unsent, "stock-book", saved_text(tab).replace("Morag", "Ewan"), is_heard: is_heard)
+  if not is_heard { tab.click(each("Print", "Back to the pens")) }
+  expect tab.texts(css(".problem")) == [
+    "The book was changed in another tab, and this tab’s unsaved work isn’t in it. "
+      + "What’s shown here is out of date, so reload the page.",
+  ]
 }
