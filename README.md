@@ -117,6 +117,7 @@ They're about the book as one tab has it. **After a failed save, a tab can miss 
 - A book that can't be read is left as it is, and every screen says so, until she resets the farm.
 - If a save fails, she can carry on, and every screen warns her until one works.
 - If another tab has changed the book since she was shown it, her press does nothing, and she's told why. A reset goes ahead anyway.
+- That holds after a failed save too, whether or not saving works yet. The other tab's book stands, and she's told that this tab's unsaved work isn't in it. That work stays on screen, marked as out of date, until she next tries to change it or reloads, but **Print** does nothing.
 - The farm's opening dates are counted from the day of her first answer, or of a reset. Until then they move with each visit. Stocking, growth and everyday deaths can't be entered.
 - Each fish that's drawn stands for a thousand, rounded up, to a limit of 120 in a pen.
 

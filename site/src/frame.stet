@@ -1,7 +1,7 @@
 import icons { Icon }
 import widgets/dialog
 import ./controls { Problem }
-import ./office
+import ./office { Clash }
 import ./skarra { site_name }
 
 pub view Frame(children: view()) {
@@ -18,14 +18,19 @@ pub view Frame(children: view()) {
 
 // These can't be dismissed. Stet's own notice of a failed save can, and then doesn't come back.
 view Warnings() {
-  if not (office.is_unsaved or office.was_overtaken) { return }
+  if not office.is_unsaved and office.clash is none { return }
 
   <div class="warnings screen-only">
-    if office.is_unsaved {
+    if office.clash is some(clash) {
+      <Problem text="The book was changed in another tab, {consequence(clash)}"/>
+    } else {
       <Problem text="The book couldn’t be saved, so print any new record before you leave."/>
     }
-    if office.was_overtaken {
-      <Problem text="The book was changed in another tab, so that wasn’t done. Check it first."/>
-    }
   </div>
+}
+
+table consequence(clash: Clash) -> Str {
+  :overtaken => "so that wasn’t done. Check it first."
+  :lost_work => "so that wasn’t done, and this tab’s unsaved work isn’t in it. Check it first."
+  :outdated  => "and this tab’s unsaved work isn’t in it. What’s shown here is out of date, so reload the page."
 }

@@ -1,4 +1,5 @@
 // The page's state: the book, which is kept in the browser, and today's date.
+import json
 import locale
 import router
 import storage
@@ -13,15 +14,23 @@ const book_key = "stock-book"
 // The date that screens are drawn by. A press goes by `check_the_date`, as this may be behind.
 pub var today = read_date()
 
-// Whether her last press on this screen did nothing, as another tab had changed the book.
-pub var was_overtaken = false
+// Another tab has changed the book. Either her last press on this screen did nothing, which may
+// have `lost_work` that wasn't saved, or that work is still shown and is `outdated`.
+pub type Clash = overtaken | lost_work | outdated
+pub var clash: Clash? = none
 
 var new_book = Book(opening_farm(read_date()))
 
 // This area outlasts a browser that's killed just after she has filed a record.
 live saved = storage.slot(book_key, @new_book, area: :unsent, shows_notice: false)
 
-pub live is_unreadable = @saved.is_unreadable
+// Once a save fails, the slot stops following other tabs. So this is the text that its unsaved work
+// was built on, and whether that has since been replaced by one that can't be read.
+var built_on: Text? = none
+var has_become_unreadable = false
+live other_tabs = storage.watch(book_key, on.outside_change: _ = check_for_missed_save())
+
+pub live is_unreadable = @saved.is_unreadable or @has_become_unreadable
 pub live is_unsaved = @saved.has_failed
 pub live shown = @saved.value
 pub live farm = @shown.farm
@@ -42,13 +51,43 @@ pub fn interview_after(steps: Int, wanted: Kind) -> Interview {
 // Every change but a reset is made here. It returns none, and saves nothing, unless the saved book
 // is the one that she has `seen`.
 fn change<R: Owned>(take seen: Book, make_change: pure fn(edit Book) -> R) -> R? {
+  if check_for_missed_save() {
+    take_up_saved_book()
+    @clash = :lost_work
+    return none
+  }
+
   // A tab that was frozen may have missed another's save.
   @saved.read_again()
   if @is_unreadable { return none }
 
-  @was_overtaken = @shown != seen
-  if @was_overtaken { return none }
-  some(@saved.change(make_change))
+  @clash = if @shown != seen { :overtaken } else { none }
+  if @clash is not none { return none }
+
+  outcome = @saved.change(make_change)
+  note_failed_save()
+  some(outcome)
+}
+
+fn stored_text() -> Text? { Storage.get(:unsent, book_key) }
+
+fn note_failed_save() {
+  if @is_unsaved { @built_on = stored_text() }
+}
+
+// Returns whether another tab has saved since this one failed to, and if so warns her.
+pub fn check_for_missed_save() -> Bool {
+  is_outdated = @is_unsaved and stored_text() != @built_on
+  if is_outdated { @clash = :outdated }
+  is_outdated
+}
+
+// The slot only drops its unsaved work when it's set, so it's set to the book that's already there.
+fn take_up_saved_book() {
+  theirs = if stored_text() is some(text) { json.try_decode<Book>(text) } else { @new_book }
+  @has_become_unreadable = theirs is none
+  @saved.set(theirs else return)
+  note_failed_save()
 }
 
 pub fn answer(question: Question, reply: Reply) -> Bool {
@@ -69,17 +108,20 @@ pub fn withdraw(seen: Book, number: Int) -> Bool {
 pub fn discard_draft(seen: Book) { _ = change(seen, book => book.discard_draft()) }
 
 pub fn start_new_book() {
-  @was_overtaken = false
+  @clash = none
+  @has_become_unreadable = false
   @saved.set(Book(opening_farm(check_the_date())))
 
   // The slot skips that save if the new book equals the one that stands in for unreadable text.
   if @is_unreadable { _ = Storage.set(:unsent, book_key, none) }
+  note_failed_save()
 }
 
 task forget_the_last_screen {
   restart on router.url
 
-  @was_overtaken = false
+  @clash = none
+  _ = check_for_missed_save()
 }
 
 // The page may be left open overnight.

@@ -1,5 +1,6 @@
 import test_tabs { BrowserTab, css, open_tab, wait }
 import ./manager { bath, begin, file_and_begin, grade_pen_3, heading, holds_of }
+import ./samples { fifth_book_of_moves }
 
 with test_tabs
 
@@ -228,4 +229,17 @@ test "she isn't told to print an unsaved record once another tab has changed the
     "The book was changed in another tab, and this tab’s unsaved work isn’t in it. "
       + "What’s shown here is out of date, so reload the page.",
   ]
+}
+
+test "a tab goes on from an older version's save, though it had no room to write that again" {
+  tab = unsaved_on_the_point_of(:answering)
+  tab.store(:unsent, "stock-book", fifth_book_of_moves)
+  tab.click("Continue")
+  expect saved_text(tab) == fifth_book_of_moves and tab.texts(css(".problem")) == [work_lost]
+
+  tab.set_storage_full(false)
+  manager.answer(tab, ["Today"])
+  expect tab.count(css(".problem")) == 0
+  tab.visit("/")
+  expect tab.is_visible("Record 4") and tab.is_visible("Carry on with your transfer")
 }

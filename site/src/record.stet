@@ -24,7 +24,7 @@ pub view Record(number: Size) {
             </p>
           }
         </hgroup>
-        <button class="go screen-only" on.click={Window.print()}>
+        <button class="go screen-only" on.click={print()}>
           <Icon name={icons.printer}/>"Print"
         </button>
       </header>
@@ -45,6 +45,11 @@ pub view Record(number: Size) {
       <button class="link" on.click={ask_to_withdraw(number)}>"Correct this record"</button>
     }
   </p>
+}
+
+// An unsaved record may call a pen clear that another tab has held since.
+fn print() {
+  if not office.check_for_missed_save() { Window.print() }
 }
 
 action ask_to_withdraw(number: Int) {
