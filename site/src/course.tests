@@ -1,5 +1,6 @@
 import test_tabs { BrowserTab, css, open_tab, wait }
-import ./manager { answer, bath, begin, file_and_begin, heading, holds_of, withdraw }
+import ./manager { answer, bath, begin, file_and_begin, heading, holds_of, open_book, withdraw }
+import ./samples { fifth_book_of_treatments }
 
 with test_tabs
 
@@ -302,4 +303,54 @@ test "every screen of a treatment fits a phone" {
     tab.visit("/?question={number}")
     expect not tab.overflows_horizontally(css("html"))
   }
+}
+
+const too_long_ago = "The first day can’t be more than 90 days ago."
+
+// Its first day was 90 days ago when she filed it, and is 91 now.
+fn withdraw_old_course() -> BrowserTab {
+  tab = begin(["2026-12-01", "Pen 1", "Antibiotic course", "2026-12-11"], kind: "treatment")
+  answer(tab, ["500", "5.0", "I understand", "Morag"])
+  tab.click("Yes, file the record")
+  wait(24h)
+  withdraw(tab)
+  tab.reload()
+  tab
+}
+
+test "an old treatment can be corrected, with the first day that it was filed with" {
+  tab = withdraw_old_course()
+  expect heading(tab) == "Is this what happened?"
+  tab.click("Change: When did the treatment begin?")
+  answer(tab, ["2026-11-30"])
+  expect tab.texts(css(".problem")) == [too_long_ago]
+
+  // She can change it, and change it back.
+  answer(tab, ["2026-12-02"])
+  tab.visit("/?question=1&resume=true")
+  answer(tab, ["2026-12-01"])
+  tab.click("Change: {her_name}")
+  answer(tab, ["Morag Lennox"])
+  tab.click("Yes, file the record")
+  expect tab.has_text(css(".revision"), "Revision 2.")
+  expect tab.is_visible("Antibiotic course in Pen 1 from 1 December 2026 to 11 December 2026")
+  expect holds_of([1]) == ["Held until 21 Mar 2027"]
+}
+
+test "the next treatment has the usual limit, whether she files the correction or discards it" {
+  tab = withdraw_old_course()
+  clicks: List<Str> =
+    each(["Yes, file the record", "Skarra Sound"], ["Skarra Sound", "Discard it", "Discard"])
+  for target in clicks + ["Record a treatment"] { tab.click(target) }
+  answer(tab, ["2026-12-01"])
+  expect tab.texts(css(".problem")) == [too_long_ago]
+}
+
+test "a correction that the fifth version began can be finished, however late" {
+  tab = open_book(fifth_book_of_treatments)
+  wait(24h)
+  tab.click("Carry on with your treatment")
+  tab.click("Yes, file the record")
+  expect tab.has_text(css(".revision"), "Revision 2.")
+  expect holds_of([1]) == ["Held until 21 Mar 2027"]
 }

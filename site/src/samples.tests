@@ -26,6 +26,10 @@ pub const fifth_book_of_moves: Str = embed "golden/fifth_book_of_moves.json"
 // about Pen 1's extra fish, which held Pen 2, and said yes about those that she moved.
 pub const fifth_book_of_extras: Str = embed "golden/fifth_book_of_extras.json"
 
+// Record 2 is a bath that had run out, and put record 1's harvest in doubt with no tick. She has
+// withdrawn record 3, an antibiotic course in Pen 1 from 1 December, and not yet filed it again.
+pub const fifth_book_of_treatments: Str = embed "golden/fifth_book_of_treatments.json"
+
 pub fn january(day: Int) -> Date { Date.of(2027, 1, day) else panic("January has 31 days") }
 
 pub fn held_until(day: Int) -> Hold {
