@@ -4,6 +4,7 @@
 import random
 import time { Date }
 import ./book { Book }
+import ./course { Course }
 import ./doubt
 import ./farm { Farm }
 import ./old_answers
@@ -409,6 +410,7 @@ fn compare_with_model(dates: [Date], seed: u32) {
     expect pens_of(book.farm) == model.pens
     compare_trails(book, model)
     read_answers_back(book)
+    file_again_later(book, real.date)
   }
 }
 
@@ -429,6 +431,23 @@ fn read_answers_back(book: Book) {
   reached = order.reached_by(record, earlier, old_answers.her_answers(record, earlier))
   expect record.pens_reached.all(it => reached.pens.has(it))
   expect record.harvests_reached.all(it => reached.harvests.has(it))
+}
+
+// Whenever she withdraws the latest record, its own answers file it again, with the same dates and
+// figures. A treatment may have run out by then, which changes the pens that it lists.
+fn file_again_later(book: Book, filed_on: Date) {
+  number = book.records.size
+  for days in [1, 91, 4000] {
+    var again = copy book
+    expect again.withdraw(number)
+    expect again.file(filed_on.plus_days(days) else panic("it's in the calendar")) == number
+    match (book.records[number - 1], again.records[number - 1]) {
+      (:treatment(was), :treatment(now)) => {
+        expect was == Course { ..now, changes: was.changes, doubts: was.doubts, filed_on }
+      }
+      (was, now) => { expect was == now }
+    }
+  }
 }
 
 fn in_order(take day: Day, model: Model) -> Day {
@@ -497,6 +516,7 @@ fn compare_with_baths(delay: Int, seed: u32) {
       == model.harvests.map(it => it.doubted_by)
     compare_trails(book, model)
     read_answers_back(book)
+    file_again_later(book, filed_on)
   }
 }
 
