@@ -15,6 +15,7 @@ It's written in Stet, whose pages are experimental. It has only been tried in Ch
 
 - **Transfers, treatments and harvests** share one open form, one run of numbers, and one list, which gives each record's kind.
 - **A treatment's hold** ends some days after its last day: the withdrawal period (1 to 2,000 degree-days) divided by the sea temperature (1.0 to 20.0 °C), rounded up. Its date is its first day, from 90 days ago to today, which becomes its pen's latest entry unless that's later. The last day is 0 to 30 days after it.
+- **A record that she withdraws can be filed again** with the same dates and figures, on any later day. So while she's correcting a treatment, the first day that it was filed with is accepted, however old.
 - **The treated fish** are those that the book leaves in the pen on the first day, and those that left it that day, unless she says that they left first. If there were none, it's refused. Every pen that may still have some takes the hold, if it's later than its own, and she acknowledges it if it's still running.
 - **A treatment has run out** if its hold ends on or before the day that she files it. She ticks for each harvest that it puts in doubt, and the record names her for that harvest. She's asked whether fish left first where that decides a harvest's warning, and her answer counts as it does for a running hold. Other fish that left on the first day count as treated, and she's asked nothing else, and ticks nothing else. Its record gives the working, and only the treated pen, with the book's latest figures and its earliest harvest as of the day of filing. "Harvest holds" says when the hold ended, and gives any other that's still running on that pen. It reads the same on whatever day it's opened.
 - **It still counts for a record that's dated before it ended.** The book keeps its hold on every pen that may have its fish. So a harvest of such a date is refused, and a transfer carries the hold and asks for its usual tick.

@@ -24,6 +24,8 @@ pub type Book {
   pub readonly farm: Farm,
   pub readonly records: List<Filed> = [],
   pub readonly draft: Replies = Replies(),
+  // While the form corrects a treatment, this is the first day that it was filed with.
+  pub readonly filed_first_day: Date? = none,
   latest: Filing? = none,
   // A record's number goes here each time that it's withdrawn.
   withdrawn: List<Int> = [],
@@ -54,6 +56,7 @@ pub Book is Json {
       farm: old.farm,
       records: old_answers.restore(old.records),
       draft: old.draft,
+      filed_first_day: old.first_day_in_correction(),
       latest: old.latest,
       withdrawn: old.withdrawn,
     }
@@ -85,6 +88,13 @@ pub BookV2 is Json {
   }
 }
 
+// She may have discarded the correction and begun another form, which such a book doesn't show. But
+// that form's first day was within the limit when she gave it.
+fn BookV2.first_day_in_correction(self) -> Date? {
+  if @withdrawn.last() != @records.size + 1 { return none }
+  if @draft.get(:first_day) is some(:date(day)) { day } else { none }
+}
+
 // The book as it was saved while every record was a transfer.
 type BookV1 {
   farm: Farm,
@@ -108,7 +118,8 @@ pub fn Book.new(farm: Farm) -> Book {
 }
 
 pub fn Book.interview(self, today: Date) -> Interview {
-  Interview(kind_of(@draft), @farm, @records, today).follow(@draft)
+  Interview(kind_of(@draft), @farm, @records, today, filed_first_day: @filed_first_day)
+    .follow(@draft)
 }
 
 // The first record to be filed under a number is its revision 1.
@@ -124,19 +135,23 @@ pub fn Book.answer(edit self, question: Question, reply: Reply) {
     @draft.get(other) == if other == question { some(reply) } else { old @draft.get(other) }
   }
 
+  claim @filed_first_day == old @filed_first_day
+
   @draft[question] = reply
 }
 
 pub fn Book.discard_draft(edit self) {
-  claim @draft.size == 0
+  claim @draft.size == 0 and @filed_first_day is none
 
   @draft = Replies()
+  @filed_first_day = none
 }
 
 // Returns the new record's number, or none if the form isn't finished.
 pub fn Book.file(edit self, today: Date) -> Int? {
   claim if result is none { identical(self, old self) }
   claim if result is some(number) { number == old @records.size + 1 and @draft.size == 0 }
+  claim if result is not none { @filed_first_day is none }
 
   // The earlier records stay as they were.
   claim if result is some(number) { @records[..number - 1] == old @records }
@@ -234,6 +249,7 @@ pub fn Book.file(edit self, today: Date) -> Int? {
 
   @records.push(record)
   @draft = Replies()
+  @filed_first_day = none
   @records.size
 }
 
@@ -261,6 +277,11 @@ pub fn Book.withdraw(edit self, number: Int) -> Bool {
       and every change in record.changes() { @farm.stock(change.pen) == change.before }
   }
 
+  // A treatment's first day is kept, so that the form takes it however old it is.
+  claim if result and (old @records)[number - 1] is :treatment(course) {
+    @filed_first_day == course.first_day
+  }
+
   // Whatever is next filed under its number is one revision further on.
   claim every other: Int {
     @revision(other) == old @revision(other) + if result and other == number { 1 } else { 0 }
@@ -268,7 +289,12 @@ pub fn Book.withdraw(edit self, number: Int) -> Bool {
 
   if not @can_withdraw(number) { return false }
   filing = @latest.take() else return false
-  @records.pop()
+  @filed_first_day = if @records.pop() is some(:treatment(course)) {
+    course.first_day
+  } else {
+    none
+  }
+
   @withdrawn.push(number)
   @farm = filing.farm_before
   @draft = filing.replies

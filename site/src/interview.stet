@@ -17,6 +17,7 @@ pub type Interview {
   pub readonly farm: Farm,
   pub readonly records: Frozen<List<Filed>>,
   pub readonly today: Date,
+  pub readonly filed_first_day: Date?,
   pub readonly answers: Replies,
   pub readonly steps: List<Step>,
   pub readonly next: Next,
@@ -26,12 +27,20 @@ pub type Interview {
   }
   claim if @next is :finished(:treatment(course)) { course.filed_on == @today }
 
-pub fn Interview.new(kind: Kind, farm: Farm, take records: List<Filed>, today: Date) -> Interview {
+// If she's correcting a treatment, `filed_first_day` is the day that it had.
+pub fn Interview.new(
+  kind: Kind,
+  farm: Farm,
+  take records: List<Filed>,
+  today: Date,
+  filed_first_day: Date? = none,
+) -> Interview {
   Interview {
     kind,
     farm,
     records: Frozen.of(records),
     today,
+    filed_first_day,
     answers: Replies(),
     steps: [],
     next: :asking(Prompt { question: first_question(kind) }),
@@ -46,7 +55,9 @@ fn Interview.after(self, prompt: Prompt, reply: Reply) -> Interview {
 
   var answers = @answers
   answers[prompt.question] = reply
-  next = Next.finished(ask_record(@kind, @farm, @records.value, @today, answers)) catch Prompt(it) {
+  next = Next.finished(
+    ask_record(@kind, @farm, @records.value, @today, @filed_first_day, answers)
+  ) catch Prompt(it) {
     Next.asking(it)
   }
 

@@ -45,7 +45,8 @@ pub live first_open = @steps.size + 1
 // The form is of the `wanted` kind, unless one has been started.
 pub fn interview_after(steps: Int, wanted: Kind) -> Interview {
   kind = if @draft.size == 0 { wanted } else { @draft_kind }
-  Interview(kind, @farm, @records, @today).follow(@draft, limit: steps)
+  Interview(kind, @farm, @records, @today, filed_first_day: @shown.filed_first_day)
+    .follow(@draft, limit: steps)
 }
 
 // Every change but a reset is made here. It returns none, and saves nothing, unless the saved book

@@ -26,6 +26,7 @@ pub fn ask_record(
   farm: Farm,
   records: [Filed],
   today: Date,
+  filed_first_day: Date?,
   answers: Replies,
 ) -> Filed {
   claim if succeeds {
@@ -35,7 +36,7 @@ pub fn ask_record(
   claim if succeeds and result is :treatment(course) { course.filed_on == today }
 
   match kind {
-    :treatment => :treatment(ask_treatment(farm, records, today, answers))
+    :treatment => :treatment(ask_treatment(farm, records, today, filed_first_day, answers))
     :transfer | :harvest => :transfer(ask_transfer(kind == :harvest, farm, records, today, answers))
   }
 }

@@ -6,14 +6,26 @@ import ./doubt { Doubt, Harvest }
 import ./faithful { are_doubts_acknowledged, is_faithful_course }
 import ./farm { Farm, is_sound_course }
 import ./filed { Filed }
-import ./questions { Objection, Prompt, Question, Replies }
+import ./questions { Objection, Prompt, Question, Replies, Reply }
 import ./stock { Hold, PenNumber, pen_count }
 import ./trail { Trail }
 import ./transfer { Change }
 
-pub fn ask_treatment(farm: Farm, records: [Filed], today: Date, answers: Replies) -> Course {
+pub fn ask_treatment(
+  farm: Farm,
+  records: [Filed],
+  today: Date,
+  filed_first_day: Date?,
+  answers: Replies,
+) -> Course {
   claim if succeeds {
-    result.first_day <= today and time.days_between(result.first_day, today) <= 90
+    result.first_day <= today
+      and (time.days_between(result.first_day, today) <= 90 or filed_first_day == result.first_day)
+  }
+
+  // A correction is never refused for the age of the first day that it was filed with.
+  claim if fails Objection.too_long_ago and filed_first_day is some(day) {
+    answers.get(:first_day) != Reply.date(day)
   }
 
   claim if succeeds {
@@ -29,7 +41,9 @@ pub fn ask_treatment(farm: Farm, records: [Filed], today: Date, answers: Replies
 
   first_day = ask.date(answers, :first_day)
   if first_day > today { fail Objection.in_the_future }
-  if time.days_between(first_day, today) > max_days_ago { fail Objection.too_long_ago }
+  if time.days_between(first_day, today) > max_days_ago and filed_first_day != first_day {
+    fail Objection.too_long_ago
+  }
 
   pen = ask.pen(answers, :treated_pen)
   have_any_left = records.any(it => it.took_from(pen, first_day))

@@ -7,7 +7,7 @@ fn converse(replies: [Reply]) -> Course {
   farm = opening_farm(january(8))
   var answers = Replies()
   for reply in replies {
-    _ = ask_treatment(farm, [], january(8), answers) catch Prompt(prompt) {
+    _ = ask_treatment(farm, [], january(8), none, answers) catch Prompt(prompt) {
       answers[prompt.question] = reply
       continue
     }
@@ -15,7 +15,7 @@ fn converse(replies: [Reply]) -> Course {
     panic("the form finished early")
   }
 
-  ask_treatment(farm, [], january(8), answers)
+  ask_treatment(farm, [], january(8), none, answers)
 }
 
 fn from_today(days: Int) -> Date {
