@@ -29,6 +29,8 @@ pub data Course is Json {
   doubts: List<Doubt>,
   signed_by: Text,
   filed_on: Date? = none,
+  // Earlier versions didn't save this, and the fifth asked for no ticks once a hold had run out.
+  were_doubts_ticked: Bool = false,
 }
 
 pub fn Course.hold(self) -> Hold {

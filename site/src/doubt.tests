@@ -1,5 +1,6 @@
 import test_tabs { BrowserTab, css, open_tab }
-import ./manager { answer, bath, begin, file_and_begin, heading, holds_of, withdraw }
+import ./manager { answer, bath, begin, file_and_begin, heading, holds_of, open_book, withdraw }
+import ./samples { fifth_book_of_treatments }
 
 with test_tabs
 
@@ -110,12 +111,14 @@ test "a late treatment puts a harvest in doubt just if its hold outlasts the har
   expect tab.texts(css(".holds p")).last() == "The {doubt} Acknowledged by Ewan."
   expect verdict_on(2) == warning("record 3")
 
-  // This hold ends today, so there's nothing to tick, but the fish were still harvested too soon.
+  // This hold ends today, so the only tick is for the fish that were harvested too soon.
   withdraw(tab)
   expect verdict_on(2) == clear
   tab.click("Change: What is the medicine’s withdrawal period?")
   answer(tab, ["70"])
-  holds = ["This treatment’s hold ended on 1 March 2027.", "The {doubt}"]
+  expect tab.texts(css("label")) == ["I understand that the {doubt}"]
+  answer(tab, ["I understand"])
+  holds = ["This treatment’s hold ended on 1 March 2027.", "The {doubt} Acknowledged by Ewan."]
   expect tab.texts(css(".holds p")) == holds
   tab.click("Yes, file the record")
   expect tab.texts(css(".holds p")) == holds and verdict_on(2) == warning("record 3")
@@ -165,7 +168,7 @@ test "a harvest on a treatment's first day is clear only if its fish left first"
   expect verdict_on(1) == if reply == "No" { clear } else { warning("record 2") }
 }
 
-test "her no doesn't clear a harvest on the first day, once the treatment is one that has run out" {
+test "her no still clears a harvest on the first day, once the treatment is one that has run out" {
   tab = begin(["2027-02-20", "Pen 5", "No", "4,600", "3.9", "0", "20,000", "3.9"], kind: "harvest")
   answer(tab, ["Morag"])
   file_and_begin(tab, bath("Pen 5", "2027-02-20", "175", "7.0"), kind: "treatment")
@@ -173,5 +176,83 @@ test "her no doesn't clear a harvest on the first day, once the treatment is one
   tab.click("Change: What is the medicine’s withdrawal period?")
   answer(tab, ["35"])
   tab.click("Yes, file the record")
+  expect verdict_on(1) == clear
+}
+
+const asks_about_record_1 = "Did the treatment begin before the fish in record 1 left Pen 1?"
+const ended = "This treatment’s hold ended on 25 February 2027."
+
+fn harvest_4_000(pen: Str, day: Str) -> List<Str> {
+  [day, pen, "No", "4,000", "4.85", "0", "We didn’t count them", "4.85", "Morag"]
+}
+
+// Files her form, and writes up a bath in Pen 1 whose hold ran from 20 to 25 February.
+fn then_old_bath(tab: BrowserTab) {
+  file_and_begin(tab, bath("Pen 1", "2027-02-20", "35", "7.0"), kind: "treatment")
+}
+
+fn move_to_pen_4() -> BrowserTab {
+  begin([
+    "2027-02-20", "Pen 1", "No", "No", "Pen 4", "No", "8,400", "5", "0", "30,000", "5", "Morag",
+  ])
+}
+
+test "a treatment that has run out needs a tick for a harvest, and names her for that alone" {
+  tab = begin(harvest_4_000("Pen 1", "2027-02-22"), kind: "harvest")
+  then_old_bath(tab)
+  doubt = "harvest of 4,000 fish on 22 February 2027, in record 1, may have included held fish."
+  expect tab.texts(css("label")) == ["I understand that the {doubt}"]
+  answer(tab, ["I understand", "Ewan"])
+  tab.click("Yes, file the record")
+  tab.reload()
+  expect tab.texts(css(".holds p")) == [ended, "The {doubt} Acknowledged by Ewan."]
   expect verdict_on(1) == warning("record 2")
+}
+
+test "the fifth version's treatment still names nobody for a harvest, as she gave it no tick" {
+  tab = open_book(fifth_book_of_treatments)
+  tab.click("Record 2")
+  expect tab.texts(css(".holds p")) == [
+    ended,
+    "The harvest of 4,000 fish on 22 February 2027, in record 1, may have included held fish.",
+  ]
+}
+
+test "she's asked whether a harvest came before a treatment that has run out" {
+  reply = each("No", "Yes", "Not sure")
+  tab = begin(harvest_4_000("Pen 1", "2027-02-20"), kind: "harvest")
+  then_old_bath(tab)
+  expect heading(tab) == asks_about_record_1
+  answer(tab, [reply])
+  if reply != "No" { answer(tab, ["I understand"]) }
+  answer(tab, ["Ewan"])
+  tab.click("Yes, file the record")
+  expect verdict_on(1) == if reply == "No" { clear } else { warning("record 2") }
+}
+
+test "she's asked about a transfer on its first day only if its fish were harvested too soon" {
+  tab = move_to_pen_4()
+  day = each("never", "2027-02-24", "2027-02-25")
+  if day != "never" {
+    file_and_begin(tab, harvest_4_000("Pen 4", day), kind: "harvest")
+  }
+
+  then_old_bath(tab)
+  expect heading(tab)
+    == if day == "2027-02-24" { asks_about_record_1 } else { "Who is making this record?" }
+}
+
+test "her no lets their pen off too, and is refused if it leaves no fish treated" {
+  tab = move_to_pen_4()
+  file_and_begin(tab, harvest_4_000("Pen 4", "2027-02-22"), kind: "harvest")
+  then_old_bath(tab)
+  answer(tab, ["No", "Ewan"])
+  file_and_begin(tab, ["2027-02-23"], kind: "harvest")
+  refused = tab.texts(css("button:disabled strong"))
+  expect refused.has("Pen 1") and not refused.has("Pen 4")
+
+  for target in ["Skarra Sound", "Discard it", "Discard", "Record a harvest"] { tab.click(target) }
+  answer(tab, ["2027-02-20", "Pen 5", "Yes", "24,600", "3.9", "0", "Morag"])
+  file_and_begin(tab, bath("Pen 5", "2027-02-20", "35", "7.0") + ["No"], kind: "treatment")
+  expect tab.has_text(css(".problem"), "no fish were treated")
 }

@@ -278,8 +278,8 @@ pub spec fn are_doubts_acknowledged(doubts: [Doubt], replies: Replies) -> Bool {
   doubts.all(it => replies.get(:doubted_harvest(it)) == :acknowledged)
 }
 
-// A treatment has her figures and the hold that they give, and she has acknowledged all that it
-// does, unless it had run out.
+// A treatment has her figures and the hold that they give, and she has acknowledged each harvest
+// that it puts in doubt. So she has each pen that it holds, unless it had run out.
 pub spec fn is_faithful_course(course: Course, replies: Replies) -> Bool {
   replies.get(:first_day) == Reply.date(course.first_day)
     and replies.get(:treated_pen) == Reply.pen(course.pen)
@@ -291,11 +291,13 @@ pub spec fn is_faithful_course(course: Course, replies: Replies) -> Bool {
     and 0 <= time.days_between(course.first_day, course.last_day) <= 30
     and time.days_between(course.last_day, course.until)
       == withdrawal_days(course.period, course.sea)
-    and (course.had_run_out() or is_course_acknowledged(course, replies))
+    and course.were_doubts_ticked
+    and are_doubts_acknowledged(course.doubts, replies)
+    and (course.had_run_out() or are_pens_acknowledged(course, replies))
 }
 
-spec fn is_course_acknowledged(course: Course, replies: Replies) -> Bool {
-  are_doubts_acknowledged(course.doubts, replies) and every it in course.changes {
+spec fn are_pens_acknowledged(course: Course, replies: Replies) -> Bool {
+  every it in course.changes {
     it.after == it.before or replies.get(:held_by_treatment(it, course.first_day)) == :acknowledged
   }
 }

@@ -12,7 +12,7 @@ import ./questions { Replies, Reply }
 import ./stock { Hold, PenNumber, Stock, outlasts }
 import ./trail
 import ./transfer { Transfer, WriteOff, is_held_back, names_pen }
-import ./treatment { reaches_its_fish }
+import ./treatment { is_let_off, reaches_its_fish }
 
 pub spec fn does_no_harm(record: Transfer, before: Farm, after: Farm, replies: Replies) -> Bool {
   (every pen: PenNumber { loses_nothing(pen, before, after, replies) })
@@ -190,8 +190,7 @@ proof fn holds_what_it_exposes(record: Transfer, before: Farm, after: Farm) {
 }
 
 // No pen that may have treated fish can be harvested before they could, and no harvest that was is
-// left clear. Only her no lets off the fish that left on the first day, and not once it has run
-// out.
+// left clear. Only her no lets off the fish that left on the first day.
 pub spec fn holds_its_fish(
   course: Course,
   earlier: [Filed],
@@ -203,7 +202,7 @@ pub spec fn holds_its_fish(
   (if trail.left_in(pen, day, before, earlier) is some(stayed) { is_held(stayed, course, after) })
     and every at in 0..earlier.size {
       if earlier[at].took_from(pen, day)
-          and (course.had_run_out() or replies.get(:treated_first(pen, at + 1)) != :no) {
+          and not is_let_off(at, course.hold(), course.had_run_out(), earlier, replies) {
         is_held(trail.taken_by(earlier, at), course, after)
       }
     }

@@ -295,12 +295,20 @@ fn Model.after_bath(self, bath: Bath) -> Model? {
   // The rest of the month is only passed to see where that night's dye is.
   var dyed = copy self
   dyed.pass_nights(bath.pen, january(31))
-  treated = dyed.nights.filter(it => it == night_dye(bath.pen, bath.date.day))
-    + @took_from(bath.pen, bath.date).filter(it => bath.has_run_out() or not bath.follows.has(it))
+  until = january(bath.date.day + bath.days)
+  var treated = dyed.nights.filter(it => it == night_dye(bath.pen, bath.date.day))
+  for number in @took_from(bath.pen, bath.date) {
+    // Once it has run out, she's only asked if that decides a harvest's warning.
+    is_asked = not bath.has_run_out()
+      or @harvests.any(
+        it => it.date < until and it.dyes.has(number) and not treated.any(dye => it.dyes.has(dye))
+      )
+    if not (is_asked and bath.follows.has(number)) { treated.push(number) }
+  }
+
   if treated.is_empty() { return none }
 
   var after = self
-  until = january(bath.date.day + bath.days)
   for dye in treated {
     _ = hold_back(edit after.pens, dyed_with(dye, dyed.dyes), until)
     _ = cast_doubt(edit after.harvests, dye, until, @days.size + 1)
@@ -318,7 +326,7 @@ fn write_up_bath(edit book: Book, bath: Bath) -> Bool {
     interview = book.interview(bath.filed_on)
     :asking(prompt) = interview.next else return true
     if bath.has_run_out() and interview.answers.has(:temperature) {
-      expect prompt.question == :signature
+      expect prompt.question is :signature | :doubted_harvest(_) | :treated_first(_, _)
     }
 
     reply: Reply = match prompt.question {
@@ -443,7 +451,7 @@ fn file_again_later(book: Book, filed_on: Date) {
     expect again.file(filed_on.plus_days(days) else panic("it's in the calendar")) == number
     match (book.records[number - 1], again.records[number - 1]) {
       (:treatment(was), :treatment(now)) => {
-        expect was == Course { ..now, changes: was.changes, doubts: was.doubts, filed_on }
+        expect was == Course { ..now, changes: was.changes, filed_on }
       }
       (was, now) => { expect was == now }
     }
@@ -525,7 +533,7 @@ test "with harvests and late treatments too, the holds and the warnings are the 
   compare_with_baths(0, u32(each(0..150)))
 }
 
-test "a treatment that has run out asks nothing more, but its holds and warnings are the model's" {
+test "a treatment that has run out asks only about harvests, and its holds and warnings are the model's" {
   set_time_limit(120s)
   compare_with_baths(each(3, 5), u32(each(0..50)))
 }

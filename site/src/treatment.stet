@@ -36,8 +36,10 @@ pub fn ask_treatment(
   claim if succeeds { reaches_no_others(result, farm, records, answers) }
   claim if succeeds { result.filed_on == today }
 
-  // She's only asked about order, or for a tick, while the hold is still running.
-  claim if fails Prompt(asked) and is_about_the_hold(asked.question) { is_running(answers, today) }
+  // Once the hold has run out, she's only asked about a harvest that it was still running for.
+  claim if fails Prompt(asked) and is_about_the_hold(asked.question) {
+    is_running(answers, today) or is_about_a_harvest(asked.question, records, answers)
+  }
 
   first_day = ask.date(answers, :first_day)
   if first_day > today { fail Objection.in_the_future }
@@ -66,7 +68,8 @@ pub fn ask_treatment(
   treated = ask_which_fish(hold, first_day, has_run_out, farm, records, answers)
   changes = hold_pens(hold, treated.pens, farm)
   doubts = doubt.cast_by(hold, treated.harvests)
-  if not has_run_out { ask_acknowledgments(changes, doubts, first_day, answers) }
+  if not has_run_out { ask_to_hold_pens(changes, first_day, answers) }
+  ask_to_doubt_harvests(doubts, answers)
 
   signed_by = ask.name(answers, :signature)
   as_of = if farm.as_of(pen) > first_day { farm.as_of(pen) } else { first_day }
@@ -83,6 +86,7 @@ pub fn ask_treatment(
     doubts,
     signed_by,
     filed_on: today,
+    were_doubts_ticked: true,
   }
 
   prove every fish: Trail {
@@ -93,8 +97,7 @@ pub fn ask_treatment(
   course
 }
 
-fn ask_acknowledgments(changes: [Change], doubts: [Doubt], day: Date, answers: Replies) {
-  claim if succeeds { are_doubts_acknowledged(doubts, answers) }
+fn ask_to_hold_pens(changes: [Change], day: Date, answers: Replies) {
   claim if succeeds {
     changes.all(
       it => it.after == it.before or answers.get(:held_by_treatment(it, day)) == :acknowledged
@@ -104,13 +107,17 @@ fn ask_acknowledgments(changes: [Change], doubts: [Doubt], day: Date, answers: R
   for it in changes.filter(change => change.after != change.before) {
     ask.acknowledgment(answers, :held_by_treatment(it, day))
   }
+}
+
+fn ask_to_doubt_harvests(doubts: [Doubt], answers: Replies) {
+  claim if succeeds { are_doubts_acknowledged(doubts, answers) }
 
   for it in doubts { ask.acknowledgment(answers, :doubted_harvest(it)) }
 }
 
 // Fish that left on the first day were treated too, unless she says that they left first. She's
-// only asked if that could change a hold or a harvest, or decide whether any fish were treated, and
-// never if the hold has run out.
+// only asked if that decides a harvest's warning or, while the hold is running, if it could change
+// a hold or decide whether any fish were treated.
 fn ask_which_fish(
   hold: Hold,
   day: Date,
@@ -126,7 +133,7 @@ fn ask_which_fish(
 
   claim if succeeds {
     result.harvests.all(
-      it => may_have_had_some(it, source, day, has_run_out, farm, records, answers)
+      it => it.date >= hold.until or may_have_had_some(it, source, day, farm, records, answers)
     )
   }
 
@@ -137,7 +144,7 @@ fn ask_which_fish(
   claim if succeeds {
     every at in 0..records.size {
       if records[at].took_from(source, day)
-          and (has_run_out or answers.get(:treated_first(source, at + 1)) != :no) {
+          and not is_let_off(at, hold, has_run_out, records, answers) {
         takes_in(result, trail.taken_by(records, at), hold, farm)
       }
     }
@@ -152,15 +159,14 @@ fn ask_which_fish(
       it => may_have_some(it, pen, day, has_run_out, farm, records, answers)
     )
     invariant treated.harvests.all(
-      it => may_have_had_some(it, pen, day, has_run_out, farm, records, answers)
+      it => it.date >= hold.until or may_have_had_some(it, pen, day, farm, records, answers)
     )
     invariant if trail.left_in(pen, day, farm, records) is some(fish) {
       takes_in(treated, fish, hold, farm)
     }
 
     invariant every i in 0..at {
-      if records[i].took_from(pen, day)
-          and (has_run_out or answers.get(:treated_first(pen, i + 1)) != :no) {
+      if records[i].took_from(pen, day) and not is_let_off(i, hold, has_run_out, records, answers) {
         takes_in(treated, trail.taken_by(records, i), hold, farm)
       }
     }
@@ -170,10 +176,11 @@ fn ask_which_fish(
     gone = trail.taken_by(records, at)
     pens = gone.pens.filter(it => not treated.pens.has(it))
     harvests = gone.harvests.filter(it => not treated.harvests.has(it))
-    could_matter = not are_there_any
-      or pens.any(it => farm.stock(it).is_delayed_by(hold))
-      or harvests.any(it => it.date < hold.until)
-    if could_matter and (has_run_out or ask.perhaps(answers, :treated_first(pen, at + 1))) {
+    decides_a_warning = harvests.any(it => it.date < hold.until)
+    could_matter =
+      decides_a_warning or not are_there_any or pens.any(it => farm.stock(it).is_delayed_by(hold))
+    goes_unasked = has_run_out and not decides_a_warning
+    if could_matter and (goes_unasked or ask.perhaps(answers, :treated_first(pen, at + 1))) {
       treated.pens.append(pens)
       treated.harvests.append(harvests)
       are_there_any = true
@@ -232,18 +239,28 @@ spec fn is_about_the_hold(question: Question) -> Bool {
     | :signature)
 }
 
-// By her replies, the withdrawal period isn't over yet.
-spec fn is_running(replies: Replies, today: Date) -> Bool {
+// It's the tick for a harvest from before the hold ended, or asks about fish that reached one.
+spec fn is_about_a_harvest(question: Question, records: [Filed], replies: Replies) -> Bool {
+  match question {
+    :doubted_harvest(it) => is_running(replies, it.harvest.date)
+    :treated_first(_, number) => 1 <= number <= records.size
+      and trail.taken_by(records, number - 1).harvests.any(it => is_running(replies, it.date))
+    else => false
+  }
+}
+
+// By her replies, the withdrawal period isn't over on that day.
+spec fn is_running(replies: Replies, day: Date) -> Bool {
   replies.get(:first_day) is some(:date(first_day))
     and replies.get(:treatment) is some(:treatment(kind))
     and replies.get(:last_day(first_day)) is some(:date(last_day))
     and replies.get(:period(kind)) is some(:period(period))
     and replies.get(:temperature) is some(:temperature(sea))
-    and time.days_between(last_day, today) < withdrawal_days(period, sea)
+    and time.days_between(last_day, day) < withdrawal_days(period, sea)
 }
 
 // It holds every pen that may have its fish, and leaves no harvest clear that may have had some too
-// soon. Only her no lets off the fish that left on the first day, and not once it has run out.
+// soon. Only her no lets off the fish that left on the first day.
 pub spec fn reaches_its_fish(
   course: Course,
   farm: Farm,
@@ -254,9 +271,25 @@ pub spec fn reaches_its_fish(
   (if trail.left_in(pen, day, farm, records) is some(stayed) { reaches(course, stayed, farm) })
     and every at in 0..records.size {
       if records[at].took_from(pen, day)
-          and (course.had_run_out() or replies.get(:treated_first(pen, at + 1)) != :no) {
+          and not is_let_off(at, course.hold(), course.had_run_out(), records, replies) {
         reaches(course, trail.taken_by(records, at), farm)
       }
+    }
+}
+
+// She said that the record's fish left first. Once the hold has run out, that only counts if they
+// reached a harvest before it did.
+pub spec fn is_let_off(
+  at: Int,
+  hold: Hold,
+  has_run_out: Bool,
+  records: [Filed],
+  replies: Replies,
+) -> Bool {
+  0 <= at < records.size
+    and replies.get(:treated_first(hold.treated_in, at + 1)) == :no
+    and if has_run_out {
+      trail.taken_by(records, at).harvests.any(it => it.date < hold.until)
     }
 }
 
@@ -282,7 +315,7 @@ pub spec fn reaches_no_others(
   })
     and every it in course.doubts {
       it.harvest.date < course.until
-        and may_have_had_some(it.harvest, pen, day, course.had_run_out(), farm, records, replies)
+        and may_have_had_some(it.harvest, pen, day, farm, records, replies)
     }
 }
 
@@ -297,7 +330,8 @@ spec fn may_have_some(
 ) -> Bool {
   (trail.left_in(pen, day, farm, records) is some(stayed) and stayed.pens.has(other))
     or any at in 0..records.size {
-      left_after(records[at], at + 1, pen, day, has_run_out, replies)
+      records[at].took_from(pen, day)
+        and (has_run_out or left_after(at + 1, pen, replies))
         and trail.taken_by(records, at).pens.has(other)
     }
 }
@@ -306,30 +340,21 @@ spec fn may_have_had_some(
   harvest: Harvest,
   pen: PenNumber,
   day: Date,
-  has_run_out: Bool,
   farm: Farm,
   records: [Filed],
   replies: Replies,
 ) -> Bool {
   (trail.left_in(pen, day, farm, records) is some(stayed) and stayed.harvests.has(harvest))
     or any at in 0..records.size {
-      left_after(records[at], at + 1, pen, day, has_run_out, replies)
+      records[at].took_from(pen, day)
+        and left_after(at + 1, pen, replies)
         and trail.taken_by(records, at).harvests.has(harvest)
     }
 }
 
-// She said that the record's fish did or may have left after the treatment began, or it had run
-// out.
-spec fn left_after(
-  record: Filed,
-  number: Int,
-  pen: PenNumber,
-  day: Date,
-  has_run_out: Bool,
-  replies: Replies,
-) -> Bool {
-  record.took_from(pen, day)
-    and (has_run_out or replies.get(:treated_first(pen, number)) is some(:yes | :not_sure))
+// She said that the record's fish did or may have left after the treatment began.
+spec fn left_after(number: Int, pen: PenNumber, replies: Replies) -> Bool {
+  replies.get(:treated_first(pen, number)) is some(:yes | :not_sure)
 }
 
 // The whole has each of the part's pens and harvests that the hold would make a difference to.
