@@ -157,7 +157,9 @@ view TreatmentHolds(course: Course) {
     }
     <Doubts
       doubts={course.doubts}
-      acknowledged_by={if is_running or course.were_doubts_ticked { course.signed_by } else { none }}
+      acknowledged_by={
+        if is_running or course.were_doubts_ticked { course.signed_by } else { none }
+      }
     />
   </section>
 }

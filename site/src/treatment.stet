@@ -23,11 +23,6 @@ pub fn ask_treatment(
       and (time.days_between(result.first_day, today) <= 90 or filed_first_day == result.first_day)
   }
 
-  // A correction is never refused for the age of the first day that it was filed with.
-  claim if fails Objection.too_long_ago and filed_first_day is some(day) {
-    answers.get(:first_day) != Reply.date(day)
-  }
-
   claim if succeeds {
     is_sound_course(result, farm) and is_faithful_course(result, answers)
   }
@@ -41,12 +36,7 @@ pub fn ask_treatment(
     is_running(answers, today) or is_about_a_harvest(asked.question, records, answers)
   }
 
-  first_day = ask.date(answers, :first_day)
-  if first_day > today { fail Objection.in_the_future }
-  if time.days_between(first_day, today) > max_days_ago and filed_first_day != first_day {
-    fail Objection.too_long_ago
-  }
-
+  first_day = ask_first_day(today, filed_first_day, answers)
   pen = ask.pen(answers, :treated_pen)
   have_any_left = records.any(it => it.took_from(pen, first_day))
   if not have_any_left and trail.left_in(pen, first_day, farm, records) is none {
@@ -97,6 +87,23 @@ pub fn ask_treatment(
   course
 }
 
+fn ask_first_day(today: Date, filed_first_day: Date?, answers: Replies) -> Date {
+  // A correction takes the first day that it was filed with, however old that is.
+  claim if filed_first_day is some(day)
+      and day <= today
+      and answers.get(:first_day) == Reply.date(day) {
+    succeeds
+  }
+
+  day = ask.date(answers, :first_day)
+  if day > today { fail Objection.in_the_future }
+  if time.days_between(day, today) > max_days_ago and filed_first_day != day {
+    fail Objection.too_long_ago
+  }
+
+  day
+}
+
 fn ask_to_hold_pens(changes: [Change], day: Date, answers: Replies) {
   claim if succeeds {
     changes.all(
@@ -111,6 +118,7 @@ fn ask_to_hold_pens(changes: [Change], day: Date, answers: Replies) {
 
 fn ask_to_doubt_harvests(doubts: [Doubt], answers: Replies) {
   claim if succeeds { are_doubts_acknowledged(doubts, answers) }
+  claim if fails Prompt(asked) { asked.question is :doubted_harvest(it) and doubts.has(it) }
 
   for it in doubts { ask.acknowledgment(answers, :doubted_harvest(it)) }
 }
@@ -127,6 +135,12 @@ fn ask_which_fish(
   answers: Replies,
 ) -> Trail {
   spec source = hold.treated_in
+  claim if fails Prompt(asked) and has_run_out {
+    asked.question is :treated_first(_, number)
+      and 1 <= number <= records.size
+      and trail.taken_by(records, number - 1).harvests.any(it => it.date < hold.until)
+  }
+
   claim if succeeds {
     result.pens.all(it => may_have_some(it, source, day, has_run_out, farm, records, answers))
   }
