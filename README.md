@@ -54,25 +54,27 @@ The files named here are in site/src.
 
 **A mixed pen takes the latest hold date among its fish.** That's proved, and so is that mixing adds up counts and total weights exactly, and that a hold ends on the day it names. Fish keep the book's hold, or take a later one, whether they move or stay. A receiving pen loses its fish or its hold only if she answered that it was empty. If she gives a hold for fish that the book didn't know of, their pen is held at least that long. See `stock.stet`, `farm.stet` and `harms.stet`.
 
-**Holds follow the fish through the records.** A search works out which pens and harvests some fish may have reached, taking the records in the order filed. It's proved to follow every chain of the moves that it's given. Giving it the right moves is only tested: which records took fish from a pen on a day, which pens a record fills or empties, whether a pen had fish on a past day, and her earlier answers about order. **One of those answers can be lost, which frees a pen too soon** (REVIEWS.md, bug 1). That the search finds nothing too many is also only tested. The next three rules are proved only for the pens and harvests that it finds. See `trail.stet`.
+**Holds follow the fish through the records.** A search works out which pens and harvests some fish may have reached, taking the records in the order filed. It's proved to follow every chain of the moves that it's given. Giving it the right moves is only tested: which records took fish from a pen on a day, which pens a record fills or empties, and whether a pen had fish on a past day. That the search finds nothing too many is also only tested. The next four rules are proved only for the pens and harvests that it finds. See `trail.stet`.
+
+**Her answers about order are kept for later holds.** Say that she answers yes or not sure about the fish that she moved, and a record that took fish from their pen. It's proved that the search then follows them wherever that record's fish are, and those of each later record from that pen that day, unless she said no about that one. Reading her answers back from an earlier version's book is only tested. See `order_claims.stet` and `old_answers.stet`.
 
 **A pen is held if held fish may have reached it that day.** Say that she moves held fish into a pen, or finds some there, and an earlier record took fish from that pen on the same day. It's proved that unless she says that those left first, each pen that may have them ends up held at least as long. No other pen is held back, and none without her yes or not sure. That changes no count, weight or latest entry. See `order_claims.stet` and `harms.stet`.
 
-**A treatment holds every pen that may have its fish, and never shortens a hold.** Its fish are those of its first day, and not any that replace them during the course. It's proved that its figures are her replies, that its hold ends on the day that they give, and that each pen that may have its fish ends up held at least that long. Fish that left on the first day are let off only if she says that they left first, and never if it has run out. It holds no other pen, and changes no count, weight or other pen's latest entry. That it's refused just when no fish were treated is only tested. See `course.stet`, `treatment.stet` and `harms.stet`.
+**A treatment holds every pen that may have its fish, and never shortens a hold.** Its fish are those of its first day, and not any that replace them during the course. It's proved that its figures are her replies, that its hold ends on the day that they give, and that each pen that may have its fish ends up held at least that long. Fish that left on the first day are let off only if she says that they left first and, once it has run out, only if they reached a harvest while it was running. That her no then frees their pens is only tested. It holds no other pen, and changes no count, weight or other pen's latest entry. That it's refused just when no fish were treated is only tested. See `course.stet`, `treatment.stet` and `harms.stet`.
 
 **A harvest that may have included held fish is put in doubt.** It's proved that a new record does that to each harvest that its held fish may have reached, if they were held on that harvest's date. A harvest is also in doubt if its own count turns up held fish. No other harvest is. A harvest's warning is worked out from just the records that put it in doubt. See `doubt.stet` and `harms.stet`.
 
 **No harvest is filed from a pen that the book has held on that day.** That's proved. See `book.stet`.
 
-**A treatment that has run out asks nothing more, and holds nothing back from the day that it's filed.** It's proved that a new record keeps that day, and counts as run out just if its hold had ended by then. It's proved that she's then asked only its figures and her name, and that from that day on each pen may be harvested just when it could before. That its record reads the same on a later day is only tested. See `treatment.stet` and `book.stet`.
+**A treatment that has run out asks only about harvests, and holds nothing back from the day that it's filed.** It's proved that a new record keeps that day, and counts as run out just if its hold had ended by then. It's proved that she's then asked only its figures, her name, and about harvests from before it ended or fish that reached one. It's also proved that from that day on each pen may be harvested just when it could before. That she's asked about order only where it decides a warning, and that the record reads the same on a later day, are only tested. See `treatment.stet` and `book.stet`.
 
 **No hold in force is written off unnoticed.** That's proved for the holds that the book has when a transfer or a harvest is filed. Each that's in force on its date stays on its pen, or goes with the source pen's fish, or else she has acknowledged its loss and the record has its pen, count and date. The record has no other write-off: none for held fish that a source pen is short of, and none for missing fish whose treatment is filed later. See `harms.stet` and `faithful.stet`.
 
-**A hold is acknowledged.** It's proved that a form can't finish until she has acknowledged each receiving pen that's held on the day of the move, for that very move, with its pens, figures, date and hold. She also has to acknowledge each harvest that's put in doubt, and the final date of each pen whose hold is lengthened by extra fish, the order of moves or a treatment. There are two exceptions: the source pen, when its own extra fish hold it, and a treatment that has run out. That it takes a tick in the box is only tested. See `faithful.stet`.
+**A hold is acknowledged.** It's proved that a form can't finish until she has acknowledged each receiving pen that's held on the day of the move, for that very move, with its pens, figures, date and hold. She also has to acknowledge each harvest that's put in doubt, and the final date of each pen whose hold is lengthened by extra fish, the order of moves or a treatment. There are two exceptions: the source pen, when its own extra fish hold it, and the pens of a treatment that has run out. That it takes a tick in the box is only tested. See `faithful.stet`.
 
 **Replies that no longer apply have no effect.** It's proved that replies to questions off the present path can be added, changed or removed without changing the questions or the record. It's also proved that each count and weight comes from her reply about those very fish. A group is known by its source pen and grade, the remainder by its pen and the grades that left, and the dead and any fish that she found by their pen. That this is enough to tell fish apart is only tested. See `interview.stet` and `faithful.stet`.
 
-**The book follows its records.** It's proved that filing a finished form takes each pen on its record from "before" to "after", and that withdrawing puts back "before", holds included. For a treatment that has run out, that includes the pens that it doesn't print. Withdrawing a record that was just filed also gives back every answer that it was made from. **It isn't proved that she can file them again, and for an old treatment she can't** (REVIEWS.md, bug 3). Neither filing nor withdrawing changes another pen or an earlier record, and nothing else changes a book's pens or records, though "Reset the farm" replaces the whole book. Each withdrawal adds one to its number's revision, and answering or discarding a form changes none. See `book.stet`.
+**The book follows its records.** It's proved that filing a finished form takes each pen on its record from "before" to "after", and that withdrawing puts back "before", holds included. For a treatment that has run out, that includes the pens that it doesn't print. Withdrawing a record that was just filed also gives back every answer that it was made from. The book then keeps a treatment's first day until she files or discards the form, and that question accepts it, however old. That the whole record can be filed again on a later day is only tested. Neither filing nor withdrawing changes another pen or an earlier record, and nothing else changes a book's pens or records, though "Reset the farm" replaces the whole book. Each withdrawal adds one to its number's revision, and answering or discarding a form changes none. See `book.stet`.
 
 **Her work is only thrown away once she has said yes.** It's proved that discarding a form, withdrawing a record and resetting the farm each follow a yes in a dialog, and that only a reset and `change` in `office.stet` save anything. That the yes was for that very form or record is only tested. See `app.stet`.
 
@@ -80,13 +82,13 @@ The files named here are in site/src.
 
 They start once a reply is in the book, and end before the record is drawn or saved. They don't rule out a crash, or a form that refuses a true answer.
 
-They're about the book as one tab has it. **After a failed save, a tab can miss a hold that another tab has filed, and let that pen be harvested** (REVIEWS.md, bug 2).
+They're about the book as one tab has it.
 
 **Only tested:**
-- That the right question comes next, and that a form can be finished. In `model.tests`, a manager writes up 640 random moves wrongly and then corrects them, most of them several to a day, and the pens have to match a plain model of what happened. In 250 more books she mixes in harvests and late treatments, some of which have run out, and the warnings have to match too.
+- That the right question comes next, and that a form can be finished. In `model.tests`, a manager writes up 640 random moves wrongly and then corrects them, most of them several to a day, and the pens have to match a plain model of what happened. In 250 more books she mixes in harvests and late treatments, some of which have run out, and the warnings have to match too. After each record, so does where every record's fish may be, and a copy of the book has to file that record again on later days.
 - That what she types or presses becomes the reply to the question on screen, and that the estimate she's shown is the one that's recorded.
-- Saving, and opening books that the first four versions saved. `office.tests` tries changing a book that can't be read, can't be saved, or has been changed in another tab, but only one of those at a time.
-- That "today" is the day in her time zone.
+- Saving, and opening books that the first five versions saved. `office.tests` tries changing a book that can't be read, can't be saved, or has been changed in another tab, and the first and last of those after a failed save.
+- That "today" is the day in her time zone, and that "Today", "Yesterday", a typed date and a reset go by the clock at the press. It's proved that filing does (`app.stet`).
 - All that's drawn or printed, including rounding and a harvest's warning. Page tests compare the figures on screen with ones worked out by hand, and check the fit on a phone and on A4. Four held groups fit one sheet, but a very full record runs onto a second.
 
 **Checked as a saved book is read:** an empty pen has no weight or hold, and what's kept for a withdrawal matches the latest record's "before" and the other pens. If not, she's told that the book couldn't be read. Other figures in a book that was edited by hand are taken as they are.
@@ -103,6 +105,7 @@ They're about the book as one tab has it. **After a failed save, a tab can miss 
 - She's also asked whether fish left before a treatment that's still running if that decides whether any were treated at all.
 - While a late treatment's hold is still running, its record lists the treated pen and each pen whose hold gets longer, with the book's latest figures. A treatment is filed even if none of its fish are left.
 - A treatment that's withdrawn and filed again has run out or not by the day that it's filed again.
+- Once a treatment has run out, her no about some fish frees their pens from it too, and is refused if no fish are left treated. Fish that she isn't asked about count as treated, whatever she said about another record.
 - If she changes a treatment's first day, she's asked its last day again, and if she changes its kind, the withdrawal period.
 - A form's kind is settled by its first answer. To start another kind, she files or discards it.
 - Fish are graded into two to four groups. Each goes to a different pen, or back where it came from, and at least one has to leave.
@@ -111,7 +114,7 @@ They're about the book as one tab has it. **After a failed save, a tab can miss 
 - An old reply is kept, and applies again if she changes back.
 - If a change leaves other fish behind, she's asked the remainder's count and weight again. A group that moved keeps its figures when she changes its destination or the date.
 - A form that the first version saved asks again for its acknowledgments and the remainder's figures, since it didn't say which fish they were for.
-- Records that earlier versions filed print as they did, even a treatment that had run out. The first two versions' have no write-offs or marks, and those versions didn't count withdrawals. If one had withdrawn a record and not yet replaced it, the replacement is revision 2, but of a withdrawn record 1 they left no sign.
+- Records that earlier versions filed print as they did, even a treatment that had run out, which names nobody for a harvest that she gave no tick. The first two versions' have no write-offs or marks, and those versions didn't count withdrawals. If one had withdrawn a record and not yet replaced it, the replacement is revision 2, but of a withdrawn record 1 they left no sign.
 - The first five versions didn't save her answers about order, so those are read back from what each record did. In the rare case that this leaves one unclear, the fish are taken to have gone on. A hold that those versions missed isn't put back until she files its treatment again.
 - Don't go back to an earlier version, which would refuse a book that this one has saved.
 - Only the record that was filed last can be corrected, and only while no other form has been started. If she withdraws and discards it, the one before still can't be.
