@@ -108,6 +108,7 @@ pub fn reached_by(transfer: Transfer, records: [Filed], answers: Replies) -> Tra
 
   var taken = List<Size>()
   for done, group in transfer.deliveries {
+    invariant taken.all(at => at < records.size)
     invariant every it in transfer.deliveries[..done] {
       every at in 0..records.size {
         if may_have_left_with(it, at, transfer, records, answers) { taken.has(at) }

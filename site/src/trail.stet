@@ -28,6 +28,7 @@ pub fn taken_by(records: [Filed], at: Size) -> Trail {
 
 // The trails of all those records' fish together.
 pub fn taken_by_any(records: [Filed], positions: [Size]) -> Trail {
+  proved require positions.all(at => at < records.size)
   claim every at in positions {
     part = taken_by(records, at)
     part.pens.all(it => result.pens.has(it)) and part.harvests.all(it => result.harvests.has(it))
