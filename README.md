@@ -56,7 +56,7 @@ The files named here are in site/src.
 
 **Holds follow the fish through the records.** A search works out which pens and harvests some fish may have reached, taking the records in the order filed. It's proved to follow every chain of the moves that it's given. Giving it the right moves is only tested: which records took fish from a pen on a day, which pens a record fills or empties, and whether a pen had fish on a past day. That the search finds nothing too many is also only tested. The next four rules are proved only for the pens and harvests that it finds. See `trail.stet`.
 
-**Her answers about order are kept for later holds.** Say that she answers yes or not sure about the fish that she moved, and a record that took fish from their pen. It's proved that the search then follows them wherever that record's fish are, and those of each later record from that pen that day, unless she said no about that one. Reading her answers back from an earlier version's book is only tested. See `order_claims.stet` and `old_answers.stet`.
+**Her answers about order are kept for later holds.** Say that she answers yes or not sure about the fish that she moved, and a record that took fish from their pen. It's proved that the search then follows them wherever that record's fish are, and those of each later record from that pen that day, unless she said no about that one. An earlier version's records are proved to reach all that they did, but reading the rest of her answers back from them is only tested. See `order_claims.stet` and `old_answers.stet`.
 
 **A pen is held if held fish may have reached it that day.** Say that she moves held fish into a pen, or finds some there, and an earlier record took fish from that pen on the same day. It's proved that unless she says that those left first, each pen that may have them ends up held at least as long. No other pen is held back, and none without her yes or not sure. That changes no count, weight or latest entry. See `order_claims.stet` and `harms.stet`.
 

@@ -12,7 +12,7 @@ import ./transfer { Transfer, is_exposed }
 pub fn restore(saved: [Filed]) -> List<Filed> {
   claim never panics
   claim result.size == saved.size
-  claim every at, record in saved { differs_only_in_reach(result[at], record) }
+  claim every at, record in saved { only_reaches_more(result[at], record) }
 
   // She was asked by the trails as they were then, which went by the exposures.
   as_followed = saved.map(record => match record {
@@ -27,8 +27,8 @@ pub fn restore(saved: [Filed]) -> List<Filed> {
         reached = reached_by(it, restored, her_answers(it, as_followed[..at]))
         Filed.transfer(Transfer {
           ..it,
-          pens_reached: reached.pens,
-          harvests_reached: reached.harvests,
+          pens_reached: trail.union(it.pens_reached, reached.pens),
+          harvests_reached: trail.union(it.harvests_reached, reached.harvests),
         })
       }
       else => record
@@ -105,10 +105,13 @@ fn is_delayed_after(records: [Filed], pen: PenNumber, hold: Hold) -> Bool {
   false
 }
 
-spec fn differs_only_in_reach(now: Filed, was: Filed) -> Bool {
+// It reaches every pen and harvest that it did, and nothing else about it has changed.
+spec fn only_reaches_more(now: Filed, was: Filed) -> Bool {
   match (now, was) {
     (:transfer(a), :transfer(b)) => a
-      == Transfer { ..b, pens_reached: a.pens_reached, harvests_reached: a.harvests_reached }
+        == Transfer { ..b, pens_reached: a.pens_reached, harvests_reached: a.harvests_reached }
+      and b.exposures.all(it => it.were_found or a.pens_reached.has(it.pen))
+      and b.harvests_reached.all(it => a.harvests_reached.has(it))
     else => now == was
   }
 }

@@ -102,7 +102,7 @@ fn follow(start: Trail, records: [Filed], from: Size) -> Trail {
   Trail { pens, harvests }
 }
 
-fn union<T: Equal + Copy>(known: [T], more: [T]) -> List<T> {
+pub fn union<T: Equal + Copy>(known: [T], more: [T]) -> List<T> {
   claim every it: T { result.has(it) == (known.has(it) or more.has(it)) }
 
   known + more.filter(it => not known.has(it))
