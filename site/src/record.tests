@@ -255,13 +255,14 @@ test "the fourth version's treatment prints as it did, though it had run out whe
       + "Acknowledged by Ewan.",
   ]
 
-  // Her old ticks come back with the form, but no longer apply.
+  // Her old ticks come back with the form, but only the harvest's still applies.
   withdraw(tab)
   tab.click("Yes, file the record")
   expect tab.texts(css(".revision strong, .holds p")) == [
     "Revision 2.",
     "This treatment’s hold ended on 25 February 2027.",
-    "The harvest of 400 fish on 23 February 2027, in record 2, may have included held fish.",
+    "The harvest of 400 fish on 23 February 2027, in record 2, may have included held fish. "
+      + "Acknowledged by Ewan.",
   ]
 }
 
