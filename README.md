@@ -56,7 +56,7 @@ The files named here are in site/src.
 
 **Holds follow the fish through the records.** A search works out which pens and harvests some fish may have reached, taking the records in the order filed. It's proved to follow every chain of the moves that it's given. Giving it the right moves is only tested: which records took fish from a pen on a day, which pens a record fills or empties, and whether a pen had fish on a past day. That the search finds nothing too many is also only tested. The next four rules are proved only for the pens and harvests that it finds. See `trail.stet`.
 
-**Her answers about order are kept for later holds.** Say that she answers yes or not sure about the fish that she moved, and a record that took fish from their pen. It's proved that the search then follows them wherever that record's fish are, and those of each later record from that pen that day, unless she said no about that one. An earlier version's records are proved to reach all that they did, but reading the rest of her answers back from them is only tested. See `order_claims.stet` and `old_answers.stet`.
+**Her answers about order are kept for later holds.** Say that she answers yes or not sure about the fish that she moved, and a record that took fish from their pen. It's proved that the search then follows them wherever that record's fish are, and those of each later record from that pen that day, unless she said no about that one. That leaves out only a pen that the move itself emptied. An earlier version's records are proved to reach all that they did, but reading the rest of her answers back from them is only tested. See `order_claims.stet` and `old_answers.stet`.
 
 **A pen is held if held fish may have reached it that day.** Say that she moves held fish into a pen, or finds some there, and an earlier record took fish from that pen on the same day. It's proved that unless she says that those left first, each pen that may have them ends up held at least as long. No other pen is held back, and none without her yes or not sure. That changes no count, weight or latest entry. See `order_claims.stet` and `harms.stet`.
 
@@ -76,7 +76,7 @@ The files named here are in site/src.
 
 **The book follows its records.** It's proved that filing a finished form takes each pen on its record from "before" to "after", and that withdrawing puts back "before", holds included. For a treatment that has run out, that includes the pens that it doesn't print. Withdrawing a record that was just filed also gives back every answer that it was made from. The book then keeps a treatment's first day until she files or discards the form, and that question accepts it, however old. That the whole record can be filed again on a later day is only tested. Neither filing nor withdrawing changes another pen or an earlier record, and nothing else changes a book's pens or records, though "Reset the farm" replaces the whole book. Each withdrawal adds one to its number's revision, and answering or discarding a form changes none. See `book.stet`.
 
-**Her work is only thrown away once she has said yes.** It's proved that discarding a form, withdrawing a record and resetting the farm each follow a yes in a dialog, and that only a reset and `change` in `office.stet` save anything. That the yes was for that very form or record is only tested. See `app.stet`.
+**Her work is only thrown away once she has said yes.** It's proved that discarding a form, withdrawing a record and resetting the farm each follow a yes in a dialog, and that only a reset and `change` in `office.stet` save anything. That the yes was for that very form or record is only tested. Work that couldn't be saved is the exception, as it gives way to another tab's book. See `app.stet`.
 
 ### Where the proofs stop
 
