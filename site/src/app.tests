@@ -1,6 +1,6 @@
 // A test's clock starts on Monday 1 March 2027.
 import test_tabs { css, open_tab }
-import ./manager { answer, grade_pen_3 }
+import ./manager { answer, begin, file_and_begin, grade_pen_3, heading }
 
 with test_tabs
 
@@ -45,4 +45,22 @@ test "a second transfer builds on the first, and the first record stays as it wa
 
   tab.click("Record 1")
   expect tab.texts(css("article")) == first
+}
+
+test "a pen that takes two others has all their fish, though only 120 are drawn" {
+  tab = begin(["Today", "Pen 1", "Yes", "No", "Pen 2", "Yes", "38,400", "We didn’t weigh them"])
+  answer(tab, ["0", "Morag"])
+  file_and_begin(tab, ["Today", "Pen 3", "Yes", "No", "Pen 2", "Yes", "52,000"])
+  answer(tab, ["We didn’t weigh them", "I understand", "0", "Morag"])
+  for target in ["Yes, file the record", "Back to the pens"] { tab.click(target) }
+  expect tab.texts(css(".pen-card"))[1] == "Pen 2 131,650 at 3.96 kg Held until 4 Apr 2027"
+  expect tab.count(css(".pen-card:nth-child(2) path")) == 120
+  expect tab.texts(css(".site-total")) == ["205,650 fish, 745.4 tonnes"]
+}
+
+test "an unknown address leads back to the pens" {
+  tab = open_tab("/nowhere")
+  expect heading(tab) == "There's nothing here."
+  tab.click("Back to the pens")
+  expect tab.count(css(".pen-card")) == 8
 }

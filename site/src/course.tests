@@ -354,3 +354,59 @@ test "a correction that the fifth version began can be finished, however late" {
   expect tab.has_text(css(".revision"), "Revision 2.")
   expect holds_of([1]) == ["Held until 21 Mar 2027"]
 }
+
+test "a new kind needs its own withdrawal period, and a new first day its own last day" {
+  tab = begin(["2027-02-26", "Pen 1", "Antibiotic course", "2027-02-28"], kind: "treatment")
+  answer(tab, ["500", "7.5", "I understand", "Morag"])
+  expect tab.is_visible("Its hold ends 67 days after the last day, on 6 May 2027.")
+
+  tab.click("Change: What kind of treatment was it?")
+  answer(tab, ["Lice bath"])
+  expect heading(tab) == "What is the medicine’s withdrawal period?"
+  expect tab.value("Withdrawal period") == ""
+  answer(tab, ["175"])
+  expect tab.has_text(css("label"), "Pen 1 may be harvested before 24 March 2027.")
+  answer(tab, ["I understand"])
+  expect heading(tab) == "Is this what happened?"
+
+  tab.click("Change: When did the treatment begin?")
+  answer(tab, ["2027-02-27"])
+  expect heading(tab) == "When is the treatment’s last day?"
+  answer(tab, ["The same day"])
+  expect tab.has_text(css("label"), "Pen 1 may be harvested before 23 March 2027.")
+  answer(tab, ["I understand"])
+  expect heading(tab) == "Is this what happened?"
+}
+
+test "the longest hold lasts 2,000 days" {
+  tab = begin(["Today", "Pen 1", "Lice bath", "2027-03-31", "2,000", "1.0"], kind: "treatment")
+  answer(tab, ["I understand", "Morag"])
+  tab.click("Yes, file the record")
+  expect tab.is_visible("Its hold ends 2,000 days after the last day, on 20 September 2032.")
+  expect holds_of([1]) == ["Held until 20 Sep 2032"]
+}
+
+test "a move carries a hold that has run out just if it's dated before that ended" {
+  tab = begin(old_bath("Pen 1") + ["Morag"], kind: "treatment")
+  file_and_begin(tab, ["2027-02-24", "Pen 1", "No", "No", "Pen 5", "Yes", "5,000"])
+  answer(tab, ["We didn’t weigh them"])
+  expect tab.has_text(css("label"), "Pen 5 may be harvested before 25 February 2027.")
+  answer(tab, ["I understand", "0", "We didn’t count them", "We didn’t weigh them", "Morag"])
+  expect tab.texts(css("tbody tr")) == [
+    "Pen 1 before 38,400 4.85 kg 25 Feb 2027",
+    "Pen 1 after 33,400 4.85 kg 25 Feb 2027",
+    "Pen 5 before 24,600 3.90 kg Any time",
+    "Pen 5 after 29,600 4.06 kg 25 Feb 2027",
+  ]
+
+  tab.click("Change: When did you move the fish?")
+  answer(tab, ["2027-02-25"])
+  expect heading(tab) == "Is this what happened?"
+  expect pens_and_holds(tab) == [
+    "Pen 1 before 38,400 4.85 kg Any time",
+    "Pen 1 after 33,400 4.85 kg Any time",
+    "Pen 5 before 24,600 3.90 kg Any time",
+    "Pen 5 after 29,600 4.06 kg Any time",
+    "None.",
+  ]
+}

@@ -132,3 +132,20 @@ test "the smaller fish aren't offered a weight above the larger's" {
   expect heading(tab) == "What do the fish left in Pen 1 weigh?"
   expect tab.texts(css(".choice small")) == offers
 }
+
+test "a harvest and a treatment have stages of their own" {
+  (kind, stages): (Str, List<Text>) = each(
+    ("harvest", ["The harvest", "The count", "Sign off"]),
+    ("treatment", ["The treatment", "The hold", "Sign off"]),
+  )
+
+  expect begin([], kind: kind).texts(css("nav li")) == stages
+}
+
+test "a date that she hasn't typed is asked for, and the question stays" {
+  tab = begin([], kind: each("transfer", "harvest", "treatment"))
+  question = heading(tab)
+  tab.click("Continue")
+  expect heading(tab) == question
+  expect tab.texts(css(".problem")) == ["Enter a day, a month and a year."]
+}

@@ -1,5 +1,5 @@
 import test_tabs { BrowserTab, css }
-import ./manager { answer, begin, heading }
+import ./manager { answer, bath, begin, file_and_begin, heading }
 
 with test_tabs
 
@@ -96,4 +96,16 @@ test "however far a hold travels, no screen says more of its cause than is known
     tab.visit("/?question=1")
     if is_first_move { answer(tab, ["Today", to, "Yes", "No", "Pen 5", "Yes"]) }
   }
+}
+
+test "if two holds end on the same day, nobody waits longer, and the pen keeps its own" {
+  tab = begin(bath("Pen 1", "Today", "63", "7.0") + ["I understand", "Morag"], kind: "treatment")
+  file_and_begin(tab, ["Today", "Pen 7", "No", "No", "Pen 1", "Yes", "1,000"])
+  answer(tab, ["We didn’t weigh them"])
+  expect tab.has_text(css(".lead"), "No fish has to wait any longer than it would have.")
+  answer(tab, ["I understand", "0", "We didn’t count them", "We didn’t weigh them", "Morag"])
+  tab.click("Yes, file the record")
+  expect tab.texts(css("tbody tr"))[3] == "Pen 1 after 39,400 4.80 kg 10 Mar 2027"
+  expect tab.texts(css(".holds p"))[1]
+    == "Pen 1 is held until 10 March 2027, after the lice bath in Pen 1. Acknowledged by Morag."
 }

@@ -1,5 +1,5 @@
 import test_tabs { css, open_blank_tab, open_tab, wait }
-import ./manager { answer, begin, grade_pen_3, heading }
+import ./manager { answer, bath, begin, file_and_begin, grade_pen_3, heading, holds_of, withdraw }
 import ./samples { first_book }
 
 with test_tabs
@@ -113,4 +113,22 @@ test "the page opens the first version's book, even with two replies to a retire
 test "pressing and typing at random breaks nothing" {
   set_time_limit(120s)
   grade_pen_3().run_random_steps(120)
+}
+
+test "a record that's withdrawn and discarded is gone, and the one before can't be corrected" {
+  tab = begin(["Today", "Pen 5", "No", "No", "Pen 4", "No", "5,000", "We didn’t weigh them"])
+  answer(tab, ["0", "We didn’t count them", "We didn’t weigh them", "Morag"])
+  file_and_begin(tab, bath("Pen 1", "Today", "500", "7.5"), kind: "treatment")
+  answer(tab, ["I understand", "Morag"])
+  tab.click("Yes, file the record")
+  first = open_tab("/?record=1")
+  expect heading(first) == "Transfer record 1" and not first.is_visible("Correct this record")
+
+  withdraw(tab)
+  for target in ["Skarra Sound", "Discard it", "Discard"] { tab.click(target) }
+  expect holds_of([1]) == ["No hold"]
+  expect tab.texts(css("tbody tr")) == ["Record 1 Transfer 1 Mar 2027 Pen 5 to Pen 4 5,000 fish"]
+  tab.click("Record 1")
+  expect heading(tab) == "Transfer record 1" and not tab.is_visible("Correct this record")
+  expect heading(open_tab("/?record=2")) == "There’s no record 2 in this browser."
 }

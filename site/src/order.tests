@@ -382,3 +382,18 @@ test "her yes in the fifth version's book counts for a pen that the extra fish a
   answer(tab, ["No", "Yes"])
   tick_and_file(tab, [1, 2, 4, 5], "7 May")
 }
+
+// This is a limit that README.md gives.
+test "three moves that are filed backward leave the last pen free" {
+  tab = begin([])
+  write_move(tab, "Pen 1", "Pen 2", count: "1,000")
+  sign_and_begin(tab)
+  write_move(tab, "Pen 5", "Pen 1", count: "1,000")
+  expect heading(tab) == "Who is making this record?"
+  sign_and_begin(tab)
+  write_move(tab, "Pen 3", "Pen 5", count: "1,000")
+  expect heading(tab) == "Did the fish reach Pen 5 before those in record 2 left it?"
+  answer(tab, ["Yes"])
+  tick_and_file(tab, [1], "4 April")
+  expect holds_of([1, 3, 5, 2]) == held_until(["4 Apr", "4 Apr", "4 Apr"]) + ["No hold"]
+}
