@@ -12,7 +12,7 @@ import ./harms {
 }
 import ./interview { Interview, Next }
 import ./old_answers
-import ./order_claims { keeps_her_order }
+import ./order_claims { notes_where_fish_reached }
 import ./questions { Question, Replies, Reply, kind_of }
 import ./transfer { Transfer, names_pen }
 import ./stock { PenNumber, pen_count }
@@ -182,7 +182,7 @@ pub fn Book.file(edit self, today: Date) -> Int? {
 
   // It keeps her answers about order, for any hold that comes to light later.
   claim if result is some(number) and @records[number - 1] is :transfer(record) {
-    keeps_her_order(record, old @records, (old self).interview(today).answers)
+    notes_where_fish_reached(record, old @records, (old self).interview(today).answers)
   }
 
   // A harvest whose count turns up held fish is in doubt from the start.

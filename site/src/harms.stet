@@ -7,7 +7,10 @@ import ./faithful { is_faithful, is_faithful_course }
 import ./farm { Farm, agree_elsewhere, is_after, is_sound, only_holds_back }
 import ./filed { Filed }
 import ./order { HeldFish }
-import ./order_claims { follows_her_order, is_covered, is_shown, source_exposures_reach_every_pen }
+import ./order_claims {
+  spreads_holds_as_she_said, is_held_long_enough, was_found_or_moved_in,
+  source_exposures_reach_every_pen,
+}
 import ./questions { Replies, Reply }
 import ./stock { Hold, PenNumber, Stock, outlasts }
 import ./trail
@@ -118,7 +121,7 @@ pub spec fn frees_no_pen(
 ) -> Bool {
   every fish: HeldFish {
     every at in 0..earlier.size {
-      if is_shown(fish, record.exposures, record)
+      if was_found_or_moved_in(fish, record.exposures, record)
           and earlier[at].took_from(fish.pen, record.date)
           and replies.get(fish.question(at + 1)) != :no {
         gone = trail.taken_by(earlier, at)
@@ -142,7 +145,7 @@ pub proof fn her_order_frees_no_pen(
   all: Replies,
 ) {
   require is_sound(record, before)
-    and follows_her_order(record.exposures, record.doubts, record, before, earlier, used)
+    and spreads_holds_as_she_said(record.exposures, record.doubts, record, before, earlier, used)
   require is_after(after, before, record) and agree_elsewhere(after, before, record)
   require every question, reply in used { all.get(question) == reply }
   claim frees_no_pen(record, earlier, after, all)
@@ -154,7 +157,7 @@ pub proof fn her_order_frees_no_pen(
   source_exposures_reach_every_pen(record, before, earlier, used)
   prove every fish: HeldFish {
     every pen: PenNumber {
-      if is_shown(fish, record.exposures, record)
+      if was_found_or_moved_in(fish, record.exposures, record)
           and fish.origin is :moved_in(_)
           and names_pen(record, pen) {
         not after.stock(pen).is_delayed_by(fish.hold)
@@ -165,7 +168,7 @@ pub proof fn her_order_frees_no_pen(
   // Any other pen that held fish would reach is exposed to their hold, unless it has no need to be.
   prove every fish: HeldFish {
     every at in 0..earlier.size {
-      if is_shown(fish, record.exposures, record)
+      if was_found_or_moved_in(fish, record.exposures, record)
           and earlier[at].took_from(fish.pen, record.date)
           and all.get(fish.question(at + 1)) != :no {
         every pen: PenNumber {
@@ -182,7 +185,7 @@ proof fn holds_what_it_exposes(record: Transfer, before: Farm, after: Farm) {
   require is_after(after, before, record)
   claim every pen: PenNumber {
     every hold: Hold {
-      if is_covered(pen, hold, record.exposures, record, before) {
+      if is_held_long_enough(pen, hold, record.exposures, record, before) {
         not after.stock(pen).is_delayed_by(hold)
       }
     }

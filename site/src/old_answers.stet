@@ -2,6 +2,7 @@
 // Those answers are read back here, from what each record did.
 import ./doubt { Doubt }
 import ./filed { Filed }
+import ./lists { union }
 import ./order { HeldFish, moved_fish, reached_by }
 import ./questions { Replies }
 import ./stock { Hold, PenNumber }
@@ -27,8 +28,8 @@ pub fn restore(saved: [Filed]) -> List<Filed> {
         reached = reached_by(it, restored, her_answers(it, as_followed[..at]))
         Filed.transfer(Transfer {
           ..it,
-          pens_reached: trail.union(it.pens_reached, reached.pens),
-          harvests_reached: trail.union(it.harvests_reached, reached.harvests),
+          pens_reached: union(it.pens_reached, reached.pens),
+          harvests_reached: union(it.harvests_reached, reached.harvests),
         })
       }
       else => record

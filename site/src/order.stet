@@ -6,9 +6,9 @@ import ./faithful { are_acknowledged, are_doubts_acknowledged }
 import ./farm { Farm, are_from_farm, is_sound }
 import ./filed { Filed }
 import ./order_claims {
-  came_first, follows_her_order, growth_undoes_nothing, has_grown, is_doubt_warranted, is_followed,
-  is_grounded, is_settled, is_shown, is_warranted, may_have_left_with, settles_shorter_holds,
-  was_found, was_moved_in,
+  came_first, spreads_holds_as_she_said, growth_undoes_nothing, has_grown, has_cause_for_doubt,
+  hold_follows_record, has_cause_for_all, hold_follows_all_records, was_found_or_moved_in,
+  has_cause_for_exposure, may_have_left_with, shorter_holds_follow_too, was_found, was_moved_in,
 }
 import ./questions { Lot, Question, Replies }
 import ./stock { Hold, PenNumber, all_pens }
@@ -34,7 +34,7 @@ pub fn ask_order(transfer: Transfer, farm: Farm, records: [Filed], answers: Repl
   proved require is_sound(transfer, farm)
   claim if succeeds { are_from_farm(result.exposures, transfer, farm) }
   claim if succeeds {
-    follows_her_order(result.exposures, result.doubts, transfer, farm, records, answers)
+    spreads_holds_as_she_said(result.exposures, result.doubts, transfer, farm, records, answers)
   }
 
   claim if succeeds {
@@ -51,8 +51,10 @@ pub fn ask_order(transfer: Transfer, farm: Farm, records: [Filed], answers: Repl
   found = found_fish(transfer)
   spec own = spread.doubts
   for done, fish in found {
-    invariant is_grounded(spread, transfer, farm, records, answers)
-    invariant found[..done].all(it => is_settled(it, spread, transfer, farm, records, answers))
+    invariant has_cause_for_all(spread, transfer, farm, records, answers)
+    invariant found[..done].all(
+      it => hold_follows_all_records(it, spread, transfer, farm, records, answers)
+    )
 
     spec was = spread
     ask_about(fish, edit spread, transfer, farm, records, answers)
@@ -62,10 +64,14 @@ pub fn ask_order(transfer: Transfer, farm: Farm, records: [Filed], answers: Repl
   moved = moved_fish(transfer, spread.exposures)
   spec before = spread.exposures
   for done, fish in moved {
-    invariant is_grounded(spread, transfer, farm, records, answers)
+    invariant has_cause_for_all(spread, transfer, farm, records, answers)
     invariant own.all(it => spread.doubts.has(it))
-    invariant found.all(it => is_settled(it, spread, transfer, farm, records, answers))
-    invariant moved[..done].all(it => is_settled(it, spread, transfer, farm, records, answers))
+    invariant found.all(
+      it => hold_follows_all_records(it, spread, transfer, farm, records, answers)
+    )
+    invariant moved[..done].all(
+      it => hold_follows_all_records(it, spread, transfer, farm, records, answers)
+    )
     invariant before.all(it => spread.exposures.has(it))
     invariant spread.exposures.all(it => it.pen != transfer.source or before.has(it))
 
@@ -74,7 +80,9 @@ pub fn ask_order(transfer: Transfer, farm: Farm, records: [Filed], answers: Repl
 
   // The two lists have all the held fish that the transfer shows.
   prove every fish: HeldFish {
-    if was_found(fish, transfer) { is_settled(fish, spread, transfer, farm, records, answers) }
+    if was_found(fish, transfer) {
+      hold_follows_all_records(fish, spread, transfer, farm, records, answers)
+    }
   }
 
   prove every fish: HeldFish {
@@ -83,10 +91,10 @@ pub fn ask_order(transfer: Transfer, farm: Farm, records: [Filed], answers: Repl
 
   prove every fish: HeldFish {
     if was_moved_in(fish, before, transfer) {
-      is_settled(fish, spread, transfer, farm, records, answers)
+      hold_follows_all_records(fish, spread, transfer, farm, records, answers)
     }
   } by {
-    settles_shorter_holds(fish, moved, spread, transfer, farm, records, answers)
+    shorter_holds_follow_too(fish, moved, spread, transfer, farm, records, answers)
   }
 
   ask_acknowledgments(spread, transfer, answers)
@@ -213,17 +221,23 @@ fn ask_about(
   records: [Filed],
   answers: Replies,
 ) {
-  proved require is_sound(transfer, farm) and is_shown(fish, spread.exposures, transfer)
-  proved require is_grounded(spread, transfer, farm, records, answers)
-  claim if succeeds { is_grounded(spread, transfer, farm, records, answers) }
-  claim if succeeds { is_settled(fish, spread, transfer, farm, records, answers) }
+  proved require is_sound(transfer, farm)
+    and was_found_or_moved_in(fish, spread.exposures, transfer)
+  proved require has_cause_for_all(spread, transfer, farm, records, answers)
+  claim if succeeds { has_cause_for_all(spread, transfer, farm, records, answers) }
+  claim if succeeds {
+    hold_follows_all_records(fish, spread, transfer, farm, records, answers)
+  }
+
   claim if succeeds { has_grown(old spread, spread, fish, transfer) }
 
   for at, earlier in records {
-    invariant is_grounded(spread, transfer, farm, records, answers)
+    invariant has_cause_for_all(spread, transfer, farm, records, answers)
     invariant has_grown(old spread, spread, fish, transfer)
     invariant every i in 0..at {
-      is_followed(fish, i, spread.exposures, spread.doubts, transfer, farm, records, answers)
+      hold_follows_record(
+        fish, i, spread.exposures, spread.doubts, transfer, farm, records, answers,
+      )
     }
 
     if not earlier.took_from(fish.pen, transfer.date) { continue }
@@ -233,19 +247,23 @@ fn ask_about(
     doubts = new_doubts(fish.hold, gone.harvests, spread.doubts)
     could_lengthen = more.any(it => it.is_delayed() or could_go_on(it, transfer, records))
     if not could_lengthen and doubts.is_empty() {
-      prove is_followed(fish, at, spread.exposures, spread.doubts, transfer, farm, records, answers)
+      prove hold_follows_record(
+        fish, at, spread.exposures, spread.doubts, transfer, farm, records, answers,
+      )
       continue
     }
 
     if not ask.perhaps(answers, fish.question(at + 1)) { continue }
 
     spec was = spread
-    prove more.all(it => is_warranted(it, was.exposures, transfer, records, answers))
-    prove doubts.all(it => is_doubt_warranted(it, was.exposures, transfer, records, answers))
+    prove more.all(it => has_cause_for_exposure(it, was.exposures, transfer, records, answers))
+    prove doubts.all(it => has_cause_for_doubt(it, was.exposures, transfer, records, answers))
     spread.exposures.extend(more)
     spread.doubts.extend(doubts)
     proof growth_undoes_nothing(was, spread, transfer, farm, records, answers)
-    prove is_followed(fish, at, spread.exposures, spread.doubts, transfer, farm, records, answers)
+    prove hold_follows_record(
+      fish, at, spread.exposures, spread.doubts, transfer, farm, records, answers,
+    )
   }
 }
 

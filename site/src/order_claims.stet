@@ -1,4 +1,6 @@
-// What it means for a record to follow her answers about order, which order.stet has to prove.
+// What it means for a transfer to spread its holds as she said, which order.stet has to prove. The
+// `has_cause_` functions say that no pen is held, and no harvest doubted, without her word. The
+// `hold_follows_` functions say that none is missed.
 import ./doubt { Doubt }
 import ./farm { Farm, are_from_farm, is_sound }
 import ./filed { Filed }
@@ -9,7 +11,7 @@ import ./trail
 import ./transfer { Delivery, Exposure, Transfer, is_exposed, names_pen }
 
 // The exposures and the doubts are just those that her answers call for.
-pub spec fn follows_her_order(
+pub spec fn spreads_holds_as_she_said(
   exposures: [Exposure],
   doubts: [Doubt],
   transfer: Transfer,
@@ -17,22 +19,26 @@ pub spec fn follows_her_order(
   records: [Filed],
   replies: Replies,
 ) -> Bool {
-  exposures.all(it => is_warranted(it, exposures, transfer, records, replies))
-    and doubts.all(it => is_doubt_warranted(it, exposures, transfer, records, replies))
+  exposures.all(it => has_cause_for_exposure(it, exposures, transfer, records, replies))
+    and doubts.all(it => has_cause_for_doubt(it, exposures, transfer, records, replies))
     and (every it: Doubt {
       if is_own_doubt(it, transfer, records) { doubts.has(it) }
     })
     and every fish: HeldFish {
-      if is_shown(fish, exposures, transfer) {
+      if was_found_or_moved_in(fish, exposures, transfer) {
         every at in 0..records.size {
-          is_followed(fish, at, exposures, doubts, transfer, farm, records, replies)
+          hold_follows_record(fish, at, exposures, doubts, transfer, farm, records, replies)
         }
       }
     }
 }
 
 // A hold that's later found on the fish that she moved goes wherever her answers let them.
-pub spec fn keeps_her_order(transfer: Transfer, records: [Filed], replies: Replies) -> Bool {
+pub spec fn notes_where_fish_reached(
+  transfer: Transfer,
+  records: [Filed],
+  replies: Replies,
+) -> Bool {
   every it in transfer.deliveries {
     every at in 0..records.size {
       if may_have_left_with(it, at, transfer, records, replies) {
@@ -79,7 +85,7 @@ spec fn goes_on_to(gone: trail.Trail, transfer: Transfer, at: Size) -> Bool {
 }
 
 // Nothing has been added that her answers don't call for.
-pub spec fn is_grounded(
+pub spec fn has_cause_for_all(
   spread: Spread,
   transfer: Transfer,
   farm: Farm,
@@ -88,11 +94,12 @@ pub spec fn is_grounded(
 ) -> Bool {
   exposures = spread.exposures
   are_from_farm(exposures, transfer, farm)
-    and exposures.all(it => is_warranted(it, exposures, transfer, records, replies))
-    and spread.doubts.all(it => is_doubt_warranted(it, exposures, transfer, records, replies))
+    and exposures.all(it => has_cause_for_exposure(it, exposures, transfer, records, replies))
+    and spread.doubts.all(it => has_cause_for_doubt(it, exposures, transfer, records, replies))
 }
 
-pub spec fn is_settled(
+// No filed record takes these fish on without their hold.
+pub spec fn hold_follows_all_records(
   fish: HeldFish,
   spread: Spread,
   transfer: Transfer,
@@ -101,7 +108,7 @@ pub spec fn is_settled(
   replies: Replies,
 ) -> Bool {
   every at in 0..records.size {
-    is_followed(fish, at, spread.exposures, spread.doubts, transfer, farm, records, replies)
+    hold_follows_record(fish, at, spread.exposures, spread.doubts, transfer, farm, records, replies)
   }
 }
 
@@ -114,7 +121,11 @@ pub spec fn has_grown(was: Spread, now: Spread, fish: HeldFish, transfer: Transf
 }
 
 // The transfer shows that these held fish were in that pen on its day.
-pub spec fn is_shown(fish: HeldFish, exposures: [Exposure], transfer: Transfer) -> Bool {
+pub spec fn was_found_or_moved_in(
+  fish: HeldFish,
+  exposures: [Exposure],
+  transfer: Transfer,
+) -> Bool {
   was_found(fish, transfer) or was_moved_in(fish, exposures, transfer)
 }
 
@@ -141,7 +152,7 @@ pub spec fn was_moved_in(fish: HeldFish, exposures: [Exposure], transfer: Transf
 }
 
 // She said that held fish were or might have been there before fish that are now in that pen left.
-pub spec fn is_warranted(
+pub spec fn has_cause_for_exposure(
   exposure: Exposure,
   exposures: [Exposure],
   transfer: Transfer,
@@ -150,7 +161,7 @@ pub spec fn is_warranted(
 ) -> Bool {
   at = exposure.record - 1
   0 <= at < records.size and any fish: HeldFish {
-    is_shown(fish, exposures, transfer)
+    was_found_or_moved_in(fish, exposures, transfer)
       and fish.pen == exposure.through
       and fish.hold == exposure.hold
       and records[at].took_from(fish.pen, transfer.date)
@@ -160,7 +171,7 @@ pub spec fn is_warranted(
 }
 
 // The same goes for a harvest, whose date their hold has to outlast.
-pub spec fn is_doubt_warranted(
+pub spec fn has_cause_for_doubt(
   it: Doubt,
   exposures: [Exposure],
   transfer: Transfer,
@@ -168,7 +179,7 @@ pub spec fn is_doubt_warranted(
   replies: Replies,
 ) -> Bool {
   is_own_doubt(it, transfer, records) or any fish: HeldFish {
-    is_shown(fish, exposures, transfer)
+    was_found_or_moved_in(fish, exposures, transfer)
       and fish.hold == it.hold
       and it.harvest.date < it.hold.until
       and any at in 0..records.size {
@@ -190,7 +201,7 @@ spec fn is_own_doubt(it: Doubt, transfer: Transfer, records: [Filed]) -> Bool {
 
 // Unless she said no, no pen that may have that record's fish is left with a shorter hold, and no
 // harvest that may have had some while they were held is left clear.
-pub spec fn is_followed(
+pub spec fn hold_follows_record(
   fish: HeldFish,
   at: Int,
   exposures: [Exposure],
@@ -206,14 +217,14 @@ pub spec fn is_followed(
     gone = trail.taken_by(records, at)
     doubt.covers(doubts, gone.harvests, fish.hold) and every pen: PenNumber {
       if fish.would_reach(pen, gone.pens, transfer) {
-        is_covered(pen, fish.hold, exposures, transfer, farm)
+        is_held_long_enough(pen, fish.hold, exposures, transfer, farm)
       }
     }
   }
 }
 
 // The pen is exposed to as long a hold, or has no need of it.
-pub spec fn is_covered(
+pub spec fn is_held_long_enough(
   pen: PenNumber,
   hold: Hold,
   exposures: [Exposure],
@@ -230,11 +241,11 @@ pub proof fn source_exposures_reach_every_pen(
   replies: Replies,
 ) {
   require is_sound(record, farm)
-  require follows_her_order(record.exposures, record.doubts, record, farm, records, replies)
+  require spreads_holds_as_she_said(record.exposures, record.doubts, record, farm, records, replies)
   claim every it in record.exposures {
     every pen: PenNumber {
       if it.pen == record.source and names_pen(record, pen) {
-        is_covered(pen, it.hold, record.exposures, record, farm)
+        is_held_long_enough(pen, it.hold, record.exposures, record, farm)
       }
     }
   }
@@ -251,28 +262,30 @@ pub proof fn growth_undoes_nothing(
   require was.exposures.all(it => now.exposures.has(it))
     and was.doubts.all(it => now.doubts.has(it))
   claim every it: Exposure {
-    if is_warranted(it, was.exposures, transfer, records, replies) {
-      is_warranted(it, now.exposures, transfer, records, replies)
+    if has_cause_for_exposure(it, was.exposures, transfer, records, replies) {
+      has_cause_for_exposure(it, now.exposures, transfer, records, replies)
     }
   }
 
   claim every it: Doubt {
-    if is_doubt_warranted(it, was.exposures, transfer, records, replies) {
-      is_doubt_warranted(it, now.exposures, transfer, records, replies)
+    if has_cause_for_doubt(it, was.exposures, transfer, records, replies) {
+      has_cause_for_doubt(it, now.exposures, transfer, records, replies)
     }
   }
 
   claim every fish: HeldFish {
     every at in 0..records.size {
-      if is_followed(fish, at, was.exposures, was.doubts, transfer, farm, records, replies) {
-        is_followed(fish, at, now.exposures, now.doubts, transfer, farm, records, replies)
+      if hold_follows_record(
+        fish, at, was.exposures, was.doubts, transfer, farm, records, replies,
+      ) {
+        hold_follows_record(fish, at, now.exposures, now.doubts, transfer, farm, records, replies)
       }
     }
   }
 }
 
 // She's only asked about a group's longest hold, which goes wherever its others do.
-pub proof fn settles_shorter_holds(
+pub proof fn shorter_holds_follow_too(
   fish: HeldFish,
   asked: [HeldFish],
   spread: Spread,
@@ -281,16 +294,16 @@ pub proof fn settles_shorter_holds(
   records: [Filed],
   replies: Replies,
 ) {
-  require asked.all(it => is_settled(it, spread, transfer, farm, records, replies))
+  require asked.all(it => hold_follows_all_records(it, spread, transfer, farm, records, replies))
   claim every it in asked {
     if it.pen == fish.pen and it.origin == fish.origin and it.hold.until >= fish.hold.until {
-      is_settled(fish, spread, transfer, farm, records, replies)
+      hold_follows_all_records(fish, spread, transfer, farm, records, replies)
     }
   }
 }
 
 // None of this depends on the parts of a record that are filled in after the count.
-pub proof fn signing_keeps_her_order(
+pub proof fn signing_leaves_holds_as_spread(
   counted: Transfer,
   signed: Transfer,
   farm: Farm,
@@ -310,17 +323,18 @@ pub proof fn signing_keeps_her_order(
   })
 
   require is_sound(counted, farm) and are_from_farm(exposures, counted, farm)
-  require follows_her_order(exposures, doubts, counted, farm, records, replies)
+  require spreads_holds_as_she_said(exposures, doubts, counted, farm, records, replies)
 
   claim is_sound(signed, farm)
-  claim follows_her_order(exposures, doubts, signed, farm, records, replies)
+  claim spreads_holds_as_she_said(exposures, doubts, signed, farm, records, replies)
 
   prove every pen: PenNumber { names_pen(signed, pen) == names_pen(counted, pen) }
 
   prove every fish: HeldFish {
-    is_shown(fish, exposures, signed) == is_shown(fish, exposures, counted)
+    was_found_or_moved_in(fish, exposures, signed)
+      == was_found_or_moved_in(fish, exposures, counted)
   }
 
-  prove exposures.all(it => is_warranted(it, exposures, signed, records, replies))
-  prove doubts.all(it => is_doubt_warranted(it, exposures, signed, records, replies))
+  prove exposures.all(it => has_cause_for_exposure(it, exposures, signed, records, replies))
+  prove doubts.all(it => has_cause_for_doubt(it, exposures, signed, records, replies))
 }

@@ -9,7 +9,9 @@ import ./faithful {
 import ./farm { Farm, is_sound, is_sound_course }
 import ./filed { Filed }
 import ./order { Spread, ask_order, reached_by }
-import ./order_claims { follows_her_order, keeps_her_order, signing_keeps_her_order }
+import ./order_claims {
+  spreads_holds_as_she_said, notes_where_fish_reached, signing_leaves_holds_as_spread,
+}
 import ./questions { Kind, Lot, Objection, Question, Remainder, Replies, Reply }
 import ./stock { Hold, PenNumber, Stock, later, no_fish }
 import ./transfer {
@@ -49,8 +51,8 @@ pub spec fn is_right(record: Filed, farm: Farm, records: [Filed], replies: Repli
       and reaches_its_fish(it, farm, records, replies)
     :transfer(it) => is_sound(it, farm)
       and is_faithful(it, replies)
-      and follows_her_order(it.exposures, it.doubts, it, farm, records, replies)
-      and keeps_her_order(it, records, replies)
+      and spreads_holds_as_she_said(it.exposures, it.doubts, it, farm, records, replies)
+      and notes_where_fish_reached(it, records, replies)
   }
 }
 
@@ -64,10 +66,10 @@ fn ask_transfer(
   claim if succeeds { is_sound(result, farm) and result.date <= today }
   claim if succeeds { is_faithful(result, answers) }
   claim if succeeds {
-    follows_her_order(result.exposures, result.doubts, result, farm, records, answers)
+    spreads_holds_as_she_said(result.exposures, result.doubts, result, farm, records, answers)
   }
 
-  claim if succeeds { keeps_her_order(result, records, answers) }
+  claim if succeeds { notes_where_fish_reached(result, records, answers) }
 
   counted = add_extra_fish(ask_figures(is_harvest, farm, today, answers), answers)
   Spread { exposures, doubts } = ask_order(counted, farm, records, answers)
@@ -83,7 +85,7 @@ fn ask_transfer(
     signed_by,
   }
 
-  proof signing_keeps_her_order(unsigned, transfer, farm, records, answers)
+  proof signing_leaves_holds_as_spread(unsigned, transfer, farm, records, answers)
   transfer
 }
 

@@ -3,6 +3,7 @@ import time { Date }
 import ./doubt { Harvest }
 import ./farm { Farm }
 import ./filed { Filed }
+import ./lists { union }
 import ./stock { PenNumber, all_pens }
 import ./transfer { Transfer, names_pen }
 
@@ -100,12 +101,6 @@ fn follow(start: Trail, records: [Filed], from: Size) -> Trail {
   }
 
   Trail { pens, harvests }
-}
-
-pub fn union<T: Equal + Copy>(known: [T], more: [T]) -> List<T> {
-  claim every it: T { result.has(it) == (known.has(it) or more.has(it)) }
-
-  known + more.filter(it => not known.has(it))
 }
 
 // The pens that the fish which a record took may have gone straight into.
