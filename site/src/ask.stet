@@ -20,7 +20,16 @@ pub fn whether(answers: Replies, question: Question) -> Bool {
 
 // It's true unless she says no.
 pub fn perhaps(answers: Replies, question: Question) -> Bool {
-  reply(answers, question) == :not_sure or whether(answers, question)
+  recall(answers, question) else whether(answers, question)
+}
+
+// The same, but it asks nothing, and is none if she hasn't said.
+pub fn recall(answers: Replies, question: Question) -> Bool? {
+  match answers.get(question) {
+    some(:yes | :not_sure) => true
+    some(:no) => false
+    else => none
+  }
 }
 
 pub fn date(answers: Replies, question: Question) -> Date {

@@ -12,8 +12,8 @@ import ./harms {
 }
 import ./interview { Interview, Next }
 import ./old_answers
-import ./order_claims { notes_where_fish_reached }
 import ./questions { Question, Replies, Reply, kind_of }
+import ./reach { notes_where_fish_reached }
 import ./transfer { Transfer, names_pen }
 import ./stock { PenNumber, pen_count }
 

@@ -8,8 +8,8 @@ import ./course { Course }
 import ./doubt
 import ./farm { Farm }
 import ./old_answers
-import ./order
 import ./questions { Question, Reply }
+import ./reach
 import ./samples { january }
 import ./skarra { opening_farm }
 import ./trail
@@ -436,7 +436,7 @@ fn compare_trails(book: Book, model: Model) {
 fn read_answers_back(book: Book) {
   some(:transfer(record)) = book.records.last() else return
   earlier = book.records[..book.records.size - 1]
-  reached = order.reached_by(record, earlier, old_answers.her_answers(record, earlier))
+  reached = reach.reached_by(record, earlier, old_answers.her_answers(record, earlier))
   expect record.pens_reached.all(it => reached.pens.has(it))
   expect record.harvests_reached.all(it => reached.harvests.has(it))
 }

@@ -3,8 +3,9 @@
 import ./doubt { Doubt }
 import ./filed { Filed }
 import ./lists { union }
-import ./order { HeldFish, moved_fish, reached_by }
+import ./order { HeldFish, moved_fish }
 import ./questions { Replies }
+import ./reach { reached_by }
 import ./stock { Hold, PenNumber }
 import ./trail { Trail }
 import ./transfer { Transfer, is_exposed }

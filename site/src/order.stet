@@ -1,19 +1,30 @@
-// Held fish that she moves into a pen, or finds there, may have been in it before a record that's
-// already filed took fish out.
+// The order of one day's moves. Held fish that she moves into a pen, or finds there, may have been
+// in it before a record that's already filed took fish out, so she's asked which came first. A
+// transfer keeps two things from her replies:
+//
+// - `exposures` and `doubts`, which this file works out, say what today's holds do. They cover the
+//   fish that she found as well as those that she moved, and only the records that she said yes or
+//   not sure about. She's asked only where that could lengthen a hold or put a harvest in doubt.
+// - `pens_reached` and `harvests_reached`, which reach.stet works out afterward, say where a later
+//   hold would go. They cover only the fish that she moved, but a yes also counts for the pen's
+//   later records that she wasn't asked about, since a longer hold could matter there.
+//
+// So a pen that's exposed to the moved fish is always among those reached, but a pen can be reached
+// and not exposed. Only an exposure changes a pen or is printed.
 import ./ask
 import ./doubt { Doubt, Harvest }
 import ./faithful { are_acknowledged, are_doubts_acknowledged }
 import ./farm { Farm, are_from_farm, is_sound }
 import ./filed { Filed }
 import ./order_claims {
-  came_first, spreads_holds_as_she_said, growth_undoes_nothing, has_grown, has_cause_for_doubt,
+  spreads_holds_as_she_said, growth_undoes_nothing, has_grown, has_cause_for_doubt,
   hold_follows_record, has_cause_for_all, hold_follows_all_records, was_found_or_moved_in,
-  has_cause_for_exposure, may_have_left_with, shorter_holds_follow_too, was_found, was_moved_in,
+  has_cause_for_exposure, shorter_holds_follow_too, was_found, was_moved_in,
 }
 import ./questions { Lot, Question, Replies }
 import ./stock { Hold, PenNumber, all_pens }
-import ./trail { Trail }
-import ./transfer { Delivery, Exposure, Transfer, delays, is_exposed, latest_hold, names_pen }
+import ./trail
+import ./transfer { Exposure, Transfer, delays, is_exposed, latest_hold, names_pen }
 
 pub type Origin = moved_in(Lot) | found(fish: Int)
 pub data HeldFish { pen: PenNumber, hold: Hold, origin: Origin }
@@ -99,67 +110,6 @@ pub fn ask_order(transfer: Transfer, farm: Farm, records: [Filed], answers: Repl
 
   ask_acknowledgments(spread, transfer, answers)
   spread
-}
-
-// Where her answers let the fish that she moved go, whatever their hold.
-pub fn reached_by(transfer: Transfer, records: [Filed], answers: Replies) -> Trail {
-  claim every group in transfer.deliveries {
-    every at in 0..records.size {
-      if may_have_left_with(group, at, transfer, records, answers) {
-        gone = trail.taken_by(records, at)
-        gone.harvests.all(it => result.harvests.has(it)) and every pen in gone.pens {
-          result.pens.has(pen) or (pen == transfer.source and transfer.remaining.count == 0)
-        }
-      }
-    }
-  }
-
-  var taken = List<Size>()
-  for done, group in transfer.deliveries {
-    invariant taken.all(at => at < records.size)
-    invariant every it in transfer.deliveries[..done] {
-      every at in 0..records.size {
-        if may_have_left_with(it, at, transfer, records, answers) { taken.has(at) }
-      }
-    }
-
-    taken.append(left_with(group, transfer, records, answers))
-  }
-
-  gone = trail.taken_by_any(records, taken)
-  is_emptied = transfer.remaining.is_empty()
-  Trail { ..gone, pens: gone.pens.filter(pen => not (is_emptied and pen == transfer.source)) }
-}
-
-// The positions of the records that may have taken some of a group on. Fish that were in a pen
-// before one record's left were there for the next too, unless she was asked and said no.
-fn left_with(
-  group: Delivery,
-  transfer: Transfer,
-  records: [Filed],
-  answers: Replies,
-) -> List<Size> {
-  claim every at: Size {
-    result.has(at) == may_have_left_with(group, at, transfer, records, answers)
-  }
-
-  lot = Lot { source: transfer.source, grade: group.grade }
-  var taken = List<Size>(), had_arrived = false
-  for at, earlier in records {
-    invariant every i: Size {
-      taken.has(i) == (i < at and may_have_left_with(group, i, transfer, records, answers))
-    }
-
-    invariant had_arrived == any i in 0..at { came_first(group, i, transfer, records, answers) }
-
-    if not earlier.took_from(group.pen, transfer.date) { continue }
-
-    reply = answers.get(:arrived_first(lot, group.pen, at + 1))
-    if reply is some(:yes | :not_sure) { had_arrived = true }
-    if had_arrived and reply != :no { taken.push(at) }
-  }
-
-  taken
 }
 
 fn ask_acknowledgments(spread: Spread, transfer: Transfer, answers: Replies) {

@@ -8,7 +8,7 @@ import ./order { HeldFish, Spread }
 import ./questions { Lot, Replies }
 import ./stock { Hold, PenNumber }
 import ./trail
-import ./transfer { Delivery, Exposure, Transfer, is_exposed, names_pen }
+import ./transfer { Exposure, Transfer, is_exposed, names_pen }
 
 // The exposures and the doubts are just those that her answers call for.
 pub spec fn spreads_holds_as_she_said(
@@ -31,57 +31,6 @@ pub spec fn spreads_holds_as_she_said(
         }
       }
     }
-}
-
-// A hold that's later found on the fish that she moved goes wherever her answers let them.
-pub spec fn notes_where_fish_reached(
-  transfer: Transfer,
-  records: [Filed],
-  replies: Replies,
-) -> Bool {
-  every it in transfer.deliveries {
-    every at in 0..records.size {
-      if may_have_left_with(it, at, transfer, records, replies) {
-        goes_on_to(trail.taken_by(records, at), transfer, records.size)
-      }
-    }
-  }
-}
-
-// That record took fish from the group's pen that day. She said yes or not sure about it, or about
-// an earlier one, and didn't say no about this one.
-pub spec fn may_have_left_with(
-  group: Delivery,
-  at: Int,
-  transfer: Transfer,
-  records: [Filed],
-  replies: Replies,
-) -> Bool {
-  lot = Lot { source: transfer.source, grade: group.grade }
-  0 <= at < records.size
-    and records[at].took_from(group.pen, transfer.date)
-    and replies.get(:arrived_first(lot, group.pen, at + 1)) != :no
-    and any first in 0..=at { came_first(group, first, transfer, records, replies) }
-}
-
-pub spec fn came_first(
-  group: Delivery,
-  at: Int,
-  transfer: Transfer,
-  records: [Filed],
-  replies: Replies,
-) -> Bool {
-  lot = Lot { source: transfer.source, grade: group.grade }
-  0 <= at < records.size
-    and records[at].took_from(group.pen, transfer.date)
-    and replies.get(:arrived_first(lot, group.pen, at + 1)) is some(:yes | :not_sure)
-}
-
-// The search follows this transfer's fish into all of that trail, but for a pen that it empties.
-spec fn goes_on_to(gone: trail.Trail, transfer: Transfer, at: Size) -> Bool {
-  gone.harvests.all(it => trail.harvests_of(transfer, at).has(it)) and every pen in gone.pens {
-    trail.reaches(transfer, pen) or (pen == transfer.source and transfer.remaining.count == 0)
-  }
 }
 
 // Nothing has been added that her answers don't call for.

@@ -8,11 +8,10 @@ import ./faithful {
 }
 import ./farm { Farm, is_sound, is_sound_course }
 import ./filed { Filed }
-import ./order { Spread, ask_order, reached_by }
-import ./order_claims {
-  spreads_holds_as_she_said, notes_where_fish_reached, signing_leaves_holds_as_spread,
-}
+import ./order { Spread, ask_order }
+import ./order_claims { spreads_holds_as_she_said, signing_leaves_holds_as_spread }
 import ./questions { Kind, Lot, Objection, Question, Remainder, Replies, Reply }
+import ./reach { notes_where_fish_reached, reached_by }
 import ./stock { Hold, PenNumber, Stock, later, no_fish }
 import ./transfer {
   Delivery, Difference, ExtraFish, Grade, Tally, Transfer, WriteOff, carries_holds, count_moved,
