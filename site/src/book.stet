@@ -12,13 +12,14 @@ import ./harms {
 }
 import ./interview { Interview, Next }
 import ./old_answers
+import ./old_books { BookV2 }
 import ./questions { Question, Replies, Reply, kind_of }
 import ./reach { notes_where_fish_reached }
-import ./transfer { Transfer, names_pen }
+import ./transfer { names_pen }
 import ./stock { PenNumber, pen_count }
 
 // What's needed to take back the latest record.
-data Filing is Json { farm_before: Farm, replies: Replies }
+pub data Filing is Json { farm_before: Farm, replies: Replies }
 
 pub type Book {
   pub readonly farm: Farm,
@@ -38,7 +39,7 @@ pub type Book {
     @farm == old @farm and @records == old @records and @withdrawn == old @withdrawn
   }
 
-spec fn undoes(before: Farm, after: Farm, record: Filed) -> Bool {
+pub spec fn undoes(before: Farm, after: Farm, record: Filed) -> Bool {
   match record {
     :transfer(it) => is_before(before, it) and agree_elsewhere(before, after, it)
     :treatment(course) => course.changes.all(it => before.stock(it.pen) == it.before)
@@ -48,6 +49,7 @@ spec fn undoes(before: Farm, after: Farm, record: Filed) -> Bool {
   }
 }
 
+// old_books.stet has the earlier versions.
 pub Book is Json {
   is_saved = true
   version = 3
@@ -63,53 +65,28 @@ pub Book is Json {
   }
 }
 
-// The book as it was saved before its records kept all that her answers about order reach.
-type BookV2 {
-  farm: Farm,
-  records: List<Filed> = [],
-  draft: Replies = Replies(),
-  latest: Filing? = none,
-  withdrawn: List<Int> = [],
+// The book in some saved text, of any release.
+pub fn Book.read(text: Str) -> Book? {
+  with_old_withdrawal_counted(try json.try_decode<Book>(text))
 }
-  claim if @latest is some(filing) {
-    @records.last() is some(record) and undoes(filing.farm_before, @farm, record)
+
+// Releases 1 and 2 didn't count a withdrawal, but nothing else leaves records with no `latest`.
+// This can't be part of `upgrade`, since release 6 has saved such books at version 3.
+fn with_old_withdrawal_counted(take book: Book) -> Book {
+  spec was = old book
+  spec is_uncounted = was.withdrawn.is_empty() and was.latest is none and was.records.size > 0
+  claim identical(result, Book { ..was, withdrawn: result.withdrawn })
+  claim every number: Int {
+    is_next = number == was.records.size + 1
+    result.revision(number) == if is_uncounted and is_next { 2 } else { was.revision(number) }
   }
 
-pub BookV2 is Json {
-  version = 2
-  fn upgrade(take old: BookV1) -> BookV2 {
-    BookV2 {
-      farm: old.farm,
-      records: old.records.map(it => Filed.transfer(it)),
-      draft: old.draft,
-      latest: old.latest,
-      withdrawn: old.withdrawn,
-    }
-  }
-}
-
-// She may have discarded the correction and begun another form, which such a book doesn't show. But
-// that form's first day was within the limit when she gave it.
-fn BookV2.first_day_in_correction(self) -> Date? {
-  if @withdrawn.last() != @records.size + 1 { return none }
-  if @draft.get(:first_day) is some(:date(day)) { day } else { none }
-}
-
-// The book as it was saved while every record was a transfer.
-type BookV1 {
-  farm: Farm,
-  records: List<Transfer> = [],
-  draft: Replies = Replies(),
-  latest: Filing? = none,
-  withdrawn: List<Int> = [],
-}
-  claim if @latest is some(filing) {
-    @records.last() is some(record)
-      and is_before(filing.farm_before, record)
-      and agree_elsewhere(filing.farm_before, @farm, record)
+  if not book.withdrawn.is_empty() or book.latest is not none or book.records.is_empty() {
+    return book
   }
 
-pub BookV1 is Json
+  Book { ..book, withdrawn: [book.records.size + 1] }
+}
 
 pub fn Book.new(farm: Farm) -> Book {
   claim every number: Int { result.revision(number) == 1 }
@@ -124,11 +101,6 @@ pub fn Book.interview(self, today: Date) -> Interview {
 
 // The first record to be filed under a number is its revision 1.
 pub fn Book.revision(self, number: Int) -> Int { 1 + @withdrawn.count(it => it == number) }
-
-// Older versions didn't note a withdrawal, but nothing else leaves records with no `latest`.
-fn Book.has_unnoted_withdrawal(self) -> Bool {
-  @withdrawn.is_empty() and @latest is none and not @records.is_empty()
-}
 
 pub fn Book.answer(edit self, question: Question, reply: Reply) {
   claim every other: Question {
@@ -223,15 +195,11 @@ pub fn Book.file(edit self, today: Date) -> Int? {
     }
   }
 
-  // Filing changes no revision, except to count a withdrawal that an older version didn't.
-  claim every number: Int {
-    is_unnoted = result == number and old @has_unnoted_withdrawal()
-    @revision(number) == if is_unnoted { 2 } else { old @revision(number) }
-  }
+  // Filing changes no revision.
+  claim every number: Int { @revision(number) == old @revision(number) }
 
   interview = @interview(today)
   :finished(record) = interview.next else return none
-  if @has_unnoted_withdrawal() { @withdrawn.push(@records.size + 1) }
   spec used = interview.answers
   @latest = Filing { farm_before: @farm, replies: interview.answers }
   match record {

@@ -83,6 +83,7 @@ test "a record that an older version withdrew is filed again as a revision" {
   (was_withdrawn, revision) = each((false, 1), (true, 2))
   var book = json.decode_saved<Book>(second_book)
   if was_withdrawn { book.latest = none }
+  book = Book.read(json.encode(book)) else panic("it was just saved")
   expect book.file(book.farm.as_of(1)) == 3
   expect [1, 2, 3].map(number => book.revision(number)) == [1, 1, revision]
 }

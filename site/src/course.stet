@@ -14,8 +14,8 @@ pub type DegreeDays = Int where 1 <= it <= 2000
 pub type Temperature = Int where 10 <= it <= 200
 
 // `changes` has the pen that was treated, and then each other pen whose hold gets longer. The
-// treated pen's figures are `as_of` its latest entry, which may be after the first day. Earlier
-// versions didn't save `filed_on`, and asked and printed every hold as if it were still running.
+// treated pen's figures are `as_of` its latest entry, which may be after the first day. Only an old
+// book's records take the defaults, and old_books.stet lists the releases.
 pub data Course is Json {
   first_day: Date,
   pen: PenNumber,
@@ -28,8 +28,9 @@ pub data Course is Json {
   changes: List<Change>,
   doubts: List<Doubt>,
   signed_by: Text,
+  // Release 4 didn't save this, and asked and printed every hold as if it were still running.
   filed_on: Date? = none,
-  // Earlier versions didn't save this, and the fifth asked for no ticks once a hold had run out.
+  // Releases 4 and 5 didn't save this.
   were_doubts_ticked: Bool = false,
 }
 
@@ -40,6 +41,12 @@ pub fn Course.hold(self) -> Hold {
 // Whether its hold had ended when it was filed. Its pens still take that hold, as she may yet write
 // up a harvest or a move from before it ended.
 pub fn Course.had_run_out(self) -> Bool { @filed_on is some(day) and @until <= day }
+
+// Who ticked for the harvests that it puts in doubt. That's nobody only if release 5 filed it after
+// it had run out, as that release then asked for no ticks.
+pub fn Course.doubts_acknowledged_by(self) -> Text? {
+  if @had_run_out() and not @were_doubts_ticked { none } else { @signed_by }
+}
 
 // The pens that the record shows.
 pub fn Course.shown(self) -> List<Change> {

@@ -1,5 +1,4 @@
 // The page's state: the book, which is kept in the browser, and today's date.
-import json
 import locale
 import router
 import storage
@@ -22,7 +21,8 @@ pub var clash: Clash? = none
 var new_book = Book(opening_farm(read_date()))
 
 // This area outlasts a browser that's killed just after she has filed a record.
-live saved = storage.slot(book_key, @new_book, area: :unsent, shows_notice: false)
+live saved =
+  storage.slot(book_key, @new_book, from_text: Book.read, area: :unsent, shows_notice: false)
 
 // Once a save fails, the slot stops following other tabs. So this is the text that its unsaved work
 // was built on, and whether that has since been replaced by one that can't be read.
@@ -85,7 +85,7 @@ pub fn check_for_missed_save() -> Bool {
 
 // The slot only drops its unsaved work when it's set, so it's set to the book that's already there.
 fn take_up_saved_book() {
-  theirs = if stored_text() is some(text) { json.try_decode<Book>(text) } else { @new_book }
+  theirs = if stored_text() is some(text) { Book.read(text) } else { @new_book }
   @has_become_unreadable = theirs is none
   @saved.set(theirs else return)
   note_failed_save()

@@ -1,5 +1,5 @@
-// The first five versions didn't save all that her answers about order let the moved fish reach.
-// Those answers are read back here, from what each record did.
+// A book of version 1 or 2 doesn't have all that her answers about order let the moved fish reach.
+// Those answers are read back here, from what each record did. old_books.stet has the versions.
 import ./doubt { Doubt }
 import ./filed { Filed }
 import ./lists { union }
@@ -10,7 +10,7 @@ import ./stock { Hold, PenNumber }
 import ./trail { Trail }
 import ./transfer { Transfer, is_exposed }
 
-// The same records, with the pens and harvests that this version would have saved.
+// The same records, with the pens and harvests that version 3 would have saved.
 pub fn restore(saved: [Filed]) -> List<Filed> {
   claim never panics
   claim result.size == saved.size

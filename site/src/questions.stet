@@ -78,8 +78,8 @@ pub type Reply =
   | period(DegreeDays)
   | temperature(Temperature)
 
-// A saved form may have replies to questions that didn't say which fish they meant. Those are read
-// as `retired`, which is never asked.
+// A form from release 1 (old_books.stet) may have replies to questions that didn't say which fish
+// they meant. Those are read as `retired`, which is never asked.
 pub Question is Json { removed = ["hold", "remaining_count", "remaining_weight"] }
 pub Reply is Json
 

@@ -155,12 +155,7 @@ view TreatmentHolds(course: Course) {
         if change.after != change.before { " Acknowledged by {course.signed_by}." }
       </HeldPen>
     }
-    <Doubts
-      doubts={course.doubts}
-      acknowledged_by={
-        if is_running or course.were_doubts_ticked { course.signed_by } else { none }
-      }
-    />
+    <Doubts doubts={course.doubts} acknowledged_by={course.doubts_acknowledged_by()}/>
   </section>
 }
 

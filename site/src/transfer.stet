@@ -65,7 +65,7 @@ pub data Exposure is Json {
   were_found: Bool = false,
 }
 
-// Older records have none of the fields with defaults, and so print as they always did.
+// An old book's records lack some of the fields with defaults, and so print as they always did.
 pub data Transfer is Json {
   date: Date,
   source: PenNumber,
