@@ -1,12 +1,5 @@
-import ./samples { first_book, january, second_book }
+import ./samples { fill_in, january }
 import ./skarra { opening_farm }
-
-fn fill_in(edit book: Book, replies: [Reply]) {
-  for reply in replies {
-    :asking(prompt) = book.interview(january(8)).next else panic("the form finished early")
-    book.answer(prompt.question, reply)
-  }
-}
 
 // The whole of Pen 7, which is held until 17 January, joins Pen 5.
 fn ready_to_file() -> Book {
@@ -64,28 +57,6 @@ test "a book reads back as it was saved" {
   var book = ready_to_file()
   if each(false, true) { _ = book.file(january(8)) }
   expect json.try_decode<Book>(json.encode(book)) == book
-}
-
-test "a book that the first version saved can be read, and its record withdrawn" {
-  var book = json.decode_saved<Book>(first_book)
-  expect book.records.size == 1 and book.farm.stock(5).count == 44_600
-  expect book.withdraw(1)
-  expect book.farm == opening_farm(january(8))
-  expect json.try_decode<Book>(json.encode(book)) == book
-
-  // That version didn't save which fish these replies were about, so she gives them again.
-  fill_in(edit book, [:acknowledged, :count(31_900), :weight(2700)])
-  expect book.file(january(8)) == 1
-  expect book.records == json.decode_saved<Book>(first_book).records
-}
-
-test "a record that an older version withdrew is filed again as a revision" {
-  (was_withdrawn, revision) = each((false, 1), (true, 2))
-  var book = json.decode_saved<Book>(second_book)
-  if was_withdrawn { book.latest = none }
-  book = Book.read(json.encode(book)) else panic("it was just saved")
-  expect book.file(book.farm.as_of(1)) == 3
-  expect [1, 2, 3].map(number => book.revision(number)) == [1, 1, revision]
 }
 
 fn move_one_fish(edit book: Book, day: Int, from: PenNumber, to: PenNumber) {

@@ -1,6 +1,5 @@
 import test_tabs { BrowserTab, css, open_tab, wait }
-import ./manager { answer, bath, begin, file_and_begin, heading, holds_of, open_book, withdraw }
-import ./samples { fifth_book_of_treatments }
+import ./manager { answer, bath, begin, file_and_begin, heading, holds_of, withdraw }
 
 with test_tabs
 
@@ -344,15 +343,6 @@ test "the next treatment has the usual limit, whether she files the correction o
   for target in clicks + ["Record a treatment"] { tab.click(target) }
   answer(tab, ["2026-12-01"])
   expect tab.texts(css(".problem")) == [too_long_ago]
-}
-
-test "a correction that the fifth version began can be finished, however late" {
-  tab = open_book(fifth_book_of_treatments)
-  wait(24h)
-  tab.click("Carry on with your treatment")
-  tab.click("Yes, file the record")
-  expect tab.has_text(css(".revision"), "Revision 2.")
-  expect holds_of([1]) == ["Held until 21 Mar 2027"]
 }
 
 test "a new kind needs its own withdrawal period, and a new first day its own last day" {

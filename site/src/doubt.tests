@@ -1,6 +1,5 @@
 import test_tabs { BrowserTab, css, open_tab }
-import ./manager { answer, bath, begin, file_and_begin, heading, holds_of, open_book, withdraw }
-import ./samples { fifth_book_of_treatments }
+import ./manager { answer, bath, begin, file_and_begin, heading, holds_of, withdraw }
 
 with test_tabs
 
@@ -207,15 +206,6 @@ test "a treatment that has run out needs a tick for a harvest, and names her for
   tab.reload()
   expect tab.texts(css(".holds p")) == [ended, "The {doubt} Acknowledged by Ewan."]
   expect verdict_on(1) == warning("record 2")
-}
-
-test "the fifth version's treatment still names nobody for a harvest, as she gave it no tick" {
-  tab = open_book(fifth_book_of_treatments)
-  tab.click("Record 2")
-  expect tab.texts(css(".holds p")) == [
-    ended,
-    "The harvest of 4,000 fish on 22 February 2027, in record 1, may have included held fish.",
-  ]
 }
 
 test "she's asked whether a harvest came before a treatment that has run out" {

@@ -1,6 +1,7 @@
 import test_tabs { css, open_blank_tab, open_tab, wait }
-import ./manager { answer, bath, begin, file_and_begin, grade_pen_3, heading, holds_of, withdraw }
-import ./samples { first_book }
+import ./manager {
+  answer, bath, begin, file_and_begin, grade_pen_3, heading, holds_of, open_book, withdraw,
+}
 
 with test_tabs
 
@@ -22,8 +23,7 @@ test "a half-filled form waits for her, until she discards it" {
 test "a corrected record replaces the one that was filed" {
   tab = grade_pen_3()
   tab.click("Yes, file the record")
-  tab.click("Correct this record")
-  tab.click("Withdraw")
+  withdraw(tab)
   tab.click("No, change an answer")
   tab.click("Change: How many fish died?")
   answer(tab, ["300"])
@@ -51,8 +51,7 @@ test "withdrawing a record takes back the hold that it spread, and restores one 
     "Pen 6 50,000 at 4.00 kg Held until 4 Apr 2027",
   ]
 
-  tab.click("Correct this record")
-  tab.click("Withdraw")
+  withdraw(tab)
   expect pens.texts(css(".pen-card")) == before
 }
 
@@ -89,25 +88,8 @@ test "a hold runs out on its day" {
 }
 
 test "she's told if the saved book can't be read" {
-  tab = open_tab("/")
-  tab.store(:unsent, "stock-book", "torn")
-  tab.reload()
+  tab = open_book("torn")
   expect tab.has_text(css(".problem"), "The saved book couldn’t be read")
-}
-
-test "the page opens the first version's book, even with two replies to a retired question" {
-  twice = `[{"remaining_count":1},{"count":5}],[{"remaining_count":3}`
-  tab = open_tab("/")
-  tab.store(:unsent, "stock-book", first_book.replace(`[{"remaining_count":3}`, twice))
-  tab.reload()
-  tab.click("Record 1")
-  tab.click("Correct this record")
-  tab.click("Withdraw")
-  tab.reload()
-  answer(tab, ["I understand"])
-  expect tab.value("Number of fish") == "10"
-  tab.click("Continue")
-  expect heading(tab) == "How many fish are left in Pen 3?" and tab.value("Number of fish") == ""
 }
 
 test "pressing and typing at random breaks nothing" {

@@ -66,3 +66,38 @@ pub fn holds_of(pens: [Int]) -> List<Text> {
 pub fn bath(pen: Str, day: Str, period: Str, sea: Str) -> List<Str> {
   [day, pen, "Lice bath", "The same day", period, sea]
 }
+
+// Writes up a bath whose hold lasts 67 days, as far as that hold.
+pub fn bathe(tab: BrowserTab, pen: Str, day: Str) {
+  tab.visit("/?question=1&kind=treatment")
+  answer(tab, bath(pen, day, "500", "7.5"))
+}
+
+// Acknowledges just these pens, and files the record.
+pub fn tick_and_file(tab: BrowserTab, pens: [Int], until: Str) {
+  for pen in pens {
+    expect tab.texts(css("label"))
+      == ["I understand that no fish in Pen {pen} may be harvested before {until} 2027."]
+    answer(tab, ["I understand"])
+  }
+
+  expect heading(tab) == "Who is making this record?"
+  answer(tab, ["Morag"])
+  tab.click("Yes, file the record")
+}
+
+pub fn saved_text(tab: BrowserTab) -> Text {
+  tab.stored(:unsent, "stock-book") else panic("she has answered a question")
+}
+
+// She's at the last check of a transfer, but storage is full, so her name wasn't saved.
+pub fn with_unsaved_name() -> BrowserTab {
+  tab = begin(["Today", "Pen 1", "Yes", "No", "Pen 4", "No", "38,400", "5", "0", "Morag"])
+  tab.click("Back")
+  tab.set_storage_full(true)
+  answer(tab, ["Morag Lennox"])
+  expect tab.has_text(css(".problem"), "The book couldn’t be saved")
+  tab
+}
+
+pub const work_lost = "The book was changed in another tab, so that wasn’t done, and this tab’s unsaved work isn’t in it. Check it first."

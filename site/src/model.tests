@@ -432,7 +432,7 @@ fn compare_trails(book: Book, model: Model) {
   }
 }
 
-// Read back as an older version's would be, the latest record's answers lose no pen or harvest.
+// Read back as an old book's would be, the latest record's answers lose no pen or harvest.
 fn read_answers_back(book: Book) {
   some(:transfer(record)) = book.records.last() else return
   earlier = book.records[..book.records.size - 1]

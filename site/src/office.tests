@@ -1,6 +1,8 @@
 import test_tabs { BrowserTab, css, open_tab, wait }
-import ./manager { bath, begin, file_and_begin, grade_pen_3, heading, holds_of }
-import ./samples { fifth_book_of_moves }
+import ./manager {
+  bath, begin, file_and_begin, grade_pen_3, heading, holds_of, saved_text, with_unsaved_name,
+  work_lost,
+}
 
 with test_tabs
 
@@ -34,10 +36,6 @@ fn go_on_to(tab: BrowserTab, errand: Errand) {
   if errand == :answering { tab.type("Your name", "Isla") }
 }
 
-fn saved_text(tab: BrowserTab) -> Text {
-  tab.stored(:unsent, "stock-book") else panic("she has answered a question")
-}
-
 test "she's told of an unreadable book when the page opens at a question" {
   tab = grade_pen_3()
   tab.click("Yes, file the record")
@@ -62,9 +60,9 @@ test "no screen passes off the opening farm as her unreadable book" {
 test "only a reset saves over an unreadable book, even in a tab that hasn't heard of it" {
   errand = each(Errand.all)
   tab = on_the_point_of(errand)
-  tab.store(:unsent, "stock-book", "a newer version's book", is_heard: false)
+  tab.store(:unsent, "stock-book", "a newer release's book", is_heard: false)
   tab.click(errand.button)
-  expect errand == :resetting or saved_text(tab) == "a newer version's book"
+  expect errand == :resetting or saved_text(tab) == "a newer release's book"
 }
 
 test "a yes to discarding one form doesn't discard the next" {
@@ -138,8 +136,6 @@ test "every screen warns of an unsaved change, until a save works and includes i
   expect open_tab("/").texts(css(".pen-card")) == pens
 }
 
-const work_lost = "The book was changed in another tab, so that wasn’t done, and this tab’s unsaved work isn’t in it. Check it first."
-
 test "after a failed save, a tab can't harvest a pen that another has held since" {
   tab = begin(["Today", "Pen 5", "No", "No", "Pen 4", "No", "5,000", "3.9", "0", "19,600", "3.9"])
   manager.answer(tab, ["Morag"])
@@ -162,10 +158,7 @@ test "after a failed save, a tab can't harvest a pen that another has held since
 
 // The same place, but her last answer wasn't saved.
 fn unsaved_on_the_point_of(errand: Errand) -> BrowserTab {
-  tab = begin(["Today", "Pen 1", "Yes", "No", "Pen 4", "No", "38,400", "5", "0", "Morag"])
-  tab.click("Back")
-  tab.set_storage_full(true)
-  manager.answer(tab, ["Morag Lennox"])
+  tab = with_unsaved_name()
   go_on_to(tab, errand)
   expect tab.has_text(css(".problem"), "The book couldn’t be saved")
   tab
@@ -195,10 +188,10 @@ test "with unsaved work too, only a reset saves over a book that has become unre
   errand = each(Errand.all)
   tab = unsaved_on_the_point_of(errand)
   tab.set_storage_full(false)
-  tab.store(:unsent, "stock-book", "a newer version's book", is_heard: each(true, false))
+  tab.store(:unsent, "stock-book", "a newer release's book", is_heard: each(true, false))
   tab.click(errand.button)
   if errand != :resetting {
-    expect saved_text(tab) == "a newer version's book" and heading(tab) == "The book won’t open."
+    expect saved_text(tab) == "a newer release's book" and heading(tab) == "The book won’t open."
     for target in ["Reset the farm", "Erase and reset"] { tab.click(target) }
   }
 
@@ -229,17 +222,4 @@ test "she isn't told to print an unsaved record once another tab has changed the
     "The book was changed in another tab, and this tab’s unsaved work isn’t in it. "
       + "What’s shown here is out of date, so reload the page.",
   ]
-}
-
-test "a tab goes on from an older version's save, though it had no room to write that again" {
-  tab = unsaved_on_the_point_of(:answering)
-  tab.store(:unsent, "stock-book", fifth_book_of_moves)
-  tab.click("Continue")
-  expect saved_text(tab) == fifth_book_of_moves and tab.texts(css(".problem")) == [work_lost]
-
-  tab.set_storage_full(false)
-  manager.answer(tab, ["Today"])
-  expect tab.count(css(".problem")) == 0
-  tab.visit("/")
-  expect tab.is_visible("Record 4") and tab.is_visible("Carry on with your transfer")
 }

@@ -1,7 +1,8 @@
 // Moves of one day that are filed in another order than they happened.
 import test_tabs { BrowserTab, css, open_tab, wait }
-import ./manager { answer, bath, begin, file_and_begin, heading, holds_of, open_book, withdraw }
-import ./samples { fifth_book_of_extras, fifth_book_of_moves }
+import ./manager {
+  answer, bath, bathe, begin, file_and_begin, heading, holds_of, tick_and_file, withdraw,
+}
 
 with test_tabs
 
@@ -257,19 +258,6 @@ fn sign_and_begin(tab: BrowserTab, kind: Str = "transfer") {
   file_and_begin(tab, [], kind: kind)
 }
 
-// Acknowledges just these pens, and files the record.
-fn tick_and_file(tab: BrowserTab, pens: [Int], until: Str) {
-  for pen in pens {
-    expect tab.texts(css("label"))
-      == ["I understand that no fish in Pen {pen} may be harvested before {until} 2027."]
-    answer(tab, ["I understand"])
-  }
-
-  expect heading(tab) == "Who is making this record?"
-  answer(tab, ["Morag"])
-  tab.click("Yes, file the record")
-}
-
 fn held_until(days: [Str]) -> List<Text> { days.map(day => "Held until {day} 2027") }
 
 fn is_harvest_refused(pen: Str, day: Str) -> Bool {
@@ -290,11 +278,6 @@ fn pen_7_joins_pen_5(reply: Str) -> BrowserTab {
   answer(tab, [reply])
   tick_and_file(tab, if reply == "No" { List<Int>() } else { [1] }, "10 March")
   tab
-}
-
-fn bathe(tab: BrowserTab, pen: Str, day: Str) {
-  tab.visit("/?question=1&kind=treatment")
-  answer(tab, bath(pen, day, "500", "7.5"))
 }
 
 test "her yes about one record counts for the pen's next, so a late bath follows those fish too" {
@@ -367,20 +350,6 @@ test "her yes about the fish that she moved reaches a pen that the extra fish al
   wait(24h * 9)
   expect is_harvest_refused("Pen 2", "2027-03-10")
   expect holds_of([1, 2, 4, 5]) == held_until(["7 May", "7 May", "7 May", "7 May"])
-}
-
-test "her yes and her no in the fifth version's book count for a bath that's filed now" {
-  tab = open_book(fifth_book_of_moves)
-  expect holds_of([1, 2, 3]) == ["Held until 10 Mar 2027", "No hold", "Held until 4 Apr 2027"]
-  bathe(tab, "Pen 7", "Yesterday")
-  tick_and_file(tab, [7, 1, 3, 5], "6 May")
-}
-
-test "her yes in the fifth version's book counts for a pen that the extra fish already held" {
-  tab = open_book(fifth_book_of_extras)
-  bathe(tab, "Pen 1", "Today")
-  answer(tab, ["No", "Yes"])
-  tick_and_file(tab, [1, 2, 4, 5], "7 May")
 }
 
 // This is a limit that README.md gives.

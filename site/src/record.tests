@@ -1,6 +1,5 @@
 import test_tabs { css, open_tab }
 import ./manager { answer, begin, file_and_begin, grade_pen_3, heading, withdraw }
-import ./samples { fourth_book, second_book, third_book }
 
 with test_tabs
 
@@ -174,95 +173,6 @@ test "once other fish are put back, she's asked their count and weight afresh" {
     "Pen 1 after 19,200 5.50 kg Any time",
     "Pen 4 before 0 – –",
     "Pen 4 after 19,200 4.20 kg Any time",
-  ]
-}
-
-test "the second version's records print as they did, and its form is still finished" {
-  tab = open_tab("/")
-  tab.store(:unsent, "stock-book", second_book)
-  printed = css("article p, article tbody tr")
-
-  tab.visit("/?record=1")
-  expect tab.texts(printed) == [
-    "Skarra Sound, Selkie Salmon Ltd",
-    "38,400 fish at 4.85 kg went to Pen 6.",
-    "Pen 1 before 38,400 4.85 kg Any time",
-    "Pen 1 after 0 – –",
-    "Pen 6 before 30,500 2.45 kg 28 Apr 2027",
-    "Pen 6 after 38,400 4.85 kg Any time",
-    "None.",
-    "Pen 6: 30,500 fish short. Reason: Not known.",
-    "Recorded by Morag",
-  ]
-
-  tab.visit("/?record=2")
-  expect tab.texts(printed) == [
-    "Skarra Sound, Selkie Salmon Ltd",
-    "4,600 fish at 3.90 kg went to Pen 2.",
-    "21,000 fish stayed in Pen 5.",
-    "Pen 5 before 24,600 3.90 kg Any time",
-    "Pen 5 after 21,000 3.90 kg Any time",
-    "Pen 2 before 41,250 4.10 kg Any time",
-    "Pen 2 after 45,850 4.08 kg Any time",
-    "None.",
-    "Pen 5: 1,000 fish over. Reason: Not known.",
-    "Recorded by Morag",
-  ]
-
-  tab.visit("/?question=99")
-  expect heading(tab) == "Is this what happened?"
-}
-
-test "the third version's record prints as it did, and can be withdrawn and filed again" {
-  tab = open_tab("/")
-  tab.store(:unsent, "stock-book", third_book)
-  tab.visit("/?record=2")
-  for revision in [2, 3] {
-    held = "is held until 10 March 2027, after the lice bath in Pen 7."
-    expect tab.texts(css(".revision strong, .holds p, tbody tr:nth-child(even)")) == [
-      "Revision {revision}.",
-      "Pen 7 after 8,900 2.80 kg 10 Mar 2027",
-      "Pen 5 after 30,000 3.53 kg 10 Mar 2027",
-      "Pen 1 after 43,000 4.75 kg 10 Mar 2027",
-      "Pen 7 {held}",
-      "Pen 5 {held} Acknowledged by Ewan.",
-      "Pen 1 {held} Held fish may have reached it among those that left Pen 5 in record 1. "
-        + "Acknowledged by Ewan.",
-    ]
-
-    withdraw(tab)
-    expect open_tab("/").texts(css(".pen-card"))[0] == "Pen 1 43,000 at 4.75 kg No hold"
-    tab.click("Yes, file the record")
-  }
-}
-
-test "the fourth version's treatment prints as it did, though it had run out when it was filed" {
-  tab = open_tab("/")
-  tab.store(:unsent, "stock-book", fourth_book)
-  tab.visit("/?record=3")
-  held = "is held until 25 February 2027, after the lice bath in Pen 1. Acknowledged by Ewan."
-  expect tab.texts(css(".working > *, tbody tr, .holds p")) == [
-    "Lice bath in Pen 1 on 20 February 2027",
-    "The withdrawal period is 35 degree-days ÷ 7.0 °C = 5 days, rounded up.",
-    "Its hold ends 5 days after the last day, on 25 February 2027.",
-    "Pen 1 before 30,000 4.85 kg Any time",
-    "Pen 1 after 30,000 4.85 kg 25 Feb 2027",
-    "Pen 4 before 8,000 4.85 kg Any time",
-    "Pen 4 after 8,000 4.85 kg 25 Feb 2027",
-    "Pen 1 {held}",
-    "Pen 4 {held}",
-    "The harvest of 400 fish on 23 February 2027, in record 2, may have included held fish. "
-      + "Acknowledged by Ewan.",
-  ]
-
-  // Her old ticks come back with the form, but only the harvest's still applies.
-  withdraw(tab)
-  tab.click("Yes, file the record")
-  expect tab.texts(css(".revision strong, .holds p")) == [
-    "Revision 2.",
-    "This treatment’s hold ended on 25 February 2027.",
-    "The harvest of 400 fish on 23 February 2027, in record 2, may have included held fish. "
-      + "Acknowledged by Ewan.",
   ]
 }
 
