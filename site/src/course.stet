@@ -38,9 +38,19 @@ pub fn Course.hold(self) -> Hold {
   Hold { until: @until, treatment: @treatment, treated_in: @pen }
 }
 
+// The part of a treatment that decides which fish it holds, and what she's asked about them. It's
+// known before the rest of the record is. The treated pen is the hold's `treated_in`.
+pub data Dosing { hold: Hold, first_day: Date, filed_on: Date? }
+
 // Whether its hold had ended when it was filed. Its pens still take that hold, as she may yet write
 // up a harvest or a move from before it ended.
-pub fn Course.had_run_out(self) -> Bool { @filed_on is some(day) and @until <= day }
+pub fn Dosing.had_run_out(self) -> Bool { @filed_on is some(day) and @hold.until <= day }
+
+pub fn Course.dosing(self) -> Dosing {
+  Dosing { hold: @hold(), first_day: @first_day, filed_on: @filed_on }
+}
+
+pub fn Course.had_run_out(self) -> Bool { @dosing().had_run_out() }
 
 // Who ticked for the harvests that it puts in doubt. That's nobody only if release 5 filed it after
 // it had run out, as that release then asked for no ticks.

@@ -15,7 +15,7 @@ import ./questions { Replies, Reply }
 import ./stock { Hold, PenNumber, Stock, outlasts }
 import ./trail
 import ./transfer { Transfer, WriteOff, is_held_back, names_pen }
-import ./treatment { is_let_off, reaches_its_fish }
+import ./treatment_claims { is_let_off, misses_no_treated_fish }
 
 pub spec fn does_no_harm(record: Transfer, before: Farm, after: Farm, replies: Replies) -> Bool {
   (every pen: PenNumber { loses_nothing(pen, before, after, replies) })
@@ -204,8 +204,7 @@ pub spec fn holds_its_fish(
   (pen, day) = (course.pen, course.first_day)
   (if trail.left_in(pen, day, before, earlier) is some(stayed) { is_held(stayed, course, after) })
     and every at in 0..earlier.size {
-      if earlier[at].took_from(pen, day)
-          and not is_let_off(at, course.hold(), course.had_run_out(), earlier, replies) {
+      if earlier[at].took_from(pen, day) and not is_let_off(at, course.dosing(), earlier, replies) {
         is_held(trail.taken_by(earlier, at), course, after)
       }
     }
@@ -234,7 +233,7 @@ pub proof fn treatments_hold_their_fish(
   used: Replies,
   all: Replies,
 ) {
-  require is_faithful_course(course, used) and reaches_its_fish(course, before, earlier, used)
+  require is_faithful_course(course, used) and misses_no_treated_fish(course, before, earlier, used)
   require course.changes.all(it => after.stock(it.pen) == it.after)
     and only_holds_back(before, after)
   require every question, reply in used { all.get(question) == reply }

@@ -17,7 +17,8 @@ import ./transfer {
   Delivery, Difference, ExtraFish, Grade, Tally, Transfer, WriteOff, carries_holds, count_moved,
   stated, total_moved,
 }
-import ./treatment { ask_treatment, reaches_its_fish }
+import ./treatment { ask_treatment }
+import ./treatment_claims { misses_no_treated_fish }
 
 // What the opening questions settle. Ungraded fish are one group.
 data Move { date: Date, source: PenNumber, is_whole: Bool, groups: Int }
@@ -47,7 +48,7 @@ pub spec fn is_right(record: Filed, farm: Farm, records: [Filed], replies: Repli
   match record {
     :treatment(it) => is_sound_course(it, farm)
       and is_faithful_course(it, replies)
-      and reaches_its_fish(it, farm, records, replies)
+      and misses_no_treated_fish(it, farm, records, replies)
     :transfer(it) => is_sound(it, farm)
       and is_faithful(it, replies)
       and spreads_holds_as_she_said(it.exposures, it.doubts, it, farm, records, replies)

@@ -10,6 +10,14 @@ import ./transfer { Transfer, names_pen }
 // The pens that may still have some of the fish, and the harvests that may have included some.
 pub data Trail { pens: List<PenNumber> = [], harvests: List<Harvest> = [] }
 
+// The pens and harvests that the other trail lacks.
+pub fn Trail.without(self, other: Trail) -> Trail {
+  Trail {
+    pens: @pens.filter(it => not other.pens.has(it)),
+    harvests: @harvests.filter(it => not other.harvests.has(it)),
+  }
+}
+
 // The trail of the fish that a record took from its pen.
 pub fn taken_by(records: [Filed], at: Size) -> Trail {
   claim if records[at] is :transfer(first) {

@@ -1,8 +1,8 @@
 // A treatment's questions in order, as script.stet has a transfer's.
 import time { Date }
 import ./ask
-import ./course { Course, hold_ends, max_days_after_first, max_days_ago, withdrawal_days }
-import ./doubt { Doubt, Harvest }
+import ./course { Course, Dosing, hold_ends, max_days_after_first, max_days_ago }
+import ./doubt { Doubt }
 import ./faithful { are_doubts_acknowledged, is_faithful_course }
 import ./farm { Farm, is_sound_course }
 import ./filed { Filed }
@@ -10,6 +10,10 @@ import ./questions { Objection, Prompt, Question, Replies, Reply }
 import ./stock { Hold, PenNumber, pen_count }
 import ./trail { Trail }
 import ./transfer { Change }
+import ./treatment_claims {
+  has_all_treated_fish, has_only_treated_fish, holds_back, holds_no_other_fish, is_about_a_harvest,
+  is_about_the_hold, is_running, misses_no_treated_fish, takes_in,
+}
 
 pub fn ask_treatment(
   farm: Farm,
@@ -27,8 +31,8 @@ pub fn ask_treatment(
     is_sound_course(result, farm) and is_faithful_course(result, answers)
   }
 
-  claim if succeeds { reaches_its_fish(result, farm, records, answers) }
-  claim if succeeds { reaches_no_others(result, farm, records, answers) }
+  claim if succeeds { misses_no_treated_fish(result, farm, records, answers) }
+  claim if succeeds { holds_no_other_fish(result, farm, records, answers) }
   claim if succeeds { result.filed_on == today }
 
   // Once the hold has run out, she's only asked about a harvest that it was still running for.
@@ -54,11 +58,11 @@ pub fn ask_treatment(
   until = hold_ends(last_day, period, sea) else fail Objection.in_the_future
 
   hold = Hold { until, treatment, treated_in: pen }
-  has_run_out = until <= today
-  treated = ask_which_fish(hold, first_day, has_run_out, farm, records, answers)
+  dosing = Dosing { hold, first_day, filed_on: today }
+  treated = ask_which_fish(dosing, farm, records, answers)
   changes = hold_pens(hold, treated.pens, farm)
   doubts = doubt.cast_by(hold, treated.harvests)
-  if not has_run_out { ask_to_hold_pens(changes, first_day, answers) }
+  if not dosing.had_run_out() { ask_to_hold_pens(changes, first_day, answers) }
   ask_to_doubt_harvests(doubts, answers)
 
   signed_by = ask.name(answers, :signature)
@@ -80,7 +84,7 @@ pub fn ask_treatment(
   }
 
   prove every fish: Trail {
-    if takes_in(treated, fish, hold, farm) { reaches(course, fish, farm) }
+    if takes_in(treated, fish, hold, farm) { holds_back(course, fish, farm) }
   }
 
   prove course.doubts.all(it => treated.harvests.has(it.harvest) and it.harvest.date < until)
@@ -123,86 +127,68 @@ fn ask_to_doubt_harvests(doubts: [Doubt], answers: Replies) {
   for it in doubts { ask.acknowledgment(answers, :doubted_harvest(it)) }
 }
 
-// Fish that left on the first day were treated too, unless she says that they left first. She's
-// only asked if that decides a harvest's warning or, while the hold is running, if it could change
-// a hold or decide whether any fish were treated.
-fn ask_which_fish(
-  hold: Hold,
-  day: Date,
-  has_run_out: Bool,
-  farm: Farm,
-  records: [Filed],
-  answers: Replies,
-) -> Trail {
-  spec source = hold.treated_in
-  claim if fails Prompt(asked) and has_run_out {
+// The treated fish are those that stayed in the pen on the first day, and any that left it after
+// the treatment began.
+fn ask_which_fish(dosing: Dosing, farm: Farm, records: [Filed], answers: Replies) -> Trail {
+  spec hold = dosing.hold
+  claim if fails Prompt(asked) and dosing.had_run_out() {
     asked.question is :treated_first(_, number)
       and 1 <= number <= records.size
       and trail.taken_by(records, number - 1).harvests.any(it => it.date < hold.until)
   }
 
   claim if succeeds {
-    result.pens.all(it => may_have_some(it, source, day, has_run_out, farm, records, answers))
+    has_only_treated_fish(result, dosing, farm, records, answers)
   }
 
   claim if succeeds {
-    result.harvests.all(
-      it => it.date >= hold.until or may_have_had_some(it, source, day, farm, records, answers)
-    )
+    has_all_treated_fish(result, records.size, dosing, farm, records, answers)
   }
 
-  claim if succeeds and trail.left_in(source, day, farm, records) is some(fish) {
-    takes_in(result, fish, hold, farm)
-  }
-
-  claim if succeeds {
-    every at in 0..records.size {
-      if records[at].took_from(source, day)
-          and not is_let_off(at, hold, has_run_out, records, answers) {
-        takes_in(result, trail.taken_by(records, at), hold, farm)
-      }
-    }
-  }
-
-  pen = hold.treated_in
+  (pen, day) = (dosing.hold.treated_in, dosing.first_day)
   stayed = trail.left_in(pen, day, farm, records)
   var treated = stayed else Trail {}
   var are_there_any = stayed is not none
   for at, earlier in records {
-    invariant treated.pens.all(
-      it => may_have_some(it, pen, day, has_run_out, farm, records, answers)
-    )
-    invariant treated.harvests.all(
-      it => it.date >= hold.until or may_have_had_some(it, pen, day, farm, records, answers)
-    )
-    invariant if trail.left_in(pen, day, farm, records) is some(fish) {
-      takes_in(treated, fish, hold, farm)
-    }
-
-    invariant every i in 0..at {
-      if records[i].took_from(pen, day) and not is_let_off(i, hold, has_run_out, records, answers) {
-        takes_in(treated, trail.taken_by(records, i), hold, farm)
-      }
-    }
+    invariant has_only_treated_fish(treated, dosing, farm, records, answers)
+    invariant has_all_treated_fish(treated, at, dosing, farm, records, answers)
 
     if not earlier.took_from(pen, day) { continue }
 
-    gone = trail.taken_by(records, at)
-    pens = gone.pens.filter(it => not treated.pens.has(it))
-    harvests = gone.harvests.filter(it => not treated.harvests.has(it))
-    decides_a_warning = harvests.any(it => it.date < hold.until)
-    could_matter =
-      decides_a_warning or not are_there_any or pens.any(it => farm.stock(it).is_delayed_by(hold))
-    goes_unasked = has_run_out and not decides_a_warning
-    if could_matter and (goes_unasked or ask.perhaps(answers, :treated_first(pen, at + 1))) {
-      treated.pens.append(pens)
-      treated.harvests.append(harvests)
-      are_there_any = true
-    }
+    more = trail.taken_by(records, at).without(treated)
+    if not ask_whether_to_add(more, at + 1, are_there_any, dosing, farm, answers) { continue }
+
+    treated.pens.append(more.pens)
+    treated.harvests.append(more.harvests)
+    are_there_any = true
   }
 
   if not are_there_any { fail Objection.all_left_first }
   treated
+}
+
+// That record's fish left on the first day, and `more` is what they'd add to the treated fish's
+// trail. She's only asked whether they left first if something depends on it.
+fn ask_whether_to_add(
+  more: Trail,
+  record: Int,
+  are_others_treated: Bool,
+  dosing: Dosing,
+  farm: Farm,
+  answers: Replies,
+) -> Bool {
+  hold = dosing.hold
+  question = Question.treated_first(hold.treated_in, record)
+
+  // A harvest's warning depends on it.
+  if more.harvests.any(it => it.date < hold.until) { return ask.perhaps(answers, question) }
+
+  // Nothing else is worth a question once the hold has run out, so they count as treated.
+  if dosing.had_run_out() { return true }
+
+  // While it's running, a pen's hold may depend on it, or whether any fish were treated at all.
+  is_at_stake = not are_others_treated or more.pens.any(it => farm.stock(it).is_delayed_by(hold))
+  is_at_stake and ask.perhaps(answers, question)
 }
 
 // The pen that was treated is on the record even if it doesn't change.
@@ -240,139 +226,4 @@ fn hold_pen(pen: PenNumber, hold: Hold, pens: [PenNumber], farm: Farm) -> Change
   before = farm.stock(pen)
   is_delayed = pens.has(pen) and before.is_delayed_by(hold)
   Change { pen, before, after: if is_delayed { before.with_hold(hold) } else { before } }
-}
-
-// It's any question but those for the treatment's figures and her name.
-spec fn is_about_the_hold(question: Question) -> Bool {
-  not (question is :first_day
-    | :treated_pen
-    | :treatment
-    | :last_day(_)
-    | :period(_)
-    | :temperature
-    | :signature)
-}
-
-// It's the tick for a harvest from before the hold ended, or asks about fish that reached one.
-spec fn is_about_a_harvest(question: Question, records: [Filed], replies: Replies) -> Bool {
-  match question {
-    :doubted_harvest(it) => is_running(replies, it.harvest.date)
-    :treated_first(_, number) => 1 <= number <= records.size
-      and trail.taken_by(records, number - 1).harvests.any(it => is_running(replies, it.date))
-    else => false
-  }
-}
-
-// By her replies, the withdrawal period isn't over on that day.
-spec fn is_running(replies: Replies, day: Date) -> Bool {
-  replies.get(:first_day) is some(:date(first_day))
-    and replies.get(:treatment) is some(:treatment(kind))
-    and replies.get(:last_day(first_day)) is some(:date(last_day))
-    and replies.get(:period(kind)) is some(:period(period))
-    and replies.get(:temperature) is some(:temperature(sea))
-    and time.days_between(last_day, day) < withdrawal_days(period, sea)
-}
-
-// It holds every pen that may have its fish, and leaves no harvest clear that may have had some too
-// soon. Only her no lets off the fish that left on the first day.
-pub spec fn reaches_its_fish(
-  course: Course,
-  farm: Farm,
-  records: [Filed],
-  replies: Replies,
-) -> Bool {
-  (pen, day) = (course.pen, course.first_day)
-  (if trail.left_in(pen, day, farm, records) is some(stayed) { reaches(course, stayed, farm) })
-    and every at in 0..records.size {
-      if records[at].took_from(pen, day)
-          and not is_let_off(at, course.hold(), course.had_run_out(), records, replies) {
-        reaches(course, trail.taken_by(records, at), farm)
-      }
-    }
-}
-
-// She said that the record's fish left first. Once the hold has run out, that only counts if they
-// reached a harvest before it did.
-pub spec fn is_let_off(
-  at: Int,
-  hold: Hold,
-  has_run_out: Bool,
-  records: [Filed],
-  replies: Replies,
-) -> Bool {
-  0 <= at < records.size
-    and replies.get(:treated_first(hold.treated_in, at + 1)) == :no
-    and if has_run_out {
-      trail.taken_by(records, at).harvests.any(it => it.date < hold.until)
-    }
-}
-
-spec fn reaches(course: Course, fish: Trail, farm: Farm) -> Bool {
-  doubt.covers(course.doubts, fish.harvests, course.hold()) and every pen in fish.pens {
-    if farm.stock(pen).is_delayed_by(course.hold()) {
-      course.changes.any(it => it.pen == pen and it.after.hold == course.hold())
-    }
-  }
-}
-
-// It holds no other pen, and puts no other harvest in doubt.
-pub spec fn reaches_no_others(
-  course: Course,
-  farm: Farm,
-  records: [Filed],
-  replies: Replies,
-) -> Bool {
-  (pen, day) = (course.pen, course.first_day)
-  (every it in course.changes {
-    it.after == it.before
-      or may_have_some(it.pen, pen, day, course.had_run_out(), farm, records, replies)
-  })
-    and every it in course.doubts {
-      it.harvest.date < course.until
-        and may_have_had_some(it.harvest, pen, day, farm, records, replies)
-    }
-}
-
-spec fn may_have_some(
-  other: PenNumber,
-  pen: PenNumber,
-  day: Date,
-  has_run_out: Bool,
-  farm: Farm,
-  records: [Filed],
-  replies: Replies,
-) -> Bool {
-  (trail.left_in(pen, day, farm, records) is some(stayed) and stayed.pens.has(other))
-    or any at in 0..records.size {
-      records[at].took_from(pen, day)
-        and (has_run_out or left_after(at + 1, pen, replies))
-        and trail.taken_by(records, at).pens.has(other)
-    }
-}
-
-spec fn may_have_had_some(
-  harvest: Harvest,
-  pen: PenNumber,
-  day: Date,
-  farm: Farm,
-  records: [Filed],
-  replies: Replies,
-) -> Bool {
-  (trail.left_in(pen, day, farm, records) is some(stayed) and stayed.harvests.has(harvest))
-    or any at in 0..records.size {
-      records[at].took_from(pen, day)
-        and left_after(at + 1, pen, replies)
-        and trail.taken_by(records, at).harvests.has(harvest)
-    }
-}
-
-// She said that the record's fish did or may have left after the treatment began.
-spec fn left_after(number: Int, pen: PenNumber, replies: Replies) -> Bool {
-  replies.get(:treated_first(pen, number)) is some(:yes | :not_sure)
-}
-
-// The whole has each of the part's pens and harvests that the hold would make a difference to.
-spec fn takes_in(whole: Trail, part: Trail, hold: Hold, farm: Farm) -> Bool {
-  part.pens.all(it => whole.pens.has(it) or not farm.stock(it).is_delayed_by(hold))
-    and part.harvests.all(it => whole.harvests.has(it) or it.date >= hold.until)
 }
