@@ -37,7 +37,7 @@ fn reply_text(step: Step) -> Text {
     :acknowledged => "Acknowledged"
     :reason(reason) => reason.label
     :name(name) => name
-    :treatment(kind) => kind.title
+    :treatment_kind(kind) => kind.title
     :period(period) => degree_days(period)
     :temperature(sea) => "{degrees(sea)} °C"
   }

@@ -3,7 +3,7 @@
 import time { Date }
 import ./course { DegreeDays, Temperature }
 import ./questions { Counted, Groups, Objection, Prompt, Question, Replies, Reply }
-import ./stock { Count, PenNumber, Treatment, Weight }
+import ./stock { Count, PenNumber, TreatmentKind, Weight }
 import ./transfer { Difference }
 
 fn reply(answers: Replies, question: Question, estimate: Int? = none) -> Reply {
@@ -74,8 +74,8 @@ pub fn weight(answers: Replies, question: Question, estimate: Int? = none) -> We
   }
 }
 
-pub fn treatment(answers: Replies, question: Question) -> Treatment {
-  :treatment(kind) = reply(answers, question) else fail Objection.wrong_kind
+pub fn treatment_kind(answers: Replies, question: Question) -> TreatmentKind {
+  :treatment_kind(kind) = reply(answers, question) else fail Objection.wrong_kind
   if kind == :unnamed { fail Objection.wrong_kind }
   kind
 }

@@ -2,7 +2,7 @@
 import json { Json }
 import time { Date }
 import ./doubt { Doubt }
-import ./stock { Hold, PenNumber, Treatment }
+import ./stock { Hold, PenNumber, TreatmentKind }
 import ./transfer { Change }
 
 pub const max_days_ago = 90
@@ -16,10 +16,10 @@ pub type Temperature = Int where 10 <= it <= 200
 // `changes` has the pen that was treated, and then each other pen whose hold gets longer. The
 // treated pen's figures are `as_of` its latest entry, which may be after the first day. Only an old
 // book's records take the defaults, and old_books.stet lists the releases.
-pub data Course is Json {
+pub data Course {
   first_day: Date,
   pen: PenNumber,
-  treatment: Treatment,
+  kind: TreatmentKind,
   last_day: Date,
   period: DegreeDays,
   sea: Temperature,
@@ -34,8 +34,10 @@ pub data Course is Json {
   were_doubts_ticked: Bool = false,
 }
 
+pub Course is Json { kind as "treatment" }
+
 pub fn Course.hold(self) -> Hold {
-  Hold { until: @until, treatment: @treatment, treated_in: @pen }
+  Hold { until: @until, treatment_kind: @kind, treated_in: @pen }
 }
 
 // The part of a treatment that decides which fish it holds, and what she's asked about them. It's

@@ -152,7 +152,7 @@ pub spec fn has_her_extra_fish(transfer: Transfer, replies: Replies) -> Bool {
       replies.get(:are_extras_held(pen, fish)) == :yes
         and replies.get(:extra_hold(pen, fish)) == Reply.date(hold.until)
         and transfer.deliveries.all(it => is_extra_hold_acknowledged(it, hold, transfer, replies))
-        and hold.treatment == :unnamed
+        and hold.treatment_kind == :unnamed
         and hold.treated_in == pen
     } else {
       replies.get(:are_extras_held(pen, fish)) == :no
@@ -220,7 +220,7 @@ spec fn are_as_found(fish: Stock, pen: PenNumber, replies: Replies) -> Bool {
   has_her_hold = if fish.hold is some(hold) {
     replies.get(:are_residents_held(pen)) == :yes
       and replies.get(:resident_hold(pen)) == Reply.date(hold.until)
-      and hold.treatment == :unnamed
+      and hold.treatment_kind == :unnamed
       and hold.treated_in == pen
   } else {
     replies.get(:are_residents_held(pen)) == :no
@@ -283,9 +283,9 @@ pub spec fn are_doubts_acknowledged(doubts: [Doubt], replies: Replies) -> Bool {
 pub spec fn is_faithful_course(course: Course, replies: Replies) -> Bool {
   replies.get(:first_day) == Reply.date(course.first_day)
     and replies.get(:treated_pen) == Reply.pen(course.pen)
-    and replies.get(:treatment) == Reply.treatment(course.treatment)
+    and replies.get(:treatment_kind) == Reply.treatment_kind(course.kind)
     and replies.get(:last_day(course.first_day)) == Reply.date(course.last_day)
-    and replies.get(:period(course.treatment)) == Reply.period(course.period)
+    and replies.get(:period(course.kind)) == Reply.period(course.period)
     and replies.get(:temperature) == Reply.temperature(course.sea)
     and replies.get(:signature) == Reply.name(course.signed_by)
     and 0 <= time.days_between(course.first_day, course.last_day) <= 30

@@ -331,7 +331,7 @@ fn write_up_bath(edit book: Book, bath: Bath) -> Bool {
 
     reply: Reply = match prompt.question {
       :treated_pen => :pen(bath.pen)
-      :treatment => :treatment(:lice_bath)
+      :treatment_kind => :treatment_kind(:lice_bath)
       :last_day(_) => :date(bath.date)
       :period(_) => :period(bath.days * 8 - 3)
       :temperature => :temperature(80)

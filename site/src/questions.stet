@@ -3,7 +3,7 @@ import json { Json }
 import time { Date }
 import ./course { DegreeDays, Temperature }
 import ./doubt { Doubt }
-import ./stock { Hold, PenNumber, Treatment, Weight }
+import ./stock { Hold, PenNumber, TreatmentKind, Weight }
 import ./transfer { Change, Delivery, Exposure, Grade, Reason, Tally, WriteOff }
 
 // A sea pen holds some 200,000 salmon at most, so a seventh digit is a slip of the finger.
@@ -51,9 +51,9 @@ pub type Question =
   | doubted_harvest(Doubt)
   | first_day
   | treated_pen
-  | treatment
+  | treatment_kind
   | last_day(first_day: Date)
-  | period(Treatment)
+  | period(TreatmentKind)
   | temperature
   | treated_first(pen: PenNumber, record: Int)
   | held_by_treatment(change: Change, first_day: Date)
@@ -74,14 +74,18 @@ pub type Reply =
   | acknowledged
   | reason(Reason)
   | name(Text)
-  | treatment(Treatment)
+  | treatment_kind(TreatmentKind)
   | period(DegreeDays)
   | temperature(Temperature)
 
 // A form from release 1 (old_books.stet) may have replies to questions that didn't say which fish
 // they meant. Those are read as `retired`, which is never asked.
-pub Question is Json { removed = ["hold", "remaining_count", "remaining_weight"] }
-pub Reply is Json
+pub Question is Json {
+  removed = ["hold", "remaining_count", "remaining_weight"]
+  treatment_kind as "treatment"
+}
+
+pub Reply is Json { treatment_kind as "treatment" }
 
 pub type Replies = Map<Question, Reply>
 

@@ -7,7 +7,7 @@ import ./stock { Hold }
 pub fn january(day: Int) -> Date { Date.of(2027, 1, day) else panic("January has 31 days") }
 
 pub fn held_until(day: Int) -> Hold {
-  Hold { until: january(day), treatment: :lice_bath, treated_in: 1 }
+  Hold { until: january(day), treatment_kind: :lice_bath, treated_in: 1 }
 }
 
 // Gives each reply to whichever question comes next, on 8 January.

@@ -17,7 +17,7 @@ import ./transfer {
   Delivery, Difference, ExtraFish, Grade, Tally, Transfer, WriteOff, carries_holds, count_moved,
   stated, total_moved,
 }
-import ./treatment { ask_treatment }
+import ./treatment_script { ask_treatment }
 import ./treatment_claims { misses_no_treated_fish }
 
 // What the opening questions settle. Ungraded fish are one group.
@@ -260,7 +260,7 @@ fn ask_residents(booked: Stock, pen: PenNumber, date: Date, answers: Replies) ->
 fn ask_found_hold(question: Question, pen: PenNumber, date: Date, answers: Replies) -> Hold {
   until = ask.date(answers, question)
   if until <= date { fail Objection.hold_is_over }
-  Hold { until, treatment: :unnamed, treated_in: pen }
+  Hold { until, treatment_kind: :unnamed, treated_in: pen }
 }
 
 // So far the fish have had the book's hold. Only the count could show that there's a later one.

@@ -124,7 +124,7 @@ view Working(course: Course) {
 
   <section class="working">
     <h2>
-      "{course.treatment.title} in Pen {course.pen} "
+      "{course.kind.title} in Pen {course.pen} "
       if course.last_day == course.first_day {
         "on {long_date(course.first_day)}"
       } else {

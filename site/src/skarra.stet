@@ -9,10 +9,10 @@ pub const company_name = "Selkie Salmon Ltd"
 // Its dates are counted from the day that the book is started, so that there are always holds to
 // meet.
 pub fn opening_farm(today: Date) -> Farm {
-  run_out = Hold { until: offset(today, -5), treatment: :lice_bath, treated_in: 2 }
-  medium = Hold { until: offset(today, 34), treatment: :lice_feed, treated_in: 3 }
-  long = Hold { until: offset(today, 58), treatment: :antibiotic, treated_in: 6 }
-  short = Hold { until: offset(today, 9), treatment: :lice_bath, treated_in: 7 }
+  run_out = Hold { until: offset(today, -5), treatment_kind: :lice_bath, treated_in: 2 }
+  medium = Hold { until: offset(today, 34), treatment_kind: :lice_feed, treated_in: 3 }
+  long = Hold { until: offset(today, 58), treatment_kind: :antibiotic, treated_in: 6 }
+  short = Hold { until: offset(today, 9), treatment_kind: :lice_bath, treated_in: 7 }
 
   stocks = [
     Stock(38_400, 4850),

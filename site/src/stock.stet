@@ -13,22 +13,23 @@ pub const all_pens: List<PenNumber> = List.filled_by(pen_count, at => at + 1)
 // that was typed in grams where kilograms were asked for.
 pub type Weight = Int where 10 <= it <= 20_000
 
-pub table Treatment | label: Str               | title: Str {
-  lice_feed         | "in-feed lice treatment" | "In-feed lice treatment"
-  lice_bath         | "lice bath"              | "Lice bath"
-  antibiotic        | "antibiotic course"      | "Antibiotic course"
-  unnamed           | "treatment"              | "Treatment"
+pub table TreatmentKind | label: Str               | title: Str {
+  lice_feed             | "in-feed lice treatment" | "In-feed lice treatment"
+  lice_bath             | "lice bath"              | "Lice bath"
+  antibiotic            | "antibiotic course"      | "Antibiotic course"
+  unnamed               | "treatment"              | "Treatment"
 }
 
 // `until` is the first day on which the fish may be harvested. Nobody has said where an `unnamed`
 // treatment was given, so its `treated_in` is only the pen where the fish were found.
-pub data Hold is Json { until: Date, treatment: Treatment, treated_in: PenNumber }
+pub data Hold { until: Date, treatment_kind: TreatmentKind, treated_in: PenNumber }
 
 // It keeps the weight of all the fish together, so that mixing never rounds anything.
 pub type Stock { pub readonly count: Count, pub readonly grams: Count, pub readonly hold: Hold? }
   claim if @count == 0 { @grams == 0 and @hold is none }
 
-pub Treatment is Json
+pub TreatmentKind is Json
+pub Hold is Json { treatment_kind as "treatment" }
 pub Stock is Json
 
 pub const no_fish = Stock { count: 0, grams: 0, hold: none }

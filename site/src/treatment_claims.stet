@@ -1,5 +1,5 @@
 // What it means for a treatment to find just its own fish, and to ask no more than it should, which
-// treatment.stet has to prove.
+// treatment_script.stet has to prove.
 import time { Date }
 import ./course { Course, Dosing, withdrawal_days }
 import ./doubt { Harvest }
@@ -147,7 +147,7 @@ pub spec fn takes_in(whole: Trail, part: Trail, hold: Hold, farm: Farm) -> Bool 
 pub spec fn is_about_the_hold(question: Question) -> Bool {
   not (question is :first_day
     | :treated_pen
-    | :treatment
+    | :treatment_kind
     | :last_day(_)
     | :period(_)
     | :temperature
@@ -167,7 +167,7 @@ pub spec fn is_about_a_harvest(question: Question, records: [Filed], replies: Re
 // By her replies, the withdrawal period isn't over on that day.
 pub spec fn is_running(replies: Replies, day: Date) -> Bool {
   replies.get(:first_day) is some(:date(first_day))
-    and replies.get(:treatment) is some(:treatment(kind))
+    and replies.get(:treatment_kind) is some(:treatment_kind(kind))
     and replies.get(:last_day(first_day)) is some(:date(last_day))
     and replies.get(:period(kind)) is some(:period(period))
     and replies.get(:temperature) is some(:temperature(sea))

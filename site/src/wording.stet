@@ -4,7 +4,7 @@ import ./course { max_days_after_first, max_days_ago }
 import ./doubt { Harvest }
 import ./figures { fish, full_date, kilograms, long_date, short_date }
 import ./questions { Kind, Objection, Prompt, Question, Reply }
-import ./stock { Hold, PenNumber, Treatment }
+import ./stock { Hold, PenNumber, TreatmentKind }
 import ./transfer { Exposure, Reason, Transfer, count_moved }
 
 // Fish counters are usually right to within this.
@@ -36,7 +36,7 @@ pub fn stage(question: Question, kind: Kind) -> Stage {
     :dead(_) | :remainder_count(_) | :remainder_weight(_) | :source_difference(_) => :counting
     :are_extras_held(_, _) | :extra_hold(_, _) | :held_by_extras(_, _, _) => :counting
     :arrived_first(_, _, _) | :found_first(_, _, _) | :exposed_pen(_, _, _) | :signature => :signing
-    :first_day | :treated_pen | :treatment | :last_day(_) => :treatment
+    :first_day | :treated_pen | :treatment_kind | :last_day(_) => :treatment
     :period(_) | :temperature => :hold
     :treated_first(_, _) | :held_by_treatment(_, _) | :doubted_harvest(_) => :signing
     else => :receiving
@@ -85,7 +85,7 @@ pub fn title(question: Question, kind: Kind) -> Text {
     :doubted_harvest(it) => "The harvest in record {it.harvest.record} may have included held fish."
     :first_day => "When did the treatment begin?"
     :treated_pen => "Which pen was treated?"
-    :treatment => "What kind of treatment was it?"
+    :treatment_kind => "What kind of treatment was it?"
     :last_day(_) => "When is the treatment’s last day?"
     :period(_) => "What is the medicine’s withdrawal period?"
     :temperature => "What was the sea temperature?"
@@ -157,9 +157,9 @@ pub fn options(prompt: Prompt, today: Date) -> List<Option> {
     :last_day(first) => [
       Option { label: "The same day", detail: full_date(first), reply: :date(first) },
     ]
-    :treatment => Treatment.all
+    :treatment_kind => TreatmentKind.all
       .filter(it => it != :unnamed)
-      .map(it => Option { label: it.title, reply: :treatment(it) })
+      .map(it => Option { label: it.title, reply: :treatment_kind(it) })
     :is_whole(_)
       | :is_graded(_)
       | :is_stocked(_)
@@ -240,8 +240,8 @@ pub fn short_or_over(surplus: Int) -> Text {
 }
 
 pub fn origin(hold: Hold) -> Text {
-  place = if hold.treatment == :unnamed { "of fish found in" } else { "in" }
-  "the {hold.treatment.label} {place} Pen {hold.treated_in}"
+  place = if hold.treatment_kind == :unnamed { "of fish found in" } else { "in" }
+  "the {hold.treatment_kind.label} {place} Pen {hold.treated_in}"
 }
 
 pub fn earlier_move(number: Int, record: Transfer) -> Text {

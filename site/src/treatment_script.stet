@@ -47,17 +47,17 @@ pub fn ask_treatment(
     fail Objection.was_empty
   }
 
-  treatment = ask.treatment(answers, :treatment)
+  kind = ask.treatment_kind(answers, :treatment_kind)
   last_day = ask.date(answers, :last_day(first_day))
   if not (0 <= time.days_between(first_day, last_day) <= max_days_after_first) {
     fail Objection.wrong_length
   }
 
-  period = ask.period(answers, :period(treatment))
+  period = ask.period(answers, :period(kind))
   sea = ask.temperature(answers, :temperature)
   until = hold_ends(last_day, period, sea) else fail Objection.in_the_future
 
-  hold = Hold { until, treatment, treated_in: pen }
+  hold = Hold { until, treatment_kind: kind, treated_in: pen }
   dosing = Dosing { hold, first_day, filed_on: today }
   treated = ask_which_fish(dosing, farm, records, answers)
   changes = hold_pens(hold, treated.pens, farm)
@@ -70,7 +70,7 @@ pub fn ask_treatment(
   course = Course {
     first_day,
     pen,
-    treatment,
+    kind,
     last_day,
     period,
     sea,

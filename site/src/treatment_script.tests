@@ -27,7 +27,7 @@ fn bath(pen: PenNumber, first: Int, last: Int) -> Course {
   course: List<Reply> = [
     :date(from_today(first)),
     :pen(pen),
-    :treatment(:lice_bath),
+    :treatment_kind(:lice_bath),
     :date(from_today(last)),
   ]
   ticks: List<Reply> = if last + 10 > 0 { [:acknowledged] } else { [] }
@@ -49,12 +49,14 @@ test "the last day is 0 to 30 days later, and may be still to come" {
 test "a pen takes the hold only if it's later than its own" {
   expect bath(7, 0, 0).changes.map(it => it.after.hold?.until) == [from_today(10)]
 
-  tied: List<Reply> = [:date(january(8)), :pen(7), :treatment(:antibiotic), :date(january(8))]
+  tied: List<Reply> = [:date(january(8)), :pen(7), :treatment_kind(:antibiotic), :date(january(8))]
   change = converse(tied + [:period(90), :temperature(100), :name("Morag")]).changes[0]
   expect change.pen == 7 and change.after == change.before
 }
 
 test "an empty pen can't be treated, and a treatment has to be named" {
   expect bath(8, 0, 0) fails Objection.was_empty
-  expect converse([:date(january(8)), :pen(1), :treatment(:unnamed)]) fails Objection.wrong_kind
+  expect converse([
+    :date(january(8)), :pen(1), :treatment_kind(:unnamed),
+  ]) fails Objection.wrong_kind
 }
