@@ -1,10 +1,10 @@
 // Each of these gives the answer to one question. It fails with a Prompt if there's no reply yet,
 // and with an Objection if the reply won't do.
 import time { Date }
-import ./course { DegreeDays, Temperature }
 import ./questions { Counted, Groups, Objection, Prompt, Question, Replies, Reply }
 import ./stock { Count, PenNumber, TreatmentKind, Weight }
 import ./transfer { Difference }
+import ./treatment { DegreeDays, Temperature }
 
 fn reply(answers: Replies, question: Question, estimate: Int? = none) -> Reply {
   answers.get(question) else fail Prompt { question, estimate }

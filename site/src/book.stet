@@ -3,7 +3,7 @@
 import json { Json }
 import time { Date }
 import ./doubt { Doubt }
-import ./faithful { is_faithful, is_faithful_course, stays_faithful }
+import ./faithful { is_faithful, is_faithful_treatment, stays_faithful }
 import ./farm { Farm, agree_elsewhere, is_before, is_entered, is_sound, only_holds_back }
 import ./filed { Filed }
 import ./harms {
@@ -15,8 +15,8 @@ import ./old_answers
 import ./old_books { BookV2 }
 import ./questions { Question, Replies, Reply, kind_of }
 import ./reach { notes_where_fish_reached }
-import ./transfer { names_pen }
 import ./stock { PenNumber, pen_count }
+import ./transfer { names_pen }
 
 // What's needed to take back the latest record.
 pub data Filing is Json { farm_before: Farm, replies: Replies }
@@ -42,9 +42,9 @@ pub type Book {
 pub spec fn undoes(before: Farm, after: Farm, record: Filed) -> Bool {
   match record {
     :transfer(it) => is_before(before, it) and agree_elsewhere(before, after, it)
-    :treatment(course) => course.changes.all(it => before.stock(it.pen) == it.before)
+    :treatment(treatment) => treatment.changes.all(it => before.stock(it.pen) == it.before)
       and every at in 0..pen_count {
-        course.changes.any(it => it.pen == at + 1) or before.pens[at] == after.pens[at]
+        treatment.changes.any(it => it.pen == at + 1) or before.pens[at] == after.pens[at]
       }
   }
 }
@@ -165,18 +165,18 @@ pub fn Book.file(edit self, today: Date) -> Int? {
   }
 
   // A treatment says what she said, holds every pen that may have its fish, and shortens no hold.
-  claim if result is some(number) and @records[number - 1] is :treatment(course) {
-    is_faithful_course(course, old @draft)
-      and holds_its_fish(course, old @records, old @farm, @farm, old @draft)
+  claim if result is some(number) and @records[number - 1] is :treatment(treatment) {
+    is_faithful_treatment(treatment, old @draft)
+      and holds_its_fish(treatment, old @records, old @farm, @farm, old @draft)
       and only_holds_back(old @farm, @farm)
-      and is_entered(course, old @farm, @farm)
+      and is_entered(treatment, old @farm, @farm)
   }
 
   // It had run out just if its hold had ended by today, and then it holds nothing back from now on.
-  claim if result is some(number) and @records[number - 1] is :treatment(course) {
-    course.filed_on == today
-      and course.had_run_out() == (course.until <= today)
-      and if course.had_run_out() { are_held_alike_from(today, old @farm, @farm) }
+  claim if result is some(number) and @records[number - 1] is :treatment(treatment) {
+    treatment.filed_on == today
+      and treatment.had_run_out() == (treatment.until <= today)
+      and if treatment.had_run_out() { are_held_alike_from(today, old @farm, @farm) }
   }
 
   // A finished form is always filed, just as it stands, and can then be withdrawn.
@@ -203,9 +203,9 @@ pub fn Book.file(edit self, today: Date) -> Int? {
   spec used = interview.answers
   @latest = Filing { farm_before: @farm, replies: interview.answers }
   match record {
-    :treatment(course) => {
-      @farm.treat(course)
-      proof treatments_hold_their_fish(course, @records, old @farm, @farm, used, @draft)
+    :treatment(treatment) => {
+      @farm.treat(treatment)
+      proof treatments_hold_their_fish(treatment, @records, old @farm, @farm, used, @draft)
     }
     :transfer(transfer) => {
       @farm.apply(transfer)
@@ -246,8 +246,8 @@ pub fn Book.withdraw(edit self, number: Int) -> Bool {
   }
 
   // A treatment's first day is kept, so that the form takes it however old it is.
-  claim if result and (old @records)[number - 1] is :treatment(course) {
-    @filed_first_day == course.first_day
+  claim if result and (old @records)[number - 1] is :treatment(treatment) {
+    @filed_first_day == treatment.first_day
   }
 
   // Whatever is next filed under its number is one revision further on.
@@ -257,8 +257,8 @@ pub fn Book.withdraw(edit self, number: Int) -> Bool {
 
   if not @can_withdraw(number) { return false }
   filing = @latest.take() else return false
-  @filed_first_day = if @records.pop() is some(:treatment(course)) {
-    course.first_day
+  @filed_first_day = if @records.pop() is some(:treatment(treatment)) {
+    treatment.first_day
   } else {
     none
   }

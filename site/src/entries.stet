@@ -1,7 +1,7 @@
 // Reads the numbers that she types. Anything that could mean two things is refused.
-import ./course { DegreeDays, Temperature }
 import ./questions { Counted }
 import ./stock { Weight }
+import ./treatment { DegreeDays, Temperature }
 
 // Thousands may be set off with commas or spaces, as in "12,400".
 pub fn read_count(text: Str) -> Counted? {

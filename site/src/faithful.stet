@@ -1,13 +1,13 @@
 // What it means for a record to say what she said. These go from the record back to her replies,
 // and share none of the script's code, so a slip there can't change both.
 import time { Date }
-import ./course { Course, withdrawal_days }
 import ./doubt { Doubt }
 import ./questions { Lot, Question, Remainder, Replies, Reply }
 import ./stock { Hold, PenNumber, Stock, outlasts }
 import ./transfer {
   Delivery, Difference, Exposure, Grade, Tally, Transfer, WriteOff, is_tally_of, total_moved,
 }
+import ./treatment { Treatment, withdrawal_days }
 
 pub spec fn is_faithful(transfer: Transfer, replies: Replies) -> Bool {
   has_her_figures(transfer, replies)
@@ -280,25 +280,26 @@ pub spec fn are_doubts_acknowledged(doubts: [Doubt], replies: Replies) -> Bool {
 
 // A treatment has her figures and the hold that they give, and she has acknowledged each harvest
 // that it puts in doubt. So she has each pen that it holds, unless it had run out.
-pub spec fn is_faithful_course(course: Course, replies: Replies) -> Bool {
-  replies.get(:first_day) == Reply.date(course.first_day)
-    and replies.get(:treated_pen) == Reply.pen(course.pen)
-    and replies.get(:treatment_kind) == Reply.treatment_kind(course.kind)
-    and replies.get(:last_day(course.first_day)) == Reply.date(course.last_day)
-    and replies.get(:period(course.kind)) == Reply.period(course.period)
-    and replies.get(:temperature) == Reply.temperature(course.sea)
-    and replies.get(:signature) == Reply.name(course.signed_by)
-    and 0 <= time.days_between(course.first_day, course.last_day) <= 30
-    and time.days_between(course.last_day, course.until)
-      == withdrawal_days(course.period, course.sea)
-    and course.were_doubts_ticked
-    and are_doubts_acknowledged(course.doubts, replies)
-    and (course.had_run_out() or are_pens_acknowledged(course, replies))
+pub spec fn is_faithful_treatment(treatment: Treatment, replies: Replies) -> Bool {
+  replies.get(:first_day) == Reply.date(treatment.first_day)
+    and replies.get(:treated_pen) == Reply.pen(treatment.pen)
+    and replies.get(:treatment_kind) == Reply.treatment_kind(treatment.kind)
+    and replies.get(:last_day(treatment.first_day)) == Reply.date(treatment.last_day)
+    and replies.get(:period(treatment.kind)) == Reply.period(treatment.period)
+    and replies.get(:temperature) == Reply.temperature(treatment.sea)
+    and replies.get(:signature) == Reply.name(treatment.signed_by)
+    and 0 <= time.days_between(treatment.first_day, treatment.last_day) <= 30
+    and time.days_between(treatment.last_day, treatment.until)
+      == withdrawal_days(treatment.period, treatment.sea)
+    and treatment.were_doubts_ticked
+    and are_doubts_acknowledged(treatment.doubts, replies)
+    and (treatment.had_run_out() or are_pens_acknowledged(treatment, replies))
 }
 
-spec fn are_pens_acknowledged(course: Course, replies: Replies) -> Bool {
-  every it in course.changes {
-    it.after == it.before or replies.get(:held_by_treatment(it, course.first_day)) == :acknowledged
+spec fn are_pens_acknowledged(treatment: Treatment, replies: Replies) -> Bool {
+  every it in treatment.changes {
+    it.after == it.before
+      or replies.get(:held_by_treatment(it, treatment.first_day)) == :acknowledged
   }
 }
 

@@ -1,12 +1,12 @@
 // What the book has in each pen, and how a record changes that.
 import json { Json }
 import time { Date }
-import ./course { Course }
 import ./stock { PenNumber, Stock, is_later_of, is_mix, mix, no_fish, outlasts, pen_count }
 import ./transfer {
   Delivery, Exposure, Transfer, carries_holds, is_balanced, is_held_back, names_pen, stated,
   total_moved,
 }
+import ./treatment { Treatment }
 
 // `as_of` is the date of the pen's latest entry in the book.
 pub data Pen is Json { stock: Stock, as_of: Date }
@@ -207,28 +207,30 @@ spec fn is_held_as_all(farm: Farm, pen: PenNumber, a: Stock, b: Stock, transfer:
 }
 
 // A treatment starts from this farm's figures, names no pen twice, and can only lengthen holds.
-pub spec fn is_sound_course(course: Course, farm: Farm) -> Bool {
-  hold = course.hold()
-  course.changes.first()?.pen == course.pen and every at, it in course.changes {
+pub spec fn is_sound_treatment(treatment: Treatment, farm: Farm) -> Bool {
+  hold = treatment.hold()
+  treatment.changes.first()?.pen == treatment.pen and every at, it in treatment.changes {
     is_held_longer = it.before.is_delayed_by(hold) and it.after == it.before.with_hold(hold)
     it.before == farm.stock(it.pen)
       and (is_held_longer or it.after == it.before)
-      and every earlier in 0..at { course.changes[earlier].pen != it.pen }
+      and every earlier in 0..at { treatment.changes[earlier].pen != it.pen }
   }
 }
 
-pub fn Farm.treat(edit self, course: Course) {
-  proved require is_sound_course(course, self)
-  claim every it in course.changes { @stock(it.pen) == it.after }
+pub fn Farm.treat(edit self, treatment: Treatment) {
+  proved require is_sound_treatment(treatment, self)
+  claim every it in treatment.changes { @stock(it.pen) == it.after }
   claim every at in 0..pen_count {
-    course.changes.any(it => it.pen == at + 1) or @pens[at] == old @pens[at]
+    treatment.changes.any(it => it.pen == at + 1) or @pens[at] == old @pens[at]
   }
 
   claim only_holds_back(old self, self)
-  claim is_entered(course, old self, self)
+  claim is_entered(treatment, old self, self)
 
-  for it in course.changes { @pens[it.pen - 1].stock = it.after }
-  if course.first_day > @as_of(course.pen) { @pens[course.pen - 1].as_of = course.first_day }
+  for it in treatment.changes { @pens[it.pen - 1].stock = it.after }
+  if treatment.first_day > @as_of(treatment.pen) {
+    @pens[treatment.pen - 1].as_of = treatment.first_day
+  }
 }
 
 // Every pen keeps its count and weight, and no hold gets shorter.
@@ -240,9 +242,9 @@ pub spec fn only_holds_back(before: Farm, after: Farm) -> Bool {
 }
 
 // Its first day is its pen's latest entry, unless that was later. Other pens keep theirs.
-pub spec fn is_entered(course: Course, before: Farm, after: Farm) -> Bool {
+pub spec fn is_entered(treatment: Treatment, before: Farm, after: Farm) -> Bool {
   every pen: PenNumber {
-    is_latest = pen == course.pen and course.first_day >= before.as_of(pen)
-    after.as_of(pen) == if is_latest { course.first_day } else { before.as_of(pen) }
+    is_latest = pen == treatment.pen and treatment.first_day >= before.as_of(pen)
+    after.as_of(pen) == if is_latest { treatment.first_day } else { before.as_of(pen) }
   }
 }

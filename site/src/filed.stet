@@ -1,14 +1,14 @@
 // A record in the book, of whichever kind.
 import json { Json }
 import time { Date }
-import ./course { Course }
 import ./doubt { Doubt }
 import ./questions { Kind }
 import ./stock { PenNumber }
 import ./transfer { Change, Transfer }
+import ./treatment { Treatment }
 
 // A harvest is a transfer to no pen.
-pub type Filed = transfer(Transfer) | treatment(Course)
+pub type Filed = transfer(Transfer) | treatment(Treatment)
 pub Filed is Json
 
 pub fn Filed.kind(self) -> Kind {

@@ -1,20 +1,20 @@
 // What filing a record must never do: lose fish from a pen that she took none from, or let a held
 // fish be harvested. These compare the farm before and after with what she said.
 import time { Date }
-import ./course { Course }
 import ./doubt
-import ./faithful { is_faithful, is_faithful_course }
+import ./faithful { is_faithful, is_faithful_treatment }
 import ./farm { Farm, agree_elsewhere, is_after, is_sound, only_holds_back }
 import ./filed { Filed }
 import ./order { HeldFish }
 import ./order_claims {
-  spreads_holds_as_she_said, is_held_long_enough, was_found_or_moved_in,
-  source_exposures_reach_every_pen,
+  is_held_long_enough, source_exposures_reach_every_pen, spreads_holds_as_she_said,
+  was_found_or_moved_in,
 }
 import ./questions { Replies, Reply }
 import ./stock { Hold, PenNumber, Stock, outlasts }
 import ./trail
 import ./transfer { Transfer, WriteOff, is_held_back, names_pen }
+import ./treatment { Treatment }
 import ./treatment_claims { is_let_off, misses_no_treated_fish }
 
 pub spec fn does_no_harm(record: Transfer, before: Farm, after: Farm, replies: Replies) -> Bool {
@@ -195,24 +195,27 @@ proof fn holds_what_it_exposes(record: Transfer, before: Farm, after: Farm) {
 // No pen that may have treated fish can be harvested before they could, and no harvest that was is
 // left clear. Only her no lets off the fish that left on the first day.
 pub spec fn holds_its_fish(
-  course: Course,
+  treatment: Treatment,
   earlier: [Filed],
   before: Farm,
   after: Farm,
   replies: Replies,
 ) -> Bool {
-  (pen, day) = (course.pen, course.first_day)
-  (if trail.left_in(pen, day, before, earlier) is some(stayed) { is_held(stayed, course, after) })
+  (pen, day) = (treatment.pen, treatment.first_day)
+  (if trail.left_in(pen, day, before, earlier) is some(stayed) {
+    is_held(stayed, treatment, after)
+  })
     and every at in 0..earlier.size {
-      if earlier[at].took_from(pen, day) and not is_let_off(at, course.dosing(), earlier, replies) {
-        is_held(trail.taken_by(earlier, at), course, after)
+      if earlier[at].took_from(pen, day)
+          and not is_let_off(at, treatment.dosing(), earlier, replies) {
+        is_held(trail.taken_by(earlier, at), treatment, after)
       }
     }
 }
 
-spec fn is_held(fish: trail.Trail, course: Course, farm: Farm) -> Bool {
-  doubt.covers(course.doubts, fish.harvests, course.hold()) and every pen in fish.pens {
-    farm.stock(pen).count == 0 or outlasts(farm.stock(pen).hold, course.hold())
+spec fn is_held(fish: trail.Trail, treatment: Treatment, farm: Farm) -> Bool {
+  doubt.covers(treatment.doubts, fish.harvests, treatment.hold()) and every pen in fish.pens {
+    farm.stock(pen).count == 0 or outlasts(farm.stock(pen).hold, treatment.hold())
   }
 }
 
@@ -226,17 +229,18 @@ pub spec fn are_held_alike_from(first: Date, a: Farm, b: Farm) -> Bool {
 }
 
 pub proof fn treatments_hold_their_fish(
-  course: Course,
+  treatment: Treatment,
   earlier: [Filed],
   before: Farm,
   after: Farm,
   used: Replies,
   all: Replies,
 ) {
-  require is_faithful_course(course, used) and misses_no_treated_fish(course, before, earlier, used)
-  require course.changes.all(it => after.stock(it.pen) == it.after)
+  require is_faithful_treatment(treatment, used)
+    and misses_no_treated_fish(treatment, before, earlier, used)
+  require treatment.changes.all(it => after.stock(it.pen) == it.after)
     and only_holds_back(before, after)
   require every question, reply in used { all.get(question) == reply }
-  claim is_faithful_course(course, all)
-  claim holds_its_fish(course, earlier, before, after, all)
+  claim is_faithful_treatment(treatment, all)
+  claim holds_its_fish(treatment, earlier, before, after, all)
 }

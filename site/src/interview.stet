@@ -25,7 +25,7 @@ pub type Interview {
   claim if @next is :finished(record) {
     is_right(record, @farm, @records.value, @answers) and record.date() <= @today
   }
-  claim if @next is :finished(:treatment(course)) { course.filed_on == @today }
+  claim if @next is :finished(:treatment(treatment)) { treatment.filed_on == @today }
 
 // If she's correcting a treatment, `filed_first_day` is the day that it had.
 pub fn Interview.new(

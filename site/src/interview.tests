@@ -1,8 +1,8 @@
 import random
 import ./farm { Pen }
-import ./stock { Stock }
 import ./samples { january }
 import ./skarra { opening_farm }
+import ./stock { Stock }
 
 fn start() -> Interview {
   Interview(:transfer, opening_farm(january(8)), [], january(8))

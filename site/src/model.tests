@@ -4,7 +4,6 @@
 import random
 import time { Date }
 import ./book { Book }
-import ./course { Course }
 import ./doubt
 import ./farm { Farm }
 import ./old_answers
@@ -14,6 +13,7 @@ import ./samples { january }
 import ./skarra { opening_farm }
 import ./trail
 import ./transfer { Grade, Reason }
+import ./treatment { Treatment }
 
 data PlainPen { count: Int = 0, grams: Int = 0, held_until: Date? = none }
 data Fish { count: Int, weight: Int }
@@ -451,7 +451,7 @@ fn file_again_later(book: Book, filed_on: Date) {
     expect again.file(filed_on.plus_days(days) else panic("it's in the calendar")) == number
     match (book.records[number - 1], again.records[number - 1]) {
       (:treatment(was), :treatment(now)) => {
-        expect was == Course { ..now, changes: was.changes, filed_on }
+        expect was == Treatment { ..now, changes: was.changes, filed_on }
       }
       (was, now) => { expect was == now }
     }

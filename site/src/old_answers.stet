@@ -89,8 +89,8 @@ fn left_any_out(fish: HeldFish, gone: Trail, transfer: Transfer, earlier: [Filed
 fn is_delayed_after(records: [Filed], pen: PenNumber, hold: Hold) -> Bool {
   for record in reverse records {
     match record {
-      :treatment(course) => {
-        change = course.changes.first_where(it => it.pen == pen) else continue
+      :treatment(treatment) => {
+        change = treatment.changes.first_where(it => it.pen == pen) else continue
         return change.after.is_delayed_by(hold)
       }
       :transfer(move) => {

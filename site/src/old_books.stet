@@ -9,13 +9,13 @@
 //   2        1        write-offs, extra fish, exposures, marks  `Transfer`'s defaults
 //                     any count of withdrawals                  `Book.read`
 //   3        1        harvests and treatments                   `BookV2.upgrade`
-//   4        2        the day that a treatment was filed        `Course.filed_on`
+//   4        2        the day that a treatment was filed        `Treatment.filed_on`
 //   5        2        all that the moved fish reached           old_answers.stet
 //                     the first day of a correction             `BookV2.first_day_in_correction`
 //   6        3        nothing
 //
 // Release 5 alone asked for no ticks once a treatment had run out, for which see
-// `Course.doubts_acknowledged_by`. old_books.tests opens a book from each release.
+// `Treatment.doubts_acknowledged_by`. old_books.tests opens a book from each release.
 import json { Json }
 import time { Date }
 import ./book { Filing, undoes }

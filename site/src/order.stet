@@ -17,9 +17,9 @@ import ./faithful { are_acknowledged, are_doubts_acknowledged }
 import ./farm { Farm, are_from_farm, is_sound }
 import ./filed { Filed }
 import ./order_claims {
-  spreads_holds_as_she_said, growth_undoes_nothing, has_grown, has_cause_for_doubt,
-  hold_follows_record, has_cause_for_all, hold_follows_all_records, was_found_or_moved_in,
-  has_cause_for_exposure, shorter_holds_follow_too, was_found, was_moved_in,
+  growth_undoes_nothing, has_cause_for_all, has_cause_for_doubt, has_cause_for_exposure, has_grown,
+  hold_follows_all_records, hold_follows_record, shorter_holds_follow_too,
+  spreads_holds_as_she_said, was_found, was_found_or_moved_in, was_moved_in,
 }
 import ./questions { Lot, Question, Replies }
 import ./stock { Hold, PenNumber, all_pens }

@@ -17,9 +17,9 @@ fn row(position: Int, pen: Str, stock: Stock, day: Date) -> Row {
 }
 
 pub view PenTable(filed: Filed) {
-  live changes = if filed is :treatment(course) { course.shown() } else { filed.changes() }
+  live changes = if filed is :treatment(treatment) { treatment.shown() } else { filed.changes() }
   live stocks = @changes.flat_map(it => {
-    day = if filed is :treatment(course) { course.day_for(it) } else { filed.date() }
+    day = if filed is :treatment(treatment) { treatment.day_for(it) } else { filed.date() }
     [("Pen {it.pen} before", it.before, day), ("Pen {it.pen} after", it.after, day)]
   })
 

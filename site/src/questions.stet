@@ -1,10 +1,10 @@
 // The questions that the form can ask, and the replies that it can take.
 import json { Json }
 import time { Date }
-import ./course { DegreeDays, Temperature }
 import ./doubt { Doubt }
 import ./stock { Hold, PenNumber, TreatmentKind, Weight }
 import ./transfer { Change, Delivery, Exposure, Grade, Reason, Tally, WriteOff }
+import ./treatment { DegreeDays, Temperature }
 
 // A sea pen holds some 200,000 salmon at most, so a seventh digit is a slip of the finger.
 pub type Counted = Int where 0 <= it <= 999_999

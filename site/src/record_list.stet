@@ -12,7 +12,7 @@ pub Row is fields.Fields
 
 fn row(number: Int, record: Filed) -> Row {
   (pens, count): (Text, Int?) = match record {
-    :treatment(course) => ("Pen {course.pen}", none)
+    :treatment(treatment) => ("Pen {treatment.pen}", none)
     :transfer(harvest) if harvest.is_harvest() => ("Pen {harvest.source}", harvest.harvested.count)
     :transfer(move) => {
       receiving = move.deliveries.map(it => "Pen {it.pen}").join(", ")

@@ -3,13 +3,13 @@
 import time { Date }
 import ./ask
 import ./faithful {
-  has_every_write_off, has_her_remainder, has_her_figures, has_her_extra_fish, is_faithful,
-  is_faithful_course, is_faithful_delivery, is_placed,
+  has_every_write_off, has_her_extra_fish, has_her_figures, has_her_remainder, is_faithful,
+  is_faithful_delivery, is_faithful_treatment, is_placed,
 }
-import ./farm { Farm, is_sound, is_sound_course }
+import ./farm { Farm, is_sound, is_sound_treatment }
 import ./filed { Filed }
 import ./order { Spread, ask_order }
-import ./order_claims { spreads_holds_as_she_said, signing_leaves_holds_as_spread }
+import ./order_claims { signing_leaves_holds_as_spread, spreads_holds_as_she_said }
 import ./questions { Kind, Lot, Objection, Question, Remainder, Replies, Reply }
 import ./reach { notes_where_fish_reached, reached_by }
 import ./stock { Hold, PenNumber, Stock, later, no_fish }
@@ -17,8 +17,8 @@ import ./transfer {
   Delivery, Difference, ExtraFish, Grade, Tally, Transfer, WriteOff, carries_holds, count_moved,
   stated, total_moved,
 }
-import ./treatment_script { ask_treatment }
 import ./treatment_claims { misses_no_treated_fish }
+import ./treatment_script { ask_treatment }
 
 // What the opening questions settle. Ungraded fish are one group.
 data Move { date: Date, source: PenNumber, is_whole: Bool, groups: Int }
@@ -35,7 +35,7 @@ pub fn ask_record(
     is_right(result, farm, records, answers) and result.date() <= today
   }
 
-  claim if succeeds and result is :treatment(course) { course.filed_on == today }
+  claim if succeeds and result is :treatment(treatment) { treatment.filed_on == today }
 
   match kind {
     :treatment => :treatment(ask_treatment(farm, records, today, filed_first_day, answers))
@@ -46,8 +46,8 @@ pub fn ask_record(
 // The record follows from the book and her replies.
 pub spec fn is_right(record: Filed, farm: Farm, records: [Filed], replies: Replies) -> Bool {
   match record {
-    :treatment(it) => is_sound_course(it, farm)
-      and is_faithful_course(it, replies)
+    :treatment(it) => is_sound_treatment(it, farm)
+      and is_faithful_treatment(it, replies)
       and misses_no_treated_fish(it, farm, records, replies)
     :transfer(it) => is_sound(it, farm)
       and is_faithful(it, replies)

@@ -1,12 +1,12 @@
 // What a record says. She sees the same figures before she files it and on the printed sheet.
 import time { Date }
 import ./account { Account }
-import ./course { Course, withdrawal_days }
 import ./doubt { Doubt }
 import ./figures { average_weight, degree_days, degrees, fish, long_date, tonnes }
 import ./filed { Filed }
 import ./pen_table { PenTable }
 import ./transfer { Change, Difference, Transfer, delays }
+import ./treatment { Treatment, withdrawal_days }
 import ./wording { harvest, origin, route, short_or_over }
 
 const unweighed = "Their weight is by the book, as they weren’t weighed."
@@ -16,10 +16,10 @@ pub view Sheet(record: Filed, doubted_by: List<Int>) {
   <div class="sheet">
     <Warning doubted_by={doubted_by}/>
     match record {
-      :treatment(course) => {
-        <Working course={course}/>
+      :treatment(treatment) => {
+        <Working treatment={treatment}/>
         <PenTable filed={record}/>
-        <TreatmentHolds course={course}/>
+        <TreatmentHolds treatment={treatment}/>
       }
       :transfer(transfer) => {
         <Movements transfer={transfer}/>
@@ -119,43 +119,43 @@ view Holds(transfer: Transfer, is_doubted: Bool) {
   </section>
 }
 
-view Working(course: Course) {
-  days = withdrawal_days(course.period, course.sea).with_noun("day", "days")
+view Working(treatment: Treatment) {
+  days = withdrawal_days(treatment.period, treatment.sea).with_noun("day", "days")
 
   <section class="working">
     <h2>
-      "{course.kind.title} in Pen {course.pen} "
-      if course.last_day == course.first_day {
-        "on {long_date(course.first_day)}"
+      "{treatment.kind.title} in Pen {treatment.pen} "
+      if treatment.last_day == treatment.first_day {
+        "on {long_date(treatment.first_day)}"
       } else {
-        "from {long_date(course.first_day)} to {long_date(course.last_day)}"
+        "from {long_date(treatment.first_day)} to {long_date(treatment.last_day)}"
       }
     </h2>
     <p>
-      "The withdrawal period is {degree_days(course.period)} ÷ {degrees(course.sea)} °C = {days}, "
+      "The withdrawal period is {degree_days(treatment.period)} ÷ {degrees(treatment.sea)} °C = {days}, "
       "rounded up."
     </p>
-    <p>"Its hold ends {days} after the last day, on {long_date(course.until)}."</p>
+    <p>"Its hold ends {days} after the last day, on {long_date(treatment.until)}."</p>
   </section>
 }
 
-view TreatmentHolds(course: Course) {
-  is_running = not course.had_run_out()
+view TreatmentHolds(treatment: Treatment) {
+  is_running = not treatment.had_run_out()
 
   <section class="holds">
     <h2>"Harvest holds"</h2>
     if not is_running {
-      <p>"This treatment’s hold ended on {long_date(course.until)}."</p>
+      <p>"This treatment’s hold ended on {long_date(treatment.until)}."</p>
     }
-    for change in course.shown() {
-      if is_running and course.has_left(change) {
+    for change in treatment.shown() {
+      if is_running and treatment.has_left(change) {
         <p>"Pen {change.pen} no longer has any of the treated fish."</p>
       }
-      <HeldPen change={change} day={course.day_for(change)}>
-        if change.after != change.before { " Acknowledged by {course.signed_by}." }
+      <HeldPen change={change} day={treatment.day_for(change)}>
+        if change.after != change.before { " Acknowledged by {treatment.signed_by}." }
       </HeldPen>
     }
-    <Doubts doubts={course.doubts} acknowledged_by={course.doubts_acknowledged_by()}/>
+    <Doubts doubts={treatment.doubts} acknowledged_by={treatment.doubts_acknowledged_by()}/>
   </section>
 }
 

@@ -1,27 +1,30 @@
 // What it means for a treatment to find just its own fish, and to ask no more than it should, which
 // treatment_script.stet has to prove.
 import time { Date }
-import ./course { Course, Dosing, withdrawal_days }
 import ./doubt { Harvest }
 import ./farm { Farm }
 import ./filed { Filed }
 import ./questions { Question, Replies }
 import ./stock { Hold, PenNumber }
 import ./trail { Trail }
+import ./treatment { Dosing, Treatment, withdrawal_days }
 
 // It holds every pen that may have its fish, and leaves no harvest clear that may have had some too
 // soon. Only her no lets off the fish that left on the first day.
 pub spec fn misses_no_treated_fish(
-  course: Course,
+  treatment: Treatment,
   farm: Farm,
   records: [Filed],
   replies: Replies,
 ) -> Bool {
-  (pen, day) = (course.pen, course.first_day)
-  (if trail.left_in(pen, day, farm, records) is some(stayed) { holds_back(course, stayed, farm) })
+  (pen, day) = (treatment.pen, treatment.first_day)
+  (if trail.left_in(pen, day, farm, records) is some(stayed) {
+    holds_back(treatment, stayed, farm)
+  })
     and every at in 0..records.size {
-      if records[at].took_from(pen, day) and not is_let_off(at, course.dosing(), records, replies) {
-        holds_back(course, trail.taken_by(records, at), farm)
+      if records[at].took_from(pen, day)
+          and not is_let_off(at, treatment.dosing(), records, replies) {
+        holds_back(treatment, trail.taken_by(records, at), farm)
       }
     }
 }
@@ -37,27 +40,27 @@ pub spec fn is_let_off(at: Int, dosing: Dosing, records: [Filed], replies: Repli
 }
 
 // It gives its hold to each of their pens, and doubts each of their harvests, that needs it.
-pub spec fn holds_back(course: Course, fish: Trail, farm: Farm) -> Bool {
-  doubt.covers(course.doubts, fish.harvests, course.hold()) and every pen in fish.pens {
-    if farm.stock(pen).is_delayed_by(course.hold()) {
-      course.changes.any(it => it.pen == pen and it.after.hold == course.hold())
+pub spec fn holds_back(treatment: Treatment, fish: Trail, farm: Farm) -> Bool {
+  doubt.covers(treatment.doubts, fish.harvests, treatment.hold()) and every pen in fish.pens {
+    if farm.stock(pen).is_delayed_by(treatment.hold()) {
+      treatment.changes.any(it => it.pen == pen and it.after.hold == treatment.hold())
     }
   }
 }
 
 // It holds no other pen, and puts no other harvest in doubt.
 pub spec fn holds_no_other_fish(
-  course: Course,
+  treatment: Treatment,
   farm: Farm,
   records: [Filed],
   replies: Replies,
 ) -> Bool {
-  (every it in course.changes {
-    it.after == it.before or pen_may_have_some(it.pen, course.dosing(), farm, records, replies)
+  (every it in treatment.changes {
+    it.after == it.before or pen_may_have_some(it.pen, treatment.dosing(), farm, records, replies)
   })
-    and every it in course.doubts {
-      it.harvest.date < course.until
-        and harvest_may_have_had_some(it.harvest, course.dosing(), farm, records, replies)
+    and every it in treatment.doubts {
+      it.harvest.date < treatment.until
+        and harvest_may_have_had_some(it.harvest, treatment.dosing(), farm, records, replies)
     }
 }
 

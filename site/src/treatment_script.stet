@@ -1,15 +1,15 @@
 // A treatment's questions in order, as script.stet has a transfer's.
 import time { Date }
 import ./ask
-import ./course { Course, Dosing, hold_ends, max_days_after_first, max_days_ago }
 import ./doubt { Doubt }
-import ./faithful { are_doubts_acknowledged, is_faithful_course }
-import ./farm { Farm, is_sound_course }
+import ./faithful { are_doubts_acknowledged, is_faithful_treatment }
+import ./farm { Farm, is_sound_treatment }
 import ./filed { Filed }
 import ./questions { Objection, Prompt, Question, Replies, Reply }
 import ./stock { Hold, PenNumber, pen_count }
 import ./trail { Trail }
 import ./transfer { Change }
+import ./treatment { Dosing, Treatment, hold_ends, max_days_after_first, max_days_ago }
 import ./treatment_claims {
   has_all_treated_fish, has_only_treated_fish, holds_back, holds_no_other_fish, is_about_a_harvest,
   is_about_the_hold, is_running, misses_no_treated_fish, takes_in,
@@ -21,14 +21,14 @@ pub fn ask_treatment(
   today: Date,
   filed_first_day: Date?,
   answers: Replies,
-) -> Course {
+) -> Treatment {
   claim if succeeds {
     result.first_day <= today
       and (time.days_between(result.first_day, today) <= 90 or filed_first_day == result.first_day)
   }
 
   claim if succeeds {
-    is_sound_course(result, farm) and is_faithful_course(result, answers)
+    is_sound_treatment(result, farm) and is_faithful_treatment(result, answers)
   }
 
   claim if succeeds { misses_no_treated_fish(result, farm, records, answers) }
@@ -67,7 +67,7 @@ pub fn ask_treatment(
 
   signed_by = ask.name(answers, :signature)
   as_of = if farm.as_of(pen) > first_day { farm.as_of(pen) } else { first_day }
-  course = Course {
+  treatment = Treatment {
     first_day,
     pen,
     kind,
@@ -84,11 +84,11 @@ pub fn ask_treatment(
   }
 
   prove every fish: Trail {
-    if takes_in(treated, fish, hold, farm) { holds_back(course, fish, farm) }
+    if takes_in(treated, fish, hold, farm) { holds_back(treatment, fish, farm) }
   }
 
-  prove course.doubts.all(it => treated.harvests.has(it.harvest) and it.harvest.date < until)
-  course
+  prove treatment.doubts.all(it => treated.harvests.has(it.harvest) and it.harvest.date < until)
+  treatment
 }
 
 fn ask_first_day(today: Date, filed_first_day: Date?, answers: Replies) -> Date {

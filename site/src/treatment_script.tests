@@ -3,7 +3,7 @@ import ./samples { january }
 import ./skarra { opening_farm }
 
 // Gives each reply to whichever question comes next, on 8 January.
-fn converse(replies: [Reply]) -> Course {
+fn converse(replies: [Reply]) -> Treatment {
   farm = opening_farm(january(8))
   var answers = Replies()
   for reply in replies {
@@ -23,7 +23,7 @@ fn from_today(days: Int) -> Date {
 }
 
 // Its withdrawal period is 10 days.
-fn bath(pen: PenNumber, first: Int, last: Int) -> Course {
+fn bath(pen: PenNumber, first: Int, last: Int) -> Treatment {
   course: List<Reply> = [
     :date(from_today(first)),
     :pen(pen),

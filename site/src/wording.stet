@@ -1,11 +1,11 @@
 // The words for each question, and for each reason to refuse a reply.
 import time { Date }
-import ./course { max_days_after_first, max_days_ago }
 import ./doubt { Harvest }
 import ./figures { fish, full_date, kilograms, long_date, short_date }
 import ./questions { Kind, Objection, Prompt, Question, Reply }
 import ./stock { Hold, PenNumber, TreatmentKind }
 import ./transfer { Exposure, Reason, Transfer, count_moved }
+import ./treatment { max_days_after_first, max_days_ago }
 
 // Fish counters are usually right to within this.
 const usual_error_percent = 2

@@ -1,4 +1,4 @@
-// A course of treatment, and the hold that follows it.
+// A finished treatment, and the hold that follows it.
 import json { Json }
 import time { Date }
 import ./doubt { Doubt }
@@ -16,7 +16,7 @@ pub type Temperature = Int where 10 <= it <= 200
 // `changes` has the pen that was treated, and then each other pen whose hold gets longer. The
 // treated pen's figures are `as_of` its latest entry, which may be after the first day. Only an old
 // book's records take the defaults, and old_books.stet lists the releases.
-pub data Course {
+pub data Treatment {
   first_day: Date,
   pen: PenNumber,
   kind: TreatmentKind,
@@ -34,9 +34,9 @@ pub data Course {
   were_doubts_ticked: Bool = false,
 }
 
-pub Course is Json { kind as "treatment" }
+pub Treatment is Json { kind as "treatment" }
 
-pub fn Course.hold(self) -> Hold {
+pub fn Treatment.hold(self) -> Hold {
   Hold { until: @until, treatment_kind: @kind, treated_in: @pen }
 }
 
@@ -48,20 +48,20 @@ pub data Dosing { hold: Hold, first_day: Date, filed_on: Date? }
 // up a harvest or a move from before it ended.
 pub fn Dosing.had_run_out(self) -> Bool { @filed_on is some(day) and @hold.until <= day }
 
-pub fn Course.dosing(self) -> Dosing {
+pub fn Treatment.dosing(self) -> Dosing {
   Dosing { hold: @hold(), first_day: @first_day, filed_on: @filed_on }
 }
 
-pub fn Course.had_run_out(self) -> Bool { @dosing().had_run_out() }
+pub fn Treatment.had_run_out(self) -> Bool { @dosing().had_run_out() }
 
 // Who ticked for the harvests that it puts in doubt. That's nobody only if release 5 filed it after
 // it had run out, as that release then asked for no ticks.
-pub fn Course.doubts_acknowledged_by(self) -> Text? {
+pub fn Treatment.doubts_acknowledged_by(self) -> Text? {
   if @had_run_out() and not @were_doubts_ticked { none } else { @signed_by }
 }
 
 // The pens that the record shows.
-pub fn Course.shown(self) -> List<Change> {
+pub fn Treatment.shown(self) -> List<Change> {
   claim every it: Change {
     result.has(it) == (@changes.has(it) and if @had_run_out() { it.pen == @pen })
   }
@@ -70,13 +70,13 @@ pub fn Course.shown(self) -> List<Change> {
 }
 
 // A pen that ends up without the hold, or a longer one, has none of the treated fish.
-pub fn Course.has_left(self, change: Change) -> Bool {
+pub fn Treatment.has_left(self, change: Change) -> Bool {
   change.after.is_empty() or change.after.is_delayed_by(@hold())
 }
 
 // The day on which the record judges a pen's holds. Fish that have replaced the treated ones may
 // have had a hold that ended before they came, and that never held this pen.
-pub fn Course.day_for(self, change: Change) -> Date {
+pub fn Treatment.day_for(self, change: Change) -> Date {
   if @had_run_out() and @filed_on is some(day) { return day }
   if @has_left(change) { @as_of } else { @first_day }
 }
