@@ -8,7 +8,7 @@ import ./questions { Kind }
 import ./record { Record }
 
 // Her work is only thrown away once she has said yes to that.
-claim before office.discard_draft(_) { dialog.confirm returned true }
+claim before office.discard_form(_) { dialog.confirm returned true }
 claim before office.withdraw(_, _) { dialog.confirm returned true }
 claim before office.start_new_book() { dialog.confirm returned true }
 

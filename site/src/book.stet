@@ -11,8 +11,8 @@ import ./harms {
   her_order_frees_no_pen, holds_its_fish, treatments_hold_their_fish,
 }
 import ./interview { Interview, Next }
-import ./old_answers
 import ./old_books { BookV2 }
+import ./old_replies
 import ./questions { Question, Replies, Reply, kind_of }
 import ./reach { notes_where_fish_reached }
 import ./stock { PenNumber, pen_count }
@@ -24,7 +24,8 @@ pub data Filing is Json { farm_before: Farm, replies: Replies }
 pub type Book {
   pub readonly farm: Farm,
   pub readonly records: List<Filed> = [],
-  pub readonly draft: Replies = Replies(),
+  // Every reply on the open form, including any that no longer apply.
+  pub readonly replies: Replies = Replies(),
   // While the form corrects a treatment, this is the first day that it was filed with.
   pub readonly filed_first_day: Date? = none,
   latest: Filing? = none,
@@ -53,11 +54,12 @@ pub spec fn undoes(before: Farm, after: Farm, record: Filed) -> Bool {
 pub Book is Json {
   is_saved = true
   version = 3
+  replies as "draft"
   fn upgrade(take old: BookV2) -> Book {
     Book {
       farm: old.farm,
-      records: old_answers.restore(old.records),
-      draft: old.draft,
+      records: old_replies.restore(old.records),
+      replies: old.draft,
       filed_first_day: old.first_day_in_correction(),
       latest: old.latest,
       withdrawn: old.withdrawn,
@@ -95,8 +97,8 @@ pub fn Book.new(farm: Farm) -> Book {
 }
 
 pub fn Book.interview(self, today: Date) -> Interview {
-  Interview(kind_of(@draft), @farm, @records, today, filed_first_day: @filed_first_day)
-    .follow(@draft)
+  Interview(kind_of(@replies), @farm, @records, today, filed_first_day: @filed_first_day)
+    .follow(@replies)
 }
 
 // The first record to be filed under a number is its revision 1.
@@ -104,25 +106,25 @@ pub fn Book.revision(self, number: Int) -> Int { 1 + @withdrawn.count(it => it =
 
 pub fn Book.answer(edit self, question: Question, reply: Reply) {
   claim every other: Question {
-    @draft.get(other) == if other == question { some(reply) } else { old @draft.get(other) }
+    @replies.get(other) == if other == question { some(reply) } else { old @replies.get(other) }
   }
 
   claim @filed_first_day == old @filed_first_day
 
-  @draft[question] = reply
+  @replies[question] = reply
 }
 
-pub fn Book.discard_draft(edit self) {
-  claim @draft.size == 0 and @filed_first_day is none
+pub fn Book.discard_form(edit self) {
+  claim @replies.size == 0 and @filed_first_day is none
 
-  @draft = Replies()
+  @replies = Replies()
   @filed_first_day = none
 }
 
 // Returns the new record's number, or none if the form isn't finished.
 pub fn Book.file(edit self, today: Date) -> Int? {
   claim if result is none { identical(self, old self) }
-  claim if result is some(number) { number == old @records.size + 1 and @draft.size == 0 }
+  claim if result is some(number) { number == old @records.size + 1 and @replies.size == 0 }
   claim if result is not none { @filed_first_day is none }
 
   // The earlier records stay as they were.
@@ -145,16 +147,16 @@ pub fn Book.file(edit self, today: Date) -> Int? {
 
   // It says what she said, and no fish or hold is lost against her word.
   claim if result is some(number) and @records[number - 1] is :transfer(record) {
-    is_faithful(record, old @draft) and does_no_harm(record, old @farm, @farm, old @draft)
+    is_faithful(record, old @replies) and does_no_harm(record, old @farm, @farm, old @replies)
   }
 
   claim if result is some(number) and @records[number - 1] is :transfer(record) {
-    frees_no_pen(record, old @records, @farm, old @draft)
+    frees_no_pen(record, old @records, @farm, old @replies)
   }
 
-  // It keeps her answers about order, for any hold that comes to light later.
+  // It keeps her replies about order, for any hold that comes to light later.
   claim if result is some(number) and @records[number - 1] is :transfer(record) {
-    notes_where_fish_reached(record, old @records, (old self).interview(today).answers)
+    notes_where_fish_reached(record, old @records, (old self).interview(today).replies)
   }
 
   // A harvest whose count turns up held fish is in doubt from the start.
@@ -166,8 +168,8 @@ pub fn Book.file(edit self, today: Date) -> Int? {
 
   // A treatment says what she said, holds every pen that may have its fish, and shortens no hold.
   claim if result is some(number) and @records[number - 1] is :treatment(treatment) {
-    is_faithful_treatment(treatment, old @draft)
-      and holds_its_fish(treatment, old @records, old @farm, @farm, old @draft)
+    is_faithful_treatment(treatment, old @replies)
+      and holds_its_fish(treatment, old @records, old @farm, @farm, old @replies)
       and only_holds_back(old @farm, @farm)
       and is_entered(treatment, old @farm, @farm)
   }
@@ -200,31 +202,31 @@ pub fn Book.file(edit self, today: Date) -> Int? {
 
   interview = @interview(today)
   :finished(record) = interview.next else return none
-  spec used = interview.answers
-  @latest = Filing { farm_before: @farm, replies: interview.answers }
+  spec used = interview.replies
+  @latest = Filing { farm_before: @farm, replies: interview.replies }
   match record {
     :treatment(treatment) => {
       @farm.treat(treatment)
-      proof treatments_hold_their_fish(treatment, @records, old @farm, @farm, used, @draft)
+      proof treatments_hold_their_fish(treatment, @records, old @farm, @farm, used, @replies)
     }
     :transfer(transfer) => {
       @farm.apply(transfer)
-      proof stays_faithful(transfer, used, @draft)
-      proof faithful_records_do_no_harm(transfer, old @farm, @farm, @draft)
-      proof her_order_frees_no_pen(transfer, @records, old @farm, @farm, used, @draft)
+      proof stays_faithful(transfer, used, @replies)
+      proof faithful_records_do_no_harm(transfer, old @farm, @farm, @replies)
+      proof her_order_frees_no_pen(transfer, @records, old @farm, @farm, used, @replies)
     }
   }
 
   @records.push(record)
-  @draft = Replies()
+  @replies = Replies()
   @filed_first_day = none
   @records.size
 }
 
-// Later records build on earlier ones, so only the latest can be withdrawn. Its answers go back on
+// Later records build on earlier ones, so only the latest can be withdrawn. Its replies go back on
 // the form, so that has to be free.
 pub fn Book.can_withdraw(self, number: Int) -> Bool {
-  number == @records.size and @latest is not none and @draft.size == 0
+  number == @records.size and @latest is not none and @replies.size == 0
 }
 
 pub fn Book.withdraw(edit self, number: Int) -> Bool {
@@ -235,7 +237,7 @@ pub fn Book.withdraw(edit self, number: Int) -> Bool {
   claim if result {
     number == old @records.size
       and @records == (old @records)[..number - 1]
-      and old @draft.size == 0
+      and old @replies.size == 0
   }
 
   // Its pens go back to its "before", holds included, and no others change.
@@ -265,7 +267,7 @@ pub fn Book.withdraw(edit self, number: Int) -> Bool {
 
   @withdrawn.push(number)
   @farm = filing.farm_before
-  @draft = filing.replies
+  @replies = filing.replies
   true
 }
 
@@ -275,8 +277,8 @@ pub proof fn withdrawing_undoes_filing(book: Book, today: Date) {
   claim filed_and_withdrawn(book, today).records == book.records
 
   // She gets back every answer that the record was made from.
-  claim every question, reply in book.interview(today).answers {
-    filed_and_withdrawn(book, today).draft.get(question) == reply
+  claim every question, reply in book.interview(today).replies {
+    filed_and_withdrawn(book, today).replies.get(question) == reply
   }
 }
 

@@ -49,7 +49,7 @@ pub view PenChoice(interview: Interview, given: Reply?, on.reply: Reply) {
         <PenCard title="Pen {pen}" stock={interview.farm.stock(pen)} day={interview.date()}/>
         if objection is some(reason) {
           <small>{wording.refusal(reason, interview.kind)}</small>
-        } else if interview.answers.get(:source) == Reply.pen(pen) {
+        } else if interview.replies.get(:source) == Reply.pen(pen) {
           <small>"They were put back."</small>
         }
       </button>

@@ -2,17 +2,17 @@
 import icons { Icon }
 import router
 import ./account { Account }
-import ./answers { Answers }
 import ./interview { Interview }
 import ./last_check { LastCheck }
 import ./office
 import ./pen_picture { PenCard }
 import ./questions { Kind, Prompt, Reply }
-import ./replies { Replies }
+import ./reply_controls { ReplyControls }
+import ./reply_list { ReplyList }
 import ./wording { Stage }
 
 // Each question has an address, so the browser's Back and Forward work. A number that's past her
-// answers gets the first open question. With `resume`, she has come to change one answer, and
+// replies gets the first open question. With `resume`, she has come to change one answer, and
 // isn't taken through the others again.
 pub view Form(number: Size, resume: Bool, wanted: Kind) {
   live interview = office.interview_after(number - 1, wanted)
@@ -38,7 +38,7 @@ pub view Form(number: Size, resume: Bool, wanted: Kind) {
       />
       if not office.steps.is_empty() {
         <details>
-          <summary>"Your answers so far"</summary><Answers steps={office.steps} kind={@kind}/>
+          <summary>"Your answers so far"</summary><ReplyList steps={office.steps} kind={@kind}/>
         </details>
       }
     }
@@ -73,7 +73,7 @@ view Ask(interview: Interview, prompt: Prompt, on.reply: Reply) {
       </h1>
       if wording.hint(prompt.question, interview.kind) is some(hint) { <p class="lead">{hint}</p> }
       <div class="replies">
-        <Replies interview={interview} prompt={prompt} on.reply={on.reply(value)}/>
+        <ReplyControls interview={interview} prompt={prompt} on.reply={on.reply(value)}/>
       </div>
     </div>
     if wording.subject(prompt.question) is some(pen) {

@@ -18,14 +18,14 @@ pub view Home() {
     </p>
     <p class="actions">
       <a class="go" href="/?question={office.first_open}">
-        if office.draft.size == 0 {
+        if office.replies.size == 0 {
           "Record a transfer"
         } else {
-          "Carry on with your {office.draft_kind.name}"
+          "Carry on with your {office.form_kind.name}"
         }
         <Icon name={icons.arrow_right}/>
       </a>
-      if office.draft.size > 0 {
+      if office.replies.size > 0 {
         <button class="link" on.click={ask_to_discard()}>"Discard it"</button>
       } else {
         <a href="/?question=1&kind=treatment">"Record a treatment"</a>
@@ -57,10 +57,10 @@ action ask_to_discard() {
   skip if running
 
   seen = copy office.shown
-  kind = office.draft_kind
+  kind = office.form_kind
   detail = "Your answers will be lost, and the book will have no record of this {kind.name}."
   if await dialog.confirm("Discard this {kind.name}?", detail: detail, accept: "Discard") {
-    office.discard_draft(seen)
+    office.discard_form(seen)
   }
 }
 
@@ -87,9 +87,9 @@ view Pens() {
         "{figures.fish(office.farm.count())}, {figures.tonnes(office.farm.grams())} tonnes"
       </p>
     </header>
-    if office.draft.size > 0 {
+    if office.replies.size > 0 {
       <p class="unfiled">
-        "These figures and holds leave out the {office.draft_kind.name} that you haven’t filed."
+        "These figures and holds leave out the {office.form_kind.name} that you haven’t filed."
       </p>
     }
     <div class="pen-grid">

@@ -18,12 +18,13 @@ pub type Interview {
   pub readonly records: Frozen<List<Filed>>,
   pub readonly today: Date,
   pub readonly filed_first_day: Date?,
-  pub readonly answers: Replies,
+  // Just those to the questions in `steps`.
+  pub readonly replies: Replies,
   pub readonly steps: List<Step>,
   pub readonly next: Next,
 }
   claim if @next is :finished(record) {
-    is_right(record, @farm, @records.value, @answers) and record.date() <= @today
+    is_right(record, @farm, @records.value, @replies) and record.date() <= @today
   }
   claim if @next is :finished(:treatment(treatment)) { treatment.filed_on == @today }
 
@@ -41,7 +42,7 @@ pub fn Interview.new(
     records: Frozen.of(records),
     today,
     filed_first_day,
-    answers: Replies(),
+    replies: Replies(),
     steps: [],
     next: :asking(Prompt { question: first_question(kind) }),
   }
@@ -53,20 +54,20 @@ fn Interview.after(self, prompt: Prompt, reply: Reply) -> Interview {
     result.farm == @farm and result.steps == @steps + [Step { prompt, reply }]
   }
 
-  var answers = @answers
-  answers[prompt.question] = reply
+  var replies = @replies
+  replies[prompt.question] = reply
   next = Next.finished(
-    ask_record(@kind, @farm, @records.value, @today, @filed_first_day, answers)
+    ask_record(@kind, @farm, @records.value, @today, @filed_first_day, replies)
   ) catch Prompt(it) {
     Next.asking(it)
   }
 
-  Interview { ..self, answers, steps: @steps + [Step { prompt, reply }], next }
+  Interview { ..self, replies, steps: @steps + [Step { prompt, reply }], next }
 }
 
 // Until she has given the record's date, it's taken to be today.
 pub fn Interview.date(self) -> Date {
-  if @answers.get(first_question(@kind)) is some(:date(day)) { day } else { @today }
+  if @replies.get(first_question(@kind)) is some(:date(day)) { day } else { @today }
 }
 
 pub fn Interview.objection_to(self, reply: Reply) -> Objection? {
@@ -76,7 +77,7 @@ pub fn Interview.objection_to(self, reply: Reply) -> Objection? {
 }
 
 // Goes on for as long as there's an acceptable reply to the next question, up to `limit` steps.
-pub fn Interview.follow(self, replies: Replies, limit: Int = no_limit) -> Interview {
+pub fn Interview.follow(self, given: Replies, limit: Int = no_limit) -> Interview {
   decreases limit
   claim result.farm == @farm and identical(result.records, @records) and result.today == @today
   claim every question: Question {
@@ -84,15 +85,15 @@ pub fn Interview.follow(self, replies: Replies, limit: Int = no_limit) -> Interv
   }
 
   // It makes up no answer, so every acknowledgment is one that she gave.
-  claim every question, reply in result.answers {
-    replies.get(question) == reply or @answers.get(question) == reply
+  claim every question, reply in result.replies {
+    given.get(question) == reply or @replies.get(question) == reply
   }
 
   if limit <= 0 { return self }
   :asking(prompt) = @next else return self
-  reply = replies.get(prompt.question) else return self
+  reply = given.get(prompt.question) else return self
   further = @after(prompt, reply) catch _ { return self }
-  further.follow(replies, limit: limit - 1)
+  further.follow(given, limit: limit - 1)
 }
 
 spec fn has_asked(interview: Interview, question: Question) -> Bool {

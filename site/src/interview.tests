@@ -89,7 +89,7 @@ fn candidates() -> List<Reply> {
   all
 }
 
-// Keeps the first `kept` answers, and answers at random from there to the end.
+// Keeps the first `kept` replies, and replies at random from there to the end.
 fn wander(edit replies: Replies, kept: Int, seed: u32) -> Interview {
   var rng = random.new(seed), choices = candidates()
   var interview = start().follow(replies, limit: kept)

@@ -1,9 +1,9 @@
 // The form's last screen. Nothing in the pens changes until she files the record here.
 import router
-import ./answers { Answers }
 import ./doubt { doubted_by }
 import ./filed { Filed }
 import ./office
+import ./reply_list { ReplyList }
 import ./sheet { Sheet }
 
 pub view LastCheck(record: Filed) {
@@ -18,7 +18,7 @@ pub view LastCheck(record: Filed) {
     <a href="#answers">"No, change an answer"</a>
   </p>
   <h2 id="answers">"Your answers"</h2>
-  <Answers steps={office.steps} kind={office.draft_kind}/>
+  <ReplyList steps={office.steps} kind={office.form_kind}/>
 }
 
 fn file() {

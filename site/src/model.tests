@@ -6,7 +6,7 @@ import time { Date }
 import ./book { Book }
 import ./doubt
 import ./farm { Farm }
-import ./old_answers
+import ./old_replies
 import ./questions { Question, Reply }
 import ./reach
 import ./samples { january }
@@ -325,7 +325,7 @@ fn write_up_bath(edit book: Book, bath: Bath) -> Bool {
   loop {
     interview = book.interview(bath.filed_on)
     :asking(prompt) = interview.next else return true
-    if bath.has_run_out() and interview.answers.has(:temperature) {
+    if bath.has_run_out() and interview.replies.has(:temperature) {
       expect prompt.question is :signature | :doubted_harvest(_) | :treated_first(_, _)
     }
 
@@ -417,7 +417,7 @@ fn compare_with_model(dates: [Date], seed: u32) {
     model = model.after(real)
     expect pens_of(book.farm) == model.pens
     compare_trails(book, model)
-    read_answers_back(book)
+    read_replies_back(book)
     file_again_later(book, real.date)
   }
 }
@@ -433,10 +433,10 @@ fn compare_trails(book: Book, model: Model) {
 }
 
 // Read back as an old book's would be, the latest record's answers lose no pen or harvest.
-fn read_answers_back(book: Book) {
+fn read_replies_back(book: Book) {
   some(:transfer(record)) = book.records.last() else return
   earlier = book.records[..book.records.size - 1]
-  reached = reach.reached_by(record, earlier, old_answers.her_answers(record, earlier))
+  reached = reach.reached_by(record, earlier, old_replies.her_replies(record, earlier))
   expect record.pens_reached.all(it => reached.pens.has(it))
   expect record.harvests_reached.all(it => reached.harvests.has(it))
 }
@@ -509,7 +509,7 @@ fn compare_with_baths(delay: Int, seed: u32) {
       expected = model.after_bath(bath)
       expect write_up_bath(edit book, bath) == (expected is not none)
       model = expected else {
-        book.discard_draft()
+        book.discard_form()
         continue
       }
     } else {
@@ -523,7 +523,7 @@ fn compare_with_baths(delay: Int, seed: u32) {
     expect model.harvests.map(it => doubt.doubted_by(book.records, it.number))
       == model.harvests.map(it => it.doubted_by)
     compare_trails(book, model)
-    read_answers_back(book)
+    read_replies_back(book)
     file_again_later(book, filed_on)
   }
 }

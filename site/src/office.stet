@@ -34,8 +34,8 @@ pub live is_unreadable = @saved.is_unreadable or @has_become_unreadable
 pub live is_unsaved = @saved.has_failed
 pub live shown = @saved.value
 pub live farm = @shown.farm
-pub live draft = @shown.draft
-pub live draft_kind = kind_of(@draft)
+pub live replies = @shown.replies
+pub live form_kind = kind_of(@replies)
 pub live records = @shown.records
 pub live steps = @shown.interview(@today).steps
 
@@ -44,9 +44,9 @@ pub live first_open = @steps.size + 1
 
 // The form is of the `wanted` kind, unless one has been started.
 pub fn interview_after(steps: Int, wanted: Kind) -> Interview {
-  kind = if @draft.size == 0 { wanted } else { @draft_kind }
+  kind = if @replies.size == 0 { wanted } else { @form_kind }
   Interview(kind, @farm, @records, @today, filed_first_day: @shown.filed_first_day)
-    .follow(@draft, limit: steps)
+    .follow(@replies, limit: steps)
 }
 
 // Every change but a reset is made here. It returns none, and saves nothing, unless the saved book
@@ -106,7 +106,7 @@ pub fn withdraw(seen: Book, number: Int) -> Bool {
   change(seen, book => book.withdraw(number)) else false
 }
 
-pub fn discard_draft(seen: Book) { _ = change(seen, book => book.discard_draft()) }
+pub fn discard_form(seen: Book) { _ = change(seen, book => book.discard_form()) }
 
 pub fn start_new_book() {
   @clash = none

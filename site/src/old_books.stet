@@ -10,7 +10,7 @@
 //                     any count of withdrawals                  `Book.read`
 //   3        1        harvests and treatments                   `BookV2.upgrade`
 //   4        2        the day that a treatment was filed        `Treatment.filed_on`
-//   5        2        all that the moved fish reached           old_answers.stet
+//   5        2        all that the moved fish reached           old_replies.stet
 //                     the first day of a correction             `BookV2.first_day_in_correction`
 //   6        3        nothing
 //

@@ -37,20 +37,20 @@ pub fn HeldFish.question(self, record: Int) -> Question {
   }
 }
 
-// What her answers about order add to a record.
+// What her replies about order add to a record.
 pub data Spread { exposures: List<Exposure>, doubts: List<Doubt> }
 
-// The pens and the harvests that, by her answers, this transfer's held fish may have reached.
-pub fn ask_order(transfer: Transfer, farm: Farm, records: [Filed], answers: Replies) -> Spread {
+// The pens and the harvests that, by her replies, this transfer's held fish may have reached.
+pub fn ask_order(transfer: Transfer, farm: Farm, records: [Filed], replies: Replies) -> Spread {
   proved require is_sound(transfer, farm)
   claim if succeeds { are_from_farm(result.exposures, transfer, farm) }
   claim if succeeds {
-    spreads_holds_as_she_said(result.exposures, result.doubts, transfer, farm, records, answers)
+    spreads_holds_as_she_said(result.exposures, result.doubts, transfer, farm, records, replies)
   }
 
   claim if succeeds {
-    are_acknowledged(result.exposures, transfer.source, transfer.date, answers)
-      and are_doubts_acknowledged(result.doubts, answers)
+    are_acknowledged(result.exposures, transfer.source, transfer.date, replies)
+      and are_doubts_acknowledged(result.doubts, replies)
   }
 
   var spread = Spread { exposures: [], doubts: [] }
@@ -62,37 +62,37 @@ pub fn ask_order(transfer: Transfer, farm: Farm, records: [Filed], answers: Repl
   found = found_fish(transfer)
   spec own = spread.doubts
   for done, fish in found {
-    invariant has_cause_for_all(spread, transfer, farm, records, answers)
+    invariant has_cause_for_all(spread, transfer, farm, records, replies)
     invariant found[..done].all(
-      it => hold_follows_all_records(it, spread, transfer, farm, records, answers)
+      it => hold_follows_all_records(it, spread, transfer, farm, records, replies)
     )
 
     spec was = spread
-    ask_about(fish, edit spread, transfer, farm, records, answers)
-    proof growth_undoes_nothing(was, spread, transfer, farm, records, answers)
+    ask_about(fish, edit spread, transfer, farm, records, replies)
+    proof growth_undoes_nothing(was, spread, transfer, farm, records, replies)
   }
 
   moved = moved_fish(transfer, spread.exposures)
   spec before = spread.exposures
   for done, fish in moved {
-    invariant has_cause_for_all(spread, transfer, farm, records, answers)
+    invariant has_cause_for_all(spread, transfer, farm, records, replies)
     invariant own.all(it => spread.doubts.has(it))
     invariant found.all(
-      it => hold_follows_all_records(it, spread, transfer, farm, records, answers)
+      it => hold_follows_all_records(it, spread, transfer, farm, records, replies)
     )
     invariant moved[..done].all(
-      it => hold_follows_all_records(it, spread, transfer, farm, records, answers)
+      it => hold_follows_all_records(it, spread, transfer, farm, records, replies)
     )
     invariant before.all(it => spread.exposures.has(it))
     invariant spread.exposures.all(it => it.pen != transfer.source or before.has(it))
 
-    ask_about(fish, edit spread, transfer, farm, records, answers)
+    ask_about(fish, edit spread, transfer, farm, records, replies)
   }
 
   // The two lists have all the held fish that the transfer shows.
   prove every fish: HeldFish {
     if was_found(fish, transfer) {
-      hold_follows_all_records(fish, spread, transfer, farm, records, answers)
+      hold_follows_all_records(fish, spread, transfer, farm, records, replies)
     }
   }
 
@@ -102,28 +102,28 @@ pub fn ask_order(transfer: Transfer, farm: Farm, records: [Filed], answers: Repl
 
   prove every fish: HeldFish {
     if was_moved_in(fish, before, transfer) {
-      hold_follows_all_records(fish, spread, transfer, farm, records, answers)
+      hold_follows_all_records(fish, spread, transfer, farm, records, replies)
     }
   } by {
-    shorter_holds_follow_too(fish, moved, spread, transfer, farm, records, answers)
+    shorter_holds_follow_too(fish, moved, spread, transfer, farm, records, replies)
   }
 
-  ask_acknowledgments(spread, transfer, answers)
+  ask_acknowledgments(spread, transfer, replies)
   spread
 }
 
-fn ask_acknowledgments(spread: Spread, transfer: Transfer, answers: Replies) {
+fn ask_acknowledgments(spread: Spread, transfer: Transfer, replies: Replies) {
   claim if succeeds {
-    are_acknowledged(spread.exposures, transfer.source, transfer.date, answers)
+    are_acknowledged(spread.exposures, transfer.source, transfer.date, replies)
   }
 
-  claim if succeeds { are_doubts_acknowledged(spread.doubts, answers) }
+  claim if succeeds { are_doubts_acknowledged(spread.doubts, replies) }
 
   for it in delays(spread.exposures) {
-    ask.acknowledgment(answers, :exposed_pen(transfer.source, it, transfer.date))
+    ask.acknowledgment(replies, :exposed_pen(transfer.source, it, transfer.date))
   }
 
-  for it in spread.doubts { ask.acknowledgment(answers, :doubted_harvest(it)) }
+  for it in spread.doubts { ask.acknowledgment(replies, :doubted_harvest(it)) }
 }
 
 fn found_fish(transfer: Transfer) -> List<HeldFish> {
@@ -169,24 +169,24 @@ fn ask_about(
   transfer: Transfer,
   farm: Farm,
   records: [Filed],
-  answers: Replies,
+  replies: Replies,
 ) {
   proved require is_sound(transfer, farm)
     and was_found_or_moved_in(fish, spread.exposures, transfer)
-  proved require has_cause_for_all(spread, transfer, farm, records, answers)
-  claim if succeeds { has_cause_for_all(spread, transfer, farm, records, answers) }
+  proved require has_cause_for_all(spread, transfer, farm, records, replies)
+  claim if succeeds { has_cause_for_all(spread, transfer, farm, records, replies) }
   claim if succeeds {
-    hold_follows_all_records(fish, spread, transfer, farm, records, answers)
+    hold_follows_all_records(fish, spread, transfer, farm, records, replies)
   }
 
   claim if succeeds { has_grown(old spread, spread, fish, transfer) }
 
   for at, earlier in records {
-    invariant has_cause_for_all(spread, transfer, farm, records, answers)
+    invariant has_cause_for_all(spread, transfer, farm, records, replies)
     invariant has_grown(old spread, spread, fish, transfer)
     invariant every i in 0..at {
       hold_follows_record(
-        fish, i, spread.exposures, spread.doubts, transfer, farm, records, answers,
+        fish, i, spread.exposures, spread.doubts, transfer, farm, records, replies,
       )
     }
 
@@ -198,21 +198,21 @@ fn ask_about(
     could_lengthen = more.any(it => it.is_delayed() or could_go_on(it, transfer, records))
     if not could_lengthen and doubts.is_empty() {
       prove hold_follows_record(
-        fish, at, spread.exposures, spread.doubts, transfer, farm, records, answers,
+        fish, at, spread.exposures, spread.doubts, transfer, farm, records, replies,
       )
       continue
     }
 
-    if not ask.perhaps(answers, fish.question(at + 1)) { continue }
+    if not ask.perhaps(replies, fish.question(at + 1)) { continue }
 
     spec was = spread
-    prove more.all(it => has_cause_for_exposure(it, was.exposures, transfer, records, answers))
-    prove doubts.all(it => has_cause_for_doubt(it, was.exposures, transfer, records, answers))
+    prove more.all(it => has_cause_for_exposure(it, was.exposures, transfer, records, replies))
+    prove doubts.all(it => has_cause_for_doubt(it, was.exposures, transfer, records, replies))
     spread.exposures.extend(more)
     spread.doubts.extend(doubts)
-    proof growth_undoes_nothing(was, spread, transfer, farm, records, answers)
+    proof growth_undoes_nothing(was, spread, transfer, farm, records, replies)
     prove hold_follows_record(
-      fish, at, spread.exposures, spread.doubts, transfer, farm, records, answers,
+      fish, at, spread.exposures, spread.doubts, transfer, farm, records, replies,
     )
   }
 }

@@ -10,7 +10,7 @@ import ./stock { Hold, PenNumber }
 import ./trail
 import ./transfer { Exposure, Transfer, is_exposed, names_pen }
 
-// The exposures and the doubts are just those that her answers call for.
+// The exposures and the doubts are just those that her replies call for.
 pub spec fn spreads_holds_as_she_said(
   exposures: [Exposure],
   doubts: [Doubt],
@@ -33,7 +33,7 @@ pub spec fn spreads_holds_as_she_said(
     }
 }
 
-// Nothing has been added that her answers don't call for.
+// Nothing has been added that her replies don't call for.
 pub spec fn has_cause_for_all(
   spread: Spread,
   transfer: Transfer,

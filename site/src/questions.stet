@@ -60,7 +60,7 @@ pub type Question =
   | signature
   | retired(json.Unknown)
 
-// `estimate` accepts the figure that the form offered, and follows it if earlier answers change.
+// `estimate` accepts the figure that the form offered, and follows it if earlier replies change.
 pub type Reply =
   | yes
   | no
@@ -87,6 +87,7 @@ pub Question is Json {
 
 pub Reply is Json { treatment_kind as "treatment" }
 
+// Her reply to each question. The page calls them her answers.
 pub type Replies = Map<Question, Reply>
 
 pub table Kind | label: Str {

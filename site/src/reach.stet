@@ -3,18 +3,18 @@
 // fish comes to light later.
 //
 // This asks nothing. It goes by the replies that order.stet has asked for, or for an old book, by
-// those that old_answers.stet reads back. The top of order.stet says how the two jobs differ.
+// those that old_replies.stet reads back. The top of order.stet says how the two jobs differ.
 import ./ask
 import ./filed { Filed }
 import ./questions { Lot, Replies }
 import ./trail { Trail }
 import ./transfer { Delivery, Transfer }
 
-// Where her answers let the fish that she moved go, whatever their hold.
-pub fn reached_by(transfer: Transfer, records: [Filed], answers: Replies) -> Trail {
+// Where her replies let the fish that she moved go, whatever their hold.
+pub fn reached_by(transfer: Transfer, records: [Filed], replies: Replies) -> Trail {
   claim every group in transfer.deliveries {
     every at in 0..records.size {
-      if may_have_left_with(group, at, transfer, records, answers) {
+      if may_have_left_with(group, at, transfer, records, replies) {
         gone = trail.taken_by(records, at)
         gone.harvests.all(it => result.harvests.has(it)) and every pen in gone.pens {
           result.pens.has(pen) or (pen == transfer.source and transfer.remaining.count == 0)
@@ -28,11 +28,11 @@ pub fn reached_by(transfer: Transfer, records: [Filed], answers: Replies) -> Tra
     invariant taken.all(at => at < records.size)
     invariant every it in transfer.deliveries[..done] {
       every at in 0..records.size {
-        if may_have_left_with(it, at, transfer, records, answers) { taken.has(at) }
+        if may_have_left_with(it, at, transfer, records, replies) { taken.has(at) }
       }
     }
 
-    taken.append(left_with(group, transfer, records, answers))
+    taken.append(left_with(group, transfer, records, replies))
   }
 
   gone = trail.taken_by_any(records, taken)
@@ -46,24 +46,24 @@ fn left_with(
   group: Delivery,
   transfer: Transfer,
   records: [Filed],
-  answers: Replies,
+  replies: Replies,
 ) -> List<Size> {
   claim every at: Size {
-    result.has(at) == may_have_left_with(group, at, transfer, records, answers)
+    result.has(at) == may_have_left_with(group, at, transfer, records, replies)
   }
 
   lot = Lot { source: transfer.source, grade: group.grade }
   var taken = List<Size>(), had_arrived = false
   for at, earlier in records {
     invariant every i: Size {
-      taken.has(i) == (i < at and may_have_left_with(group, i, transfer, records, answers))
+      taken.has(i) == (i < at and may_have_left_with(group, i, transfer, records, replies))
     }
 
-    invariant had_arrived == any i in 0..at { came_first(group, i, transfer, records, answers) }
+    invariant had_arrived == any i in 0..at { came_first(group, i, transfer, records, replies) }
 
     if not earlier.took_from(group.pen, transfer.date) { continue }
 
-    was_there = ask.recall(answers, :arrived_first(lot, group.pen, at + 1)) else had_arrived
+    was_there = ask.recall(replies, :arrived_first(lot, group.pen, at + 1)) else had_arrived
     if not was_there { continue }
 
     had_arrived = true
@@ -73,7 +73,7 @@ fn left_with(
   taken
 }
 
-// A hold that's later found on the fish that she moved goes wherever her answers let them.
+// A hold that's later found on the fish that she moved goes wherever her replies let them.
 pub spec fn notes_where_fish_reached(
   transfer: Transfer,
   records: [Filed],

@@ -1,5 +1,5 @@
 // The form's questions in order, written as one conversation. It stops, by failing, at the first
-// question that `answers` doesn't settle.
+// question that `replies` doesn't settle.
 import time { Date }
 import ./ask
 import ./faithful {
@@ -29,17 +29,17 @@ pub fn ask_record(
   records: [Filed],
   today: Date,
   filed_first_day: Date?,
-  answers: Replies,
+  replies: Replies,
 ) -> Filed {
   claim if succeeds {
-    is_right(result, farm, records, answers) and result.date() <= today
+    is_right(result, farm, records, replies) and result.date() <= today
   }
 
   claim if succeeds and result is :treatment(treatment) { treatment.filed_on == today }
 
   match kind {
-    :treatment => :treatment(ask_treatment(farm, records, today, filed_first_day, answers))
-    :transfer | :harvest => :transfer(ask_transfer(kind == :harvest, farm, records, today, answers))
+    :treatment => :treatment(ask_treatment(farm, records, today, filed_first_day, replies))
+    :transfer | :harvest => :transfer(ask_transfer(kind == :harvest, farm, records, today, replies))
   }
 }
 
@@ -61,20 +61,20 @@ fn ask_transfer(
   farm: Farm,
   records: [Filed],
   today: Date,
-  answers: Replies,
+  replies: Replies,
 ) -> Transfer {
   claim if succeeds { is_sound(result, farm) and result.date <= today }
-  claim if succeeds { is_faithful(result, answers) }
+  claim if succeeds { is_faithful(result, replies) }
   claim if succeeds {
-    spreads_holds_as_she_said(result.exposures, result.doubts, result, farm, records, answers)
+    spreads_holds_as_she_said(result.exposures, result.doubts, result, farm, records, replies)
   }
 
-  claim if succeeds { notes_where_fish_reached(result, records, answers) }
+  claim if succeeds { notes_where_fish_reached(result, records, replies) }
 
-  counted = add_extra_fish(ask_figures(is_harvest, farm, today, answers), answers)
-  Spread { exposures, doubts } = ask_order(counted, farm, records, answers)
-  reached = reached_by(counted, records, answers)
-  signed_by = ask.name(answers, :signature)
+  counted = add_extra_fish(ask_figures(is_harvest, farm, today, replies), replies)
+  Spread { exposures, doubts } = ask_order(counted, farm, records, replies)
+  reached = reached_by(counted, records, replies)
+  signed_by = ask.name(replies, :signature)
   spec unsigned = counted
   transfer = Transfer {
     ..counted,
@@ -85,28 +85,28 @@ fn ask_transfer(
     signed_by,
   }
 
-  proof signing_leaves_holds_as_spread(unsigned, transfer, farm, records, answers)
+  proof signing_leaves_holds_as_spread(unsigned, transfer, farm, records, replies)
   transfer
 }
 
 // The record as far as the count.
-fn ask_figures(is_harvest: Bool, farm: Farm, today: Date, answers: Replies) -> Transfer {
+fn ask_figures(is_harvest: Bool, farm: Farm, today: Date, replies: Replies) -> Transfer {
   claim if succeeds { is_sound(result, farm) and result.date <= today }
-  claim if succeeds { has_her_figures(result, answers) }
+  claim if succeeds { has_her_figures(result, replies) }
 
-  move = ask_move(is_harvest, farm, today, answers)
+  move = ask_move(is_harvest, farm, today, replies)
   (source, booked) = (move.source, farm.stock(move.source))
-  deliveries = if is_harvest { List<Delivery>() } else { ask_deliveries(farm, move, answers) }
-  harvested = if is_harvest { ask_harvested(source, answers) } else { no_fish }
-  dead = ask.count_or_zero(answers, :dead(source))
-  remaining = ask_remaining(booked, move, deliveries, harvested.count + dead, answers)
+  deliveries = if is_harvest { List<Delivery>() } else { ask_deliveries(farm, move, replies) }
+  harvested = if is_harvest { ask_harvested(source, replies) } else { no_fish }
+  dead = ask.count_or_zero(replies, :dead(source))
+  remaining = ask_remaining(booked, move, deliveries, harvested.count + dead, replies)
 
   (ungraded, left) = (Lot { source, grade: :ungraded }, remainder(move, deliveries))
   is_moved_weight_estimated =
-    not is_harvest and move.groups == 1 and answers.get(:weight(ungraded)) == :estimate
-  is_remainder_estimated = not move.is_whole and answers.get(:remainder_count(left)) == :estimate
+    not is_harvest and move.groups == 1 and replies.get(:weight(ungraded)) == :estimate
+  is_remainder_estimated = not move.is_whole and replies.get(:remainder_count(left)) == :estimate
   is_remainder_weight_estimated =
-    not move.is_whole and answers.get(:remainder_weight(left)) == :estimate
+    not move.is_whole and replies.get(:remainder_weight(left)) == :estimate
 
   moved = count_moved(deliveries)
   tally = Tally {
@@ -118,7 +118,7 @@ fn ask_figures(is_harvest: Bool, farm: Farm, today: Date, answers: Replies) -> T
     harvested: harvested.count,
   }
 
-  difference = ask.difference(answers, :source_difference(tally), tally.difference())
+  difference = ask.difference(replies, :source_difference(tally), tally.difference())
 
   transfer = Transfer {
     date: move.date,
@@ -137,26 +137,26 @@ fn ask_figures(is_harvest: Bool, farm: Farm, today: Date, answers: Replies) -> T
     harvested,
   }
 
-  prove has_her_remainder(transfer, answers) by { cases is_harvest }
+  prove has_her_remainder(transfer, replies) by { cases is_harvest }
   prove has_every_write_off(transfer)
   transfer
 }
 
-fn ask_move(is_harvest: Bool, farm: Farm, today: Date, answers: Replies) -> Move {
-  date = ask.date(answers, if is_harvest { :harvest_date } else { :date })
+fn ask_move(is_harvest: Bool, farm: Farm, today: Date, replies: Replies) -> Move {
+  date = ask.date(replies, if is_harvest { :harvest_date } else { :date })
   if date > today { fail Objection.in_the_future }
   if farm.pens.map(pen => pen.as_of).min() is some(earliest) and date < earliest {
     fail Objection.before_the_book(earliest)
   }
 
-  source = ask.pen(answers, :source)
+  source = ask.pen(replies, :source)
   check_order(farm, source, date)
   if farm.stock(source).is_empty() { fail Objection.empty_source }
   if is_harvest and farm.stock(source).hold_on(date) is some(hold) { fail Objection.is_held(hold) }
 
-  is_whole = ask.whether(answers, :is_whole(source))
-  is_graded = not is_harvest and ask.whether(answers, :is_graded(source))
-  groups: Int = if is_graded { ask.groups(answers, :groups(source)) } else { 1 }
+  is_whole = ask.whether(replies, :is_whole(source))
+  is_graded = not is_harvest and ask.whether(replies, :is_graded(source))
+  groups: Int = if is_graded { ask.groups(replies, :groups(source)) } else { 1 }
   Move { date, source, is_whole, groups }
 }
 
@@ -165,20 +165,20 @@ fn check_order(farm: Farm, pen: PenNumber, date: Date) {
   if date < farm.as_of(pen) { fail Objection.has_later_entry(farm.as_of(pen)) }
 }
 
-fn ask_harvested(pen: PenNumber, answers: Replies) -> Stock {
+fn ask_harvested(pen: PenNumber, replies: Replies) -> Stock {
   claim if succeeds { result.count > 0 }
 
-  count = ask.count(answers, :harvest_count(pen))
-  Stock(count, ask.weight(answers, :harvest_weight(pen)))
+  count = ask.count(replies, :harvest_count(pen))
+  Stock(count, ask.weight(replies, :harvest_weight(pen)))
 }
 
-fn ask_deliveries(farm: Farm, move: Move, answers: Replies) -> List<Delivery> {
+fn ask_deliveries(farm: Farm, move: Move, replies: Replies) -> List<Delivery> {
   proved require 1 <= move.groups <= 4
-  proved require move.is_whole or answers.get(:is_whole(move.source)) == :no
-  claim if succeeds { are_sound(result, farm, move, answers) and result.size > 0 }
+  proved require move.is_whole or replies.get(:is_whole(move.source)) == :no
+  claim if succeeds { are_sound(result, farm, move, replies) and result.size > 0 }
   claim if succeeds {
     every grade: Grade {
-      if grade.groups == move.groups { is_placed(grade, move.source, result, answers) }
+      if grade.groups == move.groups { is_placed(grade, move.source, result, replies) }
     }
   }
 
@@ -186,10 +186,10 @@ fn ask_deliveries(farm: Farm, move: Move, answers: Replies) -> List<Delivery> {
   var deliveries = List<Delivery>()
   for at, grade in grades {
     // Each group adds a sound delivery to a new pen, or adds nothing.
-    invariant are_sound(deliveries, farm, move, answers)
-    invariant every done in grades[..at] { is_placed(done, move.source, deliveries, answers) }
+    invariant are_sound(deliveries, farm, move, replies)
+    invariant every done in grades[..at] { is_placed(done, move.source, deliveries, replies) }
 
-    pen = ask.pen(answers, :destination(Lot { source: move.source, grade }))
+    pen = ask.pen(replies, :destination(Lot { source: move.source, grade }))
 
     // A group that's put back counts among the remaining fish, but at least one has to leave.
     if pen == move.source {
@@ -200,7 +200,7 @@ fn ask_deliveries(farm: Farm, move: Move, answers: Replies) -> List<Delivery> {
 
     if deliveries.any(other => other.pen == pen) { fail Objection.has_another_group }
     check_order(farm, pen, move.date)
-    deliveries.push(ask_delivery(farm, move, grade, pen, answers))
+    deliveries.push(ask_delivery(farm, move, grade, pen, replies))
   }
 
   deliveries
@@ -211,31 +211,31 @@ fn ask_delivery(
   move: Move,
   grade: Grade,
   pen: PenNumber,
-  answers: Replies,
+  replies: Replies,
 ) -> Delivery {
-  proved require answers.get(:destination(Lot { source: move.source, grade })) == Reply.pen(pen)
+  proved require replies.get(:destination(Lot { source: move.source, grade })) == Reply.pen(pen)
   claim if succeeds {
-    result.pen == pen and is_sound_delivery(result, farm, move, answers)
+    result.pen == pen and is_sound_delivery(result, farm, move, replies)
   }
 
   (booked, source) = (farm.stock(pen), farm.stock(move.source))
-  residents = ask_residents(booked, pen, move.date, answers)
+  residents = ask_residents(booked, pen, move.date, replies)
   surplus = residents.count - booked.count
-  difference = ask.difference(answers, :pen_difference(pen, surplus), surplus)
+  difference = ask.difference(replies, :pen_difference(pen, surplus), surplus)
   if write_off(pen, booked, residents, move.date) is some(lost) {
-    ask.acknowledgment(answers, :write_off(lost))
+    ask.acknowledgment(replies, :write_off(lost))
   }
 
   // The pen's average says nothing about one size group, so those have to be weighed.
   lot = Lot { source: move.source, grade }
   estimate = if grade == :ungraded { source.average() } else { none }
-  count = ask.count(answers, :count(lot))
-  weight = ask.weight(answers, :weight(lot), estimate: estimate)
+  count = ask.count(replies, :count(lot))
+  weight = ask.weight(replies, :weight(lot), estimate: estimate)
 
   arrivals = Stock(count, weight, hold: source.hold)
   delivery = Delivery { pen, grade, booked, residents, arrivals, difference }
   if delivery.after().is_held_on(move.date) {
-    ask.acknowledgment(answers, :held_pen(move.source, delivery, move.date))
+    ask.acknowledgment(replies, :held_pen(move.source, delivery, move.date))
   }
 
   delivery
@@ -246,32 +246,32 @@ fn write_off(pen: PenNumber, booked: Stock, found: Stock, date: Date) -> WriteOf
   WriteOff { pen, fish: booked.count, hold: try booked.hold_on(date) }
 }
 
-fn ask_residents(booked: Stock, pen: PenNumber, date: Date, answers: Replies) -> Stock {
-  if not ask.whether(answers, :is_stocked(pen)) { return no_fish }
+fn ask_residents(booked: Stock, pen: PenNumber, date: Date, replies: Replies) -> Stock {
+  if not ask.whether(replies, :is_stocked(pen)) { return no_fish }
   if not booked.is_empty() { return booked }
 
   // The book knows nothing of these fish, so she has to give their past.
-  count = ask.count(answers, :resident_count(pen))
-  weight = ask.weight(answers, :resident_weight(pen))
-  if not ask.whether(answers, :are_residents_held(pen)) { return Stock(count, weight) }
-  Stock(count, weight, hold: ask_found_hold(:resident_hold(pen), pen, date, answers))
+  count = ask.count(replies, :resident_count(pen))
+  weight = ask.weight(replies, :resident_weight(pen))
+  if not ask.whether(replies, :are_residents_held(pen)) { return Stock(count, weight) }
+  Stock(count, weight, hold: ask_found_hold(:resident_hold(pen), pen, date, replies))
 }
 
-fn ask_found_hold(question: Question, pen: PenNumber, date: Date, answers: Replies) -> Hold {
-  until = ask.date(answers, question)
+fn ask_found_hold(question: Question, pen: PenNumber, date: Date, replies: Replies) -> Hold {
+  until = ask.date(replies, question)
   if until <= date { fail Objection.hold_is_over }
   Hold { until, treatment_kind: :unnamed, treated_in: pen }
 }
 
 // So far the fish have had the book's hold. Only the count could show that there's a later one.
-fn add_extra_fish(counted: Transfer, answers: Replies) -> Transfer {
+fn add_extra_fish(counted: Transfer, replies: Replies) -> Transfer {
   proved require counted.extra_fish is none
     and counted.exposures.is_empty()
     and carries_holds(counted)
-  proved require has_her_figures(counted, answers)
+  proved require has_her_figures(counted, replies)
   claim if succeeds { result.date == counted.date }
   claim if succeeds {
-    has_her_figures(result, answers) and has_her_extra_fish(result, answers)
+    has_her_figures(result, replies) and has_her_extra_fish(result, replies)
   }
 
   claim if succeeds {
@@ -280,11 +280,11 @@ fn add_extra_fish(counted: Transfer, answers: Replies) -> Transfer {
     }
   }
 
-  extra = ask_extra_fish(counted, answers) else return counted
+  extra = ask_extra_fish(counted, replies) else return counted
   for delivery in counted.deliveries {
     // A pen that was already held as long has been acknowledged with the right date.
     if extra.hold is some(theirs) and delivery.after().is_delayed_by(theirs) {
-      ask.acknowledgment(answers, :held_by_extras(delivery, theirs, counted.date))
+      ask.acknowledgment(replies, :held_by_extras(delivery, theirs, counted.date))
     }
   }
 
@@ -303,13 +303,13 @@ fn add_extra_fish(counted: Transfer, answers: Replies) -> Transfer {
 }
 
 // Only these two reasons leave room for fish that came from somewhere else.
-fn ask_extra_fish(counted: Transfer, answers: Replies) -> ExtraFish? {
+fn ask_extra_fish(counted: Transfer, replies: Replies) -> ExtraFish? {
   Difference { fish, reason } = try counted.difference
   if fish <= 0 or reason is not :unrecorded | :unknown { return none }
 
   pen = counted.source
-  if not ask.whether(answers, :are_extras_held(pen, fish)) { return ExtraFish { hold: none } }
-  ExtraFish { hold: ask_found_hold(:extra_hold(pen, fish), pen, counted.date, answers) }
+  if not ask.whether(replies, :are_extras_held(pen, fish)) { return ExtraFish { hold: none } }
+  ExtraFish { hold: ask_found_hold(:extra_hold(pen, fish), pen, counted.date, replies) }
 }
 
 fn remainder(move: Move, deliveries: [Delivery]) -> Remainder {
@@ -321,17 +321,17 @@ fn ask_remaining(
   move: Move,
   deliveries: [Delivery],
   harvested_or_dead: Int,
-  answers: Replies,
+  replies: Replies,
 ) -> Stock {
   if move.is_whole { return no_fish }
 
   fish = remainder(move, deliveries)
   left = booked.count - count_moved(deliveries) - harvested_or_dead
   by_the_book: Int? = if left > 0 { left } else { none }
-  count = ask.count(answers, :remainder_count(fish), estimate: by_the_book)
+  count = ask.count(replies, :remainder_count(fish), estimate: by_the_book)
 
   estimate = if move.groups == 1 { booked.average() } else { average_left(booked, deliveries) }
-  weight = ask.weight(answers, :remainder_weight(fish), estimate: estimate)
+  weight = ask.weight(replies, :remainder_weight(fish), estimate: estimate)
   Stock(count, weight, hold: booked.hold)
 }
 
@@ -355,9 +355,9 @@ fn rules_out(group: Delivery, average: Int) -> Bool {
     or (group.grade.rank == group.grade.groups and average > weighed)
 }
 
-spec fn are_sound(deliveries: [Delivery], farm: Farm, move: Move, answers: Replies) -> Bool {
+spec fn are_sound(deliveries: [Delivery], farm: Farm, move: Move, replies: Replies) -> Bool {
   every at, it in deliveries {
-    is_sound_delivery(it, farm, move, answers)
+    is_sound_delivery(it, farm, move, replies)
       and it.pen != move.source
       and farm.as_of(it.pen) <= move.date
       and it.grade.groups == move.groups
@@ -365,10 +365,10 @@ spec fn are_sound(deliveries: [Delivery], farm: Farm, move: Move, answers: Repli
   }
 }
 
-spec fn is_sound_delivery(it: Delivery, farm: Farm, move: Move, answers: Replies) -> Bool {
+spec fn is_sound_delivery(it: Delivery, farm: Farm, move: Move, replies: Replies) -> Bool {
   it.booked == farm.stock(it.pen)
     and it.booked.count + stated(it.difference) == it.residents.count
     and (it.booked.count == 0 or it.residents.count == 0 or it.residents == it.booked)
     and it.arrivals.hold == farm.stock(move.source).hold
-    and is_faithful_delivery(it, move.source, farm.stock(move.source), move.date, answers)
+    and is_faithful_delivery(it, move.source, farm.stock(move.source), move.date, replies)
 }

@@ -4,19 +4,19 @@ import ./skarra { opening_farm }
 import ./transfer { Difference }
 
 // Gives each reply to whichever question comes next. A reply that isn't needed fails the test.
-fn converse(replies: [Reply]) -> Transfer {
+fn converse(given: [Reply]) -> Transfer {
   farm = opening_farm(january(8))
-  var answers = Replies()
-  for reply in replies {
-    _ = ask_transfer(false, farm, [], january(8), answers) catch Prompt(prompt) {
-      answers[prompt.question] = reply
+  var replies = Replies()
+  for reply in given {
+    _ = ask_transfer(false, farm, [], january(8), replies) catch Prompt(prompt) {
+      replies[prompt.question] = reply
       continue
     }
 
     panic("the form finished early")
   }
 
-  ask_transfer(false, farm, [], january(8), answers)
+  ask_transfer(false, farm, [], january(8), replies)
 }
 
 fn from_pen(source: PenNumber, rest: List<Reply>) -> Transfer {

@@ -84,7 +84,7 @@ pub data Transfer is Json {
   exposures: List<Exposure> = [],
   harvested: Stock = no_fish,
   doubts: List<Doubt> = [],
-  // Where her answers about order let the moved fish go, besides their own pens, in case a longer
+  // Where her replies about order let the moved fish go, besides their own pens, in case a longer
   // hold comes to light. The top of order.stet says how these differ from `exposures` and `doubts`.
   pens_reached: List<PenNumber> = [],
   harvests_reached: List<Harvest> = [],

@@ -20,7 +20,7 @@ pub fn ask_treatment(
   records: [Filed],
   today: Date,
   filed_first_day: Date?,
-  answers: Replies,
+  replies: Replies,
 ) -> Treatment {
   claim if succeeds {
     result.first_day <= today
@@ -28,44 +28,44 @@ pub fn ask_treatment(
   }
 
   claim if succeeds {
-    is_sound_treatment(result, farm) and is_faithful_treatment(result, answers)
+    is_sound_treatment(result, farm) and is_faithful_treatment(result, replies)
   }
 
-  claim if succeeds { misses_no_treated_fish(result, farm, records, answers) }
-  claim if succeeds { holds_no_other_fish(result, farm, records, answers) }
+  claim if succeeds { misses_no_treated_fish(result, farm, records, replies) }
+  claim if succeeds { holds_no_other_fish(result, farm, records, replies) }
   claim if succeeds { result.filed_on == today }
 
   // Once the hold has run out, she's only asked about a harvest that it was still running for.
   claim if fails Prompt(asked) and is_about_the_hold(asked.question) {
-    is_running(answers, today) or is_about_a_harvest(asked.question, records, answers)
+    is_running(replies, today) or is_about_a_harvest(asked.question, records, replies)
   }
 
-  first_day = ask_first_day(today, filed_first_day, answers)
-  pen = ask.pen(answers, :treated_pen)
+  first_day = ask_first_day(today, filed_first_day, replies)
+  pen = ask.pen(replies, :treated_pen)
   have_any_left = records.any(it => it.took_from(pen, first_day))
   if not have_any_left and trail.left_in(pen, first_day, farm, records) is none {
     fail Objection.was_empty
   }
 
-  kind = ask.treatment_kind(answers, :treatment_kind)
-  last_day = ask.date(answers, :last_day(first_day))
+  kind = ask.treatment_kind(replies, :treatment_kind)
+  last_day = ask.date(replies, :last_day(first_day))
   if not (0 <= time.days_between(first_day, last_day) <= max_days_after_first) {
     fail Objection.wrong_length
   }
 
-  period = ask.period(answers, :period(kind))
-  sea = ask.temperature(answers, :temperature)
+  period = ask.period(replies, :period(kind))
+  sea = ask.temperature(replies, :temperature)
   until = hold_ends(last_day, period, sea) else fail Objection.in_the_future
 
   hold = Hold { until, treatment_kind: kind, treated_in: pen }
   dosing = Dosing { hold, first_day, filed_on: today }
-  treated = ask_which_fish(dosing, farm, records, answers)
+  treated = ask_which_fish(dosing, farm, records, replies)
   changes = hold_pens(hold, treated.pens, farm)
   doubts = doubt.cast_by(hold, treated.harvests)
-  if not dosing.had_run_out() { ask_to_hold_pens(changes, first_day, answers) }
-  ask_to_doubt_harvests(doubts, answers)
+  if not dosing.had_run_out() { ask_to_hold_pens(changes, first_day, replies) }
+  ask_to_doubt_harvests(doubts, replies)
 
-  signed_by = ask.name(answers, :signature)
+  signed_by = ask.name(replies, :signature)
   as_of = if farm.as_of(pen) > first_day { farm.as_of(pen) } else { first_day }
   treatment = Treatment {
     first_day,
@@ -91,15 +91,15 @@ pub fn ask_treatment(
   treatment
 }
 
-fn ask_first_day(today: Date, filed_first_day: Date?, answers: Replies) -> Date {
+fn ask_first_day(today: Date, filed_first_day: Date?, replies: Replies) -> Date {
   // A correction takes the first day that it was filed with, however old that is.
   claim if filed_first_day is some(day)
       and day <= today
-      and answers.get(:first_day) == Reply.date(day) {
+      and replies.get(:first_day) == Reply.date(day) {
     succeeds
   }
 
-  day = ask.date(answers, :first_day)
+  day = ask.date(replies, :first_day)
   if day > today { fail Objection.in_the_future }
   if time.days_between(day, today) > max_days_ago and filed_first_day != day {
     fail Objection.too_long_ago
@@ -108,28 +108,28 @@ fn ask_first_day(today: Date, filed_first_day: Date?, answers: Replies) -> Date 
   day
 }
 
-fn ask_to_hold_pens(changes: [Change], day: Date, answers: Replies) {
+fn ask_to_hold_pens(changes: [Change], day: Date, replies: Replies) {
   claim if succeeds {
     changes.all(
-      it => it.after == it.before or answers.get(:held_by_treatment(it, day)) == :acknowledged
+      it => it.after == it.before or replies.get(:held_by_treatment(it, day)) == :acknowledged
     )
   }
 
   for it in changes.filter(change => change.after != change.before) {
-    ask.acknowledgment(answers, :held_by_treatment(it, day))
+    ask.acknowledgment(replies, :held_by_treatment(it, day))
   }
 }
 
-fn ask_to_doubt_harvests(doubts: [Doubt], answers: Replies) {
-  claim if succeeds { are_doubts_acknowledged(doubts, answers) }
+fn ask_to_doubt_harvests(doubts: [Doubt], replies: Replies) {
+  claim if succeeds { are_doubts_acknowledged(doubts, replies) }
   claim if fails Prompt(asked) { asked.question is :doubted_harvest(it) and doubts.has(it) }
 
-  for it in doubts { ask.acknowledgment(answers, :doubted_harvest(it)) }
+  for it in doubts { ask.acknowledgment(replies, :doubted_harvest(it)) }
 }
 
 // The treated fish are those that stayed in the pen on the first day, and any that left it after
 // the treatment began.
-fn ask_which_fish(dosing: Dosing, farm: Farm, records: [Filed], answers: Replies) -> Trail {
+fn ask_which_fish(dosing: Dosing, farm: Farm, records: [Filed], replies: Replies) -> Trail {
   spec hold = dosing.hold
   claim if fails Prompt(asked) and dosing.had_run_out() {
     asked.question is :treated_first(_, number)
@@ -138,11 +138,11 @@ fn ask_which_fish(dosing: Dosing, farm: Farm, records: [Filed], answers: Replies
   }
 
   claim if succeeds {
-    has_only_treated_fish(result, dosing, farm, records, answers)
+    has_only_treated_fish(result, dosing, farm, records, replies)
   }
 
   claim if succeeds {
-    has_all_treated_fish(result, records.size, dosing, farm, records, answers)
+    has_all_treated_fish(result, records.size, dosing, farm, records, replies)
   }
 
   (pen, day) = (dosing.hold.treated_in, dosing.first_day)
@@ -150,13 +150,13 @@ fn ask_which_fish(dosing: Dosing, farm: Farm, records: [Filed], answers: Replies
   var treated = stayed else Trail {}
   var are_there_any = stayed is not none
   for at, earlier in records {
-    invariant has_only_treated_fish(treated, dosing, farm, records, answers)
-    invariant has_all_treated_fish(treated, at, dosing, farm, records, answers)
+    invariant has_only_treated_fish(treated, dosing, farm, records, replies)
+    invariant has_all_treated_fish(treated, at, dosing, farm, records, replies)
 
     if not earlier.took_from(pen, day) { continue }
 
     more = trail.taken_by(records, at).without(treated)
-    if not ask_whether_to_add(more, at + 1, are_there_any, dosing, farm, answers) { continue }
+    if not ask_whether_to_add(more, at + 1, are_there_any, dosing, farm, replies) { continue }
 
     treated.pens.append(more.pens)
     treated.harvests.append(more.harvests)
@@ -175,20 +175,20 @@ fn ask_whether_to_add(
   are_others_treated: Bool,
   dosing: Dosing,
   farm: Farm,
-  answers: Replies,
+  replies: Replies,
 ) -> Bool {
   hold = dosing.hold
   question = Question.treated_first(hold.treated_in, record)
 
   // A harvest's warning depends on it.
-  if more.harvests.any(it => it.date < hold.until) { return ask.perhaps(answers, question) }
+  if more.harvests.any(it => it.date < hold.until) { return ask.perhaps(replies, question) }
 
   // Nothing else is worth a question once the hold has run out, so they count as treated.
   if dosing.had_run_out() { return true }
 
   // While it's running, a pen's hold may depend on it, or whether any fish were treated at all.
   is_at_stake = not are_others_treated or more.pens.any(it => farm.stock(it).is_delayed_by(hold))
-  is_at_stake and ask.perhaps(answers, question)
+  is_at_stake and ask.perhaps(replies, question)
 }
 
 // The pen that was treated is on the record even if it doesn't change.

@@ -3,19 +3,19 @@ import ./samples { january }
 import ./skarra { opening_farm }
 
 // Gives each reply to whichever question comes next, on 8 January.
-fn converse(replies: [Reply]) -> Treatment {
+fn converse(given: [Reply]) -> Treatment {
   farm = opening_farm(january(8))
-  var answers = Replies()
-  for reply in replies {
-    _ = ask_treatment(farm, [], january(8), none, answers) catch Prompt(prompt) {
-      answers[prompt.question] = reply
+  var replies = Replies()
+  for reply in given {
+    _ = ask_treatment(farm, [], january(8), none, replies) catch Prompt(prompt) {
+      replies[prompt.question] = reply
       continue
     }
 
     panic("the form finished early")
   }
 
-  ask_treatment(farm, [], january(8), none, answers)
+  ask_treatment(farm, [], january(8), none, replies)
 }
 
 fn from_today(days: Int) -> Date {

@@ -6,8 +6,8 @@ import ./office
 import ./questions { Prompt, Question, Reply, first_question }
 import ./wording
 
-pub view Replies(interview: Interview, prompt: Prompt, on.reply: Reply) {
-  live given = office.draft.get(prompt.question)
+pub view ReplyControls(interview: Interview, prompt: Prompt, on.reply: Reply) {
+  live given = office.replies.get(prompt.question)
 
   if @given is some(reply) and interview.objection_to(reply) is some(objection) {
     <Problem text="The answer you gave doesn’t fit. {wording.refusal(objection, interview.kind)}"/>

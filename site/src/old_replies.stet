@@ -1,5 +1,5 @@
-// A book of version 1 or 2 doesn't have all that her answers about order let the moved fish reach.
-// Those answers are read back here, from what each record did. old_books.stet has the versions.
+// A book of version 1 or 2 doesn't have all that her replies about order let the moved fish reach.
+// Those replies are read back here, from what each record did. old_books.stet has the versions.
 import ./doubt { Doubt }
 import ./filed { Filed }
 import ./lists { union }
@@ -26,7 +26,7 @@ pub fn restore(saved: [Filed]) -> List<Filed> {
   for at, record in as_followed {
     restored.push(match record {
       :transfer(it) if not (it.pens_reached.is_empty() and it.harvests_reached.is_empty()) => {
-        reached = reached_by(it, restored, her_answers(it, as_followed[..at]))
+        reached = reached_by(it, restored, her_replies(it, as_followed[..at]))
         Filed.transfer(Transfer {
           ..it,
           pens_reached: union(it.pens_reached, reached.pens),
@@ -46,22 +46,22 @@ fn exposed_to_moved_fish(transfer: Transfer) -> List<PenNumber> {
 
 // A yes left an exposure or a doubt, and a no left out one that a yes would have made. If a later
 // yes made that up, the no can't be seen, which can only let her fish reach too much.
-pub fn her_answers(transfer: Transfer, earlier: [Filed]) -> Replies {
-  var answers = Replies()
+pub fn her_replies(transfer: Transfer, earlier: [Filed]) -> Replies {
+  var replies = Replies()
   for fish in moved_fish(transfer, transfer.exposures) {
     for at, record in earlier {
       if not record.took_from(fish.pen, transfer.date) { continue }
 
       gone = trail.taken_by(earlier, at)
       if left_any_out(fish, gone, transfer, earlier) {
-        answers[fish.question(at + 1)] = :no
+        replies[fish.question(at + 1)] = :no
       } else if left_a_sign(fish, gone, at + 1, transfer) {
-        answers[fish.question(at + 1)] = :yes
+        replies[fish.question(at + 1)] = :yes
       }
     }
   }
 
-  answers
+  replies
 }
 
 fn left_a_sign(fish: HeldFish, gone: Trail, record: Int, transfer: Transfer) -> Bool {

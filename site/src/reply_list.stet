@@ -1,10 +1,10 @@
-// The answers that apply, each with a link to change it.
+// The replies that apply, each with a link to change it.
 import ./figures { degree_days, degrees, fish, kilograms, long_date }
 import ./interview { Step }
 import ./questions { Kind }
 import ./wording
 
-pub view Answers(steps: List<Step>, kind: Kind) {
+pub view ReplyList(steps: List<Step>, kind: Kind) {
   <dl class="answers">
     for index, step in steps key index {
       title = wording.title(step.prompt.question, kind)
