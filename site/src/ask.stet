@@ -74,6 +74,11 @@ pub fn weight(replies: Replies, question: Question, estimate: Int? = none) -> We
   }
 }
 
+// Whether she took the book's figure, for a count or a weight that has already been asked.
+pub fn is_estimated(replies: Replies, question: Question) -> Bool {
+  replies.get(question) == :estimate
+}
+
 pub fn treatment_kind(replies: Replies, question: Question) -> TreatmentKind {
   :treatment_kind(kind) = reply(replies, question) else fail Objection.wrong_kind
   if kind == :unnamed { fail Objection.wrong_kind }
