@@ -14,26 +14,25 @@ pub fn read_count(text: Str) -> Counted? {
   Counted.of(try spaced.replace(" ", "").parse_digits(10))
 }
 
-// It's in kilograms, with up to two decimals after a point or a comma.
+// It's typed in kilograms, with up to two decimals.
 pub fn read_weight(text: Str) -> Weight? {
-  pointed = text.trim().replace(",", ".")
-  (whole, fraction) = pointed.cut('.')
-  decimals = fraction else ""
-  if decimals.size > 2 { return none }
-
-  Weight.of(try "{whole}{decimals.pad_end(3, fill: '0')}".parse_digits(10))
+  hundredths = try read_decimal(text, 2)
+  Weight.of(try hundredths.checked_mul(10))
 }
 
 pub fn read_period(text: Str) -> DegreeDays? { DegreeDays.of(try read_count(text)) }
 
-// It's in degrees, with up to one decimal after a point or a comma.
-pub fn read_temperature(text: Str) -> Temperature? {
+// It's typed in degrees, with up to one decimal.
+pub fn read_temperature(text: Str) -> Temperature? { Temperature.of(try read_decimal(text, 1)) }
+
+// The number in units of its last place, so "3.2" to two places is 320. A comma will do as a point.
+fn read_decimal(text: Str, places: Size) -> Int? {
   pointed = text.trim().replace(",", ".")
   (whole, fraction) = pointed.cut('.')
-  tenths = fraction else ""
-  if tenths.size > 1 { return none }
+  decimals = fraction else ""
+  if decimals.size > places { return none }
 
-  Temperature.of(try "{whole}{tenths.pad_end(1, fill: '0')}".parse_digits(10))
+  "{whole}{decimals.pad_end(places, fill: '0')}".parse_digits(10)
 }
 
 test "a count is read with or without its separators" {
@@ -53,6 +52,7 @@ test "a weight is read in kilograms" {
 
 test "a weight in grams, or one that's no weight at all, is refused" {
   expect read_weight(each("", ".", "0", "3200", "3,200", "20.01", "-3", "3.2.1", "3.x")) is none
+  expect read_weight("9".repeat(each(15..=20))) is none
 }
 
 test "a count reads back as it's shown" (count: Counted) {
