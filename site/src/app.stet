@@ -1,5 +1,6 @@
 import widgets/dialog
 import ./book { Book }
+import ./calendar
 import ./form { Form }
 import ./frame { Frame }
 import ./home { Home, Unreadable }
@@ -16,7 +17,7 @@ claim before office.start_new_book() { dialog.confirm returned true }
 claim never uses Storage.set except [office.change, office.start_new_book]
 
 // A record is filed on the day that the clock gave at that very press.
-claim before Book.file(_, day) { office.read_date() returned day }
+claim before Book.file(_, day) { calendar.read_date() returned day }
 
 // The screens differ only in their query, so a reload works on a host that just serves files.
 view Screen(

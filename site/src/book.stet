@@ -10,10 +10,10 @@ import ./harms {
   are_held_alike_from, does_no_harm, faithful_records_do_no_harm, frees_no_pen,
   her_order_frees_no_pen, holds_its_fish, treatments_hold_their_fish,
 }
-import ./interview { Interview, Next }
+import ./interview { Interview, Next, no_limit }
 import ./old_books { BookV2 }
 import ./old_replies
-import ./questions { Question, Replies, Reply, kind_of }
+import ./questions { Kind, Question, Replies, Reply, kind_of }
 import ./reach { notes_where_fish_reached }
 import ./stock { PenNumber, pen_count }
 import ./transfer { names_pen }
@@ -96,9 +96,17 @@ pub fn Book.new(farm: Farm) -> Book {
   Book { farm }
 }
 
-pub fn Book.interview(self, today: Date) -> Interview {
-  Interview(kind_of(@replies), @farm, @records, today, filed_first_day: @filed_first_day)
-    .follow(@replies)
+// The open form, as far as her replies go or for `limit` steps. If none has been started, it's of
+// the `wanted` kind.
+pub fn Book.interview(
+  self,
+  today: Date,
+  wanted: Kind = :transfer,
+  limit: Int = no_limit,
+) -> Interview {
+  kind = if @replies.size == 0 { wanted } else { kind_of(@replies) }
+  Interview(kind, @farm, @records, today, filed_first_day: @filed_first_day)
+    .follow(@replies, limit: limit)
 }
 
 // The first record to be filed under a number is its revision 1.

@@ -1,6 +1,7 @@
 // The controls that take a reply. `given` is the reply that the question already has, if any.
 import icons { Icon }
 import time { Date }
+import ./calendar
 import ./entries { read_count, read_period, read_temperature, read_weight }
 import ./figures
 import ./interview { Interview }
@@ -13,12 +14,13 @@ import ./wording
 pub view Choices(prompt: Prompt, given: Reply?, on.reply: Reply) {
   // "Today" may have become another day since it was drawn.
   fn choose(label: Str) {
-    options = wording.options(prompt, office.check_the_date())
+    calendar.catch_up()
+    options = wording.options(prompt, calendar.today)
     option = options.first_where(it => it.label == label) else panic("no label depends on the day")
     on.reply(option.reply)
   }
 
-  for option in wording.options(prompt, office.today) {
+  for option in wording.options(prompt, calendar.today) {
     is_chosen = given == option.reply
     <button
       type="button"
@@ -129,9 +131,11 @@ pub view DateReply(label: Str, interview: Interview, given: Reply?, on.reply: Re
       return
     }
 
-    _ = office.check_the_date()
-    now = office.interview_after(interview.steps.size, interview.kind)
-    @problem = now.objection_to(:date(day)).map(it => wording.refusal(it, interview.kind))
+    // `interview` has the day on which this was drawn, which may be over. So her date is judged by
+    // the same question as it stands at this press.
+    calendar.catch_up()
+    at_the_press = office.interview_after(interview.steps.size, interview.kind)
+    @problem = at_the_press.objection_to(:date(day)).map(it => wording.refusal(it, interview.kind))
     if @problem is none { on.reply(:date(day)) }
   }
 

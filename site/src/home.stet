@@ -1,6 +1,7 @@
 import icons { Icon }
 import router
 import widgets/dialog
+import ./calendar
 import ./controls { Problem }
 import ./figures
 import ./office
@@ -94,7 +95,7 @@ view Pens() {
     }
     <div class="pen-grid">
       for pen in 1..=pen_count {
-        <PenCard title="Pen {pen}" stock={office.farm.stock(pen)} day={office.today}/>
+        <PenCard title="Pen {pen}" stock={office.farm.stock(pen)} day={calendar.today}/>
       }
     </div>
   </section>

@@ -7,7 +7,7 @@ import ./questions { Kind, Objection, Prompt, Question, Replies, Reply, first_qu
 import ./script { ask_record, is_right }
 
 // Any filed record can add a question, so no path is the longest.
-const no_limit = Int.max_value()
+pub const no_limit = Int.max_value()
 
 pub data Step { prompt: Prompt, reply: Reply }
 pub type Next = asking(Prompt) | finished(Filed)

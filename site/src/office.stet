@@ -1,24 +1,20 @@
-// The page's state: the book, which is kept in the browser, and today's date.
-import locale
+// The page's state: the book, which is kept in the browser.
 import router
 import storage
-import time { Date }
 import ./book { Book }
+import ./calendar
 import ./interview { Interview }
 import ./questions { Kind, Question, Reply, kind_of }
 import ./skarra { opening_farm }
 
 const book_key = "stock-book"
 
-// The date that screens are drawn by. A press goes by `check_the_date`, as this may be behind.
-pub var today = read_date()
-
 // Another tab has changed the book. Either her last press on this screen did nothing, which may
 // have `lost_work` that wasn't saved, or that work is still shown and is `outdated`.
 pub type Clash = overtaken | lost_work | outdated
 pub var clash: Clash? = none
 
-var new_book = Book(opening_farm(read_date()))
+var new_book = Book(opening_farm(calendar.today))
 
 // This area outlasts a browser that's killed just after she has filed a record.
 live saved =
@@ -37,16 +33,13 @@ pub live farm = @shown.farm
 pub live replies = @shown.replies
 pub live form_kind = kind_of(@replies)
 pub live records = @shown.records
-pub live steps = @shown.interview(@today).steps
+pub live steps = @shown.interview(calendar.today).steps
 
 // The number of the first question that's still open.
 pub live first_open = @steps.size + 1
 
-// The form is of the `wanted` kind, unless one has been started.
 pub fn interview_after(steps: Int, wanted: Kind) -> Interview {
-  kind = if @replies.size == 0 { wanted } else { @form_kind }
-  Interview(kind, @farm, @records, @today, filed_first_day: @shown.filed_first_day)
-    .follow(@replies, limit: steps)
+  @shown.interview(calendar.today, wanted: wanted, limit: steps)
 }
 
 // Every change but a reset is made here. It returns none, and saves nothing, unless the saved book
@@ -97,7 +90,8 @@ pub fn answer(question: Question, reply: Reply) -> Bool {
 
 // Returns the new record's number.
 pub fn file() -> Int? {
-  day = check_the_date()
+  calendar.catch_up()
+  day = calendar.today
   try change(@shown, book => book.file(day))
 }
 
@@ -109,9 +103,10 @@ pub fn withdraw(seen: Book, number: Int) -> Bool {
 pub fn discard_form(seen: Book) { _ = change(seen, book => book.discard_form()) }
 
 pub fn start_new_book() {
+  calendar.catch_up()
   @clash = none
   @has_become_unreadable = false
-  @saved.set(Book(opening_farm(check_the_date())))
+  @saved.set(Book(opening_farm(calendar.today)))
 
   // The slot skips that save if the new book equals the one that stands in for unreadable text.
   if @is_unreadable { _ = Storage.set(:unsent, book_key, none) }
@@ -124,21 +119,3 @@ task forget_the_last_screen {
   @clash = none
   _ = check_for_missed_save()
 }
-
-// The page may be left open overnight.
-task follow_the_date {
-  restart on router.url
-
-  loop {
-    _ = check_the_date()
-    await sleep(1m)
-  }
-}
-
-pub fn check_the_date() -> Date {
-  day = read_date()
-  @today = day
-  day
-}
-
-fn read_date() -> Date { locale.local_date(Clock.now()) else time.date(Clock.now()) }
