@@ -7,14 +7,24 @@ import ./home { Home, Unreadable }
 import ./office
 import ./questions { Kind }
 import ./record { Record }
+import ./saving
 
 // Her work is only thrown away once she has said yes to that.
 claim before office.discard_form(_) { dialog.confirm returned true }
 claim before office.withdraw(_, _) { dialog.confirm returned true }
 claim before office.start_new_book() { dialog.confirm returned true }
+claim before saving.overwrite(_) { dialog.confirm returned true }
 
 // Nothing else saves over her book.
-claim never uses Storage.set except [office.change, office.start_new_book]
+claim never uses Storage.set except [
+  office.answer,
+  office.file,
+  office.withdraw,
+  office.discard_form,
+  office.start_new_book,
+]
+
+claim never uses Storage.set except [saving.change, saving.overwrite]
 
 // A record is filed on the day that the clock gave at that very press.
 claim before Book.file(_, day) { calendar.read_date() returned day }
@@ -26,7 +36,7 @@ view Screen(
   resume: Bool = false,
   kind: Kind = :transfer,
 ) at "/" in Frame {
-  if office.is_unreadable {
+  if saving.is_unreadable {
     <Unreadable/>
   } else if question is some(number) {
     <Form key={number} number={number} resume={resume} wanted={kind}/>

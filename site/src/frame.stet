@@ -1,7 +1,7 @@
 import icons { Icon }
 import widgets/dialog
 import ./controls { Problem }
-import ./office { Clash }
+import ./saving { Clash }
 import ./skarra { site_name }
 
 pub view Frame(children: view()) {
@@ -18,10 +18,10 @@ pub view Frame(children: view()) {
 
 // These can't be dismissed. Stet's own notice of a failed save can, and then doesn't come back.
 view Warnings() {
-  if not office.is_unsaved and office.clash is none { return }
+  if not saving.is_unsaved and saving.clash is none { return }
 
   <div class="warnings screen-only">
-    if office.clash is some(clash) {
+    if saving.clash is some(clash) {
       <Problem text="The book was changed in another tab, {consequence(clash)}"/>
     } else {
       <Problem text="The book couldn’t be saved, so print any new record before you leave."/>

@@ -4,6 +4,7 @@ import router
 import widgets/dialog
 import ./doubt { doubted_by }
 import ./office
+import ./saving
 import ./sheet { Sheet }
 import ./skarra { company_name, site_name }
 
@@ -49,7 +50,8 @@ pub view Record(number: Size) {
 
 // An unsaved record may call a pen clear that another tab has held since.
 fn print() {
-  if not office.check_for_missed_save() { Window.print() }
+  saving.warn_if_outdated()
+  if not saving.is_outdated() { Window.print() }
 }
 
 action ask_to_withdraw(number: Int) {
