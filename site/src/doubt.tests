@@ -1,5 +1,7 @@
 import test_tabs { BrowserTab, css, open_tab }
-import ./manager { answer, bath, begin, file_and_begin, heading, holds_of, withdraw }
+import ./manager {
+  answer, bath, begin, file_and_begin, heading, holds_of, move_by_the_book, split_pen_1, withdraw,
+}
 
 with test_tabs
 
@@ -23,14 +25,9 @@ fn harvest_pen_5() -> BrowserTab {
   begin(["Today", "Pen 5", "No", "4,600", "3.9", "0", "20,000", "3.9", "Morag"], kind: "harvest")
 }
 
-fn then_move_to_pen_5(tab: BrowserTab, from: Str) {
-  file_and_begin(tab, ["Today", from, "No", "No", "Pen 5", "Yes", "10,000", "We didn’t weigh them"])
-  answer(tab, ["I understand", "0", "We didn’t count them", "We didn’t weigh them"])
-}
-
 test "a harvest stays clear if she says that held fish arrived after it" {
   tab = harvest_pen_5()
-  then_move_to_pen_5(tab, "Pen 3")
+  file_and_begin(tab, move_by_the_book("Pen 3", "Pen 5", "10,000", is_held: true))
   expect heading(tab) == "Did the fish reach Pen 5 before those in record 1 left it?"
   expect tab.has_text(css(".lead"), "Record 1 harvested 4,600 fish from Pen 5 that day.")
   answer(tab, ["No", "Ewan"])
@@ -41,7 +38,7 @@ test "a harvest stays clear if she says that held fish arrived after it" {
 test "otherwise she acknowledges it, and it has a warning until that record is withdrawn" {
   tab = harvest_pen_5()
   figures = tab.texts(css(".movements, tbody, .account"))
-  then_move_to_pen_5(tab, "Pen 3")
+  file_and_begin(tab, move_by_the_book("Pen 3", "Pen 5", "10,000", is_held: true))
   answer(tab, [each("Yes", "Not sure")])
   expect heading(tab) == "The harvest in record 1 may have included held fish."
   tab.click("Continue")
@@ -132,7 +129,7 @@ test "a late treatment puts a harvest in doubt just if its hold outlasts the har
 
 test "a harvest names each record that put it in doubt, and a withdrawal takes back only one" {
   tab = harvest_pen_5()
-  then_move_to_pen_5(tab, "Pen 3")
+  file_and_begin(tab, move_by_the_book("Pen 3", "Pen 5", "10,000", is_held: true))
   answer(tab, ["Not sure", "I understand", "Morag"])
   file_and_begin(tab, bath("Pen 5", "2027-02-27", "175", "7.0"), kind: "treatment")
   answer(tab, ["I understand", "Morag"])
@@ -145,7 +142,7 @@ test "a harvest names each record that put it in doubt, and a withdrawal takes b
 
 test "a late treatment's fish reach a harvest that she said they may have arrived before" {
   tab = harvest_pen_5()
-  then_move_to_pen_5(tab, "Pen 3")
+  file_and_begin(tab, move_by_the_book("Pen 3", "Pen 5", "10,000", is_held: true))
   answer(tab, ["Yes", "I understand", "Morag"])
   file_and_begin(tab, bath("Pen 3", "2027-02-27", "175", "7.0"), kind: "treatment")
   answer(tab, ["I understand", "Morag"])
@@ -178,7 +175,9 @@ test "her no still clears a harvest on the first day, once the treatment is one 
   expect verdict_on(1) == clear
 }
 
-const asks_about_record_1 = "Did the treatment begin before the fish in record 1 left Pen 1?"
+const asks_if_treatment_began_first =
+  "Did the treatment begin before the fish in record 1 left Pen 1?"
+
 const ended = "This treatment’s hold ended on 25 February 2027."
 
 fn harvest_4_000(pen: Str, day: Str) -> List<Str> {
@@ -188,12 +187,6 @@ fn harvest_4_000(pen: Str, day: Str) -> List<Str> {
 // Files her form, and writes up a bath in Pen 1 whose hold ran from 20 to 25 February.
 fn then_old_bath(tab: BrowserTab) {
   file_and_begin(tab, bath("Pen 1", "2027-02-20", "35", "7.0"), kind: "treatment")
-}
-
-fn move_to_pen_4() -> BrowserTab {
-  begin([
-    "2027-02-20", "Pen 1", "No", "No", "Pen 4", "No", "8,400", "5", "0", "30,000", "5", "Morag",
-  ])
 }
 
 test "a treatment that has run out needs a tick for a harvest, and names her for that alone" {
@@ -212,7 +205,7 @@ test "she's asked whether a harvest came before a treatment that has run out" {
   reply = each("No", "Yes", "Not sure")
   tab = begin(harvest_4_000("Pen 1", "2027-02-20"), kind: "harvest")
   then_old_bath(tab)
-  expect heading(tab) == asks_about_record_1
+  expect heading(tab) == asks_if_treatment_began_first
   answer(tab, [reply])
   if reply != "No" { answer(tab, ["I understand"]) }
   answer(tab, ["Ewan"])
@@ -221,7 +214,7 @@ test "she's asked whether a harvest came before a treatment that has run out" {
 }
 
 test "she's asked about a transfer on its first day only if its fish were harvested too soon" {
-  tab = move_to_pen_4()
+  tab = split_pen_1("2027-02-20")
   day = each("never", "2027-02-24", "2027-02-25")
   if day != "never" {
     file_and_begin(tab, harvest_4_000("Pen 4", day), kind: "harvest")
@@ -229,11 +222,15 @@ test "she's asked about a transfer on its first day only if its fish were harves
 
   then_old_bath(tab)
   expect heading(tab)
-    == if day == "2027-02-24" { asks_about_record_1 } else { "Who is making this record?" }
+    == if day == "2027-02-24" {
+      asks_if_treatment_began_first
+    } else {
+      "Who is making this record?"
+    }
 }
 
 test "her no lets their pen off too, and is refused if it leaves no fish treated" {
-  tab = move_to_pen_4()
+  tab = split_pen_1("2027-02-20")
   file_and_begin(tab, harvest_4_000("Pen 4", "2027-02-22"), kind: "harvest")
   then_old_bath(tab)
   answer(tab, ["No", "Ewan"])

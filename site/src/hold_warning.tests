@@ -1,14 +1,10 @@
-import test_tabs { BrowserTab, css }
-import ./manager { answer, bath, begin, file_and_begin, heading }
+import test_tabs { css }
+import ./manager { answer, bath, begin, file_and_begin, heading, move, rest_by_the_book }
 
 with test_tabs
 
-fn move_10_000(from: Str, to: Str, is_stocked: Str) -> BrowserTab {
-  begin(["Today", from, "No", "No", to, is_stocked, "10,000", "3"])
-}
-
 test "held fish hold back a pen that was free" {
-  tab = move_10_000("Pen 3", "Pen 5", "Yes")
+  tab = begin(move("Pen 3", "Pen 5", "10,000", weight: "3"))
   expect heading(tab) == "Mixing these fish holds back all of Pen 5."
   expect tab.has_text(css(".lead"), "The hold follows the in-feed lice treatment in Pen 3.")
   expect tab.has_text(css(".lead"), "The 24,600 fish already in Pen 5 could have been harvested")
@@ -21,7 +17,7 @@ test "held fish hold back a pen that was free" {
 }
 
 test "she can't go on until she has acknowledged it" {
-  tab = move_10_000("Pen 3", "Pen 5", "Yes")
+  tab = begin(move("Pen 3", "Pen 5", "10,000", weight: "3"))
   tab.click("Continue")
   expect tab.is_visible("Tick the box to go on.")
   tab.click("I understand that no fish in Pen 5 may be harvested before 4 April 2027.")
@@ -35,30 +31,30 @@ test "the later of two holds wins, whichever pen had it" {
     ("Pen 6", "The 10,000 fish you moved must now wait 24 days longer.", "before 28 April"),
   )
 
-  tab = move_10_000("Pen 3", to, "Yes")
+  tab = begin(move("Pen 3", to, "10,000", weight: "3"))
   expect tab.has_text(css(".lead"), effect) and tab.has_text(css("label"), until)
 }
 
 test "free fish that join a held pen are held too" {
-  tab = move_10_000("Pen 1", "Pen 7", "Yes")
+  tab = begin(move("Pen 1", "Pen 7", "10,000", weight: "3"))
   expect tab.has_text(css(".lead"), "The 10,000 fish you moved could have been harvested at once")
   expect tab.has_text(css(".lead"), "must now wait 9 days.")
 }
 
 test "a hold goes along to an empty pen" {
-  tab = move_10_000("Pen 3", "Pen 4", "No")
+  tab = begin(move("Pen 3", "Pen 4", "10,000", weight: "3", is_stocked: "No"))
   expect heading(tab) == "Their harvest hold goes with them to Pen 4."
   expect tab.has_text(css(".lead"), "No fish has to wait any longer")
 }
 
 test "a hold counts if it was running on the day of the move" {
   (date, is_warned) = each(("2027-02-23", true), ("2027-02-24", false))
-  tab = begin([date, "Pen 2", "No", "No", "Pen 5", "Yes", "10,000", "3"])
+  tab = begin(move("Pen 2", "Pen 5", "10,000", weight: "3", day: date))
   expect heading(tab).contains("holds back") == is_warned
 }
 
 test "a tick for one pen doesn't carry over to another" {
-  tab = move_10_000("Pen 3", "Pen 5", "Yes")
+  tab = begin(move("Pen 3", "Pen 5", "10,000", weight: "3"))
   answer(tab, ["I understand"])
   tab.click("Back")
   expect tab.is_checked(css("main input"))
@@ -68,7 +64,7 @@ test "a tick for one pen doesn't carry over to another" {
 }
 
 test "a tick for one pen's fish doesn't carry over to another's, even with the same figures" {
-  tab = move_10_000("Pen 1", "Pen 7", "Yes")
+  tab = begin(move("Pen 1", "Pen 7", "10,000", weight: "3"))
   answer(tab, ["I understand"])
   tab.visit("/?question=2&resume=true")
   answer(tab, ["Pen 5", "No", "No", "Pen 7", "10,000", "3"])
@@ -100,10 +96,9 @@ test "however far a hold travels, no screen says more of its cause than is known
 
 test "if two holds end on the same day, nobody waits longer, and the pen keeps its own" {
   tab = begin(bath("Pen 1", "Today", "63", "7.0") + ["I understand", "Morag"], kind: "treatment")
-  file_and_begin(tab, ["Today", "Pen 7", "No", "No", "Pen 1", "Yes", "1,000"])
-  answer(tab, ["We didn’t weigh them"])
+  file_and_begin(tab, move("Pen 7", "Pen 1", "1,000"))
   expect tab.has_text(css(".lead"), "No fish has to wait any longer than it would have.")
-  answer(tab, ["I understand", "0", "We didn’t count them", "We didn’t weigh them", "Morag"])
+  answer(tab, ["I understand"] + rest_by_the_book + ["Morag"])
   tab.click("Yes, file the record")
   expect tab.texts(css("tbody tr"))[3] == "Pen 1 after 39,400 4.80 kg 10 Mar 2027"
   expect tab.texts(css(".holds p"))[1]

@@ -1,6 +1,7 @@
 import test_tabs { css, open_blank_tab, open_tab, wait }
 import ./manager {
-  answer, bath, begin, file_and_begin, grade_pen_3, heading, holds_of, open_book, withdraw,
+  answer, bath, begin, file_and_begin, grade_pen_3, heading, holds_of, move, open_book,
+  rest_by_the_book, withdraw,
 }
 
 with test_tabs
@@ -98,8 +99,7 @@ test "pressing and typing at random breaks nothing" {
 }
 
 test "a record that's withdrawn and discarded is gone, and the one before can't be corrected" {
-  tab = begin(["Today", "Pen 5", "No", "No", "Pen 4", "No", "5,000", "We didn’t weigh them"])
-  answer(tab, ["0", "We didn’t count them", "We didn’t weigh them", "Morag"])
+  tab = begin(move("Pen 5", "Pen 4", "5,000", is_stocked: "No") + rest_by_the_book + ["Morag"])
   file_and_begin(tab, bath("Pen 1", "Today", "500", "7.5"), kind: "treatment")
   answer(tab, ["I understand", "Morag"])
   tab.click("Yes, file the record")

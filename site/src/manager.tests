@@ -62,6 +62,34 @@ pub fn holds_of(pens: [Int]) -> List<Text> {
   pens.map(pen => cards[pen - 1])
 }
 
+// The replies for an ungraded move of part of a pen, as far as its weight.
+pub fn move(
+  from: Str,
+  to: Str,
+  count: Str,
+  weight: Str = "We didn’t weigh them",
+  day: Str = "Today",
+  is_stocked: Str = "Yes",
+) -> List<Str> {
+  [day, from, "No", "No", to, is_stocked, count, weight]
+}
+
+// No fish died, and the remaining ones are as the book has them.
+pub const rest_by_the_book: List<Str> = ["0", "We didn’t count them", "We didn’t weigh them"]
+
+// Such a move by the book's figures, as far as any question about order. She ticks for the
+// receiving pen if that `is_held`.
+pub fn move_by_the_book(from: Str, to: Str, count: Str, is_held: Bool = false) -> List<Str> {
+  ticks: List<Str> = if is_held { ["I understand"] } else { [] }
+  move(from, to, count) + ticks + rest_by_the_book
+}
+
+// Takes her to the last check of a move of 8,400 fish from Pen 1 to Pen 4.
+pub fn split_pen_1(day: Str) -> BrowserTab {
+  opening = move("Pen 1", "Pen 4", "8,400", weight: "4.85", day: day, is_stocked: "No")
+  begin(opening + ["0", "30,000", "4.85", "Morag"])
+}
+
 // The replies for a lice bath of one day, as far as its hold.
 pub fn bath(pen: Str, day: Str, period: Str, sea: Str) -> List<Str> {
   [day, pen, "Lice bath", "The same day", period, sea]

@@ -1,28 +1,23 @@
 // Moves of one day that are filed in another order than they happened.
 import test_tabs { BrowserTab, css, open_tab, wait }
 import ./manager {
-  answer, bath, bathe, begin, file_and_begin, heading, holds_of, tick_and_file, withdraw,
+  answer, bath, bathe, begin, file_and_begin, heading, holds_of, move_by_the_book, tick_and_file,
+  withdraw,
 }
 
 with test_tabs
 
-const asks_about_record_1 = "Did the fish reach Pen 5 before those in record 1 left it?"
+const asks_if_fish_arrived_first = "Did the fish reach Pen 5 before those in record 1 left it?"
 const asks_about_extra_fish = "Were the extra fish in Pen 5 before those in record 1 left it?"
 
 fn pen_5_to(pen: Str, date: Str = "Today") -> BrowserTab {
   begin([date, "Pen 5", "No", "No", pen, "Yes", "4,600", "3.9", "0", "20,000", "3.9", "Morag"])
 }
 
-// Files her form, and writes up a move of 10,000 held fish as far as the count.
-fn then_move_held(tab: BrowserTab, from: Str, to: Str, date: Str = "Today") {
-  file_and_begin(tab, [date, from, "No", "No", to, "Yes", "10,000", "We didn’t weigh them"])
-  answer(tab, ["I understand", "0", "We didn’t count them", "We didn’t weigh them"])
-}
-
 test "held fish that arrived first hold the pen that an earlier record's fish went to" {
   tab = pen_5_to("Pen 1")
-  then_move_held(tab, "Pen 3", "Pen 5")
-  expect heading(tab) == asks_about_record_1
+  file_and_begin(tab, move_by_the_book("Pen 3", "Pen 5", "10,000", is_held: true))
+  expect heading(tab) == asks_if_fish_arrived_first
   expect tab.has_text(css(".question"), "Record 1 moved 4,600 fish from Pen 5 to Pen 1 that day.")
 
   answer(tab, ["Yes"])
@@ -54,7 +49,7 @@ test "held fish that arrived first hold the pen that an earlier record's fish we
   withdraw(tab)
   expect holds_of([5, 1]) == ["No hold", "No hold"]
 
-  tab.click("Change: {asks_about_record_1}")
+  tab.click("Change: {asks_if_fish_arrived_first}")
   answer(tab, ["No"])
   tab.click("Yes, file the record")
   expect holds_of([5, 1]) == ["Held until 4 Apr 2027", "No hold"]
@@ -66,7 +61,7 @@ test "the hold follows the fish through later records, and not the pen that they
   file_and_begin(tab, ["Today", "Pen 1", "Yes", "No", "Pen 4", "No", "43,000", "5", "0", "Morag"])
   file_and_begin(tab, ["Today", "Pen 2", "No", "No", "Pen 1", "No", "5,000", "4", "0", "36,250"])
   answer(tab, ["4", "Morag"])
-  then_move_held(tab, "Pen 3", "Pen 5")
+  file_and_begin(tab, move_by_the_book("Pen 3", "Pen 5", "10,000", is_held: true))
   answer(tab, ["Not sure", "I understand", "Morag"])
   expect tab.texts(css(".reply")).has("Not sure")
 
@@ -77,14 +72,14 @@ test "the hold follows the fish through later records, and not the pen that they
 
 test "she isn't asked about another day's record" {
   tab = pen_5_to("Pen 1", date: "Yesterday")
-  then_move_held(tab, "Pen 3", "Pen 5")
+  file_and_begin(tab, move_by_the_book("Pen 3", "Pen 5", "10,000", is_held: true))
   expect heading(tab) == "Who is making this record?"
 }
 
 test "she isn't asked if the fish went to a pen that's held for as long" {
   tab = begin(["Today", "Pen 5", "No", "No", each("Pen 6", "Pen 3"), "Yes", "4,600", "3.9"])
   answer(tab, ["I understand", "0", "20,000", "3.9", "Morag"])
-  then_move_held(tab, "Pen 3", "Pen 5")
+  file_and_begin(tab, move_by_the_book("Pen 3", "Pen 5", "10,000", is_held: true))
   expect heading(tab) == "Who is making this record?"
 }
 
@@ -93,7 +88,7 @@ test "she's asked about a second record, unless her first answer has already hel
   tab = pen_5_to("Pen 1")
   file_and_begin(tab, ["Today", "Pen 5", "No", "No", second_pen, "Yes", "1,000", "4", "0"])
   answer(tab, ["19,000", "4", "Morag"])
-  then_move_held(tab, "Pen 3", "Pen 5")
+  file_and_begin(tab, move_by_the_book("Pen 3", "Pen 5", "10,000", is_held: true))
   answer(tab, [first_reply])
 
   is_asked = heading(tab) == "Did the fish reach Pen 5 before those in record 2 left it?"
@@ -112,12 +107,12 @@ test "a hold on extra fish in the source pen arrives like any other" {
 test "a hold goes on to the pens that she has already said its pen's fish may have reached" {
   tab = begin(["Today", "Pen 5", "No", "Yes", "Two", "Pen 1", "Yes", "600", "3", "Pen 3", "Yes"])
   answer(tab, ["4,000", "4", "I understand", "0", "20,000", "3.9", "Morag"])
-  then_move_held(tab, "Pen 7", "Pen 5")
+  file_and_begin(tab, move_by_the_book("Pen 7", "Pen 5", "10,000", is_held: true))
   expect tab.has_text(css(".lead"), "moved 4,600 fish from Pen 5 to Pen 1 and Pen 3 that day.")
   answer(tab, ["Yes", "I understand", "Morag"])
   expect not tab.has_text(css("tbody"), "Pen 3")
 
-  then_move_held(tab, "Pen 6", "Pen 7")
+  file_and_begin(tab, move_by_the_book("Pen 6", "Pen 7", "10,000", is_held: true))
   answer(tab, ["Yes", "I understand", "I understand", "I understand", "Morag"])
   tab.click("Yes, file the record")
   expect holds_of([7, 5, 1, 3]).all(it => it == "Held until 28 Apr 2027")
@@ -214,7 +209,7 @@ test "a pen that two holds may have reached is acknowledged once, with the later
   file_and_begin(tab, ["Today", "Pen 3", "No", "No"])
   send_group_to_strays(tab)
   answer(tab, ["0", "51,000", "3.2", "Yes"])
-  expect heading(tab) == asks_about_record_1
+  expect heading(tab) == asks_if_fish_arrived_first
 
   (reply, until) = each(("Yes", "4 April"), ("No", "20 March"))
   answer(tab, [reply])
@@ -246,13 +241,6 @@ test "she's asked about found fish even if they could only matter beyond the rec
   expect tab.has_text(css("label"), "Pen 8 may be harvested before 20 March")
 }
 
-// Writes up a move of today, by the book's figures, as far as any question about order.
-fn write_move(tab: BrowserTab, from: Str, to: Str, count: Str = "5,000") {
-  answer(tab, ["Today", from, "No", "No", to, "Yes", count, "We didn’t weigh them"])
-  if heading(tab).starts_with("Mixing") { answer(tab, ["I understand"]) }
-  answer(tab, ["0", "We didn’t count them", "We didn’t weigh them"])
-}
-
 fn sign_and_begin(tab: BrowserTab, kind: Str = "transfer") {
   answer(tab, ["Morag"])
   file_and_begin(tab, [], kind: kind)
@@ -269,12 +257,12 @@ fn is_harvest_refused(pen: Str, day: Str) -> Bool {
 fn pen_7_joins_pen_5(reply: Str) -> BrowserTab {
   tab = begin([])
   for pen in ["Pen 1", "Pen 3"] {
-    write_move(tab, "Pen 5", pen)
+    answer(tab, move_by_the_book("Pen 5", pen, "5,000", is_held: pen == "Pen 3"))
     sign_and_begin(tab)
   }
 
-  write_move(tab, "Pen 7", "Pen 5")
-  expect heading(tab) == asks_about_record_1
+  answer(tab, move_by_the_book("Pen 7", "Pen 5", "5,000", is_held: true))
+  expect heading(tab) == asks_if_fish_arrived_first
   answer(tab, [reply])
   tick_and_file(tab, if reply == "No" { List<Int>() } else { [1] }, "10 March")
   tab
@@ -307,7 +295,7 @@ test "her no about one record lets off the pen's next too" {
 test "held fish that join them go on to the next record's pen too, until that's withdrawn" {
   tab = pen_7_joins_pen_5("Yes")
   tab.visit("/?question=1")
-  write_move(tab, "Pen 6", "Pen 7", count: "1,000")
+  answer(tab, move_by_the_book("Pen 6", "Pen 7", "1,000", is_held: true))
   answer(tab, ["Yes"])
   tick_and_file(tab, [1, 3, 5], "28 April")
   expect holds_of([1, 3, 5, 7]) == held_until(["28 Apr", "28 Apr", "28 Apr", "28 Apr"])
@@ -319,11 +307,11 @@ test "held fish that join them go on to the next record's pen too, until that's 
 test "her yes doesn't count for a record that she says no about, but does for the one after" {
   tab = begin([])
   for pen in ["Pen 1", "Pen 2", "Pen 3"] {
-    write_move(tab, "Pen 5", pen)
+    answer(tab, move_by_the_book("Pen 5", pen, "5,000", is_held: pen == "Pen 3"))
     sign_and_begin(tab)
   }
 
-  write_move(tab, "Pen 7", "Pen 5")
+  answer(tab, move_by_the_book("Pen 7", "Pen 5", "5,000", is_held: true))
   answer(tab, ["Yes", "No"])
   tick_and_file(tab, [1], "10 March")
   bathe(tab, "Pen 7", "Yesterday")
@@ -334,7 +322,7 @@ test "her yes about the fish that she moved reaches a pen that the extra fish al
   set_time_limit(120s)
   about_extra_fish = each("Not sure", "No")
   tab = begin([])
-  write_move(tab, "Pen 1", "Pen 2")
+  answer(tab, move_by_the_book("Pen 1", "Pen 2", "5,000"))
   sign_and_begin(tab)
   answer(tab, ["Today", "Pen 5", "No", "Yes", "Two", "Pen 4", "No", "4,000", "3.5"])
   answer(tab, ["Pen 2", "Yes", "4,000", "4.3", "0", "16,600", "3.9"])
@@ -355,12 +343,12 @@ test "her yes about the fish that she moved reaches a pen that the extra fish al
 // This is a limit that README.md gives.
 test "three moves that are filed backward leave the last pen free" {
   tab = begin([])
-  write_move(tab, "Pen 1", "Pen 2", count: "1,000")
+  answer(tab, move_by_the_book("Pen 1", "Pen 2", "1,000"))
   sign_and_begin(tab)
-  write_move(tab, "Pen 5", "Pen 1", count: "1,000")
+  answer(tab, move_by_the_book("Pen 5", "Pen 1", "1,000"))
   expect heading(tab) == "Who is making this record?"
   sign_and_begin(tab)
-  write_move(tab, "Pen 3", "Pen 5", count: "1,000")
+  answer(tab, move_by_the_book("Pen 3", "Pen 5", "1,000", is_held: true))
   expect heading(tab) == "Did the fish reach Pen 5 before those in record 2 left it?"
   answer(tab, ["Yes"])
   tick_and_file(tab, [1], "4 April")

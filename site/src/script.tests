@@ -1,27 +1,12 @@
-import ./questions { Prompt, Reply }
-import ./samples { january }
-import ./skarra { opening_farm }
+import ./questions { Reply }
+import ./samples { converse, january }
 import ./transfer { Difference }
-
-// Gives each reply to whichever question comes next. A reply that isn't needed fails the test.
-fn converse(given: [Reply]) -> Transfer {
-  farm = opening_farm(january(8))
-  var replies = Replies()
-  for reply in given {
-    _ = ask_transfer(false, farm, [], january(8), replies) catch Prompt(prompt) {
-      replies[prompt.question] = reply
-      continue
-    }
-
-    panic("the form finished early")
-  }
-
-  ask_transfer(false, farm, [], january(8), replies)
-}
 
 fn from_pen(source: PenNumber, rest: List<Reply>) -> Transfer {
   opening: List<Reply> = [:date(january(8)), :pen(source)]
-  converse(opening + rest + [Reply.name("Morag")])
+  filed = converse(:transfer, opening + rest + [Reply.name("Morag")])
+  :transfer(done) = filed else panic("it's a transfer's form")
+  done
 }
 
 test "a whole pen moves to an empty one" {
@@ -78,7 +63,7 @@ test "fish that the book didn't know of bring a hold of their own" {
 }
 
 test "replies that can't be true are refused" {
-  expect converse([:date(january(9))]) fails Objection.in_the_future
+  expect converse(:transfer, [:date(january(9))]) fails Objection.in_the_future
   expect from_pen(4, []) fails Objection.empty_source
   expect from_pen(1, [:no, :no, :pen(1)]) fails Objection.is_the_source
   expect from_pen(1, [:yes, :yes, :groups(2), :pen(1)]) fails Objection.is_the_source

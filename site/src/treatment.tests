@@ -1,5 +1,8 @@
 import test_tabs { BrowserTab, css, open_tab, wait }
-import ./manager { answer, bath, begin, file_and_begin, heading, holds_of, withdraw }
+import ./manager {
+  answer, bath, begin, file_and_begin, heading, holds_of, move, rest_by_the_book, split_pen_1,
+  withdraw,
+}
 
 with test_tabs
 
@@ -143,7 +146,7 @@ fn old_bath(pen: Str, period: Str = "35") -> List<Str> { bath(pen, "2027-02-20",
 fn pens_and_holds(tab: BrowserTab) -> List<Text> { tab.texts(css("tbody tr, .holds p")) }
 
 // Her name has to be the next question, and the last check has to agree with the record.
-fn sign_and_file(tab: BrowserTab) -> List<Text> {
+fn sign_and_read_back(tab: BrowserTab) -> List<Text> {
   expect heading(tab) == her_name
   answer(tab, ["Morag"])
   checked = pens_and_holds(tab)
@@ -160,7 +163,7 @@ fn free_since(day: Str) -> List<Text> {
 
 test "a bath that has run out needs no tick, and its record says when its hold ended" {
   tab = begin(old_bath("Pen 1"), kind: "treatment")
-  expect sign_and_file(tab) == free_since("25 February 2027")
+  expect sign_and_read_back(tab) == free_since("25 February 2027")
   expect tab.texts(css(".working > *")) == [
     "Lice bath in Pen 1 on 20 February 2027",
     "The withdrawal period is 35 degree-days ÷ 7.0 °C = 5 days, rounded up.",
@@ -194,14 +197,10 @@ const held_until_2_march: List<Text> = [
   "Pen 1 is held until 2 March 2027, after the lice bath in Pen 1. Acknowledged by Morag.",
 ]
 
-fn split_pen_1(day: Str) -> BrowserTab {
-  begin([day, "Pen 1", "No", "No", "Pen 4", "No", "8,400", "4.85", "0", "30,000", "4.85", "Morag"])
-}
-
 test "a bath that has run out shows only its own pen, wherever its fish have gone" {
   tab = split_pen_1("2027-02-27")
   file_and_begin(tab, old_bath("Pen 1"), kind: "treatment")
-  expect sign_and_file(tab) == [
+  expect sign_and_read_back(tab) == [
     "Pen 1 before 30,000 4.85 kg Any time",
     "Pen 1 after 30,000 4.85 kg Any time",
     "{ended} 25 February 2027.",
@@ -214,13 +213,13 @@ test "fish that left on the first day of a bath that has run out were treated, w
   file_and_begin(tab, ["2027-02-20"], kind: "treatment")
   expect tab.texts(css("button:disabled")) == ["Pen 8 Empty It had no fish that day."]
   answer(tab, old_bath("Pen 1")[1..])
-  expect sign_and_file(tab)
+  expect sign_and_read_back(tab)
     == ["Pen 1 before 0 – –", "Pen 1 after 0 – –", "{ended} 25 February 2027."]
 }
 
 test "a bath that has run out gives its pen's other hold, if that was running when it was filed" {
   tab = begin(old_bath("Pen 3"), kind: "treatment")
-  printed = sign_and_file(tab)
+  printed = sign_and_read_back(tab)
   expect printed == [
     "Pen 3 before 52,000 3.20 kg 4 Apr 2027",
     "Pen 3 after 52,000 3.20 kg 4 Apr 2027",
@@ -236,7 +235,7 @@ test "a bath that has run out gives its pen's other hold, if that was running wh
 // Pen 2's own hold ended on 24 February, which is after the first of these and before the second.
 test "a bath that has run out leaves out another hold that has too" {
   (period, day) = each(("7", 21), ("35", 25))
-  expect sign_and_file(begin(old_bath("Pen 2", period: period), kind: "treatment")) == [
+  expect sign_and_read_back(begin(old_bath("Pen 2", period: period), kind: "treatment")) == [
     "Pen 2 before 41,250 4.10 kg Any time",
     "Pen 2 after 41,250 4.10 kg Any time",
     "{ended} {day} February 2027.",
@@ -245,7 +244,7 @@ test "a bath that has run out leaves out another hold that has too" {
 
 test "a record keeps her acknowledgment once its hold has ended" {
   tab = begin(old_bath("Pen 1", period: "64") + ["I understand"], kind: "treatment")
-  expect sign_and_file(tab) == held_until_2_march
+  expect sign_and_read_back(tab) == held_until_2_march
   tab.close()
   wait(24h * 4)
   expect holds_of([1]) == ["No hold"]
@@ -259,7 +258,7 @@ test "a hold that runs out while the form waits needs no tick, even if she gave 
   tab.click("Skarra Sound")
   wait(24h)
   tab.click("Carry on with your treatment")
-  expect sign_and_file(tab) == free_since("2 March 2027")
+  expect sign_and_read_back(tab) == free_since("2 March 2027")
 }
 
 test "a bath that has run out is its pen's latest entry, and can be corrected to one that hasn't" {
@@ -378,10 +377,9 @@ test "the longest hold lasts 2,000 days" {
 
 test "a move carries a hold that has run out just if it's dated before that ended" {
   tab = begin(old_bath("Pen 1") + ["Morag"], kind: "treatment")
-  file_and_begin(tab, ["2027-02-24", "Pen 1", "No", "No", "Pen 5", "Yes", "5,000"])
-  answer(tab, ["We didn’t weigh them"])
+  file_and_begin(tab, move("Pen 1", "Pen 5", "5,000", day: "2027-02-24"))
   expect tab.has_text(css("label"), "Pen 5 may be harvested before 25 February 2027.")
-  answer(tab, ["I understand", "0", "We didn’t count them", "We didn’t weigh them", "Morag"])
+  answer(tab, ["I understand"] + rest_by_the_book + ["Morag"])
   expect tab.texts(css("tbody tr")) == [
     "Pen 1 before 38,400 4.85 kg 25 Feb 2027",
     "Pen 1 after 33,400 4.85 kg 25 Feb 2027",

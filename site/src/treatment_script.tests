@@ -1,29 +1,12 @@
-import ./questions { Prompt, Reply }
-import ./samples { january }
-import ./skarra { opening_farm }
-
-// Gives each reply to whichever question comes next, on 8 January.
-fn converse(given: [Reply]) -> Treatment {
-  farm = opening_farm(january(8))
-  var replies = Replies()
-  for reply in given {
-    _ = ask_treatment(farm, [], january(8), none, replies) catch Prompt(prompt) {
-      replies[prompt.question] = reply
-      continue
-    }
-
-    panic("the form finished early")
-  }
-
-  ask_treatment(farm, [], january(8), none, replies)
-}
+import ./questions { Reply }
+import ./samples { converse, january }
 
 fn from_today(days: Int) -> Date {
   january(8).plus_days(days) else panic("it's in the calendar")
 }
 
-// Its withdrawal period is 10 days.
-fn bath(pen: PenNumber, first: Int, last: Int) -> Treatment {
+// A lice bath whose withdrawal period is 10 days. `first` and `last` count from today.
+fn treat(pen: PenNumber, first: Int, last: Int) -> Treatment {
   course: List<Reply> = [
     :date(from_today(first)),
     :pen(pen),
@@ -31,32 +14,36 @@ fn bath(pen: PenNumber, first: Int, last: Int) -> Treatment {
     :date(from_today(last)),
   ]
   ticks: List<Reply> = if last + 10 > 0 { [:acknowledged] } else { [] }
-  converse(course + [:period(100), :temperature(100)] + ticks + [:name("Morag")])
+  filed =
+    converse(:treatment, course + [:period(100), :temperature(100)] + ticks + [:name("Morag")])
+  :treatment(done) = filed else panic("it's a treatment's form")
+  done
 }
 
 test "the first day is from 90 days ago to today, even if that's before the book was opened" {
   first = each(-90, 0)
-  expect bath(1, first, first).until == from_today(first + 10)
-  expect bath(1, -91, -91) fails Objection.too_long_ago
-  expect bath(1, 1, 1) fails Objection.in_the_future
+  expect treat(1, first, first).until == from_today(first + 10)
+  expect treat(1, -91, -91) fails Objection.too_long_ago
+  expect treat(1, 1, 1) fails Objection.in_the_future
 }
 
 test "the last day is 0 to 30 days later, and may be still to come" {
-  expect bath(1, -3, 27).until == from_today(37)
-  expect bath(1, -3, each(-4, 28)) fails Objection.wrong_length
+  expect treat(1, -3, 27).until == from_today(37)
+  expect treat(1, -3, each(-4, 28)) fails Objection.wrong_length
 }
 
 test "a pen takes the hold only if it's later than its own" {
-  expect bath(7, 0, 0).changes.map(it => it.after.hold?.until) == [from_today(10)]
+  expect treat(7, 0, 0).changes.map(it => it.after.hold?.until) == [from_today(10)]
 
   tied: List<Reply> = [:date(january(8)), :pen(7), :treatment_kind(:antibiotic), :date(january(8))]
-  change = converse(tied + [:period(90), :temperature(100), :name("Morag")]).changes[0]
+  change =
+    converse(:treatment, tied + [:period(90), :temperature(100), :name("Morag")]).changes()[0]
   expect change.pen == 7 and change.after == change.before
 }
 
 test "an empty pen can't be treated, and a treatment has to be named" {
-  expect bath(8, 0, 0) fails Objection.was_empty
-  expect converse([
+  expect treat(8, 0, 0) fails Objection.was_empty
+  expect converse(:treatment, [
     :date(january(8)), :pen(1), :treatment_kind(:unnamed),
   ]) fails Objection.wrong_kind
 }
