@@ -129,3 +129,23 @@ pub fn with_unsaved_name() -> BrowserTab {
 }
 
 pub const work_lost = "The book was changed in another tab, so that wasn’t done, and this tab’s unsaved work isn’t in it. Check it first."
+
+pub fn harvest_pen_5() -> BrowserTab {
+  begin(["Today", "Pen 5", "No", "4,600", "3.9", "0", "20,000", "3.9", "Morag"], kind: "harvest")
+}
+
+pub const clear = "No hold was in force."
+
+pub fn warning(records: Str) -> Text {
+  "Warning: this harvest may have included held fish. That came to light in {records}."
+}
+
+// What a filed harvest says of itself, which the list's mark has to agree with.
+pub fn verdict_on(number: Int) -> Text {
+  tab = open_tab("/?record={number}")
+  verdict = (tab.texts(css(".doubted")) + tab.texts(css("p", text: clear))).join(" ")
+  tab.visit("/")
+  row = tab.texts(css("tbody tr")).reversed()[number - 1]
+  expect row.contains("May have included held fish") == (verdict != clear)
+  verdict
+}
