@@ -209,67 +209,89 @@ fn Model.pass_nights(edit self, pen: Int, until: Date) {
 fn Model.after(self, day: Day) -> Model {
   var morning = self
   for pen in day.destinations + [day.source] { morning.pass_nights(pen, day.date) }
-  morning.after_move(day)
+
+  var evening = copy morning
+  evening.move_fish(day, morning)
+  if day.is_harvest() { evening.list_harvest(day, morning) }
+  moved_until = evening.spread_found_holds(day, morning)
+  if moved_until > day.date { evening.spread_moved_hold(day, moved_until, morning) }
+  evening.days.push(day)
+  evening
 }
 
-fn Model.after_move(self, day: Day) -> Model {
-  var pens = pens_after(@pens, day), dyes = copy @dyes, harvests = copy @harvests
-  own = @days.size + 1
-  carried = @dyes[day.source - 1] + [own]
-  receiving = day.destinations.filter(pen => pen != day.source)
-  if day.is_whole { dyes[day.source - 1] = [] }
-  for pen in receiving {
-    if not day.stocked.has(pen) { dyes[pen - 1] = [] }
-    dyes[pen - 1].extend(carried)
-  }
+fn Day.receiving(self) -> List<Int> { @destinations.filter(pen => pen != @source) }
 
-  var found = List<(Int, Date?)>()
-  found.push((day.source, hold_found_in_source(@pens[day.source - 1], day)))
-  for pen in receiving {
-    if day.stocked.has(pen) and @pens[pen - 1].count == 0 { found.push((pen, strays_hold(pen))) }
-  }
+fn Model.next_number(self) -> Int { @days.size + 1 }
 
-  if day.is_harvest() {
-    doubted_by: List<Int> = if found[0].1 is none { [] } else { [own] }
-    harvests.push(PlainHarvest { number: own, date: day.date, dyes: carried, doubted_by })
-  }
+// The dyes of the fish that the next record takes from its pen.
+fn Model.carried(self, day: Day) -> List<Int> { @dyes[day.source - 1] + [@next_number()] }
 
-  var until = source_hold(@pens[day.source - 1], day) else day.date
-  for (through, hold) in found {
-    theirs = hold else continue
-    for number in @took_from(through, day.date) {
-      if day.found_later.has(number) { continue }
-      _ = hold_back(edit pens, dyed_with(number, dyes), theirs)
-      _ = cast_doubt(edit harvests, number, theirs, own)
-      if carried.has(number) and theirs > until { until = theirs }
+fn Model.move_fish(edit self, day: Day, morning: Model) {
+  @pens = pens_after(morning.pens, day)
+  if day.is_whole { @dyes[day.source - 1] = [] }
+  for pen in day.receiving() {
+    if not day.stocked.has(pen) { @dyes[pen - 1] = [] }
+    @dyes[pen - 1].extend(morning.carried(day))
+  }
+}
+
+// A harvest whose count turns up held fish puts itself in doubt.
+fn Model.list_harvest(edit self, day: Day, morning: Model) {
+  number = morning.next_number()
+  is_clear = hold_found_in_source(morning.pens[day.source - 1], day) is none
+  doubted_by: List<Int> = if is_clear { [] } else { [number] }
+  @harvests.push(PlainHarvest { number, date: day.date, dyes: morning.carried(day), doubted_by })
+}
+
+// Held fish that she found may have left their pen in that day's earlier records, and so even be
+// among the fish that she moved. Returns the day until which the moved fish are held.
+fn Model.spread_found_holds(edit self, day: Day, morning: Model) -> Date {
+  booked = morning.pens[day.source - 1]
+  var found: List<(Int, Date?)> = [(day.source, hold_found_in_source(booked, day))]
+  for pen in day.receiving() {
+    if day.stocked.has(pen) and morning.pens[pen - 1].count == 0 {
+      found.push((pen, strays_hold(pen)))
     }
   }
 
+  var moved_until = source_hold(booked, day) else day.date
+  for (through, hold) in found {
+    theirs = hold else continue
+    for number in morning.took_from(through, day.date) {
+      if day.found_later.has(number) { continue }
+      _ = hold_back(edit @pens, dyed_with(number, @dyes), theirs)
+      _ = cast_doubt(edit @harvests, number, theirs, morning.next_number())
+      if morning.carried(day).has(number) and theirs > moved_until { moved_until = theirs }
+    }
+  }
+
+  moved_until
+}
+
+// The held fish that she moved may have left their new pens in that day's earlier records.
+fn Model.spread_moved_hold(edit self, day: Day, until: Date, morning: Model) {
+  (receiving, carried) = (day.receiving(), morning.carried(day))
   for through in receiving {
     var came_first = false
-    for number in @took_from(through, day.date) {
-      if until <= day.date { continue }
-
+    for number in morning.took_from(through, day.date) {
       // She's asked if a yes would change anything now. If not, an earlier yes of hers counts.
-      var held = copy pens, doubted = copy harvests
-      dyed = dyed_with(number, @dyes).filter(pen => not (pen == day.source and day.is_whole))
+      var held = copy @pens, doubted = copy @harvests
+      dyed = dyed_with(number, morning.dyes).filter(pen => not (pen == day.source and day.is_whole))
       others = dyed.filter(pen => pen != day.source and not receiving.has(pen))
       has_delayed = hold_back(edit held, others, until)
-      is_asked = cast_doubt(edit doubted, number, until, own) or has_delayed
+      is_asked = cast_doubt(edit doubted, number, until, morning.next_number()) or has_delayed
       counts = if is_asked { not day.follows.has(number) } else { came_first }
       if not counts { continue }
 
       came_first = true
-      pens = held
-      harvests = doubted
-      for pen in dyed { dyes[pen - 1].extend(carried) }
-      for at, harvest in @harvests {
-        if harvest.dyes.has(number) { harvests[at].dyes.extend(carried) }
+      @pens = held
+      @harvests = doubted
+      for pen in dyed { @dyes[pen - 1].extend(carried) }
+      for at, harvest in morning.harvests {
+        if harvest.dyes.has(number) { @harvests[at].dyes.extend(carried) }
       }
     }
   }
-
-  Model { ..self, pens, dyes, harvests, days: @days + [some(day)] }
 }
 
 // Returns whether record `by` has put another harvest in doubt.
@@ -311,7 +333,7 @@ fn Model.after_bath(self, bath: Bath) -> Model? {
   var after = self
   for dye in treated {
     _ = hold_back(edit after.pens, dyed_with(dye, dyed.dyes), until)
-    _ = cast_doubt(edit after.harvests, dye, until, @days.size + 1)
+    _ = cast_doubt(edit after.harvests, dye, until, @next_number())
   }
 
   after.pass_nights(bath.pen, bath.date)
@@ -499,6 +521,8 @@ fn compare_with_baths(delay: Int, seed: u32) {
   var book = Book(opening_farm(january(1).plus_days(-31) else panic("it's in the calendar")))
   var model = Model { pens: pens_of(book.farm) }
   for today in [2, 3, 3, 3, 3, 3, 3, 4, 3, 3, 5, 5, 5, 5] {
+    // A move or a harvest is the same record on whatever day it's filed, so long as its date has
+    // come. `in_order` may put that after `today`, but never after the end of the month.
     var filed_on = january(31)
     if rng.below(4) == 0 {
       follows = List.filled_by(4, _ => 1 + rng.below(12))
