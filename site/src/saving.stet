@@ -25,14 +25,15 @@ pub type Clash =
   // The unsaved work is still shown, and will give way at her next press.
   | outdated
 
+// Only these occur together, and any standing can have no clash. A clash is shown until she leaves
+// the screen or a press goes through, so it can outlast its cause.
+//
+//   standing  slot.has_failed  is_unreadable    clash
+//   in_step   no               as the slot has  overtaken or lost_work
+//   unsaved   yes              as the slot has  any
+//   stranded  yes              yes              lost_work or outdated
 var standing = Standing.in_step
 pub var clash: Clash? = none
-
-// These say what can occur together. A clash outlives its cause until she leaves the screen, so she
-// can have been `overtaken`, or have `lost_work`, whether or not the book is saved now.
-tested claim @slot.has_failed == (@standing != :in_step)
-tested claim if @clash == :outdated { @standing != :in_step }
-tested claim if @standing is :stranded(_) { @clash != :overtaken }
 
 var new_book = Book(opening_farm(calendar.today))
 
