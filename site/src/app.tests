@@ -25,6 +25,42 @@ test "a fish is drawn for each thousand, and held ones stand out" {
   expect tab.count(css(".pen-picture:not(.held) path")) == 39 + 42 + 25
 }
 
+test "the example in README.md runs as it's shown" {
+  tab = begin([])
+  conversation = [
+    ("When did you move the fish?", "Today"),
+    ("Which pen did they come from?", "Pen 3"),
+    ("Did the whole of Pen 3 move?", "No"),
+    ("Were the fish graded by size?", "No"),
+    ("Where did the fish go?", "Pen 5"),
+    ("Was Pen 5 already stocked?", "Yes"),
+    ("How many fish did you move?", "10,000"),
+    ("What did the fish you moved weigh?", "3.2"),
+    ("Mixing these fish holds back all of Pen 5.", "I understand"),
+    ("How many fish died?", "20"),
+    ("How many fish are left in Pen 3?", "We didn’t count them"),
+    ("What do the fish left in Pen 3 weigh?", "We didn’t weigh them"),
+    ("Who is making this record?", "Morag"),
+  ]
+
+  for (question, reply) in conversation {
+    expect heading(tab) == question
+    answer(tab, [reply])
+  }
+
+  expect heading(tab) == "Is this what happened?"
+  tab.click("Yes, file the record")
+  expect heading(tab) == "Transfer record 1"
+  expect tab.texts(css("tbody tr")) == [
+    "Pen 3 before 52,000 3.20 kg 4 Apr 2027",
+    "Pen 3 after 41,980 3.20 kg 4 Apr 2027",
+    "Pen 5 before 24,600 3.90 kg Any time",
+    "Pen 5 after 34,600 3.70 kg 4 Apr 2027",
+  ]
+  expect tab.texts(css(".account dd")) == ["10,000", "41,980", "20", "52,000", "52,000", "None"]
+  expect begin(["Today"], kind: "harvest").texts(css("button:disabled strong")).has("Pen 5")
+}
+
 test "a second transfer builds on the first, and the first record stays as it was" {
   tab = grade_pen_3()
   tab.click("Yes, file the record")
