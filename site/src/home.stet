@@ -7,6 +7,7 @@ import ./figures
 import ./office
 import ./pen_picture { PenCard }
 import ./record_list { RecordList }
+import ./saving
 import ./stock { pen_count }
 
 pub view Home() {
@@ -57,7 +58,7 @@ pub view Unreadable() {
 action ask_to_discard() {
   skip if running
 
-  seen = copy office.shown
+  seen = copy saving.shown
   kind = office.form_kind
   detail = "Your answers will be lost, and the book will have no record of this {kind.name}."
   if await dialog.confirm("Discard this {kind.name}?", detail: detail, accept: "Discard") {

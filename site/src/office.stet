@@ -7,29 +7,28 @@ import ./questions { Kind, Question, Reply, kind_of }
 import ./saving
 import ./skarra { opening_farm }
 
-pub live shown = saving.shown
-pub live farm = @shown.farm
-pub live replies = @shown.replies
+pub live farm = saving.shown.farm
+pub live replies = saving.shown.replies
 pub live form_kind = kind_of(@replies)
-pub live records = @shown.records
-pub live steps = @shown.interview(calendar.today).steps
+pub live records = saving.shown.records
+pub live steps = saving.shown.interview(calendar.today).steps
 
 // The number of the first question that's still open.
 pub live first_open = @steps.size + 1
 
 pub fn interview_after(steps: Int, wanted: Kind) -> Interview {
-  @shown.interview(calendar.today, wanted: wanted, limit: steps)
+  saving.shown.interview(calendar.today, wanted: wanted, limit: steps)
 }
 
 pub fn answer(question: Question, reply: Reply) -> Bool {
-  saving.change(@shown, book => book.answer(question, reply)) is not none
+  saving.change(saving.shown, book => book.answer(question, reply)) is not none
 }
 
 // Returns the new record's number.
 pub fn file() -> Int? {
   calendar.catch_up()
   day = calendar.today
-  try saving.change(@shown, book => book.file(day))
+  try saving.change(saving.shown, book => book.file(day))
 }
 
 // These two follow a dialog, so `seen` is the book as it was when that opened.

@@ -9,7 +9,7 @@ import ./sheet { Sheet }
 import ./skarra { company_name, site_name }
 
 pub view Record(number: Size) {
-  live revision = office.shown.revision(number)
+  live revision = saving.shown.revision(number)
 
   if office.records.get(number - 1) is some(record) {
     <title>"{site_name} {record.kind().name} record {number}"</title>
@@ -42,7 +42,7 @@ pub view Record(number: Size) {
   }
   <p class="actions screen-only">
     <a href="/">"Back to the pens"</a>
-    if office.shown.can_withdraw(number) {
+    if saving.shown.can_withdraw(number) {
       <button class="link" on.click={ask_to_withdraw(number)}>"Correct this record"</button>
     }
   </p>
@@ -57,7 +57,7 @@ fn print() {
 action ask_to_withdraw(number: Int) {
   skip if running
 
-  seen = copy office.shown
+  seen = copy saving.shown
   detail =
     "The pens go back to how they were, until you’ve changed your answers and filed it again."
   is_sure = await dialog.confirm("Withdraw record {number}?", detail: detail, accept: "Withdraw")
