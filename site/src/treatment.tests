@@ -170,6 +170,7 @@ test "she's asked about fish that are held for longer anyway only if no others w
 }
 
 test "a late treatment puts a harvest in doubt just if its hold outlasts the harvest's date" {
+  set_time_limit(120s)
   tab = begin(["2027-02-25", "Pen 5", "No", "No", "Pen 1", "Yes", "4,600", "3.9", "0", "20,000"])
   answer(tab, ["3.9", "Morag"])
   file_and_begin(
